@@ -1,0 +1,39 @@
+# Notes
+
+## Open questions about the spec
+- **What is "enough notice"?** Each family chooses it for each child, from 10 seconds to 5 minutes.
+- **What is "strengthening" measured against?** The published guide. An effect that's softened and then put back, or added and then removed, leaves the guide true, so it isn't marked.
+- **Do other changes put a guide out of date?** The spec names added and strengthened effects. We also mark it for any other change that could make a warning wrong: an effect that's longer, of another kind, reworded or outside its published times, and a visible moment that's removed, reworded or outside its published times.
+- **What about an interval?** A show has one clock, which starts at curtain-up and runs through any interval. If the interval's length varies, later cues have wide times, and their warnings come earlier than they need to.
+
+## Rules that must always hold
+Who may do what:
+- A **family** reads published guides, and saves its own children's limits. Anyone can join as one.
+- A **stage manager** adds shows and keeps their cue sheets, but can't publish.
+- An **access coordinator** reads cue sheets, and publishes or withdraws guides, but can't change a cue.
+- An **admin** can do both of those jobs, and is the only one who sees accounts and gives out roles.
+- Someone who isn't signed in sees no show and no child.
+
+What a family can rely on:
+1. Every effect above my child's limits gets a warning, or is announced before the show.
+2. A warning gives my child all the notice that I asked for, even if its visible moment comes at its latest and the effect at its earliest.
+3. An effect is only left to be announced before the show if no visible moment comes early enough.
+4. We aren't warned of effects that my child is fine with.
+5. Nothing above my child's limits can happen during a calm stretch, at any recorded timing.
+6. When an effect is added or strengthened, I see the guide marked as out of date, until it's published again.
+7. If a guide isn't marked, its warnings and calm stretches hold for the show as it's now recorded.
+8. Only I can see or change my children's names and limits. Not even an admin can.
+
+What the theater can rely on:
+
+9. Families never read a cue's words before a coordinator has published them.
+10. A guide is the cue sheet that its coordinator saw. If the sheet changed meanwhile, nothing is published.
+11. Nobody's edit silently undoes someone else's.
+12. A cue's earliest time is never after its latest, and both are within the show's running time.
+13. A show can't be deleted while its guide is published.
+
+## Other rules that a user would notice
+- A limit is the strongest level that a child is fine with, so an effect at exactly that level gets no warning.
+- Of the visible moments that come early enough, a warning uses the one that makes the longest possible wait shortest.
+- An effect's times say when it starts, and it also has a length. A calm stretch starts only once the effect must be over, and ends when the child's notice for the next one begins.
+- A gap of under a minute isn't called a calm stretch.
