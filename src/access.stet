@@ -39,3 +39,8 @@ pub fn all_shows(db: State, user: User) -> List<(Text, Show)> {
   permit(user, :go_backstage)
   db.shows.all().to_list()
 }
+
+pub fn show(db: State, user: User, id: Str, action: Action) -> Show {
+  permit(user, action)
+  db.shows.get(id) else fail calls.not_found("That show has been deleted.")
+}

@@ -1,9 +1,12 @@
+import calls { Edit }
 import server/access_test { Customer }
-import server/scenarios { anonymous }
+import server/scenarios { TestClient, anonymous }
 import server/two_worlds
 import ./account { joined, signed_in }
 import ./main { play }
+import ./cues
 import ./people { invited }
+import ./theater { Theater, effect, moment }
 
 // This fails if a user can see or change what's another's, or use what's only for staff. It finds
 // each export by itself, and what the app is meant to share is listed here.
@@ -27,8 +30,24 @@ test "only an admin can tell what a member's email address is" with scenarios {
       () => admin.post_call(Server.people.invite("Ann", "ann@example.com", :family)),
       () => admin.post_call(Server.people.invite("Ann", "amy@example.com", :family)),
     )
+
+    for outsider in [bo, anonymous()] { try_cue_calls(outsider, "no-such-show") }
   })
 }
+
+// two_worlds can't make up a time such as 12:30, so each outsider sends these calls by hand.
+fn try_cue_calls(outsider: TestClient, show_id: Str) {
+  (bow, gong) = (moment("A bow", "9:00", "9:00"), effect("A gong", "9:00", "9:00"))
+  _ = outsider.post_call(Server.cues.add_landmark(show_id, bow))
+  _ = outsider.post_call(Server.cues.add_effect(show_id, gong))
+  _ = outsider.post_call(Server.cues.change_landmark(show_id, "bow", Edit.of(bow, bow)))
+  _ = outsider.post_call(Server.cues.change_effect(show_id, "gong", Edit.of(gong, gong)))
+}
+
+// What a role may use comes after `except`, so that a route that's added later is refused too.
+const not_for_coordinators = """
+  /_calls/people/* /_calls/cues/* /_calls/shows/* except /_calls/shows/list /_calls/shows/one
+  """
 
 // This is called for each of two users, on one server. If the test can't make an export work, it
 // prints a line to add here, and a release waits for that.
@@ -38,14 +57,17 @@ fn set_up_users(name: Str) -> Customer {
   (manager, _) = invited("manager-{name}", :stage_manager)
   (coordinator, _) = invited("coordinator-{name}", :coordinator)
   (leaver, leaver_id) = invited("left-{name}", :stage_manager)
+  theater = Theater.run_by(manager)
+  theater.change_effect("Thunder", it => it.what = "Thunder over {name}")
+  theater.change_moment("The cat hides", it => it.what = "The cat hides from {name}")
   Customer {
     people: [user],
     staff: [copy admin, copy manager, copy coordinator],
-    staff_only: ["/_calls/people/*", "/_calls/shows/*"],
+    staff_only: ["/_calls/people/*", "/_calls/shows/*", "/_calls/cues/*"],
     refused: [
       (signed_out, "/_calls/account/my_name"),
       (manager, "/_calls/people/*"),
-      (coordinator, "/_calls/people/* /_calls/shows/* except /_calls/shows/list"),
+      (coordinator, not_for_coordinators),
     ],
     leavers: [(leaver, admin.new_call(Server.people.set_disabled(leaver_id, true)))],
   }

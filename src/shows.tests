@@ -3,10 +3,9 @@ import server/scenarios { anonymous, kill, start }
 import ./account { joined }
 import ./main { play }
 import ./people { invited }
+import ./theater { storm }
 
 with scenarios
-
-const storm = Details { title: "The Storm", synopsis: "A night at sea.", minutes: 30 }
 
 test "a stage manager adds a show, and a coordinator sees it but can't add one" with test_tabs {
   play(() => {

@@ -46,4 +46,13 @@ pub State is saved_state.Stored {
     may_edit_cues = shows.all_changes(before.shows, (_, _, _) => role is :stage_manager | :admin)
     tx.guard_rule("only a stage manager changes a show", may_edit_cues)
   }
+
+  // These are true of every row, and a release tests them on the rows that it starts with.
+  fn invariants(before: State, after: State, edit checks: saved_state.Checks) {
+    cues_fit = after.shows.all_changes(before.shows, (_, _, show) => {
+      show?.has_cues_in_running_time() != false
+    })
+
+    checks.guard_rule("every cue is within its show's running time", cues_fit)
+  }
 }

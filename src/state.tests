@@ -1,6 +1,6 @@
 // These tests break each rule in `State.rules` on purpose. The mutations never do, so nothing else
 // would notice if a rule were weakened or removed.
-import ../share/show { Details }
+import ../share/show { Details, Landmark, Timing }
 
 const play = Show { details: Details { title: "The Storm", synopsis: "", minutes: 30 } }
 
@@ -25,4 +25,14 @@ test "only a stage manager changes a show" {
   may = role is :stage_manager | :admin
   expect is_allowed(role, db => db.shows.put("another", play)) == may
   expect is_allowed(role, db => db.shows.remove("storm")) == may
+}
+
+fn with_bow_at(latest: Int) -> Show {
+  bow = Landmark { id: "bow", what: "The cast bows", timing: Timing { earliest: 0, latest } }
+  Show { ..play, landmarks: [bow] }
+}
+
+test "every cue is within its show's running time" {
+  expect is_allowed(:stage_manager, db => db.shows.put("storm", with_bow_at(1_800)))
+  expect not is_allowed(:stage_manager, db => db.shows.put("storm", with_bow_at(1_801)))
 }

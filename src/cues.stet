@@ -1,0 +1,104 @@
+// A show's cue sheet, which lists its visible moments and its effects.
+import calls { Edit, Seen }
+import server/backend { Tx, User }
+import ../share/entries { EffectEntry, LandmarkEntry }
+import ../share/show { Effect, Landmark, Show, Timing }
+import ../share/show_time { ShowTime, clock }
+import ./access
+import ./state { State }
+
+const cue_is_gone = "Someone has removed that cue."
+
+fn checked_timing(show: Show, earliest: ShowTime, latest: ShowTime) -> Timing {
+  if latest.seconds < earliest.seconds {
+    fail calls.invalid("The latest time can't be before the earliest.", field: "latest")
+  }
+
+  end = show.details.running_time()
+  if latest.seconds > end {
+    fail calls.invalid("That's after the show ends, at {clock(end)}.", field: "latest")
+  }
+
+  Timing { earliest: earliest.seconds, latest: latest.seconds }
+}
+
+// ## Visible moments
+
+fn checked_landmark(show: Show, id: Str, entry: LandmarkEntry) -> Landmark {
+  Landmark { id, what: entry.what, timing: checked_timing(show, entry.earliest, entry.latest) }
+}
+
+export mutation add_landmark(
+  user: User,
+  edit db: State,
+  edit tx: Tx,
+  show_id: Text,
+  entry: LandmarkEntry,
+) {
+  var show = access.show(db, user, show_id, :edit_cues)
+  show.landmarks.push(checked_landmark(show, tx.new_id(), entry))
+  db.shows.put(show_id, show)
+}
+
+export mutation change_landmark(
+  user: User,
+  edit db: State,
+  show_id: Text,
+  id: Text,
+  change: Edit<LandmarkEntry>,
+) -> LandmarkEntry {
+  var show = access.show(db, user, show_id, :edit_cues)
+  at = show.landmarks.find_where(it => it.id == id) else fail calls.not_found(cue_is_gone)
+  entry = change.over(LandmarkEntry(show.landmarks[at]))
+  show.landmarks[at] = checked_landmark(show, id, entry)
+  db.shows.put(show_id, show)
+  entry
+}
+
+export mutation remove_landmark(user: User, edit db: State, show_id: Text, seen: Seen<Landmark>) {
+  var show = access.show(db, user, show_id, :edit_cues)
+  at = show.landmarks.find_where(it => it.id == seen.value.id) else return
+  seen.check_unchanged(show.landmarks.remove(at))
+  db.shows.put(show_id, show)
+}
+
+// ## Effects
+
+fn checked_effect(show: Show, id: Str, entry: EffectEntry) -> Effect {
+  EffectEntry { what, earliest, latest, length, kind, intensity } = entry
+  Effect { id, what, timing: checked_timing(show, earliest, latest), length, kind, intensity }
+}
+
+export mutation add_effect(
+  user: User,
+  edit db: State,
+  edit tx: Tx,
+  show_id: Text,
+  entry: EffectEntry,
+) {
+  var show = access.show(db, user, show_id, :edit_cues)
+  show.effects.push(checked_effect(show, tx.new_id(), entry))
+  db.shows.put(show_id, show)
+}
+
+export mutation change_effect(
+  user: User,
+  edit db: State,
+  show_id: Text,
+  id: Text,
+  change: Edit<EffectEntry>,
+) -> EffectEntry {
+  var show = access.show(db, user, show_id, :edit_cues)
+  at = show.effects.find_where(it => it.id == id) else fail calls.not_found(cue_is_gone)
+  entry = change.over(EffectEntry(show.effects[at]))
+  show.effects[at] = checked_effect(show, id, entry)
+  db.shows.put(show_id, show)
+  entry
+}
+
+export mutation remove_effect(user: User, edit db: State, show_id: Text, seen: Seen<Effect>) {
+  var show = access.show(db, user, show_id, :edit_cues)
+  at = show.effects.find_where(it => it.id == seen.value.id) else return
+  seen.check_unchanged(show.effects.remove(at))
+  db.shows.put(show_id, show)
+}
