@@ -10,7 +10,6 @@
 }
 
 .shell > main { max-width: 68rem }
-.brand svg { color: var(--primary-text) }
 .account-links { flex-wrap: nowrap; min-width: 0 }
 .account-links a { max-width: min(12rem, 24vw); overflow: hidden; text-overflow: ellipsis; white-space: nowrap }
 .short-form { max-width: 28rem }
@@ -38,3 +37,18 @@ h1, h2, h3 { overflow-wrap: anywhere }
 .sign-in-again > .row { order: -1 }
 .sign-in-again::backdrop { background: var(--background) }
 fieldset[name=code] { display: contents }
+
+/* Each kind of effect has one color, wherever it's drawn. */
+.kind-bang { --kind-hue: 25 }
+.kind-noise { --kind-hue: 345 }
+.kind-darkness { --kind-hue: 275 }
+.kind-flash { --kind-hue: 85 }
+.kind-glare { --kind-hue: 55 }
+.kind-smoke { --kind-hue: 225 }
+
+[class*="kind-"] {
+  --kind-ink: light-dark(oklch(.48 .12 var(--kind-hue)), oklch(.82 .1 var(--kind-hue)));
+  --kind-tint: light-dark(oklch(.94 .035 var(--kind-hue)), oklch(.32 .05 var(--kind-hue)));
+}
+
+.field-row { display: grid; grid-template-columns: repeat(auto-fit, minmax(8rem, 1fr)); gap: 1rem }

@@ -1,4 +1,5 @@
 import tasks
+import test_tabs { BrowserTab, css, wait }
 import server/scenarios
 import ../share/show { Details }
 import ./account { joined }
@@ -82,5 +83,92 @@ test "neither a coordinator nor a family can change a cue" {
       expect caller.send(Server.cues.remove_effect(show_id, Seen.of(thunder))) fails e
         and e.kind is :forbidden
     }
+  })
+}
+
+// ## Through the page
+
+fn column(tab: BrowserTab, number: Int) -> List<Text> {
+  tab.texts(css("tbody td:nth-child({number})")).filter(text => not text.is_empty())
+}
+
+test "a coordinator reads every cue in running order, and has no buttons" with test_tabs {
+  play(() => {
+    tab = invited("cleo", :coordinator).0.open_tab("/backstage/{Theater().show_id}")
+    expect column(tab, 1) == [
+      "The house lights go out",
+      "The keeper lights a lamp",
+      "A door slams",
+      "The keeper puts on a coat",
+      "The cat hides",
+      "Thunder",
+      "Lightning",
+    ]
+    expect column(tab, 2) == [
+      "0:20–0:30", "4:00–5:00", "6:00–7:00", "12:00–13:00", "14:00–14:40", "15:00–16:00",
+      "15:30–16:30",
+    ]
+    expect column(tab, 3)[..3] == ["Darkness", "Visible moment", "Sudden bang"]
+    expect column(tab, 4) == ["Strong", "Moderate", "Intense", "Strong"]
+    expect column(tab, 5) == ["15 sec", "2 sec", "10 sec", "20 sec"]
+    for button in ["Add an effect", "Edit Thunder", "Remove Thunder", "Edit details"] {
+      expect not tab.is_visible(button)
+    }
+  })
+}
+
+test "a stage manager adds an effect once, after two mistakes and a lost reply" with test_tabs {
+  play(() => {
+    theater = Theater()
+    tab = theater.sam.open_tab("/backstage/{theater.show_id}")
+    tab.click("Add an effect")
+    tab.type("What happens", "A foghorn")
+    tab.type("Kind", "Loud noise")
+    tab.type("Intensity", "Strong, like a hand dryer")
+    tab.type("Seconds it lasts", "8")
+    tab.type("Earliest start", "20")
+    tab.type("Latest start", "19:00")
+    tab.click("Save")
+    expect tab.has_text(css("dialog"), "minutes and seconds, such as 12:30")
+    tab.type("Earliest start", "20:00")
+    tab.click("Save")
+    expect tab.is_visible("The latest time can't be before the earliest.")
+    tab.type("Latest start", "21:00")
+    tab.set_network(:lost_reply(1))
+    tab.click("Save")
+    wait(45s)
+    expect EffectEntry(theater.effect("A foghorn"))
+      == effect("A foghorn", "20:00", "21:00", :noise, :strong, 8)
+    expect column(tab, 1).size == 8 and not tab.is_visible(css("dialog"))
+  })
+}
+
+test "a stage manager adds, edits and removes cues, and renames the show" with test_tabs {
+  play(() => {
+    theater = Theater()
+    tab = theater.sam.open_tab("/backstage/{theater.show_id}")
+    tab.click("Add a moment")
+    tab.type("What the audience sees", "A bow")
+    tab.type("Earliest start", "29:00")
+    tab.type("Latest start", "29:30")
+    tab.click("Save")
+    tab.click("Edit A bow")
+    tab.type("Latest start", "29:45")
+    tab.click("Save")
+    expect column(tab, 2).last() == "29:00–29:45"
+
+    tab.click("Edit A door slams")
+    tab.type("Intensity", "Mild, like a knock on a door")
+    tab.click("Save")
+    for what in ["Thunder", "The cat hides"] {
+      tab.click("Remove {what}")
+      tab.click("Remove")
+    }
+
+    expect column(tab, 4) == ["Strong", "Mild", "Strong"] and column(tab, 1).size == 6
+    tab.click("Edit details")
+    tab.type("Title", "The Tempest")
+    tab.click("Save")
+    expect tab.texts(css("h1")) == ["The Tempest"]
   })
 }

@@ -36,7 +36,7 @@ view BackstageScreen() at "/backstage" in Shell {
 
 view ShowTile(show: ListedShow) {
   <li class="card tile">
-    <h2>{show.details.title}</h2>
+    <h2><a href="/backstage/{show.id}">{show.details.title}</a></h2>
     <p class="muted">{show.details.minutes.with_noun("minute", "minutes")}</p>
   </li>
 }

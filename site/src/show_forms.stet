@@ -1,5 +1,6 @@
 // The forms for a show's title, synopsis and running time.
 import editing { Draft }
+import router
 import widgets/dialog { Dialog }
 import ../../share/show { Details }
 import ../../src/shows
@@ -13,8 +14,8 @@ pub view NewShowDialog(on.close) {
       edits={edit @draft}
       key={1}
       on.submit={
-        _ = await Server.shows.add(form)
-        await on.close()
+        id = await Server.shows.add(form)
+        router.push("/backstage/{id}")
       }
     >
       <h2>"New show"</h2>
@@ -22,6 +23,28 @@ pub view NewShowDialog(on.close) {
       <footer>
         <button type="button" on.click={on.close()}>"Cancel"</button>
         <button class="primary">"Add show"</button>
+      </footer>
+    </form>
+  </Dialog>
+}
+
+pub view DetailsDialog(id: Text, details: Details, on.close) {
+  var draft = Draft.of(details)
+
+  <Dialog aria-label="Show details" on.close={on.close()}>
+    <form
+      edits={edit @draft}
+      key={id}
+      on.submit={
+        await Server.shows.change_details(id, form)
+        await on.close()
+      }
+    >
+      <h2>"Show details"</h2>
+      <DetailsFields details={edit @draft}/>
+      <footer>
+        <button type="button" on.click={on.close()}>"Cancel"</button>
+        <button class="primary">"Save"</button>
       </footer>
     </form>
   </Dialog>

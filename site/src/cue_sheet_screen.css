@@ -1,0 +1,2 @@
+.moment { display: inline-flex; gap: .5rem; align-items: center; vertical-align: middle; color: var(--muted-foreground) }
+.moment :global(svg) { margin-inline: .5em }
