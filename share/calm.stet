@@ -1,0 +1,41 @@
+// Finds the stretches of a show in which a child has nothing to be ready for.
+import ./limits { Notice }
+import ./show { Effect }
+import ./show_time { Seconds }
+
+// A shorter gap is no rest.
+const shortest = 60
+
+pub data Stretch { from: Int, to: Int }
+
+pub fn Stretch.length(self) -> Int { @to - @from }
+
+// Whether the effect is sure to be over by `from`, or can't start until the notice has run from
+// `to`.
+pub spec fn stays_clear(effect: Effect, from: Int, to: Int, notice: Int) -> Bool {
+  effect.timing.latest + effect.length <= from or to + notice <= effect.timing.earliest
+}
+
+pub fn stretches(effects: [Effect], notice: Notice, end: Seconds) -> List<Stretch> {
+  claim every calm in result { 0 <= calm.from and calm.from + 60 <= calm.to <= end }
+  claim every calm in result {
+    every effect in effects { stays_clear(effect, calm.from, calm.to, notice) }
+  }
+
+  // No calm minute is left out.
+  claim every from in 0..=end - 60 {
+    if (every effect in effects { stays_clear(effect, from, from + 60, notice) }) {
+      any calm in result { calm.from <= from and from + 60 <= calm.to }
+    }
+  }
+
+  var found = List<Stretch>(), from = 0
+  for effect in effects.sorted_by(it => it.timing.earliest) {
+    to = min(effect.timing.earliest - notice, end)
+    if to - from >= shortest { found.push(Stretch { from, to }) }
+    from = max(from, effect.over_by())
+  }
+
+  if end - from >= shortest { found.push(Stretch { from, to: end }) }
+  found
+}

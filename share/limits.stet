@@ -1,0 +1,51 @@
+// What a child can manage without a warning.
+import ./ratings { Kind }
+import ./show { Effect }
+
+// The strongest level that a child is fine with. At 0, even a mild effect needs a warning.
+pub type Limit = Int where 0 <= it <= 4, "Choose one of the levels."
+
+// How many seconds a child needs to get ready.
+pub type Notice = Int where 10 <= it <= 300, "Choose from 10 seconds to 5 minutes."
+
+pub data Limits {
+  bang: Limit,
+  noise: Limit,
+  darkness: Limit,
+  flash: Limit,
+  glare: Limit,
+  smoke: Limit,
+  notice: Notice,
+}
+
+// The limits of a child who has to be warned of everything.
+pub fn Limits.strictest(notice: Notice) -> Limits {
+  Limits { bang: 0, noise: 0, darkness: 0, flash: 0, glare: 0, smoke: 0, notice }
+}
+
+pub fn Limits.for_kind(self, kind: Kind) -> Limit {
+  match kind {
+    :bang => @bang
+    :noise => @noise
+    :darkness => @darkness
+    :flash => @flash
+    :glare => @glare
+    :smoke => @smoke
+  }
+}
+
+pub fn Limits.are_exceeded_by(self, effect: Effect) -> Bool {
+  // Other claims rest on this function, so these pin it down by themselves.
+  spec level = effect.intensity.level
+  claim result
+    == ((effect.kind is :bang and level > @bang)
+      or (effect.kind is :noise and level > @noise)
+      or (effect.kind is :darkness and level > @darkness)
+      or (effect.kind is :flash and level > @flash)
+      or (effect.kind is :glare and level > @glare)
+      or (effect.kind is :smoke and level > @smoke))
+  claim if @for_kind(effect.kind) == 0 { result }
+  claim if effect.intensity is :intense and @for_kind(effect.kind) < 4 { result }
+
+  effect.intensity.level > @for_kind(effect.kind)
+}

@@ -1,0 +1,87 @@
+// Turns a show's cues into warnings for one child.
+import ./calm { Stretch }
+import ./limits { Limits, Notice }
+import ./show { Effect, Landmark, Show }
+
+// When the family sees the landmark, these effects are on their way.
+pub data Warning { landmark: Landmark, effects: List<Effect> }
+
+// Each list is in running order.
+pub data Plan {
+  announced: List<Effect>,  // No landmark comes early enough, so they're told before the show.
+  warnings: List<Warning>,
+  calm: List<Stretch>,
+}
+
+// The wait if the landmark comes at its latest, and the effect at its earliest.
+pub fn shortest_wait(landmark: Landmark, effect: Effect) -> Int {
+  effect.timing.earliest - landmark.timing.latest
+}
+
+pub fn longest_wait(landmark: Landmark, effect: Effect) -> Int {
+  effect.timing.latest - landmark.timing.earliest
+}
+
+// Waiting for a bang is hard too, so this picks the landmark whose longest wait is shortest.
+fn landmark_for(effect: Effect, landmarks: [Landmark], notice: Notice) -> Landmark? {
+  landmarks
+    .filter(landmark => shortest_wait(landmark, effect) >= notice)
+    .min_by(landmark => longest_wait(landmark, effect))
+}
+
+pub spec fn Plan.mentions(self, effect: Effect) -> Bool {
+  @announced.has(effect) or any warning in @warnings { warning.effects.has(effect) }
+}
+
+pub fn make(show: Show, limits: Limits) -> Plan {
+  // The child is told of every effect that's above their limits, and of no other.
+  claim every effect in show.effects { result.mentions(effect) == limits.are_exceeded_by(effect) }
+
+  // A warning names a landmark of this show, and gives full notice under the tightest timing.
+  claim every warning in result.warnings {
+    show.landmarks.has(warning.landmark) and every effect in warning.effects {
+      warning.landmark.timing.latest + limits.notice <= effect.timing.earliest
+    }
+  }
+
+  // An effect is only announced if no landmark would do.
+  claim every effect in result.announced {
+    every landmark in show.landmarks {
+      landmark.timing.latest + limits.notice > effect.timing.earliest
+    }
+  }
+
+  claim every stretch in result.calm {
+    every effect in show.effects {
+      if limits.are_exceeded_by(effect) {
+        calm.stays_clear(effect, stretch.from, stretch.to, limits.notice)
+      }
+    }
+  }
+
+  troubling =
+    show.effects.filter(it => limits.are_exceeded_by(it)).sorted_by(it => it.timing.earliest)
+  var announced = List<Effect>(), warnings = List<Warning>()
+  for effect in troubling {
+    match landmark_for(effect, show.landmarks, limits.notice) {
+      some(landmark) => attach(edit warnings, landmark, effect)
+      none => announced.push(effect)
+    }
+  }
+
+  Plan {
+    announced,
+    warnings,
+    calm: calm.stretches(troubling, limits.notice, show.details.running_time()),
+  }
+}
+
+// Effects come in running order, and a later one never gets an earlier landmark. So those that
+// share a landmark come one after another.
+fn attach(edit warnings: List<Warning>, landmark: Landmark, effect: Effect) {
+  if warnings.last()?.landmark == landmark {
+    warnings[warnings.size - 1].effects.push(effect)
+  } else {
+    warnings.push(Warning { landmark, effects: [effect] })
+  }
+}

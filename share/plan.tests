@@ -1,0 +1,85 @@
+import ./sketches { CueSketch, Tens, effect, landmark, show_of, sketched }
+
+const half_a_minute = Limits.strictest(30)
+
+// Each warning as "landmark: effect, effect".
+fn summary(plan: Plan) -> List<Text> {
+  plan.warnings.map(it => "{it.landmark.what}: {it.effects.map(effect => effect.what).join(", ")}")
+}
+
+test "a landmark with exactly enough notice is used, and one with a second less isn't" {
+  bang = effect("bang", 130, 400)
+  expect summary(make(show_of([landmark("hat", 0, 100)], [bang]), half_a_minute)) == ["hat: bang"]
+  too_tight = make(show_of([landmark("hat", 0, 101)], [bang]), half_a_minute)
+  expect too_tight.warnings.is_empty() and too_tight.announced == [bang]
+}
+
+test "the landmark with the shortest wait at worst is chosen, however the cues were entered" {
+  landmarks = [landmark("vague", 10, 160), landmark("close", 150, 190), landmark("exact", 120, 130)]
+  effects = [effect("third", 400, 400), effect("second", 210, 210), effect("first", 200, 220)]
+  expect summary(make(show_of(landmarks, effects), half_a_minute))
+    == ["exact: first, second", "close: third"]
+}
+
+test "an effect at a child's limit needs no warning, and one just above it does" {
+  effects = [effect("at", 100, 100, :flash, :moderate), effect("above", 200, 200, :flash, :strong)]
+  plan = make(show_of([], effects), Limits { ..half_a_minute, flash: 2 })
+  expect plan.announced.map(it => it.what) == ["above"]
+}
+
+test "a show with no effects is calm throughout" {
+  expect make(show_of([], []), half_a_minute)
+    == Plan { announced: [], warnings: [], calm: [Stretch { from: 0, to: 600 }] }
+}
+
+test "a long effect isn't ended by a short one inside it, and may run past the curtain" {
+  effects = [
+    effect("fog", 90, 100, length: 200),
+    effect("pop", 150, 150),
+    effect("music", 590, 600, length: 100),
+  ]
+
+  expect make(show_of([], effects), half_a_minute).calm
+    == [Stretch { from: 0, to: 60 }, Stretch { from: 300, to: 560 }]
+}
+
+// This looks at each second by itself, and knows nothing of how `stretches` works.
+fn calm_by_the_second(show: Show, limits: Limits) -> List<Stretch> {
+  troubling = show.effects.filter(it => it.intensity.level > limits.for_kind(it.kind))
+  var runs = List<Stretch>()
+  for second in 0..600 {
+    is_troubled = troubling.any(it => {
+      it.timing.earliest - limits.notice <= second < it.timing.latest + it.length
+    })
+
+    if is_troubled { continue }
+    if runs.last()?.to != second { runs.push(Stretch { from: second, to: second }) }
+    runs[runs.size - 1].to += 1
+  }
+
+  runs.filter(run => run.to - run.from >= 60)
+}
+
+test "the calm stretches match a slow model" (cues: List<CueSketch>, limits: Limits) {
+  expect make(sketched(cues), limits).calm == calm_by_the_second(sketched(cues), limits)
+}
+
+test "warnings are in running order, with each effect once, under the best landmark" (
+  cues: List<CueSketch>,
+  tens: Tens,
+) {
+  (show, notice) = (sketched(cues), tens % 6 * 10 + 10)
+  plan = make(show, Limits.strictest(notice))
+  told = plan.announced + plan.warnings.flat_map(it => it.effects)
+  expect told == show.effects.sorted_by(it => it.timing.earliest)
+
+  starts = plan.warnings.map(it => it.landmark.timing.earliest)
+  expect starts == starts.sorted()
+  expect Set.of(plan.warnings.map(it => it.landmark.id)).size == plan.warnings.size
+  for warning in plan.warnings {
+    for effect in warning.effects {
+      usable = show.landmarks.filter(it => it.timing.latest + notice <= effect.timing.earliest)
+      expect usable.map(it => it.timing.earliest).max() == warning.landmark.timing.earliest
+    }
+  }
+}

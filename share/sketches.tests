@@ -1,0 +1,44 @@
+// Short ways to write a show in a test. Times are in seconds, and a cue's words are also its id.
+import ./ratings { Intensity, Kind }
+import ./show { Details, Effect, Landmark, Show, Timing }
+
+pub fn landmark(what: Str, earliest: Int, latest: Int) -> Landmark {
+  Landmark { id: what, what, timing: Timing { earliest, latest } }
+}
+
+pub fn effect(
+  what: Str,
+  earliest: Int,
+  latest: Int,
+  kind: Kind = :bang,
+  intensity: Intensity = :strong,
+  length: Int = 1,
+) -> Effect {
+  Effect { id: what, what, timing: Timing { earliest, latest }, length, kind, intensity }
+}
+
+// It runs for ten minutes.
+pub fn show_of(landmarks: List<Landmark>, effects: List<Effect>) -> Show {
+  Show { details: Details { title: "A sketch", synopsis: "", minutes: 10 }, landmarks, effects }
+}
+
+// Generated times are whole tens of seconds, so that ties and exact fits are common.
+pub type Tens = Int where 0 <= it <= 60
+
+pub data CueSketch { start: Tens, spread: Tens, length: Tens, rating: (Kind, Intensity)? }
+
+pub fn sketched(cues: [CueSketch]) -> Show {
+  var show = show_of([], [])
+  for i, cue in cues {
+    earliest = cue.start * 10
+    latest = min(earliest + cue.spread % 7 * 10, 600)
+    match cue.rating {
+      some((kind, intensity)) => show.effects.push(
+        effect("{i}", earliest, latest, kind, intensity, cue.length % 9 * 10 + 10)
+      )
+      none => show.landmarks.push(landmark("{i}", earliest, latest))
+    }
+  }
+
+  show
+}
