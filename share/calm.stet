@@ -30,7 +30,13 @@ pub fn stretches(effects: [Effect], notice: Notice, end: Seconds) -> List<Stretc
   }
 
   var found = List<Stretch>(), from = 0
-  for effect in effects.sorted_by(it => it.timing.earliest) {
+  in_order = effects.sorted_by(it => it.timing.earliest)
+  for at, effect in in_order {
+    invariant every i in 0..at { in_order[i].over_by() <= from }
+    invariant every calm in found {
+      every other in in_order { stays_clear(other, calm.from, calm.to, notice) }
+    }
+
     to = min(effect.timing.earliest - notice, end)
     if to - from >= shortest { found.push(Stretch { from, to }) }
     from = max(from, effect.over_by())

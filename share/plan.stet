@@ -29,8 +29,12 @@ fn landmark_for(effect: Effect, landmarks: [Landmark], notice: Notice) -> Landma
     .min_by(landmark => longest_wait(landmark, effect))
 }
 
+spec fn warns_of(warnings: [Warning], effect: Effect) -> Bool {
+  any warning in warnings { warning.effects.has(effect) }
+}
+
 pub spec fn Plan.mentions(self, effect: Effect) -> Bool {
-  @announced.has(effect) or any warning in @warnings { warning.effects.has(effect) }
+  @announced.has(effect) or warns_of(@warnings, effect)
 }
 
 pub fn make(show: Show, limits: Limits) -> Plan {
@@ -62,7 +66,11 @@ pub fn make(show: Show, limits: Limits) -> Plan {
   troubling =
     show.effects.filter(it => limits.are_exceeded_by(it)).sorted_by(it => it.timing.earliest)
   var announced = List<Effect>(), warnings = List<Warning>()
-  for effect in troubling {
+  for at, effect in troubling {
+    invariant every other: Effect {
+      (announced.has(other) or warns_of(warnings, other)) == troubling[..at].has(other)
+    }
+
     match landmark_for(effect, show.landmarks, limits.notice) {
       some(landmark) => attach(edit warnings, landmark, effect)
       none => announced.push(effect)
@@ -79,6 +87,10 @@ pub fn make(show: Show, limits: Limits) -> Plan {
 // Effects come in running order, and a later one never gets an earlier landmark. So those that
 // share a landmark come one after another.
 fn attach(edit warnings: List<Warning>, landmark: Landmark, effect: Effect) {
+  claim every other: Effect {
+    warns_of(warnings, other) == (other == effect or warns_of(old warnings, other))
+  }
+
   if warnings.last()?.landmark == landmark {
     warnings[warnings.size - 1].effects.push(effect)
   } else {
