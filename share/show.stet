@@ -41,6 +41,10 @@ pub Show is Json
 
 pub fn Details.running_time(self) -> Seconds { @minutes * 60 }
 
+pub fn Timing.is_within(self, other: Timing) -> Bool {
+  other.earliest <= @earliest and @latest <= other.latest
+}
+
 // The time by which the effect is sure to have finished.
 pub fn Effect.over_by(self) -> Int { @timing.latest + @length }
 

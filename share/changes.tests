@@ -1,0 +1,50 @@
+import ./show { Timing }
+import ./sketches { CueSketch, effect, landmark, show_of, sketched }
+import ./staleness { is_out_of_date }
+
+// Checks what an edit to a small published show is called, and whether it marks the guide.
+fn check(how: How, is_marked: Bool, make_edit: fn(edit Show)) {
+  published = show_of([landmark("hat", 10, 20)], [effect("bang", 100, 110, :bang, :strong, 5)])
+  var current = copy published
+  make_edit(edit current)
+  expect between(published, current).map(it => it.how) == [how]
+  expect is_out_of_date(published, current) == is_marked and how.is_risky == is_marked
+}
+
+test "a change that could make a warning wrong puts the guide out of date" {
+  check(:effect_added, true, show => show.effects.push(effect("tap", 100, 110, :bang, :mild)))
+  check(:effect_stronger, true, show => show.effects[0].intensity = :intense)
+  check(:effect_longer, true, show => show.effects[0].length = 6)
+  check(:effect_other_kind, true, show => show.effects[0].kind = :noise)
+  check(:effect_reworded, true, show => show.effects[0].what = "gunshot")
+  check(:effect_moved, true, show => show.effects[0].timing.earliest = 99)
+  check(:effect_moved, true, show => show.effects[0].timing.latest = 111)
+  check(:landmark_removed, true, show => show.landmarks.clear())
+  check(:landmark_reworded, true, show => show.landmarks[0].what = "cap")
+  check(:landmark_moved, true, show => show.landmarks[0].timing.earliest = 9)
+  check(:landmark_moved, true, show => show.landmarks[0].timing.latest = 21)
+}
+
+test "a change that leaves every warning true doesn't" {
+  check(:effect_removed, false, show => show.effects.clear())
+  check(:effect_gentler, false, show => show.effects[0].intensity = :mild)
+  check(:effect_gentler, false, show => show.effects[0].length = 4)
+  check(:times_narrowed, false, show => show.effects[0].timing.latest = 105)
+  check(:times_narrowed, false, show => show.landmarks[0].timing.earliest = 15)
+  check(:landmark_added, false, show => show.landmarks.push(landmark("bow", 500, 510)))
+  check(:details_changed, false, show => show.details.minutes = 11)
+}
+
+test "the list explains every mark, and misses no change" (
+  cues: List<CueSketch>,
+  replacement: CueSketch,
+  place: u8,
+) {
+  var edited = copy cues
+  at = place % (cues.size + 1)
+  if at < cues.size { edited[at] = replacement } else { edited.push(replacement) }
+  (published, current) = (sketched(cues), sketched(edited))
+  found = between(published, current)
+  expect found.any(it => it.how.is_risky) == is_out_of_date(published, current)
+  expect found.is_empty() == (published == current)
+}
