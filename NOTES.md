@@ -37,3 +37,4 @@ What the theater can rely on:
 - Of the visible moments that come early enough, a warning uses the one that makes the longest possible wait shortest.
 - An effect's times say when it starts, and it also has a length. A calm stretch starts only once the effect must be over, and ends when the child's notice for the next one begins.
 - A gap of under a minute isn't called a calm stretch.
+- An account can save up to 40 children. A new child starts out being warned of everything.

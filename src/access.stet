@@ -2,9 +2,11 @@
 // test the user themselves.
 import calls
 import server/backend { User }
+import server/private_rows { Private }
+import ../share/child { Child }
 import ../share/roles { Role }
 import ../share/show { Show }
-import ./state { State }
+import ./state { SavedChild, State }
 
 pub type Action = go_backstage | edit_cues | publish | manage_people
 
@@ -43,4 +45,28 @@ pub fn all_shows(db: State, user: User) -> List<(Text, Show)> {
 pub fn show(db: State, user: User, id: Str, action: Action) -> Show {
   permit(user, action)
   db.shows.get(id) else fail calls.not_found("That show has been deleted.")
+}
+
+// ## Children
+
+// This is the only way to look inside a child's row. It returns none if that's another family's.
+pub fn own_child(user: User, stored: Private<SavedChild>) -> read SavedChild? {
+  from stored
+
+  claim if result is not none { stored.owner == user.id }
+
+  stored.read(private_rows.read_as(user.id))
+}
+
+pub fn child(db: State, user: User, id: Str) -> Child {
+  if db.children.get((user.id, id)) is some(stored) and own_child(user, stored) is some(found) {
+    return found.child
+  }
+
+  fail calls.not_found("That child isn't saved in your account.")
+}
+
+// The user's own children, by id.
+pub fn children(db: State, user: User) -> List<(Text, Child)> {
+  db.children.all().under(user.id).keys().map(((_, id)) => (id, child(db, user, id)))
 }

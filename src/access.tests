@@ -2,7 +2,9 @@ import calls { Edit }
 import server/access_test { Customer }
 import server/scenarios { TestClient, anonymous }
 import server/two_worlds
+import ../share/child { Child }
 import ./account { joined, signed_in }
+import ./children { maya, theo }
 import ./main { play }
 import ./cues
 import ./people { invited }
@@ -35,6 +37,23 @@ test "only an admin can tell what a member's email address is" with scenarios {
   })
 }
 
+test "nobody else, not even an admin, can tell what a family has saved about a child"
+    with scenarios {
+  set_time_limit(5m)
+  two_worlds.run(play, worlds => {
+    (ann, theater) = (joined("ann"), Theater())
+    outsiders = [joined("bo"), signed_in("admin"), anonymous()]
+    _ = worlds.secretly_either(
+      owner: ann,
+      outsiders: outsiders,
+      () => ann.post_call(Server.children.add(maya)),
+      () => ann.post_call(Server.children.add(theo)),
+    )
+
+    for outsider in outsiders { try_cue_calls(outsider, theater.show_id) }
+  })
+}
+
 // two_worlds can't make up a time such as 12:30, so each outsider sends these calls by hand.
 fn try_cue_calls(outsider: TestClient, show_id: Str) {
   (bow, gong) = (moment("A bow", "9:00", "9:00"), effect("A gong", "9:00", "9:00"))
@@ -57,6 +76,7 @@ fn set_up_users(name: Str) -> Customer {
   (manager, _) = invited("manager-{name}", :stage_manager)
   (coordinator, _) = invited("coordinator-{name}", :coordinator)
   (leaver, leaver_id) = invited("left-{name}", :stage_manager)
+  _ = user.send(Server.children.add(Child { ..maya, name: "{name}'s child" }))
   theater = Theater.run_by(manager)
   theater.change_effect("Thunder", it => it.what = "Thunder over {name}")
   theater.change_moment("The cat hides", it => it.what = "The cat hides from {name}")

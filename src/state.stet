@@ -1,8 +1,10 @@
 // What the server saves, and the rules that it follows. Rows are held in memory, and each change is
 // synced to a log on disk before the reply is sent.
 import server/members
+import server/private_rows { Private }
 import server/saved_state
 import server/store
+import ../share/child { Child }
 import ../share/roles { Role }
 import ../share/show { Show }
 
@@ -10,9 +12,15 @@ import ../share/show { Show }
 pub type UserName = Text
   where not it.is_blank() and it.char_count() <= 100, "Enter a name of up to 100 characters."
 
+// A family sees and sets all of `child`, so anything that's only for the server goes beside it.
+pub data SavedChild { child: Child }
+
 pub type State {
   pub names: store.Table<Text, UserName> = store.Table(),  // by user id
   pub shows: store.Table<Text, Show> = store.Table(),      // by id
+
+  // By their family's user id, and then their own.
+  pub children: store.Table<(Text, Text), Private<SavedChild>> = store.Table(),
 }
 
 pub State is store.Tables
@@ -37,7 +45,7 @@ pub State is saved_state.Stored {
   // This runs after every change, whichever mutation, job or sign-up made it. If a rule is broken,
   // nothing is saved.
   fn rules(before: State, after: State, edit tx: saved_state.Tx) {
-    State { names, shows } = after
+    State { names, shows, children } = after
     role = roles.with_rank(tx.role)
 
     only_own_name = names.all_changes(before.names, (member_id, _, _) => member_id == tx.user_id)
@@ -45,6 +53,12 @@ pub State is saved_state.Stored {
 
     may_edit_cues = shows.all_changes(before.shows, (_, _, _) => role is :stage_manager | :admin)
     tx.guard_rule("only a stage manager changes a show", may_edit_cues)
+
+    only_own_children = children.all_changes(before.children, ((family_id, _), _, child) => {
+      family_id == tx.user_id and (child?.owner else family_id) == family_id
+    })
+
+    tx.guard_rule("only their own family changes a child's limits", only_own_children)
   }
 
   // These are true of every row, and a release tests them on the rows that it starts with.

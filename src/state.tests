@@ -1,5 +1,6 @@
 // These tests break each rule in `State.rules` on purpose. The mutations never do, so nothing else
 // would notice if a rule were weakened or removed.
+import ../share/limits { Limits }
 import ../share/show { Details, Landmark, Timing }
 
 const play = Show { details: Details { title: "The Storm", synopsis: "", minutes: 30 } }
@@ -35,4 +36,13 @@ fn with_bow_at(latest: Int) -> Show {
 test "every cue is within its show's running time" {
   expect is_allowed(:stage_manager, db => db.shows.put("storm", with_bow_at(1_800)))
   expect not is_allowed(:stage_manager, db => db.shows.put("storm", with_bow_at(1_801)))
+}
+
+test "only their own family changes a child's limits" {
+  role = each(Role.all)
+  child = SavedChild { child: Child { name: "Maya", limits: Limits.strictest(30), what_helps: "" } }
+  expect is_allowed(role, db => db.children.put(("ann", "1"), Private("ann", child)))
+  expect not is_allowed(role, db => db.children.put(("bo", "1"), Private("bo", child)))
+  expect not is_allowed(role, db => db.children.put(("bo", "1"), Private("ann", child)))
+  expect not is_allowed(role, db => db.children.put(("ann", "1"), Private("bo", child)))
 }

@@ -4,6 +4,8 @@ import site
 import ./layout { Layout }
 import ./account_screen
 import ./backstage_screen
+import ./child_form
+import ./children_screen
 import ./cue_sheet_screen
 import ./home_screen
 import ./people_screen

@@ -40,6 +40,10 @@ pub view Shell(children: view()) in Layout {
           <Icon name={icons.ticket}/>
           "Shows"
         </a>
+        <a href="/children" aria-current={if @section == "children" { "page" }}>
+          <Icon name={icons.heart}/>
+          "Your children"
+        </a>
         if @allowed.has(:go_backstage) {
           <a href="/backstage" aria-current={if @section == "backstage" { "page" }}>
             <Icon name={icons.clipboard_list}/>

@@ -1,5 +1,9 @@
-// How the screens put times and lengths into words.
+// How the screens put times, lengths and limits into words.
+import ../../share/limits { Limit }
+import ../../share/ratings { Intensity, Kind, example }
 import ../../share/show_time { clock }
+
+pub const notice_choices: List<Int> = [10, 20, 30, 45, 60, 90, 120, 180, 300]
 
 pub fn between(from: Int, to: Int) -> Text {
   if from == to { clock(from) } else { "{clock(from)}–{clock(to)}" }
@@ -14,5 +18,26 @@ pub fn length(seconds: Int) -> Text {
   }
 }
 
+pub table limit(level: Limit) -> Str {
+  0    => "Always warn"
+  1    => "Warn above mild"
+  2    => "Warn above moderate"
+  3    => "Warn above strong"
+  else => "No warnings"
+}
+
+// Says what a limit means, by the examples on either side of it.
+pub fn limit_example(kind: Kind, level: Limit) -> Text {
+  if level == 0 {
+    return "We'll warn of every one, even {example(kind, :mild)}."
+  }
+
+  fine = example(kind, Intensity.all[level - 1])
+  above = Intensity.all.get(level) else return "Fine even with {fine}. We won't warn of these."
+  "Fine with {fine}. We'll warn of {example(kind, above)}, or more."
+}
+
 expect between(60, 60) == "1:00" and between(60, 95) == "1:00–1:35"
 expect length(45) == "45 sec" and length(120) == "2 min" and length(119) == "1 min 59 sec"
+expect limit_example(:bang, 0) == "We'll warn of every one, even a knock on a door."
+expect limit_example(:flash, 4) == "Fine even with a strobe light. We won't warn of these."

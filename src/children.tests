@@ -1,0 +1,96 @@
+import test_tabs { css }
+import server/scenarios { kill, start }
+import ../share/limits { Limits }
+import ./account { joined, signed_in }
+import ./main { play }
+
+with scenarios
+
+// She's fine with a slammed door, and with any darkness, but not with thunder or lightning.
+pub const maya = Child {
+  name: "Maya",
+  limits: Limits { bang: 2, noise: 3, darkness: 4, flash: 1, glare: 0, smoke: 2, notice: 30 },
+  what_helps: "Ear defenders on",
+}
+
+pub const theo = Child { name: "Theo", limits: Limits.strictest(60), what_helps: "" }
+
+test "a family saves a child's limits, changes them and removes them" with test_tabs {
+  play(() => {
+    ann = joined("ann")
+    tab = ann.open_tab("/")
+    tab.click("Your children")
+    tab.click("Add a child")
+    tab.type("Name or nickname", "Maya")
+    tab.click("Sudden bang: Moderate")
+    expect tab.is_visible("Fine with a door slamming. We'll warn of a balloon popping, or more.")
+    for level in [
+      "Loud noise: Strong",
+      "Darkness: Intense",
+      "Flashing light: Mild",
+      "Smoke or fog: Moderate",
+    ] {
+      tab.click(level)
+    }
+
+    tab.type("What helps them get ready? (optional)", "Ear defenders on")
+    tab.click("Save")
+    expect ann.send(Server.children.mine()).map(it => it.child) == [maya]
+    expect tab.texts(css("dd")) == [
+      "Warn above moderate",
+      "Warn above strong",
+      "No warnings",
+      "Warn above mild",
+      "Always warn",
+      "Warn above moderate",
+    ]
+
+    tab.click("Edit Maya")
+    tab.type("Time to get ready", "At least 2 min")
+    tab.click("Save")
+    expect tab.is_visible("Needs at least 2 min to get ready.")
+    tab.click("Remove Maya")
+    tab.click("Remove them")
+    expect tab.is_visible("Tell us what your child finds hard")
+  })
+}
+
+test "neither another family nor an admin can read, change or remove a child" {
+  play(() => {
+    ann = joined("ann")
+    id = ann.send(Server.children.add(maya))
+    for other in [joined("bo"), signed_in("admin")] {
+      expect other.send(Server.children.mine()).is_empty()
+      expect other.send(Server.children.one(id)) fails e and e.kind is :not_found
+      expect other.send(Server.children.change(id, Edit.of(maya, theo))) fails e
+        and e.kind is :not_found
+      expect other.send(Server.children.remove(Seen.of(OwnChild { id, child: maya }))) fails e
+        and e.kind is :not_found
+    }
+
+    kill()
+    start([])
+    expect ann.send(Server.children.one(id)).child == maya
+  })
+}
+
+test "one parent's old screen doesn't undo the other's change" {
+  play(() => {
+    ann = joined("ann")
+    id = ann.send(Server.children.add(maya))
+    stricter = Child { ..maya, limits: Limits.strictest(30) }
+    _ = ann.send(Server.children.change(id, Edit.of(maya, stricter)))
+    late = Edit.of(maya, Child { ..maya, name: "May" })
+    expect ann.send(Server.children.change(id, late)) fails e and e.code == "changed_elsewhere"
+  })
+}
+
+test "an account holds 40 children, and that doesn't limit anyone else" {
+  play(() => {
+    ann = joined("ann")
+    for _ in 0..40 { _ = ann.send(Server.children.add(maya)) }
+    expect ann.send(Server.children.add(maya)) fails e
+      and e.message == "One account can save up to 40 children."
+    _ = joined("bo").send(Server.children.add(theo))
+  })
+}
