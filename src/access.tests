@@ -64,6 +64,10 @@ fn try_cue_calls(outsider: TestClient, show_id: Str) {
 }
 
 // What a role may use comes after `except`, so that a route that's added later is refused too.
+const not_for_stage_managers = """
+  /_calls/people/* /_calls/publishing/* except /_calls/publishing/review /_calls/publishing/preview
+  """
+
 const not_for_coordinators = """
   /_calls/people/* /_calls/cues/* /_calls/shows/* except /_calls/shows/list /_calls/shows/one
   """
@@ -77,16 +81,17 @@ fn set_up_users(name: Str) -> Customer {
   (coordinator, _) = invited("coordinator-{name}", :coordinator)
   (leaver, leaver_id) = invited("left-{name}", :stage_manager)
   _ = user.send(Server.children.add(Child { ..maya, name: "{name}'s child" }))
-  theater = Theater.run_by(manager)
+  theater = Theater.run_by(manager, coordinator)
   theater.change_effect("Thunder", it => it.what = "Thunder over {name}")
   theater.change_moment("The cat hides", it => it.what = "The cat hides from {name}")
+  theater.publish()
   Customer {
     people: [user],
     staff: [copy admin, copy manager, copy coordinator],
-    staff_only: ["/_calls/people/*", "/_calls/shows/*", "/_calls/cues/*"],
+    staff_only: ["/_calls/people/*", "/_calls/shows/*", "/_calls/cues/*", "/_calls/publishing/*"],
     refused: [
       (signed_out, "/_calls/account/my_name"),
-      (manager, "/_calls/people/*"),
+      (manager, not_for_stage_managers),
       (coordinator, not_for_coordinators),
     ],
     leavers: [(leaver, admin.new_call(Server.people.set_disabled(leaver_id, true)))],

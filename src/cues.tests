@@ -23,7 +23,7 @@ test "a cue's times are in order, and within the show" {
 
 test "a show can't be cut short of its cues" {
   play(() => {
-    Theater { sam, show_id } = Theater()
+    Theater { sam, show_id, .. } = Theater()
     too_short = Edit.of(storm, Details { ..storm, minutes: 16 })
     expect sam.send(Server.shows.change_details(show_id, too_short)) fails e
       and e.message.contains("Some cues come later")
@@ -77,7 +77,7 @@ test "neither a coordinator nor a family can change a cue" {
   play(() => {
     theater = Theater()
     (show_id, thunder) = (theater.show_id, theater.effect("Thunder"))
-    for caller in [invited("cleo", :coordinator).0, joined("ann")] {
+    for caller in [copy theater.cleo, joined("ann")] {
       expect caller.send(Server.cues.add_effect(show_id, effect("A gong", "9:00", "9:00"))) fails e
         and e.kind is :forbidden
       expect caller.send(Server.cues.remove_effect(show_id, Seen.of(thunder))) fails e
@@ -94,7 +94,8 @@ fn column(tab: BrowserTab, number: Int) -> List<Text> {
 
 test "a coordinator reads every cue in running order, and has no buttons" with test_tabs {
   play(() => {
-    tab = invited("cleo", :coordinator).0.open_tab("/backstage/{Theater().show_id}")
+    theater = Theater()
+    tab = theater.cleo.open_tab("/backstage/{theater.show_id}")
     expect column(tab, 1) == [
       "The house lights go out",
       "The keeper lights a lamp",

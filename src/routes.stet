@@ -6,6 +6,7 @@ import ./account_mail
 import ./children
 import ./cues
 import ./people
+import ./publishing
 import ./reset
 import ./shows
 import ./state { database }
@@ -23,6 +24,7 @@ pub fn add(edit router: backend.Router) {
   children.add_routes(edit router)
   cues.add_routes(edit router)
   people.add_routes(edit router)
+  publishing.add_routes(edit router)
   reset.add_routes(edit router)
   shows.add_routes(edit router)
   backend.add_sign_out(edit router, database)

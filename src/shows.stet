@@ -1,17 +1,28 @@
 // The shows that the theater's staff are working on.
-import calls { Edit }
+import calls { Edit, Seen }
 import server/backend { Tx, User }
 import ../share/show { Details, Show }
 import ./access
+import ./publishing { Status }
 import ./state { State }
 
-pub data ListedShow { key id: Text, details: Details }
+pub data ListedShow {
+  key id: Text,
+  details: Details,
+  effect_count: Int,
+  landmark_count: Int,
+  status: Status,
+}
 
 // Gives the newest shows first.
 export query list(user: User, db: State) -> List<ListedShow> {
-  access.all_shows(db, user)
-    .reversed()
-    .map(((id, show)) => ListedShow { id, details: show.details })
+  access.all_shows(db, user).reversed().map(((id, show)) => ListedShow {
+    id,
+    details: show.details,
+    effect_count: show.effects.size,
+    landmark_count: show.landmarks.size,
+    status: publishing.status_of(show, db.guides.get(id)),
+  })
 }
 
 export mutation add(user: User, edit db: State, edit tx: Tx, details: Details) -> Text {
@@ -42,4 +53,16 @@ export mutation change_details(
 
   db.shows.put(id, show)
   show.details
+}
+
+// allow(mass-assignment): The show that's sent is only compared.
+export mutation delete(user: User, edit db: State, id: Text, seen: Seen<Show>) {
+  seen.check_unchanged(access.show(db, user, id, :edit_cues))
+  if db.guides.has(id) {
+    fail calls.invalid(
+      "Families are using this show's guide. A coordinator has to withdraw it first."
+    )
+  }
+
+  db.shows.remove(id)
 }

@@ -6,11 +6,14 @@ import server/saved_state
 import server/store
 import ../share/child { Child }
 import ../share/roles { Role }
-import ../share/show { Show }
+import ../share/show { Paragraph, Show }
 
 // A form shows the message that follows each `where`.
 pub type UserName = Text
   where not it.is_blank() and it.char_count() <= 100, "Enter a name of up to 100 characters."
+
+// `show` is a copy, as it stood when it was published, so later edits don't reach families unread.
+pub data Guide { show: Show, note: Paragraph, published_at: Moment, publisher_id: Text }
 
 // A family sees and sets all of `child`, so anything that's only for the server goes beside it.
 pub data SavedChild { child: Child }
@@ -18,6 +21,7 @@ pub data SavedChild { child: Child }
 pub type State {
   pub names: store.Table<Text, UserName> = store.Table(),  // by user id
   pub shows: store.Table<Text, Show> = store.Table(),      // by id
+  pub guides: store.Table<Text, Guide> = store.Table(),    // by their show's id
 
   // By their family's user id, and then their own.
   pub children: store.Table<(Text, Text), Private<SavedChild>> = store.Table(),
@@ -45,7 +49,7 @@ pub State is saved_state.Stored {
   // This runs after every change, whichever mutation, job or sign-up made it. If a rule is broken,
   // nothing is saved.
   fn rules(before: State, after: State, edit tx: saved_state.Tx) {
-    State { names, shows, children } = after
+    State { names, shows, guides, children } = after
     role = roles.with_rank(tx.role)
 
     only_own_name = names.all_changes(before.names, (member_id, _, _) => member_id == tx.user_id)
@@ -53,6 +57,15 @@ pub State is saved_state.Stored {
 
     may_edit_cues = shows.all_changes(before.shows, (_, _, _) => role is :stage_manager | :admin)
     tx.guard_rule("only a stage manager changes a show", may_edit_cues)
+
+    may_publish = guides.all_changes(before.guides, (_, _, _) => role is :coordinator | :admin)
+    tx.guard_rule("only an access coordinator publishes or withdraws a guide", may_publish)
+
+    is_true_copy = guides.all_changes(before.guides, (id, _, guide) => {
+      guide is none or guide?.show == shows.get(id)
+    })
+
+    tx.guard_rule("a guide is published from the cue sheet as it stands", is_true_copy)
 
     only_own_children = children.all_changes(before.children, ((family_id, _), _, child) => {
       family_id == tx.user_id and (child?.owner else family_id) == family_id
@@ -68,5 +81,16 @@ pub State is saved_state.Stored {
     })
 
     checks.guard_rule("every cue is within its show's running time", cues_fit)
+
+    // A guide with no show could never be marked as out of date.
+    guides_have_shows = after.shows.all_changes(before.shows, (id, _, show) => {
+      show is not none or not after.guides.has(id)
+    })
+      and after.guides.all_changes(
+        before.guides,
+        (id, _, guide) => guide is none or after.shows.has(id),
+      )
+
+    checks.guard_rule("a published guide's show exists", guides_have_shows)
   }
 }

@@ -5,10 +5,13 @@ import ../share/show { Details, Landmark, Timing }
 
 const play = Show { details: Details { title: "The Storm", synopsis: "", minutes: 30 } }
 
-// Returns whether the rules let Ann make this edit in this role, to a State that has one show.
+// Returns whether the rules let Ann make this edit in this role, to a State that has two shows. One
+// of them is published.
 fn is_allowed(role: Role, make_edit: fn(edit State)) -> Bool {
   var before = State {}
   before.shows.insert("storm", play)
+  before.shows.insert("published", play)
+  before.guides.insert("published", guide_to(play))
   var after = copy before, tx = saved_state.fake_tx("ann", Moment.epoch(), role.rank)
   make_edit(edit after)
   saved_state.run_rules(before, after, edit tx)
@@ -45,4 +48,24 @@ test "only their own family changes a child's limits" {
   expect not is_allowed(role, db => db.children.put(("bo", "1"), Private("bo", child)))
   expect not is_allowed(role, db => db.children.put(("bo", "1"), Private("ann", child)))
   expect not is_allowed(role, db => db.children.put(("ann", "1"), Private("bo", child)))
+}
+
+fn guide_to(show: Show) -> Guide {
+  Guide { show, note: "", published_at: Moment.epoch(), publisher_id: "ann" }
+}
+
+test "only an access coordinator publishes or withdraws a guide" {
+  role = each(Role.all)
+  may = role is :coordinator | :admin
+  expect is_allowed(role, db => db.guides.put("storm", guide_to(play))) == may
+  expect is_allowed(role, db => db.guides.remove("published")) == may
+}
+
+test "a guide is published from the cue sheet as it stands" {
+  expect not is_allowed(:admin, db => db.guides.put("storm", guide_to(with_bow_at(60))))
+  expect not is_allowed(:admin, db => db.guides.put("another", guide_to(play)))
+}
+
+test "a published guide's show exists" {
+  expect not is_allowed(:admin, db => db.shows.remove("published"))
 }

@@ -1,5 +1,5 @@
-// The theater that most scenes are set in. Sam is its stage manager, and The Storm runs for 30
-// minutes:
+// The theater that most scenes are set in. Sam is its stage manager, Cleo is its access
+// coordinator, and The Storm runs for 30 minutes:
 //
 //      0:20 to  0:30  effect  The house lights go out   darkness, strong, 15 s
 //      4:00 to  5:00  moment  The keeper lights a lamp
@@ -8,7 +8,7 @@
 //     14:00 to 14:40  moment  The cat hides
 //     15:00 to 16:00  effect  Thunder                   bang, intense, 10 s
 //     15:30 to 16:30  effect  Lightning                 flash, strong, 20 s
-import calls { Edit }
+import calls { Edit, Seen }
 import server/scenarios { TestClient }
 import ../share/entries { EffectEntry, LandmarkEntry }
 import ../share/ratings { Intensity, Kind }
@@ -16,11 +16,12 @@ import ../share/show { Details, Effect, Landmark, Show }
 import ../share/show_time { ShowTime }
 import ./cues
 import ./people { invited }
+import ./publishing { Review }
 import ./shows
 
 pub const storm = Details { title: "The Storm", synopsis: "A night at sea.", minutes: 30 }
 
-pub data Theater { sam: TestClient, show_id: Text }
+pub data Theater { sam: TestClient, cleo: TestClient, show_id: Text }
 
 pub fn at(time: Str) -> ShowTime { ShowTime.read(time) else panic("that isn't a time") }
 
@@ -39,11 +40,13 @@ pub fn effect(
   EffectEntry { what, earliest: at(earliest), latest: at(latest), length, kind, intensity }
 }
 
-pub fn Theater.new() -> Theater { Theater.run_by(invited("sam", :stage_manager).0) }
+pub fn Theater.new() -> Theater {
+  Theater.run_by(invited("sam", :stage_manager).0, invited("cleo", :coordinator).0)
+}
 
 // The cues are added out of order, as they would be over several rehearsals.
-pub fn Theater.run_by(sam: TestClient) -> Theater {
-  theater = Theater { sam, show_id: sam.send(Server.shows.add(storm)) }
+pub fn Theater.run_by(sam: TestClient, cleo: TestClient) -> Theater {
+  theater = Theater { sam, cleo, show_id: sam.send(Server.shows.add(storm)) }
   theater.add_moment(moment("The cat hides", "14:00", "14:40"))
   theater.add_moment(moment("The keeper lights a lamp", "4:00", "5:00"))
   theater.add_moment(moment("The keeper puts on a coat", "12:00", "13:00"))
@@ -85,4 +88,15 @@ pub fn Theater.change_moment(self, what: Str, change: fn(edit LandmarkEntry)) {
   change(edit entry)
   edited = Edit.of(LandmarkEntry(saved), entry)
   _ = @sam.send(Server.cues.change_landmark(@show_id, saved.id, edited))
+}
+
+pub fn Theater.review(self) -> Review { @cleo.send(Server.publishing.review(@show_id)) }
+
+pub fn Theater.publish(self, note: Str = "") {
+  @cleo.send(Server.publishing.publish(Seen.of(@review().proposal), note))
+}
+
+pub fn Theater.withdraw(self) {
+  edition = @review().proposal.edition else panic("it isn't published")
+  @cleo.send(Server.publishing.withdraw(@show_id, Seen.of(edition)))
 }

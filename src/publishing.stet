@@ -1,0 +1,79 @@
+// How a coordinator reviews a cue sheet, and publishes it as a guide.
+import calls { Seen }
+import server/backend { Tx, User }
+import ../share/changes { Change }
+import ../share/limits { Limits, Notice }
+import ../share/plan { Plan }
+import ../share/show { Paragraph, Show }
+import ../share/staleness
+import ./access
+import ./account
+import ./state { Guide, State }
+
+pub type Status = unpublished | up_to_date | has_harmless_changes | out_of_date
+
+pub fn status_of(show: Show, published: Guide?) -> Status {
+  guide = published else return :unpublished
+  if staleness.is_out_of_date(guide.show, show) { return :out_of_date }
+  if guide.show == show { :up_to_date } else { :has_harmless_changes }
+}
+
+// The guide that families have now.
+pub data Edition { note: Paragraph, published_at: Moment, published_by: Text }
+
+// All that a decision to publish rests on: the cues, and the guide that they'd replace.
+pub data Proposal { show_id: Text, show: Show, edition: Edition? }
+
+pub data Review { proposal: Proposal, status: Status, changes: List<Change> }
+
+fn edition_of(db: State, guide: Guide) -> Edition {
+  Edition {
+    note: guide.note,
+    published_at: guide.published_at,
+    published_by: account.name_of(db, guide.publisher_id),
+  }
+}
+
+fn proposal_of(db: State, show_id: Str, show: Show) -> Proposal {
+  Proposal { show_id, show, edition: db.guides.get(show_id).map(guide => edition_of(db, guide)) }
+}
+
+export query review(user: User, db: State, show_id: Text) -> Review {
+  show = access.show(db, user, show_id, :go_backstage)
+  published = db.guides.get(show_id)
+  Review {
+    proposal: proposal_of(db, show_id, show),
+    status: status_of(show, published),
+    changes: if published is some(guide) { changes.between(guide.show, show) } else { [] },
+  }
+}
+
+// What the cue sheet, as it stands, would tell a child who has to be warned of everything.
+export query preview(user: User, db: State, show_id: Text, notice: Notice) -> Plan {
+  plan.make(access.show(db, user, show_id, :go_backstage), Limits.strictest(notice))
+}
+
+// allow(mass-assignment): The show that's sent is only compared. The guide copies the saved one.
+export mutation publish(
+  user: User,
+  edit db: State,
+  edit tx: Tx,
+  seen: Seen<Proposal>,
+  note: Paragraph,
+) {
+  show_id = seen.value.show_id
+  show = access.show(db, user, show_id, :publish)
+  seen.check_unchanged(
+    proposal_of(db, show_id, show),
+    message: "The cues or the guide changed while you were reading. Look again before you publish.",
+  )
+
+  db.guides.put(show_id, Guide { show, note, published_at: tx.now, publisher_id: user.id })
+}
+
+export mutation withdraw(user: User, edit db: State, show_id: Text, seen: Seen<Edition>) {
+  access.permit(user, :publish)
+  guide = db.guides.get(show_id) else return
+  seen.check_unchanged(edition_of(db, guide))
+  db.guides.remove(show_id)
+}

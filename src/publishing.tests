@@ -1,0 +1,74 @@
+import server/scenarios
+import ./main { play }
+import ./people { invited }
+import ./shows
+import ./theater { Theater, effect, moment }
+
+with scenarios
+
+test "a guide's status follows its cue sheet" {
+  play(() => {
+    theater = Theater()
+    expect theater.review().status is :unpublished
+    theater.publish()
+    expect theater.review().status is :up_to_date
+    theater.add_moment(moment("A bow", "29:00", "29:30"))
+    expect theater.review().status is :has_harmless_changes
+    theater.change_effect("A door slams", it => it.intensity = :strong)
+    expect theater.review().status is :out_of_date
+    expect theater.sam.send(Server.shows.list())[0].status is :out_of_date
+    theater.publish()
+    expect theater.review().status is :up_to_date and theater.review().changes.is_empty()
+  })
+}
+
+test "a cue sheet isn't published if it changed after the coordinator read it" {
+  play(() => {
+    theater = Theater()
+    read = Seen.of(theater.review().proposal)
+    theater.add_effect(effect("A cannon", "20:00", "21:00"))
+    expect theater.cleo.send(Server.publishing.publish(read, "")) fails e
+      and e.message.contains("Look again before you publish.")
+    expect theater.review().status is :unpublished
+  })
+}
+
+test "a late press doesn't undo another coordinator's decision" {
+  play(() => {
+    (theater, cora) = (Theater(), invited("cora", :coordinator).0)
+    theater.publish("First")
+    read = copy theater.review().proposal
+    theater.publish("Second")
+    first = Seen.of(read.edition else never)
+    expect cora.send(Server.publishing.withdraw(theater.show_id, first)) fails e
+      and e.code == "changed_elsewhere"
+    expect cora.send(Server.publishing.publish(Seen.of(read), "Third")) fails e
+      and e.code == "changed_elsewhere"
+    expect theater.review().proposal.edition?.note == "Second"
+  })
+}
+
+test "a stage manager can't publish or withdraw a guide" {
+  play(() => {
+    theater = Theater()
+    theater.publish()
+    proposal = copy theater.review().proposal
+    expect theater.sam.send(Server.publishing.publish(Seen.of(proposal), "")) fails e
+      and e.message == "Only an access coordinator can publish or withdraw a guide."
+    withdrawing = Server.publishing.withdraw(theater.show_id, Seen.of(proposal.edition else never))
+    expect theater.sam.send(withdrawing) fails e and e.kind is :forbidden
+  })
+}
+
+test "a show can only be deleted once its guide has been withdrawn" {
+  play(() => {
+    theater = Theater()
+    theater.publish()
+    deleting = Server.shows.delete(theater.show_id, Seen.of(theater.show()))
+    expect theater.sam.send(deleting) fails e and e.message.contains("withdraw")
+    theater.withdraw()
+    expect theater.cleo.send(deleting) fails e and e.kind is :forbidden
+    theater.sam.send(deleting)
+    expect theater.review() fails e and e.message == "That show has been deleted."
+  })
+}
