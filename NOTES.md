@@ -38,3 +38,5 @@ What the theater can rely on:
 - An effect's times say when it starts, and it also has a length. A calm stretch starts only once the effect must be over, and ends when the child's notice for the next one begins.
 - A gap of under a minute isn't called a calm stretch.
 - An account can save up to 40 children. A new child starts out being warned of everything.
+- A family with no child saved gets a guide that warns of everything, with 30 seconds' notice.
+- A guide that's out of date can still be read. It says what sorts of change were made, and how many of the changed effects are above the child's limits.

@@ -6,7 +6,7 @@ import server/private_rows { Private }
 import ../share/child { Child }
 import ../share/roles { Role }
 import ../share/show { Show }
-import ./state { SavedChild, State }
+import ./state { Guide, SavedChild, State }
 
 pub type Action = go_backstage | edit_cues | publish | manage_people
 
@@ -45,6 +45,20 @@ pub fn all_shows(db: State, user: User) -> List<(Text, Show)> {
 pub fn show(db: State, user: User, id: Str, action: Action) -> Show {
   permit(user, action)
   db.shows.get(id) else fail calls.not_found("That show has been deleted.")
+}
+
+// ## Guides
+// Everyone who is signed in may read these.
+
+pub fn all_guides(db: State) -> List<(Text, Guide)> { db.guides.all().to_list() }
+
+pub fn guide(db: State, show_id: Str) -> Guide {
+  db.guides.get(show_id) else fail calls.not_found("There's no published guide for that show.")
+}
+
+// The cue sheet as it now stands, to compare with its guide. A family mustn't be sent its words.
+pub fn show_behind(db: State, guide_id: Str) -> Show {
+  db.shows.get(guide_id) else panic("a published guide's show exists")
 }
 
 // ## Children

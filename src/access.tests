@@ -17,6 +17,9 @@ test "each route keeps users apart" with scenarios {
   access_test.run(play, set_up_users, [
     :shared("/_calls/account/join"),
     :shared("/_calls/reset/*"),
+    // Every family reads the same guides. A test below checks that these keep children apart.
+    :shared_reply("POST /_calls/guides/list"),
+    :shared_input("POST /_calls/guides/one", "show_id"),
   ])
 }
 
@@ -42,6 +45,7 @@ test "nobody else, not even an admin, can tell what a family has saved about a c
   set_time_limit(5m)
   two_worlds.run(play, worlds => {
     (ann, theater) = (joined("ann"), Theater())
+    theater.publish()
     outsiders = [joined("bo"), signed_in("admin"), anonymous()]
     _ = worlds.secretly_either(
       owner: ann,
@@ -51,6 +55,23 @@ test "nobody else, not even an admin, can tell what a family has saved about a c
     )
 
     for outsider in outsiders { try_cue_calls(outsider, theater.show_id) }
+  })
+}
+
+test "a family can't tell what an unpublished cue says" with scenarios {
+  set_time_limit(5m)
+  two_worlds.run(play, worlds => {
+    (ann, theater) = (joined("ann"), Theater())
+    theater.publish()
+    (sam, show_id) = (theater.sam, theater.show_id)
+    _ = worlds.secretly_either(
+      owner: sam,
+      outsiders: [ann],
+      () => sam.post_call(Server.cues.add_effect(show_id, effect("A cannon", "9:00", "9:00"))),
+      () => sam.post_call(Server.cues.add_effect(show_id, effect("A pistol", "9:00", "9:00"))),
+    )
+
+    try_cue_calls(ann, show_id)
   })
 }
 

@@ -5,6 +5,7 @@ import ./account
 import ./account_mail
 import ./children
 import ./cues
+import ./guides
 import ./people
 import ./publishing
 import ./reset
@@ -23,6 +24,7 @@ pub fn add(edit router: backend.Router) {
   account.add_routes(edit router)
   children.add_routes(edit router)
   cues.add_routes(edit router)
+  guides.add_routes(edit router)
   people.add_routes(edit router)
   publishing.add_routes(edit router)
   reset.add_routes(edit router)
