@@ -52,3 +52,25 @@ fieldset[name=code] { display: contents }
 }
 
 .field-row { display: grid; grid-template-columns: repeat(auto-fit, minmax(8rem, 1fr)); gap: 1rem }
+
+/* A warning has the same number in the list and on the timeline. */
+.step-number {
+  display: grid;
+  place-items: center;
+  width: 1.7em;
+  height: 1.7em;
+  border-radius: 50%;
+  background: var(--primary);
+  color: var(--primary-foreground);
+  font-weight: 650;
+  text-decoration: none;
+  print-color-adjust: exact;
+}
+
+@media print { .screen-only { display: none !important } }
+
+/* A row of links, of which one is the current screen. */
+.pills { display: flex; flex-wrap: wrap; gap: .25rem; width: fit-content; padding: .25rem; border-radius: 1.4rem; background: var(--secondary) }
+.pills a { padding: .4rem 1rem; border-radius: 1.2rem; color: var(--muted-foreground); text-decoration: none }
+.pills a:hover { color: var(--foreground) }
+.pills a[aria-current] { background: var(--card); color: var(--foreground); font-weight: 600; box-shadow: 0 1px 2px #0002 }

@@ -1,6 +1,7 @@
 import calls { Seen }
 import tasks
-import server/scenarios { TestClient, anonymous, kill, start }
+import test_tabs { BrowserTab, css }
+import server/scenarios { TestClient, anonymous, becomes_true, kill, start }
 import ./account { joined }
 import ./children { maya, theo }
 import ./cues
@@ -81,5 +82,77 @@ test "if an effect is added while the guide is being published, it's never misse
     })
 
     expect read(ann, theater).caution?.surprises_above_limits == 1
+  })
+}
+
+// ## Through the page
+
+pub fn open_guide(theater: Theater) -> BrowserTab {
+  theater.publish("The foyer is quiet.")
+  ann_with_children().open_tab("/shows/{theater.show_id}")
+}
+
+test "each child gets their own warnings, worked out from the tightest timing" with test_tabs {
+  play(() => {
+    tab = open_guide(Theater())
+    expect tab.is_visible("From the theater: The foyer is quiet.")
+    expect tab.is_visible("To get ready: Ear defenders on")
+
+    // The cat may hide only 20 seconds before the thunder, but 50 before the lightning.
+    expect tab.texts(css(".landmark h3")) == ["The keeper puts on a coat", "The cat hides"]
+    expect tab.texts(css(".landmark p")) == ["At 12:00–13:00", "At 14:00–14:40"]
+    expect tab.texts(css(".warnings strong")) == ["Thunder", "Lightning"]
+    expect tab.texts(css(".warnings .when"))
+      == ["Comes 2 min to 4 min later", "Comes 50 sec to 2 min 30 sec later"]
+    expect tab.texts(css("#warning-1 .about > *")) == ["Sudden bang", "Intense", "Lasts 10 sec"]
+    expect tab.count(css(".announcements")) == 0
+    tab.click(css("summary", text: "2 other effects are within Maya's limits"))
+    expect tab.texts(css("details strong")) == ["The house lights go out", "A door slams"]
+
+    // Theo needs a whole minute, so the cat is no use to him.
+    tab.click("Theo")
+    expect tab.texts(css(".announcements strong")) == ["The house lights go out"]
+    expect tab.texts(css(".announcements .when")) == ["At 0:20–0:30"]
+    expect tab.texts(css(".landmark h3"))
+      == ["The keeper lights a lamp", "The keeper puts on a coat"]
+    expect tab.texts(css("#warning-1 .when")) == ["Comes 1 min to 3 min later"]
+    expect tab.texts(css("#warning-2 strong")) == ["Thunder", "Lightning"]
+  })
+}
+
+test "an open guide is marked as soon as an effect is strengthened" with test_tabs {
+  play(() => {
+    theater = Theater()
+    tab = open_guide(theater)
+    expect not tab.is_visible("This guide is out of date")
+    theater.change_effect("A door slams", it => it.intensity = :strong)
+    expect becomes_true(2s, () => tab.is_visible("This guide is out of date"))
+    expect tab.is_visible("1 new or changed effect is above Maya's limits.")
+    expect tab.texts(css(".out-of-date li")) == ["Stronger effect"]
+
+    tab.visit("/")
+    expect tab.is_visible("Guide is out of date") and tab.is_visible("Maya: see what has changed")
+    theater.publish()
+    expect becomes_true(2s, () => not tab.is_visible("Guide is out of date"))
+    expect tab.texts(css(".outlooks a"))
+      == ["Maya: 3 effects to be ready for", "Theo: 4 effects to be ready for"]
+  })
+}
+
+test "a new family sees every effect, adds a child, and comes back to that child's guide"
+    with test_tabs {
+  play(() => {
+    Theater().publish()
+    tab = joined("bo").open_tab("/")
+    tab.click("The Storm")
+    expect tab.count(css(".effects li")) == 4
+    tab.click("Add your child")
+    tab.type("Name or nickname", "Kit")
+    for kind in ["Sudden bang", "Darkness", "Flashing light"] { tab.click("{kind}: Intense") }
+    tab.click("Save")
+    expect tab.is_visible("Kit's guide")
+      and tab.is_visible("This guide has nothing to warn you of.")
+    tab.click("Shows")
+    expect tab.texts(css(".outlooks a")) == ["Kit: nothing above their limits"]
   })
 }

@@ -1,11 +1,55 @@
 // The shows that have a published guide.
-import icons
+import icons { Icon }
+import ../../src/children
+import ../../src/guides { ListedGuide }
 import ./layout { Empty, Shell }
 
 view HomeScreen() at "/" in Shell {
+  live listed = await Server.guides.list()
+  live family = await Server.children.mine()
+
   <title>"Shows"</title>
-  <h1>"What's on"</h1>
-  <Empty icon={icons.ticket} title="No guides yet">
-    <p>"Each show appears here once the theater has published its sensory guide."</p>
-  </Empty>
+  <header>
+    <hgroup>
+      <h1>"What's on"</h1>
+      <p>"Open a show to see what's coming, and what to watch for just before."</p>
+    </hgroup>
+    if @family.is_empty() {
+      <a class="button primary" href="/children/new"><Icon name={icons.heart}/>"Add your child"</a>
+    }
+  </header>
+  if @listed.is_empty() {
+    <Empty icon={icons.ticket} title="No guides yet">
+      <p>"Each show appears here once the theater has published its sensory guide."</p>
+    </Empty>
+  }
+  <ul class="tiles">
+    for guide in @listed { <GuideTile guide={guide}/> }
+  </ul>
+}
+
+view GuideTile(guide: ListedGuide) {
+  <li class="card tile">
+    <h2><a href="/shows/{guide.id}">{guide.details.title}</a></h2>
+    <p class="row muted">
+      <span>{guide.details.minutes.with_noun("minute", "minutes")}</span>
+      if guide.is_out_of_date { <span class="badge warning">"Guide is out of date"</span> }
+    </p>
+    <p class="synopsis">{guide.details.synopsis}</p>
+    <div class="outlooks">
+      for outlook in guide.outlooks {
+        <a href="/shows/{guide.id}?child={outlook.child_id}">
+          <strong>"{outlook.name}: "</strong>
+          // An old count could say that there's nothing to fear when there is.
+          if guide.is_out_of_date {
+            "see what has changed"
+          } else if outlook.effect_count == 0 {
+            "nothing above their limits"
+          } else {
+            "{outlook.effect_count.with_noun("effect", "effects")} to be ready for"
+          }
+        </a>
+      }
+    </div>
+  </li>
 }

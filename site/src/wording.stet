@@ -1,6 +1,8 @@
 // How the screens put times, lengths and limits into words.
 import ../../share/limits { Limit }
+import ../../share/plan
 import ../../share/ratings { Intensity, Kind, example }
+import ../../share/show { Effect, Landmark }
 import ../../share/show_time { clock }
 
 pub const notice_choices: List<Int> = [10, 20, 30, 45, 60, 90, 120, 180, 300]
@@ -16,6 +18,11 @@ pub fn length(seconds: Int) -> Text {
     (minutes, 0) => "{minutes} min"
     (minutes, rest) => "{minutes} min {rest} sec"
   }
+}
+
+pub fn wait(landmark: Landmark, effect: Effect) -> Text {
+  (shortest, longest) = (plan.shortest_wait(landmark, effect), plan.longest_wait(landmark, effect))
+  if shortest == longest { length(shortest) } else { "{length(shortest)} to {length(longest)}" }
 }
 
 pub table limit(level: Limit) -> Str {

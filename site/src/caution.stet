@@ -1,0 +1,27 @@
+// The notice on a guide that's out of date.
+import icons { Icon }
+import ../../src/guides { Caution }
+
+pub view OutOfDate(caution: Caution, child_name: Text?) {
+  live count = caution.surprises_above_limits
+
+  <div class="out-of-date" role="alert">
+    <Icon name={icons.triangle_alert}/>
+    <div>
+      <h2>"This guide is out of date"</h2>
+      <p>
+        "The show has changed since it was published, so a warning may be missing or late, and a calm stretch may not be calm. Please check again before you go, or ask the theater."
+      </p>
+      if child_name is some(name) and @count > 0 {
+        <p>
+          <strong>
+            "{@count.with_noun("new or changed effect is", "new or changed effects are")} above {name}'s limits."
+          </strong>
+        </p>
+      }
+      <ul aria-label="What has changed">
+        for how in caution.reasons key how { <li>{how.label}</li> }
+      </ul>
+    </div>
+  </div>
+}

@@ -1,0 +1,96 @@
+// One show's guide, for one of the family's children.
+import icons { Icon }
+import locale
+import ../../src/children { OwnChild }
+import ../../src/guides { FamilyGuide }
+import ./caution { OutOfDate }
+import ./layout { Shell }
+import ./plan_views { Announcements, EffectList, Warnings }
+import ./wording
+
+view GuideScreen(id: Text, child: Text? = none) at "/shows/{id}" in Shell {
+  live guide = await Server.guides.one(id, child)
+  live family = await Server.children.mine()
+  live details = @guide.details
+
+  <title>"Guide to {@details.title}"</title>
+  <header>
+    <hgroup>
+      <h1>{@details.title}</h1>
+      <p>
+        "{@details.minutes.with_noun("minute", "minutes")} · Guide published {locale.date_time(@guide.published_at)}"
+      </p>
+    </hgroup>
+    <div class="row screen-only">
+      <button on.click={Window.print()}><Icon name={icons.printer}/>"Print"</button>
+    </div>
+  </header>
+  if @guide.caution is some(caution) {
+    <OutOfDate caution={caution} child_name={@guide.child?.child.name}/>
+  }
+  if not @details.synopsis.is_blank() { <p class="synopsis">{@details.synopsis}</p> }
+  if not @guide.note.is_blank() {
+    <p class="note"><strong>"From the theater: "</strong>{@guide.note}</p>
+  }
+  <section>
+    <ForWhom show_id={id} chosen={@guide.child} family={@family}/>
+  </section>
+  <WhatToWatchFor guide={@guide}/>
+}
+
+view ForWhom(show_id: Text, chosen: OwnChild?, family: [OwnChild]) {
+  if chosen is some(own) {
+    <header>
+      <hgroup>
+        <h2 class="whose">"{own.child.name}'s guide"</h2>
+        <p>
+          "Each warning gives at least {wording.length(own.child.limits.notice)} to get ready. "
+          <a class="screen-only" href="/children/{own.id}/edit">"Change limits"</a>
+        </p>
+      </hgroup>
+      if family.size > 1 {
+        <nav class="pills" aria-label="Whose guide">
+          for it in family {
+            <a href="/shows/{show_id}?child={it.id}" aria-current={if it.id == own.id { "page" }}>
+              {it.child.name}
+            </a>
+          }
+        </nav>
+      }
+    </header>
+  } else {
+    <header>
+      <hgroup>
+        <h2 class="whose">"The full guide"</h2>
+        <p>
+          "This warns of every effect, however mild. Add your child to see only what matters to them."
+        </p>
+      </hgroup>
+      <a class="button screen-only" href="/children/new?show={show_id}">"Add your child"</a>
+    </header>
+  }
+}
+
+view WhatToWatchFor(guide: FamilyGuide) {
+  live plan = guide.plan
+  live has_any = not @plan.announced.is_empty() or not @plan.warnings.is_empty()
+
+  <section>
+    <h2>"What to watch for"</h2>
+    if not @has_any {
+      <p class="muted">"This guide has nothing to warn you of."</p>
+    } else if guide.child?.child.what_helps is some(help) and not help.is_blank() {
+      <p class="note"><strong>"To get ready: "</strong>{help}</p>
+    }
+    if not @plan.announced.is_empty() { <Announcements effects={@plan.announced}/> }
+    <Warnings warnings={@plan.warnings}/>
+    if guide.child is some(own) and not guide.within_limits.is_empty() {
+      <details class="screen-only">
+        <summary>
+          "{guide.within_limits.size.with_noun("other effect is", "other effects are")} within {own.child.name}'s limits"
+        </summary>
+        <EffectList effects={guide.within_limits}/>
+      </details>
+    }
+  </section>
+}
