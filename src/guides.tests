@@ -156,3 +156,28 @@ test "a new family sees every effect, adds a child, and comes back to that child
     expect tab.texts(css(".outlooks a")) == ["Kit: nothing above their limits"]
   })
 }
+
+fn style_of(tab: BrowserTab, selector: Str) -> Text {
+  tab.attribute(css(selector), "style") else ""
+}
+
+test "the timeline shows each child's calm stretches, effects and warnings in their places"
+    with test_tabs {
+  play(() => {
+    // Maya's first effect may start at 15:00, less 30 seconds' notice. Her last is over by 16:50.
+    tab = open_guide(Theater())
+    expect tab.texts(css(".calm-list strong")) == ["0:00–14:30", "16:50–30:00"]
+    expect tab.texts(css(".calm-list span")) == ["14 min 30 sec", "13 min 10 sec"]
+    expect tab.is_visible("27 min 40 sec of the 30 min is calm:")
+    expect style_of(tab, ".calm-lane .bar:last-child") == "left: 56.11%; width: 43.88%;"
+    expect style_of(tab, ".lane.kind-bang .bar") == "left: 50%; width: 3.88%;"
+    expect style_of(tab, ".marks a:first-child") == "left: 40%;"
+    expect style_of(tab, ".axis span:nth-child(4)") == "left: 50%;"
+    expect tab.count(css(".lane")) == 3
+
+    tab.click("Theo")
+    expect tab.texts(css(".calm-list strong")) == ["0:45–5:00", "7:02–14:00", "16:50–30:00"]
+    expect tab.count(css(".lane.kind-bang .bar")) == 2
+      and tab.count(css(".lane.kind-darkness .bar")) == 1
+  })
+}

@@ -6,6 +6,7 @@ import ../../src/guides { FamilyGuide }
 import ./caution { OutOfDate }
 import ./layout { Shell }
 import ./plan_views { Announcements, EffectList, Warnings }
+import ./timeline { Timeline }
 import ./wording
 
 view GuideScreen(id: Text, child: Text? = none) at "/shows/{id}" in Shell {
@@ -34,6 +35,7 @@ view GuideScreen(id: Text, child: Text? = none) at "/shows/{id}" in Shell {
   }
   <section>
     <ForWhom show_id={id} chosen={@guide.child} family={@family}/>
+    <Timeline plan={@guide.plan} details={@details}/>
   </section>
   <WhatToWatchFor guide={@guide}/>
 }
