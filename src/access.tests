@@ -90,7 +90,7 @@ const not_for_stage_managers = """
   """
 
 const not_for_coordinators = """
-  /_calls/people/* /_calls/cues/* /_calls/shows/* except /_calls/shows/list /_calls/shows/one
+  /_calls/people/* /_calls/cues/* /_calls/shows/* except /_calls/shows/list
   """
 
 // This is called for each of two users, on one server. If the test can't make an export work, it

@@ -112,7 +112,7 @@ test "a coordinator reads every cue in running order, and has no buttons" with t
     expect column(tab, 3)[..3] == ["Darkness", "Visible moment", "Sudden bang"]
     expect column(tab, 4) == ["Strong", "Moderate", "Intense", "Strong"]
     expect column(tab, 5) == ["15 sec", "2 sec", "10 sec", "20 sec"]
-    for button in ["Add an effect", "Edit Thunder", "Remove Thunder", "Edit details"] {
+    for button in ["Add an effect", "Edit Thunder", "Remove Thunder", "More"] {
       expect not tab.is_visible(button)
     }
   })
@@ -167,6 +167,7 @@ test "a stage manager adds, edits and removes cues, and renames the show" with t
     }
 
     expect column(tab, 4) == ["Strong", "Mild", "Strong"] and column(tab, 1).size == 6
+    tab.click("More")
     tab.click("Edit details")
     tab.type("Title", "The Tempest")
     tab.click("Save")

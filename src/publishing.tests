@@ -1,4 +1,5 @@
-import server/scenarios
+import test_tabs { css, wait }
+import server/scenarios { becomes_true }
 import ./main { play }
 import ./people { invited }
 import ./shows
@@ -70,5 +71,67 @@ test "a show can only be deleted once its guide has been withdrawn" {
     expect theater.cleo.send(deleting) fails e and e.kind is :forbidden
     theater.sam.send(deleting)
     expect theater.review() fails e and e.message == "That show has been deleted."
+  })
+}
+
+// ## Through the page
+
+test "a coordinator publishes, reads what has changed since, and withdraws" with test_tabs {
+  play(() => {
+    theater = Theater()
+    tab = theater.cleo.open_tab("/backstage/{theater.show_id}/guide")
+    tab.type("A note for families (optional)", "The foyer is quiet.")
+    tab.click("Publish")
+    expect tab.is_visible("The guide that families have matches the cue sheet.")
+
+    theater.add_moment(moment("A bow", "29:00", "29:30"))
+    theater.add_effect(effect("A cannon", "20:00", "21:00"))
+    tab.visit("/backstage")
+    expect tab.texts(css(".tile p"))
+      == ["30 minutes · 5 effects · 4 moments", "Guide is out of date"]
+    tab.visit("/backstage/{theater.show_id}/guide")
+    expect tab.texts(css(".changes div")) == ["A cannon", "A bow"]
+    expect tab.texts(css(".changes .badge")) == ["New effect", "New visible moment"]
+    tab.click("Publish again")
+    expect theater.review().status is :up_to_date
+    expect theater.review().proposal.edition?.note == "The foyer is quiet."
+
+    tab.click("Withdraw")
+    tab.click("Withdraw it")
+    expect tab.is_visible("Not published")
+  })
+}
+
+test "Publish is stopped once if a cue changed while the coordinator was reading" with test_tabs {
+  play(() => {
+    theater = Theater()
+    tab = theater.cleo.open_tab("/backstage/{theater.show_id}/guide")
+    theater.add_effect(effect("A cannon", "15:10", "15:20"))
+    expect becomes_true(2s, () => tab.is_visible("A cannon"))
+    wait(1s)
+    tab.click("Publish")
+    expect tab.has_text(css("body"), "has changed since")
+      and theater.review().status is :unpublished
+    tab.click("Publish")
+    expect theater.review().status is :up_to_date
+  })
+}
+
+test "a stage manager sees where a closer moment would help, but can't publish" with test_tabs {
+  play(() => {
+    theater = Theater()
+    theater.add_effect(effect("A cannon", "20:00", "21:00"))
+    tab = theater.sam.open_tab("/backstage/{theater.show_id}/guide")
+    expect not tab.is_visible("Publish")
+    expect tab.texts(css(".long-waits li")) == ["A cannon: a wait of 5 min 20 sec to 7 min"]
+    expect tab.texts(css(".announcements strong")) == ["The house lights go out"]
+    tab.type("Notice that the child needs", "With 2 min of notice")
+    expect tab.texts(css(".announcements strong")) == ["The house lights go out", "A door slams"]
+    expect tab.count(css(".long-waits")) == 0
+
+    tab.click("More")
+    tab.click("Delete show")
+    tab.click("Delete")
+    expect tab.address() == "/backstage" and tab.is_visible("No shows yet")
   })
 }

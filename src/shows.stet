@@ -32,10 +32,6 @@ export mutation add(user: User, edit db: State, edit tx: Tx, details: Details) -
   id
 }
 
-export query one(user: User, db: State, id: Text) -> Show {
-  access.show(db, user, id, :go_backstage)
-}
-
 export mutation change_details(
   user: User,
   edit db: State,

@@ -57,7 +57,7 @@ pub fn Theater.run_by(sam: TestClient, cleo: TestClient) -> Theater {
   theater
 }
 
-pub fn Theater.show(self) -> Show { @sam.send(Server.shows.one(@show_id)) }
+pub fn Theater.show(self) -> Show { copy @review().proposal.show }
 
 pub fn Theater.effect(self, what: Str) -> Effect {
   @show().effects.first_where(it => it.what == what) else panic("there's no such effect")

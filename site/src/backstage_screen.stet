@@ -4,6 +4,7 @@ import ../../src/account
 import ../../src/shows { ListedShow }
 import ./layout { Empty, Shell }
 import ./show_forms { NewShowDialog }
+import ./show_header { StatusBadge }
 
 view BackstageScreen() at "/backstage" in Shell {
   live listed = await Server.shows.list()
@@ -37,6 +38,11 @@ view BackstageScreen() at "/backstage" in Shell {
 view ShowTile(show: ListedShow) {
   <li class="card tile">
     <h2><a href="/backstage/{show.id}">{show.details.title}</a></h2>
-    <p class="muted">{show.details.minutes.with_noun("minute", "minutes")}</p>
+    <p class="muted">
+      "{show.details.minutes.with_noun("minute", "minutes")} · "
+      "{show.effect_count.with_noun("effect", "effects")} · "
+      {show.landmark_count.with_noun("moment", "moments")}
+    </p>
+    <p><StatusBadge status={show.status}/></p>
   </li>
 }

@@ -6,7 +6,7 @@ import widgets/dialog
 import ../../share/show { Effect, Landmark, Show }
 import ../../src/account
 import ../../src/cues
-import ../../src/shows
+import ../../src/publishing
 import ./cue_forms { EffectDialog, LandmarkDialog }
 import ./cue_rows { CueRow }
 import ./layout { Shell }
@@ -17,13 +17,14 @@ import ./wording
 type Editing = nothing | new_landmark | new_effect | cue(id: Text)
 
 view CueSheetScreen(id: Text) at "/backstage/{id}" in Shell {
-  live show = await Server.shows.one(id)
+  live review = await Server.publishing.review(id)
   live allowed = await Server.account.allowed()
+  live show = @review.proposal.show
   live may_edit = @allowed.has(:edit_cues)
   var editing = Editing.nothing
 
   <title>"Cue sheet for {@show.details.title}"</title>
-  <ShowHeader id={id} details={@show.details} may_edit={@may_edit}/>
+  <ShowHeader review={@review} may_edit={@may_edit}/>
   <CueTable show_id={id} show={@show} may_edit={@may_edit} on.edit={@editing = value}/>
   <CueEditor show_id={id} show={@show} editing={@editing} on.close={@editing = :nothing}/>
 }

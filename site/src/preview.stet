@@ -1,0 +1,58 @@
+// What the cue sheet would tell a child who has to be warned of everything.
+import ../../share/limits { Notice }
+import ../../share/plan { Plan }
+import ../../share/show { Details }
+import ../../src/publishing
+import ./plan_views { Announcements, Warnings }
+import ./timeline { Timeline }
+import ./wording
+
+// A child who waits this many seconds longer than they need has had time to worry, or to forget.
+const long_wait = 300
+
+pub view Preview(show_id: Text, details: Details) {
+  var notice: Notice = 30
+  live preview = Server.publishing.preview(show_id, @notice)
+
+  <section>
+    <header>
+      <hgroup>
+        <h2>"Preview"</h2>
+        <p>"The cue sheet as it stands, for a child who has to be warned of everything."</p>
+      </hgroup>
+      <select aria-label="Notice that the child needs" value={edit @notice}>
+        for seconds in wording.notice_choices key seconds {
+          <option value={seconds}>"With {wording.length(seconds)} of notice"</option>
+        }
+      </select>
+    </header>
+    if not details.synopsis.is_blank() { <p>{details.synopsis}</p> }
+    if @preview is some(plan) {
+      <LongWaits waits={long_waits(plan, @notice)}/>
+      <Timeline plan={plan} details={details}/>
+      if not plan.announced.is_empty() { <Announcements effects={plan.announced}/> }
+      <Warnings warnings={plan.warnings}/>
+    }
+  </section>
+}
+
+fn long_waits(shown: Plan, notice: Notice) -> List<Text> {
+  shown.warnings.flat_map(warning => {
+    warning.effects
+      .filter(effect => plan.longest_wait(warning.landmark, effect) > notice + long_wait)
+      .map(effect => "{effect.what}: a wait of {wording.wait(warning.landmark, effect)}")
+  })
+}
+
+view LongWaits(waits: [Text]) {
+  if not waits.is_empty() {
+    <div class="alert warning long-waits">
+      <div>
+        <strong>"These effects could do with a visible moment closer to them."</strong>
+        <ul>
+          for i, wait in waits key i { <li>{wait}</li> }
+        </ul>
+      </div>
+    </div>
+  }
+}
