@@ -7,7 +7,7 @@ import ./children { maya, theo }
 import ./cues
 import ./main { play }
 import ./publishing
-import ./theater { Theater, effect }
+import ./theater { Theater, at, effect, moment }
 
 with scenarios
 
@@ -179,5 +179,38 @@ test "the timeline shows each child's calm stretches, effects and warnings in th
     expect tab.texts(css(".calm-list strong")) == ["0:45–5:00", "7:02–14:00", "16:50–30:00"]
     expect tab.count(css(".lane.kind-bang .bar")) == 2
       and tab.count(css(".lane.kind-darkness .bar")) == 1
+  })
+}
+
+test "a family steps through a child's warnings in their seat, with no signal" with test_tabs {
+  play(() => {
+    theater = Theater()
+    theater.add_moment(moment("A gull lands", "13:10", "13:50"))
+    theater.add_effect(effect("A foghorn", "14:50", "15:00", :noise, :mild))
+    tab = open_guide(theater)
+    tab.click("Theo")
+    tab.click("Follow in your seat")
+    tab.set_network(:offline)
+    expect tab.texts(css(".announcements strong")) == ["The house lights go out"]
+    expect tab.texts(css(".up-next li")) == ["The keeper lights a lamp"] and tab.is_disabled("Back")
+    tab.click("Next warning")
+    tab.click("Next warning")
+    expect tab.is_visible("Warning 2 of 2") and tab.is_disabled("Next warning")
+    expect tab.texts(css(".effects strong")) == ["A foghorn", "Thunder", "Lightning"]
+    expect tab.is_visible("There are no more warnings after this.")
+    tab.click("Back")
+    expect tab.texts(css(".landmark h3")) == ["The keeper lights a lamp"]
+  })
+}
+
+test "moments that may come in either order are watched for together" with test_tabs {
+  play(() => {
+    theater = Theater()
+    theater.change_moment("The keeper puts on a coat", it => it.latest = at("14:10"))
+    tab = open_guide(theater)
+    tab.click("Follow in your seat")
+    expect tab.texts(css(".up-next li")) == ["The keeper puts on a coat", "The cat hides"]
+    theater.add_effect(effect("A cannon", "20:00", "21:00"))
+    expect becomes_true(2s, () => tab.is_visible("This guide is out of date"))
   })
 }

@@ -24,6 +24,19 @@ view GuideScreen(id: Text, child: Text? = none) at "/shows/{id}" in Shell {
     </hgroup>
     <div class="row screen-only">
       <button on.click={Window.print()}><Icon name={icons.printer}/>"Print"</button>
+      <a
+        class="button primary"
+        href={
+          if @guide.child is some(own) {
+            "/shows/{id}/follow?child={own.id}"
+          } else {
+            "/shows/{id}/follow"
+          }
+        }
+      >
+        <Icon name={icons.armchair}/>
+        "Follow in your seat"
+      </a>
     </div>
   </header>
   if @guide.caution is some(caution) {

@@ -1,0 +1,20 @@
+.follow {
+  display: flex;
+  flex-direction: column;
+  gap: 1rem;
+  min-height: 100dvh;
+  padding: 1rem max(1rem, 50% - 20rem) 0;
+  background: #000;
+  color: var(--foreground);
+  font-size: 1.1rem;
+}
+
+header { display: flex; gap: 1rem; align-items: center; justify-content: space-between }
+h1 { font-size: 1.15rem; color: var(--muted-foreground) }
+
+.step { display: grid; flex: 1; gap: .9rem; align-content: start }
+.up-next ul { margin: .25rem 0 0; padding-inline-start: 1.2rem; font: 600 1.1em var(--font-heading) }
+
+/* These are big enough to find by feel, and stay dim so that they don't disturb the next seat. */
+footer { position: sticky; bottom: 0; display: grid; grid-template-columns: 1fr 2fr; gap: .75rem; padding-block: 1rem; background: #000 }
+footer button { min-height: 3.75rem; font-size: 1.1rem }

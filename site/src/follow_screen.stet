@@ -1,0 +1,87 @@
+// The guide one warning at a time, dark and in large type, for use in a seat. It goes by what the
+// family sees and not by a clock, since no two performances keep the same time.
+import icons { Icon }
+import ../../share/plan { Plan }
+import ../../src/guides { FamilyGuide }
+import ./caution { OutOfDate }
+import ./layout { Layout }
+import ./plan_views { Announcements, WarningCard }
+
+view FollowScreen(id: Text, child: Text? = none) at "/shows/{id}/follow" in Layout {
+  live guide = await Server.guides.one(id, child)
+
+  task live { await Server.follow_changes() }
+
+  <title>"Following {@guide.details.title}"</title>
+  <main class="dark follow">
+    <header>
+      <h1>{@guide.details.title}</h1>
+      <a
+        class="button ghost"
+        href={if child is some(it) { "/shows/{id}?child={it}" } else { "/shows/{id}" }}
+      >
+        <Icon name={icons.x}/>
+        "Close"
+      </a>
+    </header>
+    if @guide.caution is some(caution) {
+      <OutOfDate caution={caution} child_name={@guide.child?.child.name}/>
+    }
+
+    // A new edition may have other warnings in other places, so it starts from the top.
+    <Steps key={@guide.published_at} guide={@guide}/>
+  </main>
+}
+
+// Step 0 is before the show, and step n is the nth warning. Stepping needs no signal.
+view Steps(guide: FamilyGuide) {
+  var step = 0
+  live warnings = guide.plan.warnings
+
+  <div class="step" aria-live="polite">
+    if @step > 0 and @warnings.get(@step - 1) is some(warning) {
+      <p class="muted">"Warning {@step} of {@warnings.size}"</p>
+      <WarningCard warning={warning}/>
+    } else {
+      <p class="muted">"Before the show"</p>
+      if guide.plan.announced.is_empty() {
+        <p class="card">"This guide has nothing to tell you before the show."</p>
+      } else {
+        <Announcements effects={guide.plan.announced}/>
+      }
+    }
+    if guide.child?.child.what_helps is some(help) and not help.is_blank() {
+      <p><strong>"To get ready: "</strong>{help}</p>
+    }
+    <UpNext landmarks={up_next(guide.plan, @step)}/>
+  </div>
+  <footer>
+    <button disabled={@step == 0} on.click={@step -= 1}>"Back"</button>
+    <button disabled={@step >= @warnings.size} on.click={@step += 1}>"Next warning"</button>
+  </footer>
+}
+
+view UpNext(landmarks: [Text]) {
+  <div class="up-next">
+    if landmarks.is_empty() {
+      <p class="muted">"There are no more warnings after this."</p>
+    } else {
+      <p class="muted">"Also keep an eye out for"</p>
+      <ul>
+        for i, landmark in landmarks key i { <li>{landmark}</li> }
+      </ul>
+    }
+  </div>
+}
+
+// The next warning's landmark, and any later one that could come while this step's effects are
+// still awaited, or before that next one. A family that only watched for one at a time could miss
+// those.
+fn up_next(shown: Plan, step: Int) -> List<Text> {
+  next = shown.warnings.get(step) else return []
+  awaited = if step == 0 { shown.announced } else { shown.warnings[step - 1].effects }
+  busy_until = max(awaited.map(it => it.over_by()).max() else 0, next.landmark.timing.latest)
+  shown.warnings[step..]
+    .filter(it => it.landmark.timing.earliest <= busy_until)
+    .map(it => it.landmark.what)
+}
