@@ -40,3 +40,4 @@ What the theater can rely on:
 - An account can save up to 40 children. A new child starts out being warned of everything.
 - A family with no child saved gets a guide that warns of everything, with 30 seconds' notice.
 - A guide that's out of date can still be read. It says what sorts of change were made, and how many of the changed effects are above the child's limits.
+- A timed run only widens cues' times, and lengthens the show if a cue came after its end. To narrow a cue's times, edit it.

@@ -41,6 +41,8 @@ pub Show is Json
 
 pub fn Details.running_time(self) -> Seconds { @minutes * 60 }
 
+pub fn Timing.includes(self, at: Seconds) -> Bool { @earliest <= at <= @latest }
+
 pub fn Timing.is_within(self, other: Timing) -> Bool {
   other.earliest <= @earliest and @latest <= other.latest
 }

@@ -2,6 +2,7 @@
 import calls { Edit, Seen }
 import server/backend { Tx, User }
 import ../share/entries { EffectEntry, LandmarkEntry }
+import ../share/rehearsal { Mark }
 import ../share/show { Effect, Landmark, Show, Timing }
 import ../share/show_time { ShowTime, clock }
 import ./access
@@ -100,5 +101,13 @@ export mutation remove_effect(user: User, edit db: State, show_id: Text, seen: S
   var show = access.show(db, user, show_id, :edit_cues)
   at = show.effects.find_where(it => it.id == seen.value.id) else return
   seen.check_unchanged(show.effects.remove(at))
+  db.shows.put(show_id, show)
+}
+
+// ## Timed runs
+
+export mutation record_run(user: User, edit db: State, show_id: Text, marks: List<Mark>) {
+  var show = access.show(db, user, show_id, :edit_cues)
+  for mark in marks { rehearsal.record(edit show, mark) }
   db.shows.put(show_id, show)
 }

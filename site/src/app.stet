@@ -11,6 +11,7 @@ import ./follow_screen
 import ./guide_screen
 import ./home_screen
 import ./people_screen
+import ./rehearsal_screen
 import ./reset_screens
 import ./review_screen
 import ./welcome { Welcome }

@@ -28,6 +28,11 @@ pub view ShowHeader(review: Review, may_edit: Bool) {
     <a href="/backstage/{@id}" aria-current={if @tab == "cues" { "page" }}>
       "Cue sheet"
     </a>
+    if may_edit {
+      <a href="/backstage/{@id}/rehearsal" aria-current={if @tab == "rehearsal" { "page" }}>
+        "Time a run"
+      </a>
+    }
     <a href="/backstage/{@id}/guide" aria-current={if @tab == "guide" { "page" }}>
       "Guide"
     </a>

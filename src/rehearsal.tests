@@ -1,0 +1,61 @@
+import tasks
+import test_tabs { css, role, wait }
+import server/scenarios
+import ../share/rehearsal { Mark }
+import ../share/show { Timing }
+import ./cues
+import ./main { play }
+import ./people { invited }
+import ./theater { Theater }
+
+with scenarios
+
+test "a timed run widens only the cues that fell outside their times, and marks the guide"
+    with test_tabs {
+  play(() => {
+    theater = Theater()
+    theater.publish()
+    tab = theater.sam.open_tab("/backstage/{theater.show_id}/rehearsal")
+    tab.click("Curtain up")
+    wait(12s)
+    tab.click("Mark The house lights go out")
+    tab.click("Mark Thunder")
+    tab.click("Undo Thunder")
+    tab.reload()
+    wait(4m)
+    tab.click("Mark The keeper lights a lamp")
+    expect tab.texts(role(:timer)) == ["4:12"]
+    expect tab.texts(css("li .badge")) == ["0:12, earliest yet", "4:12"]
+    tab.click("Save this run")
+
+    expect theater.effect("The house lights go out").timing == Timing { earliest: 12, latest: 30 }
+    expect theater.landmark("The keeper lights a lamp").timing
+      == Timing { earliest: 240, latest: 300 }
+    expect theater.review().changes.size == 1 and theater.review().status is :out_of_date
+    tab.click("Time a run")
+    expect tab.is_visible("Curtain up")
+  })
+}
+
+test "two runs that are saved at once both count, and a late one lengthens the show" {
+  play(() => {
+    theater = Theater()
+    (managers, cat) =
+      ([copy theater.sam, invited("sue", :stage_manager).0], theater.landmark("The cat hides").id)
+    runs: List<List<Mark>> = [
+      [Mark { cue_id: cat, at: 800 }, Mark { cue_id: "removed", at: 9_000 }],
+      [Mark { cue_id: cat, at: 1_801 }],
+    ]
+    simulate(only: [], () => {
+      _ = tasks.map_index(
+        2,
+        i => managers[i].post_call(Server.cues.record_run(theater.show_id, runs[i])),
+      )
+    })
+
+    expect theater.landmark("The cat hides").timing == Timing { earliest: 800, latest: 1_801 }
+    expect theater.show().details.minutes == 31
+    expect theater.cleo.send(Server.cues.record_run(theater.show_id, runs[0])) fails e
+      and e.kind is :forbidden
+  })
+}
