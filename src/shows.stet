@@ -4,6 +4,7 @@ import server/backend { Tx, User }
 import ../share/show { Details, Show }
 import ./access
 import ./publishing { Status }
+import ./sample
 import ./state { State }
 
 pub data ListedShow {
@@ -30,6 +31,11 @@ export mutation add(user: User, edit db: State, edit tx: Tx, details: Details) -
   id = tx.new_id()
   db.shows.insert(id, Show { details })
   id
+}
+
+export mutation add_sample(user: User, edit db: State, edit tx: Tx) {
+  access.permit(user, :edit_cues)
+  db.shows.insert(tx.new_id(), sample.lighthouse)
 }
 
 export mutation change_details(

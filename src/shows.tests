@@ -50,3 +50,11 @@ test "a show is added once, even if it's sent again after the server is killed" 
     expect sam.send(Server.shows.list()).size == 1
   })
 }
+
+test "a new theater can try a sample show, which starts out unpublished" with test_tabs {
+  play(() => {
+    tab = invited("sam", :stage_manager).0.open_tab("/backstage")
+    tab.click("Try a sample show")
+    expect tab.texts(css(".tile p")) == ["55 minutes · 9 effects · 7 moments", "Not published"]
+  })
+}

@@ -27,6 +27,9 @@ view BackstageScreen() at "/backstage" in Shell {
   if @listed.is_empty() {
     <Empty icon={icons.clipboard_list} title="No shows yet">
       <p>"A stage manager adds a show, and then lists its visible moments and its effects."</p>
+      if @allowed.has(:edit_cues) {
+        <button on.click={await Server.shows.add_sample()}>"Try a sample show"</button>
+      }
     </Empty>
   }
   <ul class="tiles">
