@@ -12,13 +12,15 @@
 .shell > main { max-width: 68rem }
 .account-links { flex-wrap: nowrap; min-width: 0 }
 .account-links a { max-width: min(12rem, 24vw); overflow: hidden; text-overflow: ellipsis; white-space: nowrap }
+.shell > main > section { border-top: 1px solid var(--border); padding-top: 1.5rem }
+.review { align-items: start }
 .short-form { max-width: 28rem }
 h1, h2, h3 { overflow-wrap: anywhere }
 
 /* A grid of cards, each of which is one large link. */
 .tiles {
   display: grid;
-  grid-template-columns: repeat(auto-fill, minmax(min(20rem, 100%), 1fr));
+  grid-template-columns: repeat(auto-fill, minmax(min(24rem, 100%), 1fr));
   gap: 1rem;
   padding: 0;
   list-style: none;
@@ -26,7 +28,8 @@ h1, h2, h3 { overflow-wrap: anywhere }
 
 .tile { position: relative; display: flex; flex-direction: column; gap: .6rem; margin: 0 }
 .tile:has(h2 a):hover { border-color: var(--ring) }
-.tile h2 { font-size: 1.35rem }
+.tile > p, .tile h2 { margin: 0 }
+.tile h2 { font: 600 1.4rem / 1.25 var(--font-heading) }
 .tile h2 a { color: inherit; text-decoration: none }
 .tile h2 a::after { content: ""; position: absolute; inset: 0 }
 
@@ -48,6 +51,7 @@ fieldset[name=code] { display: contents }
 
 [class*="kind-"] {
   --kind-ink: light-dark(oklch(.48 .12 var(--kind-hue)), oklch(.82 .1 var(--kind-hue)));
+  --kind-mark: oklch(.7 .13 var(--kind-hue));
   --kind-tint: light-dark(oklch(.94 .035 var(--kind-hue)), oklch(.32 .05 var(--kind-hue)));
 }
 
@@ -67,7 +71,8 @@ fieldset[name=code] { display: contents }
   print-color-adjust: exact;
 }
 
-@media print { .screen-only { display: none !important } }
+@media screen { .paper-only { display: none } }
+@media print { .screen-only, .account-links, .pills { display: none !important } }
 
 /* A row of links, of which one is the current screen. */
 .pills { display: flex; flex-wrap: wrap; gap: .25rem; width: fit-content; padding: .25rem; border-radius: 1.4rem; background: var(--secondary) }

@@ -22,13 +22,13 @@ test "a family saves a child's limits, changes them and removes them" with test_
     tab.click("Your children")
     tab.click("Add a child")
     tab.type("Name or nickname", "Maya")
-    tab.click("Sudden bang: Moderate")
+    tab.click("Sudden bang: Moderate is fine")
     expect tab.is_visible("Fine with a door slamming. We'll warn of a balloon popping, or more.")
     for level in [
-      "Loud noise: Strong",
-      "Darkness: Intense",
-      "Flashing light: Mild",
-      "Smoke or fog: Moderate",
+      "Loud noise: Strong is fine",
+      "Darkness: Never warn",
+      "Flashing light: Mild is fine",
+      "Smoke or fog: Moderate is fine",
     ] {
       tab.click(level)
     }
@@ -39,7 +39,7 @@ test "a family saves a child's limits, changes them and removes them" with test_
     expect tab.texts(css("dd")) == [
       "Warn above moderate",
       "Warn above strong",
-      "No warnings",
+      "Never warn",
       "Warn above mild",
       "Always warn",
       "Warn above moderate",

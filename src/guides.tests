@@ -148,7 +148,7 @@ test "a new family sees every effect, adds a child, and comes back to that child
     expect tab.count(css(".effects li")) == 4
     tab.click("Add your child")
     tab.type("Name or nickname", "Kit")
-    for kind in ["Sudden bang", "Darkness", "Flashing light"] { tab.click("{kind}: Intense") }
+    for kind in ["Sudden bang", "Darkness", "Flashing light"] { tab.click("{kind}: Never warn") }
     tab.click("Save")
     expect tab.is_visible("Kit's guide")
       and tab.is_visible("This guide has nothing to warn you of.")
@@ -199,6 +199,8 @@ test "a family steps through a child's warnings in their seat, with no signal" w
     expect tab.texts(css(".effects strong")) == ["A foghorn", "Thunder", "Lightning"]
     expect tab.is_visible("There are no more warnings after this.")
     tab.click("Back")
+    tab.set_network(:ok)
+    tab.reload()
     expect tab.texts(css(".landmark h3")) == ["The keeper lights a lamp"]
   })
 }

@@ -1,15 +1,15 @@
-// The notice on a guide that's out of date.
+// The notice on a guide that's out of date. A brief one leaves room for the warning under it.
 import icons { Icon }
 import ../../src/guides { Caution }
 
-pub view OutOfDate(caution: Caution, child_name: Text?) {
+pub view OutOfDate(caution: Caution, child_name: Text?, is_brief: Bool = false) {
   live count = caution.surprises_above_limits
 
   <div class="out-of-date" role="alert">
     <Icon name={icons.triangle_alert}/>
     <div>
       <h2>"This guide is out of date"</h2>
-      <p>
+      <p hidden={is_brief}>
         "The show has changed since it was published, so a warning may be missing or late, and a calm stretch may not be calm. Please check again before you go, or ask the theater."
       </p>
       if child_name is some(name) and @count > 0 {
@@ -19,7 +19,7 @@ pub view OutOfDate(caution: Caution, child_name: Text?) {
           </strong>
         </p>
       }
-      <ul aria-label="What has changed">
+      <ul aria-label="What has changed" hidden={is_brief}>
         for how in caution.reasons key how { <li>{how.label}</li> }
       </ul>
     </div>

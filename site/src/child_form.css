@@ -9,7 +9,8 @@
 
 .levels label {
   position: relative;
-  display: block;
+  display: grid;
+  place-content: center;
   width: auto;
   padding: .65rem .35rem;
   border-radius: .4rem;

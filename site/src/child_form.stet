@@ -84,13 +84,19 @@ view ChildFields(edit child: Draft<Child>) {
   </footer>
 }
 
+// A bare "Intense" could be taken for how much a child minds, which is the opposite of what it
+// means.
+fn choice_label(intensity: Intensity) -> Text {
+  if intensity is :intense { "Never warn" } else { "{intensity.label} is fine" }
+}
+
 view LimitField(kind: Kind, edit limit: Draft<Limit>) {
   <fieldset class="limit">
     <legend><KindIcon kind={kind}/>{kind.label}</legend>
     <div class="levels">
-      <LevelChoice kind={kind} level={0} label="None" limit={edit @limit}/>
+      <LevelChoice kind={kind} level={0} label="Always warn" limit={edit @limit}/>
       for it in Intensity.all key it {
-        <LevelChoice kind={kind} level={it.level} label={it.label} limit={edit @limit}/>
+        <LevelChoice kind={kind} level={it.level} label={choice_label(it)} limit={edit @limit}/>
       }
     </div>
     if @limit.value() is some(chosen) { <p class="muted">{wording.limit_example(kind, chosen)}</p> }

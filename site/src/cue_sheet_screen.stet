@@ -47,11 +47,11 @@ view CueEditor(show_id: Text, show: Show, editing: Editing, on.close) {
 
 view CueTable(show_id: Text, show: Show, may_edit: Bool, on.edit: Editing) {
   live columns = [
-    data_table.column("what", "Cue", cell_class: "wrap"),
-    data_table.column("timing.earliest", "Starts", width: 170, searchable: false),
-    data_table.column("kind", "Kind", filter: true, width: 200),
+    data_table.column("what", "Cue", width: 340, cell_class: "wrap"),
+    data_table.column("timing.earliest", "Starts", width: 140, searchable: false),
+    data_table.column("kind", "Kind", filter: true, width: 180),
     data_table.column("level", "Intensity", width: 140, searchable: false),
-    data_table.column("length", "Lasts", width: 130, has_data: false),
+    data_table.column("length", "Lasts", width: 150, has_data: false),
     data_table.actions_column("Actions", width: 96),
   ]
 
@@ -102,13 +102,15 @@ view CueCell(show_id: Text, show: Show, row: CueRow, field: Str, may_edit: Bool,
     ("level", some(it)) => <IntensityLabel intensity={it.intensity}/>
     ("length", some(it)) => "{wording.length(it.length)}"
     ("actions", _) if may_edit => {
-      <button class="ghost icon small" aria-label="Edit {row.what}" on.click={on.edit()}>
-        <Icon name={icons.pencil}/>
-      </button>
-      if @effect is some(it) { <RemoveEffect show_id={show_id} effect={it}/> }
-      for landmark in show.landmarks if landmark.id == row.id {
-        <RemoveLandmark show_id={show_id} landmark={landmark}/>
-      }
+      <div class="actions">
+        <button class="ghost icon small" aria-label="Edit {row.what}" on.click={on.edit()}>
+          <Icon name={icons.pencil}/>
+        </button>
+        if @effect is some(it) { <RemoveEffect show_id={show_id} effect={it}/> }
+        for landmark in show.landmarks if landmark.id == row.id {
+          <RemoveLandmark show_id={show_id} landmark={landmark}/>
+        }
+      </div>
     }
     else => {}
   }

@@ -7,7 +7,12 @@ import ./caution { OutOfDate }
 import ./layout { Layout }
 import ./plan_views { Announcements, WarningCard }
 
-view FollowScreen(id: Text, child: Text? = none) at "/shows/{id}/follow" in Layout {
+// The step is kept in the address, since a phone may reload the page while it's in a pocket.
+view FollowScreen(
+  id: Text,
+  child: Text? = none,
+  edit step: Size = 0,
+) at "/shows/{id}/follow" in Layout {
   live guide = await Server.guides.one(id, child)
 
   task live { await Server.follow_changes() }
@@ -25,22 +30,19 @@ view FollowScreen(id: Text, child: Text? = none) at "/shows/{id}/follow" in Layo
       </a>
     </header>
     if @guide.caution is some(caution) {
-      <OutOfDate caution={caution} child_name={@guide.child?.child.name}/>
+      <OutOfDate caution={caution} child_name={@guide.child?.child.name} is_brief={@step > 0}/>
     }
-
-    // A new edition may have other warnings in other places, so it starts from the top.
-    <Steps key={@guide.published_at} guide={@guide}/>
+    <Steps guide={@guide} step={min(@step, @guide.plan.warnings.size)} on.step={@step = value}/>
   </main>
 }
 
 // Step 0 is before the show, and step n is the nth warning. Stepping needs no signal.
-view Steps(guide: FamilyGuide) {
-  var step = 0
+view Steps(guide: FamilyGuide, step: Size, on.step: Size) {
   live warnings = guide.plan.warnings
 
   <div class="step" aria-live="polite">
-    if @step > 0 and @warnings.get(@step - 1) is some(warning) {
-      <p class="muted">"Warning {@step} of {@warnings.size}"</p>
+    if step > 0 and @warnings.get(step - 1) is some(warning) {
+      <p class="muted">"Warning {step} of {@warnings.size}"</p>
       <WarningCard warning={warning}/>
     } else {
       <p class="muted">"Before the show"</p>
@@ -53,11 +55,11 @@ view Steps(guide: FamilyGuide) {
     if guide.child?.child.what_helps is some(help) and not help.is_blank() {
       <p><strong>"To get ready: "</strong>{help}</p>
     }
-    <UpNext landmarks={up_next(guide.plan, @step)}/>
+    <UpNext landmarks={up_next(guide.plan, step)}/>
   </div>
   <footer>
-    <button disabled={@step == 0} on.click={@step -= 1}>"Back"</button>
-    <button disabled={@step >= @warnings.size} on.click={@step += 1}>"Next warning"</button>
+    <button disabled={step == 0} on.click={on.step(max(step - 1, 0))}>"Back"</button>
+    <button disabled={step >= @warnings.size} on.click={on.step(step + 1)}>"Next warning"</button>
   </footer>
 }
 

@@ -42,6 +42,9 @@ view GuideScreen(id: Text, child: Text? = none) at "/shows/{id}" in Shell {
   if @guide.caution is some(caution) {
     <OutOfDate caution={caution} child_name={@guide.child?.child.name}/>
   }
+  <p class="paper-only">
+    "A printout can't tell you if the show changes, so check online on the day."
+  </p>
   if not @details.synopsis.is_blank() { <p class="synopsis">{@details.synopsis}</p> }
   if not @guide.note.is_blank() {
     <p class="note"><strong>"From the theater: "</strong>{@guide.note}</p>
@@ -57,7 +60,7 @@ view ForWhom(show_id: Text, chosen: OwnChild?, family: [OwnChild]) {
   if chosen is some(own) {
     <header>
       <hgroup>
-        <h2 class="whose">"{own.child.name}'s guide"</h2>
+        <h2 class="section-title">"{own.child.name}'s guide"</h2>
         <p>
           "Each warning gives at least {wording.length(own.child.limits.notice)} to get ready. "
           <a class="screen-only" href="/children/{own.id}/edit">"Change limits"</a>
@@ -76,7 +79,7 @@ view ForWhom(show_id: Text, chosen: OwnChild?, family: [OwnChild]) {
   } else {
     <header>
       <hgroup>
-        <h2 class="whose">"The full guide"</h2>
+        <h2 class="section-title">"The full guide"</h2>
         <p>
           "This warns of every effect, however mild. Add your child to see only what matters to them."
         </p>
@@ -91,7 +94,7 @@ view WhatToWatchFor(guide: FamilyGuide) {
   live has_any = not @plan.announced.is_empty() or not @plan.warnings.is_empty()
 
   <section>
-    <h2>"What to watch for"</h2>
+    <h2 class="section-title">"What to watch for"</h2>
     if not @has_any {
       <p class="muted">"This guide has nothing to warn you of."</p>
     } else if guide.child?.child.what_helps is some(help) and not help.is_blank() {

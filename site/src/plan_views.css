@@ -1,8 +1,10 @@
 .announcements { display: grid; gap: .5rem; break-inside: avoid }
 .announcements h3 { display: flex; gap: .5rem; align-items: center; font-size: 1.1rem }
-.announcements .effects { margin-top: .5rem }
+.announcements > .effects { margin-top: .5rem }
 
 .warnings, .effects { display: grid; gap: 1rem; margin: 0; padding: 0; list-style: none }
+
+.warnings { margin-block: 1rem }
 
 .warnings > li {
   display: grid;
@@ -21,6 +23,7 @@
 .landmark { display: grid; gap: .2rem; align-content: start }
 .landmark small { display: flex; gap: .4rem; align-items: center; font-weight: 600; color: var(--primary-text) }
 .landmark h3 { font: 600 1.3em / 1.25 var(--font-heading) }
+.landmark > *, .announcements > * { margin: 0 }
 .landmark p { font-size: .88em }
 
 .effects { align-content: start }

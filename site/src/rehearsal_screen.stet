@@ -105,7 +105,6 @@ view Stopwatch(show_id: Text, run: Run) {
     <strong role="timer">
       if run.elapsed(@now) is some(seconds) { "{clock(seconds)}" } else { "Stopped" }
     </strong>
-    <span class="muted">"{run.marks.size} marked"</span>
     <button class="ghost end" on.click={discard()}>"Discard"</button>
     <button class="primary" disabled={run.marks.is_empty()} on.click={save()}>
       "Save this run"
@@ -120,13 +119,15 @@ view CueToMark(show_id: Text, run: Run, cue: CueRow) {
     <div>
       {cue.what}
       <small>"{cue.kind} · {wording.between(cue.timing.earliest, cue.timing.latest)}"</small>
+      if @mark is some(marked) {
+        <span class="badge" class.warning={not cue.timing.includes(marked.at)}>
+          {clock(marked.at)}
+          if marked.at < cue.timing.earliest { ", earliest yet" }
+          if marked.at > cue.timing.latest { ", latest yet" }
+        </span>
+      }
     </div>
-    if @mark is some(marked) {
-      <span class="badge" class.warning={not cue.timing.includes(marked.at)}>
-        {clock(marked.at)}
-        if marked.at < cue.timing.earliest { ", earliest yet" }
-        if marked.at > cue.timing.latest { ", latest yet" }
-      </span>
+    if @mark is not none {
       <button
         class="ghost mark"
         aria-label="Undo {cue.what}"

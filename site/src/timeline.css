@@ -14,17 +14,17 @@
 
 .lane, .marks, .axis { position: relative; height: 1.4rem }
 .lane { border-radius: .35rem; background: var(--muted) }
-.calm-lane { height: 2.4rem; --kind-ink: color-mix(in oklab, var(--success-mark) 55%, var(--card)) }
+.calm-lane { height: 2.4rem; --kind-mark: color-mix(in oklab, var(--success-mark) 55%, var(--card)) }
 
 /* Even a one-second bang has to be seen. */
-.bar { position: absolute; inset-block: 0; min-width: 4px; border-radius: .3rem; background: var(--kind-ink) }
+.bar { position: absolute; inset-block: 0; min-width: 4px; border-radius: .3rem; background: var(--kind-mark) }
 
 .marks { height: 1.7em }
 .marks a, .axis span { position: absolute; translate: -50% }
 .marks a { box-shadow: 0 0 0 2px var(--card) }
 .axis span { color: var(--muted-foreground) }
 
-.calm-list { display: flex; flex-wrap: wrap; gap: .5rem; margin: 0; padding: 0; list-style: none }
+.calm-list { display: flex; flex-wrap: wrap; gap: .5rem; margin: .5rem 0 1rem; padding: 0; list-style: none }
 .calm-list li { display: grid; margin: 0; padding: .4rem .8rem; border-radius: .5rem; background: var(--success-soft); font-size: .92rem }
 .calm-list span { color: var(--success) }
 

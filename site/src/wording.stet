@@ -30,7 +30,7 @@ pub table limit(level: Limit) -> Str {
   1    => "Warn above mild"
   2    => "Warn above moderate"
   3    => "Warn above strong"
-  else => "No warnings"
+  else => "Never warn"
 }
 
 // Says what a limit means, by the examples on either side of it.
