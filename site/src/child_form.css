@@ -9,8 +9,9 @@
 
 .levels label {
   position: relative;
-  display: grid;
-  place-content: center;
+  display: flex;
+  align-items: center;
+  justify-content: center;
   width: auto;
   padding: .65rem .35rem;
   border-radius: .4rem;

@@ -1,7 +1,7 @@
 // A show's cue sheet, which a stage manager edits and a coordinator reads.
 import calls
 import icons { Icon }
-import extra/data_table { DataTable }
+import extra/data_table { DataTable, Query }
 import widgets/dialog
 import ../../share/show { Effect, Landmark, Show }
 import ../../src/account
@@ -47,21 +47,23 @@ view CueEditor(show_id: Text, show: Show, editing: Editing, on.close) {
 
 view CueTable(show_id: Text, show: Show, may_edit: Bool, on.edit: Editing) {
   live columns = [
-    data_table.column("what", "Cue", width: 340, cell_class: "wrap"),
-    data_table.column("timing.earliest", "Starts", width: 140, searchable: false),
-    data_table.column("kind", "Kind", filter: true, width: 180),
-    data_table.column("level", "Intensity", width: 140, searchable: false),
-    data_table.column("length", "Lasts", width: 150, has_data: false),
+    data_table.column("what", "Cue", cell_class: "wrap"),
+    data_table.column("timing.earliest", "Starts", searchable: false),
+    data_table.column("kind", "Kind", filter: true),
+    data_table.column("level", "Intensity", searchable: false),
+    data_table.column("length", "Lasts", has_data: false),
     data_table.actions_column("Actions", width: 96),
   ]
 
   live rows = cue_rows.in_running_order(show)
+  var query = Query { page_size: 100 }
   live table = data_table.table(
     @rows,
     row => row.id,
     @columns,
+    @query,
     default_sort: "timing.earliest",
-    is_paged: false,
+    on.query: @query = value,
   )
 
   <DataTable

@@ -29,7 +29,7 @@
 .calm-list span { color: var(--success) }
 
 /* On a phone the icons name the lanes, and the numbers take two rows so that neighbors don't overlap. */
-@media (max-width: 40rem) {
+@media screen and (max-width: 40rem) {
   .timeline { column-gap: .75rem; padding: .9rem 1.1rem .9rem .6rem; font-size: .78rem }
   .lane-name > span:last-child { display: none }
   .marks { height: 3.3em }
