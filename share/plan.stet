@@ -55,12 +55,22 @@ pub fn make(show: Show, limits: Limits) -> Plan {
     }
   }
 
+  // Nothing above the child's limits comes in a calm stretch, or too soon after it.
   claim every stretch in result.calm {
     every effect in show.effects {
       if limits.are_exceeded_by(effect) {
         calm.stays_clear(effect, stretch.from, stretch.to, limits.notice)
       }
     }
+  }
+
+  // Every minute that's clear of those effects is part of a calm stretch.
+  claim every from in 0..=show.details.minutes * 60 - 60 {
+    (any stretch in result.calm { stretch.from <= from and from + 60 <= stretch.to })
+      or any effect in show.effects {
+        limits.are_exceeded_by(effect)
+          and not calm.stays_clear(effect, from, from + 60, limits.notice)
+      }
   }
 
   troubling =

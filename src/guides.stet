@@ -52,6 +52,16 @@ export query list(user: User, db: State) -> List<ListedGuide> {
 
 // With no `child_id`, it's for the family's first child.
 export query one(user: User, db: State, show_id: Text, child_id: Text?) -> FamilyGuide {
+  // The proofs about plans and staleness are about what a family is really sent.
+  claim if succeeds {
+    db.guides.row(show_id) is some(published)
+      and db.shows.row(show_id) is some(current)
+      and (result.caution is not none) == staleness.is_out_of_date(published.show, current)
+      and if result.child is some(own) {
+        result.plan == plan.make(published.show, own.child.limits)
+      }
+  }
+
   guide = access.guide(db, show_id)
   child = match child_id {
     some(id) => some(OwnChild { id, child: access.child(db, user, id) })

@@ -47,50 +47,63 @@ pub State is saved_state.Stored {
   staff_role = Role.admin.rank  // The lowest rank for an export that takes `Staff`.
 
   // This runs after every change, whichever mutation, job or sign-up made it. If a rule is broken,
-  // nothing is saved.
+  // nothing is saved. Each is also proved for every mutation.
   fn rules(before: State, after: State, edit tx: saved_state.Tx) {
     State { names, shows, guides, children } = after
     role = roles.with_rank(tx.role)
 
-    only_own_name = names.all_changes(before.names, (member_id, _, _) => member_id == tx.user_id)
-    tx.guard_rule("only an admin can set someone else's name", only_own_name or role is :admin)
+    may_set_names = tx.role >= Role.admin.rank
+      or names.all_changes(before.names, (member_id, _, _) => member_id == tx.user_id)
+    kept_may_set_names = tx.keeps_rule("only an admin can set someone else's name", may_set_names)
+    proved require kept_may_set_names
 
     may_edit_cues = shows.all_changes(before.shows, (_, _, _) => role is :stage_manager | :admin)
-    tx.guard_rule("only a stage manager changes a show", may_edit_cues)
+    kept_may_edit_cues = tx.keeps_rule("only a stage manager changes a show", may_edit_cues)
+    proved require kept_may_edit_cues
 
     may_publish = guides.all_changes(before.guides, (_, _, _) => role is :coordinator | :admin)
-    tx.guard_rule("only an access coordinator publishes or withdraws a guide", may_publish)
+    kept_may_publish =
+      tx.keeps_rule("only an access coordinator publishes or withdraws a guide", may_publish)
+    proved require kept_may_publish
 
     is_true_copy = guides.all_changes(before.guides, (id, _, guide) => {
       guide is none or guide?.show == shows.get(id)
     })
 
-    tx.guard_rule("a guide is published from the cue sheet as it stands", is_true_copy)
+    kept_is_true_copy =
+      tx.keeps_rule("a guide is published from the cue sheet as it stands", is_true_copy)
+    proved require kept_is_true_copy
 
     only_own_children = children.all_changes(before.children, ((family_id, _), _, child) => {
       family_id == tx.user_id and (child?.owner else family_id) == family_id
     })
 
-    tx.guard_rule("only their own family changes a child's limits", only_own_children)
+    kept_only_own_children =
+      tx.keeps_rule("only their own family changes a child's limits", only_own_children)
+    proved require kept_only_own_children
   }
 
   // These are true of every row, and a release tests them on the rows that it starts with.
   fn invariants(before: State, after: State, edit checks: saved_state.Checks) {
-    cues_fit = after.shows.all_changes(before.shows, (_, _, show) => {
-      show?.has_cues_in_running_time() != false
+    // At a start every row counts as new, so there's never an old one that doesn't fit.
+    cues_fit = after.shows.all_changes(before.shows, (_, was, show) => {
+      show?.has_cues_in_running_time() != false or was?.has_cues_in_running_time() == false
     })
 
-    checks.guard_rule("every cue is within its show's running time", cues_fit)
+    kept_cues_fit = checks.keeps_rule("every cue is within its show's running time", cues_fit)
+    proved require kept_cues_fit
 
     // A guide with no show could never be marked as out of date.
-    guides_have_shows = after.shows.all_changes(before.shows, (id, _, show) => {
+    has_its_show = after.guides.all_changes(before.guides, (id, _, guide) => {
+      guide is none or after.shows.has(id)
+    })
+
+    leaves_no_guide = after.shows.all_changes(before.shows, (id, _, show) => {
       show is not none or not after.guides.has(id)
     })
-      and after.guides.all_changes(
-        before.guides,
-        (id, _, guide) => guide is none or after.shows.has(id),
-      )
 
-    checks.guard_rule("a published guide's show exists", guides_have_shows)
+    kept_guides_have_shows =
+      checks.keeps_rule("a published guide's show exists", has_its_show and leaves_no_guide)
+    proved require kept_guides_have_shows
   }
 }
