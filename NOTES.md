@@ -5,6 +5,7 @@
 - **What is "strengthening" measured against?** The published guide. An effect that's softened and then put back, or added and then removed, leaves the guide true, so it isn't marked.
 - **Do other changes put a guide out of date?** The spec names added and strengthened effects. We also mark it for any other change that could make a warning wrong: an effect that's longer, of another kind, reworded or outside its published times, and a visible moment that's removed, reworded or outside its published times.
 - **What about an interval?** A show has one clock, which starts at curtain-up and runs through any interval. If the interval's length varies, later cues have wide times, and their warnings come earlier than they need to.
+- **Can a visible moment be missed?** We take the stage manager's word that it can be seen, even if its times overlap a blackout's.
 
 ## Rules that must always hold
 Who may do what:
@@ -41,3 +42,4 @@ What the theater can rely on:
 - A family with no child saved gets a guide that warns of everything, with 30 seconds' notice.
 - A guide that's out of date can still be read. It says what sorts of change were made, and how many of the changed effects are above the child's limits.
 - A timed run only widens cues' times, and lengthens the show if a cue came after its end. To narrow a cue's times, edit it.
+- Two of a show's visible moments can't have the same description.

@@ -1,5 +1,6 @@
 // A show's cue sheet, which lists its visible moments and its effects.
 import calls { Edit, Seen }
+import unicode
 import server/backend { Tx, User }
 import ../share/entries { EffectEntry, LandmarkEntry }
 import ../share/rehearsal { Mark }
@@ -26,6 +27,13 @@ fn checked_timing(show: Show, earliest: ShowTime, latest: ShowTime) -> Timing {
 // ## Visible moments
 
 fn checked_landmark(show: Show, id: Str, entry: LandmarkEntry) -> Landmark {
+  words = unicode.name_key(entry.what)
+  if show.landmarks.any(it => it.id != id and unicode.name_key(it.what) == words) {
+    message =
+      "Another moment is described that way, so families couldn't tell which one to wait for."
+    fail calls.invalid(message, field: "what")
+  }
+
   Landmark { id, what: entry.what, timing: checked_timing(show, entry.earliest, entry.latest) }
 }
 

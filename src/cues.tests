@@ -21,6 +21,18 @@ test "a cue's times are in order, and within the show" {
   })
 }
 
+test "two visible moments can't be described in the same words" {
+  play(() => {
+    theater = Theater()
+    expect theater.add_moment(moment("the cat HIDES ", "20:00", "20:10")) fails e
+      and e.message.starts_with("Another moment is described that way")
+    expect theater.change_moment(
+      "The keeper lights a lamp",
+      it => it.what = "The cat hides",
+    ) fails e and e.message.starts_with("Another moment is described that way")
+  })
+}
+
 test "a show can't be cut short of its cues" {
   play(() => {
     Theater { sam, show_id, .. } = Theater()
