@@ -216,3 +216,16 @@ test "moments that may come in either order are watched for together" with test_
     expect becomes_true(2s, () => tab.is_visible("This guide is out of date"))
   })
 }
+
+test "changing a child's limits from their guide comes back to new warnings" with test_tabs {
+  play(() => {
+    tab = open_guide(Theater())
+    tab.click("Theo")
+    tab.click("Change limits")
+    tab.type("Time to get ready", "At least 20 sec")
+    tab.click("Save")
+    expect tab.is_visible("Theo's guide")
+    expect tab.texts(css(".landmark h3")) == ["The keeper lights a lamp", "The cat hides"]
+    expect tab.count(css("#warning-1 .meter .lit")) == 2
+  })
+}

@@ -10,6 +10,14 @@ import ./rating_views { KindIcon }
 import ./wording
 
 // `show` is the guide that the family came from, if any.
+fn go_back(show: Text?, child_id: Text?) {
+  router.push(match (show, child_id) {
+    (some(show_id), some(id)) => "/shows/{show_id}?child={id}"
+    (some(show_id), none) => "/shows/{show_id}"
+    (none, _) => "/children"
+  })
+}
+
 view NewChildScreen(show: Text? = none) at "/children/new" in Shell {
   // It starts by warning of everything, so a kind that's overlooked still gets its warnings.
   var draft = Draft<Child>.blank().preset((edit new) => new.limits.set(Limits.strictest(30)))
@@ -22,14 +30,14 @@ view NewChildScreen(show: Text? = none) at "/children/new" in Shell {
     key={1}
     on.submit={
       id = await Server.children.add(form)
-      router.push(if show is some(show_id) { "/shows/{show_id}?child={id}" } else { "/children" })
+      go_back(show, id)
     }
   >
-    <ChildFields child={edit @draft}/>
+    <ChildFields child={edit @draft} on.cancel={go_back(show, none)}/>
   </form>
 }
 
-view EditChildScreen(id: Text) at "/children/{id}/edit" in Shell {
+view EditChildScreen(id: Text, show: Text? = none) at "/children/{id}/edit" in Shell {
   live own = await Server.children.one(id)
   var draft = Draft.of(@own.child)
 
@@ -41,14 +49,14 @@ view EditChildScreen(id: Text) at "/children/{id}/edit" in Shell {
     key={id}
     on.submit={
       await Server.children.change(id, form)
-      router.push("/children")
+      go_back(show, id)
     }
   >
-    <ChildFields child={edit @draft}/>
+    <ChildFields child={edit @draft} on.cancel={go_back(show, id)}/>
   </form>
 }
 
-view ChildFields(edit child: Draft<Child>) {
+view ChildFields(edit child: Draft<Child>, on.cancel) {
   <div class="field-row">
     <Field label="Name or nickname" value={edit @child.name} required autocomplete="off"/>
     <div>
@@ -79,7 +87,7 @@ view ChildFields(edit child: Draft<Child>) {
     autocomplete="off"
   />
   <footer>
-    <button type="button" on.click={router.push("/children")}>"Cancel"</button>
+    <button type="button" on.click={on.cancel()}>"Cancel"</button>
     <button class="primary">"Save"</button>
   </footer>
 }

@@ -63,7 +63,7 @@ view ForWhom(show_id: Text, chosen: OwnChild?, family: [OwnChild]) {
         <h2 class="section-title">"{own.child.name}'s guide"</h2>
         <p>
           "Each warning gives at least {wording.length(own.child.limits.notice)} to get ready. "
-          <a class="screen-only" href="/children/{own.id}/edit">"Change limits"</a>
+          <a class="screen-only" href="/children/{own.id}/edit?show={show_id}">"Change limits"</a>
         </p>
       </hgroup>
       if family.size > 1 {
