@@ -2,6 +2,7 @@ import calls { Seen }
 import tasks
 import test_tabs { BrowserTab, css }
 import server/scenarios { TestClient, anonymous, becomes_true, kill, start }
+import ../share/show_time { clock }
 import ./account { joined }
 import ./children { maya, theo }
 import ./cues
@@ -82,6 +83,22 @@ test "if an effect is added while the guide is being published, it's never misse
     })
 
     expect read(ann, theater).caution?.surprises_above_limits == 1
+  })
+}
+
+test "a very long cue sheet is published, and each of its effects is warned of" {
+  set_time_limit(3m)
+  play(() => {
+    (theater, padding) = (Theater(), "x".repeat(130))
+    for i in 0..200 {
+      (seen, heard) = (clock(i * 8), clock(i * 8 + 40))
+      theater.add_moment(moment("{padding} {i}", seen, seen))
+      theater.add_effect(effect("{padding} {i}", heard, heard))
+    }
+
+    theater.publish()
+    long = read(joined("bo"), theater).plan
+    expect long.announced.size + long.warnings.sum(it => it.effects.size) == 204
   })
 }
 
