@@ -9,7 +9,7 @@ with scenarios
 // She's fine with a slammed door, and with any darkness, but not with thunder or lightning.
 pub const maya = Child {
   name: "Maya",
-  limits: Limits { bang: 2, noise: 3, darkness: 4, flash: 1, glare: 0, smoke: 2, notice: 30 },
+  limits: Limits { bang: 2, noise: 3, darkness: 4, flash: 1, glare: 3, smoke: 2, notice: 30 },
   what_helps: "Ear defenders on",
 }
 
@@ -22,12 +22,14 @@ test "a family saves a child's limits, changes them and removes them" with test_
     tab.click("Your children")
     tab.click("Add a child")
     tab.type("Name or nickname", "Maya")
+    expect tab.is_checked("Sudden bang: Always warn")
     tab.click("Sudden bang: Moderate is fine")
     expect tab.is_visible("Fine with a door slamming. We'll warn of a balloon popping, or more.")
     for level in [
       "Loud noise: Strong is fine",
       "Darkness: Never warn",
       "Flashing light: Mild is fine",
+      "Bright light: Strong is fine",
       "Smoke or fog: Moderate is fine",
     ] {
       tab.click(level)
@@ -41,7 +43,7 @@ test "a family saves a child's limits, changes them and removes them" with test_
       "Warn above strong",
       "Never warn",
       "Warn above mild",
-      "Always warn",
+      "Warn above strong",
       "Warn above moderate",
     ]
 

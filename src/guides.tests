@@ -128,6 +128,7 @@ test "each child gets their own warnings, worked out from the tightest timing" w
 
     // Theo needs a whole minute, so the cat is no use to him.
     tab.click("Theo")
+    expect tab.has_text(css("hgroup p"), "Each warning gives at least 1 min to get ready.")
     expect tab.texts(css(".announcements strong")) == ["The house lights go out"]
     expect tab.texts(css(".announcements .when")) == ["At 0:20–0:30"]
     expect tab.texts(css(".landmark h3"))
@@ -231,6 +232,21 @@ test "moments that may come in either order are watched for together" with test_
     expect tab.texts(css(".up-next li")) == ["The keeper puts on a coat", "The cat hides"]
     theater.add_effect(effect("A cannon", "20:00", "21:00"))
     expect becomes_true(2s, () => tab.is_visible("This guide is out of date"))
+  })
+}
+
+test "moments that may come while an effect is still awaited are watched for too" with test_tabs {
+  play(() => {
+    theater = Theater()
+    theater.add_moment(moment("A gull lands", "15:50", "16:00"))
+    theater.add_effect(effect("A cannon", "17:00", "17:10"))
+    tab = open_guide(theater)
+    tab.click("Follow in your seat")
+    expect tab.texts(css(".up-next li")) == ["The keeper puts on a coat"]
+
+    // The thunder may not be over until 16:10.
+    tab.click("Next warning")
+    expect tab.texts(css(".up-next li")) == ["The cat hides", "A gull lands"]
   })
 }
 

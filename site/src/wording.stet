@@ -48,3 +48,4 @@ expect between(60, 60) == "1:00" and between(60, 95) == "1:00–1:35"
 expect length(45) == "45 sec" and length(120) == "2 min" and length(119) == "1 min 59 sec"
 expect limit_example(:bang, 0) == "We'll warn of every one, even a knock on a door."
 expect limit_example(:flash, 4) == "Fine even with a strobe light. We won't warn of these."
+expect limit(0) == "Always warn"
