@@ -18,6 +18,7 @@ pub spec fn stays_clear(effect: Effect, from: Int, to: Int, notice: Int) -> Bool
 
 pub fn stretches(effects: [Effect], notice: Notice, end: Seconds) -> List<Stretch> {
   claim every calm in result { 0 <= calm.from and calm.from + 60 <= calm.to <= end }
+  claim every i in 1..result.size { result[i - 1].to < result[i].from }
   claim every calm in result {
     every effect in effects { stays_clear(effect, calm.from, calm.to, notice) }
   }

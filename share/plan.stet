@@ -24,6 +24,8 @@ pub fn longest_wait(landmark: Landmark, effect: Effect) -> Int {
 
 // Waiting for a bang is hard too, so this picks the landmark whose longest wait is shortest.
 fn landmark_for(effect: Effect, landmarks: [Landmark], notice: Notice) -> Landmark? {
+  claim if result is some(found) { is_closest(found, effect, landmarks, notice) }
+
   landmarks
     .filter(landmark => shortest_wait(landmark, effect) >= notice)
     .min_by(landmark => longest_wait(landmark, effect))
@@ -33,19 +35,55 @@ spec fn warns_of(warnings: [Warning], effect: Effect) -> Bool {
   any warning in warnings { warning.effects.has(effect) }
 }
 
+spec fn effects_of(warnings: [Warning]) -> [Effect] { warnings.flat_map(it => it.effects) }
+
+// Whether no other landmark with full notice would make the longest wait shorter.
+spec fn is_closest(landmark: Landmark, effect: Effect, landmarks: [Landmark], notice: Int) -> Bool {
+  every other in landmarks {
+    if other.timing.latest + notice <= effect.timing.earliest {
+      other.timing.earliest <= landmark.timing.earliest
+    }
+  }
+}
+
 pub spec fn Plan.mentions(self, effect: Effect) -> Bool {
   @announced.has(effect) or warns_of(@warnings, effect)
 }
 
+// Each effect that the plan tells of, as often as it does.
+pub spec fn Plan.told(self) -> [Effect] { @announced + effects_of(@warnings) }
+
 pub fn make(show: Show, limits: Limits) -> Plan {
   // The child is told of every effect that's above their limits, and of no other.
   claim every effect in show.effects { result.mentions(effect) == limits.are_exceeded_by(effect) }
+
+  // Each is told just once, and nothing is told that isn't in the show.
+  claim is_permutation(result.told(), show.effects.filter(it => limits.are_exceeded_by(it)))
+
+  // Nobody is put on guard for nothing.
+  claim every warning in result.warnings { not warning.effects.is_empty() }
 
   // A warning names a landmark of this show, and gives full notice under the tightest timing.
   claim every warning in result.warnings {
     show.landmarks.has(warning.landmark) and every effect in warning.effects {
       warning.landmark.timing.latest + limits.notice <= effect.timing.earliest
     }
+  }
+
+  // It's the closest landmark that does.
+  claim every warning in result.warnings {
+    every effect in warning.effects {
+      is_closest(warning.landmark, effect, show.landmarks, limits.notice)
+    }
+  }
+
+  // A family that reads from the top meets the effects and the landmarks in running order.
+  claim every i in 1..result.told().size {
+    result.told()[i - 1].timing.earliest <= result.told()[i].timing.earliest
+  }
+
+  claim every i in 1..result.warnings.size {
+    result.warnings[i - 1].landmark.timing.earliest <= result.warnings[i].landmark.timing.earliest
   }
 
   // An effect is only announced if no landmark would do.
@@ -64,6 +102,13 @@ pub fn make(show: Show, limits: Limits) -> Plan {
     }
   }
 
+  // The calm stretches last a minute or more, and follow one another within the show.
+  claim every stretch in result.calm {
+    0 <= stretch.from and stretch.from + 60 <= stretch.to <= show.details.minutes * 60
+  }
+
+  claim every i in 1..result.calm.size { result.calm[i - 1].to < result.calm[i].from }
+
   // Every minute that's clear of those effects is part of a calm stretch.
   claim every from in 0..=show.details.minutes * 60 - 60 {
     (any stretch in result.calm { stretch.from <= from and from + 60 <= stretch.to })
@@ -79,6 +124,15 @@ pub fn make(show: Show, limits: Limits) -> Plan {
   for at, effect in troubling {
     invariant every other: Effect {
       (announced.has(other) or warns_of(warnings, other)) == troubling[..at].has(other)
+    }
+
+    invariant announced + effects_of(warnings) == troubling[..at]
+
+    // The last landmark is early enough for all that's left, so nothing more is announced.
+    invariant if warnings.last() is some(last) {
+      show.landmarks.has(last.landmark) and every i in at..troubling.size {
+        last.landmark.timing.latest + limits.notice <= troubling[i].timing.earliest
+      }
     }
 
     match landmark_for(effect, show.landmarks, limits.notice) {
@@ -97,6 +151,7 @@ pub fn make(show: Show, limits: Limits) -> Plan {
 // Effects come in running order, and a later one never gets an earlier landmark. So those that
 // share a landmark come one after another.
 fn attach(edit warnings: List<Warning>, landmark: Landmark, effect: Effect) {
+  claim effects_of(warnings) == effects_of(old warnings) + [effect]
   claim every other: Effect {
     warns_of(warnings, other) == (other == effect or warns_of(old warnings, other))
   }
