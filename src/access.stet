@@ -72,6 +72,19 @@ pub fn own_child(user: User, stored: Private<SavedChild>) -> read SavedChild? {
   stored.read(private_rows.read_as(user.id))
 }
 
+// What a family has saved under an id. Only claims can use this, and it's never built.
+pub spec fn saved_child(db: State, family_id: Str, id: Str) -> Child? {
+  stored = try db.children.row((family_id, id))
+  stored.read(private_rows.read_as(family_id))?.child
+}
+
+// Whether the rows under a family's id are all its own. `State.rules` lets no other be saved there.
+pub spec fn owns_its_rows(db: State, family_id: Str) -> Bool {
+  every id: Text {
+    if db.children.row((family_id, id)) is some(stored) { stored.owner == family_id }
+  }
+}
+
 pub fn child(db: State, user: User, id: Str) -> Child {
   if db.children.get((user.id, id)) is some(stored) and own_child(user, stored) is some(found) {
     return found.child

@@ -37,6 +37,27 @@ const usual_notice = 30
 
 // Gives the newest shows first.
 export query list(user: User, db: State) -> List<ListedGuide> {
+  // Every published guide is listed, and marked just when the guide itself is.
+  claim if access.owns_its_rows(db, user.id) { succeeds }
+  claim if succeeds {
+    result.map(it => it.id) == db.guides.entries().reversed().map(it => it.0)
+  }
+
+  claim if succeeds {
+    every listed in result {
+      db.guides.row(listed.id) is some(published)
+        and db.shows.row(listed.id) is some(current)
+        and listed.details == published.show.details
+        and listed.is_out_of_date == staleness.is_out_of_date(published.show, current)
+        and every outlook in listed.outlooks {
+          access.saved_child(db, user.id, outlook.child_id) is some(child)
+            and outlook.name == child.name
+            and outlook.effect_count
+              == published.show.effects.count(it => child.limits.are_exceeded_by(it))
+        }
+    }
+  }
+
   family = access.children(db, user)
   access.all_guides(db).reversed().map(((id, guide)) => ListedGuide {
     id,
@@ -50,16 +71,54 @@ export query list(user: User, db: State) -> List<ListedGuide> {
   })
 }
 
+// Whether it's all worked out from this published guide, for its own child.
+spec fn FamilyGuide.is_made_from(self, published: Guide, current: Show) -> Bool {
+  // With no child saved, it warns of everything, with 30 seconds' notice.
+  limits = @child?.child.limits
+    else Limits { bang: 0, noise: 0, darkness: 0, flash: 0, glare: 0, smoke: 0, notice: 30 }
+
+  @details == published.show.details
+    and @note == published.note
+    and @published_at == published.published_at
+    and @plan == plan.make(published.show, limits)
+    and is_permutation(
+      @within_limits,
+      published.show.effects.filter(it => not limits.are_exceeded_by(it)),
+    )
+    and (@caution is not none) == staleness.is_out_of_date(published.show, current)
+    and if @caution is some(caution) {
+      caution.surprises_above_limits
+        == staleness.surprises(published.show, current).count(it => limits.are_exceeded_by(it))
+    }
+}
+
 // With no `child_id`, it's for the family's first child.
 export query one(user: User, db: State, show_id: Text, child_id: Text?) -> FamilyGuide {
+  // It's only refused if there's no such guide, or no such child in this family.
+  claim if access.owns_its_rows(db, user.id) {
+    succeeds
+      == (db.guides.row(show_id) is not none
+        and if child_id is some(id) { access.saved_child(db, user.id, id) is not none })
+  }
+
+  // It's for the child that was asked for, with the limits that their family saved.
+  claim if succeeds and child_id is some(id) { result.child?.id == id }
+  claim if succeeds and result.child is some(own) {
+    access.saved_child(db, user.id, own.id) == own.child
+  }
+
+  // If none was asked for, no saved child is passed over. An earlier child has a lower id.
+  claim if succeeds and child_id is none {
+    every id: Text {
+      if db.children.row((user.id, id)) is not none { result.child is some(own) and own.id <= id }
+    }
+  }
+
   // The proofs about plans and staleness are about what a family is really sent.
   claim if succeeds {
     db.guides.row(show_id) is some(published)
       and db.shows.row(show_id) is some(current)
-      and (result.caution is not none) == staleness.is_out_of_date(published.show, current)
-      and if result.child is some(own) {
-        result.plan == plan.make(published.show, own.child.limits)
-      }
+      and result.is_made_from(published, current)
   }
 
   guide = access.guide(db, show_id)

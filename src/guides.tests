@@ -46,6 +46,33 @@ test "a family can't ask for the guide of another family's child" {
   })
 }
 
+test "a family with no child is warned of everything, with 30 seconds' notice" {
+  play(() => {
+    theater = Theater()
+    theater.add_effect(effect("A tap", "5:29", "5:29", :bang, :mild))
+    theater.add_effect(effect("A haze", "5:30", "5:30", :smoke, :mild))
+    theater.publish()
+
+    // The lamp is lit by 5:00.
+    shown = read(joined("bo"), theater).plan
+    expect shown.announced.map(it => it.what) == ["The house lights go out", "A tap"]
+    expect shown.warnings[0].effects.map(it => it.what) == ["A haze", "A door slams"]
+  })
+}
+
+test "of two shows, only the one that has changed is marked" {
+  play(() => {
+    (older, ann) = (Theater(), ann_with_children())
+    newer = Theater.run_by(copy older.sam, copy older.cleo)
+    older.publish()
+    newer.publish()
+    older.add_effect(effect("A cannon", "20:00", "21:00"))
+    expect ann.send(Server.guides.list()).map(it => (it.id, it.is_out_of_date))
+      == [(newer.show_id, false), (older.show_id, true)]
+    expect read(ann, newer).caution is none and read(ann, older).caution is not none
+  })
+}
+
 test "a new or stronger effect marks the guide, through a restart, until it's published again" {
   play(() => {
     (theater, ann) = (Theater(), ann_with_children())
