@@ -18,6 +18,11 @@ pub table may(role: Role, action: Action) -> Bool {
   _              | _                           => false
 }
 
+// Claims go by this, which doesn't depend on the table above or on `roles.with_rank`.
+pub spec fn keeps_cues(user: User) -> Bool {
+  user.role == Role.stage_manager.rank or user.role == Role.admin.rank
+}
+
 table refusal(action: Action) -> Str {
   :go_backstage  => "Only the theater's staff can go backstage."
   :edit_cues     => "Only a stage manager can change a show or its cues."

@@ -115,7 +115,15 @@ export mutation remove_effect(user: User, edit db: State, show_id: Text, seen: S
 // ## Timed runs
 
 export mutation record_run(user: User, edit db: State, show_id: Text, marks: List<Mark>) {
+  // A stage manager's run is never refused, and every one of its marks is saved.
+  claim succeeds == (access.keeps_cues(user) and (old db).shows.row(show_id) is not none)
+  claim if succeeds {
+    (old db).shows.row(show_id) is some(was)
+      and db.shows.row(show_id) is some(now)
+      and rehearsal.has_run(was, now, marks)
+  }
+
   var show = access.show(db, user, show_id, :edit_cues)
-  for mark in marks { rehearsal.record(edit show, mark) }
+  rehearsal.record(edit show, marks)
   db.shows.put(show_id, show)
 }

@@ -4,6 +4,7 @@ import server/scenarios
 import ../share/rehearsal { Mark }
 import ../share/show { Timing }
 import ./cues
+import ./guides
 import ./main { play }
 import ./people { invited }
 import ./theater { Theater }
@@ -34,6 +35,29 @@ test "a timed run widens only the cues that fell outside their times, and marks 
     expect theater.review().changes.size == 1 and theater.review().status is :out_of_date
     tab.click("Time a run")
     expect tab.is_visible("Curtain up")
+  })
+}
+
+test "every mark of a run is saved, even if only a later one is outside its times" with test_tabs {
+  play(() => {
+    theater = Theater()
+    theater.publish()
+    tab = theater.sam.open_tab("/backstage/{theater.show_id}/rehearsal")
+    tab.click("Curtain up")
+    wait(25s)
+    tab.click("Mark The house lights go out")
+    wait(5m)
+    tab.click("Mark The keeper lights a lamp")
+    wait(20s)
+    tab.click("Mark A door slams")
+    tab.click("Save this run")
+
+    expect theater.effect("The house lights go out").timing == Timing { earliest: 20, latest: 30 }
+    expect theater.landmark("The keeper lights a lamp").timing
+      == Timing { earliest: 240, latest: 325 }
+    expect theater.effect("A door slams").timing == Timing { earliest: 345, latest: 420 }
+    expect theater.sam.send(Server.guides.one(theater.show_id, none)).caution?.reasons
+      == some([:effect_moved, :landmark_moved])
   })
 }
 
