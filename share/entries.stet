@@ -14,7 +14,24 @@ pub data EffectEntry {
   intensity: Intensity,
 }
 
+pub spec fn LandmarkEntry.describes(self, landmark: Landmark) -> Bool {
+  landmark.what == @what
+    and landmark.timing.earliest == @earliest.seconds
+    and landmark.timing.latest == @latest.seconds
+}
+
+pub spec fn EffectEntry.describes(self, effect: Effect) -> Bool {
+  effect.what == @what
+    and effect.timing.earliest == @earliest.seconds
+    and effect.timing.latest == @latest.seconds
+    and effect.length == @length
+    and effect.kind == @kind
+    and effect.intensity == @intensity
+}
+
 pub fn LandmarkEntry.new(landmark: Landmark) -> LandmarkEntry {
+  claim result.describes(landmark)
+
   LandmarkEntry {
     what: landmark.what,
     earliest: ShowTime { seconds: landmark.timing.earliest },
@@ -23,6 +40,8 @@ pub fn LandmarkEntry.new(landmark: Landmark) -> LandmarkEntry {
 }
 
 pub fn EffectEntry.new(effect: Effect) -> EffectEntry {
+  claim result.describes(effect)
+
   EffectEntry {
     what: effect.what,
     earliest: ShowTime { seconds: effect.timing.earliest },

@@ -7,6 +7,7 @@ import ../share/rehearsal { Mark }
 import ../share/show { Effect, Landmark, Show, Timing }
 import ../share/show_time { ShowTime, clock }
 import ./access
+import ./edits
 import ./state { State }
 
 const cue_is_gone = "Someone has removed that cue."
@@ -44,6 +45,13 @@ export mutation add_landmark(
   show_id: Text,
   entry: LandmarkEntry,
 ) {
+  // It's saved as it was typed, and no other cue changes.
+  claim if succeeds { edits.touches_only(old db, db, show_id, :landmarks) }
+  claim if succeeds {
+    (was, now) = (edits.landmarks_in(old db, show_id), edits.landmarks_in(db, show_id))
+    now.last() is some(added) and entry.describes(added) and now == was + [added]
+  }
+
   var show = access.show(db, user, show_id, :edit_cues)
   show.landmarks.push(checked_landmark(show, tx.new_id(), entry))
   db.shows.put(show_id, show)
@@ -56,6 +64,18 @@ export mutation change_landmark(
   id: Text,
   change: Edit<LandmarkEntry>,
 ) -> LandmarkEntry {
+  // It's saved as it was typed, and only over the cue as its editor saw it.
+  claim if succeeds { edits.touches_only(old db, db, show_id, :landmarks) }
+  claim if succeeds {
+    (was, now) = (edits.landmarks_in(old db, show_id), edits.landmarks_in(db, show_id))
+    was.find_where(it => it.id == id) is some(at)
+      and edits.made_of(change, LandmarkEntry(was[at])) == result
+      and now.get(at) is some(saved)
+      and saved.id == id
+      and result.describes(saved)
+      and now == was[..at] + [saved] + was[at + 1..]
+  }
+
   var show = access.show(db, user, show_id, :edit_cues)
   at = show.landmarks.find_where(it => it.id == id) else fail calls.not_found(cue_is_gone)
   entry = change.over(LandmarkEntry(show.landmarks[at]))
@@ -65,6 +85,16 @@ export mutation change_landmark(
 }
 
 export mutation remove_landmark(user: User, edit db: State, show_id: Text, seen: Seen<Landmark>) {
+  // It's only removed if it's as it was seen, and no other cue changes.
+  claim if succeeds { edits.touches_only(old db, db, show_id, :landmarks) }
+  claim if succeeds {
+    (was, now) = (edits.landmarks_in(old db, show_id), edits.landmarks_in(db, show_id))
+    match was.find_where(it => it.id == seen.value.id) {
+      some(at) => was[at] == seen.value and now == was[..at] + was[at + 1..]
+      none => now == was
+    }
+  }
+
   var show = access.show(db, user, show_id, :edit_cues)
   at = show.landmarks.find_where(it => it.id == seen.value.id) else return
   seen.check_unchanged(show.landmarks.remove(at))
@@ -85,6 +115,19 @@ export mutation add_effect(
   show_id: Text,
   entry: EffectEntry,
 ) {
+  // A stage manager can always report an effect that's within the show.
+  claim succeeds
+    == (access.keeps_cues(user)
+      and (old db).shows.row(show_id) is some(show)
+      and entry.earliest.seconds <= entry.latest.seconds <= show.details.minutes * 60)
+
+  // It's saved as it was typed, and no other cue changes.
+  claim if succeeds { edits.touches_only(old db, db, show_id, :effects) }
+  claim if succeeds {
+    (was, now) = (edits.effects_in(old db, show_id), edits.effects_in(db, show_id))
+    now.last() is some(added) and entry.describes(added) and now == was + [added]
+  }
+
   var show = access.show(db, user, show_id, :edit_cues)
   show.effects.push(checked_effect(show, tx.new_id(), entry))
   db.shows.put(show_id, show)
@@ -97,6 +140,18 @@ export mutation change_effect(
   id: Text,
   change: Edit<EffectEntry>,
 ) -> EffectEntry {
+  // It's saved as it was typed, and only over the cue as its editor saw it.
+  claim if succeeds { edits.touches_only(old db, db, show_id, :effects) }
+  claim if succeeds {
+    (was, now) = (edits.effects_in(old db, show_id), edits.effects_in(db, show_id))
+    was.find_where(it => it.id == id) is some(at)
+      and edits.made_of(change, EffectEntry(was[at])) == result
+      and now.get(at) is some(saved)
+      and saved.id == id
+      and result.describes(saved)
+      and now == was[..at] + [saved] + was[at + 1..]
+  }
+
   var show = access.show(db, user, show_id, :edit_cues)
   at = show.effects.find_where(it => it.id == id) else fail calls.not_found(cue_is_gone)
   entry = change.over(EffectEntry(show.effects[at]))
@@ -106,6 +161,16 @@ export mutation change_effect(
 }
 
 export mutation remove_effect(user: User, edit db: State, show_id: Text, seen: Seen<Effect>) {
+  // It's only removed if it's as it was seen, and no other cue changes.
+  claim if succeeds { edits.touches_only(old db, db, show_id, :effects) }
+  claim if succeeds {
+    (was, now) = (edits.effects_in(old db, show_id), edits.effects_in(db, show_id))
+    match was.find_where(it => it.id == seen.value.id) {
+      some(at) => was[at] == seen.value and now == was[..at] + was[at + 1..]
+      none => now == was
+    }
+  }
+
   var show = access.show(db, user, show_id, :edit_cues)
   at = show.effects.find_where(it => it.id == seen.value.id) else return
   seen.check_unchanged(show.effects.remove(at))
@@ -117,6 +182,7 @@ export mutation remove_effect(user: User, edit db: State, show_id: Text, seen: S
 export mutation record_run(user: User, edit db: State, show_id: Text, marks: List<Mark>) {
   // A stage manager's run is never refused, and every one of its marks is saved.
   claim succeeds == (access.keeps_cues(user) and (old db).shows.row(show_id) is not none)
+  claim db.shows.differs_only_at((old db).shows, show_id)
   claim if succeeds {
     (old db).shows.row(show_id) is some(was)
       and db.shows.row(show_id) is some(now)

@@ -5,7 +5,7 @@ import ../share/show { Details }
 import ./account { joined }
 import ./main { play }
 import ./people { invited }
-import ./theater { Theater, effect, moment, storm }
+import ./theater { Theater, at, effect, moment, storm }
 import ./shows
 
 with scenarios
@@ -55,6 +55,20 @@ test "a screen that's behind can't soften or remove an effect that has been stre
     expect sam.send(Server.cues.remove_effect(show_id, Seen.of(door))) fails e
       and e.code == "changed_elsewhere"
     expect theater.effect("A door slams").intensity is :intense
+  })
+}
+
+test "a screen that's behind can't change or remove a moment that has been moved" {
+  play(() => {
+    theater = Theater()
+    (sam, show_id, cat) = (theater.sam, theater.show_id, theater.landmark("The cat hides"))
+    theater.change_moment("The cat hides", it => it.latest = at("14:50"))
+    late = Edit.of(LandmarkEntry(cat), moment("The cat runs", "14:00", "14:40"))
+    expect sam.send(Server.cues.change_landmark(show_id, cat.id, late)) fails e
+      and e.code == "changed_elsewhere"
+    expect sam.send(Server.cues.remove_landmark(show_id, Seen.of(cat))) fails e
+      and e.code == "changed_elsewhere"
+    expect theater.landmark("The cat hides").timing == Timing { earliest: 840, latest: 890 }
   })
 }
 
