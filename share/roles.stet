@@ -9,4 +9,14 @@ pub table Role  | label: Str           | rank: Int {
 }
 
 // A rank that no role has gets the fewest rights.
-pub fn with_rank(rank: Int) -> Role { Role.all.first_where(role => role.rank == rank) else :family }
+pub fn with_rank(rank: Int) -> Role {
+  // The store's rules rest on this. Ranks are saved, so a role has to keep its number.
+  claim result == match rank {
+    1 => Role.stage_manager
+    2 => :coordinator
+    5 => :admin
+    else => :family
+  }
+
+  Role.all.first_where(role => role.rank == rank) else :family
+}

@@ -18,10 +18,16 @@ pub table may(role: Role, action: Action) -> Bool {
   _              | _                           => false
 }
 
-// Claims go by this, which doesn't depend on the table above or on `roles.with_rank`.
+// Claims go by these, which don't depend on the table above or on `roles.with_rank`.
 pub spec fn keeps_cues(user: User) -> Bool {
   user.role == Role.stage_manager.rank or user.role == Role.admin.rank
 }
+
+pub spec fn publishes(user: User) -> Bool {
+  user.role == Role.coordinator.rank or user.role == Role.admin.rank
+}
+
+pub spec fn works_backstage(user: User) -> Bool { keeps_cues(user) or publishes(user) }
 
 table refusal(action: Action) -> Str {
   :go_backstage  => "Only the theater's staff can go backstage."

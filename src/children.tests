@@ -84,6 +84,9 @@ test "one parent's old screen doesn't undo the other's change" {
     _ = ann.send(Server.children.change(id, Edit.of(maya, stricter)))
     late = Edit.of(maya, Child { ..maya, name: "May" })
     expect ann.send(Server.children.change(id, late)) fails e and e.code == "changed_elsewhere"
+    expect ann.send(Server.children.remove(Seen.of(OwnChild { id, child: maya }))) fails e
+      and e.code == "changed_elsewhere"
+    expect ann.send(Server.children.one(id)).child == stricter
   })
 }
 

@@ -26,6 +26,12 @@ pub data Proposal { show_id: Text, show: Show, edition: Edition? }
 
 pub data Review { proposal: Proposal, status: Status, changes: List<Change> }
 
+spec fn Edition.is_of(self, db: State, guide: Guide) -> Bool {
+  @note == guide.note
+    and @published_at == guide.published_at
+    and @published_by == (db.names.row(guide.publisher_id) else "")
+}
+
 fn edition_of(db: State, guide: Guide) -> Edition {
   Edition {
     note: guide.note,
@@ -39,6 +45,12 @@ fn proposal_of(db: State, show_id: Str, show: Show) -> Proposal {
 }
 
 export query review(user: User, db: State, show_id: Text) -> Review {
+  // Only the staff read a cue sheet, and they're shown it as it's saved.
+  claim succeeds == (access.works_backstage(user) and db.shows.row(show_id) is not none)
+  claim if succeeds {
+    result.proposal.show_id == show_id and db.shows.row(show_id) == result.proposal.show
+  }
+
   show = access.show(db, user, show_id, :go_backstage)
   published = db.guides.get(show_id)
   Review {
@@ -50,6 +62,12 @@ export query review(user: User, db: State, show_id: Text) -> Review {
 
 // What the cue sheet, as it stands, would tell a child who has to be warned of everything.
 export query preview(user: User, db: State, show_id: Text, notice: Notice) -> Plan {
+  claim if succeeds {
+    access.works_backstage(user)
+      and db.shows.row(show_id) is some(show)
+      and result == plan.make(show, Limits.strictest(notice))
+  }
+
   plan.make(access.show(db, user, show_id, :go_backstage), Limits.strictest(notice))
 }
 
@@ -61,6 +79,22 @@ export mutation publish(
   seen: Seen<Proposal>,
   note: Paragraph,
 ) {
+  // A coordinator can publish just when the cues and the guide are still as they saw them.
+  spec id = seen.value.show_id
+  claim succeeds
+    == (access.publishes(user)
+      and (old db).shows.row(id) == seen.value.show
+      and match ((old db).guides.row(id), seen.value.edition) {
+        (some(guide), some(edition)) => edition.is_of(old db, guide)
+        (guide, edition) => guide is none and edition is none
+      })
+
+  claim db.guides.differs_only_at((old db).guides, id)
+  claim if succeeds {
+    db.guides.row(id)
+      == Guide { show: seen.value.show, note, published_at: (old tx).now, publisher_id: user.id }
+  }
+
   show_id = seen.value.show_id
   show = access.show(db, user, show_id, :publish)
   seen.check_unchanged(
@@ -72,6 +106,13 @@ export mutation publish(
 }
 
 export mutation withdraw(user: User, edit db: State, show_id: Text, seen: Seen<Edition>) {
+  // Only the edition that was seen is withdrawn.
+  claim db.guides.differs_only_at((old db).guides, show_id)
+  claim if succeeds {
+    db.guides.row(show_id) is none
+      and if (old db).guides.row(show_id) is some(guide) { seen.value.is_of(old db, guide) }
+  }
+
   access.permit(user, :publish)
   guide = db.guides.get(show_id) else return
   seen.check_unchanged(edition_of(db, guide))

@@ -3,6 +3,7 @@ import calls { Edit, Seen }
 import server/backend { Tx, User }
 import ../share/show { Details, Show }
 import ./access
+import ./edits
 import ./publishing { Status }
 import ./sample
 import ./state { State }
@@ -17,6 +18,8 @@ pub data ListedShow {
 
 // Gives the newest shows first.
 export query list(user: User, db: State) -> List<ListedShow> {
+  claim succeeds == access.works_backstage(user)
+
   access.all_shows(db, user).reversed().map(((id, show)) => ListedShow {
     id,
     details: show.details,
@@ -44,6 +47,14 @@ export mutation change_details(
   id: Text,
   change: Edit<Details>,
 ) -> Details {
+  // They're saved only over the details that their editor saw, and no cue changes.
+  claim if succeeds {
+    edits.touches_only(old db, db, id, :details)
+      and (old db).shows.row(id) is some(was)
+      and edits.made_of(change, was.details) == result
+      and db.shows.row(id)?.details == result
+  }
+
   var show = access.show(db, user, id, :edit_cues)
   show.details = change.over(show.details)
   if not show.has_cues_in_running_time() {
@@ -59,6 +70,12 @@ export mutation change_details(
 
 // allow(mass-assignment): The show that's sent is only compared.
 export mutation delete(user: User, edit db: State, id: Text, seen: Seen<Show>) {
+  // No cue is deleted that its deleter hadn't seen.
+  claim db.shows.differs_only_at((old db).shows, id)
+  claim if succeeds {
+    (old db).shows.row(id) == seen.value and db.shows.row(id) is none
+  }
+
   seen.check_unchanged(access.show(db, user, id, :edit_cues))
   if db.guides.has(id) {
     fail calls.invalid(

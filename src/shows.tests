@@ -3,7 +3,7 @@ import server/scenarios { anonymous, kill, start }
 import ./account { joined }
 import ./main { play }
 import ./people { invited }
-import ./theater { storm }
+import ./theater { Theater, effect, storm }
 
 with scenarios
 
@@ -48,6 +48,22 @@ test "a show is added once, even if it's sent again after the server is killed" 
     start([])
     _ = same_call.send(Server.shows.add(storm))
     expect sam.send(Server.shows.list()).size == 1
+  })
+}
+
+test "a screen that's behind can't undo a change to a show's details, or delete a new cue" {
+  play(() => {
+    theater = Theater()
+    (sam, show_id, before) = (theater.sam, theater.show_id, Seen.of(theater.show()))
+    theater.add_effect(effect("A cannon", "20:00", "21:00"))
+    expect sam.send(Server.shows.delete(show_id, before)) fails e and e.code == "changed_elsewhere"
+
+    longer = Details { ..storm, minutes: 40 }
+    _ = sam.send(Server.shows.change_details(show_id, Edit.of(storm, longer)))
+    late = Edit.of(storm, Details { ..storm, title: "The Tempest" })
+    expect sam.send(Server.shows.change_details(show_id, late)) fails e
+      and e.code == "changed_elsewhere"
+    expect theater.show().details == longer and theater.show().effects.size == 5
   })
 }
 
