@@ -54,6 +54,9 @@ pub spec fn Plan.mentions(self, effect: Effect) -> Bool {
 pub spec fn Plan.told(self) -> [Effect] { @announced + effects_of(@warnings) }
 
 pub fn make(show: Show, limits: Limits) -> Plan {
+  claim terminates
+  claim never panics
+
   // The child is told of every effect that's above their limits, and of no other.
   claim every effect in show.effects { result.mentions(effect) == limits.are_exceeded_by(effect) }
 

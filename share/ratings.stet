@@ -16,6 +16,9 @@ pub table Intensity | label: Str | level: Int {
   intense           | "Intense"  | 4
 }
 
+// A child's limit is saved as one of these levels, and the claims about limits go by them.
+claim Intensity.all.map(it => it.level) == [1, 2, 3, 4]
+
 // Stage managers and families are shown the same examples, so that a level means the same to both.
 pub table example(kind: Kind, intensity: Intensity) -> Str {
   :bang     | :mild     => "a knock on a door"

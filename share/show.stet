@@ -51,6 +51,11 @@ pub fn Timing.is_within(self, other: Timing) -> Bool {
 pub fn Effect.over_by(self) -> Int { @timing.latest + @length }
 
 pub fn Show.has_cues_in_running_time(self) -> Bool {
+  // The store's rule and the mutations both call this, so the claim pins it down by itself.
+  claim result
+    == ((every it in @landmarks { it.timing.latest <= @details.minutes * 60 })
+      and (every it in @effects { it.timing.latest <= @details.minutes * 60 }))
+
   end = @details.running_time()
   @landmarks.all(it => it.timing.latest <= end) and @effects.all(it => it.timing.latest <= end)
 }

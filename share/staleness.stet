@@ -22,6 +22,9 @@ fn stands_for(told: Landmark, actual: Landmark) -> Bool {
 
 // The effects that the published guide doesn't prepare anyone for.
 pub fn surprises(published: Show, current: Show) -> List<Effect> {
+  claim result
+    == current.effects.filter(actual => not published.effects.any(told => is_as_told(actual, told)))
+
   current.effects.filter(actual => not published.effects.any(told => prepares_for(told, actual)))
 }
 
@@ -35,11 +38,38 @@ pub fn is_out_of_date(published: Show, current: Show) -> Bool {
     }
   }
 
+  // It's marked just when an effect or a published landmark is no longer as families were told.
+  spec effects_hold = every actual in current.effects {
+    any told in published.effects { is_as_told(actual, told) }
+  }
+
+  spec landmarks_hold = every told in published.landmarks {
+    any seen in current.landmarks { is_seen_as_told(seen, told) }
+  }
+
+  claim result == not (effects_hold and landmarks_hold)
+
   // A guide that has just been published isn't marked.
   claim if published == current { not result }
 
   not surprises(published, current).is_empty()
     or not published.landmarks.all(told => current.landmarks.any(it => stands_for(told, it)))
+}
+
+// Whether the real effect is the one that a child was told of, and is no worse. The claims say this
+// for themselves, so that a slip in `prepares_for` can't change them too.
+spec fn is_as_told(actual: Effect, told: Effect) -> Bool {
+  (actual.id, actual.what, actual.kind) == (told.id, told.what, told.kind)
+    and Int(actual.intensity) <= Int(told.intensity)
+    and actual.length <= told.length
+    and told.timing.earliest <= actual.timing.earliest
+    and actual.timing.latest <= told.timing.latest
+}
+
+spec fn is_seen_as_told(seen: Landmark, told: Landmark) -> Bool {
+  (seen.id, seen.what) == (told.id, told.what)
+    and told.timing.earliest <= seen.timing.earliest
+    and seen.timing.latest <= told.timing.latest
 }
 
 // A family can trust a guide that isn't marked. Take any effect that's really in the show, and is
@@ -51,10 +81,10 @@ pub proof fn unmarked_guide_holds(published: Show, current: Show, limits: Limits
   spec guide = plan.make(published, limits)
 
   // They were told of it before the show, or will really see their landmark with full notice.
-  claim (any told in guide.announced { told.what == actual.what })
+  claim (any told in guide.announced { is_as_told(actual, told) })
     or any warning in guide.warnings {
-      (any told in warning.effects { told.what == actual.what }) and any seen in current.landmarks {
-        seen.what == warning.landmark.what
+      (any told in warning.effects { is_as_told(actual, told) }) and any seen in current.landmarks {
+        is_seen_as_told(seen, warning.landmark)
           and seen.timing.latest + limits.notice <= actual.timing.earliest
       }
     }
@@ -62,5 +92,9 @@ pub proof fn unmarked_guide_holds(published: Show, current: Show, limits: Limits
   // It can't happen while they think that they're safe.
   claim every stretch in guide.calm {
     calm.stays_clear(actual, stretch.from, stretch.to, limits.notice)
+  }
+
+  if published.effects.first_where(it => is_as_told(actual, it)) is some(told) {
+    prove limits.are_exceeded_by(told) and guide.mentions(told)
   }
 }
