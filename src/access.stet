@@ -104,7 +104,23 @@ pub fn child(db: State, user: User, id: Str) -> Child {
   fail calls.not_found("That child isn't saved in your account.")
 }
 
+// Whether these are all of a family's children, in the order of their ids.
+pub spec fn lists_family(db: State, family_id: Str, listed: [(Text, Child)]) -> Bool {
+  (every it in listed { saved_child(db, family_id, it.0) == it.1 })
+    and (every id: Text {
+      if db.children.row((family_id, id)) is not none {
+        any it in listed { it.0 == id }
+      }
+    })
+    and every i in 0..listed.size {
+      every j in i + 1..listed.size { listed[i].0 < listed[j].0 }
+    }
+}
+
 // The user's own children, by id.
 pub fn children(db: State, user: User) -> List<(Text, Child)> {
+  claim succeeds == owns_its_rows(db, user.id)
+  claim if succeeds { lists_family(db, user.id, result) }
+
   db.children.all().under(user.id).keys().map(((_, id)) => (id, child(db, user, id)))
 }
