@@ -61,6 +61,43 @@ test "every mark of a run is saved, even if only a later one is outside its time
   })
 }
 
+test "a cue that's marked while a slow save is on its way isn't lost" with test_tabs {
+  play(() => {
+    theater = Theater()
+    tab = theater.sam.open_tab("/backstage/{theater.show_id}/rehearsal")
+    tab.click("Curtain up")
+    wait(330s)
+    tab.click("Mark The keeper lights a lamp")
+    tab.set_network(:offline)
+    tab.click("Save this run")
+    wait(5s)
+    tab.click("Mark A door slams")
+    tab.set_network(:ok)
+    wait(30s)
+    expect theater.landmark("The keeper lights a lamp").timing.latest == 330
+    expect theater.effect("A door slams").timing.earliest == 335
+    expect tab.address() == "/backstage/{theater.show_id}"
+  })
+}
+
+test "a run that can't be saved is kept, to be saved later" with test_tabs {
+  play(() => {
+    theater = Theater()
+    tab = theater.sam.open_tab("/backstage/{theater.show_id}/rehearsal")
+    tab.click("Curtain up")
+    wait(12s)
+    tab.click("Mark The house lights go out")
+    tab.set_network(:offline)
+    tab.click("Save this run")
+    wait(5m)
+    tab.set_network(:ok)
+    tab.reload()
+    expect tab.texts(css("li .badge")) == ["0:12, earliest yet"]
+    tab.click("Save this run")
+    expect theater.effect("The house lights go out").timing == Timing { earliest: 12, latest: 30 }
+  })
+}
+
 test "two runs that are saved at once both count, and a late one lengthens the show" {
   play(() => {
     theater = Theater()

@@ -1,6 +1,8 @@
 // The page. Each screen is a view with an address.
 import calls { CallError }
 import site
+import widgets/dialog
+import ../../src/cues
 import ./layout { Layout }
 import ./account_screen
 import ./backstage_screen
@@ -15,6 +17,11 @@ import ./rehearsal_screen
 import ./reset_screens
 import ./review_screen
 import ./welcome { Welcome }
+
+// A timed run can't be repeated, so it's only forgotten once it's saved, or discarded on purpose.
+claim before rehearsal_screen.forget(id) {
+  Server.cues.record_run(show_id: id) returned _ or dialog.confirm returned true
+}
 
 const config = site.Config {}
 

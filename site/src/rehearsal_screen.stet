@@ -32,9 +32,11 @@ fn start(show_id: Text) {
   @runs.change(it => it.by_show[show_id] = copy run)
 }
 
-fn forget(show_id: Text) {
+pub fn forget(show_id: Text) {
   @runs.change(it => { _ = it.by_show.swap_remove(show_id) })
 }
+
+fn marks_of(show_id: Text) -> List<Mark> { @runs.value.by_show.get(show_id)?.marks else [] }
 
 // Passing none takes the mark away.
 fn set_mark(show_id: Text, cue_id: Text, time: Seconds?) {
@@ -83,7 +85,13 @@ view Stopwatch(show_id: Text, run: Run) {
   action save() {
     skip if running
 
-    await Server.cues.record_run(show_id, run.marks)
+    // More cues may be marked while a slow save is on its way. A mark can safely be sent twice.
+    loop {
+      sent = marks_of(show_id)
+      await Server.cues.record_run(show_id, sent)
+      if marks_of(show_id) == sent { break }
+    }
+
     toasts.show("The run's times are saved.", kind: :success)
     router.push("/backstage/{show_id}")
     forget(show_id)
