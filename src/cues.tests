@@ -84,6 +84,24 @@ test "a moment that has been removed can't be edited" {
   })
 }
 
+// A cue is edited, timed and compared with the guide by its id.
+test "a new cue never gets the id of another, even of one that has been removed" {
+  play(() => {
+    theater = Theater()
+    (sam, show_id, before) = (theater.sam, theater.show_id, theater.show())
+    sam.send(Server.cues.remove_effect(show_id, Seen.of(before.effects[0])))
+    sam.send(Server.cues.remove_landmark(show_id, Seen.of(before.landmarks[0])))
+    theater.add_effect(EffectEntry(before.effects[0]))
+    theater.add_moment(LandmarkEntry(before.landmarks[0]))
+
+    ids = [copy before, theater.show()].flat_map(show => {
+      show.effects.map(it => it.id) + show.landmarks.map(it => it.id)
+    })
+
+    expect Set.of(ids).size == 7 + 2
+  })
+}
+
 test "two stage managers add effects at the same time, and none is lost" {
   play(() => {
     theater = Theater()

@@ -37,7 +37,8 @@ const usual_notice = 30
 
 // Gives the newest shows first.
 export query list(user: User, db: State) -> List<ListedGuide> {
-  // Every published guide is listed, and marked just when the guide itself is.
+  // Every published guide is listed, and marked just when the guide itself is. Each has a count for
+  // every child in the family.
   claim if access.owns_its_rows(db, user.id) { succeeds }
   claim if succeeds {
     result.map(it => it.id) == db.guides.entries().reversed().map(it => it.0)
@@ -49,6 +50,11 @@ export query list(user: User, db: State) -> List<ListedGuide> {
         and db.shows.row(listed.id) is some(current)
         and listed.details == published.show.details
         and listed.is_out_of_date == staleness.is_out_of_date(published.show, current)
+        and (every id: Text {
+          if db.children.row((user.id, id)) is not none {
+            any it in listed.outlooks { it.child_id == id }
+          }
+        })
         and every outlook in listed.outlooks {
           access.saved_child(db, user.id, outlook.child_id) is some(child)
             and outlook.name == child.name

@@ -97,6 +97,29 @@ test "a new or stronger effect marks the guide, through a restart, until it's pu
   })
 }
 
+test "a family is told of each sort of risky change, and of no harmless one" {
+  play(() => {
+    (theater, ann) = (Theater(), ann_with_children())
+    theater.publish()
+    cat = Seen.of(theater.landmark("The cat hides"))
+    theater.sam.send(Server.cues.remove_landmark(theater.show_id, cat))
+    expect read(ann, theater).caution
+      == Caution { reasons: [:landmark_removed], surprises_above_limits: 0 }
+
+    theater.add_moment(moment("A bow", "29:00", "29:30"))
+    theater.add_effect(effect("A cannon", "20:00", "21:00"))
+    theater.change_effect(
+      "A door slams",
+      it => it = effect("A gate", "6:00", "7:01", :noise, :strong, 3),
+    )
+    theater.change_moment("The keeper lights a lamp", it => it = moment("A lamp", "4:00", "5:01"))
+    expect read(ann, theater).caution?.reasons == some([
+      :effect_added, :effect_stronger, :effect_longer, :effect_other_kind, :effect_moved,
+      :effect_reworded, :landmark_removed, :landmark_moved, :landmark_reworded,
+    ])
+  })
+}
+
 test "if an effect is added while the guide is being published, it's never missed silently" {
   play(() => {
     (theater, ann) = (Theater(), ann_with_children())
