@@ -1,11 +1,11 @@
 // The guide one warning at a time, dark and in large type, for use in a seat. It goes by what the
 // family sees and not by a clock, since no two performances keep the same time.
 import icons { Icon }
-import ../../share/plan { Plan }
 import ../../src/guides { FamilyGuide }
 import ./caution { OutOfDate }
 import ./layout { Layout }
 import ./plan_views { Announcements, WarningCard }
+import ./up_next
 
 // The step is kept in the address, since a phone may reload the page while it's in a pocket.
 view FollowScreen(
@@ -55,7 +55,7 @@ view Steps(guide: FamilyGuide, step: Size, on.step: Size) {
     if guide.child?.child.what_helps is some(help) and not help.is_blank() {
       <p><strong>"To get ready: "</strong>{help}</p>
     }
-    <UpNext landmarks={up_next(guide.plan, step)}/>
+    <UpNext landmarks={up_next.landmarks(guide.plan, step)}/>
   </div>
   <footer>
     <button disabled={step == 0} on.click={on.step(max(step - 1, 0))}>"Back"</button>
@@ -74,16 +74,4 @@ view UpNext(landmarks: [Text]) {
       </ul>
     }
   </div>
-}
-
-// The next warning's landmark, and any later one that could come while this step's effects are
-// still awaited, or before that next one. A family that only watched for one at a time could miss
-// those.
-fn up_next(shown: Plan, step: Int) -> List<Text> {
-  next = shown.warnings.get(step) else return []
-  awaited = if step == 0 { shown.announced } else { shown.warnings[step - 1].effects }
-  busy_until = max(awaited.map(it => it.over_by()).max() else 0, next.landmark.timing.latest)
-  shown.warnings[step..]
-    .filter(it => it.landmark.timing.earliest <= busy_until)
-    .map(it => it.landmark.what)
 }
