@@ -83,6 +83,12 @@ test "a printout has every warning and calm stretch, and says if it's out of dat
     expect tab.texts(css(".landmark h3"))
       == ["The keeper lights a lamp", "The keeper puts on a coat"]
     expect tab.texts(css(".warnings strong")) == ["A door slams", "Thunder", "Lightning"]
+    expect tab.texts(css(".when")) == [
+      "At 0:20–0:30",
+      "Comes 1 min to 3 min later",
+      "Comes 2 min to 4 min later",
+      "Comes 2 min 30 sec to 4 min 30 sec later",
+    ]
     expect tab.texts(css(".calm-list strong")) == ["0:45–5:00", "7:02–14:00", "16:50–30:00"]
 
     add_cannon(theater)

@@ -14,13 +14,17 @@ const most_children = 40
 
 // Gives them in the order that they were added.
 export query mine(user: User, db: State) -> List<OwnChild> {
-  claim if succeeds { access.lists_family(db, user.id, result.map(it => (it.id, it.child))) }
+  claim if succeeds {
+    access.lists_family(db, user.id, result.map(it => (it.id, it.child)))
+  }
 
   access.children(db, user).map(((id, child)) => OwnChild { id, child })
 }
 
 export query one(user: User, db: State, id: Text) -> OwnChild {
-  claim if succeeds { result.id == id and access.saved_child(db, user.id, id) == result.child }
+  claim if succeeds {
+    result.id == id and access.saved_child(db, user.id, id) == result.child
+  }
 
   OwnChild { id, child: access.child(db, user, id) }
 }

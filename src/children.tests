@@ -1,6 +1,7 @@
 import test_tabs { css }
 import server/scenarios { kill, start }
 import ../share/limits { Limits }
+import ../share/ratings { Kind }
 import ./account { joined, signed_in }
 import ./main { play }
 
@@ -54,6 +55,23 @@ test "a family saves a child's limits, changes them and removes them" with test_
     tab.click("Remove Maya")
     tab.click("Remove them")
     expect tab.is_visible("Tell us what your child finds hard")
+  })
+}
+
+test "a new child is warned of everything, and each kind's choice sets just that limit"
+    with test_tabs {
+  play(() => {
+    ann = joined("ann")
+    tab = ann.open_tab("/")
+    for i, kind in Kind.all {
+      tab.visit("/children/new")
+      tab.type("Name or nickname", "Kit")
+      tab.click("{kind.label}: Mild is fine")
+      tab.click("Save")
+      limits = ann.send(Server.children.mine())[i].child.limits
+      expect Kind.all.all(it => limits.for_kind(it) == if it == kind { 1 } else { 0 })
+      expect limits.notice == 30
+    }
   })
 }
 

@@ -312,3 +312,57 @@ test "changing a child's limits from their guide comes back to new warnings" wit
     expect tab.count(css("#warning-1 .meter .lit")) == 2
   })
 }
+
+test "the links to a child's guide, and into and out of their seat, keep to that child"
+    with test_tabs {
+  play(() => {
+    Theater().publish()
+    tab = ann_with_children().open_tab("/")
+    tab.click("Theo: 4 effects to be ready for")
+    expect tab.is_visible("Theo's guide")
+    tab.click("Follow in your seat")
+    tab.click("Close")
+    expect tab.is_visible("Theo's guide")
+
+    tab.click("Maya")
+    tab.click("Follow in your seat")
+    tab.click("Next warning")
+    expect tab.is_visible("To get ready: Ear defenders on")
+  })
+}
+
+test "a show with no visible moments has every effect announced, and may have no calm"
+    with test_tabs {
+  play(() => {
+    theater = Theater()
+    for seen in theater.show().landmarks {
+      theater.sam.send(Server.cues.remove_landmark(theater.show_id, Seen.of(seen)))
+    }
+
+    theater.add_effect(effect("A gale", "0:00", "0:00", :noise, :intense, 1_800))
+    tab = open_guide(theater)
+    expect tab.texts(css(".announcements strong")) == ["A gale", "Thunder", "Lightning"]
+    expect not tab.is_visible("This guide has nothing to warn you of.")
+    expect tab.is_visible("There's no calm stretch of a minute or more.")
+    tab.click("Follow in your seat")
+    expect tab.texts(css(".announcements strong")) == ["A gale", "Thunder", "Lightning"]
+  })
+}
+
+test "a family in their seat stays on the last warning if a new guide has fewer" with test_tabs {
+  play(() => {
+    theater = Theater()
+    tab = open_guide(theater)
+    tab.click("Follow in your seat")
+    tab.click("Next warning")
+    tab.click("Next warning")
+    theater.change_moment("The cat hides", it => it.latest = at("15:10"))
+    theater.publish()
+    expect becomes_true(2s, () => tab.is_visible("Warning 1 of 1"))
+    expect tab.texts(css(".effects strong")) == ["Thunder", "Lightning"]
+
+    // A guide that has been withdrawn can't be marked any more, so it has to leave the screen.
+    theater.withdraw()
+    expect becomes_true(2s, () => tab.is_visible("There's no published guide for that show."))
+  })
+}

@@ -14,7 +14,8 @@ pub type Status = unpublished | up_to_date | has_harmless_changes | out_of_date
 
 pub fn status_of(show: Show, published: Guide?) -> Status {
   // The staff are told that a guide is out of date just when families are.
-  claim (result is :out_of_date) == (published is some(guide) and staleness.is_out_of_date(guide.show, show))
+  claim (result is :out_of_date)
+    == (published is some(guide) and staleness.is_out_of_date(guide.show, show))
   claim (result is :up_to_date) == (published?.show == show)
   claim (result is :unpublished) == (published is none)
 
