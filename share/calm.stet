@@ -34,6 +34,8 @@ pub fn stretches(effects: [Effect], notice: Notice, end: Seconds) -> List<Stretc
   in_order = effects.sorted_by(it => it.timing.earliest)
   for at, effect in in_order {
     invariant every i in 0..at { in_order[i].over_by() <= from }
+
+    // The effects that are still to come start no earlier, so they keep clear of these too.
     invariant every calm in found {
       every other in in_order { stays_clear(other, calm.from, calm.to, notice) }
     }

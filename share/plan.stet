@@ -123,6 +123,10 @@ pub fn make(show: Show, limits: Limits) -> Plan {
 
   troubling =
     show.effects.filter(it => limits.are_exceeded_by(it)).sorted_by(it => it.timing.earliest)
+
+  // This lets the claims about calm stretches go between the two lists quickly.
+  prove every it in troubling { show.effects.has(it) and limits.are_exceeded_by(it) }
+
   var announced = List<Effect>(), warnings = List<Warning>()
   for at, effect in troubling {
     invariant every other: Effect {

@@ -49,6 +49,7 @@ proof fn lists_agree(
   require access.lists_family(before, family_id, a), access.lists_family(after, family_id, b)
   claim identical(a, b)
 
+  // Both lists have the same children, and both are in the order of their ids.
   same_members_sorted(a, b, (x, y) => x.0 < y.0)
 }
 
