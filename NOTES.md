@@ -6,6 +6,7 @@
 - **Do other changes put a guide out of date?** The spec names added and strengthened effects. We also mark it for any other change that could make a warning wrong: an effect that's longer, of another kind, reworded or outside its published times, and a visible moment that's removed, reworded or outside its published times.
 - **What about an interval?** A show has one clock, which starts at curtain-up and runs through any interval. If the interval's length varies, later cues have wide times, and their warnings come earlier than they need to.
 - **Can a visible moment be missed?** We take the stage manager's word that it can be seen, even if its times overlap a blackout's.
+- **Should a family be told that a guide was published again?** They aren't: the mark goes, and the new warnings take the old ones' place. In the seat they stay at the same step number, so they won't see a new announcement or an earlier warning unless they step back.
 
 ## Rules that must always hold
 Who may do what:
@@ -42,4 +43,5 @@ What the theater can rely on:
 - A family with no child saved gets a guide that warns of everything, with 30 seconds' notice.
 - A guide that's out of date can still be read. It says what sorts of change were made, and how many of the changed effects are above the child's limits.
 - A timed run only widens cues' times, and lengthens the show if a cue came after its end. To narrow a cue's times, edit it.
+- A cue that's marked while a run is being saved is saved with it.
 - Two of a show's visible moments can't have the same description.

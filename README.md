@@ -18,29 +18,50 @@ Open http://127.0.0.1:8081, sign in, and press "Try a sample show" under Backsta
 
 ## What's proved
 For any cue sheet and any limits, in the guide that the server sends a family:
-- Every effect above the child's limits gets a warning or is announced before the show, and no other effect of the show does.
-- Each warning gives the child's full notice, even if its moment comes at its latest and the effect at its earliest. An effect is only announced if no moment would do.
-- No such effect can happen in a calm stretch, or within the child's notice of its end. No whole minute that's clear of them is left out.
-- It's marked as out of date if the cue sheet has an effect that it lacks, or one that's stronger than it says. It isn't marked if the two match.
-- If it isn't marked, it still tells of each such effect in the cue sheet as that now stands, with full notice, and its calm stretches are still calm.
+- It's made from the published cue sheet and the saved limits of the child that was asked for, or else of the family's first child. With no child saved, it warns of everything with 30 seconds' notice. It's only refused if there's no such guide or child.
+- Every effect above the child's limits gets a warning or is announced before the show, just once and in running order. Nothing else does.
+- Each warning gives the child's full notice, even if its moment comes at its latest and the effect at its earliest, and no other moment that does would make the longest wait shorter. An effect is only announced if no moment would do.
+- No such effect can happen in a calm stretch, or within the child's notice of its end. The stretches lie within the show and don't overlap, and no whole minute that's clear is left out.
+- It's marked as out of date just when the cue sheet differs from it in one of the ways that NOTES.md lists, such as an added or a stronger effect. The count of changed effects above the child's limits is right.
+- If it isn't marked, it still tells of each such effect in the cue sheet as that now stands, as no milder or shorter than it is and with full notice, and its calm stretches are still calm.
+- The list of shows has every published guide, with the same mark and with each child's count of effects. The staff's status is worked out by a function that agrees with that mark.
 
-For every change that the server can make:
+For each of today's ways to edit:
+- A cue, a show's details and a child's limits are saved as the server was sent them, and no other cue or child changes. A stage manager can always add an effect that starts within the show.
+- A timed run widens each cue's times to take in all of its marks, and no further. It changes nothing else, but for lengthening the show as far as its cues need.
+- An edit, a removal or a withdrawal only goes through if what it replaces is still as its author saw it. A coordinator can publish just when the cues and the guide are.
+
+For every change that the server can make, including those that are added later:
 - Only a stage manager or an admin changes a show, and only a coordinator or an admin publishes or withdraws a guide.
 - A guide is published as an exact copy of the cue sheet, and its show can't be deleted from under it.
 - Every cue starts within its show's running time.
 - Only a child's own family changes their record. One function can look inside such a record, and it only does so for that family.
 
+About what's hidden:
+- The four queries that give a family its children and its guides reveal nothing of another family's children, even to an admin, and nothing of a show that has no guide. That includes their refusals.
+- Of a published show's later edits, they reveal only the mark, the sorts of change and that one count.
+- The three queries that read a cue sheet refuse anyone who isn't staff.
+
+On the page:
+- The in-seat view's list of moments to watch for has the next one, and any other that could come before it or before the effects on the screen are over. Drawing that list is only tested.
+- The stopwatch only forgets a run after a save has succeeded, or after a yes in a dialog. That the save has all of the run's marks is only tested.
+
+### Where the proofs stop
+They take Stet's word for the store, for who is signed in, and for the comparison in `Edit.over`. Most say nothing of a call that panics, though making a plan is proved never to. The promises that a family isn't refused, and that other children stay hidden, assume that its own children are filed under its account, which the rules for every change see to.
+
+Those rules are also checked at run time, and a change that broke one wouldn't be saved. Rows that another release saved are only checked at a start, and only for cues' times and guides' shows.
+
 ## What's only tested
-- Finding the right child's limits for a guide, choosing the closest moment, and the order of the warnings.
-- That the limits and the unpublished words of cues don't leak through any other reply, and that families can't go backstage.
-- That an old screen can't publish cues that weren't read, or undo someone else's edit.
-- The list of what has changed, the count of changed effects above a child's limits, and saving a timed run.
-- Everything on the page, including the timeline. The tests compare it with answers that were worked out by hand.
+- That limits and unpublished words don't leak through any other route, that someone who isn't signed in is refused, and that only an admin manages accounts.
+- That a new cue gets an id of its own, that two moments can't share a description or one moment head two warnings, and the limit of 40 children.
+- The list of what has changed, and the sorts of change that a family is told of.
+- Reading a time such as 12:30, and edits that are made at the same time or across a restart.
+- The rest of the page. That includes the forms, the timeline, and the out-of-date notice on the guide, at each step in the seat and on a printout. The tests compare it with answers that were worked out by hand, and the printout's needs Chromium.
 
 Nothing can check that the cue sheet is true to the performance. A printout, or a phone with no signal, won't learn that a guide has gone out of date.
 
 ## Reading the code
-Start with share/show.stet for the data, share/plan.stet for the warnings and share/staleness.stet for when a guide is out of date. In src/, state.stet has what's saved and its rules, access.stet says who may do what, and the other files export what the screens in site/src/ call.
+Start with share/show.stet for the data, share/plan.stet for the warnings and share/staleness.stet for when a guide is out of date. In src/, state.stet has what's saved and its rules, access.stet says who may do what, and the other files export what the screens in site/src/ call, apart from edits.stet and privacy.stet, which are only for proofs.
 
 The page uses Stet's look, data table, dialogs, menus, toasts, tooltips and icons. It leaves out these parts:
 - widgets/tabs, since each child's guide and each backstage screen has its own address, so those are links.
