@@ -1,9 +1,11 @@
 // A family in their seat reads one step at a time, so that step has to hold all that they need.
 import test_tabs { css }
 import server/scenarios
+import ../share/show_time { clock }
+import ../share/sketches { Tens }
 import ./guides { open_guide }
 import ./main { play }
-import ./theater { Theater }
+import ./theater { Theater, effect, moment }
 
 with scenarios
 with test_tabs
@@ -18,5 +20,43 @@ test "the thunder stays on the screen when the family steps on before it has com
     // The cat has hidden by 14:40, and the thunder can't come until 15:00.
     expect tab.texts(css(".landmark h3")) == ["The cat hides"]
     expect tab.has_text(css(".step"), "Thunder")
+  })
+}
+
+// A moment and an effect soon after it. They're all early in the show, so that many overlap.
+data Pair { start: Tens, spread: Tens, wait: Tens, length: Tens }
+
+type Pairs = List<Pair> where it.size <= 5
+
+fn add_pairs(theater: Theater, pairs: Pairs) {
+  for i, pair in pairs {
+    (seen, heard) = (pair.start * 10, (pair.start + pair.wait % 12) * 10)
+    spread = pair.spread % 7 * 10
+    theater.add_moment(moment("Moment {i}", clock(seen), clock(seen + spread)))
+    theater.add_effect(
+      effect("Effect {i}", clock(heard), clock(heard + spread), length: pair.length * 10 + 10)
+    )
+  }
+}
+
+test "each step has every effect so far that may not be over when its moment is seen" (
+  pairs: Pairs,
+) {
+  set_time_limit(2m)
+  play(() => {
+    theater = Theater()
+    add_pairs(theater, pairs)
+    theater.publish()
+    plan = theater.sam.send(Server.guides.one(theater.show_id, none)).plan
+    tab = theater.sam.open_tab("/shows/{theater.show_id}/follow")
+    var told = copy plan.announced
+    for warning in plan.warnings {
+      tab.click("Next warning")
+      told.extend(warning.effects)
+      for it in told {
+        is_over = it.timing.latest + it.length <= warning.landmark.timing.earliest
+        expect tab.has_text(css(".step"), it.what) == not is_over
+      }
+    }
   })
 }
