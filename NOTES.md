@@ -38,6 +38,7 @@ What the theater can rely on:
 - A limit is the strongest level that a child is fine with, so an effect at exactly that level gets no warning.
 - Of the visible moments that come early enough, a warning uses the one that makes the longest possible wait shortest.
 - An effect's times say when it starts, and it also has a length. A calm stretch starts only once the effect must be over, and ends when the child's notice for the next one begins.
+- In the seat, an effect from an earlier step stays on the screen if it may not be over when this step's moment is seen.
 - A gap of under a minute isn't called a calm stretch.
 - An account can save up to 40 children. A new child starts out being warned of everything.
 - A family with no child saved gets a guide that warns of everything, with 30 seconds' notice.

@@ -19,7 +19,21 @@ test "the thunder stays on the screen when the family steps on before it has com
 
     // The cat has hidden by 14:40, and the thunder can't come until 15:00.
     expect tab.texts(css(".landmark h3")) == ["The cat hides"]
-    expect tab.has_text(css(".step"), "Thunder")
+    expect tab.texts(css(".still-awaited strong")) == ["Thunder"]
+    expect tab.texts(css(".still-awaited small"))
+      == ["2 min to 4 min after “The keeper puts on a coat”"]
+  })
+}
+
+test "an announced effect stays on the screen if it may come after the first moment" {
+  play(() => {
+    theater = Theater()
+    theater.add_effect(effect("A cannon", "3:00", "12:30"))
+    tab = open_guide(theater)
+    tab.click("Follow in your seat")
+    tab.click("Next warning")
+    expect tab.texts(css(".still-awaited strong")) == ["A cannon"]
+    expect tab.texts(css(".still-awaited small")) == ["At 3:00–12:30"]
   })
 }
 

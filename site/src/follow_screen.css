@@ -13,7 +13,10 @@ header { display: flex; gap: 1rem; align-items: center; justify-content: space-b
 h1, p { margin: 0 }
 h1 { font-size: 1.15rem; color: var(--muted-foreground) }
 
-.step { display: grid; flex: 1; gap: .9rem; align-content: start }
+.step { display: grid; flex: 1; gap: .9rem; align-content: start; overflow-wrap: anywhere }
+.still-awaited { display: grid; gap: .5rem }
+.still-awaited > div { display: flex; gap: .75rem; align-items: start }
+.still-awaited small { display: block }
 .up-next ul { margin: .25rem 0 0; padding-inline-start: 1.2rem; font: 600 1.1em var(--font-heading) }
 
 /* These are big enough to find by feel, and stay dim so that they don't disturb the next seat. */

@@ -5,7 +5,9 @@ import ../../src/guides { FamilyGuide }
 import ./caution { OutOfDate }
 import ./layout { Layout }
 import ./plan_views { Announcements, WarningCard }
-import ./up_next
+import ./rating_views { KindIcon }
+import ./up_next { Awaited }
+import ./wording
 
 // The step is kept in the address, since a phone may reload the page while it's in a pocket.
 view FollowScreen(
@@ -44,6 +46,7 @@ view Steps(guide: FamilyGuide, step: Size, on.step: Size) {
     if step > 0 and @warnings.get(step - 1) is some(warning) {
       <p class="muted">"Warning {step} of {@warnings.size}"</p>
       <WarningCard warning={warning}/>
+      <StillAwaited awaited={up_next.still_awaited(guide.plan, step)}/>
     } else {
       <p class="muted">"Before the show"</p>
       if guide.plan.announced.is_empty() {
@@ -61,6 +64,29 @@ view Steps(guide: FamilyGuide, step: Size, on.step: Size) {
     <button disabled={step == 0} on.click={on.step(max(step - 1, 0))}>"Back"</button>
     <button disabled={step >= @warnings.size} on.click={on.step(step + 1)}>"Next warning"</button>
   </footer>
+}
+
+view StillAwaited(awaited: [Awaited]) {
+  if not awaited.is_empty() {
+    <div class="card still-awaited">
+      <p class="muted">"Stay ready for"</p>
+      for it in awaited key it.effect.id {
+        <div>
+          <KindIcon kind={it.effect.kind}/>
+          <p>
+            <strong>{it.effect.what}</strong>
+            <small>
+              if it.after is some(landmark) {
+                "{wording.wait(landmark, it.effect)} after “{landmark.what}”"
+              } else {
+                "At {wording.between(it.effect.timing.earliest, it.effect.timing.latest)}"
+              }
+            </small>
+          </p>
+        </div>
+      }
+    </div>
+  }
 }
 
 view UpNext(landmarks: [Text]) {

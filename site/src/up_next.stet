@@ -1,5 +1,6 @@
 // What a family in their seat has to keep an eye out for, besides the step that's on the screen.
 import ../../share/plan { Plan }
+import ../../share/show { Effect, Landmark }
 
 // The next warning's landmark, and any later one that could come while this step's effects are
 // still awaited, or before that next one. A family that only watched for one at a time could miss
@@ -23,4 +24,36 @@ pub fn landmarks(shown: Plan, step: Size) -> List<Text> {
   shown.warnings[step..]
     .filter(it => it.landmark.timing.earliest <= busy_until)
     .map(it => it.landmark.what)
+}
+
+// An effect that the family was told of at an earlier step. `after` is none if it was announced.
+pub data Awaited { effect: Effect, after: Landmark? }
+
+// The effects from earlier steps that may not be over when this step's landmark is seen. A family
+// steps on as soon as they see it, even if they're still waiting for a bang.
+pub fn still_awaited(shown: Plan, step: Size) -> List<Awaited> {
+  require step <= shown.warnings.size
+
+  // An effect only leaves the screen once it must be over, and keeps its own landmark until then.
+  claim every it: Awaited {
+    result.has(it)
+      == (step > 0
+        and it.effect.timing.latest + it.effect.length
+          > shown.warnings[step - 1].landmark.timing.earliest
+        and match it.after {
+          none => shown.announced.has(it.effect)
+          some(seen) => any warning in shown.warnings[..step - 1] {
+            warning.landmark == seen and warning.effects.has(it.effect)
+          }
+        })
+  }
+
+  if step == 0 { return [] }
+  announced = shown.announced.map(effect => Awaited { effect, after: none })
+  warned = shown.warnings[..step - 1].flat_map(warning => {
+    warning.effects.map(effect => Awaited { effect, after: warning.landmark })
+  })
+
+  seen_from = shown.warnings[step - 1].landmark.timing.earliest
+  (announced + warned).filter(it => it.effect.over_by() > seen_from)
 }
