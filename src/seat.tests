@@ -1,5 +1,5 @@
 // A family in their seat reads one step at a time, so that step has to hold all that they need.
-import test_tabs { css }
+import test_tabs { css, role, wait }
 import server/scenarios
 import ../share/show_time { clock }
 import ../share/sketches { Tens }
@@ -72,5 +72,24 @@ test "each step has every effect so far that may not be over when its moment is 
         expect tab.has_text(css(".step"), it.what) == not is_over
       }
     }
+  })
+}
+
+// ## When the warnings change
+
+test "a family isn't left past a new warning when the guide is published again" {
+  play(() => {
+    theater = Theater()
+    tab = open_guide(theater)
+    tab.click("Follow in your seat")
+    tab.click("Next warning")
+    tab.click("Next warning")
+
+    // It's announced, since no moment comes before it.
+    theater.add_effect(effect("A cannon", "2:00", "2:10"))
+    theater.publish()
+    wait(2s)
+    expect tab.has_text(css(".step"), "A cannon")
+    expect tab.has_text(role(:alert), "Your warnings have changed")
   })
 }
