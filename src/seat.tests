@@ -1,8 +1,14 @@
 // A family in their seat reads one step at a time, so that step has to hold all that they need.
+import calls { Edit, Seen }
 import test_tabs { css, role, wait }
-import server/scenarios
+import server/scenarios { TestClient }
+import ../share/child { Child }
+import ../share/limits { Limits }
 import ../share/show_time { clock }
 import ../share/sketches { Tens }
+import ./account { joined }
+import ./children { maya, theo }
+import ./cues
 import ./guides { open_guide }
 import ./main { play }
 import ./theater { Theater, effect, moment }
@@ -91,5 +97,73 @@ test "a family isn't left past a new warning when the guide is published again" 
     wait(2s)
     expect tab.has_text(css(".step"), "A cannon")
     expect tab.has_text(role(:alert), "Your warnings have changed")
+  })
+}
+
+// Whatever can happen to a guide while Maya's family has it open.
+table Event        | changes_warnings: Bool {
+  new_warning      | true
+  removed_warning  | true
+  reworded_moment  | true
+  stricter_limits  | true
+  other_child      | true
+  new_note         | false
+  harmless_effect  | false
+  unpublished_bang | false
+}
+
+fn happen(event: Event, theater: Theater, family: TestClient) {
+  own = copy family.send(Server.children.mine())[0]
+  match event {
+    :new_warning => theater.add_effect(effect("A cannon", "8:00", "8:10"))
+    :removed_warning => theater.sam.send(
+      Server.cues.remove_effect(theater.show_id, Seen.of(theater.effect("Thunder")))
+    )
+    :reworded_moment => theater.change_moment("The keeper puts on a coat", it => it.what = "A hat")
+    :stricter_limits => {
+      stricter = Child { ..maya, limits: Limits { ..maya.limits, bang: 0 } }
+      _ = family.send(Server.children.change(own.id, Edit.of(maya, stricter)))
+    }
+    :other_child => {
+      _ = family.send(Server.children.add(theo))
+      family.send(Server.children.remove(Seen.of(own)))
+    }
+    :new_note => {}
+    :harmless_effect => theater.add_effect(effect("A tap", "8:00", "8:10", :bang, :mild))
+    :unpublished_bang => theater.add_effect(effect("A cannon", "8:00", "8:10"))
+  }
+
+  if event is not :unpublished_bang { theater.publish("Again") }
+}
+
+test "a family is told and shown every step just when their warnings change, even in a pocket" {
+  set_time_limit(3m)
+  (event, step) = (each(Event.all), each(0, 2))
+  play(() => {
+    (theater, ann) = (Theater(), joined("ann"))
+    theater.publish()
+    _ = ann.send(Server.children.add(maya))
+    tab = ann.open_tab("/shows/{theater.show_id}/follow")
+    for _ in 0..step { tab.click("Next warning") }
+
+    // The page never sees the old guide turn into the new one.
+    tab.hide()
+    happen(event, theater, ann)
+    tab.reload()
+    tab.show()
+    expect tab.is_visible("Your warnings have changed") == event.changes_warnings
+    if not event.changes_warnings {
+      expect tab.is_visible(if step == 0 { "Before the show" } else { "Warning 2 of 2" })
+      return
+    }
+
+    plan = ann.send(Server.guides.one(theater.show_id, none)).plan
+    expect tab.texts(css(".announcements strong")) == plan.announced.map(it => it.what)
+    for warning in plan.warnings {
+      tab.click("Next warning")
+      tab.reload()
+      expect tab.texts(css(".landmark h3")) == [warning.landmark.what]
+      expect not tab.is_visible("Your warnings have changed")
+    }
   })
 }
