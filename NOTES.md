@@ -6,7 +6,7 @@
 - **Do other changes put a guide out of date?** The spec names added and strengthened effects. We also mark it for any other change that could make a warning wrong: an effect that's longer, of another kind, reworded or outside its published times, and a visible moment that's removed, reworded or outside its published times.
 - **What about an interval?** A show has one clock, which starts at curtain-up and runs through any interval. If the interval's length varies, later cues have wide times, and their warnings come earlier than they need to.
 - **Can a visible moment be missed?** We take the stage manager's word that it can be seen, even if its times overlap a blackout's.
-- **Should a family be told that a guide was published again?** They aren't: the mark goes, and the new warnings take the old ones' place. In the seat they stay at the same step number, so they won't see a new announcement or an earlier warning unless they step back.
+- **Should a family be told that a guide was published again?** Only the in-seat view tells them. Elsewhere the mark goes, and the new warnings take the old ones' place, so a family that read or printed the guide last week has only its date to go by.
 
 ## Rules that must always hold
 Who may do what:
@@ -39,6 +39,7 @@ What the theater can rely on:
 - Of the visible moments that come early enough, a warning uses the one that makes the longest possible wait shortest.
 - An effect's times say when it starts, and it also has a length. A calm stretch starts only once the effect must be over, and ends when the child's notice for the next one begins.
 - In the seat, an effect from an earlier step stays on the screen if it may not be over when this step's moment is seen.
+- If a child's warnings change while a tab is following them, it says so and goes back to the start. A new tab always begins at the start.
 - A gap of under a minute isn't called a calm stretch.
 - An account can save up to 40 children. A new child starts out being warned of everything.
 - A family with no child saved gets a guide that warns of everything, with 30 seconds' notice.

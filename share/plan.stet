@@ -1,4 +1,5 @@
 // Turns a show's cues into warnings for one child.
+import json { Json }
 import ./calm { Stretch }
 import ./limits { Limits, Notice }
 import ./show { Effect, Landmark, Show }
@@ -12,6 +13,8 @@ pub data Plan {
   warnings: List<Warning>,
   calm: List<Stretch>,
 }
+
+pub Plan is Json
 
 // The wait if the landmark comes at its latest, and the effect at its earliest.
 pub fn shortest_wait(landmark: Landmark, effect: Effect) -> Int {

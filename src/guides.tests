@@ -349,7 +349,7 @@ test "a show with no visible moments has every effect announced, and may have no
   })
 }
 
-test "a family in their seat stays on the last warning if a new guide has fewer" with test_tabs {
+test "a family in their seat starts again if a new guide has fewer warnings" with test_tabs {
   play(() => {
     theater = Theater()
     tab = open_guide(theater)
@@ -358,7 +358,9 @@ test "a family in their seat stays on the last warning if a new guide has fewer"
     tab.click("Next warning")
     theater.change_moment("The cat hides", it => it.latest = at("15:10"))
     theater.publish()
-    expect becomes_true(2s, () => tab.is_visible("Warning 1 of 1"))
+    expect becomes_true(2s, () => tab.is_visible("Your warnings have changed"))
+    tab.click("Next warning")
+    expect tab.is_visible("Warning 1 of 1")
     expect tab.texts(css(".effects strong")) == ["Thunder", "Lightning"]
 
     // A guide that has been withdrawn can't be marked any more, so it has to leave the screen.

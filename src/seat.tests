@@ -167,3 +167,22 @@ test "a family is told and shown every step just when their warnings change, eve
     }
   })
 }
+
+test "a family can step through their warnings on a phone whose storage is full" {
+  play(() => {
+    tab = open_guide(Theater())
+    tab.set_storage_full(true)
+    tab.click("Follow in your seat")
+    tab.click("Next warning")
+    expect tab.is_visible("Warning 1 of 2")
+  })
+}
+
+test "a new tab starts before the show, since it can't tell what its step was counted in" {
+  play(() => {
+    theater = Theater()
+    theater.publish()
+    tab = joined("ann").open_tab("/shows/{theater.show_id}/follow?step=2")
+    expect tab.is_visible("Before the show") and not tab.is_visible("Your warnings have changed")
+  })
+}

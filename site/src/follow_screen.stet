@@ -1,6 +1,9 @@
 // The guide one warning at a time, dark and in large type, for use in a seat. It goes by what the
 // family sees and not by a clock, since no two performances keep the same time.
 import icons { Icon }
+import json
+import storage
+import ../../share/plan { Plan }
 import ../../src/guides { FamilyGuide }
 import ./caution { OutOfDate }
 import ./layout { Layout }
@@ -16,6 +19,7 @@ view FollowScreen(
   edit step: Size = 0,
 ) at "/shows/{id}/follow" in Layout {
   live guide = await Server.guides.one(id, child)
+  live storage_key = "seat/{id}/{child else "first"}"
 
   task live { await Server.follow_changes() }
 
@@ -31,11 +35,39 @@ view FollowScreen(
         "Close"
       </a>
     </header>
-    if @guide.caution is some(caution) {
-      <OutOfDate caution={caution} child_name={@guide.child?.child.name} is_brief={@step > 0}/>
-    }
-    <Steps guide={@guide} step={min(@step, @guide.plan.warnings.size)} on.step={@step = value}/>
+    <Following key={@storage_key} storage_key={@storage_key} guide={@guide} step={edit @step}/>
   </main>
+}
+
+// A step's number only has a meaning among the steps that it was counted in, so the tab remembers
+// those. They'd give away a child's limits in the address.
+view Following(storage_key: Text, guide: FamilyGuide, edit step: Size) {
+  live counted_in = storage.slot<Text>(storage_key, "", area: :session)
+  live steps = json.encode(Plan { ..guide.plan, calm: [] })
+  live has_changed = not @counted_in.value.is_empty() and @counted_in.value != @steps
+  live shown = if @counted_in.value == @steps { min(@step, guide.plan.warnings.size) } else { 0 }
+
+  fn go_to(next: Size) {
+    @counted_in.set(@steps)
+    @step = next
+  }
+
+  task begin {
+    if @counted_in.value.is_empty() { go_to(0) }
+  }
+
+  if guide.caution is some(caution) {
+    <OutOfDate caution={caution} child_name={guide.child?.child.name} is_brief={@shown > 0}/>
+  }
+  if @has_changed {
+    <div class="alert warning" role="alert">
+      <div>
+        <strong>"Your warnings have changed"</strong>
+        <p>"We've gone back to the start, so that you don't miss a new one."</p>
+      </div>
+    </div>
+  }
+  <Steps guide={guide} step={@shown} on.step={go_to(value)}/>
 }
 
 // Step 0 is before the show, and step n is the nth warning. Stepping needs no signal.
