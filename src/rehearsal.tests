@@ -1,5 +1,5 @@
 import tasks
-import test_tabs { css, role, wait }
+import test_tabs { BrowserTab, css, role, wait }
 import server/scenarios
 import ../share/rehearsal { Mark }
 import ../share/show { Timing }
@@ -92,6 +92,33 @@ test "a run that can't be saved is kept, to be saved later" with test_tabs {
     wait(5m)
     tab.set_network(:ok)
     tab.reload()
+    expect tab.texts(css("li .badge")) == ["0:12, earliest yet"]
+    tab.click("Save this run")
+    expect theater.effect("The house lights go out").timing == Timing { earliest: 12, latest: 30 }
+  })
+}
+
+fn change_user(tab: BrowserTab, name: Str) {
+  tab.click("Sign out")
+  tab.type("Email", "{name}@example.com")
+  tab.type("Password", "a-password")
+  tab.click("Sign in")
+}
+
+test "a run that isn't saved waits for its stage manager through a sign-out" with test_tabs {
+  play(() => {
+    theater = Theater()
+    stopwatch = "/backstage/{theater.show_id}/rehearsal"
+    tab = theater.sam.open_tab(stopwatch)
+    tab.click("Curtain up")
+    wait(12s)
+    tab.click("Mark The house lights go out")
+
+    change_user(tab, "admin")
+    tab.visit(stopwatch)
+    expect tab.is_visible("Curtain up")
+    change_user(tab, "sam")
+    tab.visit(stopwatch)
     expect tab.texts(css("li .badge")) == ["0:12, earliest yet"]
     tab.click("Save this run")
     expect theater.effect("The house lights go out").timing == Timing { earliest: 12, latest: 30 }
