@@ -45,5 +45,6 @@ What the theater can rely on:
 - A family with no child saved gets a guide that warns of everything, with 30 seconds' notice.
 - A guide that's out of date can still be read. It says what sorts of change were made, and how many of the changed effects are above the child's limits.
 - A timed run only widens cues' times, and lengthens the show if a cue came after its end. To narrow a cue's times, edit it.
+- A run that isn't saved stays on its device, through a sign-out, and only the account that timed it is shown it.
 - A cue that's marked while a run is being saved is saved with it.
 - Two of a show's visible moments can't have the same description.

@@ -17,12 +17,13 @@ import ./wording
 
 data Run { curtain_up: Moment, marks: List<Mark> = [] }
 
-// A run takes an hour and can't be repeated, so it's kept on the device until it's saved.
+// A run takes an hour and can't be repeated, so it's kept on the device until it's saved, even
+// through a sign-out or a crash.
 data Runs { by_show: Map<Text, Run> = Map() }
 
 Runs is Json
 
-live runs = storage.slot("rehearsals", Runs {})
+live runs = storage.slot("rehearsals", Runs {}, area: :unsent)
 
 // It's none if the stopwatch has been left running for longer than any show.
 fn Run.elapsed(self, now: Moment) -> Seconds? { Seconds.of((now - @curtain_up).ms() / 1_000) }
