@@ -80,6 +80,52 @@ test "a cue that's marked while a slow save is on its way isn't lost" with test_
   })
 }
 
+// Marks the thunder at 0:12, by mistake, and presses Save with no signal.
+fn begin_slow_save(theater: Theater) -> BrowserTab {
+  tab = theater.sam.open_tab("/backstage/{theater.show_id}/rehearsal")
+  tab.click("Curtain up")
+  wait(12s)
+  tab.click("Mark Thunder")
+  tab.set_network(:offline)
+  tab.click("Save this run")
+  wait(1s)
+  tab
+}
+
+test "a mark that's on its way to the server can't seem to be taken back" with test_tabs {
+  play(() => {
+    theater = Theater()
+    tab = begin_slow_save(theater)
+    expect tab.is_disabled("Undo Thunder") and tab.is_disabled("Discard")
+
+    // The door's mark hasn't been sent.
+    tab.click("Mark A door slams")
+    wait(1s)
+    tab.click("Undo A door slams")
+    tab.set_network(:ok)
+    wait(30s)
+    expect theater.effect("Thunder").timing.earliest == 12
+    expect theater.effect("A door slams").timing.earliest == 360
+  })
+}
+
+test "a slow save doesn't end the next run, which was started in another tab" with test_tabs {
+  play(() => {
+    theater = Theater()
+    other = theater.sam.open_tab("/backstage/{theater.show_id}/rehearsal")
+    tab = begin_slow_save(theater)
+    other.click("Discard")
+    other.click("Discard them")
+    other.click("Curtain up")
+    wait(5s)
+    other.click("Mark A door slams")
+    tab.set_network(:ok)
+    wait(30s)
+    expect other.texts(css("li .badge")) == ["0:05, earliest yet"]
+    expect theater.effect("A door slams").timing.earliest == 360
+  })
+}
+
 test "a run that can't be saved is kept, to be saved later" with test_tabs {
   play(() => {
     theater = Theater()
