@@ -126,6 +126,44 @@ test "a slow save doesn't end the next run, which was started in another tab" wi
   })
 }
 
+table Cue | what: Str {
+  thunder | "Thunder"
+  door    | "A door slams"
+}
+
+type Press = mark(Cue) | undo(Cue) | discard
+type Presses = List<Press> where it.size <= 6
+
+fn offers(tab: BrowserTab, button: Str) -> Bool {
+  tab.is_visible(button) and tab.is_enabled(button)
+}
+
+test "whatever is pressed during a slow save, just the marks that are left on the screen are saved" (
+  presses: Presses,
+) with test_tabs {
+  set_time_limit(2m)
+  play(() => {
+    theater = Theater()
+    tab = begin_slow_save(theater)
+    for press in presses {
+      button = match press {
+        :mark(cue) => "Mark {cue.what}"
+        :undo(cue) => "Undo {cue.what}"
+        :discard => "Discard"
+      }
+
+      if offers(tab, button) { tab.click(button) }
+      if offers(tab, "Discard them") { tab.click("Discard them") }
+      wait(1s)
+    }
+
+    left = Cue.all.filter(cue => tab.is_visible("Undo {cue.what}"))
+    tab.set_network(:ok)
+    wait(30s)
+    expect Cue.all.filter(cue => theater.effect(cue.what).timing.earliest < 60) == left
+  })
+}
+
 test "a run that can't be saved is kept, to be saved later" with test_tabs {
   play(() => {
     theater = Theater()
