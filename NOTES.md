@@ -46,5 +46,5 @@ What the theater can rely on:
 - A guide that's out of date can still be read. It says what sorts of change were made, and how many of the changed effects are above the child's limits.
 - A timed run only widens cues' times, and lengthens the show if a cue came after its end. To narrow a cue's times, edit it.
 - A run that isn't saved stays on its device, through a sign-out, and only the account that timed it is shown it.
-- A cue that's marked while a run is being saved is saved with it.
+- A cue that's marked while a run is being saved is saved with it. Until that save ends, the run can't be discarded, and a mark that has been sent can't be undone.
 - Two of a show's visible moments can't have the same description.

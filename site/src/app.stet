@@ -19,7 +19,7 @@ import ./review_screen
 import ./welcome { Welcome }
 
 // A timed run can't be repeated, so it's only forgotten once it's saved, or discarded on purpose.
-claim before rehearsal_screen.forget(id) {
+claim before rehearsal_screen.forget(id, _) {
   Server.cues.record_run(show_id: id) returned _ or dialog.confirm returned true
 }
 

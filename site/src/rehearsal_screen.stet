@@ -33,11 +33,17 @@ fn start(show_id: Text) {
   @runs.change(it => it.by_show[show_id] = copy run)
 }
 
-pub fn forget(show_id: Text) {
-  @runs.change(it => { _ = it.by_show.swap_remove(show_id) })
+// Code that has waited names its run by `curtain_up`, since another tab may have started the next.
+pub fn forget(show_id: Text, curtain_up: Moment) {
+  @runs.change(it => {
+    if it.by_show.get(show_id)?.curtain_up == curtain_up { _ = it.by_show.swap_remove(show_id) }
+  })
 }
 
-fn marks_of(show_id: Text) -> List<Mark> { @runs.value.by_show.get(show_id)?.marks else [] }
+fn marks_of(show_id: Text, curtain_up: Moment) -> List<Mark> {
+  run = @runs.value.by_show.get(show_id) else return []
+  if run.curtain_up == curtain_up { run.marks } else { [] }
+}
 
 // Passing none takes the mark away.
 fn set_mark(show_id: Text, cue_id: Text, time: Seconds?) {
@@ -59,10 +65,7 @@ view RehearsalScreen(id: Text) at "/backstage/{id}/rehearsal" in Shell {
   if not @allowed.has(:edit_cues) {
     <p>"Only a stage manager can time a run."</p>
   } else if @runs.value.by_show.get(id) is some(run) {
-    <Stopwatch show_id={id} run={run}/>
-    <ul class="list">
-      for cue in cue_rows.in_running_order(@show) { <CueToMark show_id={id} run={run} cue={cue}/> }
-    </ul>
+    <Stopwatch show_id={id} run={run} rows={cue_rows.in_running_order(@show)}/>
   } else {
     <Empty icon={icons.timer} title="Time a rehearsal or a performance">
       <p>
@@ -73,8 +76,12 @@ view RehearsalScreen(id: Text) at "/backstage/{id}/rehearsal" in Shell {
   }
 }
 
-view Stopwatch(show_id: Text, run: Run) {
+view Stopwatch(show_id: Text, run: Run, rows: [CueRow]) {
   var now = Clock.now()
+  var sent = List<Mark>()
+
+  // A save can't be called back, so nor can these.
+  live on_their_way = if save.running { @sent } else { [] }
 
   task tick {
     loop {
@@ -86,27 +93,31 @@ view Stopwatch(show_id: Text, run: Run) {
   action save() {
     skip if running
 
+    curtain_up = run.curtain_up
+
     // More cues may be marked while a slow save is on its way. A mark can safely be sent twice.
     loop {
-      sent = marks_of(show_id)
-      await Server.cues.record_run(show_id, sent)
-      if marks_of(show_id) == sent { break }
+      marks = marks_of(show_id, curtain_up)
+      @sent = marks
+      await Server.cues.record_run(show_id, marks)
+      if marks_of(show_id, curtain_up) == marks { break }
     }
 
     toasts.show("The run's times are saved.", kind: :success)
     router.push("/backstage/{show_id}")
-    forget(show_id)
+    forget(show_id, curtain_up)
   }
 
   action discard() {
     skip if running
 
+    curtain_up = run.curtain_up
     if await dialog.confirm(
       "Discard this run's times?",
       accept: "Discard them",
       is_destructive: true,
     ) {
-      forget(show_id)
+      forget(show_id, curtain_up)
     }
   }
 
@@ -114,14 +125,24 @@ view Stopwatch(show_id: Text, run: Run) {
     <strong role="timer">
       if run.elapsed(@now) is some(seconds) { "{clock(seconds)}" } else { "Stopped" }
     </strong>
-    <button class="ghost end" on.click={discard()}>"Discard"</button>
+    <button class="ghost end" disabled={save.running} on.click={discard()}>"Discard"</button>
     <button class="primary" disabled={run.marks.is_empty()} on.click={save()}>
       "Save this run"
     </button>
   </div>
+  <ul class="list">
+    for cue in rows {
+      <CueToMark
+        show_id={show_id}
+        run={run}
+        cue={cue}
+        is_sent={@on_their_way.any(it => it.cue_id == cue.id)}
+      />
+    }
+  </ul>
 }
 
-view CueToMark(show_id: Text, run: Run, cue: CueRow) {
+view CueToMark(show_id: Text, run: Run, cue: CueRow, is_sent: Bool) {
   live mark = run.marks.first_where(it => it.cue_id == cue.id)
 
   <li>
@@ -140,6 +161,7 @@ view CueToMark(show_id: Text, run: Run, cue: CueRow) {
       <button
         class="ghost mark"
         aria-label="Undo {cue.what}"
+        disabled={is_sent}
         on.click={set_mark(show_id, cue.id, none)}
       >
         "Undo"
