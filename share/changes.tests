@@ -48,3 +48,9 @@ test "the list explains every mark, and misses no change" (
   expect found.any(it => it.how.is_risky) == is_out_of_date(published, current)
   expect found.is_empty() == (published == current)
 }
+
+test "an effect that's rated lower is listed as that, even if its times changed too" {
+  published = show_of([], [effect("thunder", 100, 110, :bang, :intense)])
+  current = show_of([], [effect("thunder", 100, 111, :bang, :mild)])
+  expect between(published, current).map(it => it.how) == [:effect_moved, :effect_gentler]
+}
