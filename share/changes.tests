@@ -54,3 +54,17 @@ test "an effect that's rated lower is listed as that, even if its times changed 
   current = show_of([], [effect("thunder", 100, 111, :bang, :mild)])
   expect between(published, current).map(it => it.how) == [:effect_moved, :effect_gentler]
 }
+
+test "one change to an effect never hides another" (was: Effect, other: Effect) {
+  now = Effect { ..other, id: was.id }
+  one_at_a_time = [
+    Effect { ..was, what: now.what },
+    Effect { ..was, timing: now.timing },
+    Effect { ..was, length: now.length },
+    Effect { ..was, kind: now.kind },
+    Effect { ..was, intensity: now.intensity },
+  ]
+
+  expect of_effect(was, now).sorted_by(how => Int(how))
+    == one_at_a_time.flat_map(it => of_effect(was, it)).sorted_by(how => Int(how))
+}
