@@ -13,6 +13,7 @@ pub table How       | label: Str                       | is_risky: Bool {
   landmark_reworded | "Visible moment reworded"        | true
   effect_removed    | "Effect removed"                 | false
   effect_gentler    | "Gentler effect"                 | false
+  effect_shorter    | "Shorter effect"                 | false
   landmark_added    | "New visible moment"             | false
   times_narrowed    | "Times narrowed"                 | false
   details_changed   | "Show's details changed"         | false
@@ -43,15 +44,15 @@ fn of_effect(published: Effect?, now: Effect) -> List<How> {
   was = published else return [:effect_added]
   var found = List<How>()
   if now.intensity.level > was.intensity.level { found.push(:effect_stronger) }
+  if now.intensity.level < was.intensity.level { found.push(:effect_gentler) }
   if now.length > was.length { found.push(:effect_longer) }
+  if now.length < was.length { found.push(:effect_shorter) }
   if now.kind != was.kind { found.push(:effect_other_kind) }
   if now.what != was.what { found.push(:effect_reworded) }
   if now.timing != was.timing {
     found.push(if now.timing.is_within(was.timing) { :times_narrowed } else { :effect_moved })
   }
 
-  is_gentler = now.intensity.level < was.intensity.level or now.length < was.length
-  if is_gentler and not found.any(it => it.is_risky) { found.push(:effect_gentler) }
   found
 }
 

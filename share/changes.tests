@@ -28,7 +28,7 @@ test "a change that could make a warning wrong puts the guide out of date" {
 test "a change that leaves every warning true doesn't" {
   check(:effect_removed, false, show => show.effects.clear())
   check(:effect_gentler, false, show => show.effects[0].intensity = :mild)
-  check(:effect_gentler, false, show => show.effects[0].length = 4)
+  check(:effect_shorter, false, show => show.effects[0].length = 4)
   check(:times_narrowed, false, show => show.effects[0].timing.latest = 105)
   check(:times_narrowed, false, show => show.landmarks[0].timing.earliest = 15)
   check(:landmark_added, false, show => show.landmarks.push(landmark("bow", 500, 510)))
