@@ -1,12 +1,15 @@
 # Notes
 
 ## Open questions about the spec
+- **Can a visible moment be missed?** We take the stage manager's word that it can be seen. So a warning can rest on a moment that falls wholly within a total blackout, and the coordinator isn't told. We could pass over such moments, at the cost of longer waits, or flag them in the preview.
+- **Should a family be told that a guide was published again?** Only the in-seat view tells them. Elsewhere the mark goes, and the new warnings take the old ones' place, so a family that read or printed the guide last week has only its date to go by. We could mail them, or remember which edition they read.
+- **Should the guide work with no signal?** A page that's open goes on stepping, and says that it couldn't be brought up to date. If the phone reloads it, the guide is gone until there's a signal. We could keep a copy on the phone, which couldn't know that it was out of date.
+- **What about two children at one show?** Each guide is for one child, and the in-seat view doesn't say whose. A parent who follows one isn't warned of what troubles only the other. We could offer a guide for the strictest of their limits.
+- **What about an interval?** A show has one clock, which starts at curtain-up and runs through any interval. If the interval varies by five minutes, a moment that always comes a minute before a bang is no use, and the warning falls back on one from over six minutes before. We could restart the clock at each act. Nothing before curtain-up can be listed.
+- **What should withdrawing a guide do?** It takes the guide off every phone at once, even in the middle of a show, and deletes its note. A family has to open it afresh once it's published again. We could leave it readable, and marked.
 - **What is "enough notice"?** Each family chooses it for each child, from 10 seconds to 5 minutes.
 - **What is "strengthening" measured against?** The published guide. An effect that's softened and then put back, or added and then removed, leaves the guide true, so it isn't marked.
 - **Do other changes put a guide out of date?** The spec names added and strengthened effects. We also mark it for any other change that could make a warning wrong: an effect that's longer, of another kind, reworded or outside its published times, and a visible moment that's removed, reworded or outside its published times.
-- **What about an interval?** A show has one clock, which starts at curtain-up and runs through any interval. If the interval's length varies, later cues have wide times, and their warnings come earlier than they need to.
-- **Can a visible moment be missed?** We take the stage manager's word that it can be seen, even if its times overlap a blackout's.
-- **Should a family be told that a guide was published again?** Only the in-seat view tells them. Elsewhere the mark goes, and the new warnings take the old ones' place, so a family that read or printed the guide last week has only its date to go by.
 
 ## Rules that must always hold
 Who may do what:
@@ -47,4 +50,4 @@ What the theater can rely on:
 - A timed run only widens cues' times, and lengthens the show if a cue came after its end. To narrow a cue's times, edit it.
 - A run that isn't saved stays on its device, through a sign-out, and only the account that timed it is shown it.
 - A cue that's marked while a run is being saved is saved with it. Until that save ends, the run can't be discarded, and a mark that has been sent can't be undone.
-- Two of a show's visible moments can't have the same description.
+- Two of a show's visible moments can't have the same description, whatever its capitals. Two that differ by a comma or a space are both accepted.

@@ -29,7 +29,7 @@ For any cue sheet and any limits, in the guide that the server sends a family:
 For each of today's ways to edit:
 - A cue, a show's details and a child's limits are saved as the server was sent them, and no other cue or child changes. A stage manager can always add an effect that starts within the show.
 - A timed run widens each cue's times to take in all of its marks, and no further. It changes nothing else, but for lengthening the show as far as its cues need.
-- An edit, a removal or a withdrawal only goes through if what it replaces is still as its author saw it. A coordinator can publish just when the cues and the guide are.
+- An edit, a removal or a withdrawal only goes through if what it replaces is still as its author's page had it. Publishing goes through just when that's true of both the cues and the guide. That the page shows them is only tested.
 
 For every change that the server can make, including those that are added later:
 - Only a stage manager or an admin changes a show, and only a coordinator or an admin publishes or withdraws a guide.
@@ -39,12 +39,13 @@ For every change that the server can make, including those that are added later:
 
 About what's hidden:
 - The four queries that give a family its children and its guides reveal nothing of another family's children, even to an admin, and nothing of a show that has no guide. That includes their refusals.
-- Of a published show's later edits, they reveal only the mark, the sorts of change and that one count.
+- Of a published show's later edits, they reveal only the mark, the sorts of change and that one count. By trying different limits, a family could work out a new effect's kind and intensity from it, but not its words.
 - The three queries that read a cue sheet refuse anyone who isn't staff.
 
 On the page:
-- The in-seat view's list of moments to watch for has the next one, and any other that could come before it or before the effects on the screen are over. Drawing that list is only tested.
-- The stopwatch only forgets a run after a save has succeeded, or after a yes in a dialog. That the save has all of the run's marks is only tested.
+- In the seat, the list of moments to watch for has the next one, and any later one that could come before it or before this step's own effects are over.
+- The list of effects to stay ready for has just those from earlier steps that may not be over when this step's moment is seen. Drawing these two lists is only tested.
+- The stopwatch only clears a run after a save has succeeded, or after a yes in a dialog. It's only tested that it saves the right marks and clears the right run, and that a run outlasts a reload or a sign-out.
 
 ### Where the proofs stop
 They take Stet's word for the store, for who is signed in, and for the comparison in `Edit.over`. Most say nothing of a call that panics, though making a plan is proved never to. The promises that a family isn't refused, and that other children stay hidden, assume that its own children are filed under its account, which the rules for every change see to.
@@ -56,6 +57,7 @@ Those rules are also checked at run time, and a change that broke one wouldn't b
 - That a new cue gets an id of its own, that two moments can't share a description or one moment head two warnings, and the limit of 40 children.
 - The list of what has changed, and the sorts of change that a family is told of.
 - Reading a time such as 12:30, and edits that are made at the same time or across a restart.
+- That a family in their seat is told when their warnings change, and is shown them from the start.
 - The rest of the page. That includes the forms, the timeline, and the out-of-date notice on the guide, at each step in the seat and on a printout. The tests compare it with answers that were worked out by hand, and the printout's needs Chromium.
 
 Nothing can check that the cue sheet is true to the performance. A printout, or a phone with no signal, won't learn that a guide has gone out of date.
