@@ -40,7 +40,9 @@ view Standing(review: Review, may_publish: Bool) {
     if not review.changes.is_empty() { <Changes changes={review.changes}/> }
     if review.proposal.edition is some(edition) {
       // The form's field hides this note as soon as another is typed there.
-      if not edition.note.is_blank() { <p><strong>"Note for families: "</strong>{edition.note}</p> }
+      if not edition.note.is_blank() {
+        <p><strong>"Note for families: "</strong>{edition.note}</p>
+      }
       <p class="muted">
         "Published by {edition.published_by}, "
         <RelativeTime at={edition.published_at} is_past={true}/>
