@@ -1,0 +1,105 @@
+// Nobody can watch for a moment that comes in a total blackout. These scenes use a 20-minute show:
+//
+//     2:00 to 2:10  moment  Lamp
+//     5:00 to 5:05  effect  Blackout        darkness, intense, 90 s
+//     5:20 to 5:30  moment  Cat creeps in
+//     7:40 to 7:50  effect  Bang            bang, intense, 2 s
+import calls { Seen }
+import server/scenarios
+import ../share/child { Child }
+import ../share/limits { Limits }
+import ../share/plan { Plan }
+import ../share/show { Details }
+import ../share/show_time { clock }
+import ./account { joined }
+import ./children
+import ./cues
+import ./guides { FamilyGuide }
+import ./main { play }
+import ./people { invited }
+import ./shows
+import ./theater { Theater, effect, moment }
+
+with scenarios
+
+const cat = "Cat creeps in"
+
+fn dark_theater() -> Theater {
+  (sam, cleo) = (invited("sam", :stage_manager).0, invited("cleo", :coordinator).0)
+  show_id = sam.send(Server.shows.add(Details { title: "The Cat", synopsis: "", minutes: 20 }))
+  theater = Theater { sam, cleo, show_id }
+  theater.add_moment(moment("Lamp", "2:00", "2:10"))
+  theater.add_effect(effect("Blackout", "5:00", "5:05", :darkness, :intense, 90))
+  theater.add_moment(moment(cat, "5:20", "5:30"))
+  theater.add_effect(effect("Bang", "7:40", "7:50", :bang, :intense, 2))
+  theater
+}
+
+// Sam has no child saved, so he's warned of everything with 30 seconds' notice.
+fn full_guide(theater: Theater) -> FamilyGuide {
+  theater.sam.send(Server.guides.one(theater.show_id, none))
+}
+
+// Each effect that's warned of, with its moment and its shortest and longest waits.
+fn waits(shown: Plan) -> List<Text> {
+  shown.warnings.flat_map(warning => {
+    seen = warning.landmark
+    warning.effects.map(it => {
+      "{seen.what}: {it.what} {clock(plan.shortest_wait(seen, it))} to {clock(plan.longest_wait(seen, it))}"
+    })
+  })
+}
+
+const both_on_lamp: List<Text> = ["Lamp: Blackout 2:50 to 3:05", "Lamp: Bang 5:30 to 5:50"]
+
+test "no warning uses a hidden moment, even for a child who is fine with the dark" {
+  play(() => {
+    (theater, ann) = (dark_theater(), joined("ann"))
+    theater.publish()
+    expect waits(full_guide(theater).plan) == both_on_lamp
+    expect full_guide(theater).plan.warnings.size == 1 and full_guide(theater).caution is none
+
+    limits = Limits { ..Limits.strictest(30), darkness: 4 }
+    _ = ann.send(Server.children.add(Child { name: "Kit", limits, what_helps: "" }))
+    expect waits(ann.send(Server.guides.one(theater.show_id, none)).plan)
+      == ["Lamp: Bang 5:30 to 5:50"]
+  })
+}
+
+test "an effect is announced if only a hidden moment comes early enough" {
+  play(() => {
+    theater = dark_theater()
+    theater.sam.send(
+      Server.cues.remove_landmark(theater.show_id, Seen.of(theater.landmark("Lamp")))
+    )
+    theater.publish()
+    expect full_guide(theater).plan.announced.map(it => it.what) == ["Blackout", "Bang"]
+    expect full_guide(theater).plan.warnings.is_empty()
+  })
+}
+
+table CatTimes  | earliest: Str | latest: Str | bang_warning: Str {
+  just_covered  | "5:05"        | "6:29"      | "Lamp: Bang 5:30 to 5:50"
+  may_be_before | "5:04"        | "6:29"      | "Cat creeps in: Bang 1:11 to 2:46"
+  may_be_after  | "5:05"        | "6:30"      | "Cat creeps in: Bang 1:10 to 2:45"
+  just_clear    | "6:35"        | "6:40"      | "Cat creeps in: Bang 1:00 to 1:15"
+}
+
+test "a moment is only passed over if the blackout covers it at every recorded timing" {
+  times = each(CatTimes.all)
+  play(() => {
+    theater = dark_theater()
+    theater.change_moment(cat, it => it = moment(cat, times.earliest, times.latest))
+    theater.publish()
+    expect waits(full_guide(theater).plan)[1] == times.bang_warning
+  })
+}
+
+test "darkness that's only rated strong hides nothing" {
+  play(() => {
+    theater = dark_theater()
+    theater.change_effect("Blackout", it => it.intensity = :strong)
+    theater.publish()
+    expect waits(full_guide(theater).plan)[1] == "Cat creeps in: Bang 2:10 to 2:30"
+  })
+}
