@@ -1,5 +1,6 @@
 // Turns a show's cues into warnings for one child.
 import json { Json }
+import ./blackouts { can_be_seen }
 import ./calm { Stretch }
 import ./limits { Limits, Notice }
 import ./show { Effect, Landmark, Show }
@@ -75,6 +76,9 @@ pub fn make(show: Show, limits: Limits) -> Plan {
       warning.landmark.timing.latest + limits.notice <= effect.timing.earliest
     }
   }
+
+  // It isn't hidden by a blackout, whatever the child's limit for darkness.
+  claim every warning in result.warnings { can_be_seen(warning.landmark, show.effects) }
 
   // It's the closest landmark that does.
   claim every warning in result.warnings {

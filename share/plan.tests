@@ -1,4 +1,4 @@
-import ./sketches { CueSketch, Tens, effect, landmark, show_of, sketched }
+import ./sketches { CueSketch, Tens, darkened, effect, landmark, show_of, sketched }
 
 const half_a_minute = Limits.strictest(30)
 
@@ -82,4 +82,29 @@ test "warnings are in running order, with each effect once, under the best landm
       expect usable.map(it => it.timing.earliest).max() == warning.landmark.timing.earliest
     }
   }
+}
+
+// This plays the show at each recorded timing, and asks whether the lights are out.
+fn is_always_dark(seen: Landmark, show: Show) -> Bool {
+  show.effects.filter(it => it.kind is :darkness and it.intensity is :intense).any(dark => {
+    for start in dark.timing.earliest..=dark.timing.latest by 10 {
+      for at in seen.timing.earliest..=seen.timing.latest by 10 {
+        if at < start or at >= start + dark.length { return false }
+      }
+    }
+
+    true
+  })
+}
+
+test "a plan is just what it would be without the moments that are always in the dark" (
+  cues: List<CueSketch>,
+  blackouts: List<CueSketch>,
+  limits: Limits,
+) {
+  show = darkened(sketched(cues), blackouts)
+  lit = show.landmarks.filter(it => not is_always_dark(it, show))
+  plan = make(show, limits)
+  expect plan.warnings.all(it => lit.has(it.landmark))
+  expect plan == make(Show { ..show, landmarks: lit }, limits)
 }
