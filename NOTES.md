@@ -1,7 +1,6 @@
 # Notes
 
 ## Open questions about the spec
-- **Can a visible moment be missed?** We take the stage manager's word that it can be seen. So a warning can rest on a moment that falls wholly within a total blackout, and the coordinator isn't told. We could pass over such moments, at the cost of longer waits, or flag them in the preview.
 - **Should a family be told that a guide was published again?** Only the in-seat view tells them. Elsewhere the mark goes, and the new warnings take the old ones' place, so a family that read or printed the guide last week has only its date to go by. We could mail them, or remember which edition they read.
 - **Should the guide work with no signal?** A page that's open goes on stepping, and says that it couldn't be brought up to date. If the phone reloads it, the guide is gone until there's a signal. We could keep a copy on the phone, which couldn't know that it was out of date.
 - **What about two children at one show?** Each guide is for one child, and the in-seat view doesn't say whose. A parent who follows one isn't warned of what troubles only the other. We could offer a guide for the strictest of their limits.
@@ -22,7 +21,7 @@ Who may do what:
 What a family can rely on:
 1. Every effect above my child's limits gets a warning, or is announced before the show.
 2. A warning gives my child all the notice that I asked for, even if its visible moment comes at its latest and the effect at its earliest.
-3. An effect is only left to be announced before the show if no visible moment comes early enough.
+3. No warning rests on a hidden moment. An effect is only left to be announced before the show if no other moment comes early enough.
 4. We aren't warned of effects that my child is fine with.
 5. Nothing above my child's limits can happen during a calm stretch, at any recorded timing.
 6. When an effect is added or strengthened, I see the guide marked as out of date, until it's published again.
@@ -39,7 +38,8 @@ What the theater can rely on:
 
 ## Other rules that a user would notice
 - A limit is the strongest level that a child is fine with, so an effect at exactly that level gets no warning.
-- Of the visible moments that come early enough, a warning uses the one that makes the longest possible wait shortest.
+- A total blackout is darkness that's rated intense. A moment is **hidden** if one total blackout covers it at every recorded timing: the blackout's latest start is at or before the moment's earliest, and the moment's latest is before the blackout's earliest start plus its length. That doesn't depend on a child's limits, and it applies to guides that are already published.
+- Of the moments that aren't hidden and come early enough, a warning uses the one that makes the longest possible wait shortest.
 - An effect's times say when it starts, and it also has a length. A calm stretch starts only once the effect must be over, and ends when the child's notice for the next one begins.
 - In the seat, an effect from an earlier step stays on the screen if it may not be over when this step's moment is seen.
 - If a child's warnings change while a tab is following them, it says so and goes back to the start. A new tab always begins at the start.

@@ -10,7 +10,7 @@ pub data Warning { landmark: Landmark, effects: List<Effect> }
 
 // Each list is in running order.
 pub data Plan {
-  announced: List<Effect>,  // No landmark comes early enough, so they're told before the show.
+  announced: List<Effect>,  // No landmark can be seen early enough, so they're told beforehand.
   warnings: List<Warning>,
   calm: List<Stretch>,
 }
@@ -80,11 +80,10 @@ pub fn make(show: Show, limits: Limits) -> Plan {
   // It isn't hidden by a blackout, whatever the child's limit for darkness.
   claim every warning in result.warnings { can_be_seen(warning.landmark, show.effects) }
 
-  // It's the closest landmark that does.
+  // It's the closest of the landmarks that would do.
+  spec usable = show.landmarks.filter(it => can_be_seen(it, show.effects))
   claim every warning in result.warnings {
-    every effect in warning.effects {
-      is_closest(warning.landmark, effect, show.landmarks, limits.notice)
-    }
+    every effect in warning.effects { is_closest(warning.landmark, effect, usable, limits.notice) }
   }
 
   // A family that reads from the top meets the effects and the landmarks in running order.
@@ -98,7 +97,7 @@ pub fn make(show: Show, limits: Limits) -> Plan {
 
   // An effect is only announced if no landmark would do.
   claim every effect in result.announced {
-    every landmark in show.landmarks {
+    every landmark in usable {
       landmark.timing.latest + limits.notice > effect.timing.earliest
     }
   }
@@ -134,6 +133,9 @@ pub fn make(show: Show, limits: Limits) -> Plan {
   // This lets the claims about calm stretches go between the two lists quickly.
   prove every it in troubling { show.effects.has(it) and limits.are_exceeded_by(it) }
 
+  visible = show.landmarks.filter(it => not blackouts.is_hidden(it, show.effects))
+  prove visible == usable
+
   var announced = List<Effect>(), warnings = List<Warning>()
   for at, effect in troubling {
     invariant every other: Effect {
@@ -142,14 +144,18 @@ pub fn make(show: Show, limits: Limits) -> Plan {
 
     invariant announced + effects_of(warnings) == troubling[..at]
 
+    invariant every warning in warnings {
+      every told in warning.effects { is_closest(warning.landmark, told, usable, limits.notice) }
+    }
+
     // The last landmark is early enough for all that's left, so nothing more is announced.
     invariant if warnings.last() is some(last) {
-      show.landmarks.has(last.landmark) and every i in at..troubling.size {
+      visible.has(last.landmark) and every i in at..troubling.size {
         last.landmark.timing.latest + limits.notice <= troubling[i].timing.earliest
       }
     }
 
-    match landmark_for(effect, show.landmarks, limits.notice) {
+    match landmark_for(effect, visible, limits.notice) {
       some(landmark) => attach(edit warnings, landmark, effect)
       none => announced.push(effect)
     }

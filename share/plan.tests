@@ -78,7 +78,10 @@ test "warnings are in running order, with each effect once, under the best landm
   expect Set.of(plan.warnings.map(it => it.landmark.id)).size == plan.warnings.size
   for warning in plan.warnings {
     for effect in warning.effects {
-      usable = show.landmarks.filter(it => it.timing.latest + notice <= effect.timing.earliest)
+      usable = show.landmarks.filter(it => {
+        it.timing.latest + notice <= effect.timing.earliest and not is_always_dark(it, show)
+      })
+
       expect usable.map(it => it.timing.earliest).max() == warning.landmark.timing.earliest
     }
   }

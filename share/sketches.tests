@@ -48,7 +48,9 @@ pub fn darkened(take show: Show, blackouts: [CueSketch]) -> Show {
   for i, cue in blackouts {
     earliest = cue.start * 10
     latest = min(earliest + cue.spread % 4 * 10, 600)
-    show.effects.push(effect("dark {i}", earliest, latest, :darkness, :intense, cue.length * 10 + 10))
+    show.effects.push(
+      effect("dark {i}", earliest, latest, :darkness, :intense, cue.length * 10 + 10)
+    )
   }
 
   show
