@@ -18,7 +18,7 @@ import ./guides { FamilyGuide }
 import ./main { play }
 import ./people { invited }
 import ./shows
-import ./theater { Theater, effect, moment }
+import ./theater { Theater, at, effect, moment }
 
 with scenarios
 
@@ -101,5 +101,23 @@ test "darkness that's only rated strong hides nothing" {
     theater.change_effect("Blackout", it => it.intensity = :strong)
     theater.publish()
     expect waits(full_guide(theater).plan)[1] == "Cat creeps in: Bang 2:10 to 2:30"
+  })
+}
+
+test "narrowing a blackout until it hides a published moment marks the guide" {
+  play(() => {
+    theater = dark_theater()
+    theater.change_effect("Blackout", it => it.latest = at("5:40"))
+    theater.publish()
+    expect waits(full_guide(theater).plan)[1] == "Cat creeps in: Bang 2:10 to 2:30"
+
+    theater.change_effect("Blackout", it => it.latest = at("5:21"))
+    expect full_guide(theater).caution is none
+    theater.change_effect("Blackout", it => it.latest = at("5:20"))
+    expect full_guide(theater).caution is not none and theater.review().status is :out_of_date
+
+    theater.publish()
+    expect full_guide(theater).caution is none
+    expect waits(full_guide(theater).plan)[1].starts_with("Lamp: Bang")
   })
 }
