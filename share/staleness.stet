@@ -1,5 +1,6 @@
 // Decides whether a published guide still holds for the show as it's now recorded. This is worked
 // out on every read, so there's no flag that an edit could forget to set.
+import ./blackouts { can_be_seen }
 import ./calm
 import ./limits { Limits }
 import ./plan
@@ -96,5 +97,16 @@ pub proof fn unmarked_guide_holds(published: Show, current: Show, limits: Limits
 
   if published.effects.first_where(it => is_as_told(actual, it)) is some(told) {
     prove limits.are_exceeded_by(told) and guide.mentions(told)
+  }
+}
+
+// Nor does it have them watch for a moment that's hidden in the show as it's now recorded.
+pub proof fn unmarked_guide_can_be_followed(published: Show, current: Show, limits: Limits) {
+  require not is_out_of_date(published, current)
+
+  claim every warning in plan.make(published, limits).warnings {
+    any seen in current.landmarks {
+      is_seen_as_told(seen, warning.landmark) and can_be_seen(seen, current.effects)
+    }
   }
 }
