@@ -7,8 +7,6 @@
 - **What about an interval?** A show has one clock, which starts at curtain-up and runs through any interval. If the interval varies by five minutes, a moment that always comes a minute before a bang is no use, and the warning falls back on one from over six minutes before. We could restart the clock at each act. Nothing before curtain-up can be listed.
 - **What should withdrawing a guide do?** It takes the guide off every phone at once, even in the middle of a show, and deletes its note. A family has to open it afresh once it's published again. We could leave it readable, and marked.
 - **What is "enough notice"?** Each family chooses it for each child, from 10 seconds to 5 minutes.
-- **What is "strengthening" measured against?** The published guide. An effect that's softened and then put back, or added and then removed, leaves the guide true, so it isn't marked.
-- **Do other changes put a guide out of date?** The spec names added and strengthened effects. We also mark it for any other change that could make a warning wrong: an effect that's longer, of another kind, reworded or outside its published times, and a visible moment that's removed, reworded or outside its published times.
 
 ## Rules that must always hold
 Who may do what:
@@ -25,7 +23,7 @@ What a family can rely on:
 4. We aren't warned of effects that my child is fine with.
 5. Nothing above my child's limits can happen during a calm stretch, at any recorded timing.
 6. When an effect is added or strengthened, I see the guide marked as out of date, until it's published again.
-7. If a guide isn't marked, its warnings and calm stretches hold for the show as it's now recorded.
+7. If a guide isn't marked, its warnings and calm stretches hold for the show as it's now recorded, and no warning rests on a moment that's hidden there.
 8. Only I can see or change my children's names and limits. Not even an admin can.
 
 What the theater can rely on:
@@ -46,6 +44,9 @@ What the theater can rely on:
 - A gap of under a minute isn't called a calm stretch.
 - An account can save up to 40 children. A new child starts out being warned of everything.
 - A family with no child saved gets a guide that warns of everything, with 30 seconds' notice.
+- Changes are measured against the published guide (settled). An effect that's softened and then put back, or added and then removed, leaves the guide true, so it isn't marked.
+- Any other change that could make a warning wrong marks the guide too (settled): an effect that's longer, of another kind, reworded or outside its published times, and a visible moment that's removed, reworded or outside its published times.
+- So does an edit that hides a published moment, even if it only narrows times, and the coordinator's list says so. A moment that was already hidden when it was published may stay hidden.
 - A guide that's out of date can still be read. It says what sorts of change were made, and how many of the changed effects are above the child's limits.
 - A timed run only widens cues' times, and lengthens the show if a cue came after its end. To narrow a cue's times, edit it.
 - A run that isn't saved stays on its device, through a sign-out, and only the account that timed it is shown it.

@@ -1,22 +1,24 @@
 // Lists what has changed since a guide was published, for people to read.
+import ./blackouts { is_hidden }
 import ./show { Effect, Landmark, Show }
 
-pub table How       | label: Str                       | is_risky: Bool {
-  effect_added      | "New effect"                     | true
-  effect_stronger   | "Stronger effect"                | true
-  effect_longer     | "Longer effect"                  | true
-  effect_other_kind | "Different kind of effect"       | true
-  effect_moved      | "Effect's times changed"         | true
-  effect_reworded   | "Effect reworded"                | true
-  landmark_removed  | "Visible moment removed"         | true
-  landmark_moved    | "Visible moment's times changed" | true
-  landmark_reworded | "Visible moment reworded"        | true
-  effect_removed    | "Effect removed"                 | false
-  effect_gentler    | "Gentler effect"                 | false
-  effect_shorter    | "Shorter effect"                 | false
-  landmark_added    | "New visible moment"             | false
-  times_narrowed    | "Times narrowed"                 | false
-  details_changed   | "Show's details changed"         | false
+pub table How       | label: Str                            | is_risky: Bool {
+  effect_added      | "New effect"                          | true
+  effect_stronger   | "Stronger effect"                     | true
+  effect_longer     | "Longer effect"                       | true
+  effect_other_kind | "Different kind of effect"            | true
+  effect_moved      | "Effect's times changed"              | true
+  effect_reworded   | "Effect reworded"                     | true
+  landmark_removed  | "Visible moment removed"              | true
+  landmark_moved    | "Visible moment's times changed"      | true
+  landmark_reworded | "Visible moment reworded"             | true
+  landmark_hidden   | "Visible moment hidden by a blackout" | true
+  effect_removed    | "Effect removed"                      | false
+  effect_gentler    | "Gentler effect"                      | false
+  effect_shorter    | "Shorter effect"                      | false
+  landmark_added    | "New visible moment"                  | false
+  times_narrowed    | "Times narrowed"                      | false
+  details_changed   | "Show's details changed"              | false
 }
 
 // `what` is the cue's description, or the show's title.
@@ -33,6 +35,10 @@ pub fn between(published: Show, current: Show) -> List<Change> {
   for landmark in current.landmarks {
     before = published.landmarks.first_where(it => it.id == landmark.id)
     for how in of_landmark(before, landmark) { found.push(Change { how, what: landmark.what }) }
+    was_in_sight = before is some(was) and not is_hidden(was, published.effects)
+    if was_in_sight and is_hidden(landmark, current.effects) {
+      found.push(Change { how: :landmark_hidden, what: landmark.what })
+    }
   }
 
   (found + removals(published, current) + of_details(published, current)).sorted_by(

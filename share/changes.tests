@@ -1,5 +1,5 @@
 import ./show { Timing }
-import ./sketches { CueSketch, effect, landmark, show_of, sketched }
+import ./sketches { CueSketch, darkened, effect, landmark, show_of, sketched }
 import ./staleness { is_out_of_date }
 
 // Checks what an edit to a small published show is called, and whether it marks the guide.
@@ -47,6 +47,35 @@ test "the list explains every mark, and misses no change" (
   found = between(published, current)
   expect found.any(it => it.how.is_risky) == is_out_of_date(published, current)
   expect found.is_empty() == (published == current)
+}
+
+test "hiding a published moment marks the guide, unless it was hidden already" {
+  dark = effect("dark", 100, 110, :darkness, :intense, 60)
+  at_the_edge = show_of([landmark("cat", 105, 120)], [dark])
+  inside = show_of([landmark("cat", 110, 120)], [dark])
+  expect between(at_the_edge, inside).map(it => it.how) == [:landmark_hidden, :times_narrowed]
+  expect is_out_of_date(at_the_edge, inside)
+
+  deeper = show_of([landmark("cat", 115, 120)], [dark])
+  for harmless in [deeper, Show { ..inside, effects: [] }] {
+    expect not is_out_of_date(inside, harmless) and between(inside, harmless).size == 1
+  }
+
+  // No warning can rest on a moment that hasn't been published.
+  expect not is_out_of_date(show_of([], [dark]), inside)
+}
+
+test "the list explains every mark that comes of narrowing times" (
+  cues: List<CueSketch>,
+  blackouts: List<CueSketch>,
+) {
+  published = darkened(sketched(cues), blackouts)
+  var current = copy published
+  for edit it in current.effects { it.timing.latest = it.timing.earliest }
+  for edit it in current.landmarks { it.timing.earliest = it.timing.latest }
+  risky = between(published, current).filter(it => it.how.is_risky)
+  expect risky.all(it => it.how is :landmark_hidden)
+  expect risky.is_empty() != is_out_of_date(published, current)
 }
 
 test "an effect that's rated lower is listed as that, even if its times changed too" {

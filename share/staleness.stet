@@ -1,6 +1,6 @@
 // Decides whether a published guide still holds for the show as it's now recorded. This is worked
 // out on every read, so there's no flag that an edit could forget to set.
-import ./blackouts { can_be_seen }
+import ./blackouts { can_be_seen, is_hidden }
 import ./calm
 import ./limits { Limits }
 import ./plan
@@ -21,6 +21,15 @@ fn stands_for(told: Landmark, actual: Landmark) -> Bool {
   actual.id == told.id and actual.what == told.what and actual.timing.is_within(told.timing)
 }
 
+// Whether a published landmark is still as families were told. If it was already hidden then, no
+// warning uses it, so it may stay hidden.
+fn still_stands(told: Landmark, published: Show, current: Show) -> Bool {
+  current.landmarks.any(it => {
+    stands_for(told, it)
+      and (not is_hidden(it, current.effects) or is_hidden(told, published.effects))
+  })
+}
+
 // The effects that the published guide doesn't prepare anyone for.
 pub fn surprises(published: Show, current: Show) -> List<Effect> {
   claim result
@@ -39,13 +48,17 @@ pub fn is_out_of_date(published: Show, current: Show) -> Bool {
     }
   }
 
-  // It's marked just when an effect or a published landmark is no longer as families were told.
+  // It's marked just when an effect or a published landmark is no longer as families were told, or
+  // that landmark has become hidden.
   spec effects_hold = every actual in current.effects {
     any told in published.effects { is_as_told(actual, told) }
   }
 
   spec landmarks_hold = every told in published.landmarks {
-    any seen in current.landmarks { is_seen_as_told(seen, told) }
+    any seen in current.landmarks {
+      is_seen_as_told(seen, told)
+        and if can_be_seen(told, published.effects) { can_be_seen(seen, current.effects) }
+    }
   }
 
   claim result == not (effects_hold and landmarks_hold)
@@ -54,7 +67,7 @@ pub fn is_out_of_date(published: Show, current: Show) -> Bool {
   claim if published == current { not result }
 
   not surprises(published, current).is_empty()
-    or not published.landmarks.all(told => current.landmarks.any(it => stands_for(told, it)))
+    or not published.landmarks.all(told => still_stands(told, published, current))
 }
 
 // Whether the real effect is the one that a child was told of, and is no worse. The claims say this

@@ -5,6 +5,7 @@
 //     5:20 to 5:30  moment  Cat creeps in
 //     7:40 to 7:50  effect  Bang            bang, intense, 2 s
 import calls { Seen }
+import test_tabs { css }
 import server/scenarios
 import ../share/child { Child }
 import ../share/limits { Limits }
@@ -104,7 +105,7 @@ test "darkness that's only rated strong hides nothing" {
   })
 }
 
-test "narrowing a blackout until it hides a published moment marks the guide" {
+test "narrowing a blackout until it hides a published moment marks the guide" with test_tabs {
   play(() => {
     theater = dark_theater()
     theater.change_effect("Blackout", it => it.latest = at("5:40"))
@@ -115,6 +116,11 @@ test "narrowing a blackout until it hides a published moment marks the guide" {
     expect full_guide(theater).caution is none
     theater.change_effect("Blackout", it => it.latest = at("5:20"))
     expect full_guide(theater).caution is not none and theater.review().status is :out_of_date
+    expect full_guide(theater).caution?.reasons == some([:landmark_hidden])
+    tab = theater.cleo.open_tab("/backstage/{theater.show_id}/guide")
+    expect tab.texts(css(".changes div")) == [cat, "Blackout"]
+    expect tab.texts(css(".changes .badge"))
+      == ["Visible moment hidden by a blackout", "Times narrowed"]
 
     theater.publish()
     expect full_guide(theater).caution is none
