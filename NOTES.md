@@ -37,6 +37,7 @@ What the theater can rely on:
 ## Other rules that a user would notice
 - A limit is the strongest level that a child is fine with, so an effect at exactly that level gets no warning.
 - A total blackout is darkness that's rated intense. A moment is **hidden** if one total blackout covers it at every recorded timing: the blackout's latest start is at or before the moment's earliest, and the moment's latest is before the blackout's earliest start plus its length. That doesn't depend on a child's limits, and it applies to guides that are already published.
+- The preview lists each moment that's in a total blackout once, as "Hidden by" or "May be hidden by" the first such blackout. One that's only covered by two blackouts between them counts as "May be hidden".
 - Of the moments that aren't hidden and come early enough, a warning uses the one that makes the longest possible wait shortest.
 - An effect's times say when it starts, and it also has a length. A calm stretch starts only once the effect must be over, and ends when the child's notice for the next one begins.
 - In the seat, an effect from an earlier step stays on the screen if it may not be over when this step's moment is seen.

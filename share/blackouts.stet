@@ -1,5 +1,5 @@
 // Which visible moments can't be seen after all, since they come in a total blackout.
-import ./show { Effect, Landmark }
+import ./show { Effect, Landmark, Show }
 
 // Whether the effect is a total blackout that covers the landmark at every recorded timing.
 spec fn always_covers(effect: Effect, landmark: Landmark) -> Bool {
@@ -30,4 +30,24 @@ pub fn is_hidden(landmark: Landmark, effects: [Effect]) -> Bool {
   claim result == not can_be_seen(landmark, effects)
 
   effects.any(effect => hides(effect, landmark))
+}
+
+// Whether the effect is a total blackout that covers the landmark at any recorded timing.
+fn may_hide(effect: Effect, landmark: Landmark) -> Bool {
+  is_total_blackout(effect)
+    and effect.timing.earliest <= landmark.timing.latest
+    and landmark.timing.earliest < effect.over_by()
+}
+
+// A landmark that's in a blackout at every recorded timing, or else at only some.
+pub data InTheDark { landmark: Landmark, blackout: Effect, is_hidden: Bool }
+
+// Lists each such landmark once, in running order, with the first blackout that puts it there.
+pub fn in_the_dark(show: Show) -> List<InTheDark> {
+  effects = show.effects.sorted_by(it => it.timing.earliest)
+  show.landmarks.sorted_by(it => it.timing.earliest).filter_map(landmark => {
+    hiding = effects.first_where(it => hides(it, landmark))
+    blackout = hiding else try effects.first_where(it => may_hide(it, landmark))
+    some(InTheDark { landmark, blackout, is_hidden: hiding is not none })
+  })
 }

@@ -5,7 +5,7 @@
 //     5:20 to 5:30  moment  Cat creeps in
 //     7:40 to 7:50  effect  Bang            bang, intense, 2 s
 import calls { Seen }
-import test_tabs { css }
+import test_tabs { css, wait }
 import server/scenarios
 import ../share/child { Child }
 import ../share/limits { Limits }
@@ -125,5 +125,33 @@ test "narrowing a blackout until it hides a published moment marks the guide" wi
     theater.publish()
     expect full_guide(theater).caution is none
     expect waits(full_guide(theater).plan)[1].starts_with("Lamp: Bang")
+  })
+}
+
+test "the preview lists the moments that are hidden, and those that may be" with test_tabs {
+  play(() => {
+    theater = dark_theater()
+    tab = theater.cleo.open_tab("/backstage/{theater.show_id}/guide")
+    expect tab.texts(css(".dark-moments li")) == ["Cat creeps in: Hidden by Blackout"]
+    expect tab.texts(css(".landmark h3")) == ["Lamp"]
+    expect tab.texts(css(".warnings .when"))
+      == ["Comes 2 min 50 sec to 3 min 5 sec later", "Comes 5 min 30 sec to 5 min 50 sec later"]
+
+    for times in CatTimes.all {
+      theater.change_moment(cat, it => it = moment(cat, times.earliest, times.latest))
+      wait(2s)
+      listed: List<Text> = match times {
+        :just_covered => ["Cat creeps in: Hidden by Blackout"]
+        :may_be_before | :may_be_after => ["Cat creeps in: May be hidden by Blackout"]
+        :just_clear => []
+      }
+
+      expect tab.texts(css(".dark-moments li")) == listed
+    }
+
+    theater.change_moment(cat, it => it = moment(cat, "5:20", "5:30"))
+    theater.change_effect("Blackout", it => it.intensity = :strong)
+    wait(2s)
+    expect tab.count(css(".dark-moments")) == 0
   })
 }

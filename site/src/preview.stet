@@ -1,7 +1,8 @@
 // What the cue sheet would tell a child who has to be warned of everything.
+import ../../share/blackouts { InTheDark }
 import ../../share/limits { Notice }
 import ../../share/plan { Plan }
-import ../../share/show { Details }
+import ../../share/show { Show }
 import ../../src/publishing
 import ./plan_views { Announcements, Warnings }
 import ./timeline { Timeline }
@@ -10,7 +11,7 @@ import ./wording
 // A child who waits this many seconds longer than they need has had time to worry, or to forget.
 const long_wait = 300
 
-pub view Preview(show_id: Text, details: Details) {
+pub view Preview(show_id: Text, show: Show) {
   var notice: Notice = 30
   live preview = Server.publishing.preview(show_id, @notice)
 
@@ -26,14 +27,35 @@ pub view Preview(show_id: Text, details: Details) {
         }
       </select>
     </header>
-    if not details.synopsis.is_blank() { <p>{details.synopsis}</p> }
+    if not show.details.synopsis.is_blank() { <p>{show.details.synopsis}</p> }
+    <DarkMoments moments={blackouts.in_the_dark(show)}/>
     if @preview is some(plan) {
       <LongWaits waits={long_waits(plan, @notice)}/>
-      <Timeline plan={plan} details={details}/>
+      <Timeline plan={plan} details={show.details}/>
       if not plan.announced.is_empty() { <Announcements effects={plan.announced}/> }
       <Warnings warnings={plan.warnings}/>
     }
   </section>
+}
+
+view DarkMoments(moments: [InTheDark]) {
+  if not moments.is_empty() {
+    <div class="alert warning dark-moments">
+      <div>
+        <strong>"These visible moments come in a total blackout, or may do."</strong>
+        <p>"No warning uses a hidden one. One that only may be hidden is still used."</p>
+        <ul>
+          for it in moments key it.landmark.id {
+            <li>
+              "{it.landmark.what}: "
+              if it.is_hidden { "Hidden by " } else { "May be hidden by " }
+              {it.blackout.what}
+            </li>
+          }
+        </ul>
+      </div>
+    </div>
+  }
 }
 
 fn long_waits(shown: Plan, notice: Notice) -> List<Text> {

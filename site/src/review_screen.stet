@@ -21,7 +21,7 @@ view ReviewScreen(id: Text) at "/backstage/{id}/guide" in Shell {
     <Standing review={@review} may_publish={@allowed.has(:publish)}/>
     if @allowed.has(:publish) { <PublishForm proposal={@review.proposal}/> }
   </div>
-  <Preview show_id={id} details={@details}/>
+  <Preview show_id={id} show={@review.proposal.show}/>
 }
 
 table explanation(status: Status) -> Str {
