@@ -1,6 +1,6 @@
 // A family in their seat reads one step at a time, so that step has to hold all that they need.
 import calls { Edit, Seen }
-import test_tabs { css, role, wait }
+import test_tabs { BrowserTab, css, role, wait }
 import server/scenarios { TestClient }
 import ../share/child { Child }
 import ../share/limits { Limits }
@@ -184,5 +184,46 @@ test "a new tab starts before the show, since it can't tell what its step was co
     theater.publish()
     tab = joined("ann").open_tab("/shows/{theater.show_id}/follow?step=2")
     expect tab.is_visible("Before the show") and not tab.is_visible("Your warnings have changed")
+  })
+}
+
+// ## When the guide is withdrawn
+
+const unavailable = "This guide isn't available just now. Please ask a member of staff."
+
+// Whether all that's on the screen is in the dark look.
+fn is_dark(tab: BrowserTab) -> Bool {
+  tab.count(css("main, dialog")) == tab.count(css("main.dark, .dark main, .dark dialog"))
+}
+
+fn sit_at_last_warning(theater: Theater) -> BrowserTab {
+  tab = open_guide(theater)
+  tab.click("Follow in your seat")
+  tab.click("Next warning")
+  tab.click("Next warning")
+  expect tab.is_visible("Warning 2 of 2")
+  tab
+}
+
+test "a phone in the seat stays dark through a withdrawal, and comes back by itself" {
+  play(() => {
+    theater = Theater()
+    tab = sit_at_last_warning(theater)
+    theater.withdraw()
+    wait(2s)
+    expect is_dark(tab)
+    expect tab.is_visible(unavailable) and not tab.has_text(css("main"), "Lightning")
+
+    theater.publish()
+    wait(2s)
+    expect tab.is_visible("Warning 2 of 2") and not tab.is_visible(unavailable)
+    expect not tab.is_visible("Your warnings have changed")
+
+    theater.withdraw()
+    wait(2s)
+    theater.add_effect(effect("A cannon", "20:00", "21:00"))
+    theater.publish()
+    wait(2s)
+    expect tab.is_visible("Before the show") and tab.is_visible("Your warnings have changed")
   })
 }
