@@ -1,7 +1,7 @@
 // A family in their seat reads one step at a time, so that step has to hold all that they need.
 import calls { Edit, Seen }
 import test_tabs { BrowserTab, css, role, wait }
-import server/scenarios { TestClient }
+import server/scenarios { TestClient, kill, start }
 import ../share/child { Child }
 import ../share/limits { Limits }
 import ../share/show_time { clock }
@@ -225,5 +225,60 @@ test "a phone in the seat stays dark through a withdrawal, and comes back by its
     theater.publish()
     wait(2s)
     expect tab.is_visible("Before the show") and tab.is_visible("Your warnings have changed")
+  })
+}
+
+type Loss = guide | child | session
+
+test "the seat stays dark whatever takes its warnings away, even if the phone reloads" {
+  loss = each(Loss.all)
+  play(() => {
+    (theater, ann) = (Theater(), joined("ann"))
+    theater.publish()
+    id = ann.send(Server.children.add(maya))
+    tab = ann.open_tab("/shows/{theater.show_id}/follow?child={id}")
+    match loss {
+      :guide => theater.withdraw()
+      :child => ann.send(Server.children.remove(Seen.of(ann.send(Server.children.one(id)))))
+      :session => _ = ann.post("/_calls/sign_out", "")
+    }
+
+    wait(1m)
+    expect not tab.is_visible("Before the show") and is_dark(tab)
+    tab.reload()
+    expect not tab.is_visible("Before the show") and is_dark(tab)
+  })
+}
+
+type Meanwhile = nothing | reload | restart | no_signal | full_storage
+
+test "a withdrawn guide comes back at its step, or from the start if its warnings have changed" {
+  set_time_limit(3m)
+  (meanwhile, event) = (each(Meanwhile.all), each(Event.new_note, :harmless_effect, :new_warning))
+  play(() => {
+    (theater, ann) = (Theater(), joined("ann"))
+    theater.publish()
+    _ = ann.send(Server.children.add(maya))
+    tab = ann.open_tab("/shows/{theater.show_id}/follow")
+    tab.set_storage_full(meanwhile is :full_storage)
+    tab.click("Next warning")
+    theater.withdraw()
+    wait(2s)
+    match meanwhile {
+      :reload => tab.reload()
+      :restart => {
+        kill()
+        start([])
+      }
+      :no_signal => tab.set_network(:offline)
+      :nothing | :full_storage => {}
+    }
+
+    expect tab.is_visible(unavailable)
+    happen(event, theater, ann)
+    tab.set_network(:ok)
+    wait(1m)
+    expect tab.is_visible("Your warnings have changed") == event.changes_warnings
+    expect tab.is_visible(if event.changes_warnings { "Before the show" } else { "Warning 1 of 2" })
   })
 }
