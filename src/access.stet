@@ -63,6 +63,8 @@ pub fn show(db: State, user: User, id: Str, action: Action) -> Show {
 
 pub fn all_guides(db: State) -> List<(Text, Guide)> { db.guides.all().to_list() }
 
+pub fn is_published(db: State, show_id: Str) -> Bool { db.guides.has(show_id) }
+
 pub fn guide(db: State, show_id: Str) -> Guide {
   db.guides.get(show_id) else fail calls.not_found("There's no published guide for that show.")
 }

@@ -20,6 +20,7 @@ test "each route keeps users apart" with scenarios {
     // Every family reads the same guides. A test below checks that these keep children apart.
     :shared_reply("POST /_calls/guides/list"),
     :shared_input("POST /_calls/guides/one", "show_id"),
+    :shared_input("POST /_calls/guides/if_published", "show_id"),
   ])
 }
 

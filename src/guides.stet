@@ -136,6 +136,17 @@ export query one(user: User, db: State, show_id: Text, child_id: Text?) -> Famil
   for_child(guide, access.show_behind(db, show_id), child)
 }
 
+// For a phone in the seat, which has to go on asking while the guide is withdrawn. A refusal would
+// end that.
+export query if_published(user: User, db: State, show_id: Text, child_id: Text?) -> FamilyGuide? {
+  claim if db.guides.row(show_id) is none { succeeds and result is none }
+  claim if succeeds and db.guides.row(show_id) is not none {
+    result == one(user, db, show_id, child_id)
+  }
+
+  if access.is_published(db, show_id) { one(user, db, show_id, child_id) } else { none }
+}
+
 fn for_child(guide: Guide, current: Show, child: OwnChild?) -> FamilyGuide {
   limits = child?.child.limits else Limits.strictest(usual_notice)
   FamilyGuide {

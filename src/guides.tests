@@ -365,6 +365,7 @@ test "a family in their seat starts again if a new guide has fewer warnings" wit
 
     // A guide that has been withdrawn can't be marked any more, so it has to leave the screen.
     theater.withdraw()
-    expect becomes_true(2s, () => tab.is_visible("There's no published guide for that show."))
+    expect becomes_true(2s, () => not tab.is_visible("Warning 1 of 1"))
+    expect tab.is_visible("This guide isn't available just now. Please ask a member of staff.")
   })
 }

@@ -10,13 +10,19 @@ import ./guides { Caution, FamilyGuide, ListedGuide }
 import ./state { SavedChild, State }
 
 // Add a case for each new query that reads a child, or that shows a family anything of a show.
-pub type Query = my_children | child(id: Text) | shows | guide(show_id: Text, child_id: Text?)
+pub type Query =
+  | my_children
+  | child(id: Text)
+  | shows
+  | guide(show_id: Text, child_id: Text?)
+  | seat(show_id: Text, child_id: Text?)
 
 type Reply =
   | my_children(List<OwnChild>)
   | child(OwnChild)
   | shows(List<ListedGuide>)
   | guide(FamilyGuide)
+  | no_guide
 
 fn reply_to(query: Query, user: User, db: State) -> Reply {
   match query {
@@ -24,6 +30,10 @@ fn reply_to(query: Query, user: User, db: State) -> Reply {
     :child(id) => :child(children.one(user, db, id))
     :shows => :shows(guides.list(user, db))
     :guide(show_id, child_id) => :guide(guides.one(user, db, show_id, child_id))
+    :seat(show_id, child_id) => match guides.if_published(user, db, show_id, child_id) {
+      some(guide) => :guide(guide)
+      none => :no_guide
+    }
   }
 }
 

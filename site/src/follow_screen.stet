@@ -18,15 +18,16 @@ view FollowScreen(
   child: Text? = none,
   edit step: Size = 0,
 ) at "/shows/{id}/follow" in Layout {
-  live guide = await Server.guides.one(id, child)
+  live guide = await Server.guides.if_published(id, child)
+  live title = @guide?.details.title else "No Surprises"
   live storage_key = "seat/{id}/{child else "first"}"
 
   task live { await Server.follow_changes() }
 
-  <title>"Following {@guide.details.title}"</title>
-  <main class="dark follow">
+  <title>"Following {@title}"</title>
+  <main class="follow">
     <header>
-      <h1>{@guide.details.title}</h1>
+      <h1>{@title}</h1>
       <a
         class="button ghost"
         href={if child is some(it) { "/shows/{id}?child={it}" } else { "/shows/{id}" }}
@@ -35,7 +36,13 @@ view FollowScreen(
         "Close"
       </a>
     </header>
-    <Following key={@storage_key} storage_key={@storage_key} guide={@guide} step={edit @step}/>
+    if @guide is some(guide) {
+      <Following key={@storage_key} storage_key={@storage_key} guide={guide} step={edit @step}/>
+    } else {
+      <p class="card" role="alert">
+        "This guide isn't available just now. Please ask a member of staff."
+      </p>
+    }
   </main>
 }
 

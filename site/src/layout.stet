@@ -8,11 +8,16 @@ import ./sign_in { SignInAgain }
 
 // Goes around every screen.
 pub view Layout(children: view()) {
-  <title>"No Surprises"</title>
-  if Server.session_ended { <SignInAgain/> }
+  // In an auditorium, an error or a sign-in has to be as dark as the guide that it replaces.
+  live is_in_seat = router.segments() is ["shows", _, "follow"]
 
-  // An invisible screen keeps its typing and its scroll position.
-  <div class.signed-out={Server.session_ended}>children()</div>
+  <title>"No Surprises"</title>
+  <div class.dark={@is_in_seat}>
+    if Server.session_ended { <SignInAgain/> }
+
+    // An invisible screen keeps its typing and its scroll position.
+    <div class.signed-out={Server.session_ended}>children()</div>
+  </div>
   <dialog.ConfirmDialog/>
   <toasts.ToastList/>
 
