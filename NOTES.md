@@ -41,7 +41,7 @@ What the theater can rely on:
 - An effect's times say when it starts, and it also has a length. A calm stretch starts only once the effect must be over, and ends when the child's notice for the next one begins.
 - In the seat, an effect from an earlier step stays on the screen if it may not be over when this step's moment is seen.
 - If a child's warnings change while a tab is following them, it says so and goes back to the start. A new tab always begins at the start.
-- Withdrawing a guide takes it off every phone at once, and deletes its note. The seat then says "This guide isn't available just now. Please ask a member of staff.", and comes back by itself when it's published: at the same step, or from the start if the warnings have changed.
+- Withdrawing a guide takes it off every phone at once, and deletes its note, as its dialog says. The seat then says "This guide isn't available just now. Please ask a member of staff.", and comes back by itself when it's published: at the same step, or from the start if the warnings have changed.
 - The seat's screen is always dark, even for an error or a sign-in.
 - A gap of under a minute isn't called a calm stretch.
 - An account can save up to 40 children. A new child starts out being warned of everything.

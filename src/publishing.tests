@@ -97,8 +97,10 @@ test "a coordinator publishes, reads what has changed since, and withdraws" with
     expect theater.review().proposal.edition?.note == "The foyer is quiet."
 
     tab.click("Withdraw")
+    expect tab.has_text(css("dialog"), "Families lose it at once, even in their seats")
+    expect tab.has_text(css("dialog"), "its note is deleted")
     tab.click("Withdraw it")
-    expect tab.is_visible("Not published")
+    expect tab.is_visible("Not published") and tab.value("A note for families (optional)") == ""
   })
 }
 

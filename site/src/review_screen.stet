@@ -105,7 +105,7 @@ view WithdrawButton(show_id: Text, edition: Edition) {
   <button
     class="ghost"
     on.click={
-      detail = "Families will no longer see this show. Its cue sheet is kept."
+      detail = "Families lose it at once, even in their seats, and its note is deleted. The cue sheet is kept."
       if await dialog.confirm(
         "Withdraw the guide?",
         detail,
