@@ -1,7 +1,6 @@
 # Notes
 
 ## Open questions about the spec
-- **Should a family be told that a guide was published again?** Only the in-seat view tells them. Elsewhere the mark goes, and the new warnings take the old ones' place, so a family that read or printed the guide last week has only its date to go by. We could mail them, or remember which edition they read.
 - **Should the guide work with no signal?** A page that's open goes on stepping, and says that it couldn't be brought up to date. If the phone reloads it, the guide is gone until there's a signal. We could keep a copy on the phone, which couldn't know that it was out of date.
 - **What about two children at one show?** Each guide is for one child, and the in-seat view doesn't say whose. A parent who follows one isn't warned of what troubles only the other. We could offer a guide for the strictest of their limits.
 - **What about an interval?** A show has one clock, which starts at curtain-up and runs through any interval. If the interval varies by five minutes, a moment that always comes a minute before a bang is no use, and the warning falls back on one from over six minutes before. We could restart the clock at each act. Nothing before curtain-up can be listed.
@@ -24,14 +23,15 @@ What a family can rely on:
 6. When an effect is added or strengthened, I see the guide marked as out of date, until it's published again.
 7. If a guide isn't marked, its warnings and calm stretches hold for the show as it's now recorded, and no warning rests on a moment that's hidden there.
 8. Only I can see or change my children's names and limits. Not even an admin can.
+9. I'm told of a changed edition until I say that I've read it. Nobody else can learn or change what I've read.
 
 What the theater can rely on:
 
-9. Families never read a cue's words before a coordinator has published them.
-10. A guide is the cue sheet that its coordinator saw. If the sheet changed meanwhile, nothing is published.
-11. Nobody's edit silently undoes someone else's.
-12. A cue's earliest time is never after its latest, and both are within the show's running time.
-13. A show can't be deleted while its guide is published.
+10. Families never read a cue's words before a coordinator has published them.
+11. A guide is the cue sheet that its coordinator saw. If the sheet changed meanwhile, nothing is published.
+12. Nobody's edit silently undoes someone else's.
+13. A cue's earliest time is never after its latest, and both are within the show's running time.
+14. A show can't be deleted while its guide is published.
 
 ## Other rules that a user would notice
 - A limit is the strongest level that a child is fine with, so an effect at exactly that level gets no warning.
@@ -50,6 +50,9 @@ What the theater can rely on:
 - Any other change that could make a warning wrong marks the guide too (settled): an effect that's longer, of another kind, reworded or outside its published times, and a visible moment that's removed, reworded or outside its published times.
 - So does an edit that hides a published moment, even if it only narrows times, and the coordinator's list says so. A moment that was already hidden when it was published may stay hidden.
 - A guide that's out of date can still be read. It says what sorts of change were made, and how many of the changed effects are above the child's limits.
+- An account has read the edition that it first opened, on the guide's page or in the seat, and later the one on whose page it last pressed "I've read it". A press counts for the edition on its screen, even if another has been published or the guide withdrawn meanwhile.
+- While the published cues or note differ from those last read, the list of shows and the guide's page say "Updated since you read it", beside any out-of-date mark. That holds on any device, and across a withdrawal or a restart. No mail is sent. The page has the button and advises printing again, and a printout leaves all that out.
+- A new title, synopsis or running time isn't a new edition. A cue that was removed and entered again counts as a different cue.
 - A timed run only widens cues' times, and lengthens the show if a cue came after its end. To narrow a cue's times, edit it.
 - A run that isn't saved stays on its device, through a sign-out, and only the account that timed it is shown it.
 - A cue that's marked while a run is being saved is saved with it. Until that save ends, the run can't be discarded, and a mark that has been sent can't be undone.

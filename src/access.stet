@@ -6,7 +6,7 @@ import server/private_rows { Private }
 import ../share/child { Child }
 import ../share/roles { Role }
 import ../share/show { Show }
-import ./state { Guide, SavedChild, State }
+import ./state { Fingerprint, Guide, Readings, State }
 
 pub type Action = go_backstage | edit_cues | publish | manage_people
 
@@ -58,6 +58,8 @@ pub fn show(db: State, user: User, id: Str, action: Action) -> Show {
   db.shows.get(id) else fail calls.not_found("That show has been deleted.")
 }
 
+pub fn show_exists(db: State, id: Str) -> Bool { db.shows.has(id) }
+
 // ## Guides
 // Everyone who is signed in may read these.
 
@@ -74,16 +76,31 @@ pub fn show_behind(db: State, guide_id: Str) -> Show {
   db.shows.get(guide_id) else panic("a published guide's show exists")
 }
 
-// ## Children
+// ## Private rows
 
-// This is the only way to look inside a child's row. It returns none if that's another family's.
-pub fn own_child(user: User, stored: Private<SavedChild>) -> read SavedChild? {
+// This is the only way to look inside one. It returns none if that's another account's.
+pub fn own<T>(user: User, stored: Private<T>) -> read T? {
   from stored
 
   claim if result is not none { stored.owner == user.id }
 
   stored.read(private_rows.read_as(user.id))
 }
+
+// ## Readings
+
+// The edition that an account last read of a show's guide. Only claims can use this.
+pub spec fn saved_reading(db: State, account_id: Str, show_id: Str) -> Fingerprint? {
+  stored = try db.readings.row(account_id)
+  stored.read(private_rows.read_as(account_id))?.by_show.get(show_id)
+}
+
+pub fn readings(db: State, user: User) -> Readings {
+  stored = db.readings.get(user.id) else return Readings {}
+  own(user, stored) else panic("an account's readings are filed under its own id")
+}
+
+// ## Children
 
 // What a family has saved under an id. Only claims can use this, and it's never built.
 pub spec fn saved_child(db: State, family_id: Str, id: Str) -> Child? {
@@ -99,7 +116,7 @@ pub spec fn owns_its_rows(db: State, family_id: Str) -> Bool {
 }
 
 pub fn child(db: State, user: User, id: Str) -> Child {
-  if db.children.get((user.id, id)) is some(stored) and own_child(user, stored) is some(found) {
+  if db.children.get((user.id, id)) is some(stored) and own(user, stored) is some(found) {
     return found.child
   }
 

@@ -7,7 +7,8 @@ import ../share/show { Details, Effect, Paragraph, Show }
 import ../share/staleness
 import ./access
 import ./children { OwnChild }
-import ./state { Guide, State }
+import ./readings { Reading }
+import ./state { Fingerprint, Guide, State }
 
 // Why a guide is out of date. It has none of the stage manager's words, since no coordinator has
 // read those yet.
@@ -17,6 +18,8 @@ pub data FamilyGuide {
   details: Details,
   note: Paragraph,
   published_at: Moment,
+  fingerprint: Fingerprint,
+  reading: Reading,
   caution: Caution?,  // It's none unless the guide is out of date.
   child: OwnChild?,   // With none, the plan warns of everything.
   plan: Plan,
@@ -30,6 +33,7 @@ pub data ListedGuide {
   key id: Text,
   details: Details,
   is_out_of_date: Bool,
+  reading: Reading,
   outlooks: List<Outlook>,
 }
 
@@ -50,6 +54,8 @@ export query list(user: User, db: State) -> List<ListedGuide> {
         and db.shows.row(listed.id) is some(current)
         and listed.details == published.show.details
         and listed.is_out_of_date == staleness.is_out_of_date(published.show, current)
+        and listed.reading
+          == readings.compare(access.saved_reading(db, user.id, listed.id), published)
         and (every id: Text {
           if db.children.row((user.id, id)) is not none {
             any it in listed.outlooks { it.child_id == id }
@@ -65,10 +71,12 @@ export query list(user: User, db: State) -> List<ListedGuide> {
   }
 
   family = access.children(db, user)
+  last_read = access.readings(db, user).by_show
   access.all_guides(db).reversed().map(((id, guide)) => ListedGuide {
     id,
     details: guide.show.details,
     is_out_of_date: staleness.is_out_of_date(guide.show, access.show_behind(db, id)),
+    reading: readings.compare(last_read.get(id), guide),
     outlooks: family.map(((child_id, child)) => Outlook {
       child_id,
       name: child.name,
@@ -86,6 +94,7 @@ spec fn FamilyGuide.is_made_from(self, published: Guide, current: Show) -> Bool 
   @details == published.show.details
     and @note == published.note
     and @published_at == published.published_at
+    and @fingerprint == readings.fingerprint(published)
     and @plan == plan.make(published.show, limits)
     and is_permutation(
       @within_limits,
@@ -125,6 +134,7 @@ export query one(user: User, db: State, show_id: Text, child_id: Text?) -> Famil
     db.guides.row(show_id) is some(published)
       and db.shows.row(show_id) is some(current)
       and result.is_made_from(published, current)
+      and result.reading == readings.compare(access.saved_reading(db, user.id, show_id), published)
   }
 
   guide = access.guide(db, show_id)
@@ -133,7 +143,8 @@ export query one(user: User, db: State, show_id: Text, child_id: Text?) -> Famil
     none => access.children(db, user).first().map(((id, first)) => OwnChild { id, child: first })
   }
 
-  for_child(guide, access.show_behind(db, show_id), child)
+  last_read = access.readings(db, user).by_show.get(show_id)
+  for_child(guide, access.show_behind(db, show_id), child, last_read)
 }
 
 // For a phone in the seat, which has to go on asking while the guide is withdrawn. A refusal would
@@ -147,12 +158,19 @@ export query if_published(user: User, db: State, show_id: Text, child_id: Text?)
   if access.is_published(db, show_id) { one(user, db, show_id, child_id) } else { none }
 }
 
-fn for_child(guide: Guide, current: Show, child: OwnChild?) -> FamilyGuide {
+fn for_child(
+  guide: Guide,
+  current: Show,
+  child: OwnChild?,
+  last_read: Fingerprint?,
+) -> FamilyGuide {
   limits = child?.child.limits else Limits.strictest(usual_notice)
   FamilyGuide {
     details: guide.show.details,
     note: guide.note,
     published_at: guide.published_at,
+    fingerprint: readings.fingerprint(guide),
+    reading: readings.compare(last_read, guide),
     caution: caution_for(guide.show, current, limits),
     child,
     plan: plan.make(guide.show, limits),

@@ -18,8 +18,8 @@ import ./privacy  // so that its proofs are checked
 import ./routes
 import ./state { database }
 
-// Only a child's own family can look inside their saved row.
-claim never uses private_rows.read_as except [access.own_child]
+// Only the account that saved a child, or read a guide, can look inside that row.
+claim never uses private_rows.read_as except [access.own]
 
 fn main() {
   system.private_file_modes()  // so that this machine's other users can't read what it saves

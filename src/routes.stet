@@ -8,6 +8,7 @@ import ./cues
 import ./guides
 import ./people
 import ./publishing
+import ./readings
 import ./reset
 import ./shows
 import ./state { database }
@@ -27,6 +28,7 @@ pub fn add(edit router: backend.Router) {
   guides.add_routes(edit router)
   people.add_routes(edit router)
   publishing.add_routes(edit router)
+  readings.add_routes(edit router)
   reset.add_routes(edit router)
   shows.add_routes(edit router)
   backend.add_sign_out(edit router, database)

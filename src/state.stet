@@ -18,6 +18,13 @@ pub data Guide { show: Show, note: Paragraph, published_at: Moment, publisher_id
 // A family sees and sets all of `child`, so anything that's only for the server goes beside it.
 pub data SavedChild { child: Child }
 
+// A hash of one edition's cues and note. It can outlive the edition, without keeping its words.
+pub data Fingerprint { digest: [u8; 32] }
+
+// The edition of each guide that an account last read. It's one row, since a row's key isn't
+// private.
+pub data Readings { by_show: Map<Text, Fingerprint> = Map() }
+
 pub type State {
   pub names: store.Table<Text, UserName> = store.Table(),  // by user id
   pub shows: store.Table<Text, Show> = store.Table(),      // by id
@@ -25,6 +32,7 @@ pub type State {
 
   // By their family's user id, and then their own.
   pub children: store.Table<(Text, Text), Private<SavedChild>> = store.Table(),
+  pub readings: store.Table<Text, Private<Readings>> = store.Table(),  // by user id
 }
 
 pub State is store.Tables
@@ -49,7 +57,7 @@ pub State is saved_state.Stored {
   // This runs after every change, whichever mutation, job or sign-up made it. If a rule is broken,
   // nothing is saved. Each is also proved for every mutation.
   fn rules(before: State, after: State, edit tx: saved_state.Tx) {
-    State { names, shows, guides, children } = after
+    State { names, shows, guides, children, readings } = after
     role = roles.with_rank(tx.role)
 
     may_set_names = tx.role >= Role.admin.rank
@@ -81,6 +89,14 @@ pub State is saved_state.Stored {
     kept_only_own_children =
       tx.keeps_rule("only their own family changes a child's limits", only_own_children)
     proved require kept_only_own_children
+
+    only_own_readings = readings.all_changes(before.readings, (account_id, _, row) => {
+      account_id == tx.user_id and (row?.owner else account_id) == account_id
+    })
+
+    kept_only_own_readings =
+      tx.keeps_rule("only an account itself changes what it has read", only_own_readings)
+    proved require kept_only_own_readings
   }
 
   // These are true of every row, and a release tests them on the rows that it starts with.

@@ -6,12 +6,13 @@ import ../share/show { Details, Landmark, Timing }
 const play = Show { details: Details { title: "The Storm", synopsis: "", minutes: 30 } }
 
 // Returns whether the rules let Ann make this edit in this role, to a State that has two shows. One
-// of them is published.
+// of them is published, and Cy has opened a guide.
 fn is_allowed(role: Role, make_edit: fn(edit State)) -> Bool {
   var before = State {}
   before.shows.insert("storm", play)
   before.shows.insert("published", play)
   before.guides.insert("published", guide_to(play))
+  before.readings.insert("cy", Private("cy", Readings {}))
   var after = copy before, tx = saved_state.fake_tx("ann", Moment.epoch(), role.rank)
   make_edit(edit after)
   saved_state.run_rules(before, after, edit tx)
@@ -48,6 +49,15 @@ test "only their own family changes a child's limits" {
   expect not is_allowed(role, db => db.children.put(("bo", "1"), Private("bo", child)))
   expect not is_allowed(role, db => db.children.put(("bo", "1"), Private("ann", child)))
   expect not is_allowed(role, db => db.children.put(("ann", "1"), Private("bo", child)))
+}
+
+test "only an account itself changes what it has read" {
+  role = each(Role.all)
+  expect is_allowed(role, db => db.readings.put("ann", Private("ann", Readings {})))
+  expect not is_allowed(role, db => db.readings.put("bo", Private("bo", Readings {})))
+  expect not is_allowed(role, db => db.readings.put("bo", Private("ann", Readings {})))
+  expect not is_allowed(role, db => db.readings.put("ann", Private("bo", Readings {})))
+  expect not is_allowed(role, db => db.readings.remove("cy"))
 }
 
 fn guide_to(show: Show) -> Guide {

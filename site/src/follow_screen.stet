@@ -6,6 +6,7 @@ import storage
 import ../../share/plan { Plan }
 import ../../src/guides { FamilyGuide }
 import ./caution { OutOfDate }
+import ./editions { Opened }
 import ./layout { Layout }
 import ./plan_views { Announcements, WarningCard }
 import ./rating_views { KindIcon }
@@ -37,6 +38,7 @@ view FollowScreen(
       </a>
     </header>
     if @guide is some(guide) {
+      <Opened show_id={id} guide={guide}/>
       <Following key={@storage_key} storage_key={@storage_key} guide={guide} step={edit @step}/>
     } else {
       <p class="card" role="alert">

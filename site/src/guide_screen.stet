@@ -4,6 +4,7 @@ import locale
 import ../../src/children { OwnChild }
 import ../../src/guides { FamilyGuide }
 import ./caution { OutOfDate }
+import ./editions { Opened, Updated }
 import ./layout { Shell }
 import ./plan_views { Announcements, EffectList, Warnings }
 import ./timeline { Timeline }
@@ -42,6 +43,8 @@ view GuideScreen(id: Text, child: Text? = none) at "/shows/{id}" in Shell {
   if @guide.caution is some(caution) {
     <OutOfDate caution={caution} child_name={@guide.child?.child.name}/>
   }
+  <Opened show_id={id} guide={@guide}/>
+  <Updated show_id={id} guide={@guide}/>
   <p class="paper-only">
     "A printout can't tell you if the show changes, so check online on the day."
   </p>

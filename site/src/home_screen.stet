@@ -34,6 +34,9 @@ view GuideTile(guide: ListedGuide) {
     <p class="row muted">
       <span>{guide.details.minutes.with_noun("minute", "minutes")}</span>
       if guide.is_out_of_date { <span class="badge warning">"Guide is out of date"</span> }
+      if guide.reading is :updated {
+        <span class="badge primary">"Updated since you read it"</span>
+      }
     </p>
     <p class="synopsis">{guide.details.synopsis}</p>
     <div class="outlooks">
