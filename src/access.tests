@@ -7,7 +7,10 @@ import ./account { joined, signed_in }
 import ./children { maya, theo }
 import ./main { play }
 import ./cues
+import ./guides
 import ./people { invited }
+import ./readings
+import ./state { Fingerprint }
 import ./theater { Theater, effect, moment }
 
 // This fails if a user can see or change what's another's, or use what's only for staff. It finds
@@ -37,7 +40,7 @@ test "only an admin can tell what a member's email address is" with scenarios {
       () => admin.post_call(Server.people.invite("Ann", "amy@example.com", :family)),
     )
 
-    for outsider in [bo, anonymous()] { try_cue_calls(outsider, "no-such-show") }
+    for outsider in [bo, anonymous()] { try_calls_by_hand(outsider, "no-such-show") }
   })
 }
 
@@ -55,7 +58,24 @@ test "nobody else, not even an admin, can tell what a family has saved about a c
       () => ann.post_call(Server.children.add(theo)),
     )
 
-    for outsider in outsiders { try_cue_calls(outsider, theater.show_id) }
+    for outsider in outsiders { try_calls_by_hand(outsider, theater.show_id) }
+  })
+}
+
+test "nobody else, not even an admin, can tell what a family has read" with scenarios {
+  set_time_limit(5m)
+  two_worlds.run(play, worlds => {
+    (ann, theater) = (joined("ann"), Theater())
+    theater.publish()
+    shown = ann.send(Server.guides.one(theater.show_id, none)).fingerprint
+    outsiders = [joined("bo"), signed_in("admin"), anonymous()]
+    _ = worlds.secretly(
+      owner: ann,
+      outsiders: outsiders,
+      () => ann.post_call(Server.readings.open(theater.show_id, shown)),
+    )
+
+    for outsider in outsiders { try_calls_by_hand(outsider, theater.show_id) }
   })
 }
 
@@ -72,17 +92,20 @@ test "a family can't tell what an unpublished cue says" with scenarios {
       () => sam.post_call(Server.cues.add_effect(show_id, effect("A pistol", "9:00", "9:00"))),
     )
 
-    try_cue_calls(ann, show_id)
+    try_calls_by_hand(ann, show_id)
   })
 }
 
-// two_worlds can't make up a time such as 12:30, so each outsider sends these calls by hand.
-fn try_cue_calls(outsider: TestClient, show_id: Str) {
+// two_worlds can't make up a fingerprint, or a time such as 12:30, so each outsider sends these
+// calls by hand.
+fn try_calls_by_hand(outsider: TestClient, show_id: Str) {
   (bow, gong) = (moment("A bow", "9:00", "9:00"), effect("A gong", "9:00", "9:00"))
   _ = outsider.post_call(Server.cues.add_landmark(show_id, bow))
   _ = outsider.post_call(Server.cues.add_effect(show_id, gong))
   _ = outsider.post_call(Server.cues.change_landmark(show_id, "bow", Edit.of(bow, bow)))
   _ = outsider.post_call(Server.cues.change_effect(show_id, "gong", Edit.of(gong, gong)))
+  _ = outsider.post_call(Server.readings.open(show_id, Fingerprint { digest: [0; 32] }))
+  _ = outsider.post_call(Server.readings.confirm(show_id, Fingerprint { digest: [1; 32] }))
 }
 
 // What a role may use comes after `except`, so that a route that's added later is refused too.

@@ -7,9 +7,9 @@ import ../share/show { Show }
 import ./access
 import ./children { OwnChild }
 import ./guides { Caution, FamilyGuide, ListedGuide }
-import ./state { SavedChild, State }
+import ./state { Readings, SavedChild, State }
 
-// Add a case for each new query that reads a child, or that shows a family anything of a show.
+// Add a case for each new query that reads a private row, or that shows a family anything of a show.
 pub type Query =
   | my_children
   | child(id: Text)
@@ -88,6 +88,23 @@ pub fn hides_other_children(
 
   own_after = access.children(db, user) catch _ { return proof_only(false) }
   proof lists_agree(earlier, db, user.id, own, own_after)
+  after = outcome(() => reply_to(query, user, db))
+  proof_only(identical(before, after))
+}
+
+// Nor does what another account has read.
+pub fn hides_other_readings(
+  edit db: State,
+  user: User,
+  query: Query,
+  account_id: Text,
+  row: Private<Readings>?,
+) -> ProofOnly<Bool> fails nothing {
+  claim result
+
+  if account_id == user.id { return proof_only(true) }
+  before = outcome(() => reply_to(query, user, db))
+  if row is some(saved) { db.readings.put(account_id, saved) } else { db.readings.remove(account_id) }
   after = outcome(() => reply_to(query, user, db))
   proof_only(identical(before, after))
 }
