@@ -95,5 +95,12 @@ test "a printout has every warning and calm stretch, and says if it's out of dat
     expect becomes_true(2s, () => is_marked(tab))
     expect tab.is_visible("1 new or changed effect is above Theo's limits.")
     expect tab.texts(css(".out-of-date li")) == ["New effect"]
+
+    // This printout is the new edition, so it doesn't ask to be printed again.
+    theater.publish()
+    expect becomes_true(2s, () => not is_marked(tab))
+    expect not tab.is_visible("Updated since you read it")
+    tab.set_printing(false)
+    expect tab.is_visible("Updated since you read it")
   })
 }

@@ -1,10 +1,16 @@
 // A family that has read a guide is told when it's published again with changes.
-import calls { Edit }
-import test_tabs { BrowserTab, css, open_tab, wait }
+import calls { Edit, Seen }
+import codec
+import tasks
+import test_server
+import test_tabs { BrowserTab, css, open_tab, role, wait }
 import server/scenarios { TestClient, kill, start }
-import ../share/show { Details }
+import ../share/show { Details, Show }
+import ../share/sketches { landmark, show_of }
 import ./account { joined, sign_in_by_form }
+import ./guides { FamilyGuide }
 import ./main { play }
+import ./publishing
 import ./shows
 import ./theater { Theater, at, effect }
 
@@ -65,6 +71,108 @@ test "a press that arrives after a third edition doesn't count for that one" {
     wait(2s)
     expect not is_told(page)
   })
+}
+
+test "the notice stands beside an out-of-date mark, and a press leaves that mark" {
+  play(() => {
+    (theater, ann) = (Theater(), joined("ann"))
+    theater.publish()
+    (page, list) = (open_page(ann, theater), ann.open_tab("/"))
+    theater.publish("The foyer is quiet.")
+    add_gunshot(theater)
+    wait(2s)
+    expect list.texts(css(".tile .badge")) == ["Guide is out of date", "Updated since you read it"]
+    expect is_told(page) and page.is_visible("This guide is out of date")
+    page.click("I've read it")
+    expect not is_told(page) and page.is_visible("This guide is out of date")
+  })
+}
+
+test "the edition that was first opened counts, even if saying so gets through much later" {
+  play(() => {
+    theater = Theater()
+    theater.publish()
+    tab = joined("ann").open_tab("/")
+    tab.set_network(:lost_request(test_server.every_time))
+    tab.click("The Storm")
+    tab.click("Follow in your seat")
+    tab.click("Next warning")
+    wait(2m)
+    expect tab.is_visible("Warning 1 of 3") and tab.count(role(:alert)) == 0
+
+    add_gunshot(theater)
+    theater.publish()
+    wait(2m)
+    tab.click("Close")
+    tab.set_network(:ok)
+    wait(1m)
+    expect is_told(tab)
+  })
+}
+
+fn read(family: TestClient, theater: Theater) -> FamilyGuide {
+  family.send(Server.guides.one(theater.show_id, none))
+}
+
+test "an opening that arrives after a withdrawal still counts, and only for its own show" {
+  play(() => {
+    (theater, ann) = (Theater(), joined("ann"))
+    other = Theater.run_by(copy theater.sam, copy theater.cleo)
+    theater.publish("The foyer is quiet.")
+    other.publish()
+    shown = read(ann, theater).fingerprint
+    theater.withdraw()
+    ann.send(Server.readings.open(theater.show_id, shown))
+    ann.send(Server.readings.open("no-such-show", shown))
+    theater.publish()
+    expect ann.send(Server.guides.list()).map(it => it.reading) == [:unopened, :updated]
+  })
+}
+
+test "a press, a late opening and a new edition at the same time leave the family told" {
+  play(() => {
+    (theater, ann) = (Theater(), joined("ann"))
+    theater.publish("First")
+    first = read(ann, theater).fingerprint
+    theater.publish("Second")
+    second = read(ann, theater).fingerprint
+    third = Server.publishing.publish(Seen.of(theater.review().proposal), "Third")
+    simulate(only: [], () => {
+      _ = tasks.map_index(3, i => match i {
+        0 => ann.post_call(Server.readings.open(theater.show_id, first))
+        1 => ann.post_call(Server.readings.confirm(theater.show_id, second))
+        else => theater.cleo.post_call(third)
+      })
+    })
+
+    expect read(ann, theater).note == "Third" and read(ann, theater).reading is :updated
+    theater.publish("Second")
+    expect read(ann, theater).reading is :same
+  })
+}
+
+fn guide_to(show: Show, note: Paragraph) -> Guide {
+  Guide { show, note, published_at: Moment.epoch(), publisher_id: "cleo" }
+}
+
+test "a fingerprint changes just when a cue or the note does" (was: Guide, other: Guide) {
+  for now in [
+    Guide { ..was, note: other.note },
+    Guide { ..was, show: Show { ..was.show, landmarks: other.show.landmarks } },
+    Guide { ..was, show: Show { ..was.show, effects: other.show.effects } },
+  ] {
+    expect (fingerprint(now) == fingerprint(was)) == (now == was)
+  }
+
+  same_cues = Show { ..was.show, details: other.show.details }
+  expect fingerprint(Guide { ..other, show: same_cues, note: was.note }) == fingerprint(was)
+}
+
+// Fingerprints are saved. If this one changes, every family is told that every guide has.
+test "a fingerprint is the same in every release" {
+  show = show_of([landmark("hat", 10, 20)], [sketches.effect("bang", 100, 110)])
+  expect codec.hex(fingerprint(guide_to(show, "Hello")).digest)
+    == "03140175d00c85e404d029320ede89c476f1050b61f587189c127e90593faf56"
 }
 
 // What tells one edition of The Storm from another. Each can be changed, and changed back.
@@ -144,7 +252,7 @@ test "whatever happens, each family is told just while the guide isn't as they l
         }
       }
 
-      wait(1m)
+      wait(if step is :restart { 1m } else { 2s })
       for family in Family.all {
         has_changed = published is some(now) and last_read.get(family) is some(was) and was != now
         expect is_told(lists[Int(family)]) == has_changed
