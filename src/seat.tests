@@ -81,6 +81,15 @@ test "each step has every effect so far that may not be over when its moment is 
   })
 }
 
+test "the seat says whose guide it is" {
+  play(() => {
+    tab = open_guide(Theater())
+    tab.click("Theo")
+    tab.click("Follow in your seat")
+    expect tab.is_visible("Theo's guide")
+  })
+}
+
 // ## When the warnings change
 
 test "a family isn't left past a new warning when the guide is published again" {
