@@ -90,6 +90,27 @@ test "the seat says whose guide it is" {
   })
 }
 
+test "every step in the seat is named for the child whose limits it follows, or as the full guide" {
+  play(() => {
+    (theater, ann) = (Theater(), joined("ann"))
+    theater.publish()
+    seat = "/shows/{theater.show_id}/follow"
+    _ = ann.send(Server.children.add(maya))
+    theos_id = ann.send(Server.children.add(theo))
+    for (tab, name) in [
+      (ann.open_tab(seat), "Maya's guide"),
+      (ann.open_tab("{seat}?child={theos_id}"), "Theo's guide"),
+      (joined("bo").open_tab(seat), "The full guide"),
+    ] {
+      expect tab.is_visible("Before the show") and tab.is_visible(name)
+      while tab.is_enabled("Next warning") {
+        tab.click("Next warning")
+        expect tab.is_visible(name)
+      }
+    }
+  })
+}
+
 // ## When the warnings change
 
 test "a family isn't left past a new warning when the guide is published again" {
