@@ -2,7 +2,6 @@
 
 ## Open questions about the spec
 - **Should the guide work with no signal?** A page that's open goes on stepping, and says that it couldn't be brought up to date. If the phone reloads it, the guide is gone until there's a signal. We could keep a copy on the phone, which couldn't know that it was out of date.
-- **What about two children at one show?** Each guide is for one child, and the in-seat view doesn't say whose. A parent who follows one isn't warned of what troubles only the other. We could offer a guide for the strictest of their limits.
 - **What about an interval?** A show has one clock, which starts at curtain-up and runs through any interval. If the interval varies by five minutes, a moment that always comes a minute before a bang is no use, and the warning falls back on one from over six minutes before. We could restart the clock at each act. Nothing before curtain-up can be listed.
 - **What is "enough notice"?** Each family chooses it for each child, from 10 seconds to 5 minutes.
 
@@ -39,6 +38,7 @@ What the theater can rely on:
 - The preview lists each moment that's in a total blackout once, as "Hidden by" or "May be hidden by" the first such blackout. One that's only covered by two blackouts between them counts as "May be hidden".
 - Of the moments that aren't hidden and come early enough, a warning uses the one that makes the longest possible wait shortest.
 - An effect's times say when it starts, and it also has a length. A calm stretch starts only once the effect must be over, and ends when the child's notice for the next one begins.
+- A guide is for one child, for now. In the seat, every step names that child, or says "The full guide".
 - In the seat, an effect from an earlier step stays on the screen if it may not be over when this step's moment is seen.
 - If a child's warnings change while a tab is following them, it says so and goes back to the start. A new tab always begins at the start.
 - Withdrawing a guide takes it off every phone at once, and deletes its note, as its dialog says. The seat then says "This guide isn't available just now. Please ask a member of staff.", and comes back by itself when it's published: at the same step, or from the start if the warnings have changed.

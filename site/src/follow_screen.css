@@ -12,6 +12,7 @@
 header { display: flex; gap: 1rem; align-items: center; justify-content: space-between }
 h1, p { margin: 0 }
 h1 { font-size: 1.15rem; color: var(--muted-foreground) }
+.whose { font-weight: 600; color: var(--foreground); overflow-wrap: anywhere }
 
 .step { display: grid; flex: 1; gap: .9rem; align-content: start; overflow-wrap: anywhere }
 .still-awaited { display: grid; gap: .5rem }

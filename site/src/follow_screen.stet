@@ -28,7 +28,14 @@ view FollowScreen(
   <title>"Following {@title}"</title>
   <main class="follow">
     <header>
-      <h1>{@title}</h1>
+      <hgroup>
+        <h1>{@title}</h1>
+        if @guide is some(guide) {
+          <p class="whose">
+            if guide.child is some(own) { "{own.child.name}'s guide" } else { "The full guide" }
+          </p>
+        }
+      </hgroup>
       <a
         class="button ghost"
         href={if child is some(it) { "/shows/{id}?child={it}" } else { "/shows/{id}" }}
