@@ -1,7 +1,6 @@
 # Notes
 
 ## Open questions about the spec
-- **Should the guide work with no signal?** A page that's open goes on stepping, and says that it couldn't be brought up to date. If the phone reloads it, the guide is gone until there's a signal. We could keep a copy on the phone, which couldn't know that it was out of date.
 - **What about an interval?** A show has one clock, which starts at curtain-up and runs through any interval. If the interval varies by five minutes, a moment that always comes a minute before a bang is no use, and the warning falls back on one from over six minutes before. We could restart the clock at each act. Nothing before curtain-up can be listed.
 - **What is "enough notice"?** Each family chooses it for each child, from 10 seconds to 5 minutes.
 
@@ -42,6 +41,7 @@ What the theater can rely on:
 - In the seat, an effect from an earlier step stays on the screen if it may not be over when this step's moment is seen.
 - If a child's warnings change while a tab is following them, it says so and goes back to the start. A new tab always begins at the start.
 - Withdrawing a guide takes it off every phone at once, and deletes its note, as its dialog says. The seat then says "This guide isn't available just now. Please ask a member of staff.", and comes back by itself when it's published: at the same step, or from the start if the warnings have changed.
+- An open page goes on stepping with no signal, but a reload then loses the guide (settled). So the seat's first step advises keeping the page open or bringing a printout.
 - The seat's screen is always dark, even for an error or a sign-in.
 - A gap of under a minute isn't called a calm stretch.
 - An account can save up to 40 children. A new child starts out being warned of everything.

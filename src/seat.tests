@@ -111,6 +111,16 @@ test "every step in the seat is named for the child whose limits it follows, or 
   })
 }
 
+test "the first step advises keeping the page open or bringing a printout" {
+  play(() => {
+    tab = open_guide(Theater())
+    tab.click("Follow in your seat")
+    expect tab.has_text(css(".step"), "Keep this page open, or bring a printout.")
+    tab.click("Next warning")
+    expect not tab.has_text(css(".step"), "printout")
+  })
+}
+
 // ## When the warnings change
 
 test "a family isn't left past a new warning when the guide is published again" {

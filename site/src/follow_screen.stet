@@ -102,6 +102,9 @@ view Steps(guide: FamilyGuide, step: Size, on.step: Size) {
       } else {
         <Announcements effects={guide.plan.announced}/>
       }
+      <p class="muted">
+        "Keep this page open, or bring a printout. If it's reloaded with no signal, the guide will be gone."
+      </p>
     }
     if guide.child?.child.what_helps is some(help) and not help.is_blank() {
       <p><strong>"To get ready: "</strong>{help}</p>
