@@ -182,6 +182,39 @@ test "a run that can't be saved is kept, to be saved later" with test_tabs {
   })
 }
 
+// Marks the house lights at 0:12, and comes back to the stopwatch this long after curtain-up.
+fn leave_running(theater: Theater, time: Duration) -> BrowserTab {
+  stopwatch = "/backstage/{theater.show_id}/rehearsal"
+  tab = theater.sam.open_tab(stopwatch)
+  tab.click("Curtain up")
+  wait(12s)
+  tab.click("Mark The house lights go out")
+  tab.close()
+  wait(time - 12s)
+  theater.sam.open_tab(stopwatch)
+}
+
+test "a stopwatch that has stopped has its Now buttons off, and still saves or discards its marks"
+    with test_tabs {
+  is_saved = each(true, false)
+  play(() => {
+    theater = Theater()
+    tab = leave_running(theater, 7h)
+    expect tab.texts(role(:timer)) == ["Stopped"] and tab.is_disabled("Mark Thunder")
+    if is_saved {
+      tab.click("Save this run")
+      tab.click("Time a run")
+    } else {
+      tab.click("Discard")
+      tab.click("Discard them")
+    }
+
+    expect tab.is_visible("Curtain up")
+    expect theater.effect("The house lights go out").timing.earliest
+      == if is_saved { 12 } else { 20 }
+  })
+}
+
 fn change_user(tab: BrowserTab, name: Str) {
   tab.click("Sign out")
   tab.type("Email", "{name}@example.com")
