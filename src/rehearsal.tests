@@ -215,6 +215,26 @@ test "a stopwatch that has stopped has its Now buttons off, and still saves or d
   })
 }
 
+test "up to the moment that it stops and past it, every Now button that's on makes a mark"
+    with test_tabs {
+  play(() => {
+    theater = Theater()
+    tab = leave_running(theater, 6h - 3s)
+    for second in 0..8 {
+      is_running = tab.texts(role(:timer)) != ["Stopped"]
+      expect is_running == (second <= 3)
+      for cue in Cue.all {
+        expect tab.is_enabled("Mark {cue.what}") == is_running
+        if not is_running { continue }
+        tab.click("Mark {cue.what}")
+        tab.click("Undo {cue.what}")
+      }
+
+      wait(1s)
+    }
+  })
+}
+
 fn change_user(tab: BrowserTab, name: Str) {
   tab.click("Sign out")
   tab.type("Email", "{name}@example.com")
