@@ -54,6 +54,7 @@ What the theater can rely on:
 - While the published cues or note differ from those last read, the list of shows and the guide's page say "Updated since you read it", beside any out-of-date mark. That holds on any device, and across a withdrawal or a restart. No mail is sent. The page has the button and advises printing again, and a printout leaves all that out.
 - A new title, synopsis or running time isn't a new edition. A cue that was removed and entered again counts as a different cue.
 - A timed run only widens cues' times, and lengthens the show if a cue came after its end. To narrow a cue's times, edit it.
+- A stopwatch stops after six hours, and its Now buttons go off. Its marks can still be saved or discarded.
 - A run that isn't saved stays on its device, through a sign-out, and only the account that timed it is shown it.
 - A cue that's marked while a run is being saved is saved with it. Until that save ends, the run can't be discarded, and a mark that has been sent can't be undone.
 - Two of a show's visible moments can't have the same description, whatever its capitals. Two that differ by a comma or a space are both accepted.

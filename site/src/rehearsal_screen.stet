@@ -79,6 +79,7 @@ view RehearsalScreen(id: Text) at "/backstage/{id}/rehearsal" in Shell {
 view Stopwatch(show_id: Text, run: Run, rows: [CueRow]) {
   var now = Clock.now()
   var sent = List<Mark>()
+  live is_stopped = run.elapsed(@now) is none
 
   // A save can't be called back, so nor can these.
   live on_their_way = if save.running { @sent } else { [] }
@@ -137,12 +138,13 @@ view Stopwatch(show_id: Text, run: Run, rows: [CueRow]) {
         run={run}
         cue={cue}
         is_sent={@on_their_way.any(it => it.cue_id == cue.id)}
+        is_stopped={@is_stopped}
       />
     }
   </ul>
 }
 
-view CueToMark(show_id: Text, run: Run, cue: CueRow, is_sent: Bool) {
+view CueToMark(show_id: Text, run: Run, cue: CueRow, is_sent: Bool, is_stopped: Bool) {
   live mark = run.marks.first_where(it => it.cue_id == cue.id)
 
   <li>
@@ -170,6 +172,7 @@ view CueToMark(show_id: Text, run: Run, cue: CueRow, is_sent: Bool) {
       <button
         class="mark"
         aria-label="Mark {cue.what}"
+        disabled={is_stopped}
         on.click={set_mark(show_id, cue.id, run.elapsed(Clock.now()))}
       >
         <Icon name={icons.timer}/>
