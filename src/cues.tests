@@ -33,6 +33,19 @@ test "two visible moments can't be described in the same words" {
   })
 }
 
+test "a moment's description needs more than spaces or punctuation to tell it from another's" {
+  play(() => {
+    theater = Theater()
+    expect theater.add_moment(moment("the cat  hides!", "20:00", "20:10")) fails e
+      and e.message.starts_with("Another moment is described that way")
+    expect theater.change_moment(
+      "The keeper lights a lamp",
+      it => it.what = "The cat hides.",
+    ) fails e and e.message.starts_with("Another moment is described that way")
+    theater.add_moment(moment("The cat hides again", "20:00", "20:10"))
+  })
+}
+
 test "a show can't be cut short of its cues" {
   play(() => {
     Theater { sam, show_id, .. } = Theater()
