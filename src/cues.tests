@@ -2,6 +2,7 @@ import tasks
 import test_tabs { BrowserTab, css, wait }
 import server/scenarios
 import ../share/show { Details }
+import ../share/sketches { landmark, show_of }
 import ./account { joined }
 import ./main { play }
 import ./people { invited }
@@ -44,6 +45,65 @@ test "a moment's description needs more than spaces or punctuation to tell it fr
     ) fails e and e.message.starts_with("Another moment is described that way")
     theater.add_moment(moment("The cat hides again", "20:00", "20:10"))
   })
+}
+
+// What a description is made of. Digits, accents and symbols all tell one from another.
+table Sign | small: Str | capital: Str {
+  e        | "e"        | "E"
+  e_acute  | "é"        | "E\u{301}"
+  ya       | "я"        | "Я"
+  two      | "2"        | "2"
+  plus     | "+"        | "+"
+  cat      | "🐱"       | "🐱"
+}
+
+const fillers: List<Text> = [
+  "",
+  " ",
+  "\t",
+  "\u{a0}",
+  "\u{200b}",
+  ".",
+  "!?",
+  "'",
+  "’",
+  "-",
+  "—",
+  "_",
+  "(",
+  "”",
+  "…",
+  "。",
+  "¿",
+]
+
+data Styled { sign: Sign, is_capital: Bool, filler: u8 }
+
+type Typing = List<Styled> where 1 <= it.size <= 3
+
+fn typed(typing: Typing) -> Text {
+  typing
+    .map(it => {
+      "{if it.is_capital { it.sign.capital } else { it.sign.small }}{fillers[it.filler % fillers.size]}"
+    })
+    .join("")
+}
+
+test "two descriptions clash just when they differ only by capitals, spaces or punctuation" (
+  first: Typing,
+  other: Typing,
+) {
+  show = show_of([landmark(typed(first), 0, 0)], [])
+  restyled =
+    List.filled_by(first.size, i => Styled { ..other[i % other.size], sign: first[i].sign })
+  for second in [restyled, other] {
+    entry = moment(typed(second), "1:00", "1:00")
+    if second.map(it => it.sign) == first.map(it => it.sign) {
+      expect checked_landmark(show, "new", entry) fails _
+    } else {
+      expect checked_landmark(show, "new", entry) succeeds
+    }
+  }
 }
 
 test "a show can't be cut short of its cues" {
