@@ -57,4 +57,4 @@ What the theater can rely on:
 - A stopwatch stops after six hours, and its Now buttons go off. Its marks can still be saved or discarded.
 - A run that isn't saved stays on its device, through a sign-out, and only the account that timed it is shown it.
 - A cue that's marked while a run is being saved is saved with it. Until that save ends, the run can't be discarded, and a mark that has been sent can't be undone.
-- Two of a show's visible moments can't have the same description, whatever its capitals. Two that differ by a comma or a space are both accepted.
+- A moment's description is refused if it differs from another's only by capitals, spaces or punctuation. Accents, digits and symbols count as differences. A pair that's already saved still opens, and its times can be edited.

@@ -27,9 +27,21 @@ fn checked_timing(show: Show, earliest: ShowTime, latest: ShowTime) -> Timing {
 
 // ## Visible moments
 
+fn is_space_or_punctuation(c: Char) -> Bool {
+  c.is_space() or unicode.is_default_ignorable(c) or unicode.category(c).label.starts_with("P")
+}
+
+// What's left of a description without its capitals, spaces and punctuation.
+fn gist(what: Str) -> Text {
+  unicode.name_key(unicode.split_where(what, is_space_or_punctuation).join(""))
+}
+
 fn checked_landmark(show: Show, id: Str, entry: LandmarkEntry) -> Landmark {
-  words = unicode.name_key(entry.what)
-  if show.landmarks.any(it => it.id != id and unicode.name_key(it.what) == words) {
+  // A pair that's too alike may already be saved, and that mustn't keep their times from being
+  // mended.
+  keeps_its_words = show.landmarks.any(it => it.id == id and it.what == entry.what)
+  words = gist(entry.what)
+  if not keeps_its_words and show.landmarks.any(it => it.id != id and gist(it.what) == words) {
     message =
       "Another moment is described that way, so families couldn't tell which one to wait for."
     fail calls.invalid(message, field: "what")

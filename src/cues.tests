@@ -106,6 +106,14 @@ test "two descriptions clash just when they differ only by capitals, spaces or p
   }
 }
 
+test "one of a pair that's already saved can be retimed, but not reworded to be as alike" {
+  show = show_of([landmark("Lamp", 0, 0), landmark("Lamp.", 60, 60)], [])
+  expect checked_landmark(show, "Lamp.", moment("Lamp.", "1:00", "1:30")).timing.latest == 90
+  expect checked_landmark(show, "Lamp.", moment("Lamp!", "1:00", "1:00")) fails _
+  expect checked_landmark(show, "Lamp.", moment("Lamp", "1:00", "1:00")) fails _
+  expect checked_landmark(show, "Lamp.", moment("Lamp again", "1:00", "1:00")) succeeds
+}
+
 test "a show can't be cut short of its cues" {
   play(() => {
     Theater { sam, show_id, .. } = Theater()
