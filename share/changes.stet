@@ -12,7 +12,7 @@ pub table How       | label: Str                            | is_risky: Bool {
   landmark_removed  | "Visible moment removed"              | true
   landmark_moved    | "Visible moment's times changed"      | true
   landmark_reworded | "Visible moment reworded"             | true
-  landmark_hidden   | "Visible moment hidden by a blackout" | true
+  landmark_hidden   | "Moment hidden by a blackout" | true
   effect_removed    | "Effect removed"                      | false
   effect_gentler    | "Gentler effect"                      | false
   effect_shorter    | "Shorter effect"                      | false

@@ -119,8 +119,7 @@ test "narrowing a blackout until it hides a published moment marks the guide" wi
     expect full_guide(theater).caution?.reasons == some([:landmark_hidden])
     tab = theater.cleo.open_tab("/backstage/{theater.show_id}/guide")
     expect tab.texts(css(".changes div")) == [cat, "Blackout"]
-    expect tab.texts(css(".changes .badge"))
-      == ["Visible moment hidden by a blackout", "Times narrowed"]
+    expect tab.texts(css(".changes .badge")) == ["Moment hidden by a blackout", "Times narrowed"]
 
     theater.publish()
     expect full_guide(theater).caution is none
