@@ -2,23 +2,23 @@
 import ./blackouts { is_hidden }
 import ./show { Effect, Landmark, Show }
 
-pub table How       | label: Str                            | is_risky: Bool {
-  effect_added      | "New effect"                          | true
-  effect_stronger   | "Stronger effect"                     | true
-  effect_longer     | "Longer effect"                       | true
-  effect_other_kind | "Different kind of effect"            | true
-  effect_moved      | "Effect's times changed"              | true
-  effect_reworded   | "Effect reworded"                     | true
-  landmark_removed  | "Visible moment removed"              | true
-  landmark_moved    | "Visible moment's times changed"      | true
-  landmark_reworded | "Visible moment reworded"             | true
-  landmark_hidden   | "Moment hidden by a blackout" | true
-  effect_removed    | "Effect removed"                      | false
-  effect_gentler    | "Gentler effect"                      | false
-  effect_shorter    | "Shorter effect"                      | false
-  landmark_added    | "New visible moment"                  | false
-  times_narrowed    | "Times narrowed"                      | false
-  details_changed   | "Show's details changed"              | false
+pub table How       | label: Str                       | is_risky: Bool {
+  effect_added      | "New effect"                     | true
+  effect_stronger   | "Stronger effect"                | true
+  effect_longer     | "Longer effect"                  | true
+  effect_other_kind | "Different kind of effect"       | true
+  effect_moved      | "Effect's times changed"         | true
+  effect_reworded   | "Effect reworded"                | true
+  landmark_removed  | "Visible moment removed"         | true
+  landmark_moved    | "Visible moment's times changed" | true
+  landmark_reworded | "Visible moment reworded"        | true
+  landmark_hidden   | "Moment hidden by a blackout"    | true
+  effect_removed    | "Effect removed"                 | false
+  effect_gentler    | "Gentler effect"                 | false
+  effect_shorter    | "Shorter effect"                 | false
+  landmark_added    | "New visible moment"             | false
+  times_narrowed    | "Times narrowed"                 | false
+  details_changed   | "Show's details changed"         | false
 }
 
 // `what` is the cue's description, or the show's title.

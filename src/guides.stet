@@ -151,6 +151,10 @@ export query one(user: User, db: State, show_id: Text, child_id: Text?) -> Famil
 // end that.
 export query if_published(user: User, db: State, show_id: Text, child_id: Text?) -> FamilyGuide? {
   claim if db.guides.row(show_id) is none { succeeds and result is none }
+  claim if fails and access.owns_its_rows(db, user.id) {
+    child_id is some(id) and access.saved_child(db, user.id, id) is none
+  }
+
   claim if succeeds and db.guides.row(show_id) is not none {
     result == one(user, db, show_id, child_id)
   }

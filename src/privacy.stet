@@ -9,7 +9,8 @@ import ./children { OwnChild }
 import ./guides { Caution, FamilyGuide, ListedGuide }
 import ./state { Readings, SavedChild, State }
 
-// Add a case for each new query that reads a private row, or that shows a family anything of a show.
+// Add a case for each new query that reads a private row, or that shows a family anything of a
+// show.
 pub type Query =
   | my_children
   | child(id: Text)
@@ -104,7 +105,12 @@ pub fn hides_other_readings(
 
   if account_id == user.id { return proof_only(true) }
   before = outcome(() => reply_to(query, user, db))
-  if row is some(saved) { db.readings.put(account_id, saved) } else { db.readings.remove(account_id) }
+  if row is some(saved) {
+    db.readings.put(account_id, saved)
+  } else {
+    db.readings.remove(account_id)
+  }
+
   after = outcome(() => reply_to(query, user, db))
   proof_only(identical(before, after))
 }

@@ -38,13 +38,12 @@ export mutation open(user: User, edit db: State, show_id: Text, shown: Fingerpri
   run in background
 
   // Only the first opening counts, so this never clears a notice.
+  claim succeeds
   claim db.readings.differs_only_at((old db).readings, user.id)
-  claim if succeeds {
-    every id: Text {
-      was = access.saved_reading(old db, user.id, id)
-      is_first = id == show_id and was is none and db.shows.row(id) is not none
-      access.saved_reading(db, user.id, id) == if is_first { some(shown) } else { was }
-    }
+  claim every id: Text {
+    was = access.saved_reading(old db, user.id, id)
+    is_first = id == show_id and was is none and db.shows.row(id) is not none
+    access.saved_reading(db, user.id, id) == if is_first { some(shown) } else { was }
   }
 
   if not access.readings(db, user).by_show.has(show_id) { save(edit db, user, show_id, shown) }
@@ -53,13 +52,12 @@ export mutation open(user: User, edit db: State, show_id: Text, shown: Fingerpri
 // "I've read it".
 export mutation confirm(user: User, edit db: State, show_id: Text, shown: Fingerprint) {
   // It counts for the edition that was on the screen, whatever has been published since.
+  claim succeeds
   claim db.readings.differs_only_at((old db).readings, user.id)
-  claim if succeeds {
-    every id: Text {
-      is_pressed = id == show_id and db.shows.row(id) is not none
-      access.saved_reading(db, user.id, id)
-        == if is_pressed { some(shown) } else { access.saved_reading(old db, user.id, id) }
-    }
+  claim every id: Text {
+    is_pressed = id == show_id and db.shows.row(id) is not none
+    access.saved_reading(db, user.id, id)
+      == if is_pressed { some(shown) } else { access.saved_reading(old db, user.id, id) }
   }
 
   save(edit db, user, show_id, shown)
