@@ -1,8 +1,8 @@
 # Notes
 
 ## Open questions about the spec
-- **What about an interval?** A show has one clock, which starts at curtain-up and runs through any interval. If the interval varies by five minutes, a moment that always comes a minute before a bang is no use, and the warning falls back on one from over six minutes before. We could restart the clock at each act. Nothing before curtain-up can be listed.
-- **What is "enough notice"?** Each family chooses it for each child, from 10 seconds to 5 minutes.
+- **What about families who read a guide before editions were recorded?** Nothing says what they read, so their next opening counts as their first, and they aren't told of earlier changes. Nor are they told if a warning of theirs has moved off a hidden moment, since no cue changed. The theater may want to ask them to print again.
+- **Is a new title, synopsis or running time a new edition?** We say no, since only the cues and the note are named. A shorter or longer show does change the last calm stretch on a printout.
 
 ## Rules that must always hold
 Who may do what:
@@ -32,6 +32,8 @@ What the theater can rely on:
 14. A show can't be deleted while its guide is published.
 
 ## Other rules that a user would notice
+- Each family chooses the notice for each child, from 10 seconds to 5 minutes (settled).
+- A show has one clock, for now, which starts at curtain-up and runs through any interval. So an interval of varying length makes the waits after it longer, and nothing before curtain-up can be listed.
 - A limit is the strongest level that a child is fine with, so an effect at exactly that level gets no warning.
 - A total blackout is darkness that's rated intense. A moment is **hidden** if one total blackout covers it at every recorded timing: the blackout's latest start is at or before the moment's earliest, and the moment's latest is before the blackout's earliest start plus its length. That doesn't depend on a child's limits, and it applies to guides that are already published.
 - The preview lists each moment that's in a total blackout once, as "Hidden by" or "May be hidden by" the first such blackout. One that's only covered by two blackouts between them counts as "May be hidden".
@@ -52,7 +54,8 @@ What the theater can rely on:
 - A guide that's out of date can still be read. It says what sorts of change were made, and how many of the changed effects are above the child's limits.
 - An account has read the edition that it first opened, on the guide's page or in the seat, and later the one on whose page it last pressed "I've read it". A press counts for the edition on its screen, even if another has been published or the guide withdrawn meanwhile.
 - While the published cues or note differ from those last read, the list of shows and the guide's page say "Updated since you read it", beside any out-of-date mark. That holds on any device, and across a withdrawal or a restart. No mail is sent. The page has the button and advises printing again, and a printout leaves all that out.
-- A new title, synopsis or running time isn't a new edition. A cue that was removed and entered again counts as a different cue.
+- A cue that was removed and entered again counts as a different cue, and so makes a new edition.
+- What an account has read is kept even after its show is deleted, since nobody else may change it.
 - A timed run only widens cues' times, and lengthens the show if a cue came after its end. To narrow a cue's times, edit it.
 - A stopwatch stops after six hours, and its Now buttons go off. Its marks can still be saved or discarded.
 - A run that isn't saved stays on its device, through a sign-out, and only the account that timed it is shown it.

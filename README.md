@@ -3,8 +3,8 @@
 A theater's sensory guide, for children who can enjoy a play as long as they know that the bang is coming.
 
 - The **stage manager** lists a show's harmless visible moments and its startling effects, each with its earliest and latest time, and rates the effects. A stopwatch widens those times from a real run.
-- The **access coordinator** previews the guide, sees what has changed, and publishes it.
-- **Families** save each child's limits, and get warnings such as "When you see the keeper put on her raincoat, thunder comes 2 to 4 minutes later", with a timeline of the calm stretches. They can print it, or follow it in their seat on a dark screen.
+- The **access coordinator** previews the guide, sees what has changed and which moments a blackout hides, and publishes it.
+- **Families** save each child's limits, and get warnings such as "When you see the keeper put on her raincoat, thunder comes 2 to 4 minutes later", with a timeline of the calm stretches. They can print it, or follow it in their seat on a dark screen, and are told if it's been updated since they read it.
 
 NOTES.md has the rules, and the questions that the brief left open.
 
@@ -18,13 +18,18 @@ Open http://127.0.0.1:8081, sign in, and press "Try a sample show" under Backsta
 
 ## What's proved
 For any cue sheet and any limits, in the guide that the server sends a family:
-- It's made from the published cue sheet and the saved limits of the child that was asked for, or else of the family's first child. With no child saved, it warns of everything with 30 seconds' notice. It's only refused if there's no such guide or child.
+- It's made from the published cue sheet and the saved limits of the child that was asked for, or else of the family's first child. With no child saved, it warns of everything with 30 seconds' notice. It's only refused if there's no such guide or child. The seat is sent the same, or else word that it isn't published.
 - Every effect above the child's limits gets a warning or is announced before the show, just once and in running order. Nothing else does.
-- Each warning gives the child's full notice, even if its moment comes at its latest and the effect at its earliest, and no other moment that does would make the longest wait shorter. An effect is only announced if no moment would do.
+- No warning rests on a hidden moment, which is one that a total blackout covers at every recorded timing.
+- Each warning gives the child's full notice, even if its moment comes at its latest and the effect at its earliest. Of the moments that aren't hidden, no other that does would make the longest wait shorter, and an effect is only announced if none would do.
 - No such effect can happen in a calm stretch, or within the child's notice of its end. The stretches lie within the show and don't overlap, and no whole minute that's clear is left out.
-- It's marked as out of date just when the cue sheet differs from it in one of the ways that NOTES.md lists, such as an added or a stronger effect. The count of changed effects above the child's limits is right.
-- If it isn't marked, it still tells of each such effect in the cue sheet as that now stands, as no milder or shorter than it is and with full notice, and its calm stretches are still calm.
+- It's marked as out of date just when the cue sheet differs from it in one of the ways that NOTES.md lists, such as an added or a stronger effect, or a moment that has become hidden. The count of changed effects above the child's limits is right.
+- If it isn't marked, it still tells of each such effect in the cue sheet as that now stands, as no milder or shorter than it is and with full notice, its calm stretches are still calm, and none of its warnings' moments is now hidden.
 - The list of shows has every published guide, with the same mark and with each child's count of effects. The staff's status is worked out by a function that agrees with that mark.
+
+About what an account has read, where an edition is known by a fingerprint of its cues and its note:
+- The guide and the list of shows are sent as updated just when the account has read an edition, and the last that it read has another fingerprint than the published one.
+- An opening only counts if it's the account's first of that show. A press counts for the edition that the page sent, even if another has been published since. Neither is refused, or changes what was read of another show.
 
 For each of today's ways to edit:
 - A cue, a show's details and a child's limits are saved as the server was sent them, and no other cue or child changes. A stage manager can always add an effect that starts within the show.
@@ -35,10 +40,10 @@ For every change that the server can make, including those that are added later:
 - Only a stage manager or an admin changes a show, and only a coordinator or an admin publishes or withdraws a guide.
 - A guide is published as an exact copy of the cue sheet, and its show can't be deleted from under it.
 - Every cue starts within its show's running time.
-- Only a child's own family changes their record. One function can look inside such a record, and it only does so for that family.
+- Only a child's own family changes their record, and only an account itself changes what it has read. One function can look inside such records, and it only does so for their owner.
 
 About what's hidden:
-- The four queries that give a family its children and its guides reveal nothing of another family's children, even to an admin, and nothing of a show that has no guide. That includes their refusals.
+- The five queries that give a family its children and its guides reveal nothing of another family's children or of what they've read, even to an admin, and nothing of a show that has no guide. That includes their refusals.
 - Of a published show's later edits, they reveal only the mark, the sorts of change and that one count. By trying different limits, a family could work out a new effect's kind and intensity from it, but not its words.
 - The three queries that read a cue sheet refuse anyone who isn't staff.
 
@@ -53,17 +58,20 @@ They take Stet's word for the store, for who is signed in, and for the compariso
 Those rules are also checked at run time, and a change that broke one wouldn't be saved. Rows that another release saved are only checked at a start, and only for cues' times and guides' shows.
 
 ## What's only tested
-- That limits and unpublished words don't leak through any other route, that someone who isn't signed in is refused, and that only an admin manages accounts.
-- That a new cue gets an id of its own, that two moments can't share a description or one moment head two warnings, and the limit of 40 children.
-- The list of what has changed, and the sorts of change that a family is told of.
+- That limits, what an account has read and unpublished words don't leak through any other route, that someone who isn't signed in is refused, and that only an admin manages accounts.
+- That a new cue gets an id of its own, that two moments' descriptions differ by more than capitals, spaces or punctuation, that one moment can't head two warnings, and the limit of 40 children.
+- The list of what has changed, the sorts of change that a family is told of, and the preview's list of moments that are or may be hidden.
+- That a fingerprint, which is a SHA-256 hash, changes just when the cues or the note do. That the page reports each first opening, sends the edition that's on its screen and shows "Updated since you read it", and that this outlasts a withdrawal or a restart.
 - Reading a time such as 12:30, and edits that are made at the same time or across a restart.
-- That a family in their seat is told when their warnings change, and is shown them from the start.
+- That a family in their seat is told when their warnings change, and is shown them from the start. That the seat names the child, stays dark, and comes back after a withdrawal.
 - The rest of the page. That includes the forms, the timeline, and the out-of-date notice on the guide, at each step in the seat and on a printout. The tests compare it with answers that were worked out by hand, and the printout's needs Chromium.
 
-Nothing can check that the cue sheet is true to the performance. A printout, or a phone with no signal, won't learn that a guide has gone out of date.
+Nothing can check that the cue sheet is true to the performance. A moment that's in a blackout at only some recorded timings is still used, since the times can't settle it, so a family may miss it on the night. The preview lists it as "May be hidden".
+
+A printout, or a phone with no signal, won't learn that a guide has gone out of date. A first opening is only recorded once the page can tell the server, so it's lost if the tab is closed before then.
 
 ## Reading the code
-Start with share/show.stet for the data, share/plan.stet for the warnings and share/staleness.stet for when a guide is out of date. In src/, state.stet has what's saved and its rules, access.stet says who may do what, and the other files export what the screens in site/src/ call, apart from edits.stet and privacy.stet, which are only for proofs.
+Start with share/show.stet for the data, share/plan.stet for the warnings, share/blackouts.stet for the moments that they can't use, and share/staleness.stet for when a guide is out of date. In src/, state.stet has what's saved and its rules, access.stet says who may do what, and the other files export what the screens in site/src/ call, apart from edits.stet and privacy.stet, which are only for proofs.
 
 The page uses Stet's look, data table, dialogs, menus, toasts, tooltips and icons. It leaves out these parts:
 - widgets/tabs, since each child's guide and each backstage screen has its own address, so those are links.

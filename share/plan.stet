@@ -134,6 +134,8 @@ pub fn make(show: Show, limits: Limits) -> Plan {
   prove every it in troubling { show.effects.has(it) and limits.are_exceeded_by(it) }
 
   visible = show.landmarks.filter(it => not blackouts.is_hidden(it, show.effects))
+
+  // The claims pick these by the spec's rule, and the code by its own.
   prove visible == usable
 
   var announced = List<Effect>(), warnings = List<Warning>()
