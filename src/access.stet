@@ -3,6 +3,7 @@
 import calls
 import server/backend { User }
 import server/private_rows { Private }
+import server/store
 import ../share/child { Child }
 import ../share/roles { Role }
 import ../share/show { Show }
@@ -72,8 +73,8 @@ pub fn guide(db: State, show_id: Str) -> Guide {
 }
 
 // The cue sheet as it now stands, to compare with its guide. A family mustn't be sent its words.
-pub fn show_behind(db: State, guide_id: Str) -> Show {
-  db.shows.get(guide_id) else panic("a published guide's show exists")
+pub fn show_behind(shows: store.Table<Text, Show>, guide_id: Str) -> Show {
+  shows.get(guide_id) else panic("a published guide's show exists")
 }
 
 // ## Private rows

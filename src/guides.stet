@@ -1,6 +1,8 @@
 // Published guides, as families read them.
 import server/backend { User }
+import server/store
 import ../share/changes { How }
+import ../share/child { Child }
 import ../share/limits { Limits }
 import ../share/plan { Plan }
 import ../share/show { Details, Effect, Paragraph, Show }
@@ -8,7 +10,7 @@ import ../share/staleness
 import ./access
 import ./children { OwnChild }
 import ./readings { Reading }
-import ./state { Fingerprint, Guide, State }
+import ./state { Fingerprint, Guide, Readings, State }
 
 // Why a guide is out of date. It has none of the stage manager's words, since no coordinator has
 // read those yet.
@@ -70,13 +72,21 @@ export query list(user: User, db: State) -> List<ListedGuide> {
     }
   }
 
-  family = access.children(db, user)
-  last_read = access.readings(db, user).by_show
-  access.all_guides(db).reversed().map(((id, guide)) => ListedGuide {
+  listing(access.all_guides(db), db.shows, access.children(db, user), access.readings(db, user))
+}
+
+// It's given only what it reads, so the proofs about other families' rows needn't look inside it.
+fn listing(
+  guides: [(Text, Guide)],
+  shows: store.Table<Text, Show>,
+  family: [(Text, Child)],
+  last_read: Readings,
+) -> List<ListedGuide> {
+  guides.reversed().map(((id, guide)) => ListedGuide {
     id,
     details: guide.show.details,
-    is_out_of_date: staleness.is_out_of_date(guide.show, access.show_behind(db, id)),
-    reading: readings.compare(last_read.get(id), guide),
+    is_out_of_date: staleness.is_out_of_date(guide.show, access.show_behind(shows, id)),
+    reading: readings.compare(last_read.by_show.get(id), guide),
     outlooks: family.map(((child_id, child)) => Outlook {
       child_id,
       name: child.name,
@@ -144,7 +154,7 @@ export query one(user: User, db: State, show_id: Text, child_id: Text?) -> Famil
   }
 
   last_read = access.readings(db, user).by_show.get(show_id)
-  for_child(guide, access.show_behind(db, show_id), child, last_read)
+  for_child(guide, access.show_behind(db.shows, show_id), child, last_read)
 }
 
 // For a phone in the seat, which has to go on asking while the guide is withdrawn. A refusal would

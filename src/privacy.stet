@@ -80,7 +80,6 @@ pub fn hides_other_children(
   // This only fails if a row is filed under the wrong family, which `State.rules` prevents.
   own = access.children(db, user) catch _ { return proof_only(true) }
   spec earlier = db
-  read = access.readings(db, user)
   before = outcome(() => reply_to(query, user, db))
   if row is some(saved) {
     db.children.put((family_id, id), saved)
@@ -90,10 +89,6 @@ pub fn hides_other_children(
 
   own_after = access.children(db, user) catch _ { return proof_only(false) }
   proof lists_agree(earlier, db, user.id, own, own_after)
-
-  // Saying that its readings are the same too keeps this proof short.
-  read_after = access.readings(db, user)
-  prove identical(read, read_after)
   after = outcome(() => reply_to(query, user, db))
   proof_only(identical(before, after))
 }
