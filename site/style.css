@@ -34,7 +34,7 @@ h1, h2, h3 { overflow-wrap: anywhere }
 .tile h2 a::after { content: ""; position: absolute; inset: 0 }
 
 /* Stet's notices have the opposite colors to the page, so in the seat they'd be a white bar. */
-body:has(> .dark) #notices { color-scheme: light }
+.dark ~ #notices { color-scheme: light }
 
 .sign-in { width: 100%; max-width: 24rem; margin-inline: auto }
 .signed-out { visibility: hidden }
