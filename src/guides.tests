@@ -188,6 +188,14 @@ test "each child gets their own warnings, worked out from the tightest timing" w
   })
 }
 
+test "a wait keeps each number on the same line as its unit" with test_tabs {
+  play(() => {
+    tab = open_guide(Theater())
+    expect tab.has_text(css(".warnings"), "2\u{a0}min to 4\u{a0}min later")
+    expect tab.has_text(css(".warnings"), "50\u{a0}sec to 2\u{a0}min 30\u{a0}sec later")
+  })
+}
+
 test "an open guide is marked as soon as an effect is strengthened" with test_tabs {
   play(() => {
     theater = Theater()

@@ -12,17 +12,19 @@ pub fn between(from: Int, to: Int) -> Text {
 }
 
 // This is exact, since a wait that was rounded up would promise notice that isn't there.
-pub fn length(seconds: Int) -> Text {
+pub fn length(seconds: Int, space: Str = " ") -> Text {
   match (seconds / 60, seconds % 60) {
-    (0, rest) => "{rest} sec"
-    (minutes, 0) => "{minutes} min"
-    (minutes, rest) => "{minutes} min {rest} sec"
+    (0, rest) => "{rest}{space}sec"
+    (minutes, 0) => "{minutes}{space}min"
+    (minutes, rest) => "{minutes}{space}min {rest}{space}sec"
   }
 }
 
+// A line can't break between a number and its unit.
 pub fn wait(landmark: Landmark, effect: Effect) -> Text {
-  (shortest, longest) = (plan.shortest_wait(landmark, effect), plan.longest_wait(landmark, effect))
-  if shortest == longest { length(shortest) } else { "{length(shortest)} to {length(longest)}" }
+  shortest = length(plan.shortest_wait(landmark, effect), space: "\u{a0}")
+  longest = length(plan.longest_wait(landmark, effect), space: "\u{a0}")
+  if shortest == longest { shortest } else { "{shortest} to {longest}" }
 }
 
 pub table limit(level: Limit) -> Str {
