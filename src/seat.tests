@@ -121,6 +121,28 @@ test "the first step advises keeping the page open or bringing a printout" {
   })
 }
 
+// This one runs in Chromium, since it needs a layout.
+test "with no signal, the notice that says so leaves Back and Next clear" {
+  set_time_limit(2m)
+  play(() => {
+    tab = open_guide(Theater())
+    tab.resize(390, 664)
+    tab.click("Follow in your seat")
+    tab.click("Next warning")
+    tab.set_network(:offline)
+    wait(2m)
+    notices = css("#notices, .seat-notices")
+    expect tab.has_text(notices, "couldn't be brought up to date")
+    notice = tab.bounding_box(notices)
+    for button in ["Back", "Next warning"].map(it => tab.bounding_box(it)) {
+      expect not button.overlaps(notice) and button.y + button.height <= 664.0
+    }
+
+    tab.click("Next warning")
+    expect tab.is_visible("Warning 2 of 2")
+  })
+}
+
 // ## When the warnings change
 
 test "a family isn't left past a new warning when the guide is published again" {

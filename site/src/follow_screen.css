@@ -22,4 +22,5 @@ h1 { font-size: 1.15rem; color: var(--muted-foreground) }
 
 /* These are big enough to find by feel, and stay dim so that they don't disturb the next seat. */
 footer { position: sticky; bottom: 0; display: grid; grid-template-columns: 1fr 2fr; gap: .75rem; padding-block: 1rem; background: #000 }
-footer button { min-height: 3.75rem; font-size: 1.1rem }
+footer > button { min-height: 3.75rem; font-size: 1.1rem }
+footer > :global(.seat-notices) { grid-column: 1 / -1; font-size: .9rem; color: var(--muted-foreground) }

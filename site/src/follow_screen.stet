@@ -2,6 +2,7 @@
 // family sees and not by a clock, since no two performances keep the same time.
 import icons { Icon }
 import json
+import notices { Notices }
 import storage
 import ../../share/plan { Plan }
 import ../../src/guides { FamilyGuide }
@@ -112,6 +113,9 @@ view Steps(guide: FamilyGuide, step: Size, on.step: Size) {
     <UpNext landmarks={up_next.landmarks(guide.plan, step)}/>
   </div>
   <footer>
+    // Left to themselves, these would float over the buttons.
+    <Notices class="seat-notices"/>
+    <Notices status class="seat-notices"/>
     <button disabled={step == 0} on.click={on.step(max(step - 1, 0))}>"Back"</button>
     <button disabled={step >= @warnings.size} on.click={on.step(step + 1)}>"Next warning"</button>
   </footer>
