@@ -258,6 +258,23 @@ test "the timeline shows each child's calm stretches, effects and warnings in th
   })
 }
 
+// This one runs in Chromium, since it needs a layout.
+test "on a phone, every lane of the guide's timeline and of the preview's has its name"
+    with test_tabs {
+  set_time_limit(2m)
+  play(() => {
+    theater = Theater()
+    theater.publish()
+    for address in ["/shows/{theater.show_id}", "/backstage/{theater.show_id}/guide"] {
+      tab = theater.cleo.open_tab(address)
+      tab.resize(390, 800)
+      expect tab.texts(css(".lane-name > span:last-child"))
+        == ["Watch for", "Calm", "Bangs", "Dark", "Flashes", "Minutes"]
+      expect not tab.overflows_horizontally(css(".timeline"))
+    }
+  })
+}
+
 test "a family steps through a child's warnings in their seat, with no signal" with test_tabs {
   play(() => {
     theater = Theater()

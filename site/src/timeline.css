@@ -28,10 +28,10 @@
 .calm-list li { display: grid; margin: 0; padding: .4rem .8rem; border-radius: .5rem; background: var(--success-soft); font-size: .92rem }
 .calm-list span { color: var(--success) }
 
-/* On a phone the icons name the lanes, and the numbers take two rows so that neighbors don't overlap. */
+/* On a phone each lane's name is above it, and the numbers take two rows so that neighbors don't overlap. */
 @media screen and (max-width: 40rem) {
-  .timeline { column-gap: .75rem; padding: .9rem 1.1rem .9rem .6rem; font-size: .78rem }
-  .lane-name > span:last-child { display: none }
+  .timeline { grid-template-columns: minmax(0, 1fr); gap: .2rem; padding: .6rem 1.25rem .9rem; font-size: .78rem }
+  .lane-name { margin-top: .3rem }
   .marks { height: 3.3em }
   .marks a:nth-child(even) { bottom: 0 }
 }
