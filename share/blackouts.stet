@@ -32,6 +32,10 @@ pub fn is_hidden(landmark: Landmark, effects: [Effect]) -> Bool {
   effects.any(effect => hides(effect, landmark))
 }
 
+pub fn hidden_by(landmark: Landmark, effects: [Effect]) -> Effect? {
+  effects.first_where(effect => hides(effect, landmark))
+}
+
 // Whether the effect is a total blackout that covers the landmark at any recorded timing.
 fn may_hide(effect: Effect, landmark: Landmark) -> Bool {
   is_total_blackout(effect)
@@ -46,7 +50,7 @@ pub data InTheDark { landmark: Landmark, blackout: Effect, is_hidden: Bool }
 pub fn in_the_dark(show: Show) -> List<InTheDark> {
   effects = show.effects.sorted_by(it => it.timing.earliest)
   show.landmarks.sorted_by(it => it.timing.earliest).filter_map(landmark => {
-    hiding = effects.first_where(it => hides(it, landmark))
+    hiding = hidden_by(landmark, effects)
     blackout = hiding else try effects.first_where(it => may_hide(it, landmark))
     some(InTheDark { landmark, blackout, is_hidden: hiding is not none })
   })

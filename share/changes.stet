@@ -1,6 +1,7 @@
 // Lists what has changed since a guide was published, for people to read.
 import ./blackouts { is_hidden }
-import ./show { Effect, Landmark, Show }
+import ./show { Details, Effect, Landmark, Show, Timing }
+import ./wording
 
 pub table How       | label: Str                       | is_risky: Bool {
   effect_added      | "New effect"                     | true
@@ -21,53 +22,81 @@ pub table How       | label: Str                       | is_risky: Bool {
   details_changed   | "Show's details changed"         | false
 }
 
-// `what` is the cue's description, or the show's title.
-pub data Change { how: How, what: Text }
+// `what` is the cue's description, or names a detail of the show. A new cue has no `was`, and one
+// that's been removed has no `now`. Only the staff are sent these words.
+pub data Change { how: How, what: Text, was: Text?, now: Text? }
 
 // The risky changes, which are those that put the guide out of date, come first.
 pub fn between(published: Show, current: Show) -> List<Change> {
   var found = List<Change>()
   for effect in current.effects {
     before = published.effects.first_where(it => it.id == effect.id)
-    for how in of_effect(before, effect) { found.push(Change { how, what: effect.what }) }
+    found.append(of_effect(before, effect))
   }
 
   for landmark in current.landmarks {
     before = published.landmarks.first_where(it => it.id == landmark.id)
-    for how in of_landmark(before, landmark) { found.push(Change { how, what: landmark.what }) }
+    found.append(of_landmark(before, landmark))
     was_in_sight = before is some(was) and not is_hidden(was, published.effects)
-    if was_in_sight and is_hidden(landmark, current.effects) {
-      found.push(Change { how: :landmark_hidden, what: landmark.what })
+    if was_in_sight and blackouts.hidden_by(landmark, current.effects) is some(blackout) {
+      now = "hidden by {quoted(blackout.what)}"
+      found.push(Change { how: :landmark_hidden, what: landmark.what, was: "in sight", now })
     }
   }
 
-  (found + removals(published, current) + of_details(published, current)).sorted_by(
+  (found + removals(published, current) + of_details(published.details, current.details)).sorted_by(
     it => Int(it.how)
   )
 }
 
-fn of_effect(published: Effect?, now: Effect) -> List<How> {
-  was = published else return [:effect_added]
-  var found = List<How>()
-  if now.intensity.level > was.intensity.level { found.push(:effect_stronger) }
-  if now.intensity.level < was.intensity.level { found.push(:effect_gentler) }
-  if now.length > was.length { found.push(:effect_longer) }
-  if now.length < was.length { found.push(:effect_shorter) }
-  if now.kind != was.kind { found.push(:effect_other_kind) }
-  if now.what != was.what { found.push(:effect_reworded) }
+fn of_effect(published: Effect?, now: Effect) -> List<Change> {
+  what = now.what
+  was = published else return [Change { how: :effect_added, what, was: none, now: summary(now) }]
+  var found = List<Change>()
+  if now.intensity != was.intensity {
+    is_stronger = now.intensity.level > was.intensity.level
+    how: How = if is_stronger { :effect_stronger } else { :effect_gentler }
+    found.push(Change { how, what, was: was.intensity.label, now: now.intensity.label })
+  }
+
+  if now.length != was.length {
+    how: How = if now.length > was.length { :effect_longer } else { :effect_shorter }
+    found.push(Change {
+      how,
+      what,
+      was: wording.length(was.length),
+      now: wording.length(now.length),
+    })
+  }
+
+  if now.kind != was.kind {
+    found.push(Change { how: :effect_other_kind, what, was: was.kind.label, now: now.kind.label })
+  }
+
+  if now.what != was.what {
+    found.push(Change { how: :effect_reworded, what, was: quoted(was.what), now: quoted(what) })
+  }
+
   if now.timing != was.timing {
-    found.push(if now.timing.is_within(was.timing) { :times_narrowed } else { :effect_moved })
+    how: How = if now.timing.is_within(was.timing) { :times_narrowed } else { :effect_moved }
+    found.push(Change { how, what, was: times(was.timing), now: times(now.timing) })
   }
 
   found
 }
 
-fn of_landmark(published: Landmark?, now: Landmark) -> List<How> {
-  was = published else return [:landmark_added]
-  var found = List<How>()
-  if now.what != was.what { found.push(:landmark_reworded) }
+fn of_landmark(published: Landmark?, now: Landmark) -> List<Change> {
+  what = now.what
+  was = published
+    else return [Change { how: :landmark_added, what, was: none, now: times(now.timing) }]
+  var found = List<Change>()
+  if now.what != was.what {
+    found.push(Change { how: :landmark_reworded, what, was: quoted(was.what), now: quoted(what) })
+  }
+
   if now.timing != was.timing {
-    found.push(if now.timing.is_within(was.timing) { :times_narrowed } else { :landmark_moved })
+    how: How = if now.timing.is_within(was.timing) { :times_narrowed } else { :landmark_moved }
+    found.push(Change { how, what, was: times(was.timing), now: times(now.timing) })
   }
 
   found
@@ -76,11 +105,29 @@ fn of_landmark(published: Landmark?, now: Landmark) -> List<How> {
 fn removals(published: Show, current: Show) -> List<Change> {
   effects = published.effects.filter(was => not current.effects.any(it => it.id == was.id))
   landmarks = published.landmarks.filter(was => not current.landmarks.any(it => it.id == was.id))
-  effects.map(it => Change { how: :effect_removed, what: it.what })
-    + landmarks.map(it => Change { how: :landmark_removed, what: it.what })
+  effects.map(it => Change { how: :effect_removed, what: it.what, was: summary(it), now: none })
+    + landmarks.map(it => {
+      Change { how: :landmark_removed, what: it.what, was: times(it.timing), now: none }
+    })
 }
 
-fn of_details(published: Show, current: Show) -> List<Change> {
-  if published.details == current.details { return [] }
-  [Change { how: :details_changed, what: current.details.title }]
+fn of_details(was: Details, now: Details) -> List<Change> {
+  [
+    detail("Title", quoted(was.title), quoted(now.title)),
+    detail("What it's about", quoted(was.synopsis), quoted(now.synopsis)),
+    detail("Running time", "{was.minutes} min", "{now.minutes} min"),
+  ].filter(it => it.was != it.now)
+}
+
+fn detail(what: Str, was: Str, now: Str) -> Change {
+  Change { how: :details_changed, what, was, now }
+}
+
+fn quoted(words: Str) -> Text { "“{words}”" }
+
+fn times(timing: Timing) -> Text { wording.between(timing.earliest, timing.latest) }
+
+fn summary(effect: Effect) -> Text {
+  Effect { timing, kind, intensity, length, .. } = effect
+  "{times(timing)} · {kind.label} · {intensity.label} · {wording.length(length)}"
 }

@@ -1,4 +1,3 @@
-import ./show { Timing }
 import ./sketches { CueSketch, darkened, effect, landmark, show_of, sketched }
 import ./staleness { is_out_of_date }
 
@@ -94,6 +93,47 @@ test "one change to an effect never hides another" (was: Effect, other: Effect) 
     Effect { ..was, intensity: now.intensity },
   ]
 
-  expect of_effect(was, now).sorted_by(how => Int(how))
-    == one_at_a_time.flat_map(it => of_effect(was, it)).sorted_by(how => Int(how))
+  expect in_order(of_effect(was, now)) == in_order(one_at_a_time.flat_map(it => of_effect(was, it)))
+}
+
+fn in_order(found: [Change]) -> List<(How, Text?, Text?)> {
+  found.sorted_by(it => Int(it.how)).map(it => (it.how, it.was, it.now))
+}
+
+// Each change as "what: was > now".
+fn values(published: Show, current: Show) -> List<Text> {
+  between(published, current).map(it => "{it.what}: {it.was else "-"} > {it.now else "-"}")
+}
+
+test "each change has its old and new values" {
+  published = show_of(
+    [landmark("hat", 10, 20), landmark("bow", 30, 30)],
+    [effect("bang", 100, 110, :bang, :strong, 2), effect("fog", 200, 210, :smoke, :mild, 90)],
+  )
+
+  current = Show {
+    details: Details { title: "A play", synopsis: "Hats.", minutes: 12 },
+    landmarks: [Landmark { ..landmark("hat", 10, 25), what: "cap" }, landmark("owl", 40, 50)],
+    effects: [
+      Effect { ..effect("bang", 105, 110, :noise, :intense, 10), what: "roar" },
+      effect("zap", 300, 300, :flash, :moderate, 3),
+    ],
+  }
+
+  expect values(published, current) == [
+    "zap: - > 5:00 · Flashing light · Moderate · 3 sec",
+    "roar: Strong > Intense",
+    "roar: 2 sec > 10 sec",
+    "roar: Sudden bang > Loud noise",
+    "roar: “bang” > “roar”",
+    "bow: 0:30 > -",
+    "cap: 0:10–0:20 > 0:10–0:25",
+    "cap: “hat” > “cap”",
+    "fog: 3:20–3:30 · Smoke or fog · Mild · 1 min 30 sec > -",
+    "owl: - > 0:40–0:50",
+    "roar: 1:40–1:50 > 1:45–1:50",
+    "Title: “A sketch” > “A play”",
+    "What it's about: “” > “Hats.”",
+    "Running time: 10 min > 12 min",
+  ]
 }

@@ -3,6 +3,7 @@ import server/access_test { Customer }
 import server/scenarios { TestClient, anonymous }
 import server/two_worlds
 import ../share/child { Child }
+import ../share/entries { EffectEntry }
 import ./account { joined, signed_in }
 import ./children { maya, theo }
 import ./main { play }
@@ -90,6 +91,28 @@ test "a family can't tell what an unpublished cue says" with scenarios {
       outsiders: [ann],
       () => sam.post_call(Server.cues.add_effect(show_id, effect("A cannon", "9:00", "9:00"))),
       () => sam.post_call(Server.cues.add_effect(show_id, effect("A pistol", "9:00", "9:00"))),
+    )
+
+    try_calls_by_hand(ann, show_id)
+  })
+}
+
+test "a family can't tell what a change's new value is" with scenarios {
+  set_time_limit(5m)
+  two_worlds.run(play, worlds => {
+    (ann, theater) = (joined("ann"), Theater())
+    theater.publish()
+    (sam, show_id, thunder) = (theater.sam, theater.show_id, theater.effect("Thunder"))
+    was = EffectEntry(thunder)
+    [longer, longest] = [20, 30].map(length => {
+      Server.cues.change_effect(show_id, thunder.id, Edit.of(was, EffectEntry { ..was, length }))
+    }) else never
+
+    _ = worlds.secretly_either(
+      owner: sam,
+      outsiders: [ann],
+      () => sam.post_call(longer),
+      () => sam.post_call(longest),
     )
 
     try_calls_by_hand(ann, show_id)

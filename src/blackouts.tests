@@ -118,8 +118,10 @@ test "narrowing a blackout until it hides a published moment marks the guide" wi
     expect full_guide(theater).caution is not none and theater.review().status is :out_of_date
     expect full_guide(theater).caution?.reasons == some([:landmark_hidden])
     tab = theater.cleo.open_tab("/backstage/{theater.show_id}/guide")
-    expect tab.texts(css(".changes div")) == [cat, "Blackout"]
+    expect tab.texts(css(".changes .what")) == [cat, "Blackout"]
     expect tab.texts(css(".changes .badge")) == ["Moment hidden by a blackout", "Times narrowed"]
+    expect tab.texts(css(".changes small"))
+      == ["From in sight to hidden by “Blackout”", "From 5:00–5:40 to 5:00–5:20"]
 
     theater.publish()
     expect full_guide(theater).caution is none

@@ -90,8 +90,10 @@ test "a coordinator publishes, reads what has changed since, and withdraws" with
     expect tab.texts(css(".tile p"))
       == ["30 minutes · 5 effects · 4 moments", "Guide is out of date"]
     tab.visit("/backstage/{theater.show_id}/guide")
-    expect tab.texts(css(".changes div")) == ["A cannon", "A bow"]
+    expect tab.texts(css(".changes .what")) == ["A cannon", "A bow"]
     expect tab.texts(css(".changes .badge")) == ["New effect", "New visible moment"]
+    expect tab.texts(css(".changes small"))
+      == ["At 20:00–21:00 · Sudden bang · Strong · 1 sec", "At 29:00–29:30"]
     tab.click("Publish again")
     expect theater.review().status is :up_to_date
     expect theater.review().proposal.edition?.note == "The foyer is quiet."

@@ -4,10 +4,10 @@ import router
 import ../../share/child { Child }
 import ../../share/limits { Limit, Limits }
 import ../../share/ratings { Intensity, Kind }
+import ../../share/wording
 import ../../src/children
 import ./layout { Field, Shell }
 import ./rating_views { KindIcon }
-import ./wording
 
 // `show` is the guide that the family came from, if any.
 fn go_back(show: Text?, child_id: Text?) {

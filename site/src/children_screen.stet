@@ -4,10 +4,10 @@ import calls
 import icons { Icon }
 import widgets/dialog
 import ../../share/ratings { Kind }
+import ../../share/wording
 import ../../src/children { OwnChild }
 import ./layout { Empty, Shell }
 import ./rating_views { KindIcon }
-import ./wording
 
 view ChildrenScreen() at "/children" in Shell {
   live mine = await Server.children.mine()

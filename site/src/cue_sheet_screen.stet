@@ -4,6 +4,7 @@ import icons { Icon }
 import extra/data_table { DataTable, Query }
 import widgets/dialog
 import ../../share/show { Effect, Landmark, Show }
+import ../../share/wording
 import ../../src/account
 import ../../src/cues
 import ../../src/publishing
@@ -12,7 +13,6 @@ import ./cue_rows { CueRow }
 import ./layout { Shell }
 import ./rating_views { IntensityLabel, KindLabel }
 import ./show_header { ShowHeader }
-import ./wording
 
 type Editing = nothing | new_landmark | new_effect | cue(id: Text)
 

@@ -5,6 +5,7 @@ import json
 import notices { Notices }
 import storage
 import ../../share/plan { Plan }
+import ../../share/wording
 import ../../src/guides { FamilyGuide }
 import ./caution { OutOfDate }
 import ./editions { Opened }
@@ -12,7 +13,6 @@ import ./layout { Layout }
 import ./plan_views { Announcements, WarningCard }
 import ./rating_views { KindIcon }
 import ./up_next { Awaited }
-import ./wording
 
 // The step is kept in the address, since a phone may reload the page while it's in a pocket.
 view FollowScreen(

@@ -1,6 +1,7 @@
 // One show's guide, for one of the family's children.
 import icons { Icon }
 import locale
+import ../../share/wording
 import ../../src/children { OwnChild }
 import ../../src/guides { FamilyGuide }
 import ./caution { OutOfDate }
@@ -8,7 +9,6 @@ import ./editions { Opened, Updated }
 import ./layout { Shell }
 import ./plan_views { Announcements, EffectList, Warnings }
 import ./timeline { Timeline }
-import ./wording
 
 view GuideScreen(id: Text, child: Text? = none) at "/shows/{id}" in Shell {
   live guide = await Server.guides.one(id, child)

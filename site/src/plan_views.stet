@@ -2,8 +2,8 @@
 import icons { Icon }
 import ../../share/plan { Warning }
 import ../../share/show { Effect, Landmark }
+import ../../share/wording
 import ./rating_views { IntensityLabel, KindIcon }
-import ./wording
 
 pub view Announcements(effects: [Effect]) {
   <div class="card announcements">

@@ -3,10 +3,10 @@ import ../../share/blackouts { InTheDark }
 import ../../share/limits { Notice }
 import ../../share/plan { Plan }
 import ../../share/show { Show }
+import ../../share/wording
 import ../../src/publishing
 import ./plan_views { Announcements, Warnings }
 import ./timeline { Timeline }
-import ./wording
 
 // A child who waits this many seconds longer than they need has had time to worry, or to forget.
 const long_wait = 300

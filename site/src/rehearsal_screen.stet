@@ -7,13 +7,13 @@ import widgets/dialog
 import widgets/toasts
 import ../../share/rehearsal { Mark }
 import ../../share/show_time { Seconds, clock }
+import ../../share/wording
 import ../../src/account
 import ../../src/cues
 import ../../src/publishing
 import ./cue_rows { CueRow }
 import ./layout { Empty, Shell }
 import ./show_header { ShowHeader }
-import ./wording
 
 data Run { curtain_up: Moment, marks: List<Mark> = [] }
 

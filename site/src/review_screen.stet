@@ -55,11 +55,19 @@ view Standing(review: Review, may_publish: Bool) {
   </div>
 }
 
+fn values(change: Change) -> Text {
+  match (change.was, change.now) {
+    (some(was), some(now)) => "From {was} to {now}"
+    (some(was), none) => "Was at {was}"
+    (none, now) => "At {now else ""}"
+  }
+}
+
 view Changes(changes: [Change]) {
   <ul class="list changes" aria-label="Changes since it was published">
     for i, change in changes key i {
       <li>
-        <div>{change.what}</div>
+        <div><span class="what">{change.what}</span><small>{values(change)}</small></div>
         <span class="badge" class.warning={change.how.is_risky}>{change.how.label}</span>
       </li>
     }

@@ -4,8 +4,8 @@ import widgets/tooltips
 import ../../share/plan { Plan }
 import ../../share/ratings { Kind }
 import ../../share/show { Details, Effect }
+import ../../share/wording
 import ./rating_views { KindIcon }
-import ./wording
 
 // How far along the show a time is, as a percentage. An effect may outlast the show.
 fn percent(seconds: Int, end: Int) -> F64 { F64(min(seconds, end) * 10_000 / end) / 100.0 }

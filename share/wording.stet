@@ -1,9 +1,9 @@
 // How the screens put times, lengths and limits into words.
-import ../../share/limits { Limit }
-import ../../share/plan
-import ../../share/ratings { Intensity, Kind, example }
-import ../../share/show { Effect, Landmark }
-import ../../share/show_time { clock }
+import ./limits { Limit }
+import ./plan
+import ./ratings { Intensity, Kind, example }
+import ./show { Effect, Landmark }
+import ./show_time { clock }
 
 pub const notice_choices: List<Int> = [10, 20, 30, 45, 60, 90, 120, 180, 300]
 
