@@ -14,6 +14,7 @@ pub table How       | label: Str                       | is_risky: Bool {
   landmark_moved    | "Visible moment's times changed" | true
   landmark_reworded | "Visible moment reworded"        | true
   landmark_hidden   | "Moment hidden by a blackout"    | true
+  acts_changed      | "Different number of acts"       | true
   effect_removed    | "Effect removed"                 | false
   effect_gentler    | "Gentler effect"                 | false
   effect_shorter    | "Shorter effect"                 | false
@@ -112,11 +113,22 @@ fn removals(published: Show, current: Show) -> List<Change> {
 }
 
 fn of_details(was: Details, now: Details) -> List<Change> {
-  [
+  var found: List<Change> = [
+    Change { how: :acts_changed, what: "Acts", was: "{was.act_count()}", now: "{now.act_count()}" },
     detail("Title", quoted(was.title), quoted(now.title)),
     detail("What it's about", quoted(was.synopsis), quoted(now.synopsis)),
-    detail("Running time", "{was.minutes} min", "{now.minutes} min"),
-  ].filter(it => it.was != it.now)
+  ]
+
+  for before in was.acts() {
+    after = now.act(before.number) else break
+    name = if after.is_the_only_one() { "Running time" } else { "Act {after.number}" }
+    found.push(detail(name, "{before.minutes} min", "{after.minutes} min"))
+    if (before.interval_after, after.interval_after) is (some(usual), some(changed)) {
+      found.push(detail("Interval {after.number}", "{usual} min", "{changed} min"))
+    }
+  }
+
+  found.filter(it => it.was != it.now)
 }
 
 fn detail(what: Str, was: Str, now: Str) -> Change {

@@ -1,3 +1,4 @@
+import ./show { LaterAct }
 import ./sketches { CueSketch, darkened, effect, landmark, show_of, sketched }
 import ./staleness { is_out_of_date }
 
@@ -22,6 +23,9 @@ test "a change that could make a warning wrong puts the guide out of date" {
   check(:landmark_reworded, true, show => show.landmarks[0].what = "cap")
   check(:landmark_moved, true, show => show.landmarks[0].timing.earliest = 9)
   check(:landmark_moved, true, show => show.landmarks[0].timing.latest = 21)
+  check(:acts_changed, true, show => show.details.later_acts = [
+    LaterAct { interval: 1, minutes: 1 },
+  ])
 }
 
 test "a change that leaves every warning true doesn't" {
@@ -136,4 +140,17 @@ test "each change has its old and new values" {
     "What it's about: “” > “Hats.”",
     "Running time: 10 min > 12 min",
   ]
+}
+
+test "whatever the details, only a different number of acts marks the guide, and no change is missed" (
+  was: Details,
+  other: Details,
+) {
+  for now in [other, Details { ..was, later_acts: other.later_acts }] {
+    (published, current) = (Show { details: was }, Show { details: now })
+    is_marked = now.later_acts.size != was.later_acts.size
+    expect is_out_of_date(published, current) == is_marked
+    expect between(published, current).any(it => it.how.is_risky) == is_marked
+    expect between(published, current).is_empty() == (now == was)
+  }
 }

@@ -166,7 +166,7 @@ pub fn make(show: Show, limits: Limits) -> Plan {
   Plan {
     announced,
     warnings,
-    calm: calm.stretches(troubling, limits.notice, show.details.running_time()),
+    calm: calm.stretches(troubling, limits.notice, show.details.minutes * 60),
   }
 }
 

@@ -10,7 +10,27 @@ pub type Paragraph = Text where it.char_count() <= 1_000, "Keep this to 1,000 ch
 
 pub type RunningMinutes = Int where 1 <= it <= 360, "Enter a running time of 1 to 360 minutes."
 
-pub data Details { title: Title, synopsis: Paragraph, minutes: RunningMinutes }
+pub type IntervalMinutes = Int where 1 <= it <= 60, "Enter an interval of 1 to 60 minutes."
+
+pub const most_acts = 5
+
+pub type ActNumber = Int where 1 <= it <= most_acts, "Choose one of the acts."
+
+// An act after the first, and the usual length of the interval that comes before it.
+pub data LaterAct { interval: IntervalMinutes, minutes: RunningMinutes }
+
+pub type LaterActs = List<LaterAct> where it.size < most_acts, "A show can have up to 5 acts."
+
+// `minutes` is the length of the first act, which every show has.
+pub data Details {
+  title: Title,
+  synopsis: Paragraph,
+  minutes: RunningMinutes,
+  later_acts: LaterActs = [],
+}
+
+// Any one of a show's acts. The last has no interval after it.
+pub data Act { key number: ActNumber, minutes: RunningMinutes, interval_after: IntervalMinutes? }
 
 pub type Description = Text
   where not it.is_blank() and it.char_count() <= 140, "Describe it in up to 140 characters."
@@ -39,7 +59,37 @@ pub data Show { details: Details, landmarks: List<Landmark> = [], effects: List<
 // The staff are sent all of it.
 pub Show is Json
 
-pub fn Details.running_time(self) -> Seconds { @minutes * 60 }
+pub fn Details.act_count(self) -> ActNumber { @later_acts.size + 1 }
+
+// Claims go by this, and not by the code's `Act`. It's none if there's no such act.
+pub spec fn Details.minutes_of(self, number: ActNumber) -> Int? {
+  if number == 1 { @minutes } else { @later_acts.get(number - 2)?.minutes }
+}
+
+pub fn Details.act(self, number: ActNumber) -> Act? {
+  claim result?.minutes == @minutes_of(number)
+  claim if result is some(act) {
+    act.number == number and act.interval_after == @later_acts.get(number - 1)?.interval
+  }
+
+  minutes = if number == 1 { @minutes } else { try @later_acts.get(number - 2)?.minutes }
+  Act { number, minutes, interval_after: @later_acts.get(number - 1)?.interval }
+}
+
+pub fn Details.acts(self) -> List<Act> {
+  claim result.size == @later_acts.size + 1
+  claim every i in 0..result.size { @act(i + 1) == result[i] }
+
+  List.filled_by(@act_count(), i => @act(i + 1) else panic("the acts are numbered from 1"))
+}
+
+// The intervals aren't counted.
+pub fn Details.total_minutes(self) -> Int { @minutes + @later_acts.sum(it => it.minutes) }
+
+pub fn Act.running_time(self) -> Seconds { @minutes * 60 }
+
+// Such an act is never named, since it's the whole show.
+pub fn Act.is_the_only_one(self) -> Bool { @number == 1 and @interval_after is none }
 
 pub fn Timing.includes(self, at: Seconds) -> Bool { @earliest <= at <= @latest }
 
@@ -56,6 +106,6 @@ pub fn Show.has_cues_in_running_time(self) -> Bool {
     == ((every it in @landmarks { it.timing.latest <= @details.minutes * 60 })
       and (every it in @effects { it.timing.latest <= @details.minutes * 60 }))
 
-  end = @details.running_time()
+  end = @details.minutes * 60
   @landmarks.all(it => it.timing.latest <= end) and @effects.all(it => it.timing.latest <= end)
 }

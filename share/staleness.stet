@@ -49,7 +49,7 @@ pub fn is_out_of_date(published: Show, current: Show) -> Bool {
   }
 
   // It's marked just when an effect or a published landmark is no longer as families were told, or
-  // that landmark has become hidden.
+  // that landmark has become hidden, or the number of acts is different.
   spec effects_hold = every actual in current.effects {
     any told in published.effects { is_as_told(actual, told) }
   }
@@ -61,12 +61,14 @@ pub fn is_out_of_date(published: Show, current: Show) -> Bool {
     }
   }
 
-  claim result == not (effects_hold and landmarks_hold)
+  spec acts_hold = current.details.later_acts.size == published.details.later_acts.size
+  claim result == not (effects_hold and landmarks_hold and acts_hold)
 
   // A guide that has just been published isn't marked.
   claim if published == current { not result }
 
-  not surprises(published, current).is_empty()
+  current.details.act_count() != published.details.act_count()
+    or not surprises(published, current).is_empty()
     or not published.landmarks.all(told => still_stands(told, published, current))
 }
 

@@ -2,7 +2,7 @@
 import ./limits { Limit }
 import ./plan
 import ./ratings { Intensity, Kind, example }
-import ./show { Effect, Landmark }
+import ./show { Details, Effect, Landmark }
 import ./show_time { clock }
 
 pub const notice_choices: List<Int> = [10, 20, 30, 45, 60, 90, 120, 180, 300]
@@ -25,6 +25,15 @@ pub fn wait(landmark: Landmark, effect: Effect) -> Text {
   shortest = length(plan.shortest_wait(landmark, effect), space: "\u{a0}")
   longest = length(plan.longest_wait(landmark, effect), space: "\u{a0}")
   if shortest == longest { shortest } else { "{shortest} to {longest}" }
+}
+
+pub fn running_time(details: Details) -> Text {
+  minutes = details.total_minutes().with_noun("minute", "minutes")
+  match details.act_count() {
+    1 => minutes
+    2 => "{minutes} in 2 acts, plus an interval"
+    acts => "{minutes} in {acts} acts, plus {acts - 1} intervals"
+  }
 }
 
 pub table limit(level: Limit) -> Str {

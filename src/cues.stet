@@ -17,7 +17,7 @@ fn checked_timing(show: Show, earliest: ShowTime, latest: ShowTime) -> Timing {
     fail calls.invalid("The latest time can't be before the earliest.", field: "latest")
   }
 
-  end = show.details.running_time()
+  end = show.details.minutes * 60
   if latest.seconds > end {
     fail calls.invalid("That's after the show ends, at {clock(end)}.", field: "latest")
   }

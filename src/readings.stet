@@ -8,15 +8,17 @@ import ./access
 import ./state { Fingerprint, Guide, Readings, State }
 
 // All that tells one edition from another.
-data Contents { landmarks: List<Landmark>, effects: List<Effect>, note: Paragraph }
+data Contents { landmarks: List<Landmark>, effects: List<Effect>, note: Paragraph, acts: Int = 1 }
 
-Contents is Json
+// So a guide of one act has the fingerprint that families saved before there were acts.
+Contents is Json { omits_defaults = true }
 
 pub fn fingerprint(guide: Guide) -> Fingerprint {
   contents = Contents {
     landmarks: guide.show.landmarks,
     effects: guide.show.effects,
     note: guide.note,
+    acts: guide.show.details.act_count(),
   }
 
   Fingerprint { digest: sha256.sha256(json.encode(contents)) }

@@ -155,7 +155,10 @@ fn guide_to(show: Show, note: Paragraph) -> Guide {
   Guide { show, note, published_at: Moment.epoch(), publisher_id: "cleo" }
 }
 
-test "a fingerprint changes just when a cue or the note does" (was: Guide, other: Guide) {
+test "a fingerprint changes just when a cue, the note or the number of acts does" (
+  was: Guide,
+  other: Guide,
+) {
   for now in [
     Guide { ..was, note: other.note },
     Guide { ..was, show: Show { ..was.show, landmarks: other.show.landmarks } },
@@ -165,7 +168,8 @@ test "a fingerprint changes just when a cue or the note does" (was: Guide, other
   }
 
   same_cues = Show { ..was.show, details: other.show.details }
-  expect fingerprint(Guide { ..other, show: same_cues, note: was.note }) == fingerprint(was)
+  expect (fingerprint(Guide { ..other, show: same_cues, note: was.note }) == fingerprint(was))
+    == (other.show.details.later_acts.size == was.show.details.later_acts.size)
 }
 
 // Fingerprints are saved. If this one changes, every family is told that every guide has.

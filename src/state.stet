@@ -18,7 +18,8 @@ pub data Guide { show: Show, note: Paragraph, published_at: Moment, publisher_id
 // A family sees and sets all of `child`, so anything that's only for the server goes beside it.
 pub data SavedChild { child: Child }
 
-// A hash of one edition's cues and note. It can outlive the edition, without keeping its words.
+// A hash of one edition's cues, note and number of acts. It can outlive the edition, without
+// keeping its words.
 pub data Fingerprint { digest: [u8; 32] }
 
 // The edition of each guide that an account last read. It's one row, since a row's key isn't

@@ -90,6 +90,13 @@ pub fn Theater.change_moment(self, what: Str, change: fn(edit LandmarkEntry)) {
   _ = @sam.send(Server.cues.change_landmark(@show_id, saved.id, edited))
 }
 
+pub fn Theater.change_details(self, change: fn(edit Details)) {
+  saved = @show().details
+  var details = copy saved
+  change(edit details)
+  _ = @sam.send(Server.shows.change_details(@show_id, Edit.of(saved, details)))
+}
+
 pub fn Theater.review(self) -> Review { @cleo.send(Server.publishing.review(@show_id)) }
 
 pub fn Theater.publish(self, note: Str = "") {

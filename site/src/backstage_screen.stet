@@ -1,5 +1,6 @@
 // The staff's list of shows.
 import icons { Icon }
+import ../../share/wording
 import ../../src/account
 import ../../src/shows { ListedShow }
 import ./layout { Empty, Shell }
@@ -42,7 +43,7 @@ view ShowTile(show: ListedShow) {
   <li class="card tile">
     <h2><a href="/backstage/{show.id}">{show.details.title}</a></h2>
     <p class="muted">
-      "{show.details.minutes.with_noun("minute", "minutes")} · "
+      "{wording.running_time(show.details)} · "
       "{show.effect_count.with_noun("effect", "effects")} · "
       {show.landmark_count.with_noun("moment", "moments")}
     </p>

@@ -20,7 +20,7 @@ view GuideScreen(id: Text, child: Text? = none) at "/shows/{id}" in Shell {
     <hgroup>
       <h1>{@details.title}</h1>
       <p>
-        "{@details.minutes.with_noun("minute", "minutes")} · Guide published {locale.date_time(@guide.published_at)}"
+        "{wording.running_time(@details)} · Guide published {locale.date_time(@guide.published_at)}"
       </p>
     </hgroup>
     <div class="row screen-only">

@@ -1,5 +1,6 @@
 // The shows that have a published guide.
 import icons { Icon }
+import ../../share/wording
 import ../../src/children
 import ../../src/guides { ListedGuide }
 import ./layout { Empty, Shell }
@@ -32,7 +33,7 @@ view GuideTile(guide: ListedGuide) {
   <li class="card tile">
     <h2><a href="/shows/{guide.id}">{guide.details.title}</a></h2>
     <p class="row muted">
-      <span>{guide.details.minutes.with_noun("minute", "minutes")}</span>
+      <span>{wording.running_time(guide.details)}</span>
       if guide.is_out_of_date { <span class="badge warning">"Guide is out of date"</span> }
       if guide.reading is :updated {
         <span class="badge primary">"Updated since you read it"</span>

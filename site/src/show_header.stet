@@ -5,6 +5,7 @@ import router
 import widgets/dialog
 import widgets/menus
 import ../../share/show { Show }
+import ../../share/wording
 import ../../src/publishing { Review, Status }
 import ../../src/shows
 import ./show_forms { DetailsDialog }
@@ -19,7 +20,14 @@ pub view ShowHeader(review: Review, may_edit: Bool) {
       <h1>{@details.title}</h1>
       <p class="row">
         <StatusBadge status={review.status}/>
-        <span>"{@details.minutes.with_noun("minute", "minutes")}, counted from curtain-up"</span>
+        <span>
+          {wording.running_time(@details)}
+          if @details.act_count() == 1 {
+            ", counted from curtain-up"
+          } else {
+            ". Each act is counted from its own curtain-up"
+          }
+        </span>
       </p>
     </hgroup>
     if may_edit { <ShowMenu id={@id} show={review.proposal.show}/> }

@@ -21,7 +21,7 @@ expect ticks(1) == [0, 1] and ticks(55) == [0, 10, 20, 30, 40, 50] and ticks(360
 
 // The drawing is hidden from screen readers, since the lists say all that it does.
 pub view Timeline(plan: Plan, details: Details) {
-  live end = details.running_time()
+  live end = details.minutes * 60
   live effects = plan.announced + plan.warnings.flat_map(it => it.effects)
 
   <div class="card timeline" aria-hidden="true">

@@ -1,0 +1,181 @@
+// A show in two acts. Act 1 is 40 minutes, the interval 15, and Act 2 is 30.
+import calls { Edit }
+import test_tabs { BrowserTab, css, wait }
+import server/scenarios { TestClient }
+import ../share/show { Details, LaterAct }
+import ./account { joined }
+import ./guides { FamilyGuide }
+import ./main { play }
+import ./people { invited }
+import ./readings
+import ./shows
+import ./theater { Theater }
+
+with scenarios
+with test_tabs
+
+const parade = Details {
+  title: "The Parade",
+  synopsis: "",
+  minutes: 40,
+  later_acts: [LaterAct { interval: 15, minutes: 30 }],
+}
+
+// Its guide is published.
+pub fn two_acts() -> Theater {
+  (sam, cleo) = (invited("sam", :stage_manager).0, invited("cleo", :coordinator).0)
+  theater = Theater { sam, cleo, show_id: sam.send(Server.shows.add(parade)) }
+  theater.publish()
+  theater
+}
+
+fn read(family: TestClient, theater: Theater) -> FamilyGuide {
+  family.send(Server.guides.one(theater.show_id, none))
+}
+
+// Ann has no child saved, so she's warned of everything with 30 seconds' notice.
+fn ann_who_has_read(theater: Theater) -> TestClient {
+  ann = joined("ann")
+  ann.send(Server.readings.open(theater.show_id, read(ann, theater).fingerprint))
+  ann
+}
+
+fn add_act(theater: Theater) {
+  theater.change_details(it => it.later_acts += [LaterAct { interval: 10, minutes: 20 }])
+}
+
+fn remove_act(theater: Theater) { theater.change_details(it => _ = it.later_acts.pop()) }
+
+// The coordinator's list, as "what: how: values".
+fn listed_changes(theater: Theater) -> List<Text> {
+  tab = theater.cleo.open_tab("/backstage/{theater.show_id}/guide")
+  (hows, values) = (tab.texts(css(".changes .badge")), tab.texts(css(".changes small")))
+  whats = tab.texts(css(".changes .what"))
+  List.filled_by(whats.size, i => "{whats[i]}: {hows[i]}: {values[i]}")
+}
+
+// ## Acts and their lengths
+
+fn open_details(theater: Theater) -> BrowserTab {
+  tab = theater.sam.open_tab("/backstage/{theater.show_id}")
+  tab.click("More")
+  tab.click("Edit details")
+  tab
+}
+
+test "a stage manager adds acts up to the fifth, changes their lengths, and removes the last" {
+  play(() => {
+    theater = Theater()
+    tab = open_details(theater)
+    expect not tab.has_text(css("dialog"), "Act 1")
+    for act in 2..=5 {
+      tab.click("Add an act")
+      tab.type("Interval {act - 1}, in minutes", "{act + 10}")
+      tab.type("Act {act}, in minutes", "{act + 20}")
+    }
+
+    expect tab.is_disabled("Add an act")
+    tab.type("Act 1, in minutes", "35")
+    tab.type("Interval 2, in minutes", "61")
+    tab.type("Act 3, in minutes", "361")
+    tab.click("Save")
+    expect tab.is_visible("Enter an interval of 1 to 60 minutes.")
+    expect tab.is_visible("Enter a running time of 1 to 360 minutes.")
+    tab.type("Interval 2, in minutes", "60")
+    tab.type("Act 3, in minutes", "360")
+    tab.click("Save")
+    expect theater.show().details.acts().map(it => (it.minutes, it.interval_after else 0))
+      == [(35, 12), (22, 60), (360, 14), (24, 15), (25, 0)]
+    expect tab.has_text(css("hgroup"), "466 minutes in 5 acts, plus 4 intervals")
+
+    tab.click("More")
+    tab.click("Edit details")
+    for act in reverse 2..=5 {
+      tab.click("Remove Act {act}")
+      wait(1s)
+    }
+
+    expect not tab.is_visible("Remove Act 1")
+    tab.click("Save")
+    expect tab.is_visible("35 minutes, counted from curtain-up")
+  })
+}
+
+test "the server refuses a sixth act, and any that a coordinator adds" {
+  play(() => {
+    theater = two_acts()
+    for count in [5, 6] {
+      acts = List.filled(count - 1, `{"interval":15,"minutes":30}`).join(",")
+      details = `{"title":"A play","synopsis":"","minutes":30,"later_acts":[` + acts + "]}"
+      adding = theater.sam.new_call(Server.shows.add(parade))
+      reply = scenarios.Call { ..adding, body: `{"details":` + details + "}" }.send()
+      expect reply.contains("A show can have up to 5 acts.") == (count == 6)
+    }
+
+    expect theater.sam.send(Server.shows.list()).map(it => it.details.act_count()) == [5, 2]
+    longer = Details { ..parade, later_acts: parade.later_acts + parade.later_acts }
+    expect theater.cleo.send(
+      Server.shows.change_details(theater.show_id, Edit.of(parade, longer))
+    ) fails e and e.kind is :forbidden
+  })
+}
+
+test "an empty third act marks the guide until it's removed, or published as a new edition" {
+  play(() => {
+    theater = two_acts()
+    ann = ann_who_has_read(theater)
+    add_act(theater)
+    expect read(ann, theater).caution?.reasons == some([:acts_changed])
+    expect read(ann, theater).details == parade
+    expect listed_changes(theater) == ["Acts: Different number of acts: From 2 to 3"]
+    remove_act(theater)
+    expect read(ann, theater).caution is none
+
+    add_act(theater)
+    theater.publish()
+    expect read(ann, theater).caution is none and read(ann, theater).reading is :updated
+    remove_act(theater)
+    expect read(ann, theater).caution is not none
+  })
+}
+
+test "a new title, synopsis or length neither marks the guide nor makes a new edition" {
+  play(() => {
+    theater = two_acts()
+    ann = ann_who_has_read(theater)
+    later_acts: List<LaterAct> = [LaterAct { interval: 60, minutes: 31 }]
+    theater.change_details(it => it = Details {
+      title: "Fair",
+      synopsis: "Fun",
+      minutes: 45,
+      later_acts,
+    })
+
+    expect read(ann, theater).caution is none
+    expect theater.review().changes.map(it => "{it.what}: {it.was else ""} > {it.now else ""}") == [
+      "Title: “The Parade” > “Fair”",
+      "What it's about: “” > “Fun”",
+      "Act 1: 40 min > 45 min",
+      "Interval 1: 15 min > 60 min",
+      "Act 2: 30 min > 31 min",
+    ]
+
+    theater.publish()
+    expect read(ann, theater).reading is :same
+    expect ann.open_tab("/").is_visible("76 minutes in 2 acts, plus an interval")
+  })
+}
+
+test "a form that's behind stops, and shows an act's length that was saved elsewhere" {
+  play(() => {
+    theater = two_acts()
+    tab = open_details(theater)
+    tab.type("Interval 1, in minutes", "20")
+    theater.change_details(it => it.later_acts[0].minutes = 47)
+    wait(2s)
+    tab.click("Save")
+    expect tab.has_text(css("form"), "That wasn't saved")
+    expect tab.has_text(css("form"), "an act of 40 min, an interval of 15 min, an act of 47 min")
+    expect theater.show().details.later_acts == [LaterAct { interval: 15, minutes: 47 }]
+  })
+}
