@@ -57,7 +57,7 @@ fn widened(timing: Timing, cue_id: Str, marks: [Mark]) -> Timing {
 // mark is skipped if its cue has been removed meanwhile.
 pub fn record(edit show: Show, marks: [Mark]) {
   claim has_run(old show, show, marks)
-  claim show.has_cues_in_running_time()
+  claim show.has_cues_in_their_acts()
 
   for edit it in show.landmarks { it.timing = widened(it.timing, it.id, marks) }
   for edit it in show.effects { it.timing = widened(it.timing, it.id, marks) }

@@ -37,11 +37,11 @@ pub type Description = Text
 
 pub type Length = Int where 1 <= it <= 3_600, "Enter a length of 1 to 3,600 seconds."
 
-// The earliest and the latest that a cue has been known to start.
+// The earliest and the latest that a cue has been known to start, from its act's curtain-up.
 pub data Timing { earliest: Seconds, latest: Seconds } where earliest <= latest
 
 // Something harmless that the audience will see, which the screens call a visible moment.
-pub data Landmark { key id: Text, what: Description, timing: Timing }
+pub data Landmark { key id: Text, what: Description, timing: Timing, act: ActNumber = 1 }
 
 // Something that may startle a child. It goes on for `length` seconds.
 pub data Effect {
@@ -51,7 +51,13 @@ pub data Effect {
   length: Length,
   kind: Kind,
   intensity: Intensity,
+  act: ActNumber = 1,
 }
+
+// A cue in the first act is written as it was before there were acts, since fingerprints and the
+// seat's steps are saved, and are made from this JSON.
+pub Landmark is Json { omits_defaults = true }
+pub Effect is Json { omits_defaults = true }
 
 // The cues are in the order that they were added.
 pub data Show { details: Details, landmarks: List<Landmark> = [], effects: List<Effect> = [] }
@@ -100,12 +106,31 @@ pub fn Timing.is_within(self, other: Timing) -> Bool {
 // The time by which the effect is sure to have finished.
 pub fn Effect.over_by(self) -> Int { @timing.latest + @length }
 
-pub fn Show.has_cues_in_running_time(self) -> Bool {
-  // The store's rule and the mutations both call this, so the claim pins it down by itself.
-  claim result
-    == ((every it in @landmarks { it.timing.latest <= @details.minutes * 60 })
-      and (every it in @effects { it.timing.latest <= @details.minutes * 60 }))
-
-  end = @details.minutes * 60
-  @landmarks.all(it => it.timing.latest <= end) and @effects.all(it => it.timing.latest <= end)
+pub fn Show.landmarks_in(self, act: ActNumber) -> List<Landmark> {
+  @landmarks.filter(it => it.act == act)
 }
+
+pub fn Show.effects_in(self, act: ActNumber) -> List<Effect> {
+  @effects.filter(it => it.act == act)
+}
+
+// Whether there's such an act, and it's still on at that time.
+pub spec fn Details.has_time(self, act: ActNumber, at: Int) -> Bool {
+  @minutes_of(act) is some(minutes) and at <= minutes * 60
+}
+
+// An act that has a cue after its end, or has cues though it isn't in the show.
+pub fn Show.overfull_act(self) -> ActNumber? {
+  // The store's rule and the mutations both call this, so the claim pins it down by itself.
+  claim (result is none)
+    == ((every it in @landmarks { @details.has_time(it.act, it.timing.latest) })
+      and (every it in @effects { @details.has_time(it.act, it.timing.latest) }))
+
+  starts = @landmarks.map(it => (it.act, it.timing.latest))
+    + @effects.map(it => (it.act, it.timing.latest))
+  starts.first_where(
+    ((number, latest)) => latest > (@details.act(number)?.running_time() else -1)
+  )?.0
+}
+
+pub fn Show.has_cues_in_their_acts(self) -> Bool { @overfull_act() is none }

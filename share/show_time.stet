@@ -1,6 +1,6 @@
-// Times in a show, which are counted in seconds from curtain-up.
+// Times in a show, which are counted in seconds from an act's curtain-up.
 
-// The longest show runs for six hours.
+// The longest act runs for six hours.
 pub type Seconds = Int where 0 <= it <= 21_600
 
 // A time as people write it, such as 12:30 or 1:02:30.

@@ -1,15 +1,25 @@
-// A show in two acts. Act 1 is 40 minutes, the interval 15, and Act 2 is 30.
+// A show in two acts. Act 1 is 40 minutes, the interval 15, and Act 2 is 30:
+//
+//     Act 1   2:00 to  2:10  moment  Lamp
+//             5:00 to  5:05  effect  Blackout  darkness, intense, 90 s
+//            38:00 to 38:20  moment  Flag
+//            39:00 to 39:30  effect  Fog       smoke, moderate, 120 s
+//     Act 2   3:00 to  3:10  effect  Drum      bang, strong, 5 s
+//             5:20 to  5:30  moment  Cat
+//             7:40 to  7:50  effect  Bang      bang, intense, 2 s
 import calls { Edit }
-import test_tabs { BrowserTab, css, wait }
+import tasks
+import test_tabs { BrowserTab, css, role, wait }
 import server/scenarios { TestClient }
 import ../share/show { Details, LaterAct }
 import ./account { joined }
+import ./cues
 import ./guides { FamilyGuide }
 import ./main { play }
 import ./people { invited }
 import ./readings
 import ./shows
-import ./theater { Theater }
+import ./theater { Theater, effect, moment }
 
 with scenarios
 with test_tabs
@@ -25,6 +35,13 @@ const parade = Details {
 pub fn two_acts() -> Theater {
   (sam, cleo) = (invited("sam", :stage_manager).0, invited("cleo", :coordinator).0)
   theater = Theater { sam, cleo, show_id: sam.send(Server.shows.add(parade)) }
+  theater.add_moment(moment("Cat", "5:20", "5:30", act: 2))
+  theater.add_moment(moment("Lamp", "2:00", "2:10"))
+  theater.add_moment(moment("Flag", "38:00", "38:20"))
+  theater.add_effect(effect("Bang", "7:40", "7:50", :bang, :intense, 2, act: 2))
+  theater.add_effect(effect("Blackout", "5:00", "5:05", :darkness, :intense, 90))
+  theater.add_effect(effect("Fog", "39:00", "39:30", :smoke, :moderate, 120))
+  theater.add_effect(effect("Drum", "3:00", "3:10", :bang, :strong, 5, act: 2))
   theater.publish()
   theater
 }
@@ -177,5 +194,84 @@ test "a form that's behind stops, and shows an act's length that was saved elsew
     expect tab.has_text(css("form"), "That wasn't saved")
     expect tab.has_text(css("form"), "an act of 40 min, an interval of 15 min, an act of 47 min")
     expect theater.show().details.later_acts == [LaterAct { interval: 15, minutes: 47 }]
+  })
+}
+
+// ## Cues
+
+test "a cue has to be within an act of the show, and moments differ across all of them" {
+  play(() => {
+    theater = two_acts()
+    expect theater.add_effect(effect("Gong", "30:00", "30:01", act: 2)) fails e
+      and e.message == "That's after Act 2 ends, at 30:00."
+    theater.add_effect(effect("Gong", "30:00", "30:01", act: 1))
+    expect theater.change_effect("Gong", it => it.act = 2) fails e
+      and e.message == "That's after Act 2 ends, at 30:00."
+    expect theater.add_moment(moment("Bow", "0:00", "0:00", act: 3)) fails e
+      and e.message == "The show has no Act 3."
+    expect theater.add_moment(moment("lamp!", "1:00", "1:00", act: 2)) fails e
+      and e.message.starts_with("Another moment is described that way")
+  })
+}
+
+test "an act can't be cut short of its cues, or removed while it has any" {
+  play(() => {
+    theater = two_acts()
+    tab = open_details(theater)
+    tab.type("Act 2, in minutes", "7")
+    tab.click("Save")
+    expect tab.texts(css(".field-row .field-error"))
+      == ["Some cues come later than that. Move or remove them first."]
+    tab.type("Act 2, in minutes", "8")
+    tab.click("Save")
+    expect theater.show().details.later_acts[0].minutes == 8
+
+    expect remove_act(theater) fails e
+      and e.message == "Act 2 still has cues. Move or remove them first."
+    for what in ["Drum", "Bang"] { theater.change_effect(what, it => it.act = 1) }
+    expect remove_act(theater) fails _
+    theater.change_moment("Cat", it => it.act = 1)
+    remove_act(theater)
+  })
+}
+
+test "if an act is removed just as a cue is added to it, only one of them goes through" {
+  play(() => {
+    theater = two_acts()
+    add_act(theater)
+    removing = Server.shows.change_details(theater.show_id, Edit.of(theater.show().details, parade))
+    adding = Server.cues.add_effect(theater.show_id, effect("Gong", "1:00", "1:00", act: 3))
+    simulate(only: [], () => {
+      _ = tasks.map_index(2, i => {
+        if i == 0 { theater.sam.post_call(removing) } else { theater.sam.post_call(adding) }
+      })
+    })
+
+    expect [(2, 4), (3, 5)].has((theater.show().details.act_count(), theater.show().effects.size))
+  })
+}
+
+fn column(tab: BrowserTab, number: Int) -> List<Text> {
+  tab.texts(css("tbody td:nth-child({number})"))
+}
+
+test "the cue sheet goes act by act, and a cue's act is chosen when it's added, and can be changed" {
+  play(() => {
+    theater = two_acts()
+    tab = theater.sam.open_tab("/backstage/{theater.show_id}")
+    tab.click("Add a moment")
+    tab.type("What the audience sees", "Owl")
+    tab.type("Earliest start", "4:00")
+    tab.type("Latest start", "4:00")
+    tab.click("Save")
+    expect theater.show().landmarks.size == 3
+    tab.type(role(:field, "Act"), "Act 2")
+    tab.click("Save")
+    tab.click("Edit Bang")
+    tab.type(role(:field, "Act"), "Act 1")
+    tab.click("Save")
+    expect column(tab, 1) == ["Lamp", "Blackout", "Bang", "Flag", "Fog", "Drum", "Owl", "Cat"]
+    expect column(tab, 2) == List.filled(5, Text("Act 1")) + List.filled(3, Text("Act 2"))
+    expect column(tab, 3)[2] == "7:40–7:50"
   })
 }

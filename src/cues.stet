@@ -4,7 +4,7 @@ import unicode
 import server/backend { Tx, User }
 import ../share/entries { EffectEntry, LandmarkEntry }
 import ../share/rehearsal { Mark }
-import ../share/show { Effect, Landmark, Show, Timing }
+import ../share/show { ActNumber, Effect, Landmark, Show, Timing }
 import ../share/show_time { ShowTime, clock }
 import ./access
 import ./edits
@@ -12,14 +12,17 @@ import ./state { State }
 
 const cue_is_gone = "Someone has removed that cue."
 
-fn checked_timing(show: Show, earliest: ShowTime, latest: ShowTime) -> Timing {
+fn checked_timing(show: Show, number: ActNumber, earliest: ShowTime, latest: ShowTime) -> Timing {
   if latest.seconds < earliest.seconds {
     fail calls.invalid("The latest time can't be before the earliest.", field: "latest")
   }
 
-  end = show.details.minutes * 60
+  act = show.details.act(number)
+    else fail calls.invalid("The show has no Act {number}.", field: "act")
+  end = act.running_time()
   if latest.seconds > end {
-    fail calls.invalid("That's after the show ends, at {clock(end)}.", field: "latest")
+    name: Text = if act.is_the_only_one() { "the show" } else { "Act {number}" }
+    fail calls.invalid("That's after {name} ends, at {clock(end)}.", field: "latest")
   }
 
   Timing { earliest: earliest.seconds, latest: latest.seconds }
@@ -47,7 +50,8 @@ fn checked_landmark(show: Show, id: Str, entry: LandmarkEntry) -> Landmark {
     fail calls.invalid(message, field: "what")
   }
 
-  Landmark { id, what: entry.what, timing: checked_timing(show, entry.earliest, entry.latest) }
+  LandmarkEntry { what, act, earliest, latest } = entry
+  Landmark { id, what, act, timing: checked_timing(show, act, earliest, latest) }
 }
 
 export mutation add_landmark(
@@ -116,8 +120,16 @@ export mutation remove_landmark(user: User, edit db: State, show_id: Text, seen:
 // ## Effects
 
 fn checked_effect(show: Show, id: Str, entry: EffectEntry) -> Effect {
-  EffectEntry { what, earliest, latest, length, kind, intensity } = entry
-  Effect { id, what, timing: checked_timing(show, earliest, latest), length, kind, intensity }
+  EffectEntry { what, act, earliest, latest, length, kind, intensity } = entry
+  Effect {
+    id,
+    what,
+    act,
+    timing: checked_timing(show, act, earliest, latest),
+    length,
+    kind,
+    intensity,
+  }
 }
 
 export mutation add_effect(
@@ -127,11 +139,12 @@ export mutation add_effect(
   show_id: Text,
   entry: EffectEntry,
 ) {
-  // A stage manager can always report an effect that's within the show.
+  // A stage manager can always report an effect that's within its act.
   claim succeeds
     == (access.keeps_cues(user)
       and (old db).shows.row(show_id) is some(show)
-      and entry.earliest.seconds <= entry.latest.seconds <= show.details.minutes * 60)
+      and entry.earliest.seconds <= entry.latest.seconds
+      and show.details.has_time(entry.act, entry.latest.seconds))
 
   // It's saved as it was typed, and no other cue changes.
   claim if succeeds { edits.touches_only(old db, db, show_id, :effects) }

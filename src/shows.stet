@@ -57,11 +57,13 @@ export mutation change_details(
 
   var show = access.show(db, user, id, :edit_cues)
   show.details = change.over(show.details)
-  if not show.has_cues_in_running_time() {
-    fail calls.invalid(
-      "Some cues come later than that. Move or remove them first.",
-      field: "minutes",
-    )
+  if show.overfull_act() is some(act) {
+    if act > show.details.act_count() {
+      fail calls.invalid("Act {act} still has cues. Move or remove them first.")
+    }
+
+    field: Text = if act == 1 { "minutes" } else { "later_acts[{act - 2}].minutes" }
+    fail calls.invalid("Some cues come later than that. Move or remove them first.", field: field)
   }
 
   db.shows.put(id, show)

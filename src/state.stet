@@ -104,10 +104,10 @@ pub State is saved_state.Stored {
   fn invariants(before: State, after: State, edit checks: saved_state.Checks) {
     // At a start every row counts as new, so there's never an old one that doesn't fit.
     cues_fit = after.shows.all_changes(before.shows, (_, was, show) => {
-      show?.has_cues_in_running_time() != false or was?.has_cues_in_running_time() == false
+      show?.has_cues_in_their_acts() != false or was?.has_cues_in_their_acts() == false
     })
 
-    kept_cues_fit = checks.keeps_rule("every cue is within its show's running time", cues_fit)
+    kept_cues_fit = checks.keeps_rule("every cue is within its act", cues_fit)
     proved require kept_cues_fit
 
     // A guide with no show could never be marked as out of date.

@@ -1,7 +1,7 @@
 // These tests break each rule in `State.rules` on purpose. The mutations never do, so nothing else
 // would notice if a rule were weakened or removed.
 import ../share/limits { Limits }
-import ../share/show { Details, Landmark, Timing }
+import ../share/show { Details, Landmark, LaterAct, Timing }
 
 const play = Show { details: Details { title: "The Storm", synopsis: "", minutes: 30 } }
 
@@ -32,14 +32,20 @@ test "only a stage manager changes a show" {
   expect is_allowed(role, db => db.shows.remove("storm")) == may
 }
 
-fn with_bow_at(latest: Int) -> Show {
-  bow = Landmark { id: "bow", what: "The cast bows", timing: Timing { earliest: 0, latest } }
+fn with_bow_at(latest: Int, act: Int = 1) -> Show {
+  bow = Landmark { id: "bow", what: "The cast bows", timing: Timing { earliest: 0, latest }, act }
   Show { ..play, landmarks: [bow] }
 }
 
-test "every cue is within its show's running time" {
+test "every cue is within its act" {
   expect is_allowed(:stage_manager, db => db.shows.put("storm", with_bow_at(1_800)))
   expect not is_allowed(:stage_manager, db => db.shows.put("storm", with_bow_at(1_801)))
+  expect not is_allowed(:stage_manager, db => db.shows.put("storm", with_bow_at(0, act: 2)))
+  for latest in [600, 601] {
+    var show = with_bow_at(latest, act: 2)
+    show.details.later_acts = [LaterAct { interval: 15, minutes: 10 }]
+    expect is_allowed(:stage_manager, db => db.shows.put("storm", show)) == (latest == 600)
+  }
 }
 
 test "only their own family changes a child's limits" {

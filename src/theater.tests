@@ -25,8 +25,8 @@ pub data Theater { sam: TestClient, cleo: TestClient, show_id: Text }
 
 pub fn at(time: Str) -> ShowTime { ShowTime.read(time) else panic("that isn't a time") }
 
-pub fn moment(what: Str, earliest: Str, latest: Str) -> LandmarkEntry {
-  LandmarkEntry { what, earliest: at(earliest), latest: at(latest) }
+pub fn moment(what: Str, earliest: Str, latest: Str, act: Int = 1) -> LandmarkEntry {
+  LandmarkEntry { what, act, earliest: at(earliest), latest: at(latest) }
 }
 
 pub fn effect(
@@ -36,8 +36,9 @@ pub fn effect(
   kind: Kind = :bang,
   intensity: Intensity = :strong,
   length: Int = 1,
+  act: Int = 1,
 ) -> EffectEntry {
-  EffectEntry { what, earliest: at(earliest), latest: at(latest), length, kind, intensity }
+  EffectEntry { what, act, earliest: at(earliest), latest: at(latest), length, kind, intensity }
 }
 
 pub fn Theater.new() -> Theater {

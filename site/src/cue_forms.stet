@@ -3,13 +3,14 @@ import editing { Draft }
 import widgets/dialog { AlertDialog }
 import ../../share/entries { EffectEntry, LandmarkEntry }
 import ../../share/ratings { Intensity, Kind }
-import ../../share/show { Effect, Landmark }
+import ../../share/show { ActNumber, Effect, Landmark }
 import ../../share/show_time { ShowTime }
 import ../../src/cues
 import ./layout { Field }
 
-pub view LandmarkDialog(show_id: Text, landmark: Landmark?, on.close) {
+pub view LandmarkDialog(show_id: Text, act_count: ActNumber, landmark: Landmark?, on.close) {
   var draft = Draft.of(landmark.map(it => LandmarkEntry(it)))
+    .preset((edit new) => if landmark is none and act_count == 1 { new.act.set(1) })
 
   <AlertDialog aria-label="Visible moment" on.close={on.close()}>
     <form
@@ -36,6 +37,7 @@ pub view LandmarkDialog(show_id: Text, landmark: Landmark?, on.close) {
         required
         autofocus
       />
+      <ActField act={edit @draft.act} act_count={act_count}/>
       <div class="field-row">
         <TimingFields earliest={edit @draft.earliest} latest={edit @draft.latest}/>
       </div>
@@ -44,8 +46,9 @@ pub view LandmarkDialog(show_id: Text, landmark: Landmark?, on.close) {
   </AlertDialog>
 }
 
-pub view EffectDialog(show_id: Text, effect: Effect?, on.close) {
+pub view EffectDialog(show_id: Text, act_count: ActNumber, effect: Effect?, on.close) {
   var draft = Draft.of(effect.map(it => EffectEntry(it)))
+    .preset((edit new) => if effect is none and act_count == 1 { new.act.set(1) })
 
   <AlertDialog aria-label="Effect" on.close={on.close()}>
     <form
@@ -73,6 +76,7 @@ pub view EffectDialog(show_id: Text, effect: Effect?, on.close) {
         autofocus
       />
       <RatingFields kind={edit @draft.kind} intensity={edit @draft.intensity}/>
+      <ActField act={edit @draft.act} act_count={act_count}/>
       <div class="field-row">
         <TimingFields earliest={edit @draft.earliest} latest={edit @draft.latest}/>
         <Field label="Seconds it lasts" value={edit @draft.length} inputmode="numeric" required/>
@@ -80,6 +84,23 @@ pub view EffectDialog(show_id: Text, effect: Effect?, on.close) {
       <Buttons on.cancel={on.close()}/>
     </form>
   </AlertDialog>
+}
+
+// With several acts it has no default, so that a cue can't go in the wrong one by oversight.
+view ActField(edit act: Draft<ActNumber>, act_count: ActNumber) {
+  // The act that was chosen may have just been removed.
+  if act_count > 1 or @act.value() != 1 {
+    <div>
+      <label>
+        "Act"
+        <select value={edit @act} required>
+          <option value="">"Choose…"</option>
+          for number in 1..=act_count key number { <option value={number}>"Act {number}"</option> }
+        </select>
+      </label>
+      <small class="muted">"Its times count from that act's curtain-up."</small>
+    </div>
+  }
 }
 
 view TimingFields(edit earliest: Draft<ShowTime>, edit latest: Draft<ShowTime>) {

@@ -30,30 +30,49 @@ view CueSheetScreen(id: Text) at "/backstage/{id}" in Shell {
 }
 
 view CueEditor(show_id: Text, show: Show, editing: Editing, on.close) {
+  live acts = show.details.act_count()
+
   match editing {
     :nothing => {}
-    :new_landmark => <LandmarkDialog show_id={show_id} landmark={none} on.close={on.close()}/>
-    :new_effect => <EffectDialog show_id={show_id} effect={none} on.close={on.close()}/>
+    :new_landmark => <LandmarkDialog
+      show_id={show_id}
+      act_count={@acts}
+      landmark={none}
+      on.close={on.close()}
+    />
+    :new_effect => <EffectDialog
+      show_id={show_id}
+      act_count={@acts}
+      effect={none}
+      on.close={on.close()}
+    />
     :cue(id) => {
       for landmark in show.landmarks if landmark.id == id {
-        <LandmarkDialog show_id={show_id} landmark={landmark} on.close={on.close()}/>
+        <LandmarkDialog
+          show_id={show_id}
+          act_count={@acts}
+          landmark={landmark}
+          on.close={on.close()}
+        />
       }
       for effect in show.effects if effect.id == id {
-        <EffectDialog show_id={show_id} effect={effect} on.close={on.close()}/>
+        <EffectDialog show_id={show_id} act_count={@acts} effect={effect} on.close={on.close()}/>
       }
     }
   }
 }
 
 view CueTable(show_id: Text, show: Show, may_edit: Bool, on.edit: Editing) {
+  live has_acts = show.details.act_count() > 1
   live columns = [
     data_table.column("what", "Cue", cell_class: "wrap"),
-    data_table.column("timing.earliest", "Starts", searchable: false),
+    data_table.column("act", "Act", filter: true),
+    data_table.column("start", "Starts", searchable: false),
     data_table.column("kind", "Kind", filter: true),
     data_table.column("level", "Intensity", searchable: false),
     data_table.column("length", "Lasts", has_data: false),
     data_table.actions_column("Actions", width: 96),
-  ]
+  ].filter(it => @has_acts or it.field != "act")
 
   live rows = cue_rows.in_running_order(show)
   var query = Query { page_size: 100 }
@@ -62,7 +81,7 @@ view CueTable(show_id: Text, show: Show, may_edit: Bool, on.edit: Editing) {
     row => row.id,
     @columns,
     @query,
-    default_sort: "timing.earliest",
+    default_sort: "start",
     on.query: @query = value,
   )
 
@@ -98,7 +117,8 @@ view CueCell(show_id: Text, show: Show, row: CueRow, field: Str, may_edit: Bool,
 
   match (field, @effect) {
     ("what", _) => "{row.what}"
-    ("timing.earliest", _) => "{wording.between(row.timing.earliest, row.timing.latest)}"
+    ("act", _) => "{row.act}"
+    ("start", _) => "{wording.between(row.timing.earliest, row.timing.latest)}"
     ("kind", some(it)) => <KindLabel kind={it.kind}/>
     ("kind", none) => <span class="moment"><Icon name={icons.eye}/>{row.kind}</span>
     ("level", some(it)) => <IntensityLabel intensity={it.intensity}/>
