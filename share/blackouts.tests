@@ -1,4 +1,4 @@
-import ./sketches { CueSketch, darkened, effect, landmark, show_of, sketched }
+import ./sketches { CueSketch, darkened, effect, in_acts, landmark, show_of, sketched }
 
 // Whether the lights are out for the landmark, at each pair of recorded times.
 fn darkness_at_each_timing(seen: Landmark, dark: Effect) -> List<Bool> {
@@ -39,4 +39,15 @@ test "two blackouts that only cover a moment between them don't hide it" {
     InTheDark { landmark: owl, blackout: first, is_hidden: false },
     InTheDark { landmark: cat, blackout: first, is_hidden: false },
   ]
+}
+
+test "a blackout neither hides nor may hide a moment in another act" (
+  cues: List<CueSketch>,
+  blackouts: List<CueSketch>,
+) {
+  (moments, dark) = (show_of(sketched(cues).landmarks, []), darkened(show_of([], []), blackouts))
+  for show in [in_acts([copy moments, copy dark]), in_acts([dark, moments])] {
+    expect in_the_dark(show).is_empty()
+    expect show.landmarks.all(it => not is_hidden(it, show.effects))
+  }
 }

@@ -23,6 +23,8 @@ test "a change that could make a warning wrong puts the guide out of date" {
   check(:landmark_reworded, true, show => show.landmarks[0].what = "cap")
   check(:landmark_moved, true, show => show.landmarks[0].timing.earliest = 9)
   check(:landmark_moved, true, show => show.landmarks[0].timing.latest = 21)
+  check(:effect_other_act, true, show => show.effects[0].act = 2)
+  check(:landmark_other_act, true, show => show.landmarks[0].act = 2)
   check(:acts_changed, true, show => show.details.later_acts = [
     LaterAct { interval: 1, minutes: 1 },
   ])
@@ -94,10 +96,12 @@ test "one change to an effect never hides another" (was: Effect, other: Effect) 
     Effect { ..was, timing: now.timing },
     Effect { ..was, length: now.length },
     Effect { ..was, kind: now.kind },
+    Effect { ..was, act: now.act },
     Effect { ..was, intensity: now.intensity },
   ]
 
-  expect in_order(of_effect(was, now)) == in_order(one_at_a_time.flat_map(it => of_effect(was, it)))
+  expect in_order(of_effect(was, now, false))
+    == in_order(one_at_a_time.flat_map(it => of_effect(was, it, false)))
 }
 
 fn in_order(found: [Change]) -> List<(How, Text?, Text?)> {

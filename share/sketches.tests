@@ -1,6 +1,6 @@
 // Short ways to write a show in a test. Times are in seconds, and a cue's words are also its id.
 import ./ratings { Intensity, Kind }
-import ./show { Details, Effect, Landmark, Show, Timing }
+import ./show { Details, Effect, Landmark, LaterAct, Show, Timing }
 
 pub fn landmark(what: Str, earliest: Int, latest: Int) -> Landmark {
   Landmark { id: what, what, timing: Timing { earliest, latest } }
@@ -51,6 +51,22 @@ pub fn darkened(take show: Show, blackouts: [CueSketch]) -> Show {
     show.effects.push(
       effect("dark {i}", earliest, latest, :darkness, :intense, cue.length * 10 + 10)
     )
+  }
+
+  show
+}
+
+// Makes each of these sketches an act of one show, with a minute's interval between them.
+pub fn in_acts(acts: [Show]) -> Show {
+  var show = show_of([], [])
+  for i, part in acts {
+    act = i + 1
+    if act > 1 {
+      show.details.later_acts += [LaterAct { interval: 1, minutes: 10 }]
+    }
+
+    show.landmarks += part.landmarks.map(it => Landmark { ..it, id: "{act}.{it.id}", act })
+    show.effects += part.effects.map(it => Effect { ..it, id: "{act}.{it.id}", act })
   }
 
   show

@@ -10,6 +10,7 @@ import ./show { Effect, Landmark, Show }
 fn prepares_for(told: Effect, actual: Effect) -> Bool {
   actual.id == told.id
     and actual.what == told.what
+    and actual.act == told.act
     and actual.kind == told.kind
     and actual.intensity.level <= told.intensity.level
     and actual.length <= told.length
@@ -18,7 +19,10 @@ fn prepares_for(told: Effect, actual: Effect) -> Bool {
 
 // Whether a family that's watching for `told` will see `actual`, and in time.
 fn stands_for(told: Landmark, actual: Landmark) -> Bool {
-  actual.id == told.id and actual.what == told.what and actual.timing.is_within(told.timing)
+  actual.id == told.id
+    and actual.what == told.what
+    and actual.act == told.act
+    and actual.timing.is_within(told.timing)
 }
 
 // Whether a published landmark is still as families were told. If it was already hidden then, no
@@ -39,10 +43,13 @@ pub fn surprises(published: Show, current: Show) -> List<Effect> {
 }
 
 pub fn is_out_of_date(published: Show, current: Show) -> Bool {
-  // An effect that's been added, or is stronger than it was published, is always noticed.
+  // An effect that's been added, has changed acts or is stronger than it was published, is always
+  // noticed.
   claim every actual in current.effects {
     if (every told in published.effects {
-      told.id != actual.id or told.intensity.level < actual.intensity.level
+      told.id != actual.id
+        or told.act != actual.act
+        or told.intensity.level < actual.intensity.level
     }) {
       result
     }
@@ -75,7 +82,7 @@ pub fn is_out_of_date(published: Show, current: Show) -> Bool {
 // Whether the real effect is the one that a child was told of, and is no worse. The claims say this
 // for themselves, so that a slip in `prepares_for` can't change them too.
 spec fn is_as_told(actual: Effect, told: Effect) -> Bool {
-  (actual.id, actual.what, actual.kind) == (told.id, told.what, told.kind)
+  (actual.id, actual.what, actual.act, actual.kind) == (told.id, told.what, told.act, told.kind)
     and Int(actual.intensity) <= Int(told.intensity)
     and actual.length <= told.length
     and told.timing.earliest <= actual.timing.earliest
@@ -83,7 +90,7 @@ spec fn is_as_told(actual: Effect, told: Effect) -> Bool {
 }
 
 spec fn is_seen_as_told(seen: Landmark, told: Landmark) -> Bool {
-  (seen.id, seen.what) == (told.id, told.what)
+  (seen.id, seen.what, seen.act) == (told.id, told.what, told.act)
     and told.timing.earliest <= seen.timing.earliest
     and seen.timing.latest <= told.timing.latest
 }

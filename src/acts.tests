@@ -14,7 +14,7 @@ import server/scenarios { TestClient }
 import ../share/show { Details, LaterAct }
 import ./account { joined }
 import ./cues
-import ./guides { FamilyGuide }
+import ./guides { Caution, FamilyGuide }
 import ./main { play }
 import ./people { invited }
 import ./readings
@@ -273,5 +273,60 @@ test "the cue sheet goes act by act, and a cue's act is chosen when it's added, 
     expect column(tab, 1) == ["Lamp", "Blackout", "Bang", "Flag", "Fog", "Drum", "Owl", "Cat"]
     expect column(tab, 2) == List.filled(5, Text("Act 1")) + List.filled(3, Text("Act 2"))
     expect column(tab, 3)[2] == "7:40–7:50"
+  })
+}
+
+// ## Changes
+
+test "moving an effect to another act marks the guide, until it's moved back or published" {
+  play(() => {
+    theater = two_acts()
+    ann = ann_who_has_read(theater)
+    theater.change_effect("Bang", it => it.act = 1)
+    expect read(ann, theater).caution
+      == Caution { reasons: [:effect_other_act], surprises_above_limits: 1 }
+    expect listed_changes(theater) == ["Bang: Effect moved to another act: From Act 2 to Act 1"]
+
+    theater.change_effect("Bang", it => it.act = 2)
+    expect read(ann, theater).caution is none
+    theater.publish()
+    expect read(ann, theater).reading is :same
+
+    theater.change_effect("Bang", it => it.act = 1)
+    theater.publish()
+    tab = ann.open_tab("/shows/{theater.show_id}")
+    expect tab.is_visible("Updated since you read it") and read(ann, theater).caution is none
+  })
+}
+
+test "so does moving a moment, and the list says if a blackout hides it there" {
+  play(() => {
+    theater = two_acts()
+    ann = ann_who_has_read(theater)
+    theater.change_moment("Cat", it => it = moment("Cat", "5:20", "5:31", act: 1))
+    expect listed_changes(theater) == [
+      "Cat: Visible moment's times changed: From 5:20–5:30 in Act 2 to 5:20–5:31 in Act 1",
+      "Cat: Moment moved to another act: From Act 2 to Act 1",
+      "Cat: Moment hidden by a blackout: From in sight to hidden by “Blackout”",
+    ]
+
+    theater.change_moment("Cat", it => it = moment("Cat", "5:20", "5:30", act: 2))
+    theater.change_moment("Lamp", it => it.act = 2)
+    expect read(ann, theater).caution
+      == Caution { reasons: [:landmark_other_act], surprises_above_limits: 0 }
+    theater.publish()
+    expect read(ann, theater).reading is :updated
+  })
+}
+
+test "the coordinator is given an effect's old and new lengths, and a family neither" {
+  play(() => {
+    theater = two_acts()
+    theater.change_effect("Bang", it => it.length = 10)
+    expect listed_changes(theater) == ["Bang: Longer effect: From 2 sec to 10 sec"]
+    ann = joined("ann")
+    expect read(ann, theater).caution
+      == Caution { reasons: [:effect_longer], surprises_above_limits: 1 }
+    expect not ann.open_tab("/shows/{theater.show_id}").has_text(css("main"), "Lasts 10 sec")
   })
 }
