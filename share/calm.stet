@@ -1,4 +1,4 @@
-// Finds the stretches of a show in which a child has nothing to be ready for.
+// Finds the stretches of an act in which a child has nothing to be ready for.
 import ./limits { Notice }
 import ./show { Effect }
 import ./show_time { Seconds }

@@ -1,14 +1,15 @@
-// Turns a show's cues into warnings for one child.
+// Turns a show's cues into warnings for one child, act by act.
 import json { Json }
 import ./blackouts { can_be_seen }
 import ./calm { Stretch }
 import ./limits { Limits, Notice }
-import ./show { Effect, Landmark, Show }
+import ./show { Act, Effect, Landmark, Show }
+import ./show_time { Seconds }
 
 // When the family sees the landmark, these effects are on their way.
 pub data Warning { landmark: Landmark, effects: List<Effect> }
 
-// Each list is in running order.
+// What a child is told of one act. Each list is in running order.
 pub data Plan {
   announced: List<Effect>,  // No landmark can be seen early enough, so they're told beforehand.
   warnings: List<Warning>,
@@ -16,6 +17,8 @@ pub data Plan {
 }
 
 pub Plan is Json
+
+pub data ActPlan { act: Act, plan: Plan }
 
 // The wait if the landmark comes at its latest, and the effect at its earliest.
 pub fn shortest_wait(landmark: Landmark, effect: Effect) -> Int {
@@ -57,31 +60,46 @@ pub spec fn Plan.mentions(self, effect: Effect) -> Bool {
 // Each effect that the plan tells of, as often as it does.
 pub spec fn Plan.told(self) -> [Effect] { @announced + effects_of(@warnings) }
 
-pub fn make(show: Show, limits: Limits) -> Plan {
+pub fn Plan.effects(self) -> List<Effect> {
+  claim result == @told()
+
+  @announced + @warnings.flat_map(it => it.effects)
+}
+
+pub fn by_act(show: Show, limits: Limits) -> List<ActPlan> {
+  show.details.acts().map(act => ActPlan { act, plan: for_act(show, act, limits) })
+}
+
+pub fn for_act(show: Show, act: Act, limits: Limits) -> Plan {
+  make(show.landmarks_in(act.number), show.effects_in(act.number), act.running_time(), limits)
+}
+
+// It's given just one act's cues, so nothing in a plan can depend on how long an interval runs.
+fn make(landmarks: [Landmark], effects: [Effect], end: Seconds, limits: Limits) -> Plan {
   claim terminates
   claim never panics
 
   // The child is told of every effect that's above their limits, and of no other.
-  claim every effect in show.effects { result.mentions(effect) == limits.are_exceeded_by(effect) }
+  claim every effect in effects { result.mentions(effect) == limits.are_exceeded_by(effect) }
 
-  // Each is told just once, and nothing is told that isn't in the show.
-  claim is_permutation(result.told(), show.effects.filter(it => limits.are_exceeded_by(it)))
+  // Each is told just once, and nothing is told that isn't in the act.
+  claim is_permutation(result.told(), effects.filter(it => limits.are_exceeded_by(it)))
 
   // Nobody is put on guard for nothing.
   claim every warning in result.warnings { not warning.effects.is_empty() }
 
-  // A warning names a landmark of this show, and gives full notice under the tightest timing.
+  // A warning names a landmark of this act, and gives full notice under the tightest timing.
   claim every warning in result.warnings {
-    show.landmarks.has(warning.landmark) and every effect in warning.effects {
+    landmarks.has(warning.landmark) and every effect in warning.effects {
       warning.landmark.timing.latest + limits.notice <= effect.timing.earliest
     }
   }
 
   // It isn't hidden by a blackout, whatever the child's limit for darkness.
-  claim every warning in result.warnings { can_be_seen(warning.landmark, show.effects) }
+  claim every warning in result.warnings { can_be_seen(warning.landmark, effects) }
 
   // It's the closest of the landmarks that would do.
-  spec usable = show.landmarks.filter(it => can_be_seen(it, show.effects))
+  spec usable = landmarks.filter(it => can_be_seen(it, effects))
   claim every warning in result.warnings {
     every effect in warning.effects { is_closest(warning.landmark, effect, usable, limits.notice) }
   }
@@ -104,36 +122,35 @@ pub fn make(show: Show, limits: Limits) -> Plan {
 
   // Nothing above the child's limits comes in a calm stretch, or too soon after it.
   claim every stretch in result.calm {
-    every effect in show.effects {
+    every effect in effects {
       if limits.are_exceeded_by(effect) {
         calm.stays_clear(effect, stretch.from, stretch.to, limits.notice)
       }
     }
   }
 
-  // The calm stretches last a minute or more, and follow one another within the show.
+  // The calm stretches last a minute or more, and follow one another within the act.
   claim every stretch in result.calm {
-    0 <= stretch.from and stretch.from + 60 <= stretch.to <= show.details.minutes * 60
+    0 <= stretch.from and stretch.from + 60 <= stretch.to <= end
   }
 
   claim every i in 1..result.calm.size { result.calm[i - 1].to < result.calm[i].from }
 
   // Every minute that's clear of those effects is part of a calm stretch.
-  claim every from in 0..=show.details.minutes * 60 - 60 {
+  claim every from in 0..=end - 60 {
     (any stretch in result.calm { stretch.from <= from and from + 60 <= stretch.to })
-      or any effect in show.effects {
+      or any effect in effects {
         limits.are_exceeded_by(effect)
           and not calm.stays_clear(effect, from, from + 60, limits.notice)
       }
   }
 
-  troubling =
-    show.effects.filter(it => limits.are_exceeded_by(it)).sorted_by(it => it.timing.earliest)
+  troubling = effects.filter(it => limits.are_exceeded_by(it)).sorted_by(it => it.timing.earliest)
 
   // This lets the claims about calm stretches go between the two lists quickly.
-  prove every it in troubling { show.effects.has(it) and limits.are_exceeded_by(it) }
+  prove every it in troubling { effects.has(it) and limits.are_exceeded_by(it) }
 
-  visible = show.landmarks.filter(it => not blackouts.is_hidden(it, show.effects))
+  visible = landmarks.filter(it => not blackouts.is_hidden(it, effects))
 
   // The claims pick these by the spec's rule, and the code by its own.
   prove visible == usable
@@ -163,11 +180,7 @@ pub fn make(show: Show, limits: Limits) -> Plan {
     }
   }
 
-  Plan {
-    announced,
-    warnings,
-    calm: calm.stretches(troubling, limits.notice, show.details.minutes * 60),
-  }
+  Plan { announced, warnings, calm: calm.stretches(troubling, limits.notice, end) }
 }
 
 // Effects come in running order, and a later one never gets an earlier landmark. So those that

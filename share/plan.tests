@@ -1,6 +1,11 @@
-import ./sketches { CueSketch, Tens, darkened, effect, landmark, show_of, sketched }
+import ./sketches { CueSketch, Tens, darkened, effect, in_acts, landmark, show_of, sketched }
 
 const half_a_minute = Limits.strictest(30)
+
+fn plan_of(show: Show, limits: Limits) -> Plan {
+  [only] = by_act(show, limits) else panic("a sketch has one act")
+  only.plan
+}
 
 // Each warning as "landmark: effect, effect".
 fn summary(plan: Plan) -> List<Text> {
@@ -9,26 +14,27 @@ fn summary(plan: Plan) -> List<Text> {
 
 test "a landmark with exactly enough notice is used, and one with a second less isn't" {
   bang = effect("bang", 130, 400)
-  expect summary(make(show_of([landmark("hat", 0, 100)], [bang]), half_a_minute)) == ["hat: bang"]
-  too_tight = make(show_of([landmark("hat", 0, 101)], [bang]), half_a_minute)
+  expect summary(plan_of(show_of([landmark("hat", 0, 100)], [bang]), half_a_minute))
+    == ["hat: bang"]
+  too_tight = plan_of(show_of([landmark("hat", 0, 101)], [bang]), half_a_minute)
   expect too_tight.warnings.is_empty() and too_tight.announced == [bang]
 }
 
 test "the landmark with the shortest wait at worst is chosen, however the cues were entered" {
   landmarks = [landmark("vague", 10, 160), landmark("close", 150, 190), landmark("exact", 120, 130)]
   effects = [effect("third", 400, 400), effect("second", 210, 210), effect("first", 200, 220)]
-  expect summary(make(show_of(landmarks, effects), half_a_minute))
+  expect summary(plan_of(show_of(landmarks, effects), half_a_minute))
     == ["exact: first, second", "close: third"]
 }
 
 test "an effect at a child's limit needs no warning, and one just above it does" {
   effects = [effect("at", 100, 100, :flash, :moderate), effect("above", 200, 200, :flash, :strong)]
-  plan = make(show_of([], effects), Limits { ..half_a_minute, flash: 2 })
+  plan = plan_of(show_of([], effects), Limits { ..half_a_minute, flash: 2 })
   expect plan.announced.map(it => it.what) == ["above"]
 }
 
 test "a show with no effects is calm throughout" {
-  expect make(show_of([], []), half_a_minute)
+  expect plan_of(show_of([], []), half_a_minute)
     == Plan { announced: [], warnings: [], calm: [Stretch { from: 0, to: 600 }] }
 }
 
@@ -39,7 +45,7 @@ test "a long effect isn't ended by a short one inside it, and may run past the c
     effect("music", 590, 600, length: 100),
   ]
 
-  expect make(show_of([], effects), half_a_minute).calm
+  expect plan_of(show_of([], effects), half_a_minute).calm
     == [Stretch { from: 0, to: 60 }, Stretch { from: 300, to: 560 }]
 }
 
@@ -61,7 +67,7 @@ fn calm_by_the_second(show: Show, limits: Limits) -> List<Stretch> {
 }
 
 test "the calm stretches match a slow model" (cues: List<CueSketch>, limits: Limits) {
-  expect make(sketched(cues), limits).calm == calm_by_the_second(sketched(cues), limits)
+  expect plan_of(sketched(cues), limits).calm == calm_by_the_second(sketched(cues), limits)
 }
 
 test "warnings are in running order, with each effect once, under the best landmark" (
@@ -69,7 +75,7 @@ test "warnings are in running order, with each effect once, under the best landm
   tens: Tens,
 ) {
   (show, notice) = (sketched(cues), tens % 6 * 10 + 10)
-  plan = make(show, Limits.strictest(notice))
+  plan = plan_of(show, Limits.strictest(notice))
   told = plan.announced + plan.warnings.flat_map(it => it.effects)
   expect told == show.effects.sorted_by(it => it.timing.earliest)
 
@@ -107,7 +113,25 @@ test "a plan is just what it would be without the moments that are always in the
 ) {
   show = darkened(sketched(cues), blackouts)
   lit = show.landmarks.filter(it => not is_always_dark(it, show))
-  plan = make(show, limits)
+  plan = plan_of(show, limits)
   expect plan.warnings.all(it => lit.has(it.landmark))
-  expect plan == make(Show { ..show, landmarks: lit }, limits)
+  expect plan == plan_of(Show { ..show, landmarks: lit }, limits)
+}
+
+data ActSketch { cues: List<CueSketch>, blackouts: List<CueSketch> }
+
+type ActSketches = List<ActSketch> where 1 <= it.size <= 5
+
+// A plan's effects and moments by their words, since ids and acts differ from show to show.
+fn in_words(plan: Plan) -> (List<Text>, List<Text>, List<Stretch>) {
+  (plan.announced.map(it => it.what), summary(plan), plan.calm)
+}
+
+test "each act's plan is what it would be if that act were the whole show" (
+  sketches: ActSketches,
+  limits: Limits,
+) {
+  acts = sketches.map(it => darkened(sketched(it.cues), it.blackouts))
+  expect by_act(in_acts(acts), limits).map(it => in_words(it.plan))
+    == acts.map(it => in_words(plan_of(it, limits)))
 }

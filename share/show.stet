@@ -106,6 +106,11 @@ pub fn Timing.is_within(self, other: Timing) -> Bool {
 // The time by which the effect is sure to have finished.
 pub fn Effect.over_by(self) -> Int { @timing.latest + @length }
 
+// It's taken to be over by the next act.
+pub fn Effect.may_go_on_into_interval(self, act: Act) -> Bool {
+  act.interval_after is not none and @over_by() > act.running_time()
+}
+
 pub fn Show.landmarks_in(self, act: ActNumber) -> List<Landmark> {
   @landmarks.filter(it => it.act == act)
 }

@@ -2,13 +2,21 @@
 import ./limits { Limit }
 import ./plan
 import ./ratings { Intensity, Kind, example }
-import ./show { Details, Effect, Landmark }
+import ./show { Act, Details, Effect, Landmark }
 import ./show_time { clock }
 
 pub const notice_choices: List<Int> = [10, 20, 30, 45, 60, 90, 120, 180, 300]
 
 pub fn between(from: Int, to: Int) -> Text {
   if from == to { clock(from) } else { "{clock(from)}–{clock(to)}" }
+}
+
+// The same, on one act's clock.
+pub fn between_in(act: Act, from: Int, to: Int) -> Text { between(from, to) + in_act(act) }
+
+// This goes after a time or a place. It's empty in a show of one act.
+pub fn in_act(act: Act) -> Text {
+  if act.is_the_only_one() { "" } else { " in Act {act.number}" }
 }
 
 // This is exact, since a wait that was rounded up would promise notice that isn't there.

@@ -11,8 +11,11 @@ import calls { Edit }
 import tasks
 import test_tabs { BrowserTab, css, role, wait }
 import server/scenarios { TestClient }
+import ../share/child { Child }
+import ../share/limits { Limits }
 import ../share/show { Details, LaterAct }
 import ./account { joined }
+import ./children
 import ./cues
 import ./guides { Caution, FamilyGuide }
 import ./main { play }
@@ -276,6 +279,115 @@ test "the cue sheet goes act by act, and a cue's act is chosen when it's added, 
   })
 }
 
+// ## The guide
+
+fn expect_the_whole_guide(tab: BrowserTab, interval: Int) {
+  expect tab.texts(css(".act-title, .interval"))
+    == ["Act 1", "Interval, usually {interval} minutes", "Act 2"]
+  expect tab.texts(css(".announcements strong")) == ["Drum"]
+  expect tab.texts(css("#act-2 .announcements .when")) == ["At 3:00–3:10 in Act 2"]
+  expect tab.texts(css("#act-1 .landmark h3")) == ["Lamp", "Flag"]
+  expect tab.texts(css("#act-2 .landmark h3")) == ["Cat"]
+  expect tab.texts(css(".landmark p"))
+    == ["At 2:00–2:10 in Act 1", "At 38:00–38:20 in Act 1", "At 5:20–5:30 in Act 2"]
+  expect tab.texts(css(".warnings .step-number")) == ["1", "2", "3"]
+  expect tab.texts(css(".marks a")) == ["1", "2", "3"]
+  expect tab.texts(css(".warnings strong")) == ["Blackout", "Fog", "Bang"]
+  expect tab.texts(css(".warnings .when")) == [
+    "Comes 2 min 50 sec to 3 min 5 sec later",
+    "Comes 40 sec to 1 min 30 sec later",
+    "Comes 2 min 10 sec to 2 min 30 sec later",
+  ]
+
+  expect tab.texts(css("#warning-2 .overrun")) == ["May go on into the interval"]
+  expect tab.count(css(".overrun")) == 1 and tab.count(css(".dark-moments")) == 0
+  expect tab.texts(css(".calm-list strong")) == [
+    "0:00–4:30 in Act 1",
+    "6:35–38:30 in Act 1",
+    "0:00–2:30 in Act 2",
+    "3:15–7:10 in Act 2",
+    "7:52–30:00 in Act 2",
+  ]
+
+  expect tab.texts(css(".show-calm-total, .calm-total")) == [
+    "64 min 58 sec of the 70 min is calm. The interval isn't counted.",
+    "36 min 25 sec of the 40 min in Act 1 is calm:",
+    "28 min 33 sec of the 30 min in Act 2 is calm:",
+  ]
+}
+
+test "the guide and its preview go act by act, and are the same however long the interval is" {
+  play(() => {
+    theater = two_acts()
+    guide = joined("ann").open_tab("/shows/{theater.show_id}")
+    preview = theater.cleo.open_tab("/backstage/{theater.show_id}/guide")
+    for tab in [guide, preview] { expect_the_whole_guide(tab, 15) }
+    expect guide.attribute(css("#act-2 .marks a"), "href") == "#warning-3"
+    expect guide.attribute(css("#act-2 .lane.kind-bang .bar:first-child"), "style")
+      == "left: 10%; width: 0.83%;"
+
+    theater.change_details(it => it.later_acts[0].interval = 60)
+    wait(2s)
+    expect not guide.is_visible("This guide is out of date")
+    theater.publish()
+    wait(2s)
+    for tab in [guide, preview] { expect_the_whole_guide(tab, 60) }
+    expect not guide.is_visible("Updated since you read it")
+  })
+}
+
+// This one runs in Chromium, since it needs a layout and the print styles.
+test "on a phone each act's lanes are named, and a printout has every act" {
+  set_time_limit(2m)
+  play(() => {
+    theater = two_acts()
+    tab = joined("ann").open_tab("/shows/{theater.show_id}")
+    tab.resize(390, 800)
+    expect tab.texts(css("#act-1 .lane-name > span:last-child"))
+      == ["Watch for", "Calm", "Dark", "Smoke", "Minutes in Act 1"]
+    expect tab.texts(css("#act-2 .lane-name > span:last-child"))
+      == ["Watch for", "Calm", "Bangs", "Minutes in Act 2"]
+    expect not tab.overflows_horizontally(css("main"))
+    tab.set_printing(true)
+    expect_the_whole_guide(tab, 15)
+  })
+}
+
+test "an effect may go on into the interval just if it can outlast an act that has one after it" {
+  (length, overruns) = each((30, 0), (31, 1))
+  play(() => {
+    theater = two_acts()
+    theater.change_effect("Fog", it => it.length = length)
+    theater.add_effect(effect("Finale", "29:00", "30:00", length: 600, act: 2))
+    theater.publish()
+    expect joined("ann").open_tab("/shows/{theater.show_id}").count(css(".overrun")) == overruns
+  })
+}
+
+pub const fine_with_everything = Child {
+  name: "Kit",
+  limits: Limits { bang: 4, noise: 4, darkness: 4, flash: 4, glare: 4, smoke: 4, notice: 30 },
+  what_helps: "",
+}
+
+test "the effects that are within a child's limits say their acts too" {
+  play(() => {
+    (theater, ann) = (two_acts(), joined("ann"))
+    _ = ann.send(Server.children.add(fine_with_everything))
+    tab = ann.open_tab("/shows/{theater.show_id}")
+    expect tab.is_visible("This guide has nothing to warn you of.")
+    expect tab.texts(css(".calm-list strong")) == ["0:00–40:00 in Act 1", "0:00–30:00 in Act 2"]
+    tab.click(css("summary"))
+    expect tab.texts(css("details .when, details .overrun")) == [
+      "At 5:00–5:05 in Act 1",
+      "At 39:00–39:30 in Act 1",
+      "May go on into the interval",
+      "At 3:00–3:10 in Act 2",
+      "At 7:40–7:50 in Act 2",
+    ]
+  })
+}
+
 // ## Changes
 
 test "moving an effect to another act marks the guide, until it's moved back or published" {
@@ -296,6 +408,9 @@ test "moving an effect to another act marks the guide, until it's moved back or 
     theater.publish()
     tab = ann.open_tab("/shows/{theater.show_id}")
     expect tab.is_visible("Updated since you read it") and read(ann, theater).caution is none
+    expect tab.texts(css(".landmark h3"))[0] == "Lamp"
+    expect tab.texts(css("#warning-1 strong")) == ["Blackout", "Bang"]
+    expect tab.texts(css("#warning-1 .when"))[1] == "Comes 5 min 30 sec to 5 min 50 sec later"
   })
 }
 

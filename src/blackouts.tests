@@ -57,12 +57,13 @@ test "no warning uses a hidden moment, even for a child who is fine with the dar
   play(() => {
     (theater, ann) = (dark_theater(), joined("ann"))
     theater.publish()
-    expect waits(full_guide(theater).plan) == both_on_lamp
-    expect full_guide(theater).plan.warnings.size == 1 and full_guide(theater).caution is none
+    expect waits(full_guide(theater).acts[0].plan) == both_on_lamp
+    expect full_guide(theater).acts[0].plan.warnings.size == 1
+      and full_guide(theater).caution is none
 
     limits = Limits { ..Limits.strictest(30), darkness: 4 }
     _ = ann.send(Server.children.add(Child { name: "Kit", limits, what_helps: "" }))
-    expect waits(ann.send(Server.guides.one(theater.show_id, none)).plan)
+    expect waits(ann.send(Server.guides.one(theater.show_id, none)).acts[0].plan)
       == ["Lamp: Bang 5:30 to 5:50"]
   })
 }
@@ -74,8 +75,8 @@ test "an effect is announced if only a hidden moment comes early enough" {
       Server.cues.remove_landmark(theater.show_id, Seen.of(theater.landmark("Lamp")))
     )
     theater.publish()
-    expect full_guide(theater).plan.announced.map(it => it.what) == ["Blackout", "Bang"]
-    expect full_guide(theater).plan.warnings.is_empty()
+    expect full_guide(theater).acts[0].plan.announced.map(it => it.what) == ["Blackout", "Bang"]
+    expect full_guide(theater).acts[0].plan.warnings.is_empty()
   })
 }
 
@@ -92,7 +93,7 @@ test "a moment is only passed over if the blackout covers it at every recorded t
     theater = dark_theater()
     theater.change_moment(cat, it => it = moment(cat, times.earliest, times.latest))
     theater.publish()
-    expect waits(full_guide(theater).plan)[1] == times.bang_warning
+    expect waits(full_guide(theater).acts[0].plan)[1] == times.bang_warning
   })
 }
 
@@ -101,7 +102,7 @@ test "darkness that's only rated strong hides nothing" {
     theater = dark_theater()
     theater.change_effect("Blackout", it => it.intensity = :strong)
     theater.publish()
-    expect waits(full_guide(theater).plan)[1] == "Cat creeps in: Bang 2:10 to 2:30"
+    expect waits(full_guide(theater).acts[0].plan)[1] == "Cat creeps in: Bang 2:10 to 2:30"
   })
 }
 
@@ -110,7 +111,7 @@ test "narrowing a blackout until it hides a published moment marks the guide" wi
     theater = dark_theater()
     theater.change_effect("Blackout", it => it.latest = at("5:40"))
     theater.publish()
-    expect waits(full_guide(theater).plan)[1] == "Cat creeps in: Bang 2:10 to 2:30"
+    expect waits(full_guide(theater).acts[0].plan)[1] == "Cat creeps in: Bang 2:10 to 2:30"
 
     theater.change_effect("Blackout", it => it.latest = at("5:21"))
     expect full_guide(theater).caution is none
@@ -125,7 +126,7 @@ test "narrowing a blackout until it hides a published moment marks the guide" wi
 
     theater.publish()
     expect full_guide(theater).caution is none
-    expect waits(full_guide(theater).plan)[1].starts_with("Lamp: Bang")
+    expect waits(full_guide(theater).acts[0].plan)[1].starts_with("Lamp: Bang")
   })
 }
 

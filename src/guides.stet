@@ -4,7 +4,7 @@ import server/store
 import ../share/changes { How }
 import ../share/child { Child }
 import ../share/limits { Limits }
-import ../share/plan { Plan }
+import ../share/plan { ActPlan }
 import ../share/show { Details, Effect, Paragraph, Show }
 import ../share/staleness
 import ./access
@@ -23,8 +23,8 @@ pub data FamilyGuide {
   fingerprint: Fingerprint,
   reading: Reading,
   caution: Caution?,  // It's none unless the guide is out of date.
-  child: OwnChild?,   // With none, the plan warns of everything.
-  plan: Plan,
+  child: OwnChild?,   // With none, it warns of everything.
+  acts: List<ActPlan>,
   within_limits: List<Effect>,
 }
 
@@ -105,7 +105,7 @@ spec fn FamilyGuide.is_made_from(self, published: Guide, current: Show) -> Bool 
     and @note == published.note
     and @published_at == published.published_at
     and @fingerprint == readings.fingerprint(published)
-    and @plan == plan.make(published.show, limits)
+    and @acts == plan.by_act(published.show, limits)
     and is_permutation(
       @within_limits,
       published.show.effects.filter(it => not limits.are_exceeded_by(it)),
@@ -187,10 +187,10 @@ fn for_child(
     reading: readings.compare(last_read, guide),
     caution: caution_for(guide.show, current, limits),
     child,
-    plan: plan.make(guide.show, limits),
+    acts: plan.by_act(guide.show, limits),
     within_limits: guide.show.effects
       .filter(it => not limits.are_exceeded_by(it))
-      .sorted_by(it => it.timing.earliest),
+      .sorted_by(it => (it.act, it.timing.earliest)),
   }
 }
 

@@ -54,7 +54,7 @@ test "a family with no child is warned of everything, with 30 seconds' notice" {
     theater.publish()
 
     // The lamp is lit by 5:00.
-    shown = read(joined("bo"), theater).plan
+    shown = read(joined("bo"), theater).acts[0].plan
     expect shown.announced.map(it => it.what) == ["The house lights go out", "A tap"]
     expect shown.warnings[0].effects.map(it => it.what) == ["A haze", "A door slams"]
   })
@@ -88,12 +88,12 @@ test "a new or stronger effect marks the guide, through a restart, until it's pu
     start([])
     expect read(ann, theater).caution
       == Caution { reasons: [:effect_added, :effect_stronger], surprises_above_limits: 1 }
-    expect read(ann, theater).plan == published.plan
+    expect read(ann, theater).acts[0].plan == published.acts[0].plan
     expect ann.send(Server.guides.list())[0].is_out_of_date
 
     theater.publish()
     expect read(ann, theater).caution is none
-    expect read(ann, theater).plan.warnings[0].effects[0].what == "A door slams"
+    expect read(ann, theater).acts[0].plan.warnings[0].effects[0].what == "A door slams"
   })
 }
 
@@ -147,7 +147,7 @@ test "a very long cue sheet is published, and each of its effects is warned of" 
     }
 
     theater.publish()
-    long = read(joined("bo"), theater).plan
+    long = read(joined("bo"), theater).acts[0].plan
     expect long.announced.size + long.warnings.sum(it => it.effects.size) == 204
   })
 }

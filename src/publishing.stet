@@ -3,7 +3,7 @@ import calls { Seen }
 import server/backend { Tx, User }
 import ../share/changes { Change }
 import ../share/limits { Limits, Notice }
-import ../share/plan { Plan }
+import ../share/plan { ActPlan }
 import ../share/show { Paragraph, Show }
 import ../share/staleness
 import ./access
@@ -67,14 +67,14 @@ export query review(user: User, db: State, show_id: Text) -> Review {
 }
 
 // What the cue sheet, as it stands, would tell a child who has to be warned of everything.
-export query preview(user: User, db: State, show_id: Text, notice: Notice) -> Plan {
+export query preview(user: User, db: State, show_id: Text, notice: Notice) -> List<ActPlan> {
   claim if succeeds {
     access.works_backstage(user)
       and db.shows.row(show_id) is some(show)
-      and result == plan.make(show, Limits.strictest(notice))
+      and result == plan.by_act(show, Limits.strictest(notice))
   }
 
-  plan.make(access.show(db, user, show_id, :go_backstage), Limits.strictest(notice))
+  plan.by_act(access.show(db, user, show_id, :go_backstage), Limits.strictest(notice))
 }
 
 // allow(mass-assignment): The show that's sent is only compared. The guide copies the saved one.

@@ -67,7 +67,7 @@ test "each step has every effect so far that may not be over when its moment is 
     theater = Theater()
     add_pairs(theater, pairs)
     theater.publish()
-    plan = theater.sam.send(Server.guides.one(theater.show_id, none)).plan
+    plan = theater.sam.send(Server.guides.one(theater.show_id, none)).acts[0].plan
     tab = theater.sam.open_tab("/shows/{theater.show_id}/follow")
     var told = copy plan.announced
     for warning in plan.warnings {
@@ -219,7 +219,7 @@ test "a family is told and shown every step just when their warnings change, eve
       return
     }
 
-    plan = ann.send(Server.guides.one(theater.show_id, none)).plan
+    plan = ann.send(Server.guides.one(theater.show_id, none)).acts[0].plan
     expect tab.texts(css(".announcements strong")) == plan.announced.map(it => it.what)
     for warning in plan.warnings {
       tab.click("Next warning")

@@ -60,9 +60,13 @@ view FollowScreen(
 // those. They'd give away a child's limits in the address.
 view Following(storage_key: Text, guide: FamilyGuide, edit step: Size) {
   live counted_in = storage.slot<Text>(storage_key, "", area: :session)
-  live steps = json.encode(Plan { ..guide.plan, calm: [] })
+  live steps = json.encode(Plan { ..guide.acts[0].plan, calm: [] })
   live has_changed = not @counted_in.value.is_empty() and @counted_in.value != @steps
-  live shown = if @counted_in.value == @steps { min(@step, guide.plan.warnings.size) } else { 0 }
+  live shown = if @counted_in.value == @steps {
+    min(@step, guide.acts[0].plan.warnings.size)
+  } else {
+    0
+  }
 
   fn go_to(next: Size) {
     @counted_in.set(@steps)
@@ -89,19 +93,19 @@ view Following(storage_key: Text, guide: FamilyGuide, edit step: Size) {
 
 // Step 0 is before the show, and step n is the nth warning. Stepping needs no signal.
 view Steps(guide: FamilyGuide, step: Size, on.step: Size) {
-  live warnings = guide.plan.warnings
+  live warnings = guide.acts[0].plan.warnings
 
   <div class="step" aria-live="polite">
     if step > 0 and @warnings.get(step - 1) is some(warning) {
       <p class="muted">"Warning {step} of {@warnings.size}"</p>
-      <WarningCard warning={warning}/>
-      <StillAwaited awaited={up_next.still_awaited(guide.plan, step)}/>
+      <WarningCard warning={warning} act={guide.acts[0].act}/>
+      <StillAwaited awaited={up_next.still_awaited(guide.acts[0].plan, step)}/>
     } else {
       <p class="muted">"Before the show"</p>
-      if guide.plan.announced.is_empty() {
+      if guide.acts[0].plan.announced.is_empty() {
         <p class="card">"This guide has nothing to tell you before the show."</p>
       } else {
-        <Announcements effects={guide.plan.announced}/>
+        <Announcements effects={guide.acts[0].plan.announced} act={guide.acts[0].act}/>
       }
       <p class="muted">
         "Keep this page open, or bring a printout. If it's reloaded with no signal, the guide will be gone."
@@ -110,7 +114,7 @@ view Steps(guide: FamilyGuide, step: Size, on.step: Size) {
     if guide.child?.child.what_helps is some(help) and not help.is_blank() {
       <p><strong>"To get ready: "</strong>{help}</p>
     }
-    <UpNext landmarks={up_next.landmarks(guide.plan, step)}/>
+    <UpNext landmarks={up_next.landmarks(guide.acts[0].plan, step)}/>
   </div>
   <footer>
     // Left to themselves, these would float over the buttons.

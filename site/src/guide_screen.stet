@@ -1,13 +1,15 @@
 // One show's guide, for one of the family's children.
 import icons { Icon }
 import locale
+import widgets/tooltips
 import ../../share/wording
 import ../../src/children { OwnChild }
 import ../../src/guides { FamilyGuide }
+import ./act_views { ActByAct, ActWarnings, CalmTotal }
 import ./caution { OutOfDate }
 import ./editions { Opened, Updated }
 import ./layout { Shell }
-import ./plan_views { Announcements, EffectList, Warnings }
+import ./plan_views { EffectList }
 import ./timeline { Timeline }
 
 view GuideScreen(id: Text, child: Text? = none) at "/shows/{id}" in Shell {
@@ -54,9 +56,14 @@ view GuideScreen(id: Text, child: Text? = none) at "/shows/{id}" in Shell {
   }
   <section>
     <ForWhom show_id={id} chosen={@guide.child} family={@family}/>
-    <Timeline plan={@guide.plan} details={@details}/>
+    if @guide.acts is [only] {
+      <Timeline plan={only.plan} act={only.act}/>
+    } else {
+      <CalmTotal acts={@guide.acts}/>
+    }
   </section>
   <WhatToWatchFor guide={@guide}/>
+  <tooltips.Tooltips/>
 }
 
 view ForWhom(show_id: Text, chosen: OwnChild?, family: [OwnChild]) {
@@ -93,8 +100,7 @@ view ForWhom(show_id: Text, chosen: OwnChild?, family: [OwnChild]) {
 }
 
 view WhatToWatchFor(guide: FamilyGuide) {
-  live plan = guide.plan
-  live has_any = not @plan.announced.is_empty() or not @plan.warnings.is_empty()
+  live has_any = guide.acts.any(it => not it.plan.effects().is_empty())
 
   <section>
     <h2 class="section-title">"What to watch for"</h2>
@@ -103,14 +109,16 @@ view WhatToWatchFor(guide: FamilyGuide) {
     } else if guide.child?.child.what_helps is some(help) and not help.is_blank() {
       <p class="note"><strong>"To get ready: "</strong>{help}</p>
     }
-    if not @plan.announced.is_empty() { <Announcements effects={@plan.announced}/> }
-    <Warnings warnings={@plan.warnings}/>
+    if guide.acts is [only] { <ActWarnings part={only}/> } else { <ActByAct acts={guide.acts}/> }
     if guide.child is some(own) and not guide.within_limits.is_empty() {
       <details class="screen-only">
         <summary>
           "{guide.within_limits.size.with_noun("other effect is", "other effects are")} within {own.child.name}'s limits"
         </summary>
-        <EffectList effects={guide.within_limits}/>
+        for part in guide.acts key part.act.number {
+          effects = guide.within_limits.filter(it => it.act == part.act.number)
+          if not effects.is_empty() { <EffectList effects={effects} act={part.act}/> }
+        }
       </details>
     }
   </section>

@@ -30,3 +30,4 @@
 .effects li { display: flex; gap: .75rem; align-items: start; margin: 0; overflow-wrap: anywhere }
 .effects p { margin: 0 }
 .about { display: flex; flex-wrap: wrap; gap: 0 .9rem; font-size: .88em; color: var(--muted-foreground) }
+.overrun { margin: 0; font-weight: 600; color: var(--warning) }

@@ -1,44 +1,45 @@
 // A plan's warnings, as families and the coordinator's preview both show them.
 import icons { Icon }
 import ../../share/plan { Warning }
-import ../../share/show { Effect, Landmark }
+import ../../share/show { Act, Effect, Landmark }
 import ../../share/wording
 import ./rating_views { IntensityLabel, KindIcon }
 
-pub view Announcements(effects: [Effect]) {
+pub view Announcements(effects: [Effect], act: Act) {
   <div class="card announcements">
     <h3><Icon name={icons.message_circle}/>"Talk about these before the show"</h3>
     <p class="muted">"Nothing on stage comes early enough to warn you of them."</p>
-    <EffectList effects={effects}/>
+    <EffectList effects={effects} act={act}/>
   </div>
 }
 
-pub view Warnings(warnings: [Warning]) {
-  <ol class="warnings">
+// `first` is the first one's number, since they're numbered through the whole show.
+pub view Warnings(warnings: [Warning], act: Act, first: Int) {
+  <ol class="warnings" start={first}>
     for i, warning in warnings key warning.landmark.id {
-      <li id="warning-{i + 1}">
-        <span class="step-number">{i + 1}</span>
-        <WarningCard warning={warning}/>
+      <li id="warning-{first + i}">
+        <span class="step-number">{first + i}</span>
+        <WarningCard warning={warning} act={act}/>
       </li>
     }
   </ol>
 }
 
-pub view WarningCard(warning: Warning) {
+pub view WarningCard(warning: Warning, act: Act) {
   live timing = warning.landmark.timing
 
   <div class="card warning-card">
     <div class="landmark">
       <small><Icon name={icons.eye}/>"When you see"</small>
       <h3>{warning.landmark.what}</h3>
-      <p class="muted">"At {wording.between(@timing.earliest, @timing.latest)}"</p>
+      <p class="muted">"At {wording.between_in(act, @timing.earliest, @timing.latest)}"</p>
     </div>
-    <EffectList effects={warning.effects} after={warning.landmark}/>
+    <EffectList effects={warning.effects} act={act} after={warning.landmark}/>
   </div>
 }
 
-// Each effect's time is counted from `after`, or else from curtain-up.
-pub view EffectList(effects: [Effect], after: Landmark? = none) {
+// Each effect's time is counted from `after`, or else from its act's curtain-up.
+pub view EffectList(effects: [Effect], act: Act, after: Landmark? = none) {
   <ul class="effects">
     for effect in effects {
       <li>
@@ -49,9 +50,10 @@ pub view EffectList(effects: [Effect], after: Landmark? = none) {
             if after is some(landmark) {
               "Comes {wording.wait(landmark, effect)} later"
             } else {
-              "At {wording.between(effect.timing.earliest, effect.timing.latest)}"
+              "At {wording.between_in(act, effect.timing.earliest, effect.timing.latest)}"
             }
           </p>
+          <Overrun effect={effect} act={act}/>
           <p class="about">
             <span>{effect.kind.label}</span>
             <IntensityLabel intensity={effect.intensity}/>
@@ -61,4 +63,8 @@ pub view EffectList(effects: [Effect], after: Landmark? = none) {
       </li>
     }
   </ul>
+}
+
+pub view Overrun(effect: Effect, act: Act) {
+  if effect.may_go_on_into_interval(act) { <p class="overrun">"May go on into the interval"</p> }
 }

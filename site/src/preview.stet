@@ -1,12 +1,12 @@
 // What the cue sheet would tell a child who has to be warned of everything.
+import widgets/tooltips
 import ../../share/blackouts { InTheDark }
 import ../../share/limits { Notice }
-import ../../share/plan { Plan }
+import ../../share/plan { ActPlan }
 import ../../share/show { Show }
 import ../../share/wording
 import ../../src/publishing
-import ./plan_views { Announcements, Warnings }
-import ./timeline { Timeline }
+import ./act_views { ActByAct, CalmTotal }
 
 // A child who waits this many seconds longer than they need has had time to worry, or to forget.
 const long_wait = 300
@@ -29,13 +29,13 @@ pub view Preview(show_id: Text, show: Show) {
     </header>
     if not show.details.synopsis.is_blank() { <p>{show.details.synopsis}</p> }
     <DarkMoments moments={blackouts.in_the_dark(show)}/>
-    if @preview is some(plan) {
-      <LongWaits waits={long_waits(plan, @notice)}/>
-      <Timeline plan={plan} details={show.details}/>
-      if not plan.announced.is_empty() { <Announcements effects={plan.announced}/> }
-      <Warnings warnings={plan.warnings}/>
+    if @preview is some(acts) {
+      <LongWaits waits={acts.flat_map(it => long_waits(it, @notice))}/>
+      if acts.size > 1 { <CalmTotal acts={acts}/> }
+      <ActByAct acts={acts}/>
     }
   </section>
+  <tooltips.Tooltips/>
 }
 
 view DarkMoments(moments: [InTheDark]) {
@@ -58,11 +58,13 @@ view DarkMoments(moments: [InTheDark]) {
   }
 }
 
-fn long_waits(shown: Plan, notice: Notice) -> List<Text> {
-  shown.warnings.flat_map(warning => {
+fn long_waits(shown: ActPlan, notice: Notice) -> List<Text> {
+  shown.plan.warnings.flat_map(warning => {
     warning.effects
       .filter(effect => plan.longest_wait(warning.landmark, effect) > notice + long_wait)
-      .map(effect => "{effect.what}: a wait of {wording.wait(warning.landmark, effect)}")
+      .map(
+        effect => "{effect.what}{wording.in_act(shown.act)}: a wait of {wording.wait(warning.landmark, effect)}"
+      )
   })
 }
 
