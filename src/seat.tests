@@ -4,9 +4,11 @@ import test_tabs { BrowserTab, css, role, wait }
 import server/scenarios { TestClient, kill, start }
 import ../share/child { Child }
 import ../share/limits { Limits }
+import ../share/show { LaterAct }
 import ../share/show_time { clock }
 import ../share/sketches { Tens }
 import ./account { joined }
+import ./acts { fine_with_everything, two_acts }
 import ./children { maya, theo }
 import ./cues
 import ./guides { open_guide }
@@ -140,6 +142,118 @@ test "with no signal, the notice that says so leaves Back and Next clear" {
 
     tab.click("Next warning")
     expect tab.is_visible("Warning 2 of 2")
+  })
+}
+
+// ## Acts and intervals
+
+// Which of the two-act show's cues are named on the screen.
+fn cues_on(tab: BrowserTab) -> List<Text> {
+  cues: List<Text> = ["Lamp", "Blackout", "Flag", "Fog", "Drum", "Cat", "Bang"]
+  cues.filter(cue => tab.has_text(css(".step"), cue))
+}
+
+test "the interval is a step between the acts' warnings, and no warning lists another act's cues" {
+  play(() => {
+    tab = joined("ann").open_tab("/shows/{two_acts().show_id}/follow")
+    tab.set_network(:offline)
+    expect tab.is_visible("Before the show") and cues_on(tab) == ["Lamp", "Drum"]
+    expect tab.texts(css(".step h2, .announcements .when")) == ["Act 2", "At 3:00–3:10 in Act 2"]
+
+    tab.click("Next warning")
+    expect tab.is_visible("Warning 1 of 3 · Act 1") and cues_on(tab) == ["Lamp", "Blackout", "Flag"]
+    tab.click("Next warning")
+    expect tab.is_visible("Warning 2 of 3 · Act 1") and cues_on(tab) == ["Flag", "Fog"]
+    expect tab.is_visible("This is the last warning of Act 1.")
+
+    tab.click("Next: the interval")
+    expect tab.is_visible("The interval after Act 1, usually 15 minutes")
+    expect cues_on(tab) == ["Fog", "Drum", "Cat"]
+    expect tab.texts(css(".going-on strong, .going-on .overrun"))
+      == ["Fog", "May go on into the interval"]
+    expect tab.texts(css(".announcements h3, .announcements strong"))
+      == ["Talk about these before Act 2", "Drum"]
+    expect tab.texts(css(".up-next p, .up-next li")) == ["When Act 2 starts, watch for", "Cat"]
+
+    tab.click("Next warning")
+    expect tab.is_visible("Warning 3 of 3 · Act 2") and cues_on(tab) == ["Cat", "Bang"]
+    expect tab.is_visible("There are no more warnings after this.")
+    expect tab.is_disabled("Next warning")
+    tab.click("Back")
+    expect cues_on(tab) == ["Fog", "Drum", "Cat"]
+  })
+}
+
+test "a child who is fine with everything still has a step for the interval" {
+  play(() => {
+    (theater, ann) = (two_acts(), joined("ann"))
+    _ = ann.send(Server.children.add(fine_with_everything))
+    tab = ann.open_tab("/shows/{theater.show_id}/follow")
+    expect tab.is_visible("Before the show") and cues_on(tab).is_empty()
+    expect tab.is_visible("There's no moment to watch for in Act 1.")
+    tab.click("Next: the interval")
+    expect tab.is_visible("The interval after Act 1, usually 15 minutes")
+      and cues_on(tab).is_empty()
+    expect tab.is_disabled("Next warning")
+  })
+}
+
+test "each interval has its own acts' effects, even around an act with no warnings" {
+  play(() => {
+    theater = two_acts()
+    for interval in [5, 6] {
+      theater.change_details(it => it.later_acts += [LaterAct { interval, minutes: 10 }])
+    }
+
+    theater.add_effect(effect("Wind", "9:00", "9:00", length: 61, act: 3))
+    theater.add_moment(moment("Owl", "1:00", "1:00", act: 4))
+    theater.add_effect(effect("Hoot", "2:00", "2:00", act: 4))
+    theater.publish()
+    tab = joined("ann").open_tab("/shows/{theater.show_id}/follow")
+    var steps = List<Text>()
+    loop {
+      steps.push(tab.texts(css(".step > p:first-child, .step strong, .up-next li")).join(" / "))
+      if tab.is_disabled(css("footer > button:last-child")) { break }
+      tab.click(css("footer > button:last-child"))
+    }
+
+    expect steps == [
+      "Before the show / Drum / Wind / Lamp",
+      "Warning 1 of 4 · Act 1 / Blackout / Flag",
+      "Warning 2 of 4 · Act 1 / Fog",
+      "The interval after Act 1, usually 15 minutes / Fog / Drum / Cat",
+      "Warning 3 of 4 · Act 2 / Bang",
+      "The interval after Act 2, usually 5 minutes / Wind",
+      "The interval after Act 3, usually 6 minutes / Wind / Owl",
+      "Warning 4 of 4 · Act 4 / Hoot",
+    ]
+  })
+}
+
+test "new lengths leave a family at their step, and a new act sends them back to the start" {
+  play(() => {
+    theater = two_acts()
+    tab = joined("ann").open_tab("/shows/{theater.show_id}/follow")
+    for button in ["Next warning", "Next warning", "Next: the interval"] { tab.click(button) }
+    theater.change_details(it => it.later_acts = [LaterAct { interval: 60, minutes: 35 }])
+    theater.publish()
+    tab.reload()
+    expect tab.is_visible("The interval after Act 1, usually 60 minutes")
+
+    theater.change_details(it => it.later_acts += [LaterAct { interval: 5, minutes: 10 }])
+    theater.publish()
+    wait(2s)
+    expect tab.is_visible("Before the show") and tab.is_visible("Your warnings have changed")
+
+    // The step that's on the screen goes, with its act.
+    while tab.is_enabled(css("footer > button:last-child")) {
+      tab.click(css("footer > button:last-child"))
+    }
+
+    theater.change_details(it => _ = it.later_acts.pop())
+    theater.publish()
+    wait(2s)
+    expect tab.is_visible("Before the show") and tab.is_visible("Your warnings have changed")
   })
 }
 

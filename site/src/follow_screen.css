@@ -10,8 +10,9 @@
 }
 
 header { display: flex; gap: 1rem; align-items: center; justify-content: space-between }
-h1, p { margin: 0 }
+h1, h2, p { margin: 0 }
 h1 { font-size: 1.15rem; color: var(--muted-foreground) }
+h2 { font-size: 1.15rem }
 .whose { font-weight: 600; color: var(--foreground); overflow-wrap: anywhere }
 
 .step { display: grid; flex: 1; gap: .9rem; align-content: start; overflow-wrap: anywhere }

@@ -4,15 +4,17 @@ import icons { Icon }
 import json
 import notices { Notices }
 import storage
-import ../../share/plan { Plan }
+import ../../share/plan { ActPlan, Plan }
+import ../../share/show { Act }
 import ../../share/wording
 import ../../src/guides { FamilyGuide }
+import ./act_views { warnings_before }
 import ./caution { OutOfDate }
 import ./editions { Opened }
 import ./layout { Layout }
-import ./plan_views { Announcements, WarningCard }
+import ./plan_views { Announcements, EffectList, Overrun, WarningCard }
 import ./rating_views { KindIcon }
-import ./up_next { Awaited }
+import ./up_next { Awaited, Place }
 
 // The step is kept in the address, since a phone may reload the page while it's in a pocket.
 view FollowScreen(
@@ -60,13 +62,10 @@ view FollowScreen(
 // those. They'd give away a child's limits in the address.
 view Following(storage_key: Text, guide: FamilyGuide, edit step: Size) {
   live counted_in = storage.slot<Text>(storage_key, "", area: :session)
-  live steps = json.encode(Plan { ..guide.acts[0].plan, calm: [] })
+  live steps = guide.acts.map(it => json.encode(Plan { ..it.plan, calm: [] })).join(",")
+  live places = up_next.places(guide.acts)
   live has_changed = not @counted_in.value.is_empty() and @counted_in.value != @steps
-  live shown = if @counted_in.value == @steps {
-    min(@step, guide.acts[0].plan.warnings.size)
-  } else {
-    0
-  }
+  live shown = if @counted_in.value == @steps { min(@step, @places.size - 1) } else { 0 }
 
   fn go_to(next: Size) {
     @counted_in.set(@steps)
@@ -88,75 +87,134 @@ view Following(storage_key: Text, guide: FamilyGuide, edit step: Size) {
       </div>
     </div>
   }
-  <Steps guide={guide} step={@shown} on.step={go_to(value)}/>
+  <Steps guide={guide} places={@places} step={@shown} on.step={go_to(value)}/>
 }
 
-// Step 0 is before the show, and step n is the nth warning. Stepping needs no signal.
-view Steps(guide: FamilyGuide, step: Size, on.step: Size) {
-  live warnings = guide.acts[0].plan.warnings
+// Stepping needs no signal.
+view Steps(guide: FamilyGuide, places: [Place], step: Size, on.step: Size) {
+  live acts = guide.acts
+  live place = places[step]
+  live next = places.get(step + 1)
 
   <div class="step" aria-live="polite">
-    if step > 0 and @warnings.get(step - 1) is some(warning) {
-      <p class="muted">"Warning {step} of {@warnings.size}"</p>
-      <WarningCard warning={warning} act={guide.acts[0].act}/>
-      <StillAwaited awaited={up_next.still_awaited(guide.acts[0].plan, step)}/>
+    if @place.step > 0 {
+      <WarningStep acts={@acts} place={@place}/>
+    } else if @place.act_at > 0 {
+      <IntervalStep ended={@acts[@place.act_at - 1]} coming={@acts[@place.act_at]}/>
     } else {
-      <p class="muted">"Before the show"</p>
-      if guide.acts[0].plan.announced.is_empty() {
-        <p class="card">"This guide has nothing to tell you before the show."</p>
-      } else {
-        <Announcements effects={guide.acts[0].plan.announced} act={guide.acts[0].act}/>
-      }
-      <p class="muted">
-        "Keep this page open, or bring a printout. If it's reloaded with no signal, the guide will be gone."
-      </p>
+      <BeforeTheShow acts={@acts}/>
     }
     if guide.child?.child.what_helps is some(help) and not help.is_blank() {
       <p><strong>"To get ready: "</strong>{help}</p>
     }
-    <UpNext landmarks={up_next.landmarks(guide.acts[0].plan, step)}/>
+    <UpNext part={@acts[@place.act_at]} step={@place.step}/>
   </div>
   <footer>
     // Left to themselves, these would float over the buttons.
     <Notices class="seat-notices"/>
     <Notices status class="seat-notices"/>
     <button disabled={step == 0} on.click={on.step(max(step - 1, 0))}>"Back"</button>
-    <button disabled={step >= @warnings.size} on.click={on.step(step + 1)}>"Next warning"</button>
+    <button disabled={@next is none} on.click={on.step(step + 1)}>
+      if @next?.step == 0 { "Next: the interval" } else { "Next warning" }
+    </button>
   </footer>
 }
 
-view StillAwaited(awaited: [Awaited]) {
+view BeforeTheShow(acts: [ActPlan]) {
+  <p class="muted">"Before the show"</p>
+  if acts.all(it => it.plan.announced.is_empty()) {
+    <p class="card">"This guide has nothing to tell you before the show."</p>
+  }
+  for part in acts key part.act.number {
+    if part.plan.announced.is_empty() { continue }
+    if not part.act.is_the_only_one() { <h2>"Act {part.act.number}"</h2> }
+    <Announcements effects={part.plan.announced} act={part.act}/>
+  }
+  <p class="muted">
+    "Keep this page open, or bring a printout. If it's reloaded with no signal, the guide will be gone."
+  </p>
+}
+
+view WarningStep(acts: [ActPlan], place: Place) {
+  live act = acts[place.act_at].act
+  live plan = acts[place.act_at].plan
+  live number = warnings_before(acts, place.act_at) + place.step
+
+  <p class="muted">
+    "Warning {@number} of {warnings_before(acts, acts.size)}"
+    if not @act.is_the_only_one() { " · Act {@act.number}" }
+  </p>
+  <WarningCard warning={@plan.warnings[place.step - 1]} act={@act}/>
+  <StillAwaited awaited={up_next.still_awaited(@plan, place.step)} act={@act}/>
+}
+
+view IntervalStep(ended: ActPlan, coming: ActPlan) {
+  live going_on = up_next.into_interval(ended)
+
+  <p class="muted">
+    "The interval after Act {ended.act.number}"
+    if ended.act.interval_after is some(minutes) {
+      ", usually {minutes.with_noun("minute", "minutes")}"
+    }
+  </p>
+  if not @going_on.is_empty() {
+    <div class="card going-on"><EffectList effects={@going_on} act={ended.act}/></div>
+  }
+  if not coming.plan.announced.is_empty() {
+    <Announcements
+      effects={coming.plan.announced}
+      act={coming.act}
+      before="Act {coming.act.number}"
+    />
+  }
+}
+
+view StillAwaited(awaited: [Awaited], act: Act) {
   if not awaited.is_empty() {
     <div class="card still-awaited">
       <p class="muted">"Stay ready for"</p>
       for it in awaited key it.effect.id {
         <div>
           <KindIcon kind={it.effect.kind}/>
-          <p>
+          <div>
             <strong>{it.effect.what}</strong>
             <small>
               if it.after is some(landmark) {
                 "{wording.wait(landmark, it.effect)} after “{landmark.what}”"
               } else {
-                "At {wording.between(it.effect.timing.earliest, it.effect.timing.latest)}"
+                "At {wording.between_in(act, it.effect.timing.earliest, it.effect.timing.latest)}"
               }
             </small>
-          </p>
+            <Overrun effect={it.effect} act={act}/>
+          </div>
         </div>
       }
     </div>
   }
 }
 
-view UpNext(landmarks: [Text]) {
+view UpNext(part: ActPlan, step: Size) {
+  live act = part.act
+  live landmarks = up_next.landmarks(part.plan, step)
+
   <div class="up-next">
-    if landmarks.is_empty() {
-      <p class="muted">"There are no more warnings after this."</p>
-    } else {
-      <p class="muted">"Also keep an eye out for"</p>
+    if not @landmarks.is_empty() {
+      <p class="muted">
+        if step == 0 and not @act.is_the_only_one() {
+          "When Act {@act.number} starts, watch for"
+        } else {
+          "Also keep an eye out for"
+        }
+      </p>
       <ul>
-        for i, landmark in landmarks key i { <li>{landmark}</li> }
+        for i, landmark in @landmarks key i { <li>{landmark}</li> }
       </ul>
+    } else if @act.interval_after is none {
+      <p class="muted">"There are no more warnings after this."</p>
+    } else if step > 0 {
+      <p class="muted">"This is the last warning of Act {@act.number}."</p>
+    } else {
+      <p class="muted">"There's no moment to watch for in Act {@act.number}."</p>
     }
   </div>
 }

@@ -5,9 +5,9 @@ import ../../share/show { Act, Effect, Landmark }
 import ../../share/wording
 import ./rating_views { IntensityLabel, KindIcon }
 
-pub view Announcements(effects: [Effect], act: Act) {
+pub view Announcements(effects: [Effect], act: Act, before: Str = "the show") {
   <div class="card announcements">
-    <h3><Icon name={icons.message_circle}/>"Talk about these before the show"</h3>
+    <h3><Icon name={icons.message_circle}/>"Talk about these before {before}"</h3>
     <p class="muted">"Nothing on stage comes early enough to warn you of them."</p>
     <EffectList effects={effects} act={act}/>
   </div>

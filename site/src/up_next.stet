@@ -1,12 +1,47 @@
-// What a family in their seat has to keep an eye out for, besides the step that's on the screen.
-import ../../share/plan { Plan }
+// The steps in the seat, and what a family has to keep an eye out for at each of them.
+import ../../share/plan { ActPlan, Plan }
 import ../../share/show { Effect, Landmark }
+
+// `act_at` is an act's place in the guide, from 0. Within it, step n is its nth warning, and step 0
+// comes before its curtain-up: before the show, or in an interval.
+pub data Place { act_at: Size, step: Size }
+
+pub fn places(acts: [ActPlan]) -> List<Place> {
+  // Every warning is a step, and so is every interval, even with no warnings around it.
+  claim every it: Place {
+    result.has(it) == (it.act_at < acts.size and it.step <= acts[it.act_at].plan.warnings.size)
+  }
+
+  // They come once each, in running order.
+  claim every i in 1..result.size {
+    (result[i - 1].act_at, result[i - 1].step) < (result[i].act_at, result[i].step)
+  }
+
+  var found = List<Place>()
+  for act_at, part in acts {
+    for step in 0..=part.plan.warnings.size { found.push(Place { act_at, step }) }
+  }
+
+  found
+}
+
+// What an interval's step shows of the act that has just ended.
+pub fn into_interval(ended: ActPlan) -> List<Effect> {
+  claim every it: Effect {
+    result.has(it)
+      == (ended.act.interval_after is not none
+        and ended.plan.told().has(it)
+        and it.timing.latest + it.length > ended.act.minutes * 60)
+  }
+
+  ended.plan.effects().filter(it => it.may_go_on_into_interval(ended.act))
+}
 
 // The next warning's landmark, and any later one that could come while this step's effects are
 // still awaited, or before that next one. A family that only watched for one at a time could miss
-// those. Step 0 is before the show, and step n is the nth warning.
+// those. Like `still_awaited`, it's given one act's plan, and a step within that act.
 pub fn landmarks(shown: Plan, step: Size) -> List<Text> {
-  // They're only told that there are no more warnings if that's true.
+  // They're only told that there are no more warnings in the act if that's true.
   claim result.is_empty() == (step >= shown.warnings.size)
 
   // No landmark can go by unlisted before they've had a chance to step on.
