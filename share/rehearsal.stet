@@ -1,5 +1,5 @@
-// Adds the times from one run of a show to those that are already recorded.
-import ./show { Effect, Landmark, Show, Timing }
+// Adds the times from one run of an act to those that are already recorded.
+import ./show { ActNumber, Details, Effect, Landmark, Show, Timing }
 import ./show_time { Seconds }
 
 // When one cue started in this run.
@@ -16,29 +16,54 @@ spec fn takes_in(was: Timing, now: Timing, cue_id: Str, marks: [Mark]) -> Bool {
     and (now.latest == was.latest or marks.has(Mark { cue_id, at: now.latest }))
 }
 
-// Whether `now` is `was` with all of a run's marks taken in, and with nothing else changed but a
-// longer running time.
-pub spec fn has_run(was: Show, now: Show, marks: [Mark]) -> Bool {
+// Whether `now` is `was` with a run's marks taken in by the cues of its act, and with nothing else
+// changed but a longer time for that act.
+pub spec fn has_run(was: Show, now: Show, act: ActNumber, marks: [Mark]) -> Bool {
   now.landmarks.size == was.landmarks.size
     and now.effects.size == was.effects.size
     and (every i in 0..was.landmarks.size {
-      now.landmarks[i] == Landmark { ..was.landmarks[i], timing: now.landmarks[i].timing }
-        and takes_in(was.landmarks[i].timing, now.landmarks[i].timing, was.landmarks[i].id, marks)
+      (cue, timing) = (was.landmarks[i], now.landmarks[i].timing)
+      now.landmarks[i] == Landmark { ..cue, timing }
+        and if cue.act == act {
+          takes_in(cue.timing, timing, cue.id, marks)
+        } else {
+          timing == cue.timing
+        }
     })
     and (every i in 0..was.effects.size {
-      now.effects[i] == Effect { ..was.effects[i], timing: now.effects[i].timing }
-        and takes_in(was.effects[i].timing, now.effects[i].timing, was.effects[i].id, marks)
+      (cue, timing) = (was.effects[i], now.effects[i].timing)
+      now.effects[i] == Effect { ..cue, timing }
+        and if cue.act == act {
+          takes_in(cue.timing, timing, cue.id, marks)
+        } else {
+          timing == cue.timing
+        }
     })
-    and now.details.title == was.details.title
-    and now.details.synopsis == was.details.synopsis
-    and now.details.minutes >= was.details.minutes
-    and (now.details.minutes == was.details.minutes or needs_its_last_minute(now))
+    and only_lengthens(was.details, now.details, act)
+    and (now.details.minutes_of(act) == was.details.minutes_of(act)
+      or needs_its_last_minute(now, act))
 }
 
-spec fn needs_its_last_minute(show: Show) -> Bool {
-  start = show.details.minutes * 60 - 60
-  show.landmarks.any(it => it.timing.latest > start)
-    or show.effects.any(it => it.timing.latest > start)
+spec fn only_lengthens(was: Details, now: Details, act: ActNumber) -> Bool {
+  now.title == was.title
+    and now.synopsis == was.synopsis
+    and (if act == 1 { now.minutes >= was.minutes } else { now.minutes == was.minutes })
+    and now.later_acts.size == was.later_acts.size
+    and every i in 0..was.later_acts.size {
+      (before, after) = (was.later_acts[i], now.later_acts[i])
+      after.interval == before.interval
+        and if act == i + 2 {
+          after.minutes >= before.minutes
+        } else {
+          after.minutes == before.minutes
+        }
+    }
+}
+
+spec fn needs_its_last_minute(show: Show, act: ActNumber) -> Bool {
+  start = (show.details.minutes_of(act) else 0) * 60 - 60
+  show.landmarks.any(it => it.act == act and it.timing.latest > start)
+    or show.effects.any(it => it.act == act and it.timing.latest > start)
 }
 
 fn widened(timing: Timing, cue_id: Str, marks: [Mark]) -> Timing {
@@ -54,15 +79,41 @@ fn widened(timing: Timing, cue_id: Str, marks: [Mark]) -> Timing {
 }
 
 // A run only ever widens times, so two that are saved in either order give the same cue sheet. A
-// mark is skipped if its cue has been removed meanwhile.
-pub fn record(edit show: Show, marks: [Mark]) {
-  claim has_run(old show, show, marks)
-  claim show.has_cues_in_their_acts()
+// mark is skipped if its cue has been removed meanwhile, or is now on another act's clock.
+pub fn record(edit show: Show, act: ActNumber, marks: [Mark]) {
+  claim has_run(old show, show, act, marks)
+  claim if (old show).has_cues_in_their_acts() { show.has_cues_in_their_acts() }
 
-  for edit it in show.landmarks { it.timing = widened(it.timing, it.id, marks) }
-  for edit it in show.effects { it.timing = widened(it.timing, it.id, marks) }
+  for edit it in show.landmarks {
+    if it.act == act { it.timing = widened(it.timing, it.id, marks) }
+  }
 
-  // The show has run for at least this long, whatever was planned.
-  starts = show.landmarks.map(it => it.timing.latest) + show.effects.map(it => it.timing.latest)
-  show.details.minutes = max(show.details.minutes, (starts.max() else 0).ceil_div(60))
+  for edit it in show.effects {
+    if it.act == act { it.timing = widened(it.timing, it.id, marks) }
+  }
+
+  // The act has run for at least this long, whatever was planned.
+  starts = show.landmarks_in(act).map(it => it.timing.latest)
+    + show.effects_in(act).map(it => it.timing.latest)
+  minutes = (starts.max() else 0).ceil_div(60)
+  if act == 1 {
+    show.details.minutes = max(show.details.minutes, minutes)
+  } else if act <= show.details.act_count() {
+    show.details.later_acts[act - 2].minutes =
+      max(show.details.later_acts[act - 2].minutes, minutes)
+  }
+}
+
+// The descriptions of the marked cues that have left the run's act.
+pub fn moved_away(show: Show, act: ActNumber, marks: [Mark]) -> List<Text> {
+  claim every what: Text {
+    result.has(what) == any mark in marks {
+      (any it in show.landmarks { it.id == mark.cue_id and it.act != act and it.what == what })
+        or any it in show.effects { it.id == mark.cue_id and it.act != act and it.what == what }
+    }
+  }
+
+  landmarks = show.landmarks.filter(it => it.act != act and marks.any(mark => mark.cue_id == it.id))
+  effects = show.effects.filter(it => it.act != act and marks.any(mark => mark.cue_id == it.id))
+  landmarks.map(it => Text(it.what)) + effects.map(it => Text(it.what))
 }

@@ -204,17 +204,27 @@ export mutation remove_effect(user: User, edit db: State, show_id: Text, seen: S
 
 // ## Timed runs
 
-export mutation record_run(user: User, edit db: State, show_id: Text, marks: List<Mark>) {
-  // A stage manager's run is never refused, and every one of its marks is saved.
+// Returns the descriptions of the cues whose marks were skipped, since they're now in another act.
+export mutation record_run(
+  user: User,
+  edit db: State,
+  show_id: Text,
+  act: ActNumber,
+  marks: List<Mark>,
+) -> List<Text> {
+  // A stage manager's run is never refused, and every mark of a cue in its act is saved.
   claim succeeds == (access.keeps_cues(user) and (old db).shows.row(show_id) is not none)
   claim db.shows.differs_only_at((old db).shows, show_id)
   claim if succeeds {
     (old db).shows.row(show_id) is some(was)
       and db.shows.row(show_id) is some(now)
-      and rehearsal.has_run(was, now, marks)
+      and rehearsal.has_run(was, now, act, marks)
+      and result == rehearsal.moved_away(was, act, marks)
   }
 
   var show = access.show(db, user, show_id, :edit_cues)
-  rehearsal.record(edit show, marks)
+  skipped = rehearsal.moved_away(show, act, marks)
+  rehearsal.record(edit show, act, marks)
   db.shows.put(show_id, show)
+  skipped
 }

@@ -2,7 +2,8 @@ import tasks
 import test_tabs { BrowserTab, css, role, wait }
 import server/scenarios
 import ../share/rehearsal { Mark }
-import ../share/show { Timing }
+import ../share/show { LaterAct, Timing }
+import ./acts { two_acts }
 import ./cues
 import ./guides
 import ./main { play }
@@ -274,13 +275,84 @@ test "two runs that are saved at once both count, and a late one lengthens the s
     simulate(only: [], () => {
       _ = tasks.map_index(
         2,
-        i => managers[i].post_call(Server.cues.record_run(theater.show_id, runs[i])),
+        i => managers[i].post_call(Server.cues.record_run(theater.show_id, 1, runs[i])),
       )
     })
 
     expect theater.landmark("The cat hides").timing == Timing { earliest: 800, latest: 1_801 }
     expect theater.show().details.minutes == 31
-    expect theater.cleo.send(Server.cues.record_run(theater.show_id, runs[0])) fails e
+    expect theater.cleo.send(Server.cues.record_run(theater.show_id, 1, runs[0])) fails e
       and e.kind is :forbidden
+  })
+}
+
+// ## Acts
+
+// Marks Cat at 5:10 and Bang at 31:10.
+fn time_act_2(theater: Theater) -> BrowserTab {
+  stopwatch = "/backstage/{theater.show_id}/rehearsal"
+  var tab = theater.sam.open_tab(stopwatch)
+  tab.click("Curtain up on Act 2")
+  expect tab.count(css("li .mark")) == 3 and tab.is_visible("Mark Drum")
+
+  // A closed tab doesn't tick, which keeps the test quick.
+  for (time, cue) in [(310s, "Cat"), (26m, "Bang")] {
+    tab.close()
+    wait(time)
+    tab = theater.sam.open_tab(stopwatch)
+    expect tab.texts(css(".stopwatch .badge")) == ["Act 2"]
+    tab.click("Mark {cue}")
+  }
+
+  tab
+}
+
+test "a run of one act offers only its cues, widens only those, and lengthens only that act"
+    with test_tabs {
+  play(() => {
+    theater = two_acts()
+    before = theater.show()
+    tab = time_act_2(theater)
+    tab.click("Save this run")
+    expect tab.texts(css(".toast[data-kind=success]")).size == 1
+    expect theater.landmark("Cat").timing == Timing { earliest: 310, latest: 330 }
+    expect theater.effect("Bang").timing == Timing { earliest: 460, latest: 1_870 }
+
+    after = theater.show()
+    expect after.details.later_acts == [LaterAct { interval: 15, minutes: 32 }]
+    expect after.details.minutes == 40
+    expect after.landmarks_in(1) == before.landmarks_in(1)
+    expect after.effects_in(1) == before.effects_in(1)
+  })
+}
+
+test "a mark whose cue has moved to another act is skipped, and its stage manager is told"
+    with test_tabs {
+  loses_the_reply = each(false, true)
+  play(() => {
+    theater = two_acts()
+    tab = time_act_2(theater)
+    theater.change_moment("Cat", it => it.act = 1)
+    wait(2s)
+    if loses_the_reply { tab.set_network(:lost_reply(1)) }
+    tab.click("Save this run")
+    wait(10m)
+    expect tab.has_text(css(".toast"), "moved to another act, so their marks were skipped: “Cat”.")
+    expect theater.landmark("Cat").timing == Timing { earliest: 320, latest: 330 }
+    expect theater.effect("Bang").timing == Timing { earliest: 460, latest: 1_870 }
+  })
+}
+
+test "a run can still be saved after its act has been emptied and removed" with test_tabs {
+  play(() => {
+    theater = two_acts()
+    tab = time_act_2(theater)
+    theater.change_moment("Cat", it => it.act = 1)
+    for what in ["Drum", "Bang"] { theater.change_effect(what, it => it.act = 1) }
+    theater.change_details(it => it.later_acts = [])
+    before = theater.show()
+    wait(2s)
+    tab.click("Save this run")
+    expect tab.has_text(css(".toast"), "skipped: “Cat”, “Bang”.") and theater.show() == before
   })
 }

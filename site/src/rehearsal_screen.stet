@@ -1,4 +1,4 @@
-// A stopwatch for a run of the show. The stage manager marks each cue as it happens.
+// A stopwatch for a run of one act. The stage manager marks each cue as it happens.
 import icons { Icon }
 import json { Json }
 import router
@@ -6,6 +6,7 @@ import storage
 import widgets/dialog
 import widgets/toasts
 import ../../share/rehearsal { Mark }
+import ../../share/show { ActNumber, Show }
 import ../../share/show_time { Seconds, clock }
 import ../../share/wording
 import ../../src/account
@@ -15,7 +16,7 @@ import ./cue_rows { CueRow }
 import ./layout { Empty, Shell }
 import ./show_header { ShowHeader }
 
-data Run { curtain_up: Moment, marks: List<Mark> = [] }
+data Run { curtain_up: Moment, marks: List<Mark> = [], act: ActNumber = 1 }
 
 // A run takes an hour and can't be repeated, so it's kept on the device until it's saved, even
 // through a sign-out or a crash.
@@ -25,11 +26,11 @@ Runs is Json
 
 live runs = storage.slot("rehearsals", Runs {}, area: :unsent)
 
-// It's none if the stopwatch has been left running for longer than any show.
+// It's none if the stopwatch has been left running for longer than any act.
 fn Run.elapsed(self, now: Moment) -> Seconds? { Seconds.of((now - @curtain_up).ms() / 1_000) }
 
-fn start(show_id: Text) {
-  run = Run { curtain_up: Clock.now() }
+fn start(show_id: Text, act: ActNumber) {
+  run = Run { curtain_up: Clock.now(), act }
   @runs.change(it => it.by_show[show_id] = copy run)
 }
 
@@ -55,6 +56,16 @@ fn set_mark(show_id: Text, cue_id: Text, time: Seconds?) {
   })
 }
 
+fn say_saved(skipped: [Text]) {
+  if skipped.is_empty() {
+    return toasts.show("The run's times are saved.", kind: :success)
+  }
+
+  cues = skipped.map(what => "“{what}”").join(", ")
+  message = "These cues have moved to another act, so their marks were skipped: {cues}. Any other marks are saved."
+  toasts.show(message, kind: :warning, duration: 0s)
+}
+
 view RehearsalScreen(id: Text) at "/backstage/{id}/rehearsal" in Shell {
   live review = await Server.publishing.review(id)
   live allowed = await Server.account.allowed()
@@ -65,20 +76,32 @@ view RehearsalScreen(id: Text) at "/backstage/{id}/rehearsal" in Shell {
   if not @allowed.has(:edit_cues) {
     <p>"Only a stage manager can time a run."</p>
   } else if @runs.value.by_show.get(id) is some(run) {
-    <Stopwatch show_id={id} run={run} rows={cue_rows.in_running_order(@show)}/>
+    <Stopwatch show_id={id} run={run} show={@show}/>
   } else {
     <Empty icon={icons.timer} title="Time a rehearsal or a performance">
       <p>
         "Start the clock at curtain-up, and mark each cue as it happens. If one comes earlier or later than it ever has, its times are widened."
       </p>
-      <button class="primary" on.click={start(id)}>"Curtain up"</button>
+      <div class="row curtains">
+        for act in @show.details.acts() {
+          <button class="primary" on.click={start(id, act.number)}>
+            if act.is_the_only_one() { "Curtain up" } else { "Curtain up on Act {act.number}" }
+          </button>
+        }
+      </div>
     </Empty>
   }
 }
 
-view Stopwatch(show_id: Text, run: Run, rows: [CueRow]) {
+view Stopwatch(show_id: Text, run: Run, show: Show) {
   var now = Clock.now()
   var sent = List<Mark>()
+  live rows = cue_rows.in_running_order(Show {
+    details: show.details,
+    landmarks: show.landmarks_in(run.act),
+    effects: show.effects_in(run.act),
+  })
+
   live is_stopped = run.elapsed(@now) is none
 
   // A save can't be called back, so nor can these.
@@ -94,17 +117,18 @@ view Stopwatch(show_id: Text, run: Run, rows: [CueRow]) {
   action save() {
     skip if running
 
-    curtain_up = run.curtain_up
+    (curtain_up, act) = (run.curtain_up, run.act)
+    var skipped = List<Text>()
 
     // More cues may be marked while a slow save is on its way. A mark can safely be sent twice.
     loop {
       marks = marks_of(show_id, curtain_up)
       @sent = marks
-      await Server.cues.record_run(show_id, marks)
+      skipped = await Server.cues.record_run(show_id, act, marks)
       if marks_of(show_id, curtain_up) == marks { break }
     }
 
-    toasts.show("The run's times are saved.", kind: :success)
+    say_saved(skipped)
     router.push("/backstage/{show_id}")
     forget(show_id, curtain_up)
   }
@@ -126,13 +150,15 @@ view Stopwatch(show_id: Text, run: Run, rows: [CueRow]) {
     <strong role="timer">
       if run.elapsed(@now) is some(seconds) { "{clock(seconds)}" } else { "Stopped" }
     </strong>
+    // The run's act may have been removed meanwhile.
+    if show.details.act_count() > 1 or run.act > 1 { <span class="badge">"Act {run.act}"</span> }
     <button class="ghost end" disabled={save.running} on.click={discard()}>"Discard"</button>
     <button class="primary" disabled={run.marks.is_empty()} on.click={save()}>
       "Save this run"
     </button>
   </div>
   <ul class="list">
-    for cue in rows {
+    for cue in @rows {
       <CueToMark
         show_id={show_id}
         run={run}
