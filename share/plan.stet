@@ -67,10 +67,72 @@ pub fn Plan.effects(self) -> List<Effect> {
 }
 
 pub fn by_act(show: Show, limits: Limits) -> List<ActPlan> {
+  claim never panics
+
+  // Every act has its plan, in running order.
+  claim result.size == show.details.later_acts.size + 1
+  claim every i in 0..result.size {
+    show.details.act(i + 1) == result[i].act
+      and result[i].plan == for_act(show, result[i].act, limits)
+  }
+
+  // No effect above the child's limits goes untold, whichever act it's in.
+  claim if show.has_cues_in_their_acts() {
+    every effect in show.effects {
+      effect.act <= result.size
+        and result[effect.act - 1].plan.mentions(effect) == limits.are_exceeded_by(effect)
+    }
+  }
+
   show.details.acts().map(act => ActPlan { act, plan: for_act(show, act, limits) })
 }
 
+// These claims go by the whole cue sheet, so they show that `make` is given the right part of it.
 pub fn for_act(show: Show, act: Act, limits: Limits) -> Plan {
+  claim never panics
+
+  // It tells of this act's effects that are above the child's limits, and of nothing else.
+  claim every effect: Effect {
+    result.mentions(effect)
+      == (show.effects.has(effect) and effect.act == act.number and limits.are_exceeded_by(effect))
+  }
+
+  // A warning's landmark is in this act, can be seen, and gives full notice.
+  claim every warning in result.warnings {
+    show.landmarks.has(warning.landmark)
+      and warning.landmark.act == act.number
+      and can_be_seen(warning.landmark, show.effects)
+      and every effect in warning.effects {
+        effect.act == act.number
+          and warning.landmark.timing.latest + limits.notice <= effect.timing.earliest
+      }
+  }
+
+  // No landmark of this act is passed over because of a blackout in another.
+  claim every effect in result.announced {
+    every landmark in show.landmarks {
+      if landmark.act == act.number and can_be_seen(landmark, show.effects) {
+        landmark.timing.latest + limits.notice > effect.timing.earliest
+      }
+    }
+  }
+
+  // A calm stretch is within the act, so it's never in an interval.
+  claim every stretch in result.calm {
+    0 <= stretch.from and stretch.to <= act.minutes * 60 and every effect in show.effects {
+      if effect.act == act.number and limits.are_exceeded_by(effect) {
+        calm.stays_clear(effect, stretch.from, stretch.to, limits.notice)
+      }
+    }
+  }
+
+  claim result == make(
+    show.landmarks.filter(it => it.act == act.number),
+    show.effects.filter(it => it.act == act.number),
+    act.minutes * 60,
+    limits,
+  )
+
   make(show.landmarks_in(act.number), show.effects_in(act.number), act.running_time(), limits)
 }
 

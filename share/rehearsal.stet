@@ -22,26 +22,24 @@ pub spec fn has_run(was: Show, now: Show, act: ActNumber, marks: [Mark]) -> Bool
   now.landmarks.size == was.landmarks.size
     and now.effects.size == was.effects.size
     and (every i in 0..was.landmarks.size {
-      (cue, timing) = (was.landmarks[i], now.landmarks[i].timing)
-      now.landmarks[i] == Landmark { ..cue, timing }
-        and if cue.act == act {
-          takes_in(cue.timing, timing, cue.id, marks)
-        } else {
-          timing == cue.timing
-        }
+      landmark_has_run(was.landmarks[i], now.landmarks[i], act, marks)
     })
     and (every i in 0..was.effects.size {
-      (cue, timing) = (was.effects[i], now.effects[i].timing)
-      now.effects[i] == Effect { ..cue, timing }
-        and if cue.act == act {
-          takes_in(cue.timing, timing, cue.id, marks)
-        } else {
-          timing == cue.timing
-        }
+      effect_has_run(was.effects[i], now.effects[i], act, marks)
     })
     and only_lengthens(was.details, now.details, act)
     and (now.details.minutes_of(act) == was.details.minutes_of(act)
       or needs_its_last_minute(now, act))
+}
+
+spec fn landmark_has_run(was: Landmark, now: Landmark, act: ActNumber, marks: [Mark]) -> Bool {
+  now == Landmark { ..was, timing: now.timing }
+    and if was.act == act { takes_in(was.timing, now.timing, was.id, marks) } else { now == was }
+}
+
+spec fn effect_has_run(was: Effect, now: Effect, act: ActNumber, marks: [Mark]) -> Bool {
+  now == Effect { ..was, timing: now.timing }
+    and if was.act == act { takes_in(was.timing, now.timing, was.id, marks) } else { now == was }
 }
 
 spec fn only_lengthens(was: Details, now: Details, act: ActNumber) -> Bool {
@@ -84,23 +82,33 @@ pub fn record(edit show: Show, act: ActNumber, marks: [Mark]) {
   claim has_run(old show, show, act, marks)
   claim if (old show).has_cues_in_their_acts() { show.has_cues_in_their_acts() }
 
-  for edit it in show.landmarks {
+  spec was = show
+  for i, edit it in show.landmarks {
+    invariant every j in 0..i {
+      landmark_has_run(was.landmarks[j], show.landmarks[j], act, marks)
+    }
+
     if it.act == act { it.timing = widened(it.timing, it.id, marks) }
   }
 
-  for edit it in show.effects {
+  for i, edit it in show.effects {
+    invariant every j in 0..i { effect_has_run(was.effects[j], show.effects[j], act, marks) }
+
     if it.act == act { it.timing = widened(it.timing, it.id, marks) }
   }
 
   // The act has run for at least this long, whatever was planned.
   starts = show.landmarks_in(act).map(it => it.timing.latest)
     + show.effects_in(act).map(it => it.timing.latest)
-  minutes = (starts.max() else 0).ceil_div(60)
+  lengthen(edit show.details, act, (starts.max() else 0).ceil_div(60))
+}
+
+// The act may have been removed since the run began, and then it had no cues left.
+fn lengthen(edit details: Details, act: ActNumber, minutes: Int) {
   if act == 1 {
-    show.details.minutes = max(show.details.minutes, minutes)
-  } else if act <= show.details.act_count() {
-    show.details.later_acts[act - 2].minutes =
-      max(show.details.later_acts[act - 2].minutes, minutes)
+    details.minutes = max(details.minutes, minutes)
+  } else if act <= details.act_count() {
+    details.later_acts[act - 2].minutes = max(details.later_acts[act - 2].minutes, minutes)
   }
 }
 

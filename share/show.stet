@@ -108,6 +108,8 @@ pub fn Effect.over_by(self) -> Int { @timing.latest + @length }
 
 // It's taken to be over by the next act.
 pub fn Effect.may_go_on_into_interval(self, act: Act) -> Bool {
+  claim result == (act.interval_after is not none and @timing.latest + @length > act.minutes * 60)
+
   act.interval_after is not none and @over_by() > act.running_time()
 }
 

@@ -12,6 +12,7 @@ import server/earlier_pages
 import server/http
 import server/private_rows
 import server/saved_state
+import ../share/intervals  // so that its proofs are checked
 import ./access
 import ./people
 import ./privacy  // so that its proofs are checked

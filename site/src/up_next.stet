@@ -19,7 +19,18 @@ pub fn places(acts: [ActPlan]) -> List<Place> {
 
   var found = List<Place>()
   for act_at, part in acts {
-    for step in 0..=part.plan.warnings.size { found.push(Place { act_at, step }) }
+    invariant every it: Place {
+      found.has(it) == (it.act_at < act_at and it.step <= acts[it.act_at].plan.warnings.size)
+    }
+
+    spec earlier = found
+    for step in 0..=part.plan.warnings.size {
+      invariant every it: Place {
+        found.has(it) == (earlier.has(it) or (it.act_at == act_at and it.step < step))
+      }
+
+      found.push(Place { act_at, step })
+    }
   }
 
   found
