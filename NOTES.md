@@ -47,11 +47,11 @@ What the theater can rely on:
 - An effect's times say when it starts, and it also has a length. A calm stretch starts only once the effect must be over, and ends when the child's notice for the next one begins.
 - A guide is for one child, for now. In the seat, every step names that child, or says "The full guide".
 - In the seat, an effect from an earlier step of the same act stays on the screen if it may not be over when this step's moment is seen. A warning's step names its act, says if it's that act's last, and lists nothing from another.
-- In the seat, every interval is a step. It shows the child's effects that may go on into it, repeats the next act's announced effects, and lists that act's first moments to watch for.
-- If a child's warnings change while a tab is following them, it says so and goes back to the start. A new tab always begins at the start.
+- In the seat, every interval is a step, so the button before it says "Next: the interval". It shows the child's effects that may go on into it, repeats the next act's announced effects, and lists that act's first moments to watch for.
+- If a child's warnings or the number of acts change while a tab is following them, it says so and goes back to the start. New lengths leave it at its step. A new tab always begins at the start.
 - Withdrawing a guide takes it off every phone at once, and deletes its note, as its dialog says. The seat then says "This guide isn't available just now. Please ask a member of staff.", and comes back by itself when it's published: at the same step, or from the start if the warnings have changed.
 - An open page goes on stepping with no signal, but a reload then loses the guide (settled). So the seat's first step advises keeping the page open or bringing a printout.
-- The seat's screen is always dark, even for an error or a sign-in.
+- The seat's screen is always dark, even for an error or a sign-in. A notice, such as that there's no signal, goes above its buttons.
 - A gap of under a minute isn't called a calm stretch.
 - An account can save up to 40 children. A new child starts out being warned of everything.
 - A family with no child saved gets a guide that warns of everything, with 30 seconds' notice.

@@ -2,9 +2,9 @@
 
 A theater's sensory guide, for children who can enjoy a play as long as they know that the bang is coming.
 
-- The **stage manager** lists a show's harmless visible moments and its startling effects, each with its earliest and latest time, and rates the effects. A stopwatch widens those times from a real run.
-- The **access coordinator** previews the guide, sees what has changed and which moments a blackout hides, and publishes it.
-- **Families** save each child's limits, and get warnings such as "When you see the keeper put on her raincoat, thunder comes 2 to 4 minutes later", with a timeline of the calm stretches. They can print it, or follow it in their seat on a dark screen, and are told if it's been updated since they read it.
+- The **stage manager** lists a show's harmless visible moments and its startling effects, each with its act and its earliest and latest time on that act's clock, and rates the effects. A stopwatch widens one act's times from a real run.
+- The **access coordinator** previews the guide, sees each change's old and new values and which moments a blackout hides, and publishes it.
+- **Families** save each child's limits, and get warnings such as "When you see the keeper put on her raincoat, thunder comes 2 to 4 minutes later", with a timeline of each act's calm stretches. They can print it, or follow it in their seat on a dark screen, and are told if it's been updated since they read it.
 
 NOTES.md has the rules, and the questions that the brief left open.
 
@@ -19,27 +19,28 @@ Open http://127.0.0.1:8081, sign in, and press "Try a sample show" under Backsta
 ## What's proved
 For any cue sheet and any limits, in the guide that the server sends a family:
 - It's made from the published cue sheet and the saved limits of the child that was asked for, or else of the family's first child. With no child saved, it warns of everything with 30 seconds' notice. It's only refused if there's no such guide or child. The seat is sent the same, or else word that it isn't published.
-- Every effect above the child's limits gets a warning or is announced before the show, just once and in running order. Nothing else does.
-- No warning rests on a hidden moment, which is one that a total blackout covers at every recorded timing.
-- Each warning gives the child's full notice, even if its moment comes at its latest and the effect at its earliest. Of the moments that aren't hidden, no other that does would make the longest wait shorter, and an effect is only announced if none would do.
-- No such effect can happen in a calm stretch, or within the child's notice of its end. The stretches lie within the show and don't overlap, and no whole minute that's clear is left out.
-- It's marked as out of date just when the cue sheet differs from it in one of the ways that NOTES.md lists, such as an added or a stronger effect, or a moment that has become hidden. The count of changed effects above the child's limits is right.
-- If it isn't marked, it still tells of each such effect in the cue sheet as that now stands, as no milder or shorter than it is and with full notice, its calm stretches are still calm, and none of its warnings' moments is now hidden.
+- Every effect above the child's limits gets a warning or is announced before the show, under its own act, just once and in running order. Nothing else does.
+- An act's warnings and calm stretches depend only on its own cues and length, and a warning's moment is in its effect's act. So every wait holds however long an interval runs. So does every calm stretch, provided that an effect from an earlier act is over by then.
+- No warning rests on a hidden moment, which is one that a total blackout in its own act covers at every recorded timing.
+- Each warning gives the child's full notice, even if its moment comes at its latest and the effect at its earliest. Of that act's moments that aren't hidden, no other that does would make the longest wait shorter, and an effect is only announced if none would do.
+- No such effect of an act can happen in one of its calm stretches, or within the child's notice of the stretch's end. The stretches lie within their act, so never in an interval, and don't overlap, and no whole minute that's clear is left out.
+- It's marked as out of date just when the cue sheet differs from it in one of the ways that NOTES.md lists, such as an added or a stronger effect, a cue in another act, a different number of acts, or a moment that has become hidden. The count of changed effects above the child's limits is right.
+- If it isn't marked, it still tells of each such effect in the cue sheet as that now stands, in its act, as no milder or shorter than it is and with full notice, its calm stretches are still calm, and none of its warnings' moments is now hidden.
 - The list of shows has every published guide, with the same mark and with each child's count of effects. The staff's status is worked out by a function that agrees with that mark.
 
-About what an account has read, where an edition is known by a fingerprint of its cues and its note:
+About what an account has read, where an edition is known by a fingerprint of its cues, its note and its number of acts:
 - The guide and the list of shows are sent as updated just when the account has read an edition, and the last that it read has another fingerprint than the published one.
 - An opening only counts if it's the account's first of that show. A press counts for the edition that the page sent, even if another has been published since. Neither is refused, or changes what was read of another show.
 
 For each of today's ways to edit:
-- A cue, a show's details and a child's limits are saved as the server was sent them, and no other cue or child changes. A stage manager can always add an effect that starts within the show.
-- A timed run widens each cue's times to take in all of its marks, and no further. It changes nothing else, but for lengthening the show as far as its cues need.
+- A cue, a show's details and acts, and a child's limits are saved as the server was sent them, and no other cue or child changes. A stage manager can always add an effect that starts within one of the acts.
+- A timed run widens the times of each cue in its act to take in all of its marks, and no further. It changes nothing else, but for lengthening that act as far as its cues need. The reply names just the marked cues that are now in another act.
 - An edit, a removal or a withdrawal only goes through if what it replaces is still as its author's page had it. Publishing goes through just when that's true of both the cues and the guide. That the page shows them is only tested.
 
 For every change that the server can make, including those that are added later:
 - Only a stage manager or an admin changes a show, and only a coordinator or an admin publishes or withdraws a guide.
 - A guide is published as an exact copy of the cue sheet, and its show can't be deleted from under it.
-- Every cue starts within its show's running time.
+- Every cue is in one of its show's acts, and starts within it.
 - Only a child's own family changes their record, and only an account itself changes what it has read. One function can look inside such records, and it only does so for their owner.
 
 About what's hidden:
@@ -48,33 +49,37 @@ About what's hidden:
 - The three queries that read a cue sheet refuse anyone who isn't staff.
 
 On the page:
-- In the seat, the list of moments to watch for has the next one, and any later one that could come before it or before this step's own effects are over.
-- The list of effects to stay ready for has just those from earlier steps that may not be over when this step's moment is seen. Drawing these two lists is only tested.
-- The stopwatch only clears a run after a save has succeeded, or after a yes in a dialog. It's only tested that it saves the right marks and clears the right run, and that a run outlasts a reload or a sign-out.
+- The seat's steps are the start, every warning and every interval, once each and in order. An interval's list has just the child's effects from the act before that may go on into it.
+- Given an act's plan, the list of moments to watch for has the next one, and any later one that could come before it or before this step's own effects are over.
+- The list of effects to stay ready for has just those from that act's earlier steps that may not be over when this step's moment is seen. Drawing these steps and lists, each with the right act, is only tested.
+- The stopwatch only clears a run after a save has succeeded, or after a yes in a dialog. It's only tested that it saves the right marks for the right act, shows which were skipped and clears the right run, and that a run outlasts a reload or a sign-out.
 
 ### Where the proofs stop
 They take Stet's word for the store, for who is signed in, and for the comparison in `Edit.over`. Most say nothing of a call that panics, though making a plan is proved never to. The promises that a family isn't refused, and that other children stay hidden, assume that its own children are filed under its account, which the rules for every change see to.
 
-Those rules are also checked at run time, and a change that broke one wouldn't be saved. Rows that another release saved are only checked at a start, and only for cues' times and guides' shows.
+Those rules are also checked at run time, and a change that broke one wouldn't be saved. Rows that another release saved are only checked at a start, and only for cues' acts and times and guides' shows.
 
 ## What's only tested
 - That limits, what an account has read and unpublished words don't leak through any other route, that someone who isn't signed in is refused, and that only an admin manages accounts.
 - That a new cue gets an id of its own, that two moments' descriptions differ by more than capitals, spaces or punctuation, that one moment can't head two warnings, and the limit of 40 children.
-- The list of what has changed, the sorts of change that a family is told of, and the preview's list of moments that are or may be hidden.
-- That a fingerprint, which is a SHA-256 hash, changes just when the cues or the note do. That the page reports each first opening, sends the edition that's on its screen and shows "Updated since you read it", and that this outlasts a withdrawal or a restart.
+- The list of what has changed, with its old and new values, the sorts of change that a family is told of, and the preview's list of moments that are or may be hidden.
+- That a fingerprint, which is a SHA-256 hash, changes just when the cues, the note or the number of acts do. That the page reports each first opening, sends the edition that's on its screen and shows "Updated since you read it", and that this outlasts a withdrawal or a restart.
+- That what was saved before there were acts opens as one act, with no mark and no notice of an update. test/before_acts/ has a store and a seat's place from that release.
 - Reading a time such as 12:30, and edits that are made at the same time or across a restart.
 - That a family in their seat is told when their warnings change, and is shown them from the start. That the seat names the child, stays dark, and comes back after a withdrawal.
-- The rest of the page. That includes the forms, the timeline, and the out-of-date notice on the guide, at each step in the seat and on a printout. The tests compare it with answers that were worked out by hand, and the printout's needs Chromium.
+- The rest of the page. That includes the forms, the timelines, the warnings' numbers, the calm total, and the out-of-date notice on the guide, at each step in the seat and on a printout. The tests compare it with answers that were worked out by hand, and those of the printout and of a phone's layout need Chromium.
 
 Nothing can check that the cue sheet is true to the performance. A moment that's in a blackout at only some recorded timings is still used, since the times can't settle it, so a family may miss it on the night. The preview lists it as "May be hidden".
+
+An effect that may go on into the interval is taken to be over by the next act. If it outlasts the interval too, that act's guide doesn't mention it, and may call that time calm. Whether it may go on into the interval goes by the act's published length, so after an act is shortened, publish again.
 
 A printout, or a phone with no signal, won't learn that a guide has gone out of date. A first opening is only recorded once the page can tell the server, so it's lost if the tab is closed before then.
 
 ## Reading the code
-Start with share/show.stet for the data, share/plan.stet for the warnings, share/blackouts.stet for the moments that they can't use, and share/staleness.stet for when a guide is out of date. In src/, state.stet has what's saved and its rules, access.stet says who may do what, and the other files export what the screens in site/src/ call, apart from edits.stet and privacy.stet, which are only for proofs.
+Start with share/show.stet for the data, share/plan.stet for the warnings, share/blackouts.stet for the moments that they can't use, share/intervals.stet for why an interval's length doesn't matter, and share/staleness.stet for when a guide is out of date. In src/, state.stet has what's saved and its rules, access.stet says who may do what, and the other files export what the screens in site/src/ call, apart from edits.stet and privacy.stet, which are only for proofs.
 
 The page uses Stet's look, data table, dialogs, menus, toasts, tooltips and icons. It leaves out these parts:
-- widgets/tabs, since each child's guide and each backstage screen has its own address, so those are links.
+- widgets/tabs, since each child's guide and each backstage screen has its own address, so those are links, and the acts are read and printed one after another.
 - extra/diff_view, which compares text, where a coordinator needs to know whether a rating or a time got riskier.
 - extra/data_table for the accounts and the stopwatch's cues, which are plain lists with one button to a row.
 
