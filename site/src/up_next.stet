@@ -19,10 +19,6 @@ pub fn places(acts: [ActPlan]) -> List<Place> {
 
   var found = List<Place>()
   for act_at, part in acts {
-    invariant every it: Place {
-      found.has(it) == (it.act_at < act_at and it.step <= acts[it.act_at].plan.warnings.size)
-    }
-
     spec earlier = found
     for step in 0..=part.plan.warnings.size {
       invariant every it: Place {
