@@ -33,7 +33,7 @@ About what an account has read, where an edition is known by a fingerprint of it
 - An opening only counts if it's the account's first of that show. A press counts for the edition that the page sent, even if another has been published since. Neither is refused, or changes what was read of another show.
 
 For each of today's ways to edit:
-- A cue, a show's details and acts, and a child's limits are saved as the server was sent them, and no other cue or child changes. A stage manager can always add an effect that starts within one of the acts.
+- A cue, a show's details and acts, and a child's limits are saved as the server was sent them, and no other cue or child changes. A stage manager can always add an effect that starts within one of the acts, and can change the acts just when every cue still fits.
 - A timed run widens the times of each cue in its act to take in all of its marks, and no further. It changes nothing else, but for lengthening that act as far as its cues need. The reply names just the marked cues that are now in another act.
 - An edit, a removal or a withdrawal only goes through if what it replaces is still as its author's page had it. Publishing goes through just when that's true of both the cues and the guide. That the page shows them is only tested.
 

@@ -128,11 +128,6 @@ pub spec fn Details.has_time(self, act: ActNumber, at: Int) -> Bool {
 
 // An act that has a cue after its end, or has cues though it isn't in the show.
 pub fn Show.overfull_act(self) -> ActNumber? {
-  // The store's rule and the mutations both call this, so the claim pins it down by itself.
-  claim (result is none)
-    == ((every it in @landmarks { @details.has_time(it.act, it.timing.latest) })
-      and (every it in @effects { @details.has_time(it.act, it.timing.latest) }))
-
   starts = @landmarks.map(it => (it.act, it.timing.latest))
     + @effects.map(it => (it.act, it.timing.latest))
   starts.first_where(
@@ -140,4 +135,11 @@ pub fn Show.overfull_act(self) -> ActNumber? {
   )?.0
 }
 
-pub fn Show.has_cues_in_their_acts(self) -> Bool { @overfull_act() is none }
+pub fn Show.has_cues_in_their_acts(self) -> Bool {
+  // The store's rule and the mutations both rest on this, so the claim pins it down by itself.
+  claim result
+    == ((every it in @landmarks { @details.has_time(it.act, it.timing.latest) })
+      and (every it in @effects { @details.has_time(it.act, it.timing.latest) }))
+
+  @overfull_act() is none
+}

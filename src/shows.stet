@@ -47,6 +47,13 @@ export mutation change_details(
   id: Text,
   change: Edit<Details>,
 ) -> Details {
+  // A stage manager can add, resize or remove acts just when that leaves every cue in its act.
+  claim succeeds
+    == (access.keeps_cues(user)
+      and (old db).shows.row(id) is some(was)
+      and edits.made_of(change, was.details) is some(details)
+      and Show { ..was, details }.has_cues_in_their_acts())
+
   // They're saved only over the details that their editor saw, and no cue changes.
   claim if succeeds {
     edits.touches_only(old db, db, id, :details)
