@@ -1,8 +1,7 @@
 # Notes
 
 ## Open questions about the spec
-- **Should a shorter act mark the guide, if an effect may then go on into the interval?** The ticket says that a new length never does, so we don't. Every warning still holds, but the guide only says "may go on into the interval" once it's published again, and nobody is told of an update then.
-- **What if an effect could outlast the interval too?** It's taken to be over by the next act, as the ticket says, so it doesn't shorten that act's first calm stretch. Nothing refuses one that's longer than the interval's usual length.
+- **In "All together", what if a moment comes early enough for one child, but none does for another who needs more notice?** The effect is warned of for the first, and announced before the show for the second. So it has one warning, but is listed in two places. Announcing it for both would be shorter, but would break rule 3 for the first.
 
 ## Rules that must always hold
 Who may do what:
@@ -23,14 +22,16 @@ What a family can rely on:
 8. Only I can see or change my children's names and limits. Not even an admin can.
 9. I'm told of a changed edition until I say that I've read it. Nobody else can learn or change what I've read.
 10. However long an interval runs, every warning gives full notice and every calm stretch is calm, since each depends only on its own act.
+11. Every effect above one of my children's limits is in our guide, with that child's name, and never with the name of a child who is fine with it. The rules above hold there for each child.
+12. Each child's own guide goes by their own limits alone.
 
 What the theater can rely on:
 
-11. Families never read a cue's words before a coordinator has published them.
-12. A guide is the cue sheet that its coordinator saw. If the sheet changed meanwhile, nothing is published.
-13. Nobody's edit silently undoes someone else's.
-14. A cue belongs to one of its show's acts. Its earliest time is never after its latest, and both are within that act.
-15. A show can't be deleted while its guide is published.
+13. Families never read a cue's words before a coordinator has published them.
+14. A guide is the cue sheet that its coordinator saw. If the sheet changed meanwhile, nothing is published.
+15. Nobody's edit silently undoes someone else's.
+16. A cue belongs to one of its show's acts. Its earliest time is never after its latest, and both are within that act.
+17. A show can't be deleted while its guide is published.
 
 ## Other rules that a user would notice
 - Each family chooses the notice for each child, from 10 seconds to 5 minutes (settled).
@@ -39,16 +40,22 @@ What the theater can rely on:
 - In a show of several acts, a new cue's act has to be chosen, and editing a cue can move it to another. Every time says which act it's in. A show of one act never says "Act 1".
 - A warning uses only a moment in its effect's act, and warnings are numbered through the whole show. An effect that's announced is listed under its act.
 - Each act has its own calm stretches. An interval is never called calm, and is left out of the total and of the running time.
-- An effect "may go on into the interval" if its latest start plus its length is after its act's end. That's never said in the last act.
+- An effect "may go on into the interval" if its latest start plus its length is after its act's end. That's never said in the last act. It goes by the act's published length, so shortening an act doesn't mark the guide, and publishing it again isn't an update (settled).
+- An effect is taken to be over by the next act, even if it could outlast the interval, and nothing refuses one that could (settled).
 - A limit is the strongest level that a child is fine with, so an effect at exactly that level gets no warning.
 - A total blackout is darkness that's rated intense. A moment is **hidden** if one total blackout in its own act covers it at every recorded timing: the blackout's latest start is at or before the moment's earliest, and the moment's latest is before the blackout's earliest start plus its length. That doesn't depend on a child's limits, and it applies to guides that are already published.
 - The preview lists each moment that's in a total blackout once, as "Hidden by" or "May be hidden by" the first such blackout. One that's only covered by two blackouts between them counts as "May be hidden".
 - Of the moments that aren't hidden and come early enough, a warning uses the one that makes the longest possible wait shortest.
 - An effect's times say when it starts, and it also has a length. A calm stretch starts only once the effect must be over, and ends when the child's notice for the next one begins.
-- A guide is for one child, for now. In the seat, every step names that child, or says "The full guide".
+- A show opens on the first child's guide. With two or more children saved, "All together" is offered too, on the guide's page and in the list of shows. With fewer, its address gives the guide that the show opens on.
+- "All together" names the children that an effect is for wherever it lists it, in the order that they were saved. The list of shows and the out-of-date notice count each effect once, and the rest are "within everyone's limits".
+- There, an effect has at most one warning, which gives the longest notice that any child named on it needs. A child who is fine with the effect makes no difference to it. Effects that share a moment share a warning.
+- Its calm stretches are those that are calm for every child, each with their own notice.
+- Its "To get ready" gives each child's help with their name. In the seat, a step gives it only for the children named on that step, including under "Stay ready for".
+- In the seat, every step says whose guide it is: a child's, "All together" or "The full guide".
 - In the seat, an effect from an earlier step of the same act stays on the screen if it may not be over when this step's moment is seen. A warning's step names its act, says if it's that act's last, and lists nothing from another.
 - In the seat, every interval is a step, so the button before it says "Next: the interval". It shows the child's effects that may go on into it, repeats the next act's announced effects, and lists that act's first moments to watch for.
-- If a child's warnings or the number of acts change while a tab is following them, it says so and goes back to the start. New lengths leave it at its step. A new tab always begins at the start.
+- If a child's warnings or the number of acts change while a tab is following them, it says so and goes back to the start. In "All together", so does a change in whom an effect is for. New lengths, names or help leave it at its step. A new tab always begins at the start.
 - Withdrawing a guide takes it off every phone at once, and deletes its note, as its dialog says. The seat then says "This guide isn't available just now. Please ask a member of staff.", and comes back by itself when it's published: at the same step, or from the start if the warnings have changed.
 - An open page goes on stepping with no signal, but a reload then loses the guide (settled). So the seat's first step advises keeping the page open or bringing a printout.
 - The seat's screen is always dark, even for an error or a sign-in. A notice, such as that there's no signal, goes above its buttons.
