@@ -279,6 +279,36 @@ test "the cue sheet goes act by act, and a cue's act is chosen when it's added, 
   })
 }
 
+fn expect_buttons_in_view(tab: BrowserTab, rows: Int) {
+  sheet = tab.bounding_box(css(".cue-sheet"))
+  buttons = tab.bounding_boxes(css(".actions button"))
+  expect buttons.size == 2 * rows and not tab.overflows_horizontally(css("main"))
+  for it in buttons {
+    expect sheet.x <= it.x and it.x + it.width <= sheet.x + sheet.width
+  }
+}
+
+// This one runs in Chromium, since it needs a layout.
+test "every row's Edit and Remove buttons are in view at 900 pixels, and if the row can't fit" {
+  set_time_limit(2m)
+  play(() => {
+    theater = two_acts()
+    theater.add_effect(effect("Sparkle", "20:00", "20:10", :flash, :mild, 5, act: 2))
+    tab = theater.sam.open_tab("/backstage/{theater.show_id}")
+    tab.resize(900, 900)
+    expect_buttons_in_view(tab, 8)
+    expect not tab.overflows_horizontally(css(".cue-sheet"))
+
+    theater.change_details(it => it.minutes = 360)
+    theater.add_effect(effect("W".repeat(140), "5:00:00", "5:59:59", :flash, :moderate, 3_599))
+    wait(2s)
+    for width in [1_280, 900, 769, 768] {
+      tab.resize(width, 900)
+      expect_buttons_in_view(tab, 9)
+    }
+  })
+}
+
 // ## The guide
 
 fn expect_the_whole_guide(tab: BrowserTab, interval: Int) {

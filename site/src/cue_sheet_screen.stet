@@ -88,6 +88,7 @@ view CueTable(show_id: Text, show: Show, may_edit: Bool, on.edit: Editing) {
   <DataTable
     table={@table}
     label="Cue sheet"
+    class="cue-sheet"
     empty="No cues yet. List each startling effect, and something visible a minute or so before it."
   >
     view cell(row, field) {
