@@ -1,5 +1,5 @@
-// Finds the stretches of an act in which a child has nothing to be ready for.
-import ./limits { Notice }
+// Finds the stretches of an act in which no child has anything to be ready for.
+import ./limits { Limits, longest_notice }
 import ./show { Effect }
 import ./show_time { Seconds }
 
@@ -16,31 +16,39 @@ pub spec fn stays_clear(effect: Effect, from: Int, to: Int, notice: Int) -> Bool
   effect.timing.latest + effect.length <= from or to + notice <= effect.timing.earliest
 }
 
-pub fn stretches(effects: [Effect], notice: Notice, end: Seconds) -> List<Stretch> {
+// Each effect has the longest notice that any child needs of it.
+pub fn stretches(effects: [Effect], family: [Limits], end: Seconds) -> List<Stretch> {
   claim every calm in result { 0 <= calm.from and calm.from + 60 <= calm.to <= end }
   claim every i in 1..result.size { result[i - 1].to < result[i].from }
   claim every calm in result {
-    every effect in effects { stays_clear(effect, calm.from, calm.to, notice) }
+    every effect in effects {
+      stays_clear(effect, calm.from, calm.to, longest_notice(family, effect))
+    }
   }
 
   // No calm minute is left out.
   claim every from in 0..=end - 60 {
-    if (every effect in effects { stays_clear(effect, from, from + 60, notice) }) {
+    if (every effect in effects {
+      stays_clear(effect, from, from + 60, longest_notice(family, effect))
+    }) {
       any calm in result { calm.from <= from and from + 60 <= calm.to }
     }
   }
 
   var found = List<Stretch>(), from = 0
-  in_order = effects.sorted_by(it => it.timing.earliest)
+  in_order = effects.sorted_by(it => it.timing.earliest - longest_notice(family, it))
   for at, effect in in_order {
     invariant every i in 0..at { in_order[i].over_by() <= from }
 
-    // The effects that are still to come start no earlier, so they keep clear of these too.
+    // The effects that are still to come have their notice no earlier, so they keep clear of these
+    // too.
     invariant every calm in found {
-      every other in in_order { stays_clear(other, calm.from, calm.to, notice) }
+      every other in in_order {
+        stays_clear(other, calm.from, calm.to, longest_notice(family, other))
+      }
     }
 
-    to = min(effect.timing.earliest - notice, end)
+    to = min(effect.timing.earliest - longest_notice(family, effect), end)
     if to - from >= shortest { found.push(Stretch { from, to }) }
     from = max(from, effect.over_by())
   }

@@ -1,17 +1,17 @@
-// Turns a show's cues into warnings for one child, act by act.
+// Turns a show's cues into warnings for one child, or for several together, act by act.
 import json { Json }
 import ./blackouts { can_be_seen }
 import ./calm { Stretch }
-import ./limits { Limits, Notice }
+import ./limits { Limits, longest_notice, troubles_any }
 import ./show { Act, Effect, Landmark, Show }
 import ./show_time { Seconds }
 
 // When the family sees the landmark, these effects are on their way.
 pub data Warning { landmark: Landmark, effects: List<Effect> }
 
-// What a child is told of one act. Each list is in running order.
+// What a family is told of one act. Each list is in running order.
 pub data Plan {
-  announced: List<Effect>,  // No landmark can be seen early enough, so they're told beforehand.
+  announced: List<Effect>,  // For some child, no landmark can be seen early enough.
   warnings: List<Warning>,
   calm: List<Stretch>,
 }
@@ -30,7 +30,7 @@ pub fn longest_wait(landmark: Landmark, effect: Effect) -> Int {
 }
 
 // Waiting for a bang is hard too, so this picks the landmark whose longest wait is shortest.
-fn landmark_for(effect: Effect, landmarks: [Landmark], notice: Notice) -> Landmark? {
+fn landmark_for(effect: Effect, landmarks: [Landmark], notice: Int) -> Landmark? {
   claim if result is some(found) { is_closest(found, effect, landmarks, notice) }
 
   landmarks
@@ -60,59 +60,88 @@ pub spec fn Plan.mentions(self, effect: Effect) -> Bool {
 // Each effect that the plan tells of, as often as it does.
 pub spec fn Plan.told(self) -> [Effect] { @announced + effects_of(@warnings) }
 
-pub fn Plan.effects(self) -> List<Effect> {
-  claim result == @told()
-
-  @announced + @warnings.flat_map(it => it.effects)
+// Whether it has a warning of the effect that gives this much notice under the tightest timing.
+pub spec fn Plan.gives_notice(self, effect: Effect, notice: Int) -> Bool {
+  any warning in @warnings {
+    warning.effects.has(effect)
+      and warning.landmark.timing.latest + notice <= effect.timing.earliest
+  }
 }
 
-pub fn by_act(show: Show, limits: Limits) -> List<ActPlan> {
+spec fn has_landmark(effect: Effect, landmarks: [Landmark], notice: Int) -> Bool {
+  any landmark in landmarks { landmark.timing.latest + notice <= effect.timing.earliest }
+}
+
+// Gives each once, even if it's announced for one child and warned of for another.
+pub fn Plan.effects(self) -> List<Effect> {
+  claim result == @announced.filter(it => not warns_of(@warnings, it)) + effects_of(@warnings)
+
+  warned = @warnings.flat_map(it => it.effects)
+  has_warning = Set.of(warned)
+  @announced.filter(it => not has_warning.has(it)) + warned
+}
+
+pub fn by_act(show: Show, family: [Limits]) -> List<ActPlan> {
   claim never panics
 
   // Every act has its plan, in running order.
   claim result.size == show.details.later_acts.size + 1
   claim every i in 0..result.size {
     show.details.act(i + 1) == result[i].act
-      and result[i].plan == for_act(show, result[i].act, limits)
+      and result[i].plan == for_act(show, result[i].act, family)
   }
 
-  // No effect above the child's limits goes untold, whichever act it's in.
+  // No effect above a child's limits goes untold, whichever act it's in.
   claim if show.has_cues_in_their_acts() {
     every effect in show.effects {
       effect.act <= result.size
-        and result[effect.act - 1].plan.mentions(effect) == limits.are_exceeded_by(effect)
+        and result[effect.act - 1].plan.mentions(effect) == troubles_any(family, effect)
     }
   }
 
-  show.details.acts().map(act => ActPlan { act, plan: for_act(show, act, limits) })
+  show.details.acts().map(act => ActPlan { act, plan: for_act(show, act, family) })
 }
 
 // These claims go by the whole cue sheet, so they show that `make` is given the right part of it.
-pub fn for_act(show: Show, act: Act, limits: Limits) -> Plan {
+pub fn for_act(show: Show, act: Act, family: [Limits]) -> Plan {
   claim never panics
 
-  // It tells of this act's effects that are above the child's limits, and of nothing else.
+  // It tells of this act's effects that are above a child's limits, and of nothing else.
   claim every effect: Effect {
     result.mentions(effect)
-      == (show.effects.has(effect) and effect.act == act.number and limits.are_exceeded_by(effect))
+      == (show.effects.has(effect) and effect.act == act.number and troubles_any(family, effect))
   }
 
-  // A warning's landmark is in this act, can be seen, and gives full notice.
+  // Each child has a warning with their own full notice, or else it's announced.
+  claim every child in family {
+    every effect in show.effects {
+      if effect.act == act.number and child.are_exceeded_by(effect) {
+        result.gives_notice(effect, child.notice) or result.announced.has(effect)
+      }
+    }
+  }
+
+  // A warning's landmark is in this act, can be seen, and gives full notice to a child who needs
+  // it.
   claim every warning in result.warnings {
     show.landmarks.has(warning.landmark)
       and warning.landmark.act == act.number
       and can_be_seen(warning.landmark, show.effects)
       and every effect in warning.effects {
-        effect.act == act.number
-          and warning.landmark.timing.latest + limits.notice <= effect.timing.earliest
+        effect.act == act.number and any child in family {
+          child.are_exceeded_by(effect)
+            and warning.landmark.timing.latest + child.notice <= effect.timing.earliest
+        }
       }
   }
 
   // No landmark of this act is passed over because of a blackout in another.
   claim every effect in result.announced {
-    every landmark in show.landmarks {
-      if landmark.act == act.number and can_be_seen(landmark, show.effects) {
-        landmark.timing.latest + limits.notice > effect.timing.earliest
+    any child in family {
+      child.are_exceeded_by(effect) and every landmark in show.landmarks {
+        if landmark.act == act.number and can_be_seen(landmark, show.effects) {
+          landmark.timing.latest + child.notice > effect.timing.earliest
+        }
       }
     }
   }
@@ -120,9 +149,7 @@ pub fn for_act(show: Show, act: Act, limits: Limits) -> Plan {
   // A calm stretch is within the act, so it's never in an interval.
   claim every stretch in result.calm {
     0 <= stretch.from and stretch.to <= act.minutes * 60 and every effect in show.effects {
-      if effect.act == act.number and limits.are_exceeded_by(effect) {
-        calm.stays_clear(effect, stretch.from, stretch.to, limits.notice)
-      }
+      if effect.act == act.number { is_calm_for(family, effect, stretch.from, stretch.to) }
     }
   }
 
@@ -130,65 +157,92 @@ pub fn for_act(show: Show, act: Act, limits: Limits) -> Plan {
     show.landmarks.filter(it => it.act == act.number),
     show.effects.filter(it => it.act == act.number),
     act.minutes * 60,
-    limits,
+    family,
   )
 
-  make(show.landmarks_in(act.number), show.effects_in(act.number), act.running_time(), limits)
+  make(show.landmarks_in(act.number), show.effects_in(act.number), act.running_time(), family)
+}
+
+// Whether each child is fine with the effect, or it stays clear by their own notice.
+spec fn is_calm_for(family: [Limits], effect: Effect, from: Int, to: Int) -> Bool {
+  every child in family {
+    if child.are_exceeded_by(effect) { calm.stays_clear(effect, from, to, child.notice) }
+  }
+}
+
+spec fn are_in_running_order(effects: [Effect]) -> Bool {
+  every i in 1..effects.size { effects[i - 1].timing.earliest <= effects[i].timing.earliest }
 }
 
 // It's given just one act's cues, so nothing in a plan can depend on how long an interval runs.
-fn make(landmarks: [Landmark], effects: [Effect], end: Seconds, limits: Limits) -> Plan {
+fn make(landmarks: [Landmark], effects: [Effect], end: Seconds, family: [Limits]) -> Plan {
   claim terminates
   claim never panics
 
-  // The child is told of every effect that's above their limits, and of no other.
-  claim every effect in effects { result.mentions(effect) == limits.are_exceeded_by(effect) }
+  // They're told of every effect that's above a child's limits, and of no other.
+  claim every effect in effects { result.mentions(effect) == troubles_any(family, effect) }
 
-  // Each is told just once, and nothing is told that isn't in the act.
-  claim is_permutation(result.told(), effects.filter(it => limits.are_exceeded_by(it)))
+  // An effect is announced, once, just if there's a child for whom no landmark would do.
+  spec usable = landmarks.filter(it => can_be_seen(it, effects))
+  claim is_permutation(result.announced, effects.filter(effect => {
+    family.any(it => it.are_exceeded_by(effect) and not has_landmark(effect, usable, it.notice))
+  }))
+
+  // It's warned of, once, just if there's a child for whom one would.
+  claim is_permutation(
+    effects_of(result.warnings),
+    effects.filter(effect => {
+      family.any(it => it.are_exceeded_by(effect) and has_landmark(effect, usable, it.notice))
+    }),
+  )
+
+  // That warning gives each such child their full notice, so none loses a warning to another.
+  claim every child in family {
+    every effect in effects {
+      if child.are_exceeded_by(effect) and has_landmark(effect, usable, child.notice) {
+        result.gives_notice(effect, child.notice)
+      }
+    }
+  }
 
   // Nobody is put on guard for nothing.
   claim every warning in result.warnings { not warning.effects.is_empty() }
 
-  // A warning names a landmark of this act, and gives full notice under the tightest timing.
+  // A warning names a landmark of this act that no blackout hides, whatever the limits for
+  // darkness.
   claim every warning in result.warnings {
-    landmarks.has(warning.landmark) and every effect in warning.effects {
-      warning.landmark.timing.latest + limits.notice <= effect.timing.earliest
+    landmarks.has(warning.landmark) and can_be_seen(warning.landmark, effects)
+  }
+
+  // For one of the children, it's the closest of the landmarks that give full notice.
+  claim every warning in result.warnings {
+    every effect in warning.effects {
+      any child in family {
+        child.are_exceeded_by(effect)
+          and warning.landmark.timing.latest + child.notice <= effect.timing.earliest
+          and is_closest(warning.landmark, effect, usable, child.notice)
+      }
     }
   }
 
-  // It isn't hidden by a blackout, whatever the child's limit for darkness.
-  claim every warning in result.warnings { can_be_seen(warning.landmark, effects) }
-
-  // It's the closest of the landmarks that would do.
-  spec usable = landmarks.filter(it => can_be_seen(it, effects))
-  claim every warning in result.warnings {
-    every effect in warning.effects { is_closest(warning.landmark, effect, usable, limits.notice) }
-  }
-
-  // A family that reads from the top meets the effects and the landmarks in running order.
-  claim every i in 1..result.told().size {
-    result.told()[i - 1].timing.earliest <= result.told()[i].timing.earliest
-  }
-
+  // A family that reads from the top meets the landmarks, and each list of effects, in running
+  // order.
   claim every i in 1..result.warnings.size {
     result.warnings[i - 1].landmark.timing.earliest <= result.warnings[i].landmark.timing.earliest
   }
 
-  // An effect is only announced if no landmark would do.
-  claim every effect in result.announced {
-    every landmark in usable {
-      landmark.timing.latest + limits.notice > effect.timing.earliest
-    }
+  claim are_in_running_order(result.announced)
+  claim every warning in result.warnings { are_in_running_order(warning.effects) }
+
+  // A child's own plan tells each effect just once, and is in running order from top to bottom.
+  claim if family.size == 1 {
+    is_permutation(result.told(), effects.filter(it => family[0].are_exceeded_by(it)))
+      and are_in_running_order(result.told())
   }
 
-  // Nothing above the child's limits comes in a calm stretch, or too soon after it.
+  // Nothing above a child's limits comes in a calm stretch, or too soon after it.
   claim every stretch in result.calm {
-    every effect in effects {
-      if limits.are_exceeded_by(effect) {
-        calm.stays_clear(effect, stretch.from, stretch.to, limits.notice)
-      }
-    }
+    every effect in effects { is_calm_for(family, effect, stretch.from, stretch.to) }
   }
 
   // The calm stretches last a minute or more, and follow one another within the act.
@@ -201,60 +255,60 @@ fn make(landmarks: [Landmark], effects: [Effect], end: Seconds, limits: Limits) 
   // Every minute that's clear of those effects is part of a calm stretch.
   claim every from in 0..=end - 60 {
     (any stretch in result.calm { stretch.from <= from and from + 60 <= stretch.to })
-      or any effect in effects {
-        limits.are_exceeded_by(effect)
-          and not calm.stays_clear(effect, from, from + 60, limits.notice)
-      }
+      or any effect in effects { not is_calm_for(family, effect, from, from + 60) }
   }
 
-  troubling = effects.filter(it => limits.are_exceeded_by(it)).sorted_by(it => it.timing.earliest)
+  troubling = effects.filter(it => troubles_any(family, it)).sorted_by(it => it.timing.earliest)
 
   // This lets the claims about calm stretches go between the two lists quickly.
-  prove every it in troubling { effects.has(it) and limits.are_exceeded_by(it) }
+  prove every it in troubling { effects.has(it) and troubles_any(family, it) }
 
   visible = landmarks.filter(it => not blackouts.is_hidden(it, effects))
 
   // The claims pick these by the spec's rule, and the code by its own.
   prove visible == usable
 
-  var announced = List<Effect>(), warnings = List<Warning>()
-  for at, effect in troubling {
-    invariant every other: Effect {
-      (announced.has(other) or warns_of(warnings, other)) == troubling[..at].has(other)
-    }
+  first_seen = visible.map(it => it.timing.latest).min()
+  announced =
+    troubling.filter(it => notice_given(it, family, first_seen) < longest_notice(family, it))
+  warned = troubling
+    .filter(it => notice_given(it, family, first_seen) > 0)
+    .sorted_by(it => it.timing.earliest - notice_given(it, family, first_seen))
 
-    invariant announced + effects_of(warnings) == troubling[..at]
-
-    invariant every warning in warnings {
-      every told in warning.effects { is_closest(warning.landmark, told, usable, limits.notice) }
-    }
-
-    // The last landmark is early enough for all that's left, so nothing more is announced.
-    invariant if warnings.last() is some(last) {
-      visible.has(last.landmark) and every i in at..troubling.size {
-        last.landmark.timing.latest + limits.notice <= troubling[i].timing.earliest
-      }
-    }
-
-    match landmark_for(effect, visible, limits.notice) {
-      some(landmark) => attach(edit warnings, landmark, effect)
-      none => announced.push(effect)
-    }
+  var warnings = List<Warning>()
+  for effect in warned {
+    landmark = landmark_for(effect, visible, notice_given(effect, family, first_seen))
+      else panic("the first landmark is early enough")
+    attach(edit warnings, landmark, effect)
   }
 
-  Plan { announced, warnings, calm: calm.stretches(troubling, limits.notice, end) }
+  Plan { announced, warnings, calm: calm.stretches(troubling, family, end) }
 }
 
-// Effects come in running order, and a later one never gets an earlier landmark. So those that
-// share a landmark come one after another.
+// An effect's one warning serves all the children for whom a landmark comes early enough, so it
+// gives the longest of their notices. That's 0 if there are none. `first_seen` is the time by which
+// some landmark is sure to have been seen.
+fn notice_given(effect: Effect, family: [Limits], first_seen: Seconds?) -> Int {
+  seen = first_seen else return 0
+  longest_notice(family, effect, up_to: effect.timing.earliest - seen)
+}
+
+// Effects come in the order that their notice begins, and a later one never gets an earlier
+// landmark. So those that share a landmark come one after another.
 fn attach(edit warnings: List<Warning>, landmark: Landmark, effect: Effect) {
-  claim effects_of(warnings) == effects_of(old warnings) + [effect]
+  claim is_permutation(effects_of(warnings), effects_of(old warnings) + [effect])
+  claim if (every it in effects_of(old warnings) { it.timing.earliest <= effect.timing.earliest }) {
+    effects_of(warnings) == effects_of(old warnings) + [effect]
+  }
+
   claim every other: Effect {
     warns_of(warnings, other) == (other == effect or warns_of(old warnings, other))
   }
 
   if warnings.last()?.landmark == landmark {
-    warnings[warnings.size - 1].effects.push(effect)
+    edit sharing = warnings[warnings.size - 1].effects
+    before = sharing.find_last_where(it => it.timing.earliest <= effect.timing.earliest) else -1
+    sharing.insert(before + 1, effect)
   } else {
     warnings.push(Warning { landmark, effects: [effect] })
   }

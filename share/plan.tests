@@ -3,7 +3,7 @@ import ./sketches { CueSketch, Tens, darkened, effect, in_acts, landmark, show_o
 const half_a_minute = Limits.strictest(30)
 
 fn plan_of(show: Show, limits: Limits) -> Plan {
-  [only] = by_act(show, limits) else panic("a sketch has one act")
+  [only] = by_act(show, [limits]) else panic("a sketch has one act")
   only.plan
 }
 
@@ -132,6 +132,96 @@ test "each act's plan is what it would be if that act were the whole show" (
   limits: Limits,
 ) {
   acts = sketches.map(it => darkened(sketched(it.cues), it.blackouts))
-  expect by_act(in_acts(acts), limits).map(it => in_words(it.plan))
+  expect by_act(in_acts(acts), [limits]).map(it => in_words(it.plan))
     == acts.map(it => in_words(plan_of(it, limits)))
+}
+
+// ## Several children together
+
+fn together(show: Show, family: [Limits]) -> Plan { copy by_act(show, family)[0].plan }
+
+const quick = Limits { ..Limits.strictest(30), smoke: 4 }
+const slow = Limits { ..Limits.strictest(120), flash: 4 }
+
+test "a warning gives the longest notice of the children that it's for, and of no other" {
+  landmarks = [landmark("hat", 100, 100), landmark("cat", 250, 250)]
+  effects = [
+    effect("flash", 290, 290, :flash),
+    effect("bang", 300, 300),
+    effect("early flash", 240, 240, :flash),
+  ]
+
+  plan = together(show_of(landmarks, effects), [quick, slow])
+  expect summary(plan) == ["hat: early flash, bang", "cat: flash"] and plan.announced.is_empty()
+  expect plan.calm == [Stretch { from: 0, to: 180 }, Stretch { from: 301, to: 600 }]
+}
+
+test "a child keeps their warning if it has to be announced for another, who needs longer" {
+  bang = effect("bang", 219, 219)
+  plan = together(show_of([landmark("hat", 100, 100)], [bang]), [slow, quick])
+  expect summary(plan) == ["hat: bang"] and plan.announced == [bang] and plan.effects() == [bang]
+  in_time = together(show_of([landmark("hat", 99, 99)], [bang]), [slow, quick])
+  expect summary(in_time) == ["hat: bang"] and in_time.announced.is_empty()
+}
+
+// This goes effect by effect, as plans were made before they could be for several children.
+fn own_warnings(show: Show, limits: Limits) -> (List<Effect>, List<Warning>) {
+  var announced = List<Effect>(), warnings = List<Warning>()
+  lit = show.landmarks.filter(it => not is_always_dark(it, show))
+  for effect in show.effects.sorted_by(it => it.timing.earliest) {
+    if effect.intensity.level <= limits.for_kind(effect.kind) { continue }
+    in_time = lit.filter(it => it.timing.latest + limits.notice <= effect.timing.earliest)
+    if in_time.min_by(it => -it.timing.earliest) is some(landmark) {
+      if warnings.last()?.landmark != landmark { warnings.push(Warning { landmark, effects: [] }) }
+      warnings[warnings.size - 1].effects.push(effect)
+    } else {
+      announced.push(effect)
+    }
+  }
+
+  (announced, warnings)
+}
+
+test "a child's own plan is as it was, and so is one for twins" (
+  cues: List<CueSketch>,
+  blackouts: List<CueSketch>,
+  limits: Limits,
+) {
+  show = darkened(sketched(cues), blackouts)
+  plan = plan_of(show, limits)
+  expect (plan.announced, plan.warnings) == own_warnings(show, limits)
+  expect together(show, [limits, limits]) == plan
+}
+
+type Family = List<Limits> where 2 <= it.size <= 4
+
+fn shared_calm(a: [Stretch], b: [Stretch]) -> List<Stretch> {
+  a
+    .flat_map(x => b.map(y => Stretch { from: max(x.from, y.from), to: min(x.to, y.to) }))
+    .filter(it => it.to - it.from >= 60)
+}
+
+test "a plan for several children is what a parent would make from each child's own" (
+  cues: List<CueSketch>,
+  blackouts: List<CueSketch>,
+  family: Family,
+) {
+  show = darkened(sketched(cues), blackouts)
+  plan = together(show, family)
+  slowest_first = family.sorted_by(it => -it.notice).map(it => own_warnings(show, it))
+  for effect in show.effects {
+    is_announced = slowest_first.any(own => own.0.has(effect))
+    expect plan.announced.count(it => it == effect) == if is_announced { 1 } else { 0 }
+    own = slowest_first.flat_map(it => it.1).filter(it => it.effects.has(effect))
+    shared = plan.warnings.flat_map(it => it.effects.filter(e => e == effect).map(_ => it.landmark))
+    expect shared == own.first_items(1).map(it => it.landmark)
+  }
+
+  expect Set.of(plan.warnings.map(it => it.landmark.id)).size == plan.warnings.size
+  expect plan.warnings.is_sorted_by(it => it.landmark.timing.earliest)
+  expect plan.warnings.all(warning => warning.effects.is_sorted_by(it => it.timing.earliest))
+
+  var calm: List<Stretch> = [Stretch { from: 0, to: 600 }]
+  for child in family { calm = shared_calm(calm, calm_by_the_second(show, child)) }
+  expect plan.calm == calm
 }

@@ -96,15 +96,21 @@ spec fn is_seen_as_told(seen: Landmark, told: Landmark) -> Bool {
 }
 
 // A family can trust a guide that isn't marked. Take any effect that's really in the show, and is
-// above their child's limits.
-pub proof fn unmarked_guide_holds(published: Show, current: Show, limits: Limits, actual: Effect) {
+// above the limits of a child that it's for.
+pub proof fn unmarked_guide_holds(
+  published: Show,
+  current: Show,
+  family: [Limits],
+  limits: Limits,
+  actual: Effect,
+) {
   require not is_out_of_date(published, current) and current.has_cues_in_their_acts()
-  require current.effects.has(actual) and limits.are_exceeded_by(actual)
+  require current.effects.has(actual) and family.has(limits) and limits.are_exceeded_by(actual)
 
   // Their guide has its act.
-  claim actual.act <= plan.by_act(published, limits).size
+  claim actual.act <= plan.by_act(published, family).size
 
-  spec guide = plan.by_act(published, limits)[actual.act - 1].plan
+  spec guide = plan.by_act(published, family)[actual.act - 1].plan
 
   // They were told of it before the show, or will really see their landmark with full notice.
   claim (any told in guide.announced { is_as_told(actual, told) })
@@ -126,10 +132,10 @@ pub proof fn unmarked_guide_holds(published: Show, current: Show, limits: Limits
 }
 
 // Nor does it have them watch for a moment that's hidden in the show as it's now recorded.
-pub proof fn unmarked_guide_can_be_followed(published: Show, current: Show, limits: Limits) {
+pub proof fn unmarked_guide_can_be_followed(published: Show, current: Show, family: [Limits]) {
   require not is_out_of_date(published, current)
 
-  claim every part in plan.by_act(published, limits) {
+  claim every part in plan.by_act(published, family) {
     every warning in part.plan.warnings {
       any seen in current.landmarks {
         is_seen_as_told(seen, warning.landmark) and can_be_seen(seen, current.effects)

@@ -105,7 +105,7 @@ spec fn FamilyGuide.is_made_from(self, published: Guide, current: Show) -> Bool 
     and @note == published.note
     and @published_at == published.published_at
     and @fingerprint == readings.fingerprint(published)
-    and @acts == plan.by_act(published.show, limits)
+    and @acts == plan.by_act(published.show, [limits])
     and is_permutation(
       @within_limits,
       published.show.effects.filter(it => not limits.are_exceeded_by(it)),
@@ -187,7 +187,7 @@ fn for_child(
     reading: readings.compare(last_read, guide),
     caution: caution_for(guide.show, current, limits),
     child,
-    acts: plan.by_act(guide.show, limits),
+    acts: plan.by_act(guide.show, [limits]),
     within_limits: guide.show.effects
       .filter(it => not limits.are_exceeded_by(it))
       .sorted_by(it => (it.act, it.timing.earliest)),

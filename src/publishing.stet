@@ -71,10 +71,10 @@ export query preview(user: User, db: State, show_id: Text, notice: Notice) -> Li
   claim if succeeds {
     access.works_backstage(user)
       and db.shows.row(show_id) is some(show)
-      and result == plan.by_act(show, Limits.strictest(notice))
+      and result == plan.by_act(show, [Limits.strictest(notice)])
   }
 
-  plan.by_act(access.show(db, user, show_id, :go_backstage), Limits.strictest(notice))
+  plan.by_act(access.show(db, user, show_id, :go_backstage), [Limits.strictest(notice)])
 }
 
 // allow(mass-assignment): The show that's sent is only compared. The guide copies the saved one.
