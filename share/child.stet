@@ -7,3 +7,21 @@ pub type ChildName = Text
 pub type WhatHelps = Text where it.char_count() <= 140, "Keep this to 140 characters."
 
 pub data Child { name: ChildName, limits: Limits, what_helps: WhatHelps }
+
+// Whom a guide is asked for. An address has a child's id, or else "all", which no id can be.
+pub type Whose = child(id: Text) | together
+
+pub Whose is Shown {
+  fn text(self) -> Text {
+    match self {
+      :child(id) => id
+      :together => "all"
+    }
+  }
+}
+
+pub Whose is FromText {
+  fn read(text: Str) -> Whose? {
+    if text == "all" { Whose.together } else { Whose.child(text) }
+  }
+}

@@ -44,6 +44,14 @@ pub fn running_time(details: Details) -> Text {
   }
 }
 
+pub fn names(each: [Text]) -> Text {
+  if each is [.., _, last] {
+    "{each[..each.size - 1].join(", ")} and {last}"
+  } else {
+    each.join("")
+  }
+}
+
 pub table limit(level: Limit) -> Str {
   0    => "Always warn"
   1    => "Warn above mild"
@@ -67,4 +75,5 @@ expect between(60, 60) == "1:00" and between(60, 95) == "1:00–1:35"
 expect length(45) == "45 sec" and length(120) == "2 min" and length(119) == "1 min 59 sec"
 expect limit_example(:bang, 0) == "We'll warn of every one, even a knock on a door."
 expect limit_example(:flash, 4) == "Fine even with a strobe light. We won't warn of these."
+expect names(["Al"]) == "Al" and names(["Al", "Bo", "Cy"]) == "Al, Bo and Cy"
 expect limit(0) == "Always warn"

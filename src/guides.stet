@@ -2,8 +2,8 @@
 import server/backend { User }
 import server/store
 import ../share/changes { How }
-import ../share/child { Child }
-import ../share/limits { Limits }
+import ../share/child { Child, Whose }
+import ../share/limits { Limits, troubles_any }
 import ../share/plan { ActPlan }
 import ../share/show { Details, Effect, Paragraph, Show }
 import ../share/staleness
@@ -22,8 +22,8 @@ pub data FamilyGuide {
   published_at: Moment,
   fingerprint: Fingerprint,
   reading: Reading,
-  caution: Caution?,  // It's none unless the guide is out of date.
-  child: OwnChild?,   // With none, it warns of everything.
+  caution: Caution?,         // It's none unless the guide is out of date.
+  children: List<OwnChild>,  // Those that it's for. With none, it warns of everything.
   acts: List<ActPlan>,
   within_limits: List<Effect>,
 }
@@ -37,6 +37,7 @@ pub data ListedGuide {
   is_out_of_date: Bool,
   reading: Reading,
   outlooks: List<Outlook>,
+  together_count: Int?,  // The effects above any child's limits, if there are two or more children.
 }
 
 const usual_notice = 30
@@ -72,6 +73,20 @@ export query list(user: User, db: State) -> List<ListedGuide> {
     }
   }
 
+  // "All together" is offered just when there are several children, and counts each effect once.
+  claim if succeeds {
+    family = access.children(db, user)
+    every listed in result {
+      (listed.together_count is not none) == (family.size >= 2)
+        and if listed.together_count is some(count) {
+          db.guides.row(listed.id) is some(published)
+            and count == published.show.effects.count(
+              effect => family.any(it => it.1.limits.are_exceeded_by(effect))
+            )
+        }
+    }
+  }
+
   listing(access.all_guides(db), db.shows, access.children(db, user), access.readings(db, user))
 }
 
@@ -82,6 +97,7 @@ fn listing(
   family: [(Text, Child)],
   last_read: Readings,
 ) -> List<ListedGuide> {
+  everyone = family.map(((_, child)) => child.limits)
   guides.reversed().map(((id, guide)) => ListedGuide {
     id,
     details: guide.show.details,
@@ -92,51 +108,65 @@ fn listing(
       name: child.name,
       effect_count: guide.show.effects.count(it => child.limits.are_exceeded_by(it)),
     }),
+    together_count: if family.size > 1 {
+      some(guide.show.effects.count(it => troubles_any(everyone, it)))
+    } else {
+      none
+    },
   })
 }
 
-// Whether it's all worked out from this published guide, for its own child.
+// Whether it's all worked out from this published guide, for its own children.
 spec fn FamilyGuide.is_made_from(self, published: Guide, current: Show) -> Bool {
   // With no child saved, it warns of everything, with 30 seconds' notice.
-  limits = @child?.child.limits
-    else Limits { bang: 0, noise: 0, darkness: 0, flash: 0, glare: 0, smoke: 0, notice: 30 }
+  family: List<Limits> = if @children.is_empty() {
+    [Limits { bang: 0, noise: 0, darkness: 0, flash: 0, glare: 0, smoke: 0, notice: 30 }]
+  } else {
+    @children.map(it => it.child.limits)
+  }
 
   @details == published.show.details
     and @note == published.note
     and @published_at == published.published_at
     and @fingerprint == readings.fingerprint(published)
-    and @acts == plan.by_act(published.show, [limits])
+    and @acts == plan.by_act(published.show, family)
     and is_permutation(
       @within_limits,
-      published.show.effects.filter(it => not limits.are_exceeded_by(it)),
+      published.show.effects.filter(it => not troubles_any(family, it)),
     )
     and (@caution is not none) == staleness.is_out_of_date(published.show, current)
     and if @caution is some(caution) {
       caution.surprises_above_limits
-        == staleness.surprises(published.show, current).count(it => limits.are_exceeded_by(it))
+        == staleness.surprises(published.show, current).count(it => troubles_any(family, it))
     }
 }
 
-// With no `child_id`, it's for the family's first child.
-export query one(user: User, db: State, show_id: Text, child_id: Text?) -> FamilyGuide {
+// With no `whose`, it's for the family's first child.
+export query one(user: User, db: State, show_id: Text, whose: Whose?) -> FamilyGuide {
   // It's only refused if there's no such guide, or no such child in this family.
   claim if access.owns_its_rows(db, user.id) {
     succeeds
       == (db.guides.row(show_id) is not none
-        and if child_id is some(id) { access.saved_child(db, user.id, id) is not none })
+        and if whose is some(:child(id)) { access.saved_child(db, user.id, id) is not none })
   }
 
   // It's for the child that was asked for, with the limits that their family saved.
-  claim if succeeds and child_id is some(id) { result.child?.id == id }
-  claim if succeeds and result.child is some(own) {
-    access.saved_child(db, user.id, own.id) == own.child
+  claim if succeeds and whose is some(:child(id)) { result.children is [own] and own.id == id }
+  claim if succeeds {
+    every own in result.children { access.saved_child(db, user.id, own.id) == own.child }
   }
 
   // If none was asked for, no saved child is passed over. An earlier child has a lower id.
-  claim if succeeds and child_id is none {
-    every id: Text {
-      if db.children.row((user.id, id)) is not none { result.child is some(own) and own.id <= id }
+  claim if succeeds and whose is none {
+    result.children.size <= 1 and every id: Text {
+      if db.children.row((user.id, id)) is not none { result.children is [own] and own.id <= id }
     }
+  }
+
+  // Together, it's for every saved child, in the order that they were saved. So with fewer than
+  // two, it's the guide that the show opens on.
+  claim if succeeds and whose is some(:together) {
+    access.lists_family(db, user.id, result.children.map(it => (it.id, it.child)))
   }
 
   // The proofs about plans and staleness are about what a family is really sent.
@@ -148,58 +178,61 @@ export query one(user: User, db: State, show_id: Text, child_id: Text?) -> Famil
   }
 
   guide = access.guide(db, show_id)
-  child = match child_id {
-    some(id) => some(OwnChild { id, child: access.child(db, user, id) })
-    none => access.children(db, user).first().map(((id, first)) => OwnChild { id, child: first })
+  chosen: List<(Text, Child)> = match whose {
+    some(:child(id)) => [(id, access.child(db, user, id))]
+    some(:together) => access.children(db, user)
+    none => access.children(db, user).first_items(1).list()
   }
 
+  own = chosen.map(((id, child)) => OwnChild { id, child })
   last_read = access.readings(db, user).by_show.get(show_id)
-  for_child(guide, access.show_behind(db.shows, show_id), child, last_read)
+  for_children(guide, access.show_behind(db.shows, show_id), own, last_read)
 }
 
 // For a phone in the seat, which has to go on asking while the guide is withdrawn. A refusal would
 // end that.
-export query if_published(user: User, db: State, show_id: Text, child_id: Text?) -> FamilyGuide? {
+export query if_published(user: User, db: State, show_id: Text, whose: Whose?) -> FamilyGuide? {
   claim if db.guides.row(show_id) is none { succeeds and result is none }
   claim if fails and access.owns_its_rows(db, user.id) {
-    child_id is some(id) and access.saved_child(db, user.id, id) is none
+    whose is some(:child(id)) and access.saved_child(db, user.id, id) is none
   }
 
   claim if succeeds and db.guides.row(show_id) is not none {
-    result == one(user, db, show_id, child_id)
+    result == one(user, db, show_id, whose)
   }
 
-  if access.is_published(db, show_id) { one(user, db, show_id, child_id) } else { none }
+  if access.is_published(db, show_id) { one(user, db, show_id, whose) } else { none }
 }
 
-fn for_child(
+fn for_children(
   guide: Guide,
   current: Show,
-  child: OwnChild?,
+  own: [OwnChild],
   last_read: Fingerprint?,
 ) -> FamilyGuide {
-  limits = child?.child.limits else Limits.strictest(usual_notice)
+  var family = own.map(it => it.child.limits)
+  if family.is_empty() { family.push(Limits.strictest(usual_notice)) }
   FamilyGuide {
     details: guide.show.details,
     note: guide.note,
     published_at: guide.published_at,
     fingerprint: readings.fingerprint(guide),
     reading: readings.compare(last_read, guide),
-    caution: caution_for(guide.show, current, limits),
-    child,
-    acts: plan.by_act(guide.show, [limits]),
+    caution: caution_for(guide.show, current, family),
+    children: own,
+    acts: plan.by_act(guide.show, family),
     within_limits: guide.show.effects
-      .filter(it => not limits.are_exceeded_by(it))
+      .filter(it => not troubles_any(family, it))
       .sorted_by(it => (it.act, it.timing.earliest)),
   }
 }
 
-fn caution_for(published: Show, current: Show, limits: Limits) -> Caution? {
+fn caution_for(published: Show, current: Show, family: [Limits]) -> Caution? {
   if not staleness.is_out_of_date(published, current) { return none }
   found = changes.between(published, current)
   Caution {
     reasons: How.all.filter(how => how.is_risky and found.any(it => it.how == how)),
     surprises_above_limits: staleness.surprises(published, current)
-      .count(it => limits.are_exceeded_by(it)),
+      .count(it => troubles_any(family, it)),
   }
 }

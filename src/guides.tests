@@ -41,7 +41,7 @@ test "a family can't ask for the guide of another family's child" {
     theater = Theater()
     theater.publish()
     mayas_id = joined("ann").send(Server.children.add(maya))
-    expect joined("bo").send(Server.guides.one(theater.show_id, mayas_id)) fails e
+    expect joined("bo").send(Server.guides.one(theater.show_id, some(:child(mayas_id)))) fails e
       and e.message == "That child isn't saved in your account."
   })
 }
@@ -210,8 +210,11 @@ test "an open guide is marked as soon as an effect is strengthened" with test_ta
     expect tab.is_visible("Guide is out of date") and tab.is_visible("Maya: see what has changed")
     theater.publish()
     expect becomes_true(2s, () => not tab.is_visible("Guide is out of date"))
-    expect tab.texts(css(".outlooks a"))
-      == ["Maya: 3 effects to be ready for", "Theo: 4 effects to be ready for"]
+    expect tab.texts(css(".outlooks a")) == [
+      "Maya: 3 effects to be ready for",
+      "Theo: 4 effects to be ready for",
+      "All together: 4 effects to be ready for",
+    ]
   })
 }
 

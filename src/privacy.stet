@@ -2,7 +2,7 @@
 // Each proof asks for a reply, changes the secret, and asks again.
 import server/backend { User }
 import server/private_rows { Private }
-import ../share/child { Child }
+import ../share/child { Child, Whose }
 import ../share/show { Show }
 import ./access
 import ./children { OwnChild }
@@ -15,8 +15,8 @@ pub type Query =
   | my_children
   | child(id: Text)
   | shows
-  | guide(show_id: Text, child_id: Text?)
-  | seat(show_id: Text, child_id: Text?)
+  | guide(show_id: Text, whose: Whose?)
+  | seat(show_id: Text, whose: Whose?)
 
 type Reply =
   | my_children(List<OwnChild>)
@@ -30,8 +30,8 @@ fn reply_to(query: Query, user: User, db: State) -> Reply {
     :my_children => :my_children(children.mine(user, db))
     :child(id) => :child(children.one(user, db, id))
     :shows => :shows(guides.list(user, db))
-    :guide(show_id, child_id) => :guide(guides.one(user, db, show_id, child_id))
-    :seat(show_id, child_id) => match guides.if_published(user, db, show_id, child_id) {
+    :guide(show_id, whose) => :guide(guides.one(user, db, show_id, whose))
+    :seat(show_id, whose) => match guides.if_published(user, db, show_id, whose) {
       some(guide) => :guide(guide)
       none => :no_guide
     }

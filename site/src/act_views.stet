@@ -3,6 +3,7 @@ import icons { Icon }
 import ../../share/plan { ActPlan }
 import ../../share/show { Act }
 import ../../share/wording
+import ../../src/children { OwnChild }
 import ./plan_views { Announcements, Warnings }
 import ./timeline { Timeline }
 
@@ -22,23 +23,23 @@ pub view CalmTotal(acts: [ActPlan]) {
   </p>
 }
 
-pub view ActByAct(acts: [ActPlan]) {
+pub view ActByAct(acts: [ActPlan], named: [OwnChild] = []) {
   for at, part in acts key part.act.number {
     (act, first) = (part.act, warnings_before(acts, at) + 1)
     <div class="act" id="act-{act.number}">
       if not act.is_the_only_one() { <h3 class="act-title">"Act {act.number}"</h3> }
-      <Timeline plan={part.plan} act={act} first={first}/>
-      <ActWarnings part={part} first={first}/>
+      <Timeline plan={part.plan} act={act} named={named} first={first}/>
+      <ActWarnings part={part} named={named} first={first}/>
     </div>
     <Interval after={act}/>
   }
 }
 
-pub view ActWarnings(part: ActPlan, first: Int = 1) {
+pub view ActWarnings(part: ActPlan, named: [OwnChild], first: Int = 1) {
   if not part.plan.announced.is_empty() {
-    <Announcements effects={part.plan.announced} act={part.act}/>
+    <Announcements plan={part.plan} act={part.act} named={named}/>
   }
-  <Warnings warnings={part.plan.warnings} act={part.act} first={first}/>
+  <Warnings warnings={part.plan.warnings} act={part.act} named={named} first={first}/>
 }
 
 view Interval(after: Act) {

@@ -4,27 +4,30 @@ import icons { Icon }
 import json
 import notices { Notices }
 import storage
+import ../../share/child { Whose }
 import ../../share/plan { ActPlan, Plan }
 import ../../share/show { Act }
 import ../../share/wording
+import ../../src/children { OwnChild }
 import ../../src/guides { FamilyGuide }
 import ./act_views { warnings_before }
 import ./caution { OutOfDate }
 import ./editions { Opened }
 import ./layout { Layout }
-import ./plan_views { Announcements, EffectList, Overrun, WarningCard }
+import ./plan_views { Announcements, EffectList, HelpFor, Overrun, WarningCard }
 import ./rating_views { KindIcon }
 import ./up_next { Awaited, Place }
+import ./whom
 
 // The step is kept in the address, since a phone may reload the page while it's in a pocket.
 view FollowScreen(
   id: Text,
-  child: Text? = none,
+  child: Whose? = none,
   edit step: Size = 0,
 ) at "/shows/{id}/follow" in Layout {
   live guide = await Server.guides.if_published(id, child)
   live title = @guide?.details.title else "No Surprises"
-  live storage_key = "seat/{id}/{child else "first"}"
+  live storage_key = "seat/{id}/{child.map(it => it.text()) else "first"}"
 
   task live { await Server.follow_changes() }
 
@@ -34,9 +37,7 @@ view FollowScreen(
       <hgroup>
         <h1>{@title}</h1>
         if @guide is some(guide) {
-          <p class="whose">
-            if guide.child is some(own) { "{own.child.name}'s guide" } else { "The full guide" }
-          </p>
+          <p class="whose">{whom.title(guide.children)}</p>
         }
       </hgroup>
       <a
@@ -77,7 +78,7 @@ view Following(storage_key: Text, guide: FamilyGuide, edit step: Size) {
   }
 
   if guide.caution is some(caution) {
-    <OutOfDate caution={caution} child_name={guide.child?.child.name} is_brief={@shown > 0}/>
+    <OutOfDate caution={caution} readers={guide.children} is_brief={@shown > 0}/>
   }
   if @has_changed {
     <div class="alert warning" role="alert">
@@ -95,18 +96,17 @@ view Steps(guide: FamilyGuide, places: [Place], step: Size, on.step: Size) {
   live acts = guide.acts
   live place = places[step]
   live next = places.get(step + 1)
+  live named = whom.to_name(guide)
 
   <div class="step" aria-live="polite">
     if @place.step > 0 {
-      <WarningStep acts={@acts} place={@place}/>
+      <WarningStep acts={@acts} place={@place} named={@named}/>
     } else if @place.act_at > 0 {
-      <IntervalStep ended={@acts[@place.act_at - 1]} coming={@acts[@place.act_at]}/>
+      <IntervalStep ended={@acts[@place.act_at - 1]} coming={@acts[@place.act_at]} named={@named}/>
     } else {
-      <BeforeTheShow acts={@acts}/>
+      <BeforeTheShow acts={@acts} named={@named}/>
     }
-    if guide.child?.child.what_helps is some(help) and not help.is_blank() {
-      <p><strong>"To get ready: "</strong>{help}</p>
-    }
+    <HelpFor readers={guide.children} has_names={not @named.is_empty()}/>
     <UpNext part={@acts[@place.act_at]} step={@place.step}/>
   </div>
   <footer>
@@ -120,7 +120,7 @@ view Steps(guide: FamilyGuide, places: [Place], step: Size, on.step: Size) {
   </footer>
 }
 
-view BeforeTheShow(acts: [ActPlan]) {
+view BeforeTheShow(acts: [ActPlan], named: [OwnChild]) {
   <p class="muted">"Before the show"</p>
   if acts.all(it => it.plan.announced.is_empty()) {
     <p class="card">"This guide has nothing to tell you before the show."</p>
@@ -128,14 +128,14 @@ view BeforeTheShow(acts: [ActPlan]) {
   for part in acts key part.act.number {
     if part.plan.announced.is_empty() { continue }
     if not part.act.is_the_only_one() { <h2>"Act {part.act.number}"</h2> }
-    <Announcements effects={part.plan.announced} act={part.act}/>
+    <Announcements plan={part.plan} act={part.act} named={named}/>
   }
   <p class="muted">
     "Keep this page open, or bring a printout. If it's reloaded with no signal, the guide will be gone."
   </p>
 }
 
-view WarningStep(acts: [ActPlan], place: Place) {
+view WarningStep(acts: [ActPlan], place: Place, named: [OwnChild]) {
   live act = acts[place.act_at].act
   live plan = acts[place.act_at].plan
   live number = warnings_before(acts, place.act_at) + place.step
@@ -144,11 +144,11 @@ view WarningStep(acts: [ActPlan], place: Place) {
     "Warning {@number} of {warnings_before(acts, acts.size)}"
     if not @act.is_the_only_one() { " · Act {@act.number}" }
   </p>
-  <WarningCard warning={@plan.warnings[place.step - 1]} act={@act}/>
+  <WarningCard warning={@plan.warnings[place.step - 1]} act={@act} named={named}/>
   <StillAwaited awaited={up_next.still_awaited(@plan, place.step)} act={@act}/>
 }
 
-view IntervalStep(ended: ActPlan, coming: ActPlan) {
+view IntervalStep(ended: ActPlan, coming: ActPlan, named: [OwnChild]) {
   live going_on = up_next.into_interval(ended)
 
   <p class="muted">
@@ -162,8 +162,9 @@ view IntervalStep(ended: ActPlan, coming: ActPlan) {
   }
   if not coming.plan.announced.is_empty() {
     <Announcements
-      effects={coming.plan.announced}
+      plan={coming.plan}
       act={coming.act}
+      named={named}
       before="Act {coming.act.number}"
     />
   }

@@ -1,7 +1,8 @@
-// One show's guide, for one of the family's children.
+// One show's guide, for one of the family's children or for all of them together.
 import icons { Icon }
 import locale
 import widgets/tooltips
+import ../../share/child { Whose }
 import ../../share/wording
 import ../../src/children { OwnChild }
 import ../../src/guides { FamilyGuide }
@@ -9,10 +10,11 @@ import ./act_views { ActByAct, ActWarnings, CalmTotal }
 import ./caution { OutOfDate }
 import ./editions { Opened, Updated }
 import ./layout { Shell }
-import ./plan_views { EffectList }
+import ./plan_views { EffectList, HelpFor }
 import ./timeline { Timeline }
+import ./whom
 
-view GuideScreen(id: Text, child: Text? = none) at "/shows/{id}" in Shell {
+view GuideScreen(id: Text, child: Whose? = none) at "/shows/{id}" in Shell {
   live guide = await Server.guides.one(id, child)
   live family = await Server.children.mine()
   live details = @guide.details
@@ -29,13 +31,11 @@ view GuideScreen(id: Text, child: Text? = none) at "/shows/{id}" in Shell {
       <button on.click={Window.print()}><Icon name={icons.printer}/>"Print"</button>
       <a
         class="button primary"
-        href={
-          if @guide.child is some(own) {
-            "/shows/{id}/follow?child={own.id}"
-          } else {
-            "/shows/{id}/follow"
-          }
-        }
+        href={match @guide.children {
+          [] => "/shows/{id}/follow"
+          [own] => "/shows/{id}/follow?child={own.id}"
+          else => "/shows/{id}/follow?child={Whose.together}"
+        }}
       >
         <Icon name={icons.armchair}/>
         "Follow in your seat"
@@ -43,7 +43,7 @@ view GuideScreen(id: Text, child: Text? = none) at "/shows/{id}" in Shell {
     </div>
   </header>
   if @guide.caution is some(caution) {
-    <OutOfDate caution={caution} child_name={@guide.child?.child.name}/>
+    <OutOfDate caution={caution} readers={@guide.children}/>
   }
   <Opened show_id={id} guide={@guide}/>
   <Updated show_id={id} guide={@guide}/>
@@ -55,9 +55,9 @@ view GuideScreen(id: Text, child: Text? = none) at "/shows/{id}" in Shell {
     <p class="note"><strong>"From the theater: "</strong>{@guide.note}</p>
   }
   <section>
-    <ForWhom show_id={id} chosen={@guide.child} family={@family}/>
+    <ForWhom show_id={id} chosen={@guide.children} family={@family}/>
     if @guide.acts is [only] {
-      <Timeline plan={only.plan} act={only.act}/>
+      <Timeline plan={only.plan} act={only.act} named={whom.to_name(@guide)}/>
     } else {
       <CalmTotal acts={@guide.acts}/>
     }
@@ -66,54 +66,65 @@ view GuideScreen(id: Text, child: Text? = none) at "/shows/{id}" in Shell {
   <tooltips.Tooltips/>
 }
 
-view ForWhom(show_id: Text, chosen: OwnChild?, family: [OwnChild]) {
-  if chosen is some(own) {
-    <header>
-      <hgroup>
-        <h2 class="section-title">"{own.child.name}'s guide"</h2>
-        <p>
-          "Each warning gives at least {wording.length(own.child.limits.notice)} to get ready. "
-          <a class="screen-only" href="/children/{own.id}/edit?show={show_id}">"Change limits"</a>
-        </p>
-      </hgroup>
-      if family.size > 1 {
-        <nav class="pills" aria-label="Whose guide">
-          for it in family {
-            <a href="/shows/{show_id}?child={it.id}" aria-current={if it.id == own.id { "page" }}>
-              {it.child.name}
-            </a>
+view ForWhom(show_id: Text, chosen: [OwnChild], family: [OwnChild]) {
+  <header>
+    <hgroup>
+      <h2 class="section-title">{whom.title(chosen)}</h2>
+      <p>
+        match chosen {
+          [] => "This warns of every effect, however mild. Add your child to see only what matters to them."
+          [own] => {
+            "Each warning gives at least {wording.length(own.child.limits.notice)} to get ready. "
+            <a class="screen-only" href="/children/{own.id}/edit?show={show_id}">"Change limits"</a>
           }
-        </nav>
-      }
-    </header>
-  } else {
-    <header>
-      <hgroup>
-        <h2 class="section-title">"The full guide"</h2>
-        <p>
-          "This warns of every effect, however mild. Add your child to see only what matters to them."
-        </p>
-      </hgroup>
+          else => "For {whom.names(chosen)}. Each warning gives the children that it names their own time to get ready, or more."
+        }
+      </p>
+    </hgroup>
+    if chosen.is_empty() {
       <a class="button screen-only" href="/children/new?show={show_id}">"Add your child"</a>
-    </header>
-  }
+    } else if family.size > 1 {
+      <nav class="pills" aria-label="Whose guide">
+        for it in family {
+          <a
+            href="/shows/{show_id}?child={it.id}"
+            aria-current={if chosen is [own] and own.id == it.id { "page" }}
+          >
+            {it.child.name}
+          </a>
+        }
+        <a
+          href="/shows/{show_id}?child={Whose.together}"
+          aria-current={if chosen.size > 1 { "page" }}
+        >
+          "All together"
+        </a>
+      </nav>
+    }
+  </header>
 }
 
 view WhatToWatchFor(guide: FamilyGuide) {
   live has_any = guide.acts.any(it => not it.plan.effects().is_empty())
+  live named = whom.to_name(guide)
+  live whose = if guide.children is [own] { "{own.child.name}'s" } else { "everyone's" }
 
   <section>
     <h2 class="section-title">"What to watch for"</h2>
     if not @has_any {
       <p class="muted">"This guide has nothing to warn you of."</p>
-    } else if guide.child?.child.what_helps is some(help) and not help.is_blank() {
-      <p class="note"><strong>"To get ready: "</strong>{help}</p>
+    } else {
+      <HelpFor readers={guide.children} has_names={not @named.is_empty()}/>
     }
-    if guide.acts is [only] { <ActWarnings part={only}/> } else { <ActByAct acts={guide.acts}/> }
-    if guide.child is some(own) and not guide.within_limits.is_empty() {
+    if guide.acts is [only] {
+      <ActWarnings part={only} named={@named}/>
+    } else {
+      <ActByAct acts={guide.acts} named={@named}/>
+    }
+    if not guide.children.is_empty() and not guide.within_limits.is_empty() {
       <details class="screen-only">
         <summary>
-          "{guide.within_limits.size.with_noun("other effect is", "other effects are")} within {own.child.name}'s limits"
+          "{guide.within_limits.size.with_noun("other effect is", "other effects are")} within {@whose} limits"
         </summary>
         for part in guide.acts key part.act.number {
           effects = guide.within_limits.filter(it => it.act == part.act.number)

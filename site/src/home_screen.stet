@@ -1,5 +1,6 @@
 // The shows that have a published guide.
 import icons { Icon }
+import ../../share/child { Whose }
 import ../../share/wording
 import ../../src/children
 import ../../src/guides { ListedGuide }
@@ -42,18 +43,30 @@ view GuideTile(guide: ListedGuide) {
     <p class="synopsis">{guide.details.synopsis}</p>
     <div class="outlooks">
       for outlook in guide.outlooks {
-        <a href="/shows/{guide.id}?child={outlook.child_id}">
-          <strong>"{outlook.name}: "</strong>
-          // An old count could say that there's nothing to fear when there is.
-          if guide.is_out_of_date {
-            "see what has changed"
-          } else if outlook.effect_count == 0 {
-            "nothing above their limits"
-          } else {
-            "{outlook.effect_count.with_noun("effect", "effects")} to be ready for"
-          }
-        </a>
+        <OutlookLink
+          guide={guide}
+          whose={:child(outlook.child_id)}
+          name={outlook.name}
+          count={outlook.effect_count}
+        />
+      }
+      if guide.together_count is some(count) {
+        <OutlookLink guide={guide} whose={:together} name="All together" count={count}/>
       }
     </div>
   </li>
+}
+
+view OutlookLink(guide: ListedGuide, whose: Whose, name: Str, count: Int) {
+  <a href="/shows/{guide.id}?child={whose}">
+    <strong>"{name}: "</strong>
+    // An old count could say that there's nothing to fear when there is.
+    if guide.is_out_of_date {
+      "see what has changed"
+    } else if count == 0 {
+      "nothing above their limits"
+    } else {
+      "{count.with_noun("effect", "effects")} to be ready for"
+    }
+  </a>
 }

@@ -31,3 +31,5 @@
 .effects p { margin: 0 }
 .about { display: flex; flex-wrap: wrap; gap: 0 .9rem; font-size: .88em; color: var(--muted-foreground) }
 .overrun { margin: 0; font-weight: 600; color: var(--warning) }
+.names { margin: 0; font-weight: 600; color: var(--primary-text) }
+.to-get-ready > span { display: block }

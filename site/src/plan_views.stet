@@ -1,31 +1,36 @@
-// A plan's warnings, as families and the coordinator's preview both show them.
+// A plan's warnings, as families and the coordinator's preview both show them. `named` is the
+// children to name beside their effects, and is empty unless the guide is for several.
 import icons { Icon }
-import ../../share/plan { Warning }
+import ../../share/plan { Plan, Warning }
 import ../../share/show { Act, Effect, Landmark }
 import ../../share/wording
+import ../../src/children { OwnChild }
 import ./rating_views { IntensityLabel, KindIcon }
+import ./whom
 
-pub view Announcements(effects: [Effect], act: Act, before: Str = "the show") {
+pub view Announcements(plan: Plan, act: Act, named: [OwnChild], before: Str = "the show") {
   <div class="card announcements">
     <h3><Icon name={icons.message_circle}/>"Talk about these before {before}"</h3>
     <p class="muted">"Nothing on stage comes early enough to warn you of them."</p>
-    <EffectList effects={effects} act={act}/>
+    <EffectList effects={plan.announced} act={act}>
+      view names(effect) { <Names named={whom.announced(named, effect, plan)}/> }
+    </EffectList>
   </div>
 }
 
 // `first` is the first one's number, since they're numbered through the whole show.
-pub view Warnings(warnings: [Warning], act: Act, first: Int) {
+pub view Warnings(warnings: [Warning], act: Act, named: [OwnChild], first: Int) {
   <ol class="warnings" start={first}>
     for i, warning in warnings key warning.landmark.id {
       <li id="warning-{first + i}">
         <span class="step-number">{first + i}</span>
-        <WarningCard warning={warning} act={act}/>
+        <WarningCard warning={warning} act={act} named={named}/>
       </li>
     }
   </ol>
 }
 
-pub view WarningCard(warning: Warning, act: Act) {
+pub view WarningCard(warning: Warning, act: Act, named: [OwnChild]) {
   live timing = warning.landmark.timing
 
   <div class="card warning-card">
@@ -34,18 +39,28 @@ pub view WarningCard(warning: Warning, act: Act) {
       <h3>{warning.landmark.what}</h3>
       <p class="muted">"At {wording.between_in(act, @timing.earliest, @timing.latest)}"</p>
     </div>
-    <EffectList effects={warning.effects} act={act} after={warning.landmark}/>
+    <EffectList effects={warning.effects} act={act} after={warning.landmark}>
+      view names(effect) {
+        <Names named={whom.warned(named, effect, warning.landmark)}/>
+      }
+    </EffectList>
   </div>
 }
 
 // Each effect's time is counted from `after`, or else from its act's curtain-up.
-pub view EffectList(effects: [Effect], act: Act, after: Landmark? = none) {
+pub view EffectList(
+  effects: [Effect],
+  act: Act,
+  after: Landmark? = none,
+  names: view(Effect) = view(_effect) {},
+) {
   <ul class="effects">
     for effect in effects {
       <li>
         <KindIcon kind={effect.kind}/>
         <div>
           <strong>{effect.what}</strong>
+          names(effect)
           <p class="when">
             if after is some(landmark) {
               "Comes {wording.wait(landmark, effect)} later"
@@ -63,6 +78,27 @@ pub view EffectList(effects: [Effect], act: Act, after: Landmark? = none) {
       </li>
     }
   </ul>
+}
+
+pub view Names(named: [OwnChild]) {
+  if not named.is_empty() { <p class="names">"For {whom.names(named)}"</p> }
+}
+
+pub view HelpFor(readers: [OwnChild], has_names: Bool) {
+  live helped = readers.filter(it => not it.child.what_helps.is_blank())
+
+  if not @helped.is_empty() {
+    <p class="to-get-ready">
+      <strong>"To get ready: "</strong>
+      for own in @helped {
+        if has_names {
+          <span><b>"{own.child.name}: "</b>{own.child.what_helps}</span>
+        } else {
+          {own.child.what_helps}
+        }
+      }
+    </p>
+  }
 }
 
 pub view Overrun(effect: Effect, act: Act) {

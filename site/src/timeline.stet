@@ -4,7 +4,9 @@ import ../../share/plan { Plan }
 import ../../share/ratings { Kind }
 import ../../share/show { Act, Effect }
 import ../../share/wording
+import ../../src/children { OwnChild }
 import ./rating_views { KindIcon }
+import ./whom
 
 // How far along the act a time is, as a percentage. An effect may outlast the act.
 fn percent(seconds: Int, end: Int) -> F64 { F64(min(seconds, end) * 10_000 / end) / 100.0 }
@@ -20,7 +22,7 @@ expect ticks(1) == [0, 1] and ticks(55) == [0, 10, 20, 30, 40, 50] and ticks(360
 
 // The drawing is hidden from screen readers, since the lists say all that it does. `first` is
 // the number of the act's first warning. Its screen has to draw `Tooltips`, just once.
-pub view Timeline(plan: Plan, act: Act, first: Int = 1) {
+pub view Timeline(plan: Plan, act: Act, named: [OwnChild], first: Int = 1) {
   live end = act.running_time()
   live effects = plan.effects()
 
@@ -29,7 +31,9 @@ pub view Timeline(plan: Plan, act: Act, first: Int = 1) {
     <CalmLane plan={plan} act={act}/>
     for kind in Kind.all key kind {
       of_kind = @effects.filter(it => it.kind == kind)
-      if not of_kind.is_empty() { <EffectLane kind={kind} effects={of_kind} end={@end}/> }
+      if not of_kind.is_empty() {
+        <EffectLane kind={kind} effects={of_kind} named={named} end={@end}/>
+      }
     }
     <span class="lane-name"><span>"Minutes{wording.in_act(act)}"</span></span>
     <div class="axis">
@@ -72,11 +76,13 @@ view CalmLane(plan: Plan, act: Act) {
   </div>
 }
 
-view EffectLane(kind: Kind, effects: [Effect], end: Int) {
+view EffectLane(kind: Kind, effects: [Effect], named: [OwnChild], end: Int) {
   <span class="lane-name"><KindIcon kind={kind}/><span>{kind.group}</span></span>
   <div class="lane kind-{kind.name}">
     for effect in effects {
-      <Bar from={effect.timing.earliest} to={effect.over_by()} end={end} tip={effect.what}/>
+      names = whom.names(whom.troubled(named, effect))
+      tip = if named.is_empty() { effect.what } else { "{effect.what}, for {names}" }
+      <Bar from={effect.timing.earliest} to={effect.over_by()} end={end} tip={tip}/>
     }
   </div>
 }
