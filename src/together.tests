@@ -8,7 +8,7 @@ import ./account { joined }
 import ./acts { fine_with_everything, two_acts }
 import ./children { OwnChild }
 import ./main { play }
-import ./theater { Theater, effect }
+import ./theater { Theater, effect, moment }
 
 with scenarios
 with test_tabs
@@ -191,5 +191,150 @@ test "an effect is only announced for the child who can't be given their notice"
     expect tab.count(css(".lane.kind-bang .bar")) == 2
     expect tab.texts(css("#act-2 .calm-list strong"))
       == ["0:00–2:30 in Act 2", "3:15–4:40 in Act 2", "7:52–30:00 in Act 2"]
+  })
+}
+
+// ## In the seat
+
+const next = "footer > button:last-child"
+
+fn Outing.sit(self, step: Int = 0) -> BrowserTab {
+  tab = @ann.open_tab(@address())
+  tab.click("Follow in your seat")
+  for _ in 0..step { tab.click(css(next)) }
+  tab
+}
+
+fn step_of(tab: BrowserTab) -> Text {
+  tab.texts(css(".step > p:first-child, .step strong, .step .names, .to-get-ready span"))
+    .join(" / ")
+}
+
+fn steps_of(tab: BrowserTab) -> List<Text> {
+  var steps = List<Text>()
+  loop {
+    expect tab.texts(css(".whose")) == ["All together"]
+    steps.push(step_of(tab))
+    if tab.is_disabled(css(next)) { return steps }
+    tab.click(css(next))
+  }
+}
+
+test "each step names the children that its effects are for, and gives only their help" {
+  play(() => {
+    tab = Outing().sit()
+    tab.set_network(:offline)
+    both = "To get ready: / Maya: Ear defenders on / Theo: Hold hands"
+    expect steps_of(tab) == [
+      "Before the show / Drum / For Maya / To get ready: / Maya: Ear defenders on",
+      "Warning 1 of 3 · Act 1 / Blackout / For Theo / To get ready: / Theo: Hold hands",
+      "Warning 2 of 3 · Act 1 / Fog / For Theo / To get ready: / Theo: Hold hands",
+      "The interval after Act 1, usually 15 minutes / Fog / For Theo / Drum / For Maya / {both}",
+      "Warning 3 of 3 · Act 2 / Bang / For Maya and Theo / {both}",
+    ]
+
+    tab.set_network(:ok)
+    tab.click("Close")
+    expect_the_whole_guide(tab)
+  })
+}
+
+test "an effect to stay ready for keeps its names, and those children's help" {
+  play(() => {
+    outing = Outing()
+    outing.change("Theo", it => it.limits.notice = 200)
+    outing.theater.add_effect(effect("Roar", "3:00", "39:00", :bang, :intense))
+    outing.theater.add_moment(moment("Owl", "30:00", "30:00"))
+    outing.theater.publish()
+
+    // The lamp warns Maya of the roar, but is too late for Theo. The owl warns him of the fog.
+    steps = steps_of(outing.sit())
+    expect steps[2]
+      == "Warning 2 of 3 · Act 1 / Fog / For Theo / Roar / For Theo / Roar / For Maya / To get ready: / Maya: Ear defenders on / Theo: Hold hands"
+  })
+}
+
+test "a step that names nobody has no help" {
+  play(() => {
+    outing = Outing()
+    outing.change("Maya", it => it.limits.bang = 3)
+    expect step_of(outing.sit()) == "Before the show"
+  })
+}
+
+fn has_changed(tab: BrowserTab) -> Bool { tab.is_visible("Your warnings have changed") }
+
+test "a new name leaves the seat at its step, and a change in whom an effect is for doesn't" {
+  play(() => {
+    outing = Outing()
+    tab = outing.sit(step: 2)
+    outing.change("Theo", it => it.name = "Teddy")
+    expect not has_changed(tab)
+    expect step_of(tab)
+      == "Warning 2 of 3 · Act 1 / Fog / For Teddy / To get ready: / Teddy: Hold hands"
+
+    outing.change("Teddy", it => it.limits.bang = 2)
+    expect has_changed(tab) and tab.is_visible("Before the show")
+    expect told(tab, ".announcements") == "Drum / For Maya and Teddy"
+  })
+}
+
+// Kit, who is fine with everything, was saved after Maya and Theo.
+table Event          | changes_warnings: Bool {
+  new_help           | false
+  names_swapped      | false
+  harmless_notice    | false
+  easy_child_added   | false
+  easy_child_removed | false
+  twin_added         | true
+  twin_replaces      | true
+  child_removed      | true
+  all_removed        | true
+}
+
+test "the seat starts again just when an effect is for other children, even in a pocket" {
+  set_time_limit(3m)
+  event = each(Event.all)
+  play(() => {
+    outing = Outing()
+    outing.add(fine_with_everything)
+    tab = outing.sit(step: 2)
+    tab.hide()
+    match event {
+      :new_help => outing.change("Theo", it => it.what_helps = "A hug")
+      :names_swapped => {
+        outing.change("Theo", it => it.name = "Maya")
+        outing.change("Maya", it => it.name = "Theo")
+      }
+      :harmless_notice => outing.change("Theo", it => it.limits.notice = 20)
+      :easy_child_added => outing.add(fine_with_everything)
+      :easy_child_removed => outing.remove("Kit")
+      :twin_added => outing.add(theo)
+      :twin_replaces => {
+        outing.remove("Theo")
+        outing.add(theo)
+      }
+      :child_removed => outing.remove("Theo")
+      :all_removed => for name in ["Maya", "Theo", "Kit"] { outing.remove(name) }
+    }
+
+    tab.reload()
+    tab.show()
+    expect has_changed(tab) == event.changes_warnings
+    expect tab.is_visible(
+      if event.changes_warnings { "Before the show" } else { "Warning 2 of 3 · Act 1" }
+    )
+  })
+}
+
+test "with one child left the seat follows their guide, from the start if the other had an effect" {
+  (limits, had_effects) = each((maya.limits, true), (fine_with_everything.limits, false))
+  play(() => {
+    outing = Outing()
+    outing.change("Theo", it => it.limits = limits)
+    tab = outing.sit(step: 2)
+    outing.remove("Theo")
+    expect tab.is_visible("Maya's guide") and tab.count(css(".names")) == 0
+    expect has_changed(tab) == had_effects and tab.is_visible("Before the show") == had_effects
   })
 }

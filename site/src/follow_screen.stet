@@ -14,7 +14,7 @@ import ./act_views { warnings_before }
 import ./caution { OutOfDate }
 import ./editions { Opened }
 import ./layout { Layout }
-import ./plan_views { Announcements, EffectList, HelpFor, Overrun, WarningCard }
+import ./plan_views { Announcements, EffectList, HelpFor, Names, Overrun, WarningCard }
 import ./rating_views { KindIcon }
 import ./up_next { Awaited, Place }
 import ./whom
@@ -50,7 +50,7 @@ view FollowScreen(
     </header>
     if @guide is some(guide) {
       <Opened show_id={id} guide={guide}/>
-      <Following key={@storage_key} storage_key={@storage_key} guide={guide} step={edit @step}/>
+      <Following key={@storage_key} storage_key={@storage_key} guide={guide} is_together={child is some(:together)} step={edit @step}/>
     } else {
       <p class="card" role="alert">
         "This guide isn't available just now. Please ask a member of staff."
@@ -61,9 +61,12 @@ view FollowScreen(
 
 // A step's number only has a meaning among the steps that it was counted in, so the tab remembers
 // those. They'd give away a child's limits in the address.
-view Following(storage_key: Text, guide: FamilyGuide, edit step: Size) {
+view Following(storage_key: Text, guide: FamilyGuide, is_together: Bool, edit step: Size) {
   live counted_in = storage.slot<Text>(storage_key, "", area: :session)
-  live steps = guide.acts.map(it => json.encode(Plan { ..it.plan, calm: [] })).join(",")
+
+  // This goes by the address, so that it's still compared when only one child is left.
+  live for_whom = if is_together { json.encode(whom.by_id(guide.children, guide.acts)) } else { "" }
+  live steps = guide.acts.map(it => json.encode(Plan { ..it.plan, calm: [] })).join(",") + @for_whom
   live places = up_next.places(guide.acts)
   live has_changed = not @counted_in.value.is_empty() and @counted_in.value != @steps
   live shown = if @counted_in.value == @steps { min(@step, @places.size - 1) } else { 0 }
@@ -106,7 +109,11 @@ view Steps(guide: FamilyGuide, places: [Place], step: Size, on.step: Size) {
     } else {
       <BeforeTheShow acts={@acts} named={@named}/>
     }
-    <HelpFor readers={guide.children} has_names={not @named.is_empty()}/>
+    if @named.is_empty() {
+      <HelpFor readers={guide.children} has_names={false}/>
+    } else {
+      <HelpFor readers={whom.on_step(@named, @acts, @place)} has_names={true}/>
+    }
     <UpNext part={@acts[@place.act_at]} step={@place.step}/>
   </div>
   <footer>
@@ -145,7 +152,7 @@ view WarningStep(acts: [ActPlan], place: Place, named: [OwnChild]) {
     if not @act.is_the_only_one() { " · Act {@act.number}" }
   </p>
   <WarningCard warning={@plan.warnings[place.step - 1]} act={@act} named={named}/>
-  <StillAwaited awaited={up_next.still_awaited(@plan, place.step)} act={@act}/>
+  <StillAwaited awaited={up_next.still_awaited(@plan, place.step)} plan={@plan} act={@act} named={named}/>
 }
 
 view IntervalStep(ended: ActPlan, coming: ActPlan, named: [OwnChild]) {
@@ -158,7 +165,11 @@ view IntervalStep(ended: ActPlan, coming: ActPlan, named: [OwnChild]) {
     }
   </p>
   if not @going_on.is_empty() {
-    <div class="card going-on"><EffectList effects={@going_on} act={ended.act}/></div>
+    <div class="card going-on">
+      <EffectList effects={@going_on} act={ended.act}>
+        view names(effect) { <Names named={whom.troubled(named, effect)}/> }
+      </EffectList>
+    </div>
   }
   if not coming.plan.announced.is_empty() {
     <Announcements
@@ -170,15 +181,16 @@ view IntervalStep(ended: ActPlan, coming: ActPlan, named: [OwnChild]) {
   }
 }
 
-view StillAwaited(awaited: [Awaited], act: Act) {
+view StillAwaited(awaited: [Awaited], plan: Plan, act: Act, named: [OwnChild]) {
   if not awaited.is_empty() {
     <div class="card still-awaited">
       <p class="muted">"Stay ready for"</p>
-      for it in awaited key it.effect.id {
+      for it in awaited key (it.effect.id, it.after is none) {
         <div>
           <KindIcon kind={it.effect.kind}/>
           <div>
             <strong>{it.effect.what}</strong>
+            <Names named={whom.awaiting(named, it, plan)}/>
             <small>
               if it.after is some(landmark) {
                 "{wording.wait(landmark, it.effect)} after “{landmark.what}”"

@@ -77,7 +77,7 @@ view ForWhom(show_id: Text, chosen: [OwnChild], family: [OwnChild]) {
             "Each warning gives at least {wording.length(own.child.limits.notice)} to get ready. "
             <a class="screen-only" href="/children/{own.id}/edit?show={show_id}">"Change limits"</a>
           }
-          else => "For {whom.names(chosen)}. Each warning gives the children that it names their own time to get ready, or more."
+          else => "For {whom.names(chosen)}. Each warning gives the children that it names their full time to get ready."
         }
       </p>
     </hgroup>

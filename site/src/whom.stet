@@ -1,9 +1,10 @@
 // Which children an effect is listed for. Each list keeps the order that it's given.
-import ../../share/plan { Plan }
+import ../../share/plan { ActPlan, Plan, Warning }
 import ../../share/show { Effect, Landmark }
 import ../../share/wording
 import ../../src/children { OwnChild }
 import ../../src/guides { FamilyGuide }
+import ./up_next { Awaited, Place }
 
 // Only a guide for several children names them beside its effects.
 pub fn to_name(guide: FamilyGuide) -> [OwnChild] {
@@ -38,6 +39,48 @@ pub fn announced(children: [OwnChild], effect: Effect, shown: Plan) -> List<OwnC
     not shown.warnings.any(it => {
       plan.shortest_wait(it.landmark, effect) >= own.child.limits.notice and it.effects.has(effect)
     })
+  })
+}
+
+// An effect from an earlier step keeps the names that it had there.
+pub fn awaiting(children: [OwnChild], awaited: Awaited, shown: Plan) -> List<OwnChild> {
+  match awaited.after {
+    some(landmark) => warned(children, awaited.effect, landmark)
+    none => announced(children, awaited.effect, shown)
+  }
+}
+
+// These two give the ids of the children that each effect is for.
+fn in_announcements(children: [OwnChild], shown: Plan) -> List<List<Text>> {
+  shown.announced.map(effect => ids(announced(children, effect, shown)))
+}
+
+fn in_warning(children: [OwnChild], warning: Warning) -> List<List<Text>> {
+  warning.effects.map(effect => ids(warned(children, effect, warning.landmark)))
+}
+
+fn ids(children: [OwnChild]) -> List<Text> { children.map(it => it.id) }
+
+// The children who are named anywhere on one of the seat's steps.
+pub fn on_step(children: [OwnChild], acts: [ActPlan], place: Place) -> List<OwnChild> {
+  shown = acts[place.act_at].plan
+  by_effect = if place.step > 0 {
+    in_warning(children, shown.warnings[place.step - 1])
+      + up_next.still_awaited(shown, place.step).map(it => ids(awaiting(children, it, shown)))
+  } else if place.act_at > 0 {
+    up_next.into_interval(acts[place.act_at - 1]).map(it => ids(troubled(children, it)))
+      + in_announcements(children, shown)
+  } else {
+    acts.flat_map(it => in_announcements(children, it.plan))
+  }
+
+  children.filter(own => by_effect.any(named => named.has(own.id)))
+}
+
+// Whom every effect is for, in a form that a new name doesn't change.
+pub fn by_id(children: [OwnChild], acts: [ActPlan]) -> List<List<Text>> {
+  acts.flat_map(part => {
+    in_announcements(children, part.plan) + part.plan.warnings.flat_map(it => in_warning(children, it))
   })
 }
 
