@@ -68,6 +68,12 @@ pub spec fn Plan.gives_notice(self, effect: Effect, notice: Int) -> Bool {
   }
 }
 
+pub fn Plan.warns_in_time(self, effect: Effect, notice: Int) -> Bool {
+  claim result == @gives_notice(effect, notice)
+
+  @warnings.any(it => shortest_wait(it.landmark, effect) >= notice and it.effects.has(effect))
+}
+
 spec fn has_landmark(effect: Effect, landmarks: [Landmark], notice: Int) -> Bool {
   any landmark in landmarks { landmark.timing.latest + notice <= effect.timing.earliest }
 }
@@ -146,6 +152,20 @@ pub fn for_act(show: Show, act: Act, family: [Limits]) -> Plan {
     }
   }
 
+  claim every child in family {
+    every effect in show.effects {
+      every landmark in show.landmarks {
+        if effect.act == act.number
+            and child.are_exceeded_by(effect)
+            and landmark.act == act.number
+            and can_be_seen(landmark, show.effects)
+            and landmark.timing.latest + child.notice <= effect.timing.earliest {
+          result.gives_notice(effect, child.notice)
+        }
+      }
+    }
+  }
+
   // A calm stretch is within the act, so it's never in an interval.
   claim every stretch in result.calm {
     0 <= stretch.from and stretch.to <= act.minutes * 60 and every effect in show.effects {
@@ -170,6 +190,33 @@ spec fn is_calm_for(family: [Limits], effect: Effect, from: Int, to: Int) -> Boo
   }
 }
 
+spec fn is_too_early_for_some(effect: Effect, landmarks: [Landmark], family: [Limits]) -> Bool {
+  any child in family {
+    child.are_exceeded_by(effect) and not has_landmark(effect, landmarks, child.notice)
+  }
+}
+
+spec fn is_in_time_for_some(effect: Effect, landmarks: [Landmark], family: [Limits]) -> Bool {
+  any child in family {
+    child.are_exceeded_by(effect) and has_landmark(effect, landmarks, child.notice)
+  }
+}
+
+// Whether the landmark gives full notice to each child who needs it and could be given it, and is
+// the closest that does for one of them.
+spec fn suits(landmark: Landmark, effect: Effect, landmarks: [Landmark], family: [Limits]) -> Bool {
+  (every child in family {
+    if child.are_exceeded_by(effect) and has_landmark(effect, landmarks, child.notice) {
+      landmark.timing.latest + child.notice <= effect.timing.earliest
+    }
+  })
+    and any child in family {
+      child.are_exceeded_by(effect)
+        and landmark.timing.latest + child.notice <= effect.timing.earliest
+        and is_closest(landmark, effect, landmarks, child.notice)
+    }
+}
+
 spec fn are_in_running_order(effects: [Effect]) -> Bool {
   every i in 1..effects.size { effects[i - 1].timing.earliest <= effects[i].timing.earliest }
 }
@@ -180,20 +227,21 @@ fn make(landmarks: [Landmark], effects: [Effect], end: Seconds, family: [Limits]
   claim never panics
 
   // They're told of every effect that's above a child's limits, and of no other.
-  claim every effect in effects { result.mentions(effect) == troubles_any(family, effect) }
+  claim every effect: Effect {
+    result.mentions(effect) == (effects.has(effect) and troubles_any(family, effect))
+  }
 
   // An effect is announced, once, just if there's a child for whom no landmark would do.
   spec usable = landmarks.filter(it => can_be_seen(it, effects))
-  claim is_permutation(result.announced, effects.filter(effect => {
-    family.any(it => it.are_exceeded_by(effect) and not has_landmark(effect, usable, it.notice))
-  }))
+  claim is_permutation(
+    result.announced,
+    effects.filter(it => is_too_early_for_some(it, usable, family)),
+  )
 
   // It's warned of, once, just if there's a child for whom one would.
   claim is_permutation(
     effects_of(result.warnings),
-    effects.filter(effect => {
-      family.any(it => it.are_exceeded_by(effect) and has_landmark(effect, usable, it.notice))
-    }),
+    effects.filter(it => is_in_time_for_some(it, usable, family)),
   )
 
   // That warning gives each such child their full notice, so none loses a warning to another.
@@ -214,15 +262,9 @@ fn make(landmarks: [Landmark], effects: [Effect], end: Seconds, family: [Limits]
     landmarks.has(warning.landmark) and can_be_seen(warning.landmark, effects)
   }
 
-  // For one of the children, it's the closest of the landmarks that give full notice.
+  // It's the closest of the landmarks that would do for all of the children that it's for.
   claim every warning in result.warnings {
-    every effect in warning.effects {
-      any child in family {
-        child.are_exceeded_by(effect)
-          and warning.landmark.timing.latest + child.notice <= effect.timing.earliest
-          and is_closest(warning.landmark, effect, usable, child.notice)
-      }
-    }
+    every effect in warning.effects { suits(warning.landmark, effect, usable, family) }
   }
 
   // A family that reads from the top meets the landmarks, and each list of effects, in running
@@ -268,29 +310,113 @@ fn make(landmarks: [Landmark], effects: [Effect], end: Seconds, family: [Limits]
   // The claims pick these by the spec's rule, and the code by its own.
   prove visible == usable
 
-  first_seen = visible.map(it => it.timing.latest).min()
-  announced =
-    troubling.filter(it => notice_given(it, family, first_seen) < longest_notice(family, it))
-  warned = troubling
-    .filter(it => notice_given(it, family, first_seen) > 0)
-    .sorted_by(it => it.timing.earliest - notice_given(it, family, first_seen))
+  Plan {
+    announced: announcements(troubling, visible, family),
+    warnings: warnings_for(troubling, visible, family),
+    calm: calm.stretches(troubling, family, end),
+  }
+}
 
-  var warnings = List<Warning>()
-  for effect in warned {
-    landmark = landmark_for(effect, visible, notice_given(effect, family, first_seen))
-      else panic("the first landmark is early enough")
-    attach(edit warnings, landmark, effect)
+// The time by which some landmark is sure to have been seen.
+fn first_seen(landmarks: [Landmark]) -> Seconds? {
+  claim every effect: Effect {
+    every notice: Int {
+      has_landmark(effect, landmarks, notice)
+        == (result is some(at) and at + notice <= effect.timing.earliest)
+    }
   }
 
-  Plan { announced, warnings, calm: calm.stretches(troubling, family, end) }
+  landmarks.map(it => it.timing.latest).min()
 }
 
 // An effect's one warning serves all the children for whom a landmark comes early enough, so it
-// gives the longest of their notices. That's 0 if there are none. `first_seen` is the time by which
-// some landmark is sure to have been seen.
-fn notice_given(effect: Effect, family: [Limits], first_seen: Seconds?) -> Int {
-  seen = first_seen else return 0
-  longest_notice(family, effect, up_to: effect.timing.earliest - seen)
+// gives the longest of their notices. That's 0 if there are none.
+fn notice_given(effect: Effect, family: [Limits], seen_by: Seconds?) -> Int {
+  at = seen_by else return 0
+  longest_notice(family, effect, up_to: effect.timing.earliest - at)
+}
+
+fn announcements(effects: [Effect], landmarks: [Landmark], family: [Limits]) -> List<Effect> {
+  claim result == effects.filter(it => is_too_early_for_some(it, landmarks, family))
+
+  seen_by = first_seen(landmarks)
+  effects.filter(it => notice_given(it, family, seen_by) < longest_notice(family, it))
+}
+
+fn warnings_for(effects: [Effect], landmarks: [Landmark], family: [Limits]) -> List<Warning> {
+  claim never panics
+  claim is_permutation(
+    effects_of(result),
+    effects.filter(it => is_in_time_for_some(it, landmarks, family)),
+  )
+  claim every effect: Effect {
+    warns_of(result, effect)
+      == (effects.has(effect) and is_in_time_for_some(effect, landmarks, family))
+  }
+
+  claim every warning in result {
+    landmarks.has(warning.landmark)
+      and not warning.effects.is_empty()
+      and are_in_running_order(warning.effects)
+      and every effect in warning.effects { suits(warning.landmark, effect, landmarks, family) }
+  }
+
+  claim every i in 1..result.size {
+    result[i - 1].landmark.timing.earliest <= result[i].landmark.timing.earliest
+  }
+
+  claim if family.size == 1 { are_in_running_order(effects_of(result)) }
+
+  seen_by = first_seen(landmarks)
+  prove every it: Effect {
+    (notice_given(it, family, seen_by) > 0) == is_in_time_for_some(it, landmarks, family)
+  }
+
+  warned = effects
+    .filter(it => notice_given(it, family, seen_by) > 0)
+    .sorted_by(it => it.timing.earliest - notice_given(it, family, seen_by))
+
+  prove every it in warned { notice_given(it, family, seen_by) > 0 }
+  prove is_permutation(warned, effects.filter(it => is_in_time_for_some(it, landmarks, family)))
+  prove if family.size == 1 {
+    every it in warned { notice_given(it, family, seen_by) == family[0].notice }
+  }
+
+  var warnings = List<Warning>()
+  for at, effect in warned {
+    invariant is_permutation(effects_of(warnings), warned[..at])
+    invariant every other: Effect { warns_of(warnings, other) == warned[..at].has(other) }
+    invariant if family.size == 1 { effects_of(warnings) == warned[..at] }
+    invariant every warning in warnings {
+      landmarks.has(warning.landmark)
+        and not warning.effects.is_empty()
+        and are_in_running_order(warning.effects)
+    }
+
+    invariant every warning in warnings {
+      every told in warning.effects { suits(warning.landmark, told, landmarks, family) }
+    }
+
+    invariant every i in 1..warnings.size {
+      warnings[i - 1].landmark.timing.earliest <= warnings[i].landmark.timing.earliest
+    }
+
+    // The last landmark is early enough for all that's left, so none of those gets an earlier one.
+    invariant if warnings.last() is some(last) {
+      every i in at..warned.size {
+        last.landmark.timing.latest + notice_given(warned[i], family, seen_by)
+          <= warned[i].timing.earliest
+      }
+    }
+
+    notice = notice_given(effect, family, seen_by)
+    prove has_landmark(effect, landmarks, notice)
+    landmark = landmark_for(effect, landmarks, notice) else panic("the first one seen will do")
+    prove suits(landmark, effect, landmarks, family)
+    attach(edit warnings, landmark, effect)
+  }
+
+  warnings
 }
 
 // Effects come in the order that their notice begins, and a later one never gets an earlier

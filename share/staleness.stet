@@ -128,6 +128,11 @@ pub proof fn unmarked_guide_holds(
 
   if published.effects.first_where(it => is_as_told(actual, it)) is some(told) {
     prove limits.are_exceeded_by(told) and guide.mentions(told)
+    prove guide.announced.has(told) or guide.gives_notice(told, limits.notice)
+    prove every warning in guide.warnings { published.landmarks.has(warning.landmark) }
+    prove every it in published.landmarks {
+      any seen in current.landmarks { is_seen_as_told(seen, it) }
+    }
   }
 }
 

@@ -50,7 +50,13 @@ view FollowScreen(
     </header>
     if @guide is some(guide) {
       <Opened show_id={id} guide={guide}/>
-      <Following key={@storage_key} storage_key={@storage_key} guide={guide} is_together={child is some(:together)} step={edit @step}/>
+      <Following
+        key={@storage_key}
+        storage_key={@storage_key}
+        guide={guide}
+        is_together={child is some(:together)}
+        step={edit @step}
+      />
     } else {
       <p class="card" role="alert">
         "This guide isn't available just now. Please ask a member of staff."
@@ -152,7 +158,12 @@ view WarningStep(acts: [ActPlan], place: Place, named: [OwnChild]) {
     if not @act.is_the_only_one() { " · Act {@act.number}" }
   </p>
   <WarningCard warning={@plan.warnings[place.step - 1]} act={@act} named={named}/>
-  <StillAwaited awaited={up_next.still_awaited(@plan, place.step)} plan={@plan} act={@act} named={named}/>
+  <StillAwaited
+    awaited={up_next.still_awaited(@plan, place.step)}
+    plan={@plan}
+    act={@act}
+    named={named}
+  />
 }
 
 view IntervalStep(ended: ActPlan, coming: ActPlan, named: [OwnChild]) {

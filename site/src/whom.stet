@@ -1,6 +1,7 @@
 // Which children an effect is listed for. Each list keeps the order that it's given.
+import ../../share/blackouts { can_be_seen }
 import ../../share/plan { ActPlan, Plan, Warning }
-import ../../share/show { Effect, Landmark }
+import ../../share/show { Act, Effect, Landmark, Show }
 import ../../share/wording
 import ../../src/children { OwnChild }
 import ../../src/guides { FamilyGuide }
@@ -12,8 +13,6 @@ pub fn to_name(guide: FamilyGuide) -> [OwnChild] {
 }
 
 pub fn troubled(children: [OwnChild], effect: Effect) -> List<OwnChild> {
-  claim result == children.filter(it => it.child.limits.are_exceeded_by(effect))
-
   children.filter(it => it.child.limits.are_exceeded_by(effect))
 }
 
@@ -30,16 +29,63 @@ pub fn warned(children: [OwnChild], effect: Effect, landmark: Landmark) -> List<
 
 // An announcement names the rest.
 pub fn announced(children: [OwnChild], effect: Effect, shown: Plan) -> List<OwnChild> {
-  claim result == children.filter(it => {
-    it.child.limits.are_exceeded_by(effect)
-      and not shown.gives_notice(effect, it.child.limits.notice)
-  })
+  claim every it: OwnChild {
+    result.has(it)
+      == (children.has(it)
+        and it.child.limits.are_exceeded_by(effect)
+        and not shown.gives_notice(effect, it.child.limits.notice))
+  }
 
-  troubled(children, effect).filter(own => {
-    not shown.warnings.any(it => {
-      plan.shortest_wait(it.landmark, effect) >= own.child.limits.notice and it.effects.has(effect)
-    })
-  })
+  troubled(children, effect).filter(it => not shown.warns_in_time(effect, it.child.limits.notice))
+}
+
+// What a parent relies on, for any one of their children and any effect.
+pub proof fn names_are_right(
+  show: Show,
+  act: Act,
+  children: [OwnChild],
+  own: OwnChild,
+  effect: Effect,
+) {
+  require children.has(own)
+
+  spec limits = own.child.limits
+  spec shown = plan.for_act(show, act, children.map(it => it.child.limits))
+  spec is_announced = shown.announced.has(effect) and announced(children, effect, shown).has(own)
+  spec is_warned = any warning in shown.warnings {
+    warning.effects.has(effect) and warned(children, effect, warning.landmark).has(own)
+  }
+
+  // It's listed with their name just if it's above their limits, and only in one of the two ways.
+  claim (is_announced or is_warned)
+    == (show.effects.has(effect) and effect.act == act.number and limits.are_exceeded_by(effect))
+  claim not (is_announced and is_warned)
+
+  // They never go without a warning because another child needs longer.
+  claim if is_announced {
+    every landmark in show.landmarks {
+      if landmark.act == act.number and can_be_seen(landmark, show.effects) {
+        landmark.timing.latest + limits.notice > effect.timing.earliest
+      }
+    }
+  }
+
+  prove children.map(it => it.child.limits).has(limits)
+  prove if show.effects.has(effect)
+      and effect.act == act.number
+      and limits.are_exceeded_by(effect) {
+    shown.gives_notice(effect, limits.notice) or shown.announced.has(effect)
+  }
+
+  prove if limits.are_exceeded_by(effect) and not shown.gives_notice(effect, limits.notice) {
+    announced(children, effect, shown).has(own)
+  }
+
+  prove every warning in shown.warnings {
+    warned(children, effect, warning.landmark).has(own)
+      == (limits.are_exceeded_by(effect)
+        and warning.landmark.timing.latest + limits.notice <= effect.timing.earliest)
+  }
 }
 
 // An effect from an earlier step keeps the names that it had there.
@@ -80,7 +126,8 @@ pub fn on_step(children: [OwnChild], acts: [ActPlan], place: Place) -> List<OwnC
 // Whom every effect is for, in a form that a new name doesn't change.
 pub fn by_id(children: [OwnChild], acts: [ActPlan]) -> List<List<Text>> {
   acts.flat_map(part => {
-    in_announcements(children, part.plan) + part.plan.warnings.flat_map(it => in_warning(children, it))
+    in_announcements(children, part.plan)
+      + part.plan.warnings.flat_map(it => in_warning(children, it))
   })
 }
 
