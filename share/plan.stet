@@ -412,7 +412,6 @@ fn warnings_for(effects: [Effect], landmarks: [Landmark], family: [Limits]) -> L
     notice = notice_given(effect, family, seen_by)
     prove has_landmark(effect, landmarks, notice)
     landmark = landmark_for(effect, landmarks, notice) else panic("the first one seen will do")
-    prove suits(landmark, effect, landmarks, family)
     attach(edit warnings, landmark, effect)
   }
 

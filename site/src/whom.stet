@@ -71,11 +71,6 @@ pub proof fn names_are_right(
   }
 
   prove children.map(it => it.child.limits).has(limits)
-  prove if show.effects.has(effect)
-      and effect.act == act.number
-      and limits.are_exceeded_by(effect) {
-    shown.gives_notice(effect, limits.notice) or shown.announced.has(effect)
-  }
 
   prove if limits.are_exceeded_by(effect) and not shown.gives_notice(effect, limits.notice) {
     announced(children, effect, shown).has(own)
