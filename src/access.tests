@@ -120,13 +120,14 @@ test "a family can't tell what a change's new value is" with scenarios {
 }
 
 // two_worlds can't make up a fingerprint, or a time such as 12:30, so each outsider sends these
-// calls by hand.
+// calls by hand. It wouldn't think to ask for all of a family's children either.
 fn try_calls_by_hand(outsider: TestClient, show_id: Str) {
   (bow, gong) = (moment("A bow", "9:00", "9:00"), effect("A gong", "9:00", "9:00"))
   _ = outsider.post_call(Server.cues.add_landmark(show_id, bow))
   _ = outsider.post_call(Server.cues.add_effect(show_id, gong))
   _ = outsider.post_call(Server.cues.change_landmark(show_id, "bow", Edit.of(bow, bow)))
   _ = outsider.post_call(Server.cues.change_effect(show_id, "gong", Edit.of(gong, gong)))
+  _ = outsider.post_call(Server.guides.one(show_id, some(:together)))
   _ = outsider.post_call(Server.readings.open(show_id, Fingerprint { digest: [0; 32] }))
   _ = outsider.post_call(Server.readings.confirm(show_id, Fingerprint { digest: [1; 32] }))
 }
