@@ -73,6 +73,7 @@ What the theater can rely on:
 - While the published edition differs from the one last read, the list of shows and the guide's page say "Updated since you read it", beside any out-of-date mark. That holds on any device, and across a withdrawal or a restart. No mail is sent. The page has the button and advises printing again, and a printout leaves all that out.
 - A cue that was removed and entered again counts as a different cue, and so makes a new edition.
 - What an account has read is kept even after its show is deleted, since nobody else may change it.
+- The cue sheet's Edit and Remove buttons stay in view. If a row is too wide for the screen, the rest of it scrolls under them.
 - A run times one chosen act. It only widens the times of that act's cues, and lengthens that act if a cue came after its end. To narrow a cue's times, edit it.
 - A mark is skipped if its cue is in another act when the run is saved, and a notice that stays until it's dismissed names that cue.
 - A device holds one run of each show, so one act's is saved or discarded before the next is timed.

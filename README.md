@@ -4,7 +4,7 @@ A theater's sensory guide, for children who can enjoy a play as long as they kno
 
 - The **stage manager** lists a show's harmless visible moments and its startling effects, each with its act and its earliest and latest time on that act's clock, and rates the effects. A stopwatch widens one act's times from a real run.
 - The **access coordinator** previews the guide, sees each change's old and new values and which moments a blackout hides, and publishes it.
-- **Families** save each child's limits, and get warnings such as "When you see the keeper put on her raincoat, thunder comes 2 to 4 minutes later", with a timeline of each act's calm stretches. They can print it, or follow it in their seat on a dark screen, and are told if it's been updated since they read it.
+- **Families** save each child's limits, and get warnings such as "When you see the keeper put on her raincoat, thunder comes 2 to 4 minutes later", with a timeline of each act's calm stretches. With several children, "All together" is one guide that names whom each effect is for. They can print a guide, or follow it in their seat on a dark screen, and are told if it's been updated since they read it.
 
 NOTES.md has the rules, and the questions that the brief left open.
 
@@ -17,16 +17,23 @@ Open http://127.0.0.1:8081, sign in, and press "Try a sample show" under Backsta
 `stet prove` checks the proofs and `stet test` runs the tests. Run `stet accept` after changing a saved type.
 
 ## What's proved
-For any cue sheet and any limits, in the guide that the server sends a family:
-- It's made from the published cue sheet and the saved limits of the child that was asked for, or else of the family's first child. With no child saved, it warns of everything with 30 seconds' notice. It's only refused if there's no such guide or child. The seat is sent the same, or else word that it isn't published.
+For any cue sheet and any limits, in the guide that the server sends a family, where "the child" means one whose own guide it is:
+- It's made from the published cue sheet and the saved limits of the child that was asked for, or of all the family's children in the order that they were saved, or else of the first. With no child saved, it warns of everything with 30 seconds' notice. It's only refused if there's no such guide or child. The seat is sent the same, or else word that it isn't published.
 - Every effect above the child's limits gets a warning or is announced before the show, under its own act, just once and in running order. Nothing else does.
 - An act's warnings and calm stretches depend only on its own cues and length, and a warning's moment is in its effect's act. So every wait holds however long an interval runs. So does every calm stretch, provided that an effect from an earlier act is over by then.
 - No warning rests on a hidden moment, which is one that a total blackout in its own act covers at every recorded timing.
 - Each warning gives the child's full notice, even if its moment comes at its latest and the effect at its earliest. Of that act's moments that aren't hidden, no other that does would make the longest wait shorter, and an effect is only announced if none would do.
 - No such effect of an act can happen in one of its calm stretches, or within the child's notice of the stretch's end. The stretches lie within their act, so never in an interval, and don't overlap, and no whole minute that's clear is left out.
-- It's marked as out of date just when the cue sheet differs from it in one of the ways that NOTES.md lists, such as an added or a stronger effect, a cue in another act, a different number of acts, or a moment that has become hidden. The count of changed effects above the child's limits is right.
+- It's marked as out of date just when the cue sheet differs from it in one of the ways that NOTES.md lists, such as an added or a stronger effect, a cue in another act, a different number of acts, or a moment that has become hidden. The count of changed effects above a child's limits is right, and has each once.
 - If it isn't marked, it still tells of each such effect in the cue sheet as that now stands, in its act, as no milder or shorter than it is and with full notice, its calm stretches are still calm, and none of its warnings' moments is now hidden.
-- The list of shows has every published guide, with the same mark and with each child's count of effects. The staff's status is worked out by a function that agrees with that mark.
+- The list of shows has every published guide, with the same mark and with each child's count of effects. Just when there are two or more children, it also counts the effects above anyone's limits, once each. The staff's status is worked out by a function that agrees with that mark.
+
+In "All together":
+- It tells of just the effects that are above some child's limits, and lists the rest as within everyone's. None is warned of twice or announced twice. The moments, and each list of effects, are in running order.
+- An effect is listed with a child's name just when it's above their limits, either in its warning or in its announcement. That's about the functions that choose the names. Drawing them, in the right order, and the names on the timeline and under "Stay ready for" or "May go on into the interval", are only tested.
+- A warning gives full notice to every child that it names, and no other moment that does would make the longest wait shorter. An effect is only announced for a child if no moment would do for them, whatever the others need. So it can be warned of for one child and announced for another.
+- A calm stretch is calm for every child, each with their own notice, and no whole minute that's clear for all of them is left out.
+- What's said above of hidden moments, of intervals and of a guide that isn't marked holds for each child.
 
 About what an account has read, where an edition is known by a fingerprint of its cues, its note and its number of acts:
 - The guide and the list of shows are sent as updated just when the account has read an edition, and the last that it read has another fingerprint than the published one.
@@ -45,7 +52,7 @@ For every change that the server can make, including those that are added later:
 
 About what's hidden:
 - The five queries that give a family its children and its guides reveal nothing of another family's children or of what they've read, even to an admin, and nothing of a show that has no guide. That includes their refusals.
-- Of a published show's later edits, they reveal only the mark, the sorts of change and that one count. By trying different limits, a family could work out a new effect's kind and intensity from it, but not its words.
+- Of a published show's later edits, they reveal only the mark, the sorts of change and that one count for each guide. By trying different limits, a family could work out a new effect's kind and intensity from it, but not its words.
 - The three queries that read a cue sheet refuse anyone who isn't staff.
 
 On the page:
@@ -61,13 +68,14 @@ Those rules are also checked at run time, and a change that broke one wouldn't b
 
 ## What's only tested
 - That limits, what an account has read and unpublished words don't leak through any other route, that someone who isn't signed in is refused, and that only an admin manages accounts.
-- That a new cue gets an id of its own, that two moments' descriptions differ by more than capitals, spaces or punctuation, that one moment can't head two warnings, and the limit of 40 children.
+- That a new cue gets an id of its own, that two moments' descriptions differ by more than capitals, spaces or punctuation, that one moment can't head two warnings (so effects that share a moment share a warning), and the limit of 40 children.
 - The list of what has changed, with its old and new values, the sorts of change that a family is told of, and the preview's list of moments that are or may be hidden.
 - That a fingerprint, which is a SHA-256 hash, changes just when the cues, the note or the number of acts do. That the page reports each first opening, sends the edition that's on its screen and shows "Updated since you read it", and that this outlasts a withdrawal or a restart.
 - That what was saved before there were acts opens as one act, with no mark and no notice of an update. test/before_acts/ has a store and a seat's place from that release.
+- That a child's own plan is just what it was before plans could be for several, even where two moments tie.
 - Reading a time such as 12:30, and edits that are made at the same time or across a restart.
-- That a family in their seat is told when their warnings change, and is shown them from the start. That the seat names the child, stays dark, and comes back after a withdrawal.
-- The rest of the page. That includes the forms, the timelines, the warnings' numbers, the calm total, and the out-of-date notice on the guide, at each step in the seat and on a printout. The tests compare it with answers that were worked out by hand, and those of the printout and of a phone's layout need Chromium.
+- That a family in their seat is told when their warnings change, and is shown them from the start. That in "All together" a change in whom an effect is for counts and a new name doesn't, and that a step gives only the help of the children that it names. That the seat says whose guide it is, stays dark, and comes back after a withdrawal.
+- The rest of the page. That includes the forms, the timelines, the warnings' numbers, the calm total, and the out-of-date notice on the guide, at each step in the seat and on a printout. The tests compare it with answers that were worked out by hand, and those of the printout, of a phone's layout and of the cue sheet's buttons need Chromium.
 
 Nothing can check that the cue sheet is true to the performance. A moment that's in a blackout at only some recorded timings is still used, since the times can't settle it, so a family may miss it on the night. The preview lists it as "May be hidden".
 
@@ -76,7 +84,7 @@ An effect that may go on into the interval is taken to be over by the next act. 
 A printout, or a phone with no signal, won't learn that a guide has gone out of date. A first opening is only recorded once the page can tell the server, so it's lost if the tab is closed before then.
 
 ## Reading the code
-Start with share/show.stet for the data, share/plan.stet for the warnings, share/blackouts.stet for the moments that they can't use, share/intervals.stet for why an interval's length doesn't matter, and share/staleness.stet for when a guide is out of date. In src/, state.stet has what's saved and its rules, access.stet says who may do what, and the other files export what the screens in site/src/ call, apart from edits.stet and privacy.stet, which are only for proofs.
+Start with share/show.stet for the data, share/plan.stet for the warnings, site/src/whom.stet for the names beside them, share/blackouts.stet for the moments that they can't use, share/intervals.stet for why an interval's length doesn't matter, and share/staleness.stet for when a guide is out of date. In src/, state.stet has what's saved and its rules, access.stet says who may do what, and the other files export what the screens in site/src/ call, apart from edits.stet and privacy.stet, which are only for proofs.
 
 The page uses Stet's look, data table, dialogs, menus, toasts, tooltips and icons. It leaves out these parts:
 - widgets/tabs, since each child's guide and each backstage screen has its own address, so those are links, and the acts are read and printed one after another.

@@ -152,6 +152,7 @@ pub fn for_act(show: Show, act: Act, family: [Limits]) -> Plan {
     }
   }
 
+  // If one of them would do for a child, that child is warned, whatever the others need.
   claim every child in family {
     every effect in show.effects {
       every landmark in show.landmarks {
