@@ -6,7 +6,7 @@ A theater's sensory guide, for children who can enjoy a play as long as they kno
 - The **access coordinator** previews the guide, sees each change's old and new values and which moments a blackout hides, and publishes it.
 - **Families** save each child's limits, and get warnings such as "When you see the keeper put on her raincoat, thunder comes 2 to 4 minutes later", with a timeline of each act's calm stretches. With several children, "All together" is one guide that names whom each effect is for. They can print a guide, or follow it in their seat on a dark screen, and are told if it's been updated since they read it.
 
-NOTES.md has the rules, and the questions that the brief left open.
+NOTES.md has the rules, and the questions that the brief left open. REVIEWS.md has what a review found.
 
 ## Starting it
 
@@ -17,32 +17,39 @@ Open http://127.0.0.1:8081, sign in, and press "Try a sample show" under Backsta
 `stet prove` checks the proofs and `stet test` runs the tests. Run `stet accept` after changing a saved type.
 
 ## What's proved
-For any cue sheet and any limits, in the guide that the server sends a family, where "the child" means one whose own guide it is:
-- It's made from the published cue sheet and the saved limits of the child that was asked for, or of all the family's children in the order that they were saved, or else of the first. With no child saved, it warns of everything with 30 seconds' notice. It's only refused if there's no such guide or child. The seat is sent the same, or else word that it isn't published.
+These hold for any cue sheet and any limits. They're about what the app works out, sends and saves. None of them says that a screen draws it rightly, or that it's in view.
+
+In the guide that a family is sent for one child:
+- It's made from the published cue sheet and that child's saved limits. If no child is chosen, it's for the first. With none saved, it warns of everything with 30 seconds' notice.
+- It's only refused if there's no such guide or child. The seat is sent the same guide, or else word that it isn't published.
 - Every effect above the child's limits gets a warning or is announced before the show, under its own act, just once and in running order. Nothing else does.
 - An act's warnings and calm stretches depend only on its own cues and length, and a warning's moment is in its effect's act. So every wait holds however long an interval runs. So does every calm stretch, provided that an effect from an earlier act is over by then.
 - No warning rests on a hidden moment, which is one that a total blackout in its own act covers at every recorded timing.
-- Each warning gives the child's full notice, even if its moment comes at its latest and the effect at its earliest. Of that act's moments that aren't hidden, no other that does would make the longest wait shorter, and an effect is only announced if none would do.
-- No such effect of an act can happen in one of its calm stretches, or within the child's notice of the stretch's end. The stretches lie within their act, so never in an interval, and don't overlap, and no whole minute that's clear is left out.
-- It's marked as out of date just when the cue sheet differs from it in one of the ways that NOTES.md lists, such as an added or a stronger effect, a cue in another act, a different number of acts, or a moment that has become hidden. The count of changed effects above a child's limits is right, and has each once.
-- If it isn't marked, it still tells of each such effect in the cue sheet as that now stands, in its act, as no milder or shorter than it is and with full notice, its calm stretches are still calm, and none of its warnings' moments is now hidden.
-- The list of shows has every published guide, with the same mark and with each child's count of effects. Just when there are two or more children, it also counts the effects above anyone's limits, once each. The staff's status is worked out by a function that agrees with that mark.
+- Each warning gives the child's full notice, even if its moment comes at its latest and the effect at its earliest.
+- Of the act's moments that are early enough and aren't hidden, a warning uses one that makes the longest wait shortest. An effect is only announced if there's no such moment.
+- None of an act's effects above the child's limits can happen in one of its calm stretches, or so soon after one that the child has less than their notice. The stretches lie within their act, so never in an interval, and don't overlap, and no whole minute that's clear is left out.
+- It's marked as out of date just when the cue sheet differs from it in one of the ways that NOTES.md lists, such as an added or a stronger effect, a cue in another act, a different number of acts, or a moment that has become hidden. The mark counts each new or changed effect that's now above the child's limits, once.
+- If it isn't marked, it holds for the cue sheet as that now stands. Every effect above the child's limits is still announced or warned of with full notice, in the right act, and is no stronger or longer than the guide says. The calm stretches are still calm, and no warning's moment has become hidden.
+- The list of shows has every published guide, with the same mark and with each child's count of effects. With two or more children, it also counts the effects above anyone's limits, once each.
+- The staff's "Guide is out of date" goes by the same rule as the families' mark. That their screens are sent it is only tested.
 
 In "All together":
-- It tells of just the effects that are above some child's limits, and lists the rest as within everyone's. None is warned of twice or announced twice. The moments, and each list of effects, are in running order.
-- An effect is listed with a child's name just when it's above their limits, either in its warning or in its announcement. That's about the functions that choose the names. Drawing them, in the right order, and the names on the timeline and under "Stay ready for" or "May go on into the interval", are only tested.
-- A warning gives full notice to every child that it names, and no other moment that does would make the longest wait shorter. An effect is only announced for a child if no moment would do for them, whatever the others need. So it can be warned of for one child and announced for another.
+- It's made from the published cue sheet and the saved limits of every child in the family.
+- It tells of just the effects that are above some child's limits, and lists the rest as within everyone's. None is warned of twice or announced twice. The warnings, each warning's effects and the announced effects are in running order.
+- A child is named in an effect's warning or its announcement just when it's above their limits. Two children can be saved with the same name, though, and then a reader can't tell which is meant. The order of the names is only tested, and so are the names on the timeline and under "Stay ready for" or "May go on into the interval".
+- A warning gives full notice of each effect to every child named beside it, from a moment that makes the longest wait as short as it can be. An effect is only announced for a child if no moment would do for them, whatever the others need. So it can be warned of for one child and announced for another.
 - A calm stretch is calm for every child, each with their own notice, and no whole minute that's clear for all of them is left out.
 - What's said above of hidden moments, of intervals and of a guide that isn't marked holds for each child.
 
-About what an account has read, where an edition is known by a fingerprint of its cues, its note and its number of acts:
-- The guide and the list of shows are sent as updated just when the account has read an edition, and the last that it read has another fingerprint than the published one.
-- An opening only counts if it's the account's first of that show. A press counts for the edition that the page sent, even if another has been published since. Neither is refused, or changes what was read of another show.
+About "Updated since you read it", which tells editions apart by a fingerprint of their cues, note and number of acts:
+- The guide and the list of shows have that notice just when the edition that the account last read isn't the published one.
+- Opening a guide only counts as reading it the first time. Pressing "I've read it" counts for the edition that the page sent, even if another has been published since. Neither is refused, or changes what was read of another show.
 
 For each of today's ways to edit:
-- A cue, a show's details and acts, and a child's limits are saved as the server was sent them, and no other cue or child changes. A stage manager can always add an effect that starts within one of the acts, and can change the acts just when every cue still fits.
+- A cue, a child's limits, and a change to a show's details or acts are saved as the server was sent them, and no other cue or child changes. Saving a new show is only tested.
+- A stage manager can always add an effect that starts within one of the acts, and can change the acts just when every cue still fits.
 - A timed run widens the times of each cue in its act to take in all of its marks, and no further. It changes nothing else, but for lengthening that act as far as its cues need. The reply names just the marked cues that are now in another act.
-- An edit, a removal or a withdrawal only goes through if what it replaces is still as its author's page had it. Publishing goes through just when that's true of both the cues and the guide. That the page shows them is only tested.
+- An edit, a removal or a withdrawal only goes through if what it replaces is still as its author's page had it. A coordinator can publish just when that's true of both the cues and the guide.
 
 For every change that the server can make, including those that are added later:
 - Only a stage manager or an admin changes a show, and only a coordinator or an admin publishes or withdraws a guide.
@@ -52,17 +59,17 @@ For every change that the server can make, including those that are added later:
 
 About what's hidden:
 - The five queries that give a family its children and its guides reveal nothing of another family's children or of what they've read, even to an admin, and nothing of a show that has no guide. That includes their refusals.
-- Of a published show's later edits, they reveal only the mark, the sorts of change and that one count for each guide. By trying different limits, a family could work out a new effect's kind and intensity from it, but not its words.
+- Of a published show's later edits, they reveal only the mark, the sorts of change, and how many changed effects are above the children's limits. By trying different limits, a family could work out a new effect's kind and intensity from it, but not its words.
 - The three queries that read a cue sheet refuse anyone who isn't staff.
 
 On the page:
 - The seat's steps are the start, every warning and every interval, once each and in order. An interval's list has just the child's effects from the act before that may go on into it.
-- Given an act's plan, the list of moments to watch for has the next one, and any later one that could come before it or before this step's own effects are over.
-- The list of effects to stay ready for has just those from that act's earlier steps that may not be over when this step's moment is seen. Drawing these steps and lists, each with the right act, is only tested.
-- The stopwatch only clears a run after a save has succeeded, or after a yes in a dialog. It's only tested that it saves the right marks for the right act, shows which were skipped and clears the right run, and that a run outlasts a reload or a sign-out.
+- A step's list of moments to watch for has the next one, and any later one that could come before it or before this step's own effects are over.
+- The list of effects to stay ready for has just those from that act's earlier steps that may not be over when this step's moment is seen. That each of these lists is made from the right act is only tested.
+- The stopwatch only clears a run after a save has succeeded, or after a yes in a dialog. That doesn't cover starting a new run over an unsaved one, which the screen doesn't offer. It's only tested that it saves the right marks for the right act, shows which were skipped and clears the right run, and that a run outlasts a reload or a sign-out.
 
 ### Where the proofs stop
-They take Stet's word for the store, for who is signed in, and for the comparison in `Edit.over`. Most say nothing of a call that panics, though making a plan is proved never to. The promises that a family isn't refused, and that other children stay hidden, assume that its own children are filed under its account, which the rules for every change see to.
+They take Stet's word for the store, for who is signed in, for telling that a saved value has changed under a form (`Edit.over`), and for ids that sort in the order that children were saved. Most say nothing of a call that panics, though making a plan is proved never to. The promises that a family isn't refused, and that other children stay hidden, assume that its own children are filed under its account, which the rules for every change see to.
 
 Those rules are also checked at run time, and a change that broke one wouldn't be saved. Rows that another release saved are only checked at a start, and only for cues' acts and times and guides' shows.
 
@@ -77,7 +84,7 @@ Those rules are also checked at run time, and a change that broke one wouldn't b
 - That a family in their seat is told when their warnings change, and is shown them from the start. That in "All together" a change in whom an effect is for counts and a new name doesn't, and that a step gives only the help of the children that it names. That the seat says whose guide it is, stays dark, and comes back after a withdrawal.
 - The rest of the page. That includes the forms, the timelines, the warnings' numbers, the calm total, and the out-of-date notice on the guide, at each step in the seat and on a printout. The tests compare it with answers that were worked out by hand, and those of the printout, of a phone's layout and of the cue sheet's buttons need Chromium.
 
-Nothing can check that the cue sheet is true to the performance. A moment that's in a blackout at only some recorded timings is still used, since the times can't settle it, so a family may miss it on the night. The preview lists it as "May be hidden".
+Nothing can check that the cue sheet is true to the performance. A moment that's in a blackout at only some recorded timings is still used, so a family may miss it on the night. So is one that two blackouts cover between them, even if it's always in the dark. The preview lists both as "May be hidden".
 
 An effect that may go on into the interval is taken to be over by the next act. If it outlasts the interval too, that act's guide doesn't mention it, and may call that time calm. Whether it may go on into the interval goes by the act's published length, so after an act is shortened, publish again.
 
