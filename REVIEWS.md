@@ -30,3 +30,30 @@ I saw each of these. All but the first are gaps that README.md or NOTES.md names
 - **With no signal, the seat doesn't learn of a new effect,** and only says that it couldn't be brought up to date. A reload then loses the guide (settled).
 
 A family can also work out an unpublished effect's kind and intensity by changing their limits, as README.md says, which seems harmless. And a name of 40 wide letters with no space makes the list of shows and the guide's page wider than a phone.
+
+## 2027-01-09, a second review, at fc5c87f
+
+No code has changed since the review above, so its two bugs stand. I looked where it didn't, with the built program in Chromium:
+- Forms that are left half done, by a reload, a link or Back, and oddly typed times and lengths.
+- Moving between screens with no signal, the seat's frames while it reloads, and odd addresses.
+- Joining, invitations, a demotion under an open cue sheet, two admins demoting each other at once, and (in a scene) a sign-in that runs out.
+- The cue sheet's filters as an act goes, the stopwatch on a phone, a printout of seven pages, and right-to-left names.
+- 25 random shows for 2 to 4 children, stepped through in the seat. Every name, moment and line of help agreed with a separate model of the rules.
+
+### Bugs
+**1. A half-done change to a child's limits comes back with only its first choice, and nothing says so.**
+- Input: the ticket's show is published, and Maya is saved with "Never warn" for every kind. On her guide, press "Change limits". Choose "Always warn" for Sudden bang, and then for Darkness. Press "Shows" and the browser's Back, or else reload, as a phone may after a call. Then press Save.
+- Right answer: both choices come back, or the parent is told that they haven't. A form that has kept one choice looks as if it has kept them all, and what's saved decides every warning.
+- What it did: Sudden bang came back as "Always warn", but Darkness was at "Never warn" again, with no notice. Save stored that. Maya's guide then had no warning of the 90-second total blackout, and said "40 min of the 40 min in Act 1 is calm". With no Back or reload, the same presses save both.
+- With three kinds changed, the last two were lost. With one, it came back. "Add a child" loses choices after a reload too, and also empties the name and the help. It quotes those two in a notice, which says nothing of the limits.
+
+**2. The seat's whole screen flashes white when it's reloaded.**
+- Input: on a phone of 390 by 664 that's set to a light look, follow the ticket's show in "All together" to warning 1, and reload with a signal.
+- Right answer: it stays dark. NOTES.md says that the seat's screen is always dark, and the seat is meant to outlast a reload. This is in a dark theater, beside a child who may have to be warned of flashes.
+- What it did: it went from black to a blank, nearly white screen, and back, on each of nine reloads. With the scripts cached, that lasted up to about a tenth of a second. With an empty cache and a weak signal (400 ms, 50 KB a second), it lasted over 2 seconds.
+
+### For the owner to decide
+- **With no signal, one press of "Close" loses the guide, with no reload.** The seat gives way to a white screen that says "The server can't be reached", and Back gives the same words until there's a signal. Likewise, a family that opened the guide in the foyer can't start "Follow in your seat" with no signal, or switch to another child. NOTES.md and the seat's advice only name a reload. Should a guide that the tab already has stay usable?
+- **A sign-in can run out in the middle of a show.** It lasts 30 days, however recently it was used. A family that signed in 29 days and 23 hours before they sat down had their warning replaced by a password form an hour later. Should the seat keep its guide, or ask for a sign-in beforehand?
+
+Two small things lose no warning. On a wide timeline, a warning's number covers the one before it if their moments are 20 seconds apart in a 60-minute act. And in the list of shows, a Hebrew or Arabic name swaps places with its count, so the line reads as "18 :NAME effects to be ready for".
