@@ -24,14 +24,15 @@ What a family can rely on:
 10. However long an interval runs, every warning gives full notice and every calm stretch is calm, since each depends only on its own act.
 11. Every effect above one of my children's limits is in our guide, with that child's name, and never with the name of a child who is fine with it. The rules above hold there for each child.
 12. Each child's own guide goes by their own limits alone.
+13. A child's form never comes back with only part of what I entered.
 
 What the theater can rely on:
 
-13. Families never read a cue's words before a coordinator has published them.
-14. A guide is the cue sheet that its coordinator saw. If the sheet changed meanwhile, nothing is published.
-15. Nobody's edit silently undoes someone else's.
-16. A cue belongs to one of its show's acts. Its earliest time is never after its latest, and both are within that act.
-17. A show can't be deleted while its guide is published.
+14. Families never read a cue's words before a coordinator has published them.
+15. A guide is the cue sheet that its coordinator saw. If the sheet changed meanwhile, nothing is published.
+16. Nobody's edit silently undoes someone else's.
+17. A cue belongs to one of its show's acts. Its earliest time is never after its latest, and both are within that act.
+18. A show can't be deleted while its guide is published.
 
 ## Other rules that a user would notice
 - Each family chooses the notice for each child, from 10 seconds to 5 minutes (settled).
@@ -61,6 +62,7 @@ What the theater can rely on:
 - The seat's screen is always dark, even for an error or a sign-in. A notice, such as that there's no signal, goes above its buttons.
 - A gap of under a minute isn't called a calm stretch.
 - An account can save up to 40 children. A new child starts out being warned of everything.
+- A half-done "Add a child" or "Change limits" comes back whole, and says that it isn't saved, until Save, Cancel or a sign-out. If the device is too full to keep all of it, the form says so, and after a reload it has none of it and says that.
 - A family with no child saved gets a guide that warns of everything, with 30 seconds' notice.
 - Changes are measured against the published guide (settled). An effect that's softened and then put back, or added and then removed, leaves the guide true, so it isn't marked.
 - Any other change that could make a warning wrong marks the guide too (settled): an effect that's longer, of another kind, reworded or outside its published times, and a visible moment that's removed, reworded or outside its published times.

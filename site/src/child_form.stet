@@ -1,4 +1,5 @@
 // The screens that add a child and change their limits.
+import drafts
 import editing { Draft }
 import router
 import ../../share/child { Child }
@@ -8,6 +9,7 @@ import ../../share/wording
 import ../../src/children
 import ./layout { Field, Shell }
 import ./rating_views { KindIcon }
+import ./unsaved { AllOrNothing }
 
 // `show` is the guide that the family came from, if any.
 fn go_back(show: Text?, child_id: Text?) {
@@ -18,7 +20,7 @@ fn go_back(show: Text?, child_id: Text?) {
   })
 }
 
-view NewChildScreen(show: Text? = none) at "/children/new" in Shell {
+view NewChildScreen(show: Text? = none, edit unkept: Bool = false) at "/children/new" in Shell {
   // It starts by warning of everything, so a kind that's overlooked still gets its warnings.
   var draft = Draft<Child>.blank().preset((edit new) => new.limits.set(Limits.strictest(30)))
 
@@ -33,11 +35,13 @@ view NewChildScreen(show: Text? = none) at "/children/new" in Shell {
       go_back(show, id)
     }
   >
+    <drafts.Autosave name="child"/>
+    <AllOrNothing is_unkept={edit @unkept}/>
     <ChildFields child={edit @draft} on.cancel={go_back(show, none)}/>
   </form>
 }
 
-view EditChildScreen(id: Text, show: Text? = none) at "/children/{id}/edit" in Shell {
+view EditChildScreen(id: Text, show: Text? = none, edit unkept: Bool = false) at "/children/{id}/edit" in Shell {
   live own = await Server.children.one(id)
   var draft = Draft.of(@own.child)
 
@@ -52,6 +56,8 @@ view EditChildScreen(id: Text, show: Text? = none) at "/children/{id}/edit" in S
       go_back(show, id)
     }
   >
+    <drafts.Autosave name="child"/>
+    <AllOrNothing is_unkept={edit @unkept}/>
     <ChildFields child={edit @draft} on.cancel={go_back(show, id)}/>
   </form>
 }
@@ -87,7 +93,7 @@ view ChildFields(edit child: Draft<Child>, on.cancel) {
     autocomplete="off"
   />
   <footer>
-    <button type="button" on.click={on.cancel()}>"Cancel"</button>
+    <button type="button" on.click={form.reset(); on.cancel()}>"Cancel"</button>
     <button class="primary">"Save"</button>
   </footer>
 }
