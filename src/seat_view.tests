@@ -1,6 +1,7 @@
 // What's in view in the seat, on a phone. These run in Chromium, since they need a layout.
 import test_tabs { BoundingBox, BrowserTab, css, wait }
 import server/scenarios
+import ../share/show { LaterAct }
 import ./account { joined }
 import ./children
 import ./long_warnings { fireworks, maya }
@@ -91,5 +92,120 @@ test "the next warning and the one before both open at their top" {
     scroll_to_end(tab)
     tab.click("Back")
     for words in ["Maya's guide", "Lamp", "Comes 1 min later"] { expect is_in_view(tab, words) }
+  })
+}
+
+// ## Any step, however it's reached
+
+// A second act gives it an interval, and its first bangs make that and the start long steps too.
+fn with_long_steps() -> Theater {
+  theater = fireworks()
+  theater.change_details(it => it.later_acts = [LaterAct { interval: 15, minutes: 30 }])
+  for i in 1..=6 {
+    theater.add_effect(effect("Drum {i}", "{i}:00", "{i}:00", act: 2))
+  }
+
+  theater.publish()
+  theater
+}
+
+const next_button = ".follow footer > button:last-child"
+
+table Phone | width: Int | height: Int {
+  upright   | 390        | 664
+  sideways  | 664        | 390
+}
+
+test "at every scroll of every step the mark and the buttons are in view, and each line can be read" {
+  set_time_limit(3m)
+  phone = each(Phone.all)
+  play(() => {
+    theater = with_long_steps()
+    tab = sit(theater, phone.width, phone.height)
+    add_bangs(theater, ["8:30"])
+    wait(2s)
+
+    // Its notice takes more of the screen.
+    tab.set_network(:offline)
+    wait(2m)
+    lines = css(".step :is(h2, h3, p, strong, .up-next li)")
+    for step in 0..4 {
+      if step > 0 { tab.click(css(next_button)) }
+      var unread = List.filled_by(tab.count(lines), i => i), last_top = 10_000.0
+      loop {
+        (words, buttons) = (tab.bounding_box(css("h2", text: mark)), tab.bounding_box("Back"))
+        expect words.y >= 0.0 and buttons.y + buttons.height <= F64(phone.height)
+        (boxes, foot) = (tab.bounding_boxes(lines), tab.bounding_box(css(".follow footer")).y)
+        cover = tab.bounding_boxes(css(".follow [role=alert]"))
+        expect words.y + words.height <= foot
+        unread.retain(i => {
+          box = boxes[i]
+          box.y < 0.0 or box.y + box.height > foot or cover.any(it => it.overlaps(box))
+        })
+
+        if boxes[0].y == last_top { break }
+        last_top = boxes[0].y
+        scroll(tab, F64(phone.height / 5))
+      }
+
+      expect unread.is_empty()
+    }
+
+    expect tab.is_disabled(css(next_button))
+  })
+}
+
+type Arrival = next | back | reload | history | published_again
+
+test "however a step comes on the screen, it's shown from its top" {
+  set_time_limit(3m)
+  play(() => {
+    theater = with_long_steps()
+    tab = sit(theater)
+    for _ in 0..2 {
+      scroll_to_end(tab)
+      tab.click(css(next_button))
+    }
+
+    for arrival in Arrival.all {
+      scroll_to_end(tab)
+      expect not is_in_view(tab, "Maya's guide")
+      match arrival {
+        :next => tab.click(css(next_button))
+        :back => tab.click("Back")
+        :reload => tab.reload()
+        :history => {
+          tab.back()
+          tab.forward()
+        }
+        :published_again => {
+          theater.withdraw()
+          wait(2s)
+          theater.publish()
+        }
+      }
+
+      wait(2s)
+      expect is_in_view(tab, "Maya's guide")
+    }
+  })
+}
+
+test "each change of the warnings is in view, even at the start, a second time or under a mark" {
+  set_time_limit(3m)
+  phone = each(Phone.all)
+  play(() => {
+    theater = with_long_steps()
+    tab = sit(theater, phone.width, phone.height)
+    for time in ["1:00", "1:10"] {
+      scroll_to_end(tab)
+      add_bangs(theater, [time])
+      theater.publish()
+      add_bangs(theater, ["2{time}"])
+      wait(2s)
+      for words in ["Maya's guide", "Your warnings have changed", mark] {
+        expect is_in_view(tab, words)
+      }
+    }
   })
 }
