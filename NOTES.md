@@ -53,10 +53,10 @@ What the theater can rely on:
 - There, an effect has at most one warning, which gives the longest notice that any child named on it needs. A child who is fine with the effect makes no difference to it. Effects that share a moment share a warning.
 - Its calm stretches are those that are calm for every child, each with their own notice.
 - Its "To get ready" gives each child's help with their name. In the seat, a step gives it only for the children named on that step, including under "Stay ready for".
-- In the seat, every step says whose guide it is: a child's, "All together" or "The full guide".
+- In the seat, every step opens at its top, which says whose guide it is: a child's, "All together" or "The full guide".
 - In the seat, an effect from an earlier step of the same act stays on the screen if it may not be over when this step's moment is seen. A warning's step names its act, says if it's that act's last, and lists nothing from another.
 - In the seat, every interval is a step, so the button before it says "Next: the interval". It shows the child's effects that may go on into it, repeats the next act's announced effects, and lists that act's first moments to watch for.
-- If a child's warnings or the number of acts change while a tab is following them, it says so and goes back to the start. In "All together", so does a change in whom an effect is for. New lengths, names or help leave it at its step. A new tab always begins at the start.
+- If a child's warnings or the number of acts change while a tab is following them, it goes back to the start, and says so at the top. In "All together", so does a change in whom an effect is for. New lengths, names or help leave it at its step. A new tab always begins at the start.
 - Withdrawing a guide takes it off every phone at once, and deletes its note, as its dialog says. The seat then says "This guide isn't available just now. Please ask a member of staff.", and comes back by itself when it's published: at the same step, or from the start if the warnings have changed.
 - An open page goes on stepping with no signal, but a reload then loses the guide (settled). So the seat's first step advises keeping the page open or bringing a printout.
 - The seat's screen is always dark, even for an error or a sign-in. A notice, such as that there's no signal, goes above its buttons.

@@ -86,9 +86,15 @@ view Following(storage_key: Text, guide: FamilyGuide, is_together: Bool, edit st
     if @counted_in.value.is_empty() { go_to(0) }
   }
 
-  if guide.caution is some(caution) {
-    <OutOfDate caution={caution} readers={guide.children} is_brief={@shown > 0}/>
+  // A step's first effect is the one that there's least time to get ready for.
+  task show_from_top {
+    restart on @shown, @steps
+
+    // After the browser's Back or Forward, the page first goes to where it was scrolled before.
+    _ = await Window.next_frame()
+    Window.scroll("html", 0, 0)
   }
+
   if @has_changed {
     <div class="alert warning" role="alert">
       <div>
@@ -96,6 +102,9 @@ view Following(storage_key: Text, guide: FamilyGuide, is_together: Bool, edit st
         <p>"We've gone back to the start, so that you don't miss a new one."</p>
       </div>
     </div>
+  }
+  if guide.caution is some(caution) {
+    <OutOfDate caution={caution} readers={guide.children} is_brief={@shown > 0}/>
   }
   <Steps guide={guide} places={@places} step={@shown} on.step={go_to(value)}/>
 }
