@@ -25,14 +25,15 @@ What a family can rely on:
 11. Every effect above one of my children's limits is in our guide, with that child's name, and never with the name of a child who is fine with it. The rules above hold there for each child.
 12. Each child's own guide goes by their own limits alone.
 13. A child's form never comes back with only part of what I entered.
+14. In the seat, I see each step from its top, and the mark whenever my phone knows of it.
 
 What the theater can rely on:
 
-14. Families never read a cue's words before a coordinator has published them.
-15. A guide is the cue sheet that its coordinator saw. If the sheet changed meanwhile, nothing is published.
-16. Nobody's edit silently undoes someone else's.
-17. A cue belongs to one of its show's acts. Its earliest time is never after its latest, and both are within that act.
-18. A show can't be deleted while its guide is published.
+15. Families never read a cue's words before a coordinator has published them.
+16. A guide is the cue sheet that its coordinator saw. If the sheet changed meanwhile, nothing is published.
+17. Nobody's edit silently undoes someone else's.
+18. A cue belongs to one of its show's acts. Its earliest time is never after its latest, and both are within that act.
+19. A show can't be deleted while its guide is published.
 
 ## Other rules that a user would notice
 - Each family chooses the notice for each child, from 10 seconds to 5 minutes (settled).
@@ -54,6 +55,7 @@ What the theater can rely on:
 - Its calm stretches are those that are calm for every child, each with their own notice.
 - Its "To get ready" gives each child's help with their name. In the seat, a step gives it only for the children named on that step, including under "Stay ready for".
 - In the seat, every step opens at its top, which says whose guide it is: a child's, "All together" or "The full guide".
+- In the seat, "This guide is out of date" stays at the top of the screen, however far a step is scrolled. What has changed scrolls with the step.
 - In the seat, an effect from an earlier step of the same act stays on the screen if it may not be over when this step's moment is seen. A warning's step names its act, says if it's that act's last, and lists nothing from another.
 - In the seat, every interval is a step, so the button before it says "Next: the interval". It shows the child's effects that may go on into it, repeats the next act's announced effects, and lists that act's first moments to watch for.
 - If a child's warnings or the number of acts change while a tab is following them, it goes back to the start, and says so at the top. In "All together", so does a change in whom an effect is for. New lengths, names or help leave it at its step. A new tab always begins at the start.

@@ -15,6 +15,9 @@ h1 { font-size: 1.15rem; color: var(--muted-foreground) }
 h2 { font-size: 1.15rem }
 .whose { font-weight: 600; color: var(--foreground); overflow-wrap: anywhere }
 
+.what-changed { display: grid; gap: .4rem; padding-inline-start: .75rem; border-inline-start: 3px solid var(--warning-mark); overflow-wrap: anywhere }
+.what-changed:empty { display: none }
+
 .step { display: grid; flex: 1; gap: .9rem; align-content: start; overflow-wrap: anywhere }
 .still-awaited { display: grid; gap: .5rem }
 .still-awaited > div { display: flex; gap: .75rem; align-items: start }

@@ -11,7 +11,7 @@ import ../../share/wording
 import ../../src/children { OwnChild }
 import ../../src/guides { FamilyGuide }
 import ./act_views { warnings_before }
-import ./caution { OutOfDate }
+import ./caution { PinnedMark, WhatChanged }
 import ./editions { Opened }
 import ./layout { Layout }
 import ./plan_views { Announcements, EffectList, HelpFor, Names, Overrun, WarningCard }
@@ -33,6 +33,7 @@ view FollowScreen(
 
   <title>"Following {@title}"</title>
   <main class="follow">
+    if @guide?.caution is not none { <PinnedMark/> }
     <header>
       <hgroup>
         <h1>{@title}</h1>
@@ -104,7 +105,9 @@ view Following(storage_key: Text, guide: FamilyGuide, is_together: Bool, edit st
     </div>
   }
   if guide.caution is some(caution) {
-    <OutOfDate caution={caution} readers={guide.children} is_brief={@shown > 0}/>
+    <div class="what-changed" role="alert">
+      <WhatChanged caution={caution} readers={guide.children} is_brief={@shown > 0}/>
+    </div>
   }
   <Steps guide={guide} places={@places} step={@shown} on.step={go_to(value)}/>
 }
