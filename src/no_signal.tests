@@ -1,8 +1,11 @@
 // With no signal a family keeps the guide that they have, but never one that's known to be gone.
+import calls { Seen }
+import test_server
 import test_tabs { BrowserTab, css, wait }
 import server/scenarios { TestClient }
 import ./account { joined }
-import ./children
+import ./children { theo }
+import ./cues
 import ./long_warnings { fireworks, maya }
 import ./main { play }
 import ./theater { Theater, effect }
@@ -92,5 +95,135 @@ test "after a sign-out, Back shows no warning and no child's name" {
       tab.back()
       expect not has_warnings(tab) and not tab.screen().contains("Maya")
     }
+  })
+}
+
+// ## Any guide, and any moves between its page and the seat
+
+table Guide | saved: Int | link: Str                                  | whose: Str {
+  full      | 0          | "Fireworks"                                | "The full guide"
+  first     | 2          | "Fireworks"                                | "Maya's guide"
+  second    | 2          | "Theo: 15 effects to be ready for"         | "Theo's guide"
+  together  | 2          | "All together: 15 effects to be ready for" | "All together"
+}
+
+fn open_guide(guide: Guide) -> (TestClient, BrowserTab) {
+  ann = joined("ann")
+  for child in [maya, theo].first_items(guide.saved) { _ = ann.send(Server.children.add(child)) }
+  tab = ann.open_tab("/")
+  tab.click(guide.link)
+  (ann, tab)
+}
+
+fn is_in_seat(tab: BrowserTab) -> Bool { tab.count(css(".follow")) > 0 }
+
+fn cross_over(tab: BrowserTab) {
+  tab.click(if is_in_seat(tab) { "Close" } else { "Follow in your seat" })
+}
+
+// A phone may know that it has no signal, or may only get no answers.
+type Loss = known | unknown
+
+test "with no signal, each move between a guide's page and the seat shows that guide and its mark" {
+  set_time_limit(3m)
+  (guide, loss, has_mark) = (each(Guide.all), each(Loss.all), each(false, true))
+  play(() => {
+    theater = fireworks()
+    (_, tab) = open_guide(guide)
+
+    // A phone that's reloaded in the seat has never drawn the guide's page.
+    if has_mark {
+      cross_over(tab)
+      tab.reload()
+      add_bang(theater)
+      wait(2s)
+    }
+
+    match loss {
+      :known => tab.set_network(:offline)
+      :unknown => tab.set_network(:lost_request(test_server.every_time), only: "/_calls/")
+    }
+
+    for pause in [1s, 6m] {
+      for move in 0..4 {
+        was_in_seat = is_in_seat(tab)
+        match move {
+          2 => tab.back()
+          3 => tab.forward()
+          else => cross_over(tab)
+        }
+
+        expect is_in_seat(tab) != was_in_seat
+        wait(pause)
+        expect tab.texts(css(".whose, .section-title")).first() == guide.whose
+        expect has_warnings(tab) and is_marked(tab) == has_mark
+      }
+    }
+  })
+}
+
+// ## Any news, wherever the phone heard it
+
+type News = withdrawn | marked | replaced
+
+type Where = seat | page | other_child | list | other_tab | list_in_other_tab
+
+test "no screen that a phone still has goes against what it has heard, until it hears otherwise" {
+  set_time_limit(3m)
+  (news, place) = (each(News.all), each(Where.all))
+  play(() => {
+    theater = fireworks()
+    (ann, tab) = open_guide(:first)
+
+    // These leave copies of Maya's guide in the tab's history.
+    for _ in 0..2 { cross_over(tab) }
+    match place {
+      :seat => cross_over(tab)
+      :page => {}
+      :other_child => tab.click("Theo")
+      :list => tab.click("Shows")
+      :other_tab | :list_in_other_tab => tab.hide()
+    }
+
+    other = ann.open_tab(match place {
+      :other_tab => "/shows/{theater.show_id}"
+      :list_in_other_tab => "/"
+      else => "/account"
+    })
+
+    if news is :withdrawn { theater.withdraw() } else { add_bang(theater) }
+    wait(5s)
+    if news is :replaced { theater.publish() }
+    wait(5s)
+    other.close()
+    tab.set_network(:offline)
+    tab.show()
+    if place is :list { tab.back() }
+    for move in 0..4 {
+      if move == 3 and news is not :withdrawn {
+        cross_over(tab)
+      } else if 0 < move < 3 {
+        tab.back()
+      }
+
+      wait(1s)
+      expect has_warnings(tab) == (news is not :withdrawn)
+      if news is :marked { expect is_marked(tab) }
+      if news is :replaced and not is_in_seat(tab) {
+        expect is_marked(tab) != tab.screen().contains("A cannon")
+      }
+    }
+
+    match news {
+      :withdrawn => theater.publish()
+      :marked => theater.sam.send(
+        Server.cues.remove_effect(theater.show_id, Seen.of(theater.effect("A cannon")))
+      )
+      :replaced => {}
+    }
+
+    tab.set_network(:ok)
+    wait(1m)
+    expect has_warnings(tab) and not is_marked(tab)
   })
 }
