@@ -60,7 +60,8 @@ What the theater can rely on:
 - In the seat, every interval is a step, so the button before it says "Next: the interval". It shows the child's effects that may go on into it, repeats the next act's announced effects, and lists that act's first moments to watch for.
 - If a child's warnings or the number of acts change while a tab is following them, it goes back to the start, and says so at the top. In "All together", so does a change in whom an effect is for. New lengths, names or help leave it at its step. A new tab always begins at the start.
 - Withdrawing a guide takes it off every phone at once, and deletes its note, as its dialog says. The seat then says "This guide isn't available just now. Please ask a member of staff.", and comes back by itself when it's published: at the same step, or from the start if the warnings have changed.
-- An open page goes on stepping with no signal, but a reload then loses the guide (settled). So the seat's first step advises keeping the page open or bringing a printout.
+- With no signal, an open guide can be followed in the seat, closed and followed again, and it catches up by itself when the signal returns. A reload then loses it (settled). So the seat's first step advises keeping the page open or bringing a printout.
+- The seat follows the guide that its page was opened on. So if that was the show's own link, it's for whichever child is first.
 - The seat's screen is always dark, even for an error or a sign-in. A notice, such as that there's no signal, goes above its buttons.
 - A gap of under a minute isn't called a calm stretch.
 - An account can save up to 40 children. A new child starts out being warned of everything.

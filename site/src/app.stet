@@ -9,8 +9,7 @@ import ./backstage_screen
 import ./child_form
 import ./children_screen
 import ./cue_sheet_screen
-import ./follow_screen
-import ./guide_screen
+import ./guide_layout
 import ./home_screen
 import ./people_screen
 import ./rehearsal_screen

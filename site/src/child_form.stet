@@ -41,7 +41,11 @@ view NewChildScreen(show: Text? = none, edit unkept: Bool = false) at "/children
   </form>
 }
 
-view EditChildScreen(id: Text, show: Text? = none, edit unkept: Bool = false) at "/children/{id}/edit" in Shell {
+view EditChildScreen(
+  id: Text,
+  show: Text? = none,
+  edit unkept: Bool = false,
+) at "/children/{id}/edit" in Shell {
   live own = await Server.children.one(id)
   var draft = Draft.of(@own.child)
 
@@ -93,7 +97,15 @@ view ChildFields(edit child: Draft<Child>, on.cancel) {
     autocomplete="off"
   />
   <footer>
-    <button type="button" on.click={form.reset(); on.cancel()}>"Cancel"</button>
+    <button
+      type="button"
+      on.click={
+        form.reset()
+        on.cancel()
+      }
+    >
+      "Cancel"
+    </button>
     <button class="primary">"Save"</button>
   </footer>
 }

@@ -13,32 +13,24 @@ import ../../src/guides { FamilyGuide }
 import ./act_views { warnings_before }
 import ./caution { PinnedMark, WhatChanged }
 import ./editions { Opened }
-import ./layout { Layout }
 import ./plan_views { Announcements, EffectList, HelpFor, Names, Overrun, WarningCard }
 import ./rating_views { KindIcon }
 import ./up_next { Awaited, Place }
 import ./whom
 
-// The step is kept in the address, since a phone may reload the page while it's in a pocket.
-view FollowScreen(
-  id: Text,
-  child: Whose? = none,
-  edit step: Size = 0,
-) at "/shows/{id}/follow" in Layout {
-  live guide = await Server.guides.if_published(id, child)
-  live title = @guide?.details.title else "No Surprises"
+// `guide` is none while it's withdrawn.
+pub view FollowScreen(id: Text, child: Whose?, guide: FamilyGuide?, edit step: Size) {
+  live title = guide?.details.title else "No Surprises"
   live storage_key = "seat/{id}/{child.map(it => it.text()) else "first"}"
 
-  task live { await Server.follow_changes() }
-
   <title>"Following {@title}"</title>
-  <main class="follow">
-    if @guide?.caution is not none { <PinnedMark/> }
+  <div class="follow">
+    if guide?.caution is not none { <PinnedMark/> }
     <header>
       <hgroup>
         <h1>{@title}</h1>
-        if @guide is some(guide) {
-          <p class="whose">{whom.title(guide.children)}</p>
+        if guide is some(shown) {
+          <p class="whose">{whom.title(shown.children)}</p>
         }
       </hgroup>
       <a
@@ -49,12 +41,12 @@ view FollowScreen(
         "Close"
       </a>
     </header>
-    if @guide is some(guide) {
-      <Opened show_id={id} guide={guide}/>
+    if guide is some(shown) {
+      <Opened show_id={id} guide={shown}/>
       <Following
         key={@storage_key}
         storage_key={@storage_key}
-        guide={guide}
+        guide={shown}
         is_together={child is some(:together)}
         step={edit @step}
       />
@@ -63,7 +55,7 @@ view FollowScreen(
         "This guide isn't available just now. Please ask a member of staff."
       </p>
     }
-  </main>
+  </div>
 }
 
 // A step's number only has a meaning among the steps that it was counted in, so the tab remembers

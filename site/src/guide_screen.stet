@@ -9,61 +9,62 @@ import ../../src/guides { FamilyGuide }
 import ./act_views { ActByAct, ActWarnings, CalmTotal }
 import ./caution { OutOfDate }
 import ./editions { Opened, Updated }
-import ./layout { Shell }
 import ./plan_views { EffectList, HelpFor }
 import ./timeline { Timeline }
 import ./whom
 
-view GuideScreen(id: Text, child: Whose? = none) at "/shows/{id}" in Shell {
-  live guide = await Server.guides.one(id, child)
-  live family = await Server.children.mine()
-  live details = @guide.details
+pub view GuideScreen(id: Text, child: Whose?, guide: FamilyGuide, family: [OwnChild]) {
+  live details = guide.details
 
   <title>"Guide to {@details.title}"</title>
   <header>
     <hgroup>
       <h1>{@details.title}</h1>
       <p>
-        "{wording.running_time(@details)} · Guide published {locale.date_time(@guide.published_at)}"
+        "{wording.running_time(@details)} · Guide published {locale.date_time(guide.published_at)}"
       </p>
     </hgroup>
     <div class="row screen-only">
       <button on.click={Window.print()}><Icon name={icons.printer}/>"Print"</button>
       <a
         class="button primary"
-        href={match @guide.children {
-          [] => "/shows/{id}/follow"
-          [own] => "/shows/{id}/follow?child={own.id}"
-          else => "/shows/{id}/follow?child={Whose.together}"
-        }}
+        href={
+          if child is some(it) { "/shows/{id}/follow?child={it}" } else { "/shows/{id}/follow" }
+        }
       >
         <Icon name={icons.armchair}/>
         "Follow in your seat"
       </a>
     </div>
   </header>
-  if @guide.caution is some(caution) {
-    <OutOfDate caution={caution} readers={@guide.children}/>
+  if guide.caution is some(caution) {
+    <OutOfDate caution={caution} readers={guide.children}/>
   }
-  <Opened show_id={id} guide={@guide}/>
-  <Updated show_id={id} guide={@guide}/>
+  <Opened show_id={id} guide={guide}/>
+  <Updated show_id={id} guide={guide}/>
   <p class="paper-only">
     "A printout can't tell you if the show changes, so check online on the day."
   </p>
   if not @details.synopsis.is_blank() { <p class="synopsis">{@details.synopsis}</p> }
-  if not @guide.note.is_blank() {
-    <p class="note"><strong>"From the theater: "</strong>{@guide.note}</p>
+  if not guide.note.is_blank() {
+    <p class="note"><strong>"From the theater: "</strong>{guide.note}</p>
   }
   <section>
-    <ForWhom show_id={id} chosen={@guide.children} family={@family}/>
-    if @guide.acts is [only] {
-      <Timeline plan={only.plan} act={only.act} named={whom.to_name(@guide)}/>
+    <ForWhom show_id={id} chosen={guide.children} family={family}/>
+    if guide.acts is [only] {
+      <Timeline plan={only.plan} act={only.act} named={whom.to_name(guide)}/>
     } else {
-      <CalmTotal acts={@guide.acts}/>
+      <CalmTotal acts={guide.acts}/>
     }
   </section>
-  <WhatToWatchFor guide={@guide}/>
+  <WhatToWatchFor guide={guide}/>
   <tooltips.Tooltips/>
+}
+
+pub view NoGuide() {
+  <meta name="http-status" content="404"/>
+  <h1>"There's no published guide for that show."</h1>
+  <a href="/">"Go to the shows"</a>
 }
 
 view ForWhom(show_id: Text, chosen: [OwnChild], family: [OwnChild]) {

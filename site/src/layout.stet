@@ -3,15 +3,28 @@ import icons { Icon }
 import router
 import widgets/dialog
 import widgets/toasts
+import ../../src/access { Action }
 import ../../src/account
 import ./sign_in { SignInAgain }
 
+// This goes by the screen that's showing, which with no signal may stay long after a link or Back.
+pub live is_in_seat = parts_of(router.shown_url()) is ["shows", _, "follow"]
+
+fn parts_of(address: Str) -> List<Text> {
+  address
+    .cut('#').0
+    .cut('?').0
+    .split('/')
+    .list()
+    .filter(it => not it.is_empty())
+    .map(it => Text(it))
+}
+
 // Goes around every screen.
 pub view Layout(children: view()) {
-  // In an auditorium, an error or a sign-in has to be as dark as the guide that it replaces.
-  live is_in_seat = router.segments() is ["shows", _, "follow"]
-
   <title>"No Surprises"</title>
+
+  // In an auditorium, an error or a sign-in has to be as dark as the guide that it replaces.
   <div class.dark={@is_in_seat}>
     if Server.session_ended { <SignInAgain/> }
 
@@ -32,43 +45,49 @@ pub view PlainLayout(children: view()) in Layout { <main class="flow narrow">chi
 pub view Shell(children: view()) in Layout {
   live name = await Server.account.my_name()
   live allowed = await Server.account.allowed()
-  live section = router.segments().first() else "shows"
 
   // This is what marks an open guide as out of date while someone is reading it.
   task live { await Server.follow_changes() }
 
-  <div class="shell">
-    <header>
-      <a class="brand" href="/"><Icon name={icons.drama}/>"No Surprises"</a>
-      <nav>
-        <a href="/" aria-current={if @section == "shows" { "page" }}>
-          <Icon name={icons.ticket}/>
-          "Shows"
-        </a>
-        <a href="/children" aria-current={if @section == "children" { "page" }}>
-          <Icon name={icons.heart}/>
-          "Your children"
-        </a>
-        if @allowed.has(:go_backstage) {
-          <a href="/backstage" aria-current={if @section == "backstage" { "page" }}>
-            <Icon name={icons.clipboard_list}/>
-            "Backstage"
-          </a>
-        }
-        if @allowed.has(:manage_people) {
-          <a href="/people" aria-current={if @section == "people" { "page" }}>
-            <Icon name={icons.users}/>
-            "People"
-          </a>
-        }
-      </nav>
-      <div class="row account-links">
-        <a href="/account" title="Your account">{@name}</a>
-        <button class="ghost small" on.click={Server.sign_out("/")}>"Sign out"</button>
-      </div>
-    </header>
-    <main class="flow">children()</main>
+  // The seat has none of this frame, but stays inside it so that "Close" needs no signal.
+  <div class.shell={not @is_in_seat}>
+    if not @is_in_seat { <TopBar name={@name} allowed={@allowed}/> }
+    <main class.flow={not @is_in_seat}>children()</main>
   </div>
+}
+
+view TopBar(name: Str, allowed: [Action]) {
+  live section = router.segments().first() else "shows"
+
+  <header>
+    <a class="brand" href="/"><Icon name={icons.drama}/>"No Surprises"</a>
+    <nav>
+      <a href="/" aria-current={if @section == "shows" { "page" }}>
+        <Icon name={icons.ticket}/>
+        "Shows"
+      </a>
+      <a href="/children" aria-current={if @section == "children" { "page" }}>
+        <Icon name={icons.heart}/>
+        "Your children"
+      </a>
+      if allowed.has(:go_backstage) {
+        <a href="/backstage" aria-current={if @section == "backstage" { "page" }}>
+          <Icon name={icons.clipboard_list}/>
+          "Backstage"
+        </a>
+      }
+      if allowed.has(:manage_people) {
+        <a href="/people" aria-current={if @section == "people" { "page" }}>
+          <Icon name={icons.users}/>
+          "People"
+        </a>
+      }
+    </nav>
+    <div class="row account-links">
+      <a href="/account" title="Your account">{name}</a>
+      <button class="ghost small" on.click={Server.sign_out("/")}>"Sign out"</button>
+    </div>
+  </header>
 }
 
 // An input and its label. If what's typed is refused, Stet puts the reason after the label, inside

@@ -1,0 +1,33 @@
+// A guide's page and its seat. This layout draws them both from one reply, since a screen that
+// awaited its own couldn't be opened with no signal.
+import ../../share/child { Whose }
+import ../../src/children
+import ../../src/guides
+import ./follow_screen { FollowScreen }
+import ./guide_screen { GuideScreen, NoGuide }
+import ./layout { Shell }
+
+// A link between the two has to keep `child` as it is, or it waits for another reply. The seat's
+// step is kept in the address, since a phone may reload the page while it's in a pocket.
+view GuideLayout(
+  id: Text,
+  child: Whose? = none,
+  edit step: Size = 0,
+  children: view(),
+) at "/shows/{id}" in Shell {
+  live guide = await Server.guides.if_published(id, child)
+  live family = await Server.children.mine()
+
+  if layout.is_in_seat {
+    <FollowScreen id={id} child={child} guide={@guide} step={edit @step}/>
+  } else if @guide is some(guide) {
+    <GuideScreen id={id} child={child} guide={guide} family={@family}/>
+  } else {
+    <NoGuide/>
+  }
+  children()
+}
+
+view PageAddress(id: Text) at "/shows/{id}" in GuideLayout {}
+
+view SeatAddress(id: Text) at "/shows/{id}/follow" in GuideLayout {}
