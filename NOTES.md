@@ -26,14 +26,15 @@ What a family can rely on:
 12. Each child's own guide goes by their own limits alone.
 13. A child's form never comes back with only part of what I entered.
 14. In the seat, I see each step from its top, and the mark whenever my phone knows of it.
+15. Even with no signal, my phone shows no guide after I've signed out, or once it has heard that the guide is withdrawn.
 
 What the theater can rely on:
 
-15. Families never read a cue's words before a coordinator has published them.
-16. A guide is the cue sheet that its coordinator saw. If the sheet changed meanwhile, nothing is published.
-17. Nobody's edit silently undoes someone else's.
-18. A cue belongs to one of its show's acts. Its earliest time is never after its latest, and both are within that act.
-19. A show can't be deleted while its guide is published.
+16. Families never read a cue's words before a coordinator has published them.
+17. A guide is the cue sheet that its coordinator saw. If the sheet changed meanwhile, nothing is published.
+18. Nobody's edit silently undoes someone else's.
+19. A cue belongs to one of its show's acts. Its earliest time is never after its latest, and both are within that act.
+20. A show can't be deleted while its guide is published.
 
 ## Other rules that a user would notice
 - Each family chooses the notice for each child, from 10 seconds to 5 minutes (settled).
@@ -61,6 +62,7 @@ What the theater can rely on:
 - If a child's warnings or the number of acts change while a tab is following them, it goes back to the start, and says so at the top. In "All together", so does a change in whom an effect is for. New lengths, names or help leave it at its step. A new tab always begins at the start.
 - Withdrawing a guide takes it off every phone at once, and deletes its note, as its dialog says. The seat then says "This guide isn't available just now. Please ask a member of staff.", and comes back by itself when it's published: at the same step, or from the start if the warnings have changed.
 - With no signal, an open guide can be followed in the seat, closed and followed again, and it catches up by itself when the signal returns. A reload then loses it (settled). So the seat's first step advises keeping the page open or bringing a printout.
+- What a phone hears of a guide, in any tab or in the list of shows, holds for every copy that it still has. So with no signal, a copy is marked, without the reasons, if the phone has heard of a mark or a later publication.
 - The seat follows the guide that its page was opened on. So if that was the show's own link, it's for whichever child is first.
 - The seat's screen is always dark, even for an error or a sign-in. A notice, such as that there's no signal, goes above its buttons.
 - A gap of under a minute isn't called a calm stretch.

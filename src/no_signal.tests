@@ -144,17 +144,21 @@ test "with no signal, each move between a guide's page and the seat shows that g
       :unknown => tab.set_network(:lost_request(test_server.every_time), only: "/_calls/")
     }
 
+    // After five minutes, the browser's Back no longer goes by what the tab has kept.
     for pause in [1s, 6m] {
       for move in 0..4 {
         was_in_seat = is_in_seat(tab)
         match move {
-          2 => tab.back()
-          3 => tab.forward()
+          1 => {
+            wait(pause)
+            tab.back()
+          }
+          2 => tab.forward()
           else => cross_over(tab)
         }
 
         expect is_in_seat(tab) != was_in_seat
-        wait(pause)
+        wait(1s)
         expect tab.texts(css(".whose, .section-title")).first() == guide.whose
         expect has_warnings(tab) and is_marked(tab) == has_mark
       }
@@ -206,7 +210,7 @@ test "no screen that a phone still has goes against what it has heard, until it 
         tab.back()
       }
 
-      wait(1s)
+      wait(10s)
       expect has_warnings(tab) == (news is not :withdrawn)
       if news is :marked { expect is_marked(tab) }
       if news is :replaced and not is_in_seat(tab) {

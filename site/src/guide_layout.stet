@@ -5,6 +5,7 @@ import ../../src/children
 import ../../src/guides
 import ./follow_screen { FollowScreen }
 import ./guide_screen { GuideScreen, NoGuide }
+import ./heard
 import ./layout { Shell }
 
 // A link between the two has to keep `child` as it is, or it waits for another reply. The seat's
@@ -15,12 +16,13 @@ view GuideLayout(
   edit step: Size = 0,
   children: view(),
 ) at "/shows/{id}" in Shell {
-  live guide = await Server.guides.if_published(id, child)
+  live reply = await Server.guides.if_published(id, child)
   live family = await Server.children.mine()
+  live checked = heard.checked(id, child, @reply)
 
   if layout.is_in_seat {
-    <FollowScreen id={id} child={child} guide={@guide} step={edit @step}/>
-  } else if @guide is some(guide) {
+    <FollowScreen id={id} child={child} guide={@checked.guide} step={edit @step}/>
+  } else if @checked.guide is some(guide) {
     <GuideScreen id={id} child={child} guide={guide} family={@family}/>
   } else {
     <NoGuide/>

@@ -4,11 +4,18 @@ import ../../share/child { Whose }
 import ../../share/wording
 import ../../src/children
 import ../../src/guides { ListedGuide }
+import ./heard
 import ./layout { Empty, Shell }
 
 view HomeScreen() at "/" in Shell {
   live listed = await Server.guides.list()
   live family = await Server.children.mine()
+
+  task pass_on {
+    restart on @listed
+
+    heard.hear_list(@listed)
+  }
 
   <title>"Shows"</title>
   <header>
