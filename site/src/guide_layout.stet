@@ -1,5 +1,6 @@
 // A guide's page and its seat. This layout draws them both from one reply, since a screen that
-// awaited its own couldn't be opened with no signal.
+// awaited its own couldn't be opened with no signal. It's lazy so that their code comes together,
+// and doesn't hold up the other screens.
 import ../../share/child { Whose }
 import ../../src/children
 import ../../src/guides
@@ -10,7 +11,7 @@ import ./layout { Shell }
 
 // A link between the two has to keep `child` as it is, or it waits for another reply. The seat's
 // step is kept in the address, since a phone may reload the page while it's in a pocket.
-view GuideLayout(
+lazy view GuideLayout(
   id: Text,
   child: Whose? = none,
   edit step: Size = 0,
