@@ -54,7 +54,9 @@ browser.stdio[4].setEncoding("utf8").on("data", (text) => {
 });
 
 async function run(expression) {
-  const reply = await send("Runtime.evaluate", { expression, awaitPromise: true, returnByValue: true });
+  const reply = await send("Runtime.evaluate", {
+    expression, awaitPromise: true, returnByValue: true, userGesture: true,
+  });
   return reply?.result.value;
 }
 
@@ -112,23 +114,31 @@ function set_signal(is_weak) {
   });
 }
 
-// Reloads, and expects every frame to have that look until the page has started and shows `words`.
-async function expect_reload(look, words) {
+// Expects every frame to have that look, from just before `act` until the page shows `words`.
+async function expect_look(look, words, act) {
+  await sleep(500);
+  frames = [];
+  await act();
   await shows(words);
   await sleep(500);
-  await set_signal(true);
-  await run("window.is_old = true");
-  frames = [];
-  await send("Page.reload", { ignoreCache: true });
-  await until(() => run(`!window.is_old && document.readyState == "complete"`));
-  await shows(words);
-  await sleep(1000);
   const seen = frames.map(brightness);
   const is_right = seen.length > 0 && seen.every((it) => (look === "dark" ? it < 60 : it > 200));
   console.log(`${is_right ? "ok" : "FAILED"}: ${look} at “${words}”, with frames of ${seen.join(" ")}`);
   if (!is_right) process.exitCode = 1;
+}
+
+async function expect_reload(look, words) {
+  await shows(words);
+  await set_signal(true);
+  await expect_look(look, words, async () => {
+    await run("window.is_old = true");
+    await send("Page.reload", { ignoreCache: true });
+    await until(() => run(`!window.is_old && document.readyState == "complete"`));
+  });
   await set_signal(false);
 }
+
+const visit = (path) => send("Page.navigate", { url: site + path });
 
 // ## The theater
 
@@ -142,7 +152,7 @@ await send("Emulation.setDeviceMetricsOverride", { width: 390, height: 664, devi
 await send("Emulation.setEmulatedMedia", { features: [{ name: "prefers-color-scheme", value: "light" }] });
 await send("Page.startScreencast", { format: "png" });
 
-await send("Page.navigate", { url: `${site}/healthz` });
+await visit("/healthz");
 await call("account/sign_in", admin);
 const show_id = await call("shows/add", { details: { title: "Fireworks", synopsis: "", minutes: 30 } });
 const at = (minutes) => ({ act: 1, earliest: `${minutes}:00`, latest: `${minutes}:00` });
@@ -156,15 +166,46 @@ await call("publishing/publish", { seen: proposal, note: "" });
 
 // ## The frames
 
-await send("Page.navigate", { url: `${site}/shows/${show_id}/follow` });
+const seat = `/shows/${show_id}/follow`;
+await visit(seat);
 
 // The seat stores its steps once its script has started.
 await until(() => run(`Object.keys(sessionStorage).some(key => key.includes("seat/"))`));
 await press("Next warning");
 await expect_reload("dark", "Warning 1 of 1");
 
-await send("Page.navigate", { url: site });
-await expect_reload("light", "What's on");
+// A page that was loaded dark doesn't stay so, even when a sign-out blanks it.
+await press("Close");
+await shows("What to watch for");
+await set_signal(true);
+await expect_look("light", "Welcome", () => press("Sign out"));
+await set_signal(false);
+
+await visit(seat);
+await expect_reload("dark", "Welcome");
+await call("account/sign_in", admin);
+
+for (const [look, path, words] of [
+  ["dark", `${seat}/?child=nobody`, "That child isn't saved"],
+  ["dark", "/shows/none/follow", "This guide isn't available"],
+  ["light", "/", "What's on"],
+  ["light", "/shows/follow", "There's no published guide"],
+  ["light", `/shows/${show_id}`, "What to watch for"],
+]) {
+  await visit(path);
+  await expect_reload(look, words);
+}
+
+// Nor does one that was loaded light, when a sign-out in another tab blanks the seat.
+await press("Follow in your seat");
+await shows("Before the show");
+await set_signal(true);
+await expect_look("dark", "Welcome", async () => {
+  await run(`window.other = open("/account"), true`);
+  await until(() => run(`other.document.readyState == "complete" && other.location.pathname == "/account"`));
+  await send("Page.bringToFront");
+  await run(`other.document.querySelector(".account-links button").click()`);
+});
 
 browser.kill();
 await once(browser, "exit");
