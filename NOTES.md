@@ -64,7 +64,7 @@ What the theater can rely on:
 - With no signal, an open guide can be followed in the seat, closed and followed again, and it catches up by itself when the signal returns. A reload then loses it (settled). So the seat's first step advises keeping the page open or bringing a printout.
 - What a phone hears of a guide, in any tab or in the list of shows, holds for every copy that it still has. So with no signal, a copy is marked, without the reasons, if the phone has heard of a mark or a later publication.
 - The seat follows the guide that its page was opened on. So if that was the show's own link, it's for whichever child is first.
-- The seat's screen is always dark, even for an error or a sign-in. A notice, such as that there's no signal, goes above its buttons.
+- The seat's screen is always dark, from its first frame, and even for an error or a sign-in. No other screen flashes dark. A notice, such as that there's no signal, goes above its buttons.
 - A gap of under a minute isn't called a calm stretch.
 - An account can save up to 40 children. A new child starts out being warned of everything.
 - A half-done "Add a child" or "Change limits" comes back whole, and says that it isn't saved, until Save, Cancel or a sign-out. If the device is too full to keep all of it, the form says so, and after a reload it has none of it and says that.

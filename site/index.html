@@ -4,6 +4,17 @@
   <meta charset="utf-8">
   <meta name="viewport" content="width=device-width, initial-scale=1">
   <title>No Surprises</title>
+  <!-- The seat has to be dark before the rest of this has come, and layout.stet then keeps it so.
+       Stet may hide the document while it loads, which would leave the browser's white. -->
+  <style>
+    @media screen {
+      html.in-seat { display: block !important; color-scheme: dark; background: #000 }
+      html.in-seat[hidden] > body { display: none }
+    }
+  </style>
+  <script>
+    document.documentElement.classList.toggle("in-seat", /^\/+shows\/+[^/]+\/+follow\/*$/.test(location.pathname))
+  </script>
   %SCRIPTS%
   %STYLES%
 </head>

@@ -22,7 +22,8 @@ claim before rehearsal_screen.forget(id, _) {
   Server.cues.record_run(show_id: id) returned _ or dialog.confirm returned true
 }
 
-const config = site.Config {}
+// The script in index.html only reads the address.
+const config = site.Config { permissions: [:script_reads(:in_index_html, :only_text)] }
 
 // This takes a screen's place if there's no such address, or if a query that the screen awaits is
 // refused.

@@ -1,4 +1,5 @@
 // What the screens share.
+import browser
 import icons { Icon }
 import router
 import widgets/dialog
@@ -18,6 +19,13 @@ fn parts_of(address: Str) -> List<Text> {
     .list()
     .filter(it => not it.is_empty())
     .map(it => Text(it))
+}
+
+// This is what's left when the page is blank, as at a sign-out. index.html sets it first.
+task darken_document {
+  restart on @is_in_seat
+
+  _ = document.document_element.class_list.toggle("in-seat", @is_in_seat)
 }
 
 // Goes around every screen.
