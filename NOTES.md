@@ -1,7 +1,7 @@
 # Notes
 
 ## Open questions about the spec
-- **In "All together", what if a moment comes early enough for one child, but none does for another who needs more notice?** The effect is warned of for the first, and announced before the show for the second. So it has one warning, but is listed in two places. Announcing it for both would be shorter, but would break rule 3 for the first.
+None.
 
 ## Rules that must always hold
 Who may do what:
@@ -53,6 +53,7 @@ What the theater can rely on:
 - A show opens on the first child's guide. With two or more children saved, "All together" is offered too, on the guide's page and in the list of shows. With fewer, its address gives the guide that the show opens on.
 - "All together" names the children that an effect is for wherever it lists it, in the order that they were saved. The list of shows and the out-of-date notice count each effect once, and the rest are "within everyone's limits".
 - There, an effect has at most one warning, which gives the longest notice that any child named on it needs. A child who is fine with the effect makes no difference to it. Effects that share a moment share a warning.
+- If a moment comes early enough for one child, but none does for another, the effect is warned of for the first and announced for the second (settled).
 - Its calm stretches are those that are calm for every child, each with their own notice.
 - Its "To get ready" gives each child's help with their name. In the seat, a step gives it only for the children named on that step, including under "Stay ready for".
 - In the seat, every step opens at its top, which says whose guide it is: a child's, "All together" or "The full guide".

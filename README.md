@@ -6,7 +6,7 @@ A theater's sensory guide, for children who can enjoy a play as long as they kno
 - The **access coordinator** previews the guide, sees each change's old and new values and which moments a blackout hides, and publishes it.
 - **Families** save each child's limits, and get warnings such as "When you see the keeper put on her raincoat, thunder comes 2 to 4 minutes later", with a timeline of each act's calm stretches. With several children, "All together" is one guide that names whom each effect is for. They can print a guide, or follow it in their seat on a dark screen, and are told if it's been updated since they read it.
 
-NOTES.md has the rules, and the questions that the brief left open. REVIEWS.md has what a review found.
+NOTES.md has the rules. REVIEWS.md has what the reviews found, whose four bugs are fixed.
 
 ## Starting it
 
@@ -66,6 +66,7 @@ On the page:
 - The seat's steps are the start, every warning and every interval, once each and in order. An interval's list has just the child's effects from the act before that may go on into it.
 - A step's list of moments to watch for has the next one, and any later one that could come before it or before this step's own effects are over.
 - The list of effects to stay ready for has just those from that act's earlier steps that may not be over when this step's moment is seen. That each of these lists is made from the right act is only tested.
+- Given what the phone has heard of a guide, a copy is held back just when that publication or a later one was withdrawn. Otherwise it's marked just when it came marked, or the phone has heard of a mark on it or of a later publication, and nothing else in it changes. That the phone notes what it hears, and that each screen goes by that, is only tested.
 - The stopwatch only clears a run after a save has succeeded, or after a yes in a dialog. That doesn't cover starting a new run over an unsaved one, which the screen doesn't offer. It's only tested that it saves the right marks for the right act, shows which were skipped and clears the right run, and that a run outlasts a reload or a sign-out.
 
 ### Where the proofs stop
@@ -82,16 +83,28 @@ Those rules are also checked at run time, and a change that broke one wouldn't b
 - That a child's own plan is just what it was before plans could be for several, even where two moments tie.
 - Reading a time such as 12:30, and edits that are made at the same time or across a restart.
 - That a family in their seat is told when their warnings change, and is shown them from the start. That in "All together" a change in whom an effect is for counts and a new name doesn't, and that a step gives only the help of the children that it names. That the seat says whose guide it is, stays dark, and comes back after a withdrawal.
+- That a child's form comes back with all that was entered, or else with none of it, and that a sign-out erases it.
+- That the seat opens and closes with no signal, and catches up afterward. That no guide is shown after a sign-out.
+- That on a phone each step opens at its top, with the mark and the buttons in view however far it's scrolled. That every frame of a reload is dark in the seat and light elsewhere, which test/first_frames.mjs checks in the built program. These need Chromium, and no other browser has been tried.
 - The rest of the page. That includes the forms, the timelines, the warnings' numbers, the calm total, and the out-of-date notice on the guide, at each step in the seat and on a printout. The tests compare it with answers that were worked out by hand, and those of the printout, of a phone's layout and of the cue sheet's buttons need Chromium.
 
-Nothing can check that the cue sheet is true to the performance. A moment that's in a blackout at only some recorded timings is still used, so a family may miss it on the night. So is one that two blackouts cover between them, even if it's always in the dark. The preview lists both as "May be hidden".
+## Limits
+Nothing can check that the cue sheet is true to the performance. A moment that's in a blackout at only some recorded timings is still used, so a family may miss it on the night, and isn't told so. So is one that two blackouts cover between them, even if it's always in the dark. The preview lists both as "May be hidden".
 
-An effect that may go on into the interval is taken to be over by the next act. If it outlasts the interval too, that act's guide doesn't mention it, and may call that time calm. Whether it may go on into the interval goes by the act's published length, so after an act is shortened, publish again.
+An effect that may go on into the interval is taken to be over by the next act. If it outlasts the interval too, that act's guide doesn't mention it, and may call that time calm. Whether it may go on into the interval goes by the act's published length, so after an act is shortened, publish again. Families aren't told of that as an update.
 
-A printout, or a phone with no signal, won't learn that a guide has gone out of date. A first opening is only recorded once the page can tell the server, so it's lost if the tab is closed before then.
+A printout, or a phone with no signal, won't learn that a guide has gone out of date. A first opening is only recorded once the page can tell the server, so it's lost if the tab is closed before then. "Updated since you read it" goes if the theater puts back the edition that a family last read, even if they printed another in between.
+
+With no signal, a guide that's on the screen can be followed in the seat and closed again. A reload or any other link needs a signal, including one to another child's guide, and the browser's Back may not bring back a guide that has been left. A sign-in lasts 30 days however recently it was used, so it can run out during a show, and the seat then asks for the password.
+
+The page can't darken what the browser draws: its own bars, a blank tab before the page's first bytes have come, and its error page for a reload with no signal. On a phone that's set to a light look those may be white, so set it to dark before the show.
+
+A half-done child's form is kept on the device until it's saved or canceled or its account signs out, for up to six months. It stays there if a sign-in only runs out. If the device is too full to keep it, the form says so at the time and after a reload, but not in a new tab.
+
+A name of 40 wide letters with no space makes the list of shows and a guide's page wider than a phone. In that list, a Hebrew or Arabic name swaps places with its count. On a timeline, a warning's number can cover the one before it if their moments are close.
 
 ## Reading the code
-Start with share/show.stet for the data, share/plan.stet for the warnings, site/src/whom.stet for the names beside them, share/blackouts.stet for the moments that they can't use, share/intervals.stet for why an interval's length doesn't matter, and share/staleness.stet for when a guide is out of date. In src/, state.stet has what's saved and its rules, access.stet says who may do what, and the other files export what the screens in site/src/ call, apart from edits.stet and privacy.stet, which are only for proofs.
+Start with share/show.stet for the data, share/plan.stet for the warnings, site/src/whom.stet for the names beside them, share/blackouts.stet for the moments that they can't use, share/intervals.stet for why an interval's length doesn't matter, share/staleness.stet for when a guide is out of date, and site/src/guide_layout.stet for how it outlasts the signal. In src/, state.stet has what's saved and its rules, access.stet says who may do what, and the other files export what the screens in site/src/ call, apart from edits.stet and privacy.stet, which are only for proofs.
 
 The page uses Stet's look, data table, dialogs, menus, toasts, tooltips and icons. It leaves out these parts:
 - widgets/tabs, since each child's guide and each backstage screen has its own address, so those are links, and the acts are read and printed one after another.
