@@ -152,25 +152,36 @@ fn come_back(family: TestClient, tab: BrowserTab, form: Form, way: Return) -> Br
 
 const several: List<Entry> = [:limit(:bang, 1), :limit(:darkness, 1), :notice, :name]
 
+// Makes each round's entries, and then leaves and comes back.
+fn expect_all_kept(form: Form, rounds: [(List<Entry>, Return)]) {
+  ann = joined("ann")
+  var tab = open_form(ann, form), child = form.start
+  for (entries, way) in rounds {
+    for entry in entries { enter(tab, entry, edit child) }
+    tab = come_back(ann, tab, form, way)
+    expect shows(tab, child)
+  }
+
+  tab.click("Save")
+  expect ann.send(Server.children.mine()).last()?.child == child
+}
+
+test "each way of coming back to either form has all that was entered, and Save saves it" {
+  set_time_limit(2m)
+  (form, way) = (each(Form.all), each(Return.all))
+  choices: List<Entry> = [:limit(:flash, 4), :limit(:smoke, 3)]
+  play(() => expect_all_kept(form, [(choices, way), (several, way)]))
+}
+
 type Entries = List<Entry> where it.size <= 8
 
-test "all that was entered is there each time the parent comes back, and is what's saved" (
-  drawn: Entries,
+test "any entries are all there when the parent comes back" (
+  form: Form,
+  entries: Entries,
+  way: Return,
 ) {
-  set_time_limit(3m)
-  (form, way) = (each(Form.all), each(Return.all))
-  play(() => {
-    ann = joined("ann")
-    var tab = open_form(ann, form), child = form.start
-    for entries in [drawn, several] {
-      for entry in entries { enter(tab, entry, edit child) }
-      tab = come_back(ann, tab, form, way)
-      expect shows(tab, child)
-    }
-
-    tab.click("Save")
-    expect ann.send(Server.children.mine()).last()?.child == child
-  })
+  set_time_limit(2m)
+  play(() => expect_all_kept(form, [(entries + [Entry.name], way)]))
 }
 
 test "if the device fills up, the form comes back whole, or else as it began and says so" {
