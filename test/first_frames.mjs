@@ -38,7 +38,10 @@ let sessionId, unread = "", frames = [];
 function send(method, params = {}) {
   const id = replies.size + 1;
   browser.stdio[3].write(`${JSON.stringify({ id, sessionId, method, params })}\0`);
-  return new Promise((resolve) => replies.set(id, resolve));
+  return new Promise((resolve, reject) => {
+    replies.set(id, resolve);
+    setTimeout(reject, 60_000, new Error(`No answer to ${method} ${JSON.stringify(params)}`));
+  });
 }
 
 browser.stdio[4].setEncoding("utf8").on("data", (text) => {
@@ -46,6 +49,9 @@ browser.stdio[4].setEncoding("utf8").on("data", (text) => {
   unread = messages.pop();
   for (const { id, result, method, params } of messages.map((it) => JSON.parse(it))) {
     if (id) replies.get(id)(result);
+
+    // The browser asks before a reload if the page is still reporting a first opening.
+    if (method === "Page.javascriptDialogOpening") send("Page.handleJavaScriptDialog", { accept: true });
     if (method === "Page.screencastFrame") {
       frames.push(params.data);
       send("Page.screencastFrameAck", { sessionId: params.sessionId });
@@ -204,9 +210,18 @@ await expect_look("dark", "Welcome", async () => {
   await run(`window.other = open("/account"), true`);
   await until(() => run(`other.document.readyState == "complete" && other.location.pathname == "/account"`));
   await send("Page.bringToFront");
-  await run(`other.document.querySelector(".account-links button").click()`);
+
+  // A press is dropped if it comes before that tab's script has started.
+  await until(() => run(`
+    document.querySelector(".follow")?.checkVisibility()
+      ? (other.document.querySelector(".account-links button")?.click(), false)
+      : true
+  `));
 });
 
+await send("Page.stopScreencast");
+browser.stdio[3].on("error", () => {});
+browser.stdio[4].destroy();
 browser.kill();
 await once(browser, "exit");
 process.exit();
