@@ -85,8 +85,10 @@ Those rules are also checked at run time, and a change that broke one wouldn't b
 - That a family in their seat is told when their warnings change, and is shown them from the start. That in "All together" a change in whom an effect is for counts and a new name doesn't, and that a step gives only the help of the children that it names. That the seat says whose guide it is, stays dark, and comes back after a withdrawal.
 - That a child's form comes back with all that was entered, or else with none of it, and that a sign-out erases it.
 - That the seat opens and closes with no signal, and catches up afterward. That no guide is shown after a sign-out.
-- That on a phone each step opens at its top, with the mark and the buttons in view however far it's scrolled. That every frame of a reload is dark in the seat and light elsewhere, which test/first_frames.mjs checks in the built program. These need Chromium, and no other browser has been tried.
-- The rest of the page. That includes the forms, the timelines, the warnings' numbers, the calm total, and the out-of-date notice on the guide, at each step in the seat and on a printout. The tests compare it with answers that were worked out by hand, and those of the printout, of a phone's layout and of the cue sheet's buttons need Chromium.
+- That on a phone each step opens at its top, with the mark and the buttons in view however far it's scrolled. That every frame of a reload is dark in the seat and light elsewhere, which test/first_frames.mjs checks in the built program.
+- The rest of the page. That includes the forms, the timelines, the warnings' numbers, the calm total, and the out-of-date notice on the guide, at each step in the seat and on a printout. The tests compare it with answers that were worked out by hand.
+
+Every test that opens the page needs Chromium, since Stet's simulated browser can't run the script in site/index.html that darkens the seat. No other browser has been tried.
 
 ## Limits
 Nothing can check that the cue sheet is true to the performance. A moment that's in a blackout at only some recorded timings is still used, so a family may miss it on the night, and isn't told so. So is one that two blackouts cover between them, even if it's always in the dark. The preview lists both as "May be hidden".
