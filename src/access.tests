@@ -6,13 +6,13 @@ import ../share/child { Child }
 import ../share/entries { EffectEntry }
 import ./account { joined, signed_in }
 import ./children { maya, theo }
+import ./fixtures/theater { Theater, effect, moment }
 import ./main { play }
 import ./cues
 import ./guides
 import ./people { invited }
 import ./readings
 import ./state { Fingerprint }
-import ./theater { Theater, effect, moment }
 
 // This fails if a user can see or change what's another's, or use what's only for staff. It finds
 // each export by itself, and what the app is meant to share is listed here.

@@ -1,12 +1,4 @@
-// A show in two acts. Act 1 is 40 minutes, the interval 15, and Act 2 is 30:
-//
-//     Act 1   2:00 to  2:10  moment  Lamp
-//             5:00 to  5:05  effect  Blackout  darkness, intense, 90 s
-//            38:00 to 38:20  moment  Flag
-//            39:00 to 39:30  effect  Fog       smoke, moderate, 120 s
-//     Act 2   3:00 to  3:10  effect  Drum      bang, strong, 5 s
-//             5:20 to  5:30  moment  Cat
-//             7:40 to  7:50  effect  Bang      bang, intense, 2 s
+// Acts and intervals, in the show that `two_acts` gives.
 import calls { Edit }
 import tasks
 import test_tabs { BrowserTab, css, role, wait }
@@ -17,37 +9,15 @@ import ../share/show { Details, LaterAct }
 import ./account { joined }
 import ./children
 import ./cues
+import ./fixtures/other_shows { parade, two_acts }
+import ./fixtures/theater { Theater, effect, moment }
 import ./guides { Caution, FamilyGuide }
 import ./main { play }
-import ./people { invited }
 import ./readings
 import ./shows
-import ./theater { Theater, effect, moment }
 
 with scenarios
 with test_tabs
-
-const parade = Details {
-  title: "The Parade",
-  synopsis: "",
-  minutes: 40,
-  later_acts: [LaterAct { interval: 15, minutes: 30 }],
-}
-
-// Its guide is published.
-pub fn two_acts() -> Theater {
-  (sam, cleo) = (invited("sam", :stage_manager).0, invited("cleo", :coordinator).0)
-  theater = Theater { sam, cleo, show_id: sam.send(Server.shows.add(parade)) }
-  theater.add_moment(moment("Cat", "5:20", "5:30", act: 2))
-  theater.add_moment(moment("Lamp", "2:00", "2:10"))
-  theater.add_moment(moment("Flag", "38:00", "38:20"))
-  theater.add_effect(effect("Bang", "7:40", "7:50", :bang, :intense, 2, act: 2))
-  theater.add_effect(effect("Blackout", "5:00", "5:05", :darkness, :intense, 90))
-  theater.add_effect(effect("Fog", "39:00", "39:30", :smoke, :moderate, 120))
-  theater.add_effect(effect("Drum", "3:00", "3:10", :bang, :strong, 5, act: 2))
-  theater.publish()
-  theater
-}
 
 fn read(family: TestClient, theater: Theater) -> FamilyGuide {
   family.send(Server.guides.one(theater.show_id, none))

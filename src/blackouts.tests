@@ -1,40 +1,22 @@
-// Nobody can watch for a moment that comes in a total blackout. These scenes use a 20-minute show:
-//
-//     2:00 to 2:10  moment  Lamp
-//     5:00 to 5:05  effect  Blackout        darkness, intense, 90 s
-//     5:20 to 5:30  moment  Cat creeps in
-//     7:40 to 7:50  effect  Bang            bang, intense, 2 s
+// Nobody can watch for a moment that comes in a total blackout. These scenes use `dark_theater`.
 import calls { Seen }
 import test_tabs { css, wait }
 import server/scenarios
 import ../share/child { Child }
 import ../share/limits { Limits }
 import ../share/plan { Plan }
-import ../share/show { Details }
 import ../share/show_time { clock }
 import ./account { joined }
 import ./children
 import ./cues
+import ./fixtures/other_shows { dark_theater }
+import ./fixtures/theater { Theater, at, effect, moment }
 import ./guides { FamilyGuide }
 import ./main { play }
-import ./people { invited }
-import ./shows
-import ./theater { Theater, at, effect, moment }
 
 with scenarios
 
 const cat = "Cat creeps in"
-
-fn dark_theater() -> Theater {
-  (sam, cleo) = (invited("sam", :stage_manager).0, invited("cleo", :coordinator).0)
-  show_id = sam.send(Server.shows.add(Details { title: "The Cat", synopsis: "", minutes: 20 }))
-  theater = Theater { sam, cleo, show_id }
-  theater.add_moment(moment("Lamp", "2:00", "2:10"))
-  theater.add_effect(effect("Blackout", "5:00", "5:05", :darkness, :intense, 90))
-  theater.add_moment(moment(cat, "5:20", "5:30"))
-  theater.add_effect(effect("Bang", "7:40", "7:50", :bang, :intense, 2))
-  theater
-}
 
 // Sam has no child saved, so he's warned of everything with 30 seconds' notice.
 fn full_guide(theater: Theater) -> FamilyGuide {

@@ -1,10 +1,10 @@
 // A guide that's out of date has to say so wherever a family reads it.
 import test_tabs { BrowserTab, css, role, wait }
 import server/scenarios { becomes_true, kill, start }
+import ./fixtures/theater { Theater, effect }
 import ./guides { open_guide }
 import ./account { joined }
 import ./main { play }
-import ./theater { Theater, effect }
 
 with scenarios
 with test_tabs

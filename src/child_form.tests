@@ -8,7 +8,7 @@ import ../share/ratings { Kind }
 import ./account { joined, sign_in_by_form }
 import ./acts { fine_with_everything }
 import ./children { maya }
-import ./long_warnings { fireworks }
+import ./fixtures/other_shows { fireworks }
 import ./main { play }
 
 with scenarios

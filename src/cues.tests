@@ -4,9 +4,9 @@ import server/scenarios
 import ../share/show { Details }
 import ../share/sketches { landmark, show_of }
 import ./account { joined }
+import ./fixtures/theater { Theater, at, effect, moment, storm }
 import ./main { play }
 import ./people { invited }
-import ./theater { Theater, at, effect, moment, storm }
 import ./shows
 
 with scenarios

@@ -6,9 +6,9 @@ import ../share/show_time { clock }
 import ./account { joined }
 import ./children { maya, theo }
 import ./cues
+import ./fixtures/theater { Theater, at, effect, moment }
 import ./main { play }
 import ./publishing
-import ./theater { Theater, at, effect, moment }
 
 with scenarios
 

@@ -6,9 +6,10 @@ import server/scenarios { TestClient }
 import ./account { joined }
 import ./children { theo }
 import ./cues
-import ./long_warnings { fireworks, maya }
+import ./fixtures/other_shows { fireworks }
+import ./fixtures/theater { Theater, effect }
+import ./long_warnings { maya }
 import ./main { play }
-import ./theater { Theater, effect }
 
 with scenarios
 with test_tabs

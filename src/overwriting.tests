@@ -5,10 +5,10 @@ import server/scenarios
 import ../share/child { Child }
 import ../share/show { Details }
 import ./children { maya }
+import ./fixtures/theater { Theater, storm }
 import ./main { play }
 import ./people { invited }
 import ./shows
-import ./theater { Theater, storm }
 
 with scenarios
 with test_tabs

@@ -1,9 +1,9 @@
 import test_tabs { css, wait }
 import server/scenarios { becomes_true }
+import ./fixtures/theater { Theater, effect, moment }
 import ./main { play }
 import ./people { invited }
 import ./shows
-import ./theater { Theater, effect, moment }
 
 with scenarios
 

@@ -8,11 +8,11 @@ import server/scenarios { TestClient, kill, start }
 import ../share/show { Details, Show }
 import ../share/sketches { landmark, show_of }
 import ./account { joined, sign_in_by_form }
+import ./fixtures/theater { Theater, at, effect }
 import ./guides { FamilyGuide }
 import ./main { play }
 import ./publishing
 import ./shows
-import ./theater { Theater, at, effect }
 
 with scenarios
 with test_tabs

@@ -3,12 +3,12 @@ import test_tabs { BrowserTab, css, role, wait }
 import server/scenarios
 import ../share/rehearsal { Mark }
 import ../share/show { LaterAct, Timing }
-import ./acts { two_acts }
 import ./cues
+import ./fixtures/other_shows { two_acts }
+import ./fixtures/theater { Theater }
 import ./guides
 import ./main { play }
 import ./people { invited }
-import ./theater { Theater }
 
 with scenarios
 

@@ -8,12 +8,13 @@ import ../share/show { LaterAct }
 import ../share/show_time { clock }
 import ../share/sketches { Tens }
 import ./account { joined }
-import ./acts { fine_with_everything, two_acts }
+import ./acts { fine_with_everything }
 import ./children { maya, theo }
 import ./cues
+import ./fixtures/other_shows { two_acts }
+import ./fixtures/theater { Theater, effect, moment }
 import ./guides { open_guide }
 import ./main { play }
-import ./theater { Theater, effect, moment }
 
 with scenarios
 with test_tabs

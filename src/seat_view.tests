@@ -4,9 +4,10 @@ import server/scenarios
 import ../share/show { LaterAct }
 import ./account { joined }
 import ./children
-import ./long_warnings { fireworks, maya }
+import ./fixtures/other_shows { fireworks }
+import ./fixtures/theater { Theater, effect }
+import ./long_warnings { maya }
 import ./main { play }
-import ./theater { Theater, effect }
 
 with scenarios
 with test_tabs

@@ -1,9 +1,9 @@
 import test_tabs { css }
 import server/scenarios { anonymous, kill, start }
 import ./account { joined }
+import ./fixtures/theater { Theater, effect, storm }
 import ./main { play }
 import ./people { invited }
-import ./theater { Theater, effect, storm }
 
 with scenarios
 

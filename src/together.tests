@@ -1,14 +1,15 @@
-// One guide for Maya and Theo, of the show in acts.tests with a mild flash added late in Act 2.
+// One guide for Maya and Theo, of the show in two acts with a mild flash added late in Act 2.
 import calls { Edit, Seen }
 import test_tabs { BrowserTab, css, wait }
 import server/scenarios { TestClient }
 import ../share/child { Child }
 import ../share/limits { Limits }
 import ./account { joined }
-import ./acts { fine_with_everything, two_acts }
+import ./acts { fine_with_everything }
 import ./children { OwnChild }
+import ./fixtures/other_shows { two_acts }
+import ./fixtures/theater { Theater, effect, moment }
 import ./main { play }
-import ./theater { Theater, effect, moment }
 
 with scenarios
 with test_tabs

@@ -4,9 +4,9 @@ import test_tabs { BrowserTab, css, wait }
 import server/scenarios
 import ../share/show { Timing }
 import ./account { signed_in }
+import ./fixtures/theater { Theater }
 import ./guides
 import ./main { play_from }
-import ./theater { Theater }
 
 with scenarios
 with test_tabs
