@@ -5,7 +5,8 @@ import server/two_worlds
 import ../share/child { Child }
 import ../share/entries { EffectEntry }
 import ./account { joined, signed_in }
-import ./children { maya, theo }
+import ./children
+import ./fixtures/families { maya, theo }
 import ./fixtures/theater { Theater, effect, moment }
 import ./main { play }
 import ./cues

@@ -3,12 +3,10 @@ import calls { Edit }
 import tasks
 import test_tabs { BrowserTab, css, role, wait }
 import server/scenarios { TestClient }
-import ../share/child { Child }
-import ../share/limits { Limits }
 import ../share/show { Details, LaterAct }
 import ./account { joined }
-import ./children
 import ./cues
+import ./fixtures/families { fine_with_everything, parent_of }
 import ./fixtures/other_shows { parade, two_acts }
 import ./fixtures/theater { Theater, effect, moment }
 import ./guides { Caution, FamilyGuide }
@@ -364,16 +362,9 @@ test "an effect may go on into the interval just if it can outlast an act that h
   })
 }
 
-pub const fine_with_everything = Child {
-  name: "Kit",
-  limits: Limits { bang: 4, noise: 4, darkness: 4, flash: 4, glare: 4, smoke: 4, notice: 30 },
-  what_helps: "",
-}
-
 test "the effects that are within a child's limits say their acts too" {
   play(() => {
-    (theater, ann) = (two_acts(), joined("ann"))
-    _ = ann.send(Server.children.add(fine_with_everything))
+    (theater, ann) = (two_acts(), parent_of([fine_with_everything]))
     tab = ann.open_tab("/shows/{theater.show_id}")
     expect tab.is_visible("This guide has nothing to warn you of.")
     expect tab.texts(css(".calm-list strong")) == ["0:00–40:00 in Act 1", "0:00–30:00 in Act 2"]

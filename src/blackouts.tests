@@ -10,7 +10,7 @@ import ./account { joined }
 import ./children
 import ./cues
 import ./fixtures/other_shows { dark_theater }
-import ./fixtures/theater { Theater, at, effect, moment }
+import ./fixtures/theater { Theater, at, moment }
 import ./guides { FamilyGuide }
 import ./main { play }
 

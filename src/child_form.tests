@@ -6,8 +6,8 @@ import ../share/child { Child }
 import ../share/limits { Limit, Limits }
 import ../share/ratings { Kind }
 import ./account { joined, sign_in_by_form }
-import ./acts { fine_with_everything }
-import ./children { maya }
+import ./children
+import ./fixtures/families { fine_with_everything, maya, parent_of }
 import ./fixtures/other_shows { fireworks }
 import ./main { play }
 
@@ -19,8 +19,7 @@ const help_field = "What helps them get ready? (optional)"
 test "three changed limits are all there after a reload or Back, and are all saved" {
   is_reloaded = each(true, false)
   play(() => {
-    (theater, ann) = (fireworks(), joined("ann"))
-    _ = ann.send(Server.children.add(Child { ..fine_with_everything, name: "Maya" }))
+    (theater, ann) = (fireworks(), parent_of([Child { ..fine_with_everything, name: "Maya" }]))
     tab = ann.open_tab("/shows/{theater.show_id}")
     tab.click("Change limits")
     choices = ["Sudden bang", "Darkness", "Smoke or fog"].map(it => "{it}: Always warn")

@@ -3,18 +3,10 @@ import server/scenarios { kill, start }
 import ../share/limits { Limits }
 import ../share/ratings { Kind }
 import ./account { joined, signed_in }
+import ./fixtures/families { maya, theo }
 import ./main { play }
 
 with scenarios
-
-// She's fine with a slammed door, and with any darkness, but not with thunder or lightning.
-pub const maya = Child {
-  name: "Maya",
-  limits: Limits { bang: 2, noise: 3, darkness: 4, flash: 1, glare: 3, smoke: 2, notice: 30 },
-  what_helps: "Ear defenders on",
-}
-
-pub const theo = Child { name: "Theo", limits: Limits.strictest(60), what_helps: "" }
 
 test "a family saves a child's limits, changes them and removes them" with test_tabs {
   play(() => {

@@ -4,20 +4,14 @@ import test_tabs { BrowserTab, css }
 import server/scenarios { TestClient, anonymous, becomes_true, kill, start }
 import ../share/show_time { clock }
 import ./account { joined }
-import ./children { maya, theo }
+import ./children
 import ./cues
+import ./fixtures/families { maya, parent_of, theo }
 import ./fixtures/theater { Theater, at, effect, moment }
 import ./main { play }
 import ./publishing
 
 with scenarios
-
-// Ann is the parent of Maya, and then of Theo.
-pub fn ann_with_children() -> TestClient {
-  ann = joined("ann")
-  for child in [maya, theo] { _ = ann.send(Server.children.add(child)) }
-  ann
-}
 
 fn read(family: TestClient, theater: Theater) -> FamilyGuide {
   family.send(Server.guides.one(theater.show_id, none))
@@ -62,7 +56,7 @@ test "a family with no child is warned of everything, with 30 seconds' notice" {
 
 test "of two shows, only the one that has changed is marked" {
   play(() => {
-    (older, ann) = (Theater(), ann_with_children())
+    (older, ann) = (Theater(), parent_of([maya, theo]))
     newer = Theater.run_by(copy older.sam, copy older.cleo)
     older.publish()
     newer.publish()
@@ -75,7 +69,7 @@ test "of two shows, only the one that has changed is marked" {
 
 test "a new or stronger effect marks the guide, through a restart, until it's published again" {
   play(() => {
-    (theater, ann) = (Theater(), ann_with_children())
+    (theater, ann) = (Theater(), parent_of([maya, theo]))
     theater.publish()
     published = read(ann, theater)
     expect published.caution is none
@@ -99,7 +93,7 @@ test "a new or stronger effect marks the guide, through a restart, until it's pu
 
 test "a family is told of each sort of risky change, and of no harmless one" {
   play(() => {
-    (theater, ann) = (Theater(), ann_with_children())
+    (theater, ann) = (Theater(), parent_of([maya, theo]))
     theater.publish()
     cat = Seen.of(theater.landmark("The cat hides"))
     theater.sam.send(Server.cues.remove_landmark(theater.show_id, cat))
@@ -122,7 +116,7 @@ test "a family is told of each sort of risky change, and of no harmless one" {
 
 test "if an effect is added while the guide is being published, it's never missed silently" {
   play(() => {
-    (theater, ann) = (Theater(), ann_with_children())
+    (theater, ann) = (Theater(), parent_of([maya, theo]))
     theater.publish()
     publishing = Server.publishing.publish(Seen.of(theater.review().proposal), "Again")
     adding = Server.cues.add_effect(theater.show_id, effect("A cannon", "20:00", "21:00"))
@@ -156,7 +150,7 @@ test "a very long cue sheet is published, and each of its effects is warned of" 
 
 pub fn open_guide(theater: Theater) -> BrowserTab {
   theater.publish("The foyer is quiet.")
-  ann_with_children().open_tab("/shows/{theater.show_id}")
+  parent_of([maya, theo]).open_tab("/shows/{theater.show_id}")
 }
 
 test "each child gets their own warnings, worked out from the tightest timing" with test_tabs {
@@ -345,7 +339,7 @@ test "the links to a child's guide, and into and out of their seat, keep to that
     with test_tabs {
   play(() => {
     Theater().publish()
-    tab = ann_with_children().open_tab("/")
+    tab = parent_of([maya, theo]).open_tab("/")
     tab.click("Theo: 4 effects to be ready for")
     expect tab.is_visible("Theo's guide")
     tab.click("Follow in your seat")

@@ -3,22 +3,14 @@ import calls { Seen }
 import test_server
 import test_tabs { BrowserTab, css, wait }
 import server/scenarios { TestClient }
-import ./account { joined }
-import ./children { theo }
 import ./cues
+import ./fixtures/families { maya_minding_everything, parent_of, theo }
 import ./fixtures/other_shows { fireworks }
 import ./fixtures/theater { Theater, effect }
-import ./long_warnings { maya }
 import ./main { play }
 
 with scenarios
 with test_tabs
-
-fn parent_of_maya() -> TestClient {
-  ann = joined("ann")
-  _ = ann.send(Server.children.add(maya))
-  ann
-}
 
 fn open_from_list(family: TestClient) -> BrowserTab {
   tab = family.open_tab("/")
@@ -38,7 +30,7 @@ fn has_warnings(tab: BrowserTab) -> Bool {
 test "with no signal the seat starts, closes and starts again, and it catches up afterward" {
   play(() => {
     theater = fireworks()
-    tab = open_from_list(parent_of_maya())
+    tab = open_from_list(parent_of([maya_minding_everything]))
     tab.set_network(:offline)
     tab.click("Follow in your seat")
     for moment in ["Lamp", "Cat"] {
@@ -62,7 +54,7 @@ test "once the seat has heard of a withdrawal, neither Close nor Back shows a wa
   is_closed = each(true, false)
   play(() => {
     theater = fireworks()
-    tab = open_from_list(parent_of_maya())
+    tab = open_from_list(parent_of([maya_minding_everything]))
     tab.click("Follow in your seat")
     expect has_warnings(tab)
     theater.withdraw()
@@ -84,7 +76,7 @@ test "after a sign-out, Back shows no warning and no child's name" {
   loses_signal_first = each(false, true)
   play(() => {
     _ = fireworks()
-    tab = open_from_list(parent_of_maya())
+    tab = open_from_list(parent_of([maya_minding_everything]))
     tab.click("Follow in your seat")
     tab.click("Close")
     expect has_warnings(tab) and tab.screen().contains("Maya")
@@ -109,8 +101,7 @@ table Guide | saved: Int | link: Str                                  | whose: S
 }
 
 fn open_guide(guide: Guide) -> (TestClient, BrowserTab) {
-  ann = joined("ann")
-  for child in [maya, theo].first_items(guide.saved) { _ = ann.send(Server.children.add(child)) }
+  ann = parent_of([maya_minding_everything, theo].first_items(guide.saved))
   tab = ann.open_tab("/")
   tab.click(guide.link)
   (ann, tab)

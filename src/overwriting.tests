@@ -4,7 +4,8 @@ import test_tabs { BrowserTab, css, wait }
 import server/scenarios
 import ../share/child { Child }
 import ../share/show { Details }
-import ./children { maya }
+import ./children
+import ./fixtures/families { maya }
 import ./fixtures/theater { Theater, storm }
 import ./main { play }
 import ./people { invited }

@@ -8,9 +8,9 @@ import ../share/show { LaterAct }
 import ../share/show_time { clock }
 import ../share/sketches { Tens }
 import ./account { joined }
-import ./acts { fine_with_everything }
-import ./children { maya, theo }
+import ./children
 import ./cues
+import ./fixtures/families { fine_with_everything, maya, parent_of, theo }
 import ./fixtures/other_shows { two_acts }
 import ./fixtures/theater { Theater, effect, moment }
 import ./guides { open_guide }
@@ -187,8 +187,7 @@ test "the interval is a step between the acts' warnings, and no warning lists an
 
 test "a child who is fine with everything still has a step for the interval" {
   play(() => {
-    (theater, ann) = (two_acts(), joined("ann"))
-    _ = ann.send(Server.children.add(fine_with_everything))
+    (theater, ann) = (two_acts(), parent_of([fine_with_everything]))
     tab = ann.open_tab("/shows/{theater.show_id}/follow")
     expect tab.is_visible("Before the show") and cues_on(tab).is_empty()
     expect tab.is_visible("There's no moment to watch for in Act 1.")
@@ -317,9 +316,8 @@ test "a family is told and shown every step just when their warnings change, eve
   set_time_limit(3m)
   (event, step) = (each(Event.all), each(0, 2))
   play(() => {
-    (theater, ann) = (Theater(), joined("ann"))
+    (theater, ann) = (Theater(), parent_of([maya]))
     theater.publish()
-    _ = ann.send(Server.children.add(maya))
     tab = ann.open_tab("/shows/{theater.show_id}/follow")
     for _ in 0..step { tab.click("Next warning") }
 
@@ -433,9 +431,8 @@ test "a withdrawn guide comes back at its step, or from the start if its warning
   set_time_limit(3m)
   (meanwhile, event) = (each(Meanwhile.all), each(Event.new_note, :harmless_effect, :new_warning))
   play(() => {
-    (theater, ann) = (Theater(), joined("ann"))
+    (theater, ann) = (Theater(), parent_of([maya]))
     theater.publish()
-    _ = ann.send(Server.children.add(maya))
     tab = ann.open_tab("/shows/{theater.show_id}/follow")
     tab.set_storage_full(meanwhile is :full_storage)
     tab.click("Next warning")

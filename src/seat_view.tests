@@ -2,11 +2,9 @@
 import test_tabs { BoundingBox, BrowserTab, css, wait }
 import server/scenarios
 import ../share/show { LaterAct }
-import ./account { joined }
-import ./children
+import ./fixtures/families { maya_minding_everything, parent_of }
 import ./fixtures/other_shows { fireworks }
 import ./fixtures/theater { Theater, effect }
-import ./long_warnings { maya }
 import ./main { play }
 
 with scenarios
@@ -15,9 +13,7 @@ with test_tabs
 const mark = "This guide is out of date"
 
 fn sit(theater: Theater, width: Int = 390, height: Int = 664) -> BrowserTab {
-  ann = joined("ann")
-  _ = ann.send(Server.children.add(maya))
-  tab = ann.open_tab("/shows/{theater.show_id}")
+  tab = parent_of([maya_minding_everything]).open_tab("/shows/{theater.show_id}")
   tab.resize(width, height)
   tab.click("Follow in your seat")
   tab

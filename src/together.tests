@@ -5,8 +5,8 @@ import server/scenarios { TestClient }
 import ../share/child { Child }
 import ../share/limits { Limits }
 import ./account { joined }
-import ./acts { fine_with_everything }
 import ./children { OwnChild }
+import ./fixtures/families { fine_with_everything, maya_minding_bangs, theo_minding_the_dark }
 import ./fixtures/other_shows { two_acts }
 import ./fixtures/theater { Theater, effect, moment }
 import ./main { play }
@@ -14,25 +14,13 @@ import ./main { play }
 with scenarios
 with test_tabs
 
-const maya = Child {
-  name: "Maya",
-  limits: Limits { ..fine_with_everything.limits, bang: 0 },
-  what_helps: "Ear defenders on",
-}
-
-const theo = Child {
-  name: "Theo",
-  limits: Limits { ..fine_with_everything.limits, bang: 3, darkness: 0, smoke: 0 },
-  what_helps: "Hold hands",
-}
-
 data Outing { theater: Theater, ann: TestClient }
 
 fn Outing.new() -> Outing {
   outing = Outing { theater: two_acts(), ann: joined("ann") }
   outing.theater.add_effect(effect("Sparkle", "20:00", "20:10", :flash, :mild, 5, act: 2))
   outing.theater.publish()
-  for child in [maya, theo] { outing.add(child) }
+  for child in [maya_minding_bangs, theo_minding_the_dark] { outing.add(child) }
   outing
 }
 
@@ -310,10 +298,10 @@ test "the seat starts again just when an effect is for other children, even in a
       :harmless_notice => outing.change("Theo", it => it.limits.notice = 20)
       :easy_child_added => outing.add(fine_with_everything)
       :easy_child_removed => outing.remove("Kit")
-      :twin_added => outing.add(theo)
+      :twin_added => outing.add(theo_minding_the_dark)
       :twin_replaces => {
         outing.remove("Theo")
-        outing.add(theo)
+        outing.add(theo_minding_the_dark)
       }
       :child_removed => outing.remove("Theo")
       :all_removed => for name in ["Maya", "Theo", "Kit"] { outing.remove(name) }
@@ -329,7 +317,8 @@ test "the seat starts again just when an effect is for other children, even in a
 }
 
 test "with one child left the seat follows their guide, from the start if the other had an effect" {
-  (limits, had_effects) = each((maya.limits, true), (fine_with_everything.limits, false))
+  (limits, had_effects) =
+    each((maya_minding_bangs.limits, true), (fine_with_everything.limits, false))
   play(() => {
     outing = Outing()
     outing.change("Theo", it => it.limits = limits)
