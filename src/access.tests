@@ -69,7 +69,7 @@ test "nobody else, not even an admin, can tell what a family has read" with scen
   two_worlds.run(play, worlds => {
     (ann, theater) = (joined("ann"), Theater())
     theater.publish()
-    shown = ann.send(Server.guides.one(theater.show_id, none)).fingerprint
+    shown = theater.guide_for(ann).fingerprint
     outsiders = [joined("bo"), signed_in("admin"), anonymous()]
     _ = worlds.secretly(
       owner: ann,

@@ -8,8 +8,9 @@ import ./account { joined }
 import ./cues
 import ./fixtures/families { fine_with_everything, parent_of }
 import ./fixtures/other_shows { parade, two_acts }
+import ./fixtures/screens { column, is_marked, says_updated }
 import ./fixtures/theater { Theater, effect, moment }
-import ./guides { Caution, FamilyGuide }
+import ./guides { Caution }
 import ./main { play }
 import ./readings
 import ./shows
@@ -17,14 +18,10 @@ import ./shows
 with scenarios
 with test_tabs
 
-fn read(family: TestClient, theater: Theater) -> FamilyGuide {
-  family.send(Server.guides.one(theater.show_id, none))
-}
-
 // Ann has no child saved, so she's warned of everything with 30 seconds' notice.
 fn ann_who_has_read(theater: Theater) -> TestClient {
   ann = joined("ann")
-  ann.send(Server.readings.open(theater.show_id, read(ann, theater).fingerprint))
+  ann.send(Server.readings.open(theater.show_id, theater.guide_for(ann).fingerprint))
   ann
 }
 
@@ -113,17 +110,17 @@ test "an empty third act marks the guide until it's removed, or published as a n
     theater = two_acts()
     ann = ann_who_has_read(theater)
     add_act(theater)
-    expect read(ann, theater).caution?.reasons == some([:acts_changed])
-    expect read(ann, theater).details == parade
+    expect theater.guide_for(ann).caution?.reasons == some([:acts_changed])
+    expect theater.guide_for(ann).details == parade
     expect listed_changes(theater) == ["Acts: Different number of acts: From 2 to 3"]
     remove_act(theater)
-    expect read(ann, theater).caution is none
+    expect theater.guide_for(ann).caution is none
 
     add_act(theater)
     theater.publish()
-    expect read(ann, theater).caution is none and read(ann, theater).reading is :updated
+    expect theater.guide_for(ann).caution is none and theater.guide_for(ann).reading is :updated
     remove_act(theater)
-    expect read(ann, theater).caution is not none
+    expect theater.guide_for(ann).caution is not none
   })
 }
 
@@ -139,7 +136,7 @@ test "a new title, synopsis or length neither marks the guide nor makes a new ed
       later_acts,
     })
 
-    expect read(ann, theater).caution is none
+    expect theater.guide_for(ann).caution is none
     expect theater.review().changes.map(it => "{it.what}: {it.was else ""} > {it.now else ""}") == [
       "Title: “The Parade” > “Fair”",
       "What it's about: “” > “Fun”",
@@ -149,7 +146,7 @@ test "a new title, synopsis or length neither marks the guide nor makes a new ed
     ]
 
     theater.publish()
-    expect read(ann, theater).reading is :same
+    expect theater.guide_for(ann).reading is :same
     expect ann.open_tab("/").is_visible("76 minutes in 2 acts, plus an interval")
   })
 }
@@ -220,10 +217,6 @@ test "if an act is removed just as a cue is added to it, only one of them goes t
 
     expect [(2, 4), (3, 5)].has((theater.show().details.act_count(), theater.show().effects.size))
   })
-}
-
-fn column(tab: BrowserTab, number: Int) -> List<Text> {
-  tab.texts(css("tbody td:nth-child({number})"))
 }
 
 test "the cue sheet goes act by act, and a cue's act is chosen when it's added, and can be changed" {
@@ -326,11 +319,11 @@ test "the guide and its preview go act by act, and are the same however long the
 
     theater.change_details(it => it.later_acts[0].interval = 60)
     wait(2s)
-    expect not guide.is_visible("This guide is out of date")
+    expect not is_marked(guide)
     theater.publish()
     wait(2s)
     for tab in [guide, preview] { expect_the_whole_guide(tab, 60) }
-    expect not guide.is_visible("Updated since you read it")
+    expect not says_updated(guide)
   })
 }
 
@@ -386,19 +379,19 @@ test "moving an effect to another act marks the guide, until it's moved back or 
     theater = two_acts()
     ann = ann_who_has_read(theater)
     theater.change_effect("Bang", it => it.act = 1)
-    expect read(ann, theater).caution
+    expect theater.guide_for(ann).caution
       == Caution { reasons: [:effect_other_act], surprises_above_limits: 1 }
     expect listed_changes(theater) == ["Bang: Effect moved to another act: From Act 2 to Act 1"]
 
     theater.change_effect("Bang", it => it.act = 2)
-    expect read(ann, theater).caution is none
+    expect theater.guide_for(ann).caution is none
     theater.publish()
-    expect read(ann, theater).reading is :same
+    expect theater.guide_for(ann).reading is :same
 
     theater.change_effect("Bang", it => it.act = 1)
     theater.publish()
     tab = ann.open_tab("/shows/{theater.show_id}")
-    expect tab.is_visible("Updated since you read it") and read(ann, theater).caution is none
+    expect says_updated(tab) and theater.guide_for(ann).caution is none
     expect tab.texts(css(".landmark h3"))[0] == "Lamp"
     expect tab.texts(css("#warning-1 strong")) == ["Blackout", "Bang"]
     expect tab.texts(css("#warning-1 .when"))[1] == "Comes 5 min 30 sec to 5 min 50 sec later"
@@ -418,10 +411,10 @@ test "so does moving a moment, and the list says if a blackout hides it there" {
 
     theater.change_moment("Cat", it => it = moment("Cat", "5:20", "5:30", act: 2))
     theater.change_moment("Lamp", it => it.act = 2)
-    expect read(ann, theater).caution
+    expect theater.guide_for(ann).caution
       == Caution { reasons: [:landmark_other_act], surprises_above_limits: 0 }
     theater.publish()
-    expect read(ann, theater).reading is :updated
+    expect theater.guide_for(ann).reading is :updated
   })
 }
 
@@ -431,7 +424,7 @@ test "the coordinator is given an effect's old and new lengths, and a family nei
     theater.change_effect("Bang", it => it.length = 10)
     expect listed_changes(theater) == ["Bang: Longer effect: From 2 sec to 10 sec"]
     ann = joined("ann")
-    expect read(ann, theater).caution
+    expect theater.guide_for(ann).caution
       == Caution { reasons: [:effect_longer], surprises_above_limits: 1 }
     expect not ann.open_tab("/shows/{theater.show_id}").has_text(css("main"), "Lasts 10 sec")
   })

@@ -1,4 +1,5 @@
 // Nobody can watch for a moment that comes in a total blackout. These scenes use `dark_theater`.
+// Sam has no child saved, so he's warned of everything with 30 seconds' notice.
 import calls { Seen }
 import test_tabs { css, wait }
 import server/scenarios
@@ -10,18 +11,12 @@ import ./account { joined }
 import ./children
 import ./cues
 import ./fixtures/other_shows { dark_theater }
-import ./fixtures/theater { Theater, at, moment }
-import ./guides { FamilyGuide }
+import ./fixtures/theater { at, moment }
 import ./main { play }
 
 with scenarios
 
 const cat = "Cat creeps in"
-
-// Sam has no child saved, so he's warned of everything with 30 seconds' notice.
-fn full_guide(theater: Theater) -> FamilyGuide {
-  theater.sam.send(Server.guides.one(theater.show_id, none))
-}
 
 // Each effect that's warned of, with its moment and its shortest and longest waits.
 fn waits(shown: Plan) -> List<Text> {
@@ -39,14 +34,13 @@ test "no warning uses a hidden moment, even for a child who is fine with the dar
   play(() => {
     (theater, ann) = (dark_theater(), joined("ann"))
     theater.publish()
-    expect waits(full_guide(theater).acts[0].plan) == both_on_lamp
-    expect full_guide(theater).acts[0].plan.warnings.size == 1
-      and full_guide(theater).caution is none
+    expect waits(theater.guide_for(theater.sam).acts[0].plan) == both_on_lamp
+    expect theater.guide_for(theater.sam).acts[0].plan.warnings.size == 1
+      and theater.guide_for(theater.sam).caution is none
 
     limits = Limits { ..Limits.strictest(30), darkness: 4 }
     _ = ann.send(Server.children.add(Child { name: "Kit", limits, what_helps: "" }))
-    expect waits(ann.send(Server.guides.one(theater.show_id, none)).acts[0].plan)
-      == ["Lamp: Bang 5:30 to 5:50"]
+    expect waits(theater.guide_for(ann).acts[0].plan) == ["Lamp: Bang 5:30 to 5:50"]
   })
 }
 
@@ -57,8 +51,9 @@ test "an effect is announced if only a hidden moment comes early enough" {
       Server.cues.remove_landmark(theater.show_id, Seen.of(theater.landmark("Lamp")))
     )
     theater.publish()
-    expect full_guide(theater).acts[0].plan.announced.map(it => it.what) == ["Blackout", "Bang"]
-    expect full_guide(theater).acts[0].plan.warnings.is_empty()
+    expect theater.guide_for(theater.sam).acts[0].plan.announced.map(it => it.what)
+      == ["Blackout", "Bang"]
+    expect theater.guide_for(theater.sam).acts[0].plan.warnings.is_empty()
   })
 }
 
@@ -75,7 +70,7 @@ test "a moment is only passed over if the blackout covers it at every recorded t
     theater = dark_theater()
     theater.change_moment(cat, it => it = moment(cat, times.earliest, times.latest))
     theater.publish()
-    expect waits(full_guide(theater).acts[0].plan)[1] == times.bang_warning
+    expect waits(theater.guide_for(theater.sam).acts[0].plan)[1] == times.bang_warning
   })
 }
 
@@ -84,7 +79,8 @@ test "darkness that's only rated strong hides nothing" {
     theater = dark_theater()
     theater.change_effect("Blackout", it => it.intensity = :strong)
     theater.publish()
-    expect waits(full_guide(theater).acts[0].plan)[1] == "Cat creeps in: Bang 2:10 to 2:30"
+    expect waits(theater.guide_for(theater.sam).acts[0].plan)[1]
+      == "Cat creeps in: Bang 2:10 to 2:30"
   })
 }
 
@@ -93,13 +89,15 @@ test "narrowing a blackout until it hides a published moment marks the guide" wi
     theater = dark_theater()
     theater.change_effect("Blackout", it => it.latest = at("5:40"))
     theater.publish()
-    expect waits(full_guide(theater).acts[0].plan)[1] == "Cat creeps in: Bang 2:10 to 2:30"
+    expect waits(theater.guide_for(theater.sam).acts[0].plan)[1]
+      == "Cat creeps in: Bang 2:10 to 2:30"
 
     theater.change_effect("Blackout", it => it.latest = at("5:21"))
-    expect full_guide(theater).caution is none
+    expect theater.guide_for(theater.sam).caution is none
     theater.change_effect("Blackout", it => it.latest = at("5:20"))
-    expect full_guide(theater).caution is not none and theater.review().status is :out_of_date
-    expect full_guide(theater).caution?.reasons == some([:landmark_hidden])
+    expect theater.guide_for(theater.sam).caution is not none
+      and theater.review().status is :out_of_date
+    expect theater.guide_for(theater.sam).caution?.reasons == some([:landmark_hidden])
     tab = theater.cleo.open_tab("/backstage/{theater.show_id}/guide")
     expect tab.texts(css(".changes .what")) == [cat, "Blackout"]
     expect tab.texts(css(".changes .badge")) == ["Moment hidden by a blackout", "Times narrowed"]
@@ -107,8 +105,8 @@ test "narrowing a blackout until it hides a published moment marks the guide" wi
       == ["From in sight to hidden by “Blackout”", "From 5:00–5:40 to 5:00–5:20"]
 
     theater.publish()
-    expect full_guide(theater).caution is none
-    expect waits(full_guide(theater).acts[0].plan)[1].starts_with("Lamp: Bang")
+    expect theater.guide_for(theater.sam).caution is none
+    expect waits(theater.guide_for(theater.sam).acts[0].plan)[1].starts_with("Lamp: Bang")
   })
 }
 

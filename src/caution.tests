@@ -1,15 +1,13 @@
 // A guide that's out of date has to say so wherever a family reads it.
-import test_tabs { BrowserTab, css, role, wait }
+import test_tabs { css, role, wait }
 import server/scenarios { becomes_true, kill, start }
+import ./fixtures/screens { is_marked, open_guide, says_updated }
 import ./fixtures/theater { Theater, effect }
-import ./guides { open_guide }
 import ./account { joined }
 import ./main { play }
 
 with scenarios
 with test_tabs
-
-fn is_marked(tab: BrowserTab) -> Bool { tab.is_visible("This guide is out of date") }
 
 fn add_cannon(theater: Theater) { theater.add_effect(effect("A cannon", "20:00", "21:00")) }
 
@@ -99,8 +97,8 @@ test "a printout has every warning and calm stretch, and says if it's out of dat
     // This printout is the new edition, so it doesn't ask to be printed again.
     theater.publish()
     expect becomes_true(2s, () => not is_marked(tab))
-    expect not tab.is_visible("Updated since you read it")
+    expect not says_updated(tab)
     tab.set_printing(false)
-    expect tab.is_visible("Updated since you read it")
+    expect says_updated(tab)
   })
 }

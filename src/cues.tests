@@ -1,9 +1,10 @@
 import tasks
-import test_tabs { BrowserTab, css, wait }
+import test_tabs { css, wait }
 import server/scenarios
 import ../share/show { Details }
 import ../share/sketches { landmark, show_of }
 import ./account { joined }
+import ./fixtures/screens { column }
 import ./fixtures/theater { Theater, at, effect, moment, storm }
 import ./main { play }
 import ./people { invited }
@@ -213,10 +214,6 @@ test "neither a coordinator nor a family can change a cue" {
 
 // ## Through the page
 
-fn column(tab: BrowserTab, number: Int) -> List<Text> {
-  tab.texts(css("tbody td:nth-child({number})")).filter(text => not text.is_empty())
-}
-
 test "a coordinator reads every cue in running order, and has no buttons" with test_tabs {
   play(() => {
     theater = Theater()
@@ -235,8 +232,8 @@ test "a coordinator reads every cue in running order, and has no buttons" with t
       "15:30–16:30",
     ]
     expect column(tab, 3)[..3] == ["Darkness", "Visible moment", "Sudden bang"]
-    expect column(tab, 4) == ["Strong", "Moderate", "Intense", "Strong"]
-    expect column(tab, 5) == ["15 sec", "2 sec", "10 sec", "20 sec"]
+    expect column(tab, 4) == ["Strong", "", "Moderate", "", "", "Intense", "Strong"]
+    expect column(tab, 5) == ["15 sec", "", "2 sec", "", "", "10 sec", "20 sec"]
     for button in ["Add an effect", "Edit Thunder", "Remove Thunder", "More"] {
       expect not tab.is_visible(button)
     }
@@ -291,7 +288,7 @@ test "a stage manager adds, edits and removes cues, and renames the show" with t
       tab.click("Remove")
     }
 
-    expect column(tab, 4) == ["Strong", "Mild", "Strong"] and column(tab, 1).size == 6
+    expect column(tab, 4) == ["Strong", "", "Mild", "", "Strong", ""] and column(tab, 1).size == 6
     tab.click("More")
     tab.click("Edit details")
     tab.type("Title", "The Tempest")

@@ -1,32 +1,29 @@
 import calls { Seen }
 import tasks
 import test_tabs { BrowserTab, css }
-import server/scenarios { TestClient, anonymous, becomes_true, kill, start }
+import server/scenarios { anonymous, becomes_true, kill, start }
 import ../share/show_time { clock }
 import ./account { joined }
 import ./children
 import ./cues
 import ./fixtures/families { maya, parent_of, theo }
+import ./fixtures/screens { is_marked, open_guide, says_warnings_changed }
 import ./fixtures/theater { Theater, at, effect, moment }
 import ./main { play }
 import ./publishing
 
 with scenarios
 
-fn read(family: TestClient, theater: Theater) -> FamilyGuide {
-  family.send(Server.guides.one(theater.show_id, none))
-}
-
 test "a guide can only be read while it's published, and by someone who is signed in" {
   play(() => {
     (theater, bo) = (Theater(), joined("bo"))
     expect bo.send(Server.guides.list()).is_empty()
-    expect read(bo, theater) fails e and e.kind is :not_found
+    expect theater.guide_for(bo) fails e and e.kind is :not_found
     theater.publish()
-    expect read(bo, theater).details.title == "The Storm"
-    expect read(anonymous(), theater) fails e and e.kind is :signed_out
+    expect theater.guide_for(bo).details.title == "The Storm"
+    expect theater.guide_for(anonymous()) fails e and e.kind is :signed_out
     theater.withdraw()
-    expect read(bo, theater) fails e and e.kind is :not_found
+    expect theater.guide_for(bo) fails e and e.kind is :not_found
   })
 }
 
@@ -48,7 +45,7 @@ test "a family with no child is warned of everything, with 30 seconds' notice" {
     theater.publish()
 
     // The lamp is lit by 5:00.
-    shown = read(joined("bo"), theater).acts[0].plan
+    shown = theater.guide_for(joined("bo")).acts[0].plan
     expect shown.announced.map(it => it.what) == ["The house lights go out", "A tap"]
     expect shown.warnings[0].effects.map(it => it.what) == ["A haze", "A door slams"]
   })
@@ -63,7 +60,7 @@ test "of two shows, only the one that has changed is marked" {
     older.add_effect(effect("A cannon", "20:00", "21:00"))
     expect ann.send(Server.guides.list()).map(it => (it.id, it.is_out_of_date))
       == [(newer.show_id, false), (older.show_id, true)]
-    expect read(ann, newer).caution is none and read(ann, older).caution is not none
+    expect newer.guide_for(ann).caution is none and older.guide_for(ann).caution is not none
   })
 }
 
@@ -71,23 +68,23 @@ test "a new or stronger effect marks the guide, through a restart, until it's pu
   play(() => {
     (theater, ann) = (Theater(), parent_of([maya, theo]))
     theater.publish()
-    published = read(ann, theater)
+    published = theater.guide_for(ann)
     expect published.caution is none
 
     theater.add_effect(effect("A tap", "20:00", "20:00", :bang, :mild))
-    expect read(ann, theater).caution
+    expect theater.guide_for(ann).caution
       == Caution { reasons: [:effect_added], surprises_above_limits: 0 }
     theater.change_effect("A door slams", it => it.intensity = :strong)
     kill()
     start([])
-    expect read(ann, theater).caution
+    expect theater.guide_for(ann).caution
       == Caution { reasons: [:effect_added, :effect_stronger], surprises_above_limits: 1 }
-    expect read(ann, theater).acts[0].plan == published.acts[0].plan
+    expect theater.guide_for(ann).acts[0].plan == published.acts[0].plan
     expect ann.send(Server.guides.list())[0].is_out_of_date
 
     theater.publish()
-    expect read(ann, theater).caution is none
-    expect read(ann, theater).acts[0].plan.warnings[0].effects[0].what == "A door slams"
+    expect theater.guide_for(ann).caution is none
+    expect theater.guide_for(ann).acts[0].plan.warnings[0].effects[0].what == "A door slams"
   })
 }
 
@@ -97,7 +94,7 @@ test "a family is told of each sort of risky change, and of no harmless one" {
     theater.publish()
     cat = Seen.of(theater.landmark("The cat hides"))
     theater.sam.send(Server.cues.remove_landmark(theater.show_id, cat))
-    expect read(ann, theater).caution
+    expect theater.guide_for(ann).caution
       == Caution { reasons: [:landmark_removed], surprises_above_limits: 0 }
 
     theater.add_moment(moment("A bow", "29:00", "29:30"))
@@ -107,7 +104,7 @@ test "a family is told of each sort of risky change, and of no harmless one" {
       it => it = effect("A gate", "6:00", "7:01", :noise, :strong, 3),
     )
     theater.change_moment("The keeper lights a lamp", it => it = moment("A lamp", "4:00", "5:01"))
-    expect read(ann, theater).caution?.reasons == some([
+    expect theater.guide_for(ann).caution?.reasons == some([
       :effect_added, :effect_stronger, :effect_longer, :effect_other_kind, :effect_moved,
       :effect_reworded, :landmark_removed, :landmark_moved, :landmark_reworded,
     ])
@@ -126,7 +123,7 @@ test "if an effect is added while the guide is being published, it's never misse
       })
     })
 
-    expect read(ann, theater).caution?.surprises_above_limits == 1
+    expect theater.guide_for(ann).caution?.surprises_above_limits == 1
   })
 }
 
@@ -141,17 +138,12 @@ test "a very long cue sheet is published, and each of its effects is warned of" 
     }
 
     theater.publish()
-    long = read(joined("bo"), theater).acts[0].plan
+    long = theater.guide_for(joined("bo")).acts[0].plan
     expect long.announced.size + long.warnings.sum(it => it.effects.size) == 204
   })
 }
 
 // ## Through the page
-
-pub fn open_guide(theater: Theater) -> BrowserTab {
-  theater.publish("The foyer is quiet.")
-  parent_of([maya, theo]).open_tab("/shows/{theater.show_id}")
-}
 
 test "each child gets their own warnings, worked out from the tightest timing" with test_tabs {
   play(() => {
@@ -194,9 +186,9 @@ test "an open guide is marked as soon as an effect is strengthened" with test_ta
   play(() => {
     theater = Theater()
     tab = open_guide(theater)
-    expect not tab.is_visible("This guide is out of date")
+    expect not is_marked(tab)
     theater.change_effect("A door slams", it => it.intensity = :strong)
-    expect becomes_true(2s, () => tab.is_visible("This guide is out of date"))
+    expect becomes_true(2s, () => is_marked(tab))
     expect tab.is_visible("1 new or changed effect is above Maya's limits.")
     expect tab.texts(css(".out-of-date li")) == ["Stronger effect"]
 
@@ -303,7 +295,7 @@ test "moments that may come in either order are watched for together" with test_
     tab.click("Follow in your seat")
     expect tab.texts(css(".up-next li")) == ["The keeper puts on a coat", "The cat hides"]
     theater.add_effect(effect("A cannon", "20:00", "21:00"))
-    expect becomes_true(2s, () => tab.is_visible("This guide is out of date"))
+    expect becomes_true(2s, () => is_marked(tab))
   })
 }
 
@@ -380,7 +372,7 @@ test "a family in their seat starts again if a new guide has fewer warnings" wit
     tab.click("Next warning")
     theater.change_moment("The cat hides", it => it.latest = at("15:10"))
     theater.publish()
-    expect becomes_true(2s, () => tab.is_visible("Your warnings have changed"))
+    expect becomes_true(2s, () => says_warnings_changed(tab))
     tab.click("Next warning")
     expect tab.is_visible("Warning 1 of 1")
     expect tab.texts(css(".effects strong")) == ["Thunder", "Lightning"]

@@ -6,6 +6,7 @@ import server/scenarios { TestClient }
 import ./cues
 import ./fixtures/families { maya_minding_everything, parent_of, theo }
 import ./fixtures/other_shows { fireworks }
+import ./fixtures/screens { is_marked }
 import ./fixtures/theater { Theater, effect }
 import ./main { play }
 
@@ -19,8 +20,6 @@ fn open_from_list(family: TestClient) -> BrowserTab {
 }
 
 fn add_bang(theater: Theater) { theater.add_effect(effect("A cannon", "8:30", "8:30")) }
-
-fn is_marked(tab: BrowserTab) -> Bool { tab.is_visible("This guide is out of date") }
 
 fn has_warnings(tab: BrowserTab) -> Bool {
   screen = tab.screen()
@@ -100,7 +99,7 @@ table Guide | saved: Int | link: Str                                  | whose: S
   together  | 2          | "All together: 15 effects to be ready for" | "All together"
 }
 
-fn open_guide(guide: Guide) -> (TestClient, BrowserTab) {
+fn choose_from_list(guide: Guide) -> (TestClient, BrowserTab) {
   ann = parent_of([maya_minding_everything, theo].first_items(guide.saved))
   tab = ann.open_tab("/")
   tab.click(guide.link)
@@ -121,7 +120,7 @@ test "with no signal, each move between a guide's page and the seat shows that g
   (guide, loss, has_mark) = (each(Guide.all), each(Loss.all), each(false, true))
   play(() => {
     theater = fireworks()
-    (_, tab) = open_guide(guide)
+    (_, tab) = choose_from_list(guide)
 
     // A phone that's reloaded in the seat has never drawn the guide's page.
     if has_mark {
@@ -169,7 +168,7 @@ test "no screen that a phone still has goes against what it has heard, until it 
   (news, place) = (each(News.all), each(Where.all))
   play(() => {
     theater = fireworks()
-    (ann, tab) = open_guide(:first)
+    (ann, tab) = choose_from_list(:first)
 
     // These leave copies of Maya's guide in the tab's history.
     for _ in 0..2 { cross_over(tab) }

@@ -3,25 +3,20 @@ import calls { Edit, Seen }
 import codec
 import tasks
 import test_server
-import test_tabs { BrowserTab, css, open_tab, role, wait }
-import server/scenarios { TestClient, kill, start }
+import test_tabs { css, open_tab, role, wait }
+import server/scenarios { kill, start }
 import ../share/show { Details, Show }
 import ../share/sketches { landmark, show_of }
 import ./account { joined, sign_in_by_form }
+import ./fixtures/screens { is_marked, open_page, says_updated }
 import ./fixtures/theater { Theater, at, effect }
-import ./guides { FamilyGuide }
+import ./guides
 import ./main { play }
 import ./publishing
 import ./shows
 
 with scenarios
 with test_tabs
-
-fn is_told(tab: BrowserTab) -> Bool { tab.is_visible("Updated since you read it") }
-
-fn open_page(family: TestClient, theater: Theater) -> BrowserTab {
-  family.open_tab("/shows/{theater.show_id}")
-}
 
 fn add_gunshot(theater: Theater) { theater.add_effect(effect("A gunshot", "20:00", "21:00")) }
 
@@ -32,22 +27,22 @@ test "a family that has read a guide is told of a new edition, until they say th
     (page, anns_list, bos_list) = (open_page(ann, theater), ann.open_tab("/"), bo.open_tab("/"))
     theater.publish()
     wait(2s)
-    expect not is_told(page) and not is_told(anns_list) and not is_told(bos_list)
+    expect not says_updated(page) and not says_updated(anns_list) and not says_updated(bos_list)
 
     add_gunshot(theater)
     theater.publish()
     wait(2s)
-    expect is_told(page) and is_told(anns_list) and not is_told(bos_list)
+    expect says_updated(page) and says_updated(anns_list) and not says_updated(bos_list)
     expect page.has_text(css(".updated"), "print it again")
     page.reload()
     phone = open_tab("/shows/{theater.show_id}", browser: "another phone")
     sign_in_by_form(phone, "ann", "a-password")
-    expect is_told(page) and is_told(phone)
-    expect not is_told(open_page(bo, theater))
+    expect says_updated(page) and says_updated(phone)
+    expect not says_updated(open_page(bo, theater))
 
     phone.click("I've read it")
     wait(2s)
-    expect not is_told(phone) and not is_told(page) and not is_told(anns_list)
+    expect not says_updated(phone) and not says_updated(page) and not says_updated(anns_list)
   })
 }
 
@@ -59,17 +54,17 @@ test "a press that arrives after a third edition doesn't count for that one" {
     add_gunshot(theater)
     theater.publish()
     wait(2s)
-    expect is_told(page)
+    expect says_updated(page)
     page.set_network(:late_request(1s))
     page.click("I've read it")
     theater.publish("The quiet room is closed.")
     wait(5s)
-    expect is_told(page) and page.is_visible("From the theater: The quiet room is closed.")
+    expect says_updated(page) and page.is_visible("From the theater: The quiet room is closed.")
 
     // It did count for the second.
     theater.publish()
     wait(2s)
-    expect not is_told(page)
+    expect not says_updated(page)
   })
 }
 
@@ -82,9 +77,9 @@ test "the notice stands beside an out-of-date mark, and a press leaves that mark
     add_gunshot(theater)
     wait(2s)
     expect list.texts(css(".tile .badge")) == ["Guide is out of date", "Updated since you read it"]
-    expect is_told(page) and page.is_visible("This guide is out of date")
+    expect says_updated(page) and is_marked(page)
     page.click("I've read it")
-    expect not is_told(page) and page.is_visible("This guide is out of date")
+    expect not says_updated(page) and is_marked(page)
   })
 }
 
@@ -106,12 +101,8 @@ test "the edition that was first opened counts, even if saying so gets through m
     tab.click("Close")
     tab.set_network(:ok)
     wait(1m)
-    expect is_told(tab)
+    expect says_updated(tab)
   })
-}
-
-fn read(family: TestClient, theater: Theater) -> FamilyGuide {
-  family.send(Server.guides.one(theater.show_id, none))
 }
 
 test "an opening that arrives after a withdrawal still counts, and only for its own show" {
@@ -120,7 +111,7 @@ test "an opening that arrives after a withdrawal still counts, and only for its 
     other = Theater.run_by(copy theater.sam, copy theater.cleo)
     theater.publish("The foyer is quiet.")
     other.publish()
-    shown = read(ann, theater).fingerprint
+    shown = theater.guide_for(ann).fingerprint
     theater.withdraw()
     ann.send(Server.readings.open(theater.show_id, shown))
     ann.send(Server.readings.open("no-such-show", shown))
@@ -133,9 +124,9 @@ test "a press, a late opening and a new edition at the same time leave the famil
   play(() => {
     (theater, ann) = (Theater(), joined("ann"))
     theater.publish("First")
-    first = read(ann, theater).fingerprint
+    first = theater.guide_for(ann).fingerprint
     theater.publish("Second")
-    second = read(ann, theater).fingerprint
+    second = theater.guide_for(ann).fingerprint
     third = Server.publishing.publish(Seen.of(theater.review().proposal), "Third")
     simulate(only: [], () => {
       _ = tasks.map_index(3, i => match i {
@@ -145,9 +136,9 @@ test "a press, a late opening and a new edition at the same time leave the famil
       })
     })
 
-    expect read(ann, theater).note == "Third" and read(ann, theater).reading is :updated
+    expect theater.guide_for(ann).note == "Third" and theater.guide_for(ann).reading is :updated
     theater.publish("Second")
-    expect read(ann, theater).reading is :same
+    expect theater.guide_for(ann).reading is :same
   })
 }
 
@@ -246,8 +237,8 @@ test "whatever happens, each family is told just while the guide isn't as they l
         }
         :open_page(family) | :press(family) => if published is some(shown) {
           page = open_page(families[Int(family)], theater)
-          expect is_told(page) == (last_read.get_or_insert(family, shown) != shown)
-          if step is :press(_) and is_told(page) {
+          expect says_updated(page) == (last_read.get_or_insert(family, shown) != shown)
+          if step is :press(_) and says_updated(page) {
             page.click("I've read it")
             last_read[family] = shown
           }
@@ -259,7 +250,7 @@ test "whatever happens, each family is told just while the guide isn't as they l
       wait(if step is :restart { 1m } else { 2s })
       for family in Family.all {
         has_changed = published is some(now) and last_read.get(family) is some(was) and was != now
-        expect is_told(lists[Int(family)]) == has_changed
+        expect says_updated(lists[Int(family)]) == has_changed
       }
     }
   })

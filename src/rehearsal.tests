@@ -6,7 +6,6 @@ import ../share/show { LaterAct, Timing }
 import ./cues
 import ./fixtures/other_shows { two_acts }
 import ./fixtures/theater { Theater }
-import ./guides
 import ./main { play }
 import ./people { invited }
 
@@ -57,8 +56,7 @@ test "every mark of a run is saved, even if only a later one is outside its time
     expect theater.landmark("The keeper lights a lamp").timing
       == Timing { earliest: 240, latest: 325 }
     expect theater.effect("A door slams").timing == Timing { earliest: 345, latest: 420 }
-    expect theater.sam.send(Server.guides.one(theater.show_id, none)).caution?.reasons
-      == some([:effect_moved, :landmark_moved])
+    expect theater.guide_for(theater.sam).caution?.reasons == some([:effect_moved, :landmark_moved])
   })
 }
 

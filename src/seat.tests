@@ -12,8 +12,8 @@ import ./children
 import ./cues
 import ./fixtures/families { fine_with_everything, maya, parent_of, theo }
 import ./fixtures/other_shows { two_acts }
+import ./fixtures/screens { next_button, open_guide, says_warnings_changed, sit }
 import ./fixtures/theater { Theater, effect, moment }
-import ./guides { open_guide }
 import ./main { play }
 
 with scenarios
@@ -70,7 +70,7 @@ test "each step has every effect so far that may not be over when its moment is 
     theater = Theater()
     add_pairs(theater, pairs)
     theater.publish()
-    plan = theater.sam.send(Server.guides.one(theater.show_id, none)).acts[0].plan
+    plan = theater.guide_for(theater.sam).acts[0].plan
     tab = theater.sam.open_tab("/shows/{theater.show_id}/follow")
     var told = copy plan.announced
     for warning in plan.warnings {
@@ -213,8 +213,8 @@ test "each interval has its own acts' effects, even around an act with no warnin
     var steps = List<Text>()
     loop {
       steps.push(tab.texts(css(".step > p:first-child, .step strong, .up-next li")).join(" / "))
-      if tab.is_disabled(css("footer > button:last-child")) { break }
-      tab.click(css("footer > button:last-child"))
+      if tab.is_disabled(css(next_button)) { break }
+      tab.click(css(next_button))
     }
 
     expect steps == [
@@ -243,17 +243,15 @@ test "new lengths leave a family at their step, and a new act sends them back to
     theater.change_details(it => it.later_acts += [LaterAct { interval: 5, minutes: 10 }])
     theater.publish()
     wait(2s)
-    expect tab.is_visible("Before the show") and tab.is_visible("Your warnings have changed")
+    expect tab.is_visible("Before the show") and says_warnings_changed(tab)
 
     // The step that's on the screen goes, with its act.
-    while tab.is_enabled(css("footer > button:last-child")) {
-      tab.click(css("footer > button:last-child"))
-    }
+    while tab.is_enabled(css(next_button)) { tab.click(css(next_button)) }
 
     theater.change_details(it => _ = it.later_acts.pop())
     theater.publish()
     wait(2s)
-    expect tab.is_visible("Before the show") and tab.is_visible("Your warnings have changed")
+    expect tab.is_visible("Before the show") and says_warnings_changed(tab)
   })
 }
 
@@ -326,19 +324,19 @@ test "a family is told and shown every step just when their warnings change, eve
     happen(event, theater, ann)
     tab.reload()
     tab.show()
-    expect tab.is_visible("Your warnings have changed") == event.changes_warnings
+    expect says_warnings_changed(tab) == event.changes_warnings
     if not event.changes_warnings {
       expect tab.is_visible(if step == 0 { "Before the show" } else { "Warning 2 of 2" })
       return
     }
 
-    plan = ann.send(Server.guides.one(theater.show_id, none)).acts[0].plan
+    plan = theater.guide_for(ann).acts[0].plan
     expect tab.texts(css(".announcements strong")) == plan.announced.map(it => it.what)
     for warning in plan.warnings {
       tab.click("Next warning")
       tab.reload()
       expect tab.texts(css(".landmark h3")) == [warning.landmark.what]
-      expect not tab.is_visible("Your warnings have changed")
+      expect not says_warnings_changed(tab)
     }
   })
 }
@@ -358,7 +356,7 @@ test "a new tab starts before the show, since it can't tell what its step was co
     theater = Theater()
     theater.publish()
     tab = joined("ann").open_tab("/shows/{theater.show_id}/follow?step=2")
-    expect tab.is_visible("Before the show") and not tab.is_visible("Your warnings have changed")
+    expect tab.is_visible("Before the show") and not says_warnings_changed(tab)
   })
 }
 
@@ -371,19 +369,11 @@ fn is_dark(tab: BrowserTab) -> Bool {
   tab.count(css("main, dialog")) == tab.count(css("main.dark, .dark main, .dark dialog"))
 }
 
-fn sit_at_last_warning(theater: Theater) -> BrowserTab {
-  tab = open_guide(theater)
-  tab.click("Follow in your seat")
-  tab.click("Next warning")
-  tab.click("Next warning")
-  expect tab.is_visible("Warning 2 of 2")
-  tab
-}
-
 test "a phone in the seat stays dark through a withdrawal, and comes back by itself" {
   play(() => {
     theater = Theater()
-    tab = sit_at_last_warning(theater)
+    tab = sit(open_guide(theater), step: 2)
+    expect tab.is_visible("Warning 2 of 2")
     theater.withdraw()
     wait(2s)
     expect is_dark(tab)
@@ -392,14 +382,14 @@ test "a phone in the seat stays dark through a withdrawal, and comes back by its
     theater.publish()
     wait(2s)
     expect tab.is_visible("Warning 2 of 2") and not tab.is_visible(unavailable)
-    expect not tab.is_visible("Your warnings have changed")
+    expect not says_warnings_changed(tab)
 
     theater.withdraw()
     wait(2s)
     theater.add_effect(effect("A cannon", "20:00", "21:00"))
     theater.publish()
     wait(2s)
-    expect tab.is_visible("Before the show") and tab.is_visible("Your warnings have changed")
+    expect tab.is_visible("Before the show") and says_warnings_changed(tab)
   })
 }
 
@@ -452,7 +442,7 @@ test "a withdrawn guide comes back at its step, or from the start if its warning
     happen(event, theater, ann)
     tab.set_network(:ok)
     wait(1m)
-    expect tab.is_visible("Your warnings have changed") == event.changes_warnings
+    expect says_warnings_changed(tab) == event.changes_warnings
     expect tab.is_visible(if event.changes_warnings { "Before the show" } else { "Warning 1 of 2" })
   })
 }

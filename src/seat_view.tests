@@ -4,6 +4,7 @@ import server/scenarios
 import ../share/show { LaterAct }
 import ./fixtures/families { maya_minding_everything, parent_of }
 import ./fixtures/other_shows { fireworks }
+import ./fixtures/screens { next_button, open_page, sit }
 import ./fixtures/theater { Theater, effect }
 import ./main { play }
 
@@ -12,10 +13,14 @@ with test_tabs
 
 const mark = "This guide is out of date"
 
-fn sit(theater: Theater, width: Int = 390, height: Int = 664) -> BrowserTab {
-  tab = parent_of([maya_minding_everything]).open_tab("/shows/{theater.show_id}")
-  tab.resize(width, height)
-  tab.click("Follow in your seat")
+table Phone | width: Int | height: Int {
+  upright   | 390        | 664
+  sideways  | 664        | 390
+}
+
+fn open_on_phone(theater: Theater, phone: Phone = :upright) -> BrowserTab {
+  tab = open_page(parent_of([maya_minding_everything]), theater)
+  tab.resize(phone.width, phone.height)
   tab
 }
 
@@ -45,7 +50,7 @@ test "a family that has scrolled down a warning sees the mark come, and sees it 
   set_time_limit(2m)
   play(() => {
     theater = fireworks()
-    tab = sit(theater)
+    tab = sit(open_on_phone(theater))
     tab.click("Next warning")
     scroll_to_end(tab)
     add_bangs(theater, ["8:30"])
@@ -63,7 +68,7 @@ test "a family that has scrolled down a warning sees that their warnings have ch
   set_time_limit(2m)
   play(() => {
     theater = fireworks()
-    tab = sit(theater)
+    tab = sit(open_on_phone(theater))
     tab.click("Next warning")
     scroll_to_end(tab)
     add_bangs(theater, ["0:30", "0:40", "0:50"])
@@ -78,7 +83,7 @@ test "a family that has scrolled down a warning sees that their warnings have ch
 test "the next warning and the one before both open at their top" {
   set_time_limit(2m)
   play(() => {
-    tab = sit(fireworks())
+    tab = sit(open_on_phone(fireworks()))
     tab.click("Next warning")
     scroll_to_end(tab)
     tab.click("Next warning")
@@ -106,19 +111,12 @@ fn with_long_steps() -> Theater {
   theater
 }
 
-const next_button = ".follow footer > button:last-child"
-
-table Phone | width: Int | height: Int {
-  upright   | 390        | 664
-  sideways  | 664        | 390
-}
-
 test "at every scroll of every step the mark and the buttons are in view, and each line can be read" {
   set_time_limit(3m)
   phone = each(Phone.all)
   play(() => {
     theater = with_long_steps()
-    tab = sit(theater, phone.width, phone.height)
+    tab = sit(open_on_phone(theater, phone))
     add_bangs(theater, ["8:30"])
     wait(2s)
 
@@ -158,7 +156,7 @@ test "however a step comes on the screen, it's shown from its top" {
   set_time_limit(3m)
   play(() => {
     theater = with_long_steps()
-    tab = sit(theater)
+    tab = sit(open_on_phone(theater))
     for _ in 0..2 {
       scroll_to_end(tab)
       tab.click(css(next_button))
@@ -193,7 +191,7 @@ test "each change of the warnings is in view, even at the start, a second time o
   phone = each(Phone.all)
   play(() => {
     theater = with_long_steps()
-    tab = sit(theater, phone.width, phone.height)
+    tab = sit(open_on_phone(theater, phone))
     for time in ["1:00", "1:10"] {
       scroll_to_end(tab)
       add_bangs(theater, [time])

@@ -8,6 +8,7 @@ import ./account { joined }
 import ./children { OwnChild }
 import ./fixtures/families { fine_with_everything, maya_minding_bangs, theo_minding_the_dark }
 import ./fixtures/other_shows { two_acts }
+import ./fixtures/screens { is_marked, next_button, says_warnings_changed, sit }
 import ./fixtures/theater { Theater, effect, moment }
 import ./main { play }
 
@@ -25,6 +26,8 @@ fn Outing.new() -> Outing {
 }
 
 fn Outing.address(self) -> Text { "/shows/{@theater.show_id}?child=all" }
+
+fn Outing.open(self) -> BrowserTab { @ann.open_tab(@address()) }
 
 fn Outing.child(self, name: Str) -> OwnChild {
   @ann.send(Server.children.mine()).first_where(it => it.child.name == name)
@@ -57,7 +60,7 @@ fn told(tab: BrowserTab, within: Str) -> Text {
 
 // ## The guide's page
 
-fn expect_the_whole_guide(tab: BrowserTab) {
+fn expect_the_guide_for_both(tab: BrowserTab) {
   expect tab.texts(css(".section-title"))[0] == "All together"
   expect told(tab, ".announcements") == "Drum / For Maya"
   expect told(tab, "#act-2 .announcements") == "Drum / For Maya"
@@ -89,7 +92,7 @@ test "all together, each effect is counted and told once, with the children that
     ]
 
     tab.click("All together: 4 effects to be ready for")
-    expect_the_whole_guide(tab)
+    expect_the_guide_for_both(tab)
     expect tab.texts(css(".pills [aria-current]")) == ["All together"]
     expect tab.attribute(css(".lane.kind-bang .bar:last-child"), "data-tip")
       == "Bang, for Maya and Theo"
@@ -103,11 +106,11 @@ test "the guide for all of them fits a phone, and its printout has the same name
   set_time_limit(2m)
   play(() => {
     outing = Outing()
-    tab = outing.ann.open_tab(outing.address())
+    tab = outing.open()
     tab.resize(390, 800)
     expect not tab.overflows_horizontally(css("main"))
     tab.set_printing(true)
-    expect_the_whole_guide(tab)
+    expect_the_guide_for_both(tab)
   })
 }
 
@@ -121,20 +124,20 @@ test "the show still opens on the first child's own guide, which names nobody be
     expect tab.texts(css(".pills a")) == ["Maya", "Theo", "All together"]
     expect tab.texts(css(".pills [aria-current]")) == ["Maya"]
     tab.click("All together")
-    expect_the_whole_guide(tab)
+    expect_the_guide_for_both(tab)
   })
 }
 
 test "the out-of-date notice counts each changed effect that's above a child's limits once" {
   play(() => {
     outing = Outing()
-    tab = outing.ann.open_tab(outing.address())
+    tab = outing.open()
     for what in ["Bang", "Fog", "Sparkle"] {
       outing.theater.change_effect(what, it => it.length += 10)
     }
 
     wait(2s)
-    expect tab.is_visible("This guide is out of date")
+    expect is_marked(tab)
     expect tab.is_visible("2 new or changed effects are above the children's limits.")
     tab.click("Maya")
     expect tab.is_visible("1 new or changed effect is above Maya's limits.")
@@ -146,7 +149,7 @@ test "the out-of-date notice counts each changed effect that's above a child's l
 test "with fewer than two children, its address gives the guide that the show opens on" {
   play(() => {
     outing = Outing()
-    (tab, list) = (outing.ann.open_tab(outing.address()), outing.ann.open_tab("/"))
+    (tab, list) = (outing.open(), outing.ann.open_tab("/"))
     outing.remove("Theo")
     expect tab.is_visible("Maya's guide") and told(tab, ".warnings") == "Cat / Bang"
     expect not tab.is_visible("All together") and not tab.has_text(css("main"), "Theo")
@@ -161,7 +164,7 @@ test "with fewer than two children, its address gives the guide that the show op
 test "a child who is added is named last, and a child with no help has no line for it" {
   play(() => {
     outing = Outing()
-    tab = outing.ann.open_tab(outing.address())
+    tab = outing.open()
     outing.add(Child { name: "Abe", limits: Limits.strictest(30), what_helps: " " })
     expect told(tab, "#warning-3") == "Cat / Bang / For Maya, Theo and Abe / Sparkle / For Abe"
     expect tab.count(css(".to-get-ready span")) == 2 and tab.count(css("details")) == 0
@@ -171,7 +174,7 @@ test "a child who is added is named last, and a child with no help has no line f
 test "an effect is only announced for the child who can't be given their notice" {
   play(() => {
     outing = Outing()
-    tab = outing.ann.open_tab(outing.address())
+    tab = outing.open()
 
     // The cat may come only 2 min 10 sec before the bang.
     outing.change("Theo", it => it.limits.notice = 180)
@@ -185,15 +188,6 @@ test "an effect is only announced for the child who can't be given their notice"
 
 // ## In the seat
 
-const next = "footer > button:last-child"
-
-fn Outing.sit(self, step: Int = 0) -> BrowserTab {
-  tab = @ann.open_tab(@address())
-  tab.click("Follow in your seat")
-  for _ in 0..step { tab.click(css(next)) }
-  tab
-}
-
 fn step_of(tab: BrowserTab) -> Text {
   tab.texts(css(".step > p:first-child, .step strong, .step .names, .to-get-ready span"))
     .join(" / ")
@@ -204,14 +198,14 @@ fn steps_of(tab: BrowserTab) -> List<Text> {
   loop {
     expect tab.texts(css(".whose")) == ["All together"]
     steps.push(step_of(tab))
-    if tab.is_disabled(css(next)) { return steps }
-    tab.click(css(next))
+    if tab.is_disabled(css(next_button)) { return steps }
+    tab.click(css(next_button))
   }
 }
 
 test "each step names the children that its effects are for, and gives only their help" {
   play(() => {
-    tab = Outing().sit()
+    tab = sit(Outing().open())
     tab.set_network(:offline)
     both = "To get ready: / Maya: Ear defenders on / Theo: Hold hands"
     expect steps_of(tab) == [
@@ -224,7 +218,7 @@ test "each step names the children that its effects are for, and gives only thei
 
     tab.set_network(:ok)
     tab.click("Close")
-    expect_the_whole_guide(tab)
+    expect_the_guide_for_both(tab)
   })
 }
 
@@ -237,7 +231,7 @@ test "an effect to stay ready for keeps its names, and those children's help" {
     outing.theater.publish()
 
     // The lamp warns Maya of the roar, but is too late for Theo. The owl warns him of the fog.
-    steps = steps_of(outing.sit())
+    steps = steps_of(sit(outing.open()))
     expect steps[2]
       == "Warning 2 of 3 · Act 1 / Fog / For Theo / Roar / For Theo / Roar / For Maya / To get ready: / Maya: Ear defenders on / Theo: Hold hands"
   })
@@ -247,23 +241,21 @@ test "a step that names nobody has no help" {
   play(() => {
     outing = Outing()
     outing.change("Maya", it => it.limits.bang = 3)
-    expect step_of(outing.sit()) == "Before the show"
+    expect step_of(sit(outing.open())) == "Before the show"
   })
 }
-
-fn has_changed(tab: BrowserTab) -> Bool { tab.is_visible("Your warnings have changed") }
 
 test "a new name leaves the seat at its step, and a change in whom an effect is for doesn't" {
   play(() => {
     outing = Outing()
-    tab = outing.sit(step: 2)
+    tab = sit(outing.open(), step: 2)
     outing.change("Theo", it => it.name = "Teddy")
-    expect not has_changed(tab)
+    expect not says_warnings_changed(tab)
     expect step_of(tab)
       == "Warning 2 of 3 · Act 1 / Fog / For Teddy / To get ready: / Teddy: Hold hands"
 
     outing.change("Teddy", it => it.limits.bang = 2)
-    expect has_changed(tab) and tab.is_visible("Before the show")
+    expect says_warnings_changed(tab) and tab.is_visible("Before the show")
     expect told(tab, ".announcements") == "Drum / For Maya and Teddy"
   })
 }
@@ -287,7 +279,7 @@ test "the seat starts again just when an effect is for other children, even in a
   play(() => {
     outing = Outing()
     outing.add(fine_with_everything)
-    tab = outing.sit(step: 2)
+    tab = sit(outing.open(), step: 2)
     tab.hide()
     match event {
       :new_help => outing.change("Theo", it => it.what_helps = "A hug")
@@ -309,7 +301,7 @@ test "the seat starts again just when an effect is for other children, even in a
 
     tab.reload()
     tab.show()
-    expect has_changed(tab) == event.changes_warnings
+    expect says_warnings_changed(tab) == event.changes_warnings
     expect tab.is_visible(
       if event.changes_warnings { "Before the show" } else { "Warning 2 of 3 · Act 1" }
     )
@@ -322,9 +314,10 @@ test "with one child left the seat follows their guide, from the start if the ot
   play(() => {
     outing = Outing()
     outing.change("Theo", it => it.limits = limits)
-    tab = outing.sit(step: 2)
+    tab = sit(outing.open(), step: 2)
     outing.remove("Theo")
     expect tab.is_visible("Maya's guide") and tab.count(css(".names")) == 0
-    expect has_changed(tab) == had_effects and tab.is_visible("Before the show") == had_effects
+    expect says_warnings_changed(tab) == had_effects
+      and tab.is_visible("Before the show") == had_effects
   })
 }

@@ -4,6 +4,7 @@ import test_tabs { BrowserTab, css, wait }
 import server/scenarios
 import ../share/show { Timing }
 import ./account { signed_in }
+import ./fixtures/screens { is_marked, says_updated, says_warnings_changed }
 import ./fixtures/theater { Theater }
 import ./guides
 import ./main { play_from }
@@ -33,8 +34,6 @@ fn speaks_of_acts(tab: BrowserTab) -> Bool {
   ["Act ", " act", "nterval"].any(word => tab.has_text(css("main"), word))
 }
 
-fn is_told(tab: BrowserTab) -> Bool { tab.is_visible("Updated since you read it") }
-
 test "a guide from before acts reads as it did, with no mark and no notice of an update" {
   play_upgraded(theater => {
     ann = signed_in("ann")
@@ -45,25 +44,24 @@ test "a guide from before acts reads as it did, with no mark and no notice of an
       == ["The keeper lights a lamp", "The keeper puts on a coat", "The cat hides"]
     expect tab.texts(css(".warnings strong")) == ["A door slams", "Thunder", "Lightning"]
     expect tab.texts(css(".calm-list strong")) == ["0:45–5:30", "7:02–14:30", "16:50–30:00"]
-    expect not speaks_of_acts(tab) and not is_told(tab)
-    expect not tab.is_visible("This guide is out of date")
-      and theater.review().status is :up_to_date
+    expect not speaks_of_acts(tab) and not says_updated(tab)
+    expect not is_marked(tab) and theater.review().status is :up_to_date
 
     theater.publish("The foyer is quiet.")
     wait(2s)
-    expect not is_told(tab)
+    expect not says_updated(tab)
   })
 }
 
 test "a family that had a notice of an update before acts still has it" {
   play_upgraded(theater => {
     tab = signed_in("bo").open_tab("/shows/{show_id}")
-    expect is_told(tab)
+    expect says_updated(tab)
 
     // The edition that Bo read had no note.
     theater.publish()
     wait(2s)
-    expect not is_told(tab)
+    expect not says_updated(tab)
   })
 }
 
@@ -72,7 +70,7 @@ test "a tab that was in the seat before acts keeps its step" {
     tab = signed_in("ann").open_tab("/")
     tab.store(:session, "seat/{show_id}/first", seat_steps)
     tab.visit("/shows/{show_id}/follow?step=1")
-    expect tab.is_visible("Warning 1 of 3") and not tab.is_visible("Your warnings have changed")
+    expect tab.is_visible("Warning 1 of 3") and not says_warnings_changed(tab)
     expect not speaks_of_acts(tab)
   })
 }
