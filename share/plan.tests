@@ -164,7 +164,7 @@ test "a child keeps their warning if it has to be announced for another, who nee
   expect summary(in_time) == ["hat: bang"] and in_time.announced.is_empty()
 }
 
-// This goes effect by effect, as plans were made before they could be for several children.
+// This goes effect by effect for one child, and knows nothing of how several share a warning.
 fn own_warnings(show: Show, limits: Limits) -> (List<Effect>, List<Warning>) {
   var announced = List<Effect>(), warnings = List<Warning>()
   lit = show.landmarks.filter(it => not is_always_dark(it, show))
@@ -182,7 +182,7 @@ fn own_warnings(show: Show, limits: Limits) -> (List<Effect>, List<Warning>) {
   (announced, warnings)
 }
 
-test "a child's own plan is as it was, and so is one for twins" (
+test "a child's own warnings match a slow model, even if moments tie, and twins get the same plan" (
   cues: List<CueSketch>,
   blackouts: List<CueSketch>,
   limits: Limits,

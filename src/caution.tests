@@ -1,9 +1,9 @@
 // A guide that's out of date has to say so wherever a family reads it.
-import test_tabs { css, role, wait }
-import server/scenarios { becomes_true, kill, start }
+import test_tabs { css, role }
+import server/scenarios { becomes_true }
+import ./account { joined }
 import ./fixtures/screens { is_marked, open_guide, says_updated }
 import ./fixtures/theater { Theater, effect }
-import ./account { joined }
 import ./main { play }
 
 with scenarios
@@ -43,24 +43,6 @@ test "a guide is marked for a family with no child, and for a child whom the cha
       tab.click("Next warning")
       expect is_marked(tab)
     }
-  })
-}
-
-test "a phone in the seat learns of a change that it missed, once it can reach the server" {
-  play(() => {
-    theater = Theater()
-    tab = open_guide(theater)
-    tab.click("Follow in your seat")
-    tab.click("Next warning")
-    tab.set_network(:offline)
-    wait(10m)
-    add_cannon(theater)
-    kill()
-    start([])
-    expect tab.is_visible("Warning 1 of 2") and not is_marked(tab)
-    tab.set_network(:ok)
-    expect becomes_true(1m, () => is_marked(tab))
-    expect tab.is_visible("Warning 1 of 2")
   })
 }
 

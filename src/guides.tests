@@ -7,8 +7,8 @@ import ./account { joined }
 import ./children
 import ./cues
 import ./fixtures/families { maya, parent_of, theo }
-import ./fixtures/screens { is_marked, open_guide, says_warnings_changed }
-import ./fixtures/theater { Theater, at, effect, moment }
+import ./fixtures/screens { is_marked, open_guide }
+import ./fixtures/theater { Theater, effect, moment }
 import ./main { play }
 import ./publishing
 
@@ -264,56 +264,6 @@ test "on a phone, every lane of the guide's timeline and of the preview's has it
   })
 }
 
-test "a family steps through a child's warnings in their seat, with no signal" with test_tabs {
-  play(() => {
-    theater = Theater()
-    theater.add_moment(moment("A gull lands", "13:10", "13:50"))
-    theater.add_effect(effect("A foghorn", "14:50", "15:00", :noise, :mild))
-    tab = open_guide(theater)
-    tab.click("Theo")
-    tab.click("Follow in your seat")
-    tab.set_network(:offline)
-    expect tab.texts(css(".announcements strong")) == ["The house lights go out"]
-    expect tab.texts(css(".up-next li")) == ["The keeper lights a lamp"] and tab.is_disabled("Back")
-    tab.click("Next warning")
-    tab.click("Next warning")
-    expect tab.is_visible("Warning 2 of 2") and tab.is_disabled("Next warning")
-    expect tab.texts(css(".effects strong")) == ["A foghorn", "Thunder", "Lightning"]
-    expect tab.is_visible("There are no more warnings after this.")
-    tab.click("Back")
-    tab.set_network(:ok)
-    tab.reload()
-    expect tab.texts(css(".landmark h3")) == ["The keeper lights a lamp"]
-  })
-}
-
-test "moments that may come in either order are watched for together" with test_tabs {
-  play(() => {
-    theater = Theater()
-    theater.change_moment("The keeper puts on a coat", it => it.latest = at("14:10"))
-    tab = open_guide(theater)
-    tab.click("Follow in your seat")
-    expect tab.texts(css(".up-next li")) == ["The keeper puts on a coat", "The cat hides"]
-    theater.add_effect(effect("A cannon", "20:00", "21:00"))
-    expect becomes_true(2s, () => is_marked(tab))
-  })
-}
-
-test "moments that may come while an effect is still awaited are watched for too" with test_tabs {
-  play(() => {
-    theater = Theater()
-    theater.add_moment(moment("A gull lands", "15:50", "16:00"))
-    theater.add_effect(effect("A cannon", "17:00", "17:10"))
-    tab = open_guide(theater)
-    tab.click("Follow in your seat")
-    expect tab.texts(css(".up-next li")) == ["The keeper puts on a coat"]
-
-    // The thunder may not be over until 16:10.
-    tab.click("Next warning")
-    expect tab.texts(css(".up-next li")) == ["The cat hides", "A gull lands"]
-  })
-}
-
 test "changing a child's limits from their guide comes back to new warnings" with test_tabs {
   play(() => {
     tab = open_guide(Theater())
@@ -360,26 +310,5 @@ test "a show with no visible moments has every effect announced, and may have no
     expect tab.is_visible("There's no calm stretch of a minute or more.")
     tab.click("Follow in your seat")
     expect tab.texts(css(".announcements strong")) == ["A gale", "Thunder", "Lightning"]
-  })
-}
-
-test "a family in their seat starts again if a new guide has fewer warnings" with test_tabs {
-  play(() => {
-    theater = Theater()
-    tab = open_guide(theater)
-    tab.click("Follow in your seat")
-    tab.click("Next warning")
-    tab.click("Next warning")
-    theater.change_moment("The cat hides", it => it.latest = at("15:10"))
-    theater.publish()
-    expect becomes_true(2s, () => says_warnings_changed(tab))
-    tab.click("Next warning")
-    expect tab.is_visible("Warning 1 of 1")
-    expect tab.texts(css(".effects strong")) == ["Thunder", "Lightning"]
-
-    // A guide that has been withdrawn can't be marked any more, so it has to leave the screen.
-    theater.withdraw()
-    expect becomes_true(2s, () => not tab.is_visible("Warning 1 of 1"))
-    expect tab.is_visible("This guide isn't available just now. Please ask a member of staff.")
   })
 }

@@ -2,12 +2,12 @@
 import calls { Seen }
 import test_server
 import test_tabs { BrowserTab, css, wait }
-import server/scenarios { TestClient }
+import server/scenarios { TestClient, becomes_true, kill, start }
 import ./cues
 import ./fixtures/families { maya_minding_everything, parent_of, theo }
 import ./fixtures/other_shows { fireworks }
-import ./fixtures/screens { is_marked }
-import ./fixtures/theater { Theater, effect }
+import ./fixtures/screens { is_marked, open_guide }
+import ./fixtures/theater { Theater, effect, moment }
 import ./main { play }
 
 with scenarios
@@ -24,6 +24,69 @@ fn add_bang(theater: Theater) { theater.add_effect(effect("A cannon", "8:30", "8
 fn has_warnings(tab: BrowserTab) -> Bool {
   screen = tab.screen()
   ["Lamp", "Cat", "Bang ", "Blackout"].any(cue => screen.contains(cue))
+}
+
+test "a family steps through a child's warnings in their seat, with no signal" {
+  play(() => {
+    theater = Theater()
+    theater.add_moment(moment("A gull lands", "13:10", "13:50"))
+    theater.add_effect(effect("A foghorn", "14:50", "15:00", :noise, :mild))
+    tab = open_guide(theater)
+    tab.click("Theo")
+    tab.click("Follow in your seat")
+    tab.set_network(:offline)
+    expect tab.texts(css(".announcements strong")) == ["The house lights go out"]
+    expect tab.texts(css(".up-next li")) == ["The keeper lights a lamp"] and tab.is_disabled("Back")
+    tab.click("Next warning")
+    tab.click("Next warning")
+    expect tab.is_visible("Warning 2 of 2") and tab.is_disabled("Next warning")
+    expect tab.texts(css(".effects strong")) == ["A foghorn", "Thunder", "Lightning"]
+    expect tab.is_visible("There are no more warnings after this.")
+    tab.click("Back")
+    tab.set_network(:ok)
+    tab.reload()
+    expect tab.texts(css(".landmark h3")) == ["The keeper lights a lamp"]
+  })
+}
+
+// This one runs in Chromium, since it needs a layout.
+test "with no signal, the notice that says so leaves Back and Next clear" {
+  set_time_limit(2m)
+  play(() => {
+    tab = open_guide(Theater())
+    tab.resize(390, 664)
+    tab.click("Follow in your seat")
+    tab.click("Next warning")
+    tab.set_network(:offline)
+    wait(2m)
+    notices = css("#notices, .seat-notices")
+    expect tab.has_text(notices, "couldn't be brought up to date")
+    notice = tab.bounding_box(notices)
+    for button in ["Back", "Next warning"].map(it => tab.bounding_box(it)) {
+      expect not button.overlaps(notice) and button.y + button.height <= 664.0
+    }
+
+    tab.click("Next warning")
+    expect tab.is_visible("Warning 2 of 2")
+  })
+}
+
+test "a phone in the seat learns of a change that it missed, once it can reach the server" {
+  play(() => {
+    theater = Theater()
+    tab = open_guide(theater)
+    tab.click("Follow in your seat")
+    tab.click("Next warning")
+    tab.set_network(:offline)
+    wait(10m)
+    theater.add_effect(effect("A cannon", "20:00", "21:00"))
+    kill()
+    start([])
+    expect tab.is_visible("Warning 1 of 2") and not is_marked(tab)
+    tab.set_network(:ok)
+    expect becomes_true(1m, () => is_marked(tab))
+    expect tab.is_visible("Warning 1 of 2")
+  })
 }
 
 test "with no signal the seat starts, closes and starts again, and it catches up afterward" {

@@ -1,10 +1,13 @@
-// What's in view in the seat, on a phone. These run in Chromium, since they need a layout.
+// How the seat looks: what's in view on a phone, and that it's dark.
+import calls { Seen }
 import test_tabs { BoundingBox, BrowserTab, css, wait }
 import server/scenarios
 import ../share/show { LaterAct }
-import ./fixtures/families { maya_minding_everything, parent_of }
+import ./account { joined }
+import ./children
+import ./fixtures/families { maya, maya_minding_everything, parent_of }
 import ./fixtures/other_shows { fireworks }
-import ./fixtures/screens { next_button, open_page, sit }
+import ./fixtures/screens { is_dark, next_button, open_page, sit }
 import ./fixtures/theater { Theater, effect }
 import ./main { play }
 
@@ -202,5 +205,29 @@ test "each change of the warnings is in view, even at the start, a second time o
         expect is_in_view(tab, words)
       }
     }
+  })
+}
+
+// ## The dark
+
+type Loss = guide | child | session
+
+test "the seat stays dark whatever takes its warnings away, even if the phone reloads" {
+  loss = each(Loss.all)
+  play(() => {
+    (theater, ann) = (Theater(), joined("ann"))
+    theater.publish()
+    id = ann.send(Server.children.add(maya))
+    tab = ann.open_tab("/shows/{theater.show_id}/follow?child={id}")
+    match loss {
+      :guide => theater.withdraw()
+      :child => ann.send(Server.children.remove(Seen.of(ann.send(Server.children.one(id)))))
+      :session => _ = ann.post("/_calls/sign_out", "")
+    }
+
+    wait(1m)
+    expect not tab.is_visible("Before the show") and is_dark(tab)
+    tab.reload()
+    expect not tab.is_visible("Before the show") and is_dark(tab)
   })
 }
