@@ -8,8 +8,8 @@ import ./account { joined }
 import ./cues
 import ./fixtures/families { fine_with_everything, parent_of }
 import ./fixtures/other_shows { parade, two_acts }
-import ./fixtures/screens { column, is_marked, says_updated }
-import ./fixtures/theater { Theater, effect, moment }
+import ./fixtures/screens { column, is_marked, open_page, says_updated }
+import ./fixtures/theater { Theater, at, effect, moment }
 import ./guides { Caution }
 import ./main { play }
 import ./readings
@@ -415,6 +415,41 @@ test "so does moving a moment, and the list says if a blackout hides it there" {
       == Caution { reasons: [:landmark_other_act], surprises_above_limits: 0 }
     theater.publish()
     expect theater.guide_for(ann).reading is :updated
+  })
+}
+
+test "changes are listed by their sort, effects first, and a family is told only the risky sorts" {
+  play(() => {
+    theater = two_acts()
+    theater.change_moment("Flag", it => it = moment("Banner", "20:00", "20:30", act: 2))
+    theater.change_effect(
+      "Fog",
+      it => it = effect("Mist", "21:00", "21:10", :smoke, :moderate, 120, act: 2),
+    )
+    theater.change_moment("Lamp", it => it.latest = at("2:05"))
+    theater.change_effect("Drum", it => it.latest = at("3:05"))
+    expect listed_changes(theater) == [
+      "Mist: Effect's times changed: From 39:00–39:30 in Act 1 to 21:00–21:10 in Act 2",
+      "Mist: Effect moved to another act: From Act 1 to Act 2",
+      "Mist: Effect reworded: From “Fog” to “Mist”",
+      "Banner: Visible moment's times changed: From 38:00–38:20 in Act 1 to 20:00–20:30 in Act 2",
+      "Banner: Moment moved to another act: From Act 1 to Act 2",
+      "Banner: Visible moment reworded: From “Flag” to “Banner”",
+      "Drum: Times narrowed: From 3:00–3:10 in Act 2 to 3:00–3:05 in Act 2",
+      "Lamp: Times narrowed: From 2:00–2:10 in Act 1 to 2:00–2:05 in Act 1",
+    ]
+
+    tab = open_page(joined("ann"), theater)
+    expect tab.texts(css(".out-of-date li")) == [
+      "Effect's times changed",
+      "Effect moved to another act",
+      "Effect reworded",
+      "Visible moment's times changed",
+      "Moment moved to another act",
+      "Visible moment reworded",
+    ]
+
+    for new in ["Mist", "Banner", "21:10", "20:30"] { expect not tab.screen().contains(new) }
   })
 }
 

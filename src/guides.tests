@@ -6,8 +6,9 @@ import ../share/show_time { clock }
 import ./account { joined }
 import ./children
 import ./cues
-import ./fixtures/families { maya, parent_of, theo }
-import ./fixtures/screens { is_marked, open_guide }
+import ./fixtures/families { maya, maya_minding_everything, parent_of, theo }
+import ./fixtures/other_shows { fireworks }
+import ./fixtures/screens { is_marked, open_guide, open_page, says_updated }
 import ./fixtures/theater { Theater, effect, moment }
 import ./main { play }
 import ./publishing
@@ -274,6 +275,29 @@ test "changing a child's limits from their guide comes back to new warnings" wit
     expect tab.is_visible("Theo's guide")
     expect tab.texts(css(".landmark h3")) == ["The keeper lights a lamp", "The cat hides"]
     expect tab.count(css("#warning-1 .meter .lit")) == 2
+  })
+}
+
+test "canceling a change of limits comes back to that child's guide, as it was" with test_tabs {
+  play(() => {
+    tab = open_page(parent_of([maya_minding_everything, theo]), fireworks())
+    for label in ["Theo", "Change limits", "Sudden bang: Never warn", "Cancel"] { tab.click(label) }
+    expect tab.is_visible("Theo's guide") and tab.count(css(".effects li")) == 15
+  })
+}
+
+test "a guide's page says that it's withdrawn, and comes back by itself" with test_tabs {
+  play(() => {
+    theater = fireworks()
+    tab = open_page(parent_of([maya_minding_everything, theo]), theater)
+    tab.click("Theo")
+    theater.withdraw()
+    expect becomes_true(2s, () => tab.is_visible("There's no published guide for that show."))
+    expect tab.is_visible("Your children") and tab.is_visible("Sign out")
+
+    theater.publish()
+    expect becomes_true(2s, () => tab.is_visible("Theo's guide"))
+    expect not is_marked(tab) and not says_updated(tab)
   })
 }
 

@@ -1,23 +1,17 @@
 // With no signal a family keeps the guide that they have, but never one that's known to be gone.
 import calls { Seen }
 import test_server
-import test_tabs { BrowserTab, css, wait }
+import test_tabs { BrowserTab, TabStorageArea, css, wait }
 import server/scenarios { TestClient, becomes_true, kill, start }
 import ./cues
 import ./fixtures/families { maya_minding_everything, parent_of, theo }
 import ./fixtures/other_shows { fireworks }
-import ./fixtures/screens { is_marked, open_guide }
+import ./fixtures/screens { is_marked, open_from_list, open_guide, sit }
 import ./fixtures/theater { Theater, effect, moment }
 import ./main { play }
 
 with scenarios
 with test_tabs
-
-fn open_from_list(family: TestClient) -> BrowserTab {
-  tab = family.open_tab("/")
-  tab.click("Fireworks")
-  tab
-}
 
 fn add_bang(theater: Theater) { theater.add_effect(effect("A cannon", "8:30", "8:30")) }
 
@@ -92,7 +86,7 @@ test "a phone in the seat learns of a change that it missed, once it can reach t
 test "with no signal the seat starts, closes and starts again, and it catches up afterward" {
   play(() => {
     theater = fireworks()
-    tab = open_from_list(parent_of([maya_minding_everything]))
+    tab = open_from_list(parent_of([maya_minding_everything]), "Fireworks")
     tab.set_network(:offline)
     tab.click("Follow in your seat")
     for moment in ["Lamp", "Cat"] {
@@ -116,7 +110,7 @@ test "once the seat has heard of a withdrawal, neither Close nor Back shows a wa
   is_closed = each(true, false)
   play(() => {
     theater = fireworks()
-    tab = open_from_list(parent_of([maya_minding_everything]))
+    tab = open_from_list(parent_of([maya_minding_everything]), "Fireworks")
     tab.click("Follow in your seat")
     expect has_warnings(tab)
     theater.withdraw()
@@ -138,7 +132,7 @@ test "after a sign-out, Back shows no warning and no child's name" {
   loses_signal_first = each(false, true)
   play(() => {
     _ = fireworks()
-    tab = open_from_list(parent_of([maya_minding_everything]))
+    tab = open_from_list(parent_of([maya_minding_everything]), "Fireworks")
     tab.click("Follow in your seat")
     tab.click("Close")
     expect has_warnings(tab) and tab.screen().contains("Maya")
@@ -153,6 +147,38 @@ test "after a sign-out, Back shows no warning and no child's name" {
   })
 }
 
+test "after a sign-out, the browser's storage has nothing of a guide that was followed" {
+  play(() => {
+    _ = fireworks()
+    tab = sit(open_from_list(parent_of([maya_minding_everything, theo]), "Fireworks"))
+    tab.click("Close")
+    expect not tab.stored_keys(:local).is_empty() and not tab.stored_keys(:session).is_empty()
+    tab.click("Sign out")
+    wait(2s)
+    for area in TabStorageArea.all { expect tab.stored_keys(area).is_empty() }
+  })
+}
+
+test "a guide that the list has marked comes back marked, and gives its reasons once there's a signal" {
+  play(() => {
+    theater = fireworks()
+    tab = open_from_list(parent_of([maya_minding_everything, theo]), "Fireworks")
+    tab.click("Shows")
+    theater.add_effect(effect("A cannon", "8:30", "8:30", :bang, :intense))
+    expect becomes_true(2s, () => tab.is_visible("Guide is out of date"))
+    tab.set_network(:offline)
+    tab.back()
+    expect becomes_true(10s, () => tab.is_visible("Maya's guide"))
+    reasons = css(".out-of-date strong, .out-of-date li")
+    expect is_marked(tab) and tab.count(reasons) == 0
+
+    tab.set_network(:ok)
+    wait(1m)
+    expect is_marked(tab)
+    expect tab.texts(reasons) == ["1 new or changed effect is above Maya's limits.", "New effect"]
+  })
+}
+
 // ## Any guide, and any moves between its page and the seat
 
 table Guide | saved: Int | link: Str                                  | whose: Str {
@@ -162,11 +188,9 @@ table Guide | saved: Int | link: Str                                  | whose: S
   together  | 2          | "All together: 15 effects to be ready for" | "All together"
 }
 
-fn choose_from_list(guide: Guide) -> (TestClient, BrowserTab) {
+fn join_and_open(guide: Guide) -> (TestClient, BrowserTab) {
   ann = parent_of([maya_minding_everything, theo].first_items(guide.saved))
-  tab = ann.open_tab("/")
-  tab.click(guide.link)
-  (ann, tab)
+  (copy ann, open_from_list(ann, guide.link))
 }
 
 fn is_in_seat(tab: BrowserTab) -> Bool { tab.count(css(".follow")) > 0 }
@@ -183,7 +207,7 @@ test "with no signal, each move between a guide's page and the seat shows that g
   (guide, loss, has_mark) = (each(Guide.all), each(Loss.all), each(false, true))
   play(() => {
     theater = fireworks()
-    (_, tab) = choose_from_list(guide)
+    (_, tab) = join_and_open(guide)
 
     // A phone that's reloaded in the seat has never drawn the guide's page.
     if has_mark {
@@ -231,7 +255,7 @@ test "no screen that a phone still has goes against what it has heard, until it 
   (news, place) = (each(News.all), each(Where.all))
   play(() => {
     theater = fireworks()
-    (ann, tab) = choose_from_list(:first)
+    (ann, tab) = join_and_open(:first)
 
     // These leave copies of Maya's guide in the tab's history.
     for _ in 0..2 { cross_over(tab) }

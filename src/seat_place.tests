@@ -9,12 +9,13 @@ import ./account { joined }
 import ./children
 import ./cues
 import ./fixtures/families {
-  fine_with_everything, maya, maya_minding_bangs, parent_of, theo, theo_minding_the_dark,
+  fine_with_everything, maya, maya_minding_bangs, maya_minding_everything, parent_of, theo,
+  theo_minding_the_dark,
 }
-import ./fixtures/other_shows { two_acts }
+import ./fixtures/other_shows { fireworks, two_acts }
 import ./fixtures/outing { Outing }
 import ./fixtures/screens {
-  is_dark, next_button, open_guide, says_warnings_changed, sit, step_of, told,
+  is_dark, next_button, open_from_list, open_guide, says_warnings_changed, sit, step_of, told,
 }
 import ./fixtures/theater { Theater, at, effect }
 import ./main { play }
@@ -30,6 +31,18 @@ test "a new tab starts before the show, since it can't tell what its step was co
     theater.publish()
     tab = joined("ann").open_tab("/shows/{theater.show_id}/follow?step=2")
     expect tab.is_visible("Before the show") and not says_warnings_changed(tab)
+  })
+}
+
+test "a step past the end gives the last one, and Close keeps to All together" {
+  play(() => {
+    page = "/shows/{fireworks().show_id}"
+    tab = sit(parent_of([maya_minding_everything, theo]).open_tab("{page}?child=all"), step: 1)
+    expect tab.address() == "{page}/follow?child=all&step=1"
+    tab.visit("{page}/follow?child=all&step=99")
+    expect tab.is_visible("All together") and tab.is_visible("Warning 2 of 2")
+    tab.click("Close")
+    expect tab.address() == "{page}?child=all"
   })
 }
 
@@ -175,7 +188,29 @@ test "a family is told and shown every step just when their warnings change, eve
   })
 }
 
-// ## When whom an effect is for changes
+// ## When the children change
+
+test "if its child is removed, the seat only moves to the next if it was opened by the show's title" {
+  is_by_title = each(true, false)
+  play(() => {
+    (_, ann) = (fireworks(), parent_of([maya_minding_everything, theo]))
+    link = if is_by_title { "Fireworks" } else { "Maya: 15 effects to be ready for" }
+    tab = sit(open_from_list(ann, link), step: 2)
+    ann.send(Server.children.remove(Seen.of(ann.send(Server.children.mine())[0])))
+    wait(2s)
+    if not is_by_title {
+      expect tab.is_visible("That child isn't saved in your account.")
+      expect not tab.screen().contains("Theo")
+      return
+    }
+
+    expect tab.is_visible("Before the show") and tab.is_visible("Theo's guide")
+    expect says_warnings_changed(tab)
+    tab.click("Next warning")
+    waits = tab.texts(css(".effects .when"))
+    expect waits.size == 8 and waits.last() == "Comes 8 min 30 sec later"
+  })
+}
 
 test "a new name leaves the seat at its step, and a change in whom an effect is for doesn't" {
   play(() => {

@@ -66,11 +66,3 @@ test "a screen that's behind can't undo a change to a show's details, or delete 
     expect theater.show().details == longer and theater.show().effects.size == 5
   })
 }
-
-test "a new theater can try a sample show, which starts out unpublished" with test_tabs {
-  play(() => {
-    tab = invited("sam", :stage_manager).0.open_tab("/backstage")
-    tab.click("Try a sample show")
-    expect tab.texts(css(".tile p")) == ["55 minutes · 9 effects · 7 moments", "Not published"]
-  })
-}

@@ -1,13 +1,17 @@
 // The files in test/before_acts/ were saved in a scene by the last release that had no acts. The
 // Storm is published there. Ann has read it, and Bo has only read an earlier edition.
+import json
 import test_tabs { BrowserTab, css, wait }
 import server/scenarios
 import ../share/show { Timing }
 import ./account { signed_in }
-import ./fixtures/screens { is_marked, says_updated, says_warnings_changed }
-import ./fixtures/theater { Theater }
+import ./children
+import ./fixtures/families { maya, parent_of, theo }
+import ./fixtures/other_shows { parade }
+import ./fixtures/screens { is_marked, says_updated, says_warnings_changed, sit }
+import ./fixtures/theater { Theater, effect }
 import ./guides
-import ./main { play_from }
+import ./main { play, play_from }
 
 with scenarios
 with test_tabs
@@ -72,6 +76,23 @@ test "a tab that was in the seat before acts keeps its step" {
     tab.visit("/shows/{show_id}/follow?step=1")
     expect tab.is_visible("Warning 1 of 3") and not says_warnings_changed(tab)
     expect not speaks_of_acts(tab)
+  })
+}
+
+// If this changes, a tab that's in the seat during an upgrade goes back to the start.
+test "what a tab remembers of All together is the same in every release" {
+  play(() => {
+    theater = Theater.staging(parade)
+    theater.add_effect(effect("Drum", "1:00", "1:00", act: 2))
+    theater.publish()
+    ann = parent_of([maya, theo])
+    tab = sit(ann.open_tab("/shows/{theater.show_id}?child=all"))
+    drum = `{"id":"`
+      + theater.effect("Drum").id
+      + `","what":"Drum","timing":{"earliest":60,"latest":60},"length":1,"kind":"bang","intensity":"strong","act":2}`
+    plans = ["", drum].map(it => `{"announced":[` + it + `],"warnings":[],"calm":[]}`).join(",")
+    whom = json.encode([ann.send(Server.children.mine()).map(it => it.id)])
+    expect tab.stored(:session, "seat/{theater.show_id}/all") == json.encode(plans + whom)
   })
 }
 
