@@ -106,7 +106,7 @@ A half-done child's form is kept on the device until it's saved or canceled or i
 A name of 40 wide letters with no space makes the list of shows and a guide's page wider than a phone. In that list, a Hebrew or Arabic name swaps places with its count. On a timeline, a warning's number can cover the one before it if their moments are close.
 
 ## Reading the code
-Start with share/show.stet for the data, share/plan.stet for the warnings, site/src/whom.stet for the names beside them, share/blackouts.stet for the moments that they can't use, share/intervals.stet for why an interval's length doesn't matter, share/staleness.stet for when a guide is out of date, and site/src/guide_layout.stet for how it outlasts the signal. In src/, state.stet has what's saved and its rules, access.stet says who may do what, and the other files export what the screens in site/src/ call, apart from edits.stet and privacy.stet, which are only for proofs.
+Start with share/show.stet for the data, share/plan.stet for the warnings, site/src/whom.stet for the names beside them, share/blackouts.stet for the moments that they can't use, share/intervals.stet for why an interval's length doesn't matter, share/staleness.stet for when a guide is out of date, site/src/seat_place.stet for when the seat starts again, and site/src/guide_layout.stet for how it outlasts the signal. In src/, state.stet has what's saved and its rules, access.stet says who may do what, and the other files export what the screens in site/src/ call, apart from edits.stet and privacy.stet, which are only for proofs.
 
 The page uses Stet's look, data table, dialogs, menus, toasts, tooltips and icons. It leaves out these parts:
 - widgets/tabs, since each child's guide and each backstage screen has its own address, so those are links, and the acts are read and printed one after another.

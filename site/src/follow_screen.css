@@ -10,19 +10,12 @@
 }
 
 header { display: flex; gap: 1rem; align-items: center; justify-content: space-between }
-h1, h2, p { margin: 0 }
+h1, p { margin: 0 }
 h1 { font-size: 1.15rem; color: var(--muted-foreground) }
-h2 { font-size: 1.15rem }
 .whose { font-weight: 600; color: var(--foreground); overflow-wrap: anywhere }
 
 .what-changed { display: grid; gap: .4rem; padding-inline-start: .75rem; border-inline-start: 3px solid var(--warning-mark); overflow-wrap: anywhere }
 .what-changed:empty { display: none }
-
-.step { display: grid; flex: 1; gap: .9rem; align-content: start; overflow-wrap: anywhere }
-.still-awaited { display: grid; gap: .5rem }
-.still-awaited > div { display: flex; gap: .75rem; align-items: start }
-.still-awaited small { display: block }
-.up-next ul { margin: .25rem 0 0; padding-inline-start: 1.2rem; font: 600 1.1em var(--font-heading) }
 
 /* These are big enough to find by feel, and stay dim so that they don't disturb the next seat. */
 footer { position: sticky; bottom: 0; display: grid; grid-template-columns: 1fr 2fr; gap: .75rem; padding-block: 1rem; background: #000 }

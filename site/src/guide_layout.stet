@@ -22,7 +22,7 @@ lazy view GuideLayout(
   live checked = heard.checked(id, child, @reply)
 
   if layout.is_in_seat {
-    <FollowScreen id={id} child={child} guide={@checked.guide} step={edit @step}/>
+    <FollowScreen id={id} child={child} guide={@checked.guide} position={edit @step}/>
   } else if @checked.guide is some(guide) {
     <GuideScreen id={id} child={child} guide={guide} family={@family}/>
   } else {

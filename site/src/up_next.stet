@@ -1,36 +1,6 @@
-// The steps in the seat, and what a family has to keep an eye out for at each of them.
+// What a family has to keep an eye out for at each of the seat's steps.
 import ../../share/plan { ActPlan, Plan }
 import ../../share/show { Effect, Landmark }
-
-// `act_at` is an act's place in the guide, from 0. Within it, step n is its nth warning, and step 0
-// comes before its curtain-up: before the show, or in an interval.
-pub data Place { act_at: Size, step: Size }
-
-pub fn places(acts: [ActPlan]) -> List<Place> {
-  // Every warning is a step, and so is every interval, even with no warnings around it.
-  claim every it: Place {
-    result.has(it) == (it.act_at < acts.size and it.step <= acts[it.act_at].plan.warnings.size)
-  }
-
-  // They come once each, in running order.
-  claim every i in 1..result.size {
-    (result[i - 1].act_at, result[i - 1].step) < (result[i].act_at, result[i].step)
-  }
-
-  var found = List<Place>()
-  for act_at, part in acts {
-    spec earlier = found
-    for step in 0..=part.plan.warnings.size {
-      invariant every it: Place {
-        found.has(it) == (earlier.has(it) or (it.act_at == act_at and it.step < step))
-      }
-
-      found.push(Place { act_at, step })
-    }
-  }
-
-  found
-}
 
 // What an interval's step shows of the act that has just ended.
 pub fn into_interval(ended: ActPlan) -> List<Effect> {
@@ -46,24 +16,24 @@ pub fn into_interval(ended: ActPlan) -> List<Effect> {
 
 // The next warning's landmark, and any later one that could come while this step's effects are
 // still awaited, or before that next one. A family that only watched for one at a time could miss
-// those. Like `still_awaited`, it's given one act's plan, and a step within that act.
-pub fn landmarks(shown: Plan, step: Size) -> List<Text> {
+// those. It's given one act's plan, and how many of its warnings they have reached.
+pub fn landmarks(shown: Plan, reached: Size) -> List<Text> {
   // They're only told that there are no more warnings in the act if that's true.
-  claim result.is_empty() == (step >= shown.warnings.size)
+  claim result.is_empty() == (reached >= shown.warnings.size)
 
   // No landmark can go by unlisted before they've had a chance to step on.
-  claim every i in step..shown.warnings.size {
+  claim every i in reached..shown.warnings.size {
     later = shown.warnings[i].landmark
-    on_screen = if step == 0 { shown.announced } else { shown.warnings[step - 1].effects }
+    on_screen = if reached == 0 { shown.announced } else { shown.warnings[reached - 1].effects }
     result.has(later.what)
-      or (later.timing.earliest > shown.warnings[step].landmark.timing.latest
+      or (later.timing.earliest > shown.warnings[reached].landmark.timing.latest
         and every it in on_screen { later.timing.earliest > it.timing.latest + it.length })
   }
 
-  next = shown.warnings.get(step) else return []
-  awaited = if step == 0 { shown.announced } else { shown.warnings[step - 1].effects }
+  next = shown.warnings.get(reached) else return []
+  awaited = if reached == 0 { shown.announced } else { shown.warnings[reached - 1].effects }
   busy_until = max(awaited.map(it => it.over_by()).max() else 0, next.landmark.timing.latest)
-  shown.warnings[step..]
+  shown.warnings[reached..]
     .filter(it => it.landmark.timing.earliest <= busy_until)
     .map(it => it.landmark.what)
 }
@@ -71,31 +41,29 @@ pub fn landmarks(shown: Plan, step: Size) -> List<Text> {
 // An effect that the family was told of at an earlier step. `after` is none if it was announced.
 pub data Awaited { effect: Effect, after: Landmark? }
 
-// The effects from earlier steps that may not be over when this step's landmark is seen. A family
-// steps on as soon as they see it, even if they're still waiting for a bang.
-pub fn still_awaited(shown: Plan, step: Size) -> List<Awaited> {
-  require step <= shown.warnings.size
+// The effects from earlier steps that may not be over when this warning's landmark is seen. A
+// family steps on as soon as they see it, even if they're still waiting for a bang.
+pub fn still_awaited(shown: Plan, warning_at: Size) -> List<Awaited> {
+  require warning_at < shown.warnings.size
 
   // An effect only leaves the screen once it must be over, and keeps its own landmark until then.
   claim every it: Awaited {
     result.has(it)
-      == (step > 0
-        and it.effect.timing.latest + it.effect.length
-          > shown.warnings[step - 1].landmark.timing.earliest
+      == (it.effect.timing.latest + it.effect.length
+          > shown.warnings[warning_at].landmark.timing.earliest
         and match it.after {
           none => shown.announced.has(it.effect)
-          some(seen) => any warning in shown.warnings[..step - 1] {
+          some(seen) => any warning in shown.warnings[..warning_at] {
             warning.landmark == seen and warning.effects.has(it.effect)
           }
         })
   }
 
-  if step == 0 { return [] }
   announced = shown.announced.map(effect => Awaited { effect, after: none })
-  warned = shown.warnings[..step - 1].flat_map(warning => {
+  warned = shown.warnings[..warning_at].flat_map(warning => {
     warning.effects.map(effect => Awaited { effect, after: warning.landmark })
   })
 
-  seen_from = shown.warnings[step - 1].landmark.timing.earliest
+  seen_from = shown.warnings[warning_at].landmark.timing.earliest
   (announced + warned).filter(it => it.effect.over_by() > seen_from)
 }

@@ -5,7 +5,8 @@ import ../../share/show { Act, Effect, Landmark, Show }
 import ../../share/wording
 import ../../src/children { OwnChild }
 import ../../src/guides { FamilyGuide }
-import ./up_next { Awaited, Place }
+import ./seat_steps { Step }
+import ./up_next { Awaited }
 
 // Only a guide for several children names them beside its effects.
 pub fn to_name(guide: FamilyGuide) -> [OwnChild] {
@@ -103,16 +104,15 @@ fn in_warning(children: [OwnChild], warning: Warning) -> List<List<Text>> {
 fn ids(children: [OwnChild]) -> List<Text> { children.map(it => it.id) }
 
 // The children who are named anywhere on one of the seat's steps.
-pub fn on_step(children: [OwnChild], acts: [ActPlan], place: Place) -> List<OwnChild> {
-  shown = acts[place.act_at].plan
-  by_effect = if place.step > 0 {
-    in_warning(children, shown.warnings[place.step - 1])
-      + up_next.still_awaited(shown, place.step).map(it => ids(awaiting(children, it, shown)))
-  } else if place.act_at > 0 {
-    up_next.into_interval(acts[place.act_at - 1]).map(it => ids(troubled(children, it)))
+pub fn on_step(children: [OwnChild], acts: [ActPlan], step: Step) -> List<OwnChild> {
+  shown = acts[step.act_at()].plan
+  by_effect = match step {
+    :start => acts.flat_map(it => in_announcements(children, it.plan))
+    :interval(act_at) => up_next.into_interval(acts[act_at - 1])
+        .map(it => ids(troubled(children, it)))
       + in_announcements(children, shown)
-  } else {
-    acts.flat_map(it => in_announcements(children, it.plan))
+    :warning(_, warning_at) => in_warning(children, shown.warnings[warning_at])
+      + up_next.still_awaited(shown, warning_at).map(it => ids(awaiting(children, it, shown)))
   }
 
   children.filter(own => by_effect.any(named => named.has(own.id)))
