@@ -13,7 +13,10 @@
     }
   </style>
   <script>
-    document.documentElement.classList.toggle("in-seat", /^\/+shows\/+[^/]+\/+follow\/*$/.test(location.pathname))
+    { // This is `is_seat`, from src/guide_address.stet.
+      const parts = location.pathname.split("/").filter(part => part != "")
+      document.documentElement.classList.toggle("in-seat", parts.length == 3 && parts[0] == "shows" && parts[2] == "follow")
+    }
   </script>
   %SCRIPTS%
   %STYLES%

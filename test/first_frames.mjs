@@ -191,9 +191,12 @@ await visit(seat);
 await expect_reload("dark", "Welcome");
 await call("account/sign_in", admin);
 
+// The first frames go by the script in index.html, and the later ones by guide_address.is_seat.
 for (const [look, path, words] of [
   ["dark", `${seat}/?child=nobody`, "That child isn't saved"],
   ["dark", "/shows/none/follow", "This guide isn't available"],
+  ["dark", "/shows//none//follow", "This guide isn't available"],
+  ["light", `${seat}/more`, "Go to the shows"],
   ["light", "/", "What's on"],
   ["light", "/shows/follow", "There's no published guide"],
   ["light", `/shows/${show_id}`, "What to watch for"],

@@ -2,21 +2,21 @@
 import drafts
 import editing { Draft }
 import router
-import ../../share/child { Child }
+import ../../share/child { Child, Whose }
 import ../../share/limits { Limit, Limits }
 import ../../share/ratings { Intensity, Kind }
 import ../../share/wording
 import ../../src/children
+import ./guide_address
 import ./layout { Field, Shell }
 import ./rating_views { KindIcon }
 import ./unsaved { AllOrNothing }
 
 // `show` is the guide that the family came from, if any.
 fn go_back(show: Text?, child_id: Text?) {
-  router.push(match (show, child_id) {
-    (some(show_id), some(id)) => "/shows/{show_id}?child={id}"
-    (some(show_id), none) => "/shows/{show_id}"
-    (none, _) => "/children"
+  router.push(match show {
+    some(show_id) => guide_address.page(show_id, child_id.map(id => Whose.child(id)))
+    none => "/children"
   })
 }
 

@@ -6,6 +6,7 @@ import ../../share/child { Whose }
 import ../../src/guides { FamilyGuide }
 import ./caution { PinnedMark, WhatChanged }
 import ./editions { Opened }
+import ./guide_address
 import ./seat_place
 import ./step_views { StepView }
 import ./whom
@@ -24,10 +25,7 @@ pub view FollowScreen(id: Text, child: Whose?, guide: FamilyGuide?, edit positio
           <p class="whose">{whom.title(published.children)}</p>
         }
       </hgroup>
-      <a
-        class="button ghost"
-        href={if child is some(it) { "/shows/{id}?child={it}" } else { "/shows/{id}" }}
-      >
+      <a class="button ghost" href={guide_address.page(id, child)}>
         <Icon name={icons.x}/>
         "Close"
       </a>

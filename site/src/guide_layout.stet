@@ -9,8 +9,8 @@ import ./guide_screen { GuideScreen, NoGuide }
 import ./heard
 import ./layout { Shell }
 
-// A link between the two has to keep `child` as it is, or it waits for another reply. The seat's
-// step is kept in the address, since a phone may reload the page while it's in a pocket.
+// Links here come from guide_address.stet. The seat's position is kept in the address, as `step`,
+// since a phone may reload the page while it's in a pocket.
 lazy view GuideLayout(
   id: Text,
   child: Whose? = none,

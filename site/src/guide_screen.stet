@@ -9,6 +9,7 @@ import ../../src/guides { FamilyGuide }
 import ./act_views { ActByAct, ActWarnings, CalmTotal }
 import ./caution { OutOfDate }
 import ./editions { Opened, Updated }
+import ./guide_address
 import ./plan_views { EffectList, HelpFor }
 import ./timeline { Timeline }
 import ./whom
@@ -26,12 +27,7 @@ pub view GuideScreen(id: Text, child: Whose?, guide: FamilyGuide, family: [OwnCh
     </hgroup>
     <div class="row screen-only">
       <button on.click={Window.print()}><Icon name={icons.printer}/>"Print"</button>
-      <a
-        class="button primary"
-        href={
-          if child is some(it) { "/shows/{id}/follow?child={it}" } else { "/shows/{id}/follow" }
-        }
-      >
+      <a class="button primary" href={guide_address.seat(id, child)}>
         <Icon name={icons.armchair}/>
         "Follow in your seat"
       </a>
@@ -88,14 +84,14 @@ view ForWhom(show_id: Text, chosen: [OwnChild], family: [OwnChild]) {
       <nav class="pills" aria-label="Whose guide">
         for it in family {
           <a
-            href="/shows/{show_id}?child={it.id}"
+            href={guide_address.page(show_id, Whose.child(it.id))}
             aria-current={if chosen is [own] and own.id == it.id { "page" }}
           >
             {it.child.name}
           </a>
         }
         <a
-          href="/shows/{show_id}?child={Whose.together}"
+          href={guide_address.page(show_id, Whose.together)}
           aria-current={if chosen.size > 1 { "page" }}
         >
           "All together"

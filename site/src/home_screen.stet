@@ -4,6 +4,7 @@ import ../../share/child { Whose }
 import ../../share/wording
 import ../../src/children
 import ../../src/guides { ListedGuide }
+import ./guide_address
 import ./heard
 import ./layout { Empty, Shell }
 
@@ -39,7 +40,7 @@ view HomeScreen() at "/" in Shell {
 
 view GuideTile(guide: ListedGuide) {
   <li class="card tile">
-    <h2><a href="/shows/{guide.id}">{guide.details.title}</a></h2>
+    <h2><a href={guide_address.page(guide.id)}>{guide.details.title}</a></h2>
     <p class="row muted">
       <span>{wording.running_time(guide.details)}</span>
       if guide.is_out_of_date { <span class="badge warning">"Guide is out of date"</span> }
@@ -65,7 +66,7 @@ view GuideTile(guide: ListedGuide) {
 }
 
 view OutlookLink(guide: ListedGuide, whose: Whose, name: Str, count: Int) {
-  <a href="/shows/{guide.id}?child={whose}">
+  <a href={guide_address.page(guide.id, whose)}>
     <strong>"{name}: "</strong>
     // An old count could say that there's nothing to fear when there is.
     if guide.is_out_of_date {

@@ -6,20 +6,11 @@ import widgets/dialog
 import widgets/toasts
 import ../../src/access { Action }
 import ../../src/account
+import ./guide_address
 import ./sign_in { SignInAgain }
 
 // This goes by the screen that's showing, which with no signal may stay long after a link or Back.
-pub live is_in_seat = parts_of(router.shown_url()) is ["shows", _, "follow"]
-
-fn parts_of(address: Str) -> List<Text> {
-  address
-    .cut('#').0
-    .cut('?').0
-    .split('/')
-    .list()
-    .filter(it => not it.is_empty())
-    .map(it => Text(it))
-}
+pub live is_in_seat = guide_address.is_seat(router.shown_url())
 
 // This is what's left when the page is blank, as at a sign-out. index.html sets it first.
 task darken_document {

@@ -6,6 +6,7 @@ import widgets/toasts
 import ../../share/changes { Change }
 import ../../src/account
 import ../../src/publishing { Edition, Proposal, Review, Status }
+import ./guide_address
 import ./layout { Shell }
 import ./preview { Preview }
 import ./show_header { ShowHeader }
@@ -48,7 +49,7 @@ view Standing(review: Review, may_publish: Bool) {
         <RelativeTime at={edition.published_at} is_past={true}/>
       </p>
       <div class="row">
-        <a class="button" href="/shows/{@id}">"Open the guide"</a>
+        <a class="button" href={guide_address.page(@id)}>"Open the guide"</a>
         if may_publish { <WithdrawButton show_id={@id} edition={edition}/> }
       </div>
     }
