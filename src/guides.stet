@@ -97,7 +97,7 @@ fn listing(
   family: [(Text, Child)],
   last_read: Readings,
 ) -> List<ListedGuide> {
-  everyone = family.map(((_, child)) => child.limits)
+  their_limits = family.map(((_, child)) => child.limits)
   guides.reversed().map(((id, guide)) => ListedGuide {
     id,
     details: guide.show.details,
@@ -109,7 +109,7 @@ fn listing(
       effect_count: guide.show.effects.count(it => child.limits.are_exceeded_by(it)),
     }),
     together_count: if family.size > 1 {
-      some(guide.show.effects.count(it => troubles_any(everyone, it)))
+      some(guide.show.effects.count(it => troubles_any(their_limits, it)))
     } else {
       none
     },
@@ -119,7 +119,7 @@ fn listing(
 // Whether it's all worked out from this published guide, for its own children.
 spec fn FamilyGuide.is_made_from(self, published: Guide, current: Show) -> Bool {
   // With no child saved, it warns of everything, with 30 seconds' notice.
-  family: List<Limits> = if @children.is_empty() {
+  their_limits: List<Limits> = if @children.is_empty() {
     [Limits { bang: 0, noise: 0, darkness: 0, flash: 0, glare: 0, smoke: 0, notice: 30 }]
   } else {
     @children.map(it => it.child.limits)
@@ -129,15 +129,15 @@ spec fn FamilyGuide.is_made_from(self, published: Guide, current: Show) -> Bool 
     and @note == published.note
     and @published_at == published.published_at
     and @fingerprint == readings.fingerprint(published)
-    and @acts == plan.by_act(published.show, family)
+    and @acts == plan.by_act(published.show, their_limits)
     and is_permutation(
       @within_limits,
-      published.show.effects.filter(it => not troubles_any(family, it)),
+      published.show.effects.filter(it => not troubles_any(their_limits, it)),
     )
     and (@caution is not none) == staleness.is_out_of_date(published.show, current)
     and if @caution is some(caution) {
       caution.surprises_above_limits
-        == staleness.surprises(published.show, current).count(it => troubles_any(family, it))
+        == staleness.surprises(published.show, current).count(it => troubles_any(their_limits, it))
     }
 }
 
@@ -178,15 +178,15 @@ export query one(user: User, db: State, show_id: Text, whose: Whose?) -> FamilyG
   }
 
   guide = access.guide(db, show_id)
-  chosen: List<(Text, Child)> = match whose {
+  saved: List<(Text, Child)> = match whose {
     some(:child(id)) => [(id, access.child(db, user, id))]
     some(:together) => access.children(db, user)
     none => access.children(db, user).first_items(1).list()
   }
 
-  own = chosen.map(((id, child)) => OwnChild { id, child })
+  children = saved.map(((id, child)) => OwnChild { id, child })
   last_read = access.readings(db, user).by_show.get(show_id)
-  for_children(guide, access.show_behind(db.shows, show_id), own, last_read)
+  for_children(guide, access.show_behind(db.shows, show_id), children, last_read)
 }
 
 // For a phone in the seat, which has to go on asking while the guide is withdrawn. A refusal would
@@ -207,32 +207,32 @@ export query if_published(user: User, db: State, show_id: Text, whose: Whose?) -
 fn for_children(
   guide: Guide,
   current: Show,
-  own: [OwnChild],
+  children: [OwnChild],
   last_read: Fingerprint?,
 ) -> FamilyGuide {
-  var family = own.map(it => it.child.limits)
-  if family.is_empty() { family.push(Limits.strictest(usual_notice)) }
+  var their_limits = children.map(it => it.child.limits)
+  if their_limits.is_empty() { their_limits.push(Limits.strictest(usual_notice)) }
   FamilyGuide {
     details: guide.show.details,
     note: guide.note,
     published_at: guide.published_at,
     fingerprint: readings.fingerprint(guide),
     reading: readings.compare(last_read, guide),
-    caution: caution_for(guide.show, current, family),
-    children: own,
-    acts: plan.by_act(guide.show, family),
+    caution: caution_for(guide.show, current, their_limits),
+    children,
+    acts: plan.by_act(guide.show, their_limits),
     within_limits: guide.show.effects
-      .filter(it => not troubles_any(family, it))
+      .filter(it => not troubles_any(their_limits, it))
       .sorted_by(it => (it.act, it.timing.earliest)),
   }
 }
 
-fn caution_for(published: Show, current: Show, family: [Limits]) -> Caution? {
+fn caution_for(published: Show, current: Show, their_limits: [Limits]) -> Caution? {
   if not staleness.is_out_of_date(published, current) { return none }
   found = changes.between(published, current)
   Caution {
     reasons: How.all.filter(how => how.is_risky and found.any(it => it.how == how)),
     surprises_above_limits: staleness.surprises(published, current)
-      .count(it => troubles_any(family, it)),
+      .count(it => troubles_any(their_limits, it)),
   }
 }

@@ -91,7 +91,7 @@ test "with no signal the seat starts, closes and starts again, and it catches up
     tab.click("Follow in your seat")
     for moment in ["Lamp", "Cat"] {
       tab.click("Next warning")
-      expect tab.texts(css(".whose, .landmark h3")) == ["Maya's guide", moment]
+      expect tab.texts(css(".guide-title, .landmark h3")) == ["Maya's guide", moment]
     }
 
     tab.click("Close")
@@ -181,7 +181,7 @@ test "a guide that the list has marked comes back marked, and gives its reasons 
 
 // ## Any guide, and any moves between its page and the seat
 
-table Guide | saved: Int | link: Str                                  | whose: Str {
+table Guide | saved: Int | link: Str                                  | title: Str {
   full      | 0          | "Fireworks"                                | "The full guide"
   first     | 2          | "Fireworks"                                | "Maya's guide"
   second    | 2          | "Theo: 15 effects to be ready for"         | "Theo's guide"
@@ -237,7 +237,7 @@ test "with no signal, each move between a guide's page and the seat shows that g
 
         expect is_in_seat(tab) != was_in_seat
         wait(1s)
-        expect tab.texts(css(".whose, .section-title")).first() == guide.whose
+        expect tab.texts(css(".guide-title, .section-title")).first() == guide.title
         expect has_warnings(tab) and is_marked(tab) == has_mark
       }
     }

@@ -245,7 +245,7 @@ test "each interval has its own acts' effects, even around an act with no warnin
 fn steps_of(tab: BrowserTab) -> List<Text> {
   var steps = List<Text>()
   loop {
-    expect tab.texts(css(".whose")) == ["All together"]
+    expect tab.texts(css(".guide-title")) == ["All together"]
     steps.push(step_of(tab))
     if tab.is_disabled(css(next_button)) { return steps }
     tab.click(css(next_button))

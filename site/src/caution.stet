@@ -2,15 +2,16 @@
 import icons { Icon }
 import ../../src/children { OwnChild }
 import ../../src/guides { Caution }
+import ./whom
 
 const heading = "This guide is out of date"
 
-pub view OutOfDate(caution: Caution, readers: [OwnChild]) {
+pub view OutOfDate(caution: Caution, children: [OwnChild]) {
   <div class="out-of-date" role="alert">
     <Icon name={icons.triangle_alert}/>
     <div>
       <h2>{heading}</h2>
-      <WhatChanged caution={caution} readers={readers}/>
+      <WhatChanged caution={caution} children={children}/>
     </div>
   </div>
 }
@@ -23,19 +24,19 @@ pub view PinnedMark() {
   </div>
 }
 
-pub view WhatChanged(caution: Caution, readers: [OwnChild], is_brief: Bool = false) {
+pub view WhatChanged(caution: Caution, children: [OwnChild], is_brief: Bool = false) {
   live count = caution.surprises_above_limits
-  live whose = if readers is [own] { "{own.child.name}'s" } else { "the children's" }
+  live possessive = whom.possessive(children, of_several: "the children's")
 
   if not is_brief {
     <p>
       "The show has changed since it was published, so a warning may be missing or late, and a calm stretch may not be calm. Please check again before you go, or ask the theater."
     </p>
   }
-  if not readers.is_empty() and @count > 0 {
+  if not children.is_empty() and @count > 0 {
     <p>
       <strong>
-        "{@count.with_noun("new or changed effect is", "new or changed effects are")} above {@whose} limits."
+        "{@count.with_noun("new or changed effect is", "new or changed effects are")} above {@possessive} limits."
       </strong>
     </p>
   }

@@ -12,7 +12,7 @@
 header { display: flex; gap: 1rem; align-items: center; justify-content: space-between }
 h1, p { margin: 0 }
 h1 { font-size: 1.15rem; color: var(--muted-foreground) }
-.whose { font-weight: 600; color: var(--foreground); overflow-wrap: anywhere }
+.guide-title { font-weight: 600; color: var(--foreground); overflow-wrap: anywhere }
 
 .what-changed { display: grid; gap: .4rem; padding-inline-start: .75rem; border-inline-start: 3px solid var(--warning-mark); overflow-wrap: anywhere }
 .what-changed:empty { display: none }

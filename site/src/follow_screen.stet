@@ -12,7 +12,7 @@ import ./step_views { StepView }
 import ./whom
 
 // `guide` is none while it's withdrawn.
-pub view FollowScreen(id: Text, child: Whose?, guide: FamilyGuide?, edit position: Size) {
+pub view FollowScreen(id: Text, whose: Whose?, guide: FamilyGuide?, edit position: Size) {
   live title = guide?.details.title else "No Surprises"
 
   <title>"Following {@title}"</title>
@@ -22,10 +22,10 @@ pub view FollowScreen(id: Text, child: Whose?, guide: FamilyGuide?, edit positio
       <hgroup>
         <h1>{@title}</h1>
         if guide is some(published) {
-          <p class="whose">{whom.title(published.children)}</p>
+          <p class="guide-title">{whom.title(published.children)}</p>
         }
       </hgroup>
-      <a class="button ghost" href={guide_address.page(id, child)}>
+      <a class="button ghost" href={guide_address.page(id, whose)}>
         <Icon name={icons.x}/>
         "Close"
       </a>
@@ -33,9 +33,9 @@ pub view FollowScreen(id: Text, child: Whose?, guide: FamilyGuide?, edit positio
     if guide is some(published) {
       <Opened show_id={id} guide={published}/>
       <Following
-        key={seat_place.storage_key(id, child)}
+        key={seat_place.storage_key(id, whose)}
         show_id={id}
-        whose={child}
+        whose={whose}
         guide={published}
         position={edit @position}
       />
@@ -69,7 +69,11 @@ view Following(show_id: Text, whose: Whose?, guide: FamilyGuide, edit position: 
   }
   if guide.caution is some(caution) {
     <div class="what-changed" role="alert">
-      <WhatChanged caution={caution} readers={guide.children} is_brief={@place.step is not :start}/>
+      <WhatChanged
+        caution={caution}
+        children={guide.children}
+        is_brief={@place.step is not :start}
+      />
     </div>
   }
   <StepView guide={guide} step={@place.step}/>

@@ -9,8 +9,9 @@ import ./guide_screen { GuideScreen, NoGuide }
 import ./heard
 import ./layout { Shell }
 
-// Links here come from guide_address.stet. The seat's position is kept in the address, as `step`,
-// since a phone may reload the page while it's in a pocket.
+// Links here come from guide_address.stet. Two parameters take their names from the address:
+// `child` is `whose` everywhere else, and `step` is the seat's position, which is kept there since
+// a phone may reload the page while it's in a pocket.
 lazy view GuideLayout(
   id: Text,
   child: Whose? = none,
@@ -22,9 +23,9 @@ lazy view GuideLayout(
   live checked = heard.checked(id, child, @reply)
 
   if layout.is_in_seat {
-    <FollowScreen id={id} child={child} guide={@checked.guide} position={edit @step}/>
+    <FollowScreen id={id} whose={child} guide={@checked.guide} position={edit @step}/>
   } else if @checked.guide is some(guide) {
-    <GuideScreen id={id} child={child} guide={guide} family={@family}/>
+    <GuideScreen id={id} whose={child} guide={guide} family={@family}/>
   } else {
     <NoGuide/>
   }

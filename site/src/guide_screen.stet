@@ -14,7 +14,8 @@ import ./plan_views { EffectList, HelpFor }
 import ./timeline { Timeline }
 import ./whom
 
-pub view GuideScreen(id: Text, child: Whose?, guide: FamilyGuide, family: [OwnChild]) {
+// `family` is every child that's saved, whether or not the guide is for them.
+pub view GuideScreen(id: Text, whose: Whose?, guide: FamilyGuide, family: [OwnChild]) {
   live details = guide.details
 
   <title>"Guide to {@details.title}"</title>
@@ -27,14 +28,14 @@ pub view GuideScreen(id: Text, child: Whose?, guide: FamilyGuide, family: [OwnCh
     </hgroup>
     <div class="row screen-only">
       <button on.click={Window.print()}><Icon name={icons.printer}/>"Print"</button>
-      <a class="button primary" href={guide_address.seat(id, child)}>
+      <a class="button primary" href={guide_address.seat(id, whose)}>
         <Icon name={icons.armchair}/>
         "Follow in your seat"
       </a>
     </div>
   </header>
   if guide.caution is some(caution) {
-    <OutOfDate caution={caution} readers={guide.children}/>
+    <OutOfDate caution={caution} children={guide.children}/>
   }
   <Opened show_id={id} guide={guide}/>
   <Updated show_id={id} guide={guide}/>
@@ -46,7 +47,7 @@ pub view GuideScreen(id: Text, child: Whose?, guide: FamilyGuide, family: [OwnCh
     <p class="note"><strong>"From the theater: "</strong>{guide.note}</p>
   }
   <section>
-    <ForWhom show_id={id} chosen={guide.children} family={family}/>
+    <ForWhom show_id={id} children={guide.children} family={family}/>
     if guide.acts is [only] {
       <Timeline plan={only.plan} act={only.act} named={whom.to_name(guide)}/>
     } else {
@@ -63,36 +64,36 @@ pub view NoGuide() {
   <a href="/">"Go to the shows"</a>
 }
 
-view ForWhom(show_id: Text, chosen: [OwnChild], family: [OwnChild]) {
+view ForWhom(show_id: Text, children: [OwnChild], family: [OwnChild]) {
   <header>
     <hgroup>
-      <h2 class="section-title">{whom.title(chosen)}</h2>
+      <h2 class="section-title">{whom.title(children)}</h2>
       <p>
-        match chosen {
+        match children {
           [] => "This warns of every effect, however mild. Add your child to see only what matters to them."
           [own] => {
             "Each warning gives at least {wording.length(own.child.limits.notice)} to get ready. "
             <a class="screen-only" href="/children/{own.id}/edit?show={show_id}">"Change limits"</a>
           }
-          else => "For {whom.names(chosen)}. Each warning gives the children that it names their full time to get ready."
+          else => "For {whom.names(children)}. Each warning gives the children that it names their full time to get ready."
         }
       </p>
     </hgroup>
-    if chosen.is_empty() {
+    if children.is_empty() {
       <a class="button screen-only" href="/children/new?show={show_id}">"Add your child"</a>
     } else if family.size > 1 {
       <nav class="pills" aria-label="Whose guide">
         for it in family {
           <a
             href={guide_address.page(show_id, Whose.child(it.id))}
-            aria-current={if chosen is [own] and own.id == it.id { "page" }}
+            aria-current={if children is [own] and own.id == it.id { "page" }}
           >
             {it.child.name}
           </a>
         }
         <a
           href={guide_address.page(show_id, Whose.together)}
-          aria-current={if chosen.size > 1 { "page" }}
+          aria-current={if children.size > 1 { "page" }}
         >
           "All together"
         </a>
@@ -104,14 +105,14 @@ view ForWhom(show_id: Text, chosen: [OwnChild], family: [OwnChild]) {
 view WhatToWatchFor(guide: FamilyGuide) {
   live has_any = guide.acts.any(it => not it.plan.effects().is_empty())
   live named = whom.to_name(guide)
-  live whose = if guide.children is [own] { "{own.child.name}'s" } else { "everyone's" }
+  live possessive = whom.possessive(guide.children, of_several: "everyone's")
 
   <section>
     <h2 class="section-title">"What to watch for"</h2>
     if not @has_any {
       <p class="muted">"This guide has nothing to warn you of."</p>
     } else {
-      <HelpFor readers={guide.children} has_names={not @named.is_empty()}/>
+      <HelpFor children={guide.children} has_names={not @named.is_empty()}/>
     }
     if guide.acts is [only] {
       <ActWarnings part={only} named={@named}/>
@@ -121,7 +122,7 @@ view WhatToWatchFor(guide: FamilyGuide) {
     if not guide.children.is_empty() and not guide.within_limits.is_empty() {
       <details class="screen-only">
         <summary>
-          "{guide.within_limits.size.with_noun("other effect is", "other effects are")} within {@whose} limits"
+          "{guide.within_limits.size.with_noun("other effect is", "other effects are")} within {@possessive} limits"
         </summary>
         for part in guide.acts key part.act.number {
           effects = guide.within_limits.filter(it => it.act == part.act.number)

@@ -94,18 +94,18 @@ pub fn hear_list(listed: [ListedGuide]) {
 }
 
 // This is how bad news ends. Once a change is undone, a screen's new reply is just like an old one.
-action ask_afresh(show_id: Text, child: Whose?) {
+action ask_afresh(show_id: Text, whose: Whose?) {
   skip if running for show_id
 
   before = @by_show.get(show_id)
-  answer = await Server.guides.if_published(show_id, child) catch _ { return }
+  answer = await Server.guides.if_published(show_id, whose) catch _ { return }
 
   // Anything that was heard meanwhile may be newer than this.
   if answer is some(fresh) and @by_show.get(show_id) == before { keep(show_id, Heard(fresh)) }
 }
 
 // Passes on what a reply says, and gives the guide to show. A reply is none while it's withdrawn.
-pub helper checked(show_id: Text, child: Whose?, reply: FamilyGuide?) {
+pub helper checked(show_id: Text, whose: Whose?, reply: FamilyGuide?) {
   pub live guide: FamilyGuide? = match (reply, @by_show.get(show_id)) {
     (some(sent), some(heard)) => corrected(sent, heard)
     else => reply
@@ -128,7 +128,7 @@ pub helper checked(show_id: Text, child: Whose?, reply: FamilyGuide?) {
     run while @is_in_doubt and tab.visible
 
     loop {
-      ask_afresh(show_id, child)
+      ask_afresh(show_id, whose)
       await sleep(5s)
     }
   }

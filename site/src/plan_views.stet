@@ -84,8 +84,8 @@ pub view Names(named: [OwnChild]) {
   if not named.is_empty() { <p class="names">"For {whom.names(named)}"</p> }
 }
 
-pub view HelpFor(readers: [OwnChild], has_names: Bool) {
-  live helped = readers.filter(it => not it.child.what_helps.is_blank())
+pub view HelpFor(children: [OwnChild], has_names: Bool) {
+  live helped = children.filter(it => not it.child.what_helps.is_blank())
 
   if not @helped.is_empty() {
     <p class="to-get-ready">

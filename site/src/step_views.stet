@@ -31,9 +31,9 @@ pub view StepView(guide: FamilyGuide, step: Step) {
       />
     }
     if @named.is_empty() {
-      <HelpFor readers={guide.children} has_names={false}/>
+      <HelpFor children={guide.children} has_names={false}/>
     } else {
-      <HelpFor readers={whom.on_step(@named, @acts, step)} has_names={true}/>
+      <HelpFor children={whom.on_step(@named, @acts, step)} has_names={true}/>
     }
     <UpNext part={@acts[step.act_at()]} reached={step.warnings_reached()}/>
   </div>

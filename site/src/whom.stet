@@ -128,6 +128,10 @@ pub fn by_id(children: [OwnChild], acts: [ActPlan]) -> List<List<Text>> {
 
 pub fn names(children: [OwnChild]) -> Text { wording.names(children.map(it => it.child.name)) }
 
+pub fn possessive(children: [OwnChild], of_several: Str) -> Text {
+  if children is [own] { "{own.child.name}'s" } else { of_several }
+}
+
 pub fn title(children: [OwnChild]) -> Text {
   match children {
     [] => "The full guide"
