@@ -17,26 +17,26 @@ pub spec fn stays_clear(effect: Effect, from: Int, to: Int, notice: Int) -> Bool
 }
 
 // Each effect has the longest notice that any child needs of it.
-pub fn stretches(effects: [Effect], family: [Limits], end: Seconds) -> List<Stretch> {
+pub fn stretches(effects: [Effect], children: [Limits], end: Seconds) -> List<Stretch> {
   claim every calm in result { 0 <= calm.from and calm.from + 60 <= calm.to <= end }
   claim every i in 1..result.size { result[i - 1].to < result[i].from }
   claim every calm in result {
     every effect in effects {
-      stays_clear(effect, calm.from, calm.to, longest_notice(family, effect))
+      stays_clear(effect, calm.from, calm.to, longest_notice(children, effect))
     }
   }
 
   // No calm minute is left out.
   claim every from in 0..=end - 60 {
     if (every effect in effects {
-      stays_clear(effect, from, from + 60, longest_notice(family, effect))
+      stays_clear(effect, from, from + 60, longest_notice(children, effect))
     }) {
       any calm in result { calm.from <= from and from + 60 <= calm.to }
     }
   }
 
   var found = List<Stretch>(), from = 0
-  in_order = effects.sorted_by(it => it.timing.earliest - longest_notice(family, it))
+  in_order = effects.sorted_by(it => it.timing.earliest - longest_notice(children, it))
   for at, effect in in_order {
     invariant every i in 0..at { in_order[i].over_by() <= from }
 
@@ -44,11 +44,11 @@ pub fn stretches(effects: [Effect], family: [Limits], end: Seconds) -> List<Stre
     // too.
     invariant every calm in found {
       every other in in_order {
-        stays_clear(other, calm.from, calm.to, longest_notice(family, other))
+        stays_clear(other, calm.from, calm.to, longest_notice(children, other))
       }
     }
 
-    to = min(effect.timing.earliest - longest_notice(family, effect), end)
+    to = min(effect.timing.earliest - longest_notice(children, effect), end)
     if to - from >= shortest { found.push(Stretch { from, to }) }
     from = max(from, effect.over_by())
   }

@@ -9,28 +9,28 @@ pub proof fn depends_only_on_its_act(
   act: Act,
   other: Show,
   its_act: Act,
-  family: [Limits],
+  children: [Limits],
 ) {
   require act.number == its_act.number and act.minutes == its_act.minutes
   require show.landmarks_in(act.number) == other.landmarks_in(act.number)
   require show.effects_in(act.number) == other.effects_in(act.number)
 
-  claim plan.for_act(show, act, family) == plan.for_act(other, its_act, family)
+  claim plan.for_act(show, act, children) == plan.for_act(other, its_act, children)
 }
 
 // In the next two, `curtain_up` has the time on the night at which each act begins.
 
 // The wait on the night is never shorter or longer than they were told, so it's never short of the
 // notice that the warning gives.
-pub proof fn waits_hold_on_the_night(show: Show, family: [Limits], curtain_up: [Int; 5]) {
-  claim every part in plan.by_act(show, family) {
+pub proof fn waits_hold_on_the_night(show: Show, children: [Limits], curtain_up: [Int; 5]) {
+  claim every part in plan.by_act(show, children) {
     every warning in part.plan.warnings {
       every effect in warning.effects {
         seen = warning.landmark
         apart = curtain_up[effect.act - 1] - curtain_up[seen.act - 1]
         shortest = apart + effect.timing.earliest - seen.timing.latest
         shortest >= plan.shortest_wait(seen, effect)
-          and (any child in family { child.are_exceeded_by(effect) and shortest >= child.notice })
+          and (any child in children { child.are_exceeded_by(effect) and shortest >= child.notice })
           and apart + effect.timing.latest - seen.timing.earliest <= plan.longest_wait(seen, effect)
       }
     }
@@ -38,7 +38,12 @@ pub proof fn waits_hold_on_the_night(show: Show, family: [Limits], curtain_up: [
 }
 
 // Nothing above a child's limits happens in a calm stretch, whichever act it comes from.
-pub proof fn calm_holds_on_the_night(show: Show, family: [Limits], curtain_up: [Int; 5], act: Act) {
+pub proof fn calm_holds_on_the_night(
+  show: Show,
+  children: [Limits],
+  curtain_up: [Int; 5],
+  act: Act,
+) {
   // The later acts begin after this one has ended.
   require every later in act.number..5 {
     curtain_up[act.number - 1] + act.minutes * 60 <= curtain_up[later]
@@ -52,10 +57,10 @@ pub proof fn calm_holds_on_the_night(show: Show, family: [Limits], curtain_up: [
     }
   }
 
-  claim every stretch in plan.for_act(show, act, family).calm {
+  claim every stretch in plan.for_act(show, act, children).calm {
     every effect in show.effects {
       apart = curtain_up[effect.act - 1] - curtain_up[act.number - 1]
-      if limits.troubles_any(family, effect) {
+      if limits.troubles_any(children, effect) {
         apart + effect.timing.latest + effect.length <= stretch.from
           or stretch.to <= apart + effect.timing.earliest
       }

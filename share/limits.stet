@@ -50,26 +50,26 @@ pub fn Limits.are_exceeded_by(self, effect: Effect) -> Bool {
   effect.intensity.level > @for_kind(effect.kind)
 }
 
-// A `family` is the limits of each child that a guide is for, which is often just one.
-pub fn troubles_any(family: [Limits], effect: Effect) -> Bool {
-  claim result == any child in family { child.are_exceeded_by(effect) }
+// In share/, `children` is the limits of each child that a guide is for, which is often just one.
+pub fn troubles_any(children: [Limits], effect: Effect) -> Bool {
+  claim result == any child in children { child.are_exceeded_by(effect) }
 
-  family.any(it => it.are_exceeded_by(effect))
+  children.any(it => it.are_exceeded_by(effect))
 }
 
 // The longest notice that any of them needs of the effect, leaving out those who need more than
 // `up_to`. It's 0 if that leaves nobody whose limits it's above.
-pub fn longest_notice(family: [Limits], effect: Effect, up_to: Int = Int.max_value()) -> Int {
-  claim every child in family {
+pub fn longest_notice(children: [Limits], effect: Effect, up_to: Int = Int.max_value()) -> Int {
+  claim every child in children {
     if child.are_exceeded_by(effect) and child.notice <= up_to { child.notice <= result }
   }
 
-  claim result == 0 or any child in family {
+  claim result == 0 or any child in children {
     child.are_exceeded_by(effect) and child.notice <= up_to and child.notice == result
   }
 
   var longest = 0
-  for child in family {
+  for child in children {
     if child.are_exceeded_by(effect) and longest < child.notice <= up_to { longest = child.notice }
   }
 

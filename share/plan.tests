@@ -138,7 +138,7 @@ test "each act's plan is what it would be if that act were the whole show" (
 
 // ## Several children together
 
-fn together(show: Show, family: [Limits]) -> Plan { copy by_act(show, family)[0].plan }
+fn together(show: Show, children: [Limits]) -> Plan { copy by_act(show, children)[0].plan }
 
 const quick = Limits { ..Limits.strictest(30), smoke: 4 }
 const slow = Limits { ..Limits.strictest(120), flash: 4 }
@@ -193,7 +193,7 @@ test "a child's own warnings match a slow model, even if moments tie, and twins 
   expect together(show, [limits, limits]) == plan
 }
 
-type Family = List<Limits> where 2 <= it.size <= 4
+type SeveralChildren = List<Limits> where 2 <= it.size <= 4
 
 fn shared_calm(a: [Stretch], b: [Stretch]) -> List<Stretch> {
   a
@@ -204,11 +204,11 @@ fn shared_calm(a: [Stretch], b: [Stretch]) -> List<Stretch> {
 test "a plan for several children is what a parent would make from each child's own" (
   cues: List<CueSketch>,
   blackouts: List<CueSketch>,
-  family: Family,
+  children: SeveralChildren,
 ) {
   show = darkened(sketched(cues), blackouts)
-  plan = together(show, family)
-  slowest_first = family.sorted_by(it => -it.notice).map(it => own_warnings(show, it))
+  plan = together(show, children)
+  slowest_first = children.sorted_by(it => -it.notice).map(it => own_warnings(show, it))
   for effect in show.effects {
     is_announced = slowest_first.any(own => own.0.has(effect))
     expect plan.announced.count(it => it == effect) == if is_announced { 1 } else { 0 }
@@ -222,6 +222,6 @@ test "a plan for several children is what a parent would make from each child's 
   expect plan.warnings.all(warning => warning.effects.is_sorted_by(it => it.timing.earliest))
 
   var calm: List<Stretch> = [Stretch { from: 0, to: 600 }]
-  for child in family { calm = shared_calm(calm, calm_by_the_second(show, child)) }
+  for child in children { calm = shared_calm(calm, calm_by_the_second(show, child)) }
   expect plan.calm == calm
 }

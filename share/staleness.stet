@@ -100,17 +100,17 @@ spec fn is_seen_as_told(seen: Landmark, told: Landmark) -> Bool {
 pub proof fn unmarked_guide_holds(
   published: Show,
   current: Show,
-  family: [Limits],
+  children: [Limits],
   limits: Limits,
   actual: Effect,
 ) {
   require not is_out_of_date(published, current) and current.has_cues_in_their_acts()
-  require current.effects.has(actual) and family.has(limits) and limits.are_exceeded_by(actual)
+  require current.effects.has(actual) and children.has(limits) and limits.are_exceeded_by(actual)
 
   // Their guide has its act.
-  claim actual.act <= plan.by_act(published, family).size
+  claim actual.act <= plan.by_act(published, children).size
 
-  spec guide = plan.by_act(published, family)[actual.act - 1].plan
+  spec guide = plan.by_act(published, children)[actual.act - 1].plan
 
   // They were told of it before the show, or will really see their landmark with full notice.
   claim (any told in guide.announced { is_as_told(actual, told) })
@@ -137,10 +137,10 @@ pub proof fn unmarked_guide_holds(
 }
 
 // Nor does it have them watch for a moment that's hidden in the show as it's now recorded.
-pub proof fn unmarked_guide_can_be_followed(published: Show, current: Show, family: [Limits]) {
+pub proof fn unmarked_guide_can_be_followed(published: Show, current: Show, children: [Limits]) {
   require not is_out_of_date(published, current)
 
-  claim every part in plan.by_act(published, family) {
+  claim every part in plan.by_act(published, children) {
     every warning in part.plan.warnings {
       any seen in current.landmarks {
         is_seen_as_told(seen, warning.landmark) and can_be_seen(seen, current.effects)
