@@ -21,7 +21,7 @@ These hold for any cue sheet and any limits. They're about what the app works ou
 
 In the guide that a family is sent for one child:
 - It's made from the published cue sheet and that child's saved limits. If no child is chosen, it's for the first. With none saved, it warns of everything with 30 seconds' notice.
-- It's only refused if there's no such guide or child. The seat is sent the same guide, or else word that it isn't published.
+- It's only refused if there's no such guide or child. The guide's page and the seat are sent the same guide, or else word that it isn't published.
 - Every effect above the child's limits gets a warning or is announced before the show, under its own act, just once and in running order. Nothing else does.
 - An act's warnings and calm stretches depend only on its own cues and length, and a warning's moment is in its effect's act. So every wait holds however long an interval runs. So does every calm stretch, provided that an effect from an earlier act is over by then.
 - No warning rests on a hidden moment, which is one that a total blackout in its own act covers at every recorded timing.

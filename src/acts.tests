@@ -249,7 +249,6 @@ fn expect_buttons_in_view(tab: BrowserTab, rows: Int) {
   }
 }
 
-// This one runs in Chromium, since it needs a layout.
 test "every row's Edit and Remove buttons are in view at 900 pixels, and if the row can't fit" {
   set_time_limit(2m)
   play(() => {
@@ -327,7 +326,6 @@ test "the guide and its preview go act by act, and are the same however long the
   })
 }
 
-// This one runs in Chromium, since it needs a layout and the print styles.
 test "on a phone each act's lanes are named, and a printout has every act" {
   set_time_limit(2m)
   play(() => {

@@ -46,7 +46,6 @@ test "a guide is marked for a family with no child, and for a child whom the cha
   })
 }
 
-// This one runs in Chromium, since it needs the print styles.
 test "a printout has every warning and calm stretch, and says if it's out of date" {
   set_time_limit(2m)
   play(() => {

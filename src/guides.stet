@@ -116,6 +116,22 @@ fn listing(
   })
 }
 
+// What the page calls for a guide, on its own page and in the seat. Both have to go on asking while
+// it's withdrawn, which a refusal would end. With no `whose`, it's for the family's first child.
+export query if_published(user: User, db: State, show_id: Text, whose: Whose?) -> FamilyGuide? {
+  claim if db.guides.row(show_id) is none { succeeds and result is none }
+  claim if fails and access.owns_its_rows(db, user.id) {
+    whose is some(:child(id)) and access.saved_child(db, user.id, id) is none
+  }
+
+  // So all that `one` claims of a guide holds for this one.
+  claim if succeeds and db.guides.row(show_id) is not none {
+    result == one(user, db, show_id, whose)
+  }
+
+  if access.is_published(db, show_id) { one(user, db, show_id, whose) } else { none }
+}
+
 // Whether it's all worked out from this published guide, for its own children.
 spec fn FamilyGuide.is_made_from(self, published: Guide, current: Show) -> Bool {
   // With no child saved, it warns of everything, with 30 seconds' notice.
@@ -141,7 +157,8 @@ spec fn FamilyGuide.is_made_from(self, published: Guide, current: Show) -> Bool 
     }
 }
 
-// With no `whose`, it's for the family's first child.
+// No screen calls this. It makes the guide that `if_published` sends, and is still a route for a
+// page from an earlier release.
 export query one(user: User, db: State, show_id: Text, whose: Whose?) -> FamilyGuide {
   // It's only refused if there's no such guide, or no such child in this family.
   claim if access.owns_its_rows(db, user.id) {
@@ -187,21 +204,6 @@ export query one(user: User, db: State, show_id: Text, whose: Whose?) -> FamilyG
   children = saved.map(((id, child)) => OwnChild { id, child })
   last_read = access.readings(db, user).by_show.get(show_id)
   for_children(guide, access.show_behind(db.shows, show_id), children, last_read)
-}
-
-// For a phone in the seat, which has to go on asking while the guide is withdrawn. A refusal would
-// end that.
-export query if_published(user: User, db: State, show_id: Text, whose: Whose?) -> FamilyGuide? {
-  claim if db.guides.row(show_id) is none { succeeds and result is none }
-  claim if fails and access.owns_its_rows(db, user.id) {
-    whose is some(:child(id)) and access.saved_child(db, user.id, id) is none
-  }
-
-  claim if succeeds and db.guides.row(show_id) is not none {
-    result == one(user, db, show_id, whose)
-  }
-
-  if access.is_published(db, show_id) { one(user, db, show_id, whose) } else { none }
 }
 
 fn for_children(

@@ -18,13 +18,17 @@ with scenarios
 test "a guide can only be read while it's published, and by someone who is signed in" {
   play(() => {
     (theater, bo) = (Theater(), joined("bo"))
-    expect bo.send(Server.guides.list()).is_empty()
-    expect theater.guide_for(bo) fails e and e.kind is :not_found
+    asking = Server.guides.if_published(theater.show_id, none)
+    insisting = Server.guides.one(theater.show_id, none)
+    expect bo.send(Server.guides.list()).is_empty() and bo.send(asking) is none
+    expect bo.send(insisting) fails e and e.kind is :not_found
     theater.publish()
-    expect theater.guide_for(bo).details.title == "The Storm"
-    expect theater.guide_for(anonymous()) fails e and e.kind is :signed_out
+    expect bo.send(insisting).details.title == "The Storm" and bo.send(asking) == bo.send(insisting)
+    expect anonymous().send(asking) fails e and e.kind is :signed_out
+    expect anonymous().send(insisting) fails e and e.kind is :signed_out
     theater.withdraw()
-    expect theater.guide_for(bo) fails e and e.kind is :not_found
+    expect bo.send(asking) is none
+    expect bo.send(insisting) fails e and e.kind is :not_found
   })
 }
 
@@ -32,9 +36,11 @@ test "a family can't ask for the guide of another family's child" {
   play(() => {
     theater = Theater()
     theater.publish()
-    mayas_id = joined("ann").send(Server.children.add(maya))
-    expect joined("bo").send(Server.guides.one(theater.show_id, some(:child(mayas_id)))) fails e
-      and e.message == "That child isn't saved in your account."
+    (bo, mayas) = (joined("bo"), Whose.child(joined("ann").send(Server.children.add(maya))))
+    refusal = "That child isn't saved in your account."
+    expect bo.send(Server.guides.if_published(theater.show_id, mayas)) fails e
+      and e.message == refusal
+    expect bo.send(Server.guides.one(theater.show_id, mayas)) fails e and e.message == refusal
   })
 }
 
@@ -248,7 +254,6 @@ test "the timeline shows each child's calm stretches, effects and warnings in th
   })
 }
 
-// This one runs in Chromium, since it needs a layout.
 test "on a phone, every lane of the guide's timeline and of the preview's has its name"
     with test_tabs {
   set_time_limit(2m)

@@ -43,7 +43,6 @@ test "a family steps through a child's warnings in their seat, with no signal" {
   })
 }
 
-// This one runs in Chromium, since it needs a layout.
 test "with no signal, the notice that says so leaves Back and Next clear" {
   set_time_limit(2m)
   play(() => {

@@ -15,8 +15,8 @@ pub type Query =
   | my_children
   | child(id: Text)
   | shows
-  | guide(show_id: Text, whose: Whose?)
-  | seat(show_id: Text, whose: Whose?)
+  | guide_if_published(show_id: Text, whose: Whose?)
+  | one_guide(show_id: Text, whose: Whose?)
 
 type Reply =
   | my_children(List<OwnChild>)
@@ -30,11 +30,11 @@ fn reply_to(query: Query, user: User, db: State) -> Reply {
     :my_children => :my_children(children.mine(user, db))
     :child(id) => :child(children.one(user, db, id))
     :shows => :shows(guides.list(user, db))
-    :guide(show_id, whose) => :guide(guides.one(user, db, show_id, whose))
-    :seat(show_id, whose) => match guides.if_published(user, db, show_id, whose) {
+    :guide_if_published(show_id, whose) => match guides.if_published(user, db, show_id, whose) {
       some(guide) => :guide(guide)
       none => :no_guide
     }
+    :one_guide(show_id, whose) => :guide(guides.one(user, db, show_id, whose))
   }
 }
 

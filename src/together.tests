@@ -52,7 +52,6 @@ test "all together, each effect is counted and told once, with the children that
   })
 }
 
-// This one runs in Chromium, since it needs a layout and the print styles.
 test "the guide for all of them fits a phone, and its printout has the same names" {
   set_time_limit(2m)
   play(() => {
