@@ -3,26 +3,26 @@
 import icons { Icon }
 import notices { Notices }
 import ../../share/child { Whose }
-import ../../src/guides { FamilyGuide }
 import ./caution { PinnedMark, WhatChanged }
 import ./editions { Opened }
 import ./guide_address
+import ./heard { CheckedGuide }
 import ./seat_place
 import ./step_views { StepView }
 import ./whom
 
-// `guide` is none while it's withdrawn.
-pub view FollowScreen(id: Text, whose: Whose?, guide: FamilyGuide?, edit position: Size) {
-  live title = guide?.details.title else "No Surprises"
+// `checked` is none while it's withdrawn.
+pub view FollowScreen(id: Text, whose: Whose?, checked: CheckedGuide?, edit position: Size) {
+  live title = checked?.guide.details.title else "No Surprises"
 
   <title>"Following {@title}"</title>
   <div class="follow">
-    if guide?.caution is not none { <PinnedMark/> }
+    if checked?.is_out_of_date == true { <PinnedMark/> }
     <header>
       <hgroup>
         <h1>{@title}</h1>
-        if guide is some(published) {
-          <p class="guide-title">{whom.title(published.children)}</p>
+        if checked is some(published) {
+          <p class="guide-title">{whom.title(published.guide.children)}</p>
         }
       </hgroup>
       <a class="button ghost" href={guide_address.page(id, whose)}>
@@ -30,13 +30,13 @@ pub view FollowScreen(id: Text, whose: Whose?, guide: FamilyGuide?, edit positio
         "Close"
       </a>
     </header>
-    if guide is some(published) {
-      <Opened show_id={id} guide={published}/>
+    if checked is some(published) {
+      <Opened show_id={id} guide={published.guide}/>
       <Following
         key={seat_place.storage_key(id, whose)}
         show_id={id}
         whose={whose}
-        guide={published}
+        checked={published}
         position={edit @position}
       />
     } else {
@@ -47,8 +47,9 @@ pub view FollowScreen(id: Text, whose: Whose?, guide: FamilyGuide?, edit positio
   </div>
 }
 
-view Following(show_id: Text, whose: Whose?, guide: FamilyGuide, edit position: Size) {
-  live place = seat_place.kept(show_id, whose, guide, @position, on.move: @position = value)
+view Following(show_id: Text, whose: Whose?, checked: CheckedGuide, edit position: Size) {
+  live guide = checked.guide
+  live place = seat_place.kept(show_id, whose, @guide, @position, on.move: @position = value)
 
   // A step's first effect is the one that there's least time to get ready for.
   task show_from_top {
@@ -67,16 +68,16 @@ view Following(show_id: Text, whose: Whose?, guide: FamilyGuide, edit position: 
       </div>
     </div>
   }
-  if guide.caution is some(caution) {
+  if checked.is_out_of_date {
     <div class="what-changed" role="alert">
       <WhatChanged
-        caution={caution}
-        children={guide.children}
+        caution={@guide.caution}
+        children={@guide.children}
         is_brief={@place.step is not :start}
       />
     </div>
   }
-  <StepView guide={guide} step={@place.step}/>
+  <StepView guide={@guide} step={@place.step}/>
   <footer>
     // Left to themselves, these would float over the buttons.
     <Notices class="seat-notices"/>

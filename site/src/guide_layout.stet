@@ -23,9 +23,9 @@ lazy view GuideLayout(
   live checked = heard.checked(id, child, @reply)
 
   if layout.is_in_seat {
-    <FollowScreen id={id} whose={child} guide={@checked.guide} position={edit @step}/>
-  } else if @checked.guide is some(guide) {
-    <GuideScreen id={id} whose={child} guide={guide} family={@family}/>
+    <FollowScreen id={id} whose={child} checked={@checked.shown} position={edit @step}/>
+  } else if @checked.shown is some(shown) {
+    <GuideScreen id={id} whose={child} checked={shown} family={@family}/>
   } else {
     <NoGuide/>
   }

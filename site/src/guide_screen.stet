@@ -10,20 +10,22 @@ import ./act_views { ActByAct, ActWarnings, CalmTotal }
 import ./caution { OutOfDate }
 import ./editions { Opened, Updated }
 import ./guide_address
+import ./heard { CheckedGuide }
 import ./plan_views { EffectList, HelpFor }
 import ./timeline { Timeline }
 import ./whom
 
 // `family` is every child that's saved, whether or not the guide is for them.
-pub view GuideScreen(id: Text, whose: Whose?, guide: FamilyGuide, family: [OwnChild]) {
-  live details = guide.details
+pub view GuideScreen(id: Text, whose: Whose?, checked: CheckedGuide, family: [OwnChild]) {
+  live guide = checked.guide
+  live details = @guide.details
 
   <title>"Guide to {@details.title}"</title>
   <header>
     <hgroup>
       <h1>{@details.title}</h1>
       <p>
-        "{wording.running_time(@details)} · Guide published {locale.date_time(guide.published_at)}"
+        "{wording.running_time(@details)} · Guide published {locale.date_time(@guide.published_at)}"
       </p>
     </hgroup>
     <div class="row screen-only">
@@ -34,27 +36,27 @@ pub view GuideScreen(id: Text, whose: Whose?, guide: FamilyGuide, family: [OwnCh
       </a>
     </div>
   </header>
-  if guide.caution is some(caution) {
-    <OutOfDate caution={caution} children={guide.children}/>
+  if checked.is_out_of_date {
+    <OutOfDate caution={@guide.caution} children={@guide.children}/>
   }
-  <Opened show_id={id} guide={guide}/>
-  <Updated show_id={id} guide={guide}/>
+  <Opened show_id={id} guide={@guide}/>
+  <Updated show_id={id} guide={@guide}/>
   <p class="paper-only">
     "A printout can't tell you if the show changes, so check online on the day."
   </p>
   if not @details.synopsis.is_blank() { <p class="synopsis">{@details.synopsis}</p> }
-  if not guide.note.is_blank() {
-    <p class="note"><strong>"From the theater: "</strong>{guide.note}</p>
+  if not @guide.note.is_blank() {
+    <p class="note"><strong>"From the theater: "</strong>{@guide.note}</p>
   }
   <section>
-    <ForWhom show_id={id} children={guide.children} family={family}/>
-    if guide.acts is [only] {
-      <Timeline plan={only.plan} act={only.act} named={whom.to_name(guide)}/>
+    <ForWhom show_id={id} children={@guide.children} family={family}/>
+    if @guide.acts is [only] {
+      <Timeline plan={only.plan} act={only.act} named={whom.to_name(@guide)}/>
     } else {
-      <CalmTotal acts={guide.acts}/>
+      <CalmTotal acts={@guide.acts}/>
     }
   </section>
-  <WhatToWatchFor guide={guide}/>
+  <WhatToWatchFor guide={@guide}/>
   <tooltips.Tooltips/>
 }
 

@@ -4,7 +4,7 @@ import json { Json }
 import storage
 import tab
 import ../../share/child { Whose }
-import ../../src/guides { Caution, FamilyGuide, ListedGuide }
+import ../../src/guides { FamilyGuide, ListedGuide }
 
 // From best to worst.
 type News = sound | out_of_date | withdrawn
@@ -26,30 +26,26 @@ fn Heard.overtakes(self, other: Heard) -> Bool {
   (@published_at, Int(@news)) > (other.published_at, Int(other.news))
 }
 
+// A guide to show. Only the server can say what has changed, and for whom, so it can be out of date
+// though `guide` has no caution.
+pub data CheckedGuide { guide: FamilyGuide, is_out_of_date: Bool }
+
 // What may be shown of a reply.
-fn corrected(reply: FamilyGuide, heard: Heard) -> FamilyGuide? {
+fn corrected(reply: FamilyGuide, heard: Heard) -> CheckedGuide? {
   // News of an earlier publication changes nothing.
   claim (result is none) == (heard.news is :withdrawn and heard.published_at >= reply.published_at)
   claim if result is some(shown) {
-    (shown.caution is not none)
+    shown.is_out_of_date
       == (reply.caution is not none
         or heard.published_at > reply.published_at
         or (heard.published_at == reply.published_at and heard.news is :out_of_date))
   }
 
-  claim if result is some(shown) {
-    identical(FamilyGuide { ..shown, caution: reply.caution }, reply)
-      and if reply.caution is not none { shown.caution == reply.caution }
-  }
+  claim if result is some(shown) { identical(shown.guide, reply) }
 
-  if not heard.overtakes(Heard(reply)) { return reply }
-  if heard.news is :withdrawn { return none }
-
-  // Only the server can say what has changed, and for whom.
-  FamilyGuide {
-    ..reply,
-    caution: reply.caution else Caution { reasons: [], surprises_above_limits: 0 },
-  }
+  is_overtaken = heard.overtakes(Heard(reply))
+  if is_overtaken and heard.news is :withdrawn { return none }
+  CheckedGuide { guide: reply, is_out_of_date: is_overtaken or reply.caution is not none }
 }
 
 // It isn't a slot, since the server couldn't then draw a guide's page.
@@ -106,9 +102,9 @@ action ask_afresh(show_id: Text, whose: Whose?) {
 
 // Passes on what a reply says, and gives the guide to show. A reply is none while it's withdrawn.
 pub helper checked(show_id: Text, whose: Whose?, reply: FamilyGuide?) {
-  pub live guide: FamilyGuide? = match (reply, @by_show.get(show_id)) {
-    (some(sent), some(heard)) => corrected(sent, heard)
-    else => reply
+  pub live shown: CheckedGuide? = match reply {
+    some(sent) => corrected(sent, @by_show.get(show_id) else Heard(sent))
+    none => none
   }
 
   live is_in_doubt =
