@@ -1,6 +1,7 @@
 // Lists what has changed since a guide was published, for people to read.
 import ./blackouts { is_hidden }
-import ./show { ActNumber, Details, Effect, Landmark, Show, Timing }
+import ./ratings { Intensity, Kind }
+import ./show { ActNumber, Details, Length, Show, Timing }
 import ./wording
 
 pub table How        | label: Str                       | is_risky: Bool {
@@ -29,34 +30,92 @@ pub table How        | label: Str                       | is_risky: Bool {
 // that's been removed has no `now`. Only the staff are sent these words.
 pub data Change { how: How, what: Text, was: Text?, now: Text? }
 
+// What a change is called, where that depends on which sort of cue it's to.
+table Sort | added: How      | removed: How      | moved: How      | other_act: How      | reworded: How {
+  effect   | :effect_added   | :effect_removed   | :effect_moved   | :effect_other_act   | :effect_reworded
+  landmark | :landmark_added | :landmark_removed | :landmark_moved | :landmark_other_act | :landmark_reworded
+}
+
+data Rating { kind: Kind, intensity: Intensity, length: Length }
+
+// An effect or a landmark, as the list speaks of it. Only an effect has a rating.
+data Cue { id: Str, what: Str, act: ActNumber, timing: Timing, rating: Rating?, says_act: Bool }
+
+fn Cue.times(self) -> Text {
+  span = wording.between(@timing.earliest, @timing.latest)
+  if @says_act { "{span} in Act {@act}" } else { span }
+}
+
+fn Cue.summary(self) -> Text {
+  Rating { kind, intensity, length } = @rating else return @times()
+  "{@times()} · {kind.label} · {intensity.label} · {wording.length(length)}"
+}
+
+fn cues(show: Show, sort: Sort, says_act: Bool) -> List<Cue> {
+  match sort {
+    :effect => show.effects.map(it => {
+      rating = Rating { kind: it.kind, intensity: it.intensity, length: it.length }
+      Cue { id: it.id, what: it.what, act: it.act, timing: it.timing, rating, says_act }
+    })
+    :landmark => show.landmarks.map(it => {
+      Cue { id: it.id, what: it.what, act: it.act, timing: it.timing, rating: none, says_act }
+    })
+  }
+}
+
 // The risky changes, which are those that put the guide out of date, come first.
 pub fn between(published: Show, current: Show) -> List<Change> {
   has_acts = published.details.act_count() > 1 or current.details.act_count() > 1
-  var found = List<Change>()
-  for effect in current.effects {
-    before = published.effects.first_where(it => it.id == effect.id)
-    found.append(of_effect(before, effect, has_acts))
-  }
+  to_cues = Sort.all.flat_map(sort => {
+    of_cues(sort, cues(published, sort, has_acts), cues(current, sort, has_acts))
+  })
 
-  for landmark in current.landmarks {
-    before = published.landmarks.first_where(it => it.id == landmark.id)
-    found.append(of_landmark(before, landmark, has_acts))
-    was_in_sight = before is some(was) and not is_hidden(was, published.effects)
-    if was_in_sight and blackouts.hidden_by(landmark, current.effects) is some(blackout) {
-      now = "hidden by {quoted(blackout.what)}"
-      found.push(Change { how: :landmark_hidden, what: landmark.what, was: "in sight", now })
+  found =
+    to_cues + newly_hidden(published, current) + of_details(published.details, current.details)
+  found.sorted_by(it => Int(it.how))
+}
+
+fn of_cues(sort: Sort, published: [Cue], current: [Cue]) -> List<Change> {
+  var found = List<Change>()
+  for now in current {
+    match published.first_where(it => it.id == now.id) {
+      some(was) => found.append(of_cue(sort, was, now))
+      none => found.push(Change { how: sort.added, what: now.what, was: none, now: now.summary() })
     }
   }
 
-  (
-    found + removals(published, current, has_acts) + of_details(published.details, current.details)
-  ).sorted_by(it => Int(it.how))
+  for was in published {
+    if current.any(it => it.id == was.id) { continue }
+    found.push(Change { how: sort.removed, what: was.what, was: was.summary(), now: none })
+  }
+
+  found
 }
 
-fn of_effect(published: Effect?, now: Effect, has_acts: Bool) -> List<Change> {
+fn of_cue(sort: Sort, was: Cue, now: Cue) -> List<Change> {
   what = now.what
-  was = published
-    else return [Change { how: :effect_added, what, was: none, now: summary(now, has_acts) }]
+  var found = List<Change>()
+  if now.act != was.act {
+    found.push(Change { how: sort.other_act, what, was: "Act {was.act}", now: "Act {now.act}" })
+  }
+
+  if now.what != was.what {
+    found.push(Change { how: sort.reworded, what, was: quoted(was.what), now: quoted(what) })
+  }
+
+  if now.timing != was.timing {
+    how: How = if now.timing.is_within(was.timing) { :times_narrowed } else { sort.moved }
+    found.push(Change { how, what, was: was.times(), now: now.times() })
+  }
+
+  if (was.rating, now.rating) is (some(before), some(after)) {
+    found.append(of_rating(what, before, after))
+  }
+
+  found
+}
+
+fn of_rating(what: Str, was: Rating, now: Rating) -> List<Change> {
   var found = List<Change>()
   if now.intensity != was.intensity {
     is_stronger = now.intensity.level > was.intensity.level
@@ -78,76 +137,17 @@ fn of_effect(published: Effect?, now: Effect, has_acts: Bool) -> List<Change> {
     found.push(Change { how: :effect_other_kind, what, was: was.kind.label, now: now.kind.label })
   }
 
-  if now.act != was.act {
-    found.push(Change { how: :effect_other_act, what, was: "Act {was.act}", now: "Act {now.act}" })
-  }
-
-  if now.what != was.what {
-    found.push(Change { how: :effect_reworded, what, was: quoted(was.what), now: quoted(what) })
-  }
-
-  if now.timing != was.timing {
-    how: How = if now.timing.is_within(was.timing) { :times_narrowed } else { :effect_moved }
-    found.push(Change {
-      how,
-      what,
-      was: times(was.timing, was.act, has_acts),
-      now: times(now.timing, now.act, has_acts),
-    })
-  }
-
   found
 }
 
-fn of_landmark(published: Landmark?, now: Landmark, has_acts: Bool) -> List<Change> {
-  what = now.what
-  was = published else return [
-    Change { how: :landmark_added, what, was: none, now: times(now.timing, now.act, has_acts) },
-  ]
-  var found = List<Change>()
-  if now.act != was.act {
-    found.push(Change {
-      how: :landmark_other_act,
-      what,
-      was: "Act {was.act}",
-      now: "Act {now.act}",
-    })
-  }
-
-  if now.what != was.what {
-    found.push(Change { how: :landmark_reworded, what, was: quoted(was.what), now: quoted(what) })
-  }
-
-  if now.timing != was.timing {
-    how: How = if now.timing.is_within(was.timing) { :times_narrowed } else { :landmark_moved }
-    found.push(Change {
-      how,
-      what,
-      was: times(was.timing, was.act, has_acts),
-      now: times(now.timing, now.act, has_acts),
-    })
-  }
-
-  found
-}
-
-fn removals(published: Show, current: Show, has_acts: Bool) -> List<Change> {
-  effects = published.effects.filter(was => not current.effects.any(it => it.id == was.id))
-  landmarks = published.landmarks.filter(was => not current.landmarks.any(it => it.id == was.id))
-  effects.map(it => Change {
-    how: :effect_removed,
-    what: it.what,
-    was: summary(it, has_acts),
-    now: none,
+fn newly_hidden(published: Show, current: Show) -> List<Change> {
+  current.landmarks.filter_map(landmark => {
+    blackout = try blackouts.hidden_by(landmark, current.effects)
+    was = try published.landmarks.first_where(it => it.id == landmark.id)
+    if is_hidden(was, published.effects) { return none }
+    now = "hidden by {quoted(blackout.what)}"
+    some(Change { how: :landmark_hidden, what: landmark.what, was: "in sight", now })
   })
-    + landmarks.map(it => {
-      Change {
-        how: :landmark_removed,
-        what: it.what,
-        was: times(it.timing, it.act, has_acts),
-        now: none,
-      }
-    })
 }
 
 fn of_details(was: Details, now: Details) -> List<Change> {
@@ -174,13 +174,3 @@ fn detail(what: Str, was: Str, now: Str) -> Change {
 }
 
 fn quoted(words: Str) -> Text { "“{words}”" }
-
-fn times(timing: Timing, act: ActNumber, has_acts: Bool) -> Text {
-  span = wording.between(timing.earliest, timing.latest)
-  if has_acts { "{span} in Act {act}" } else { span }
-}
-
-fn summary(effect: Effect, has_acts: Bool) -> Text {
-  Effect { timing, act, kind, intensity, length, .. } = effect
-  "{times(timing, act, has_acts)} · {kind.label} · {intensity.label} · {wording.length(length)}"
-}

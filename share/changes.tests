@@ -1,4 +1,4 @@
-import ./show { LaterAct }
+import ./show { Effect, Landmark, LaterAct }
 import ./sketches { CueSketch, darkened, effect, landmark, show_of, sketched }
 import ./staleness { is_out_of_date }
 
@@ -100,8 +100,11 @@ test "one change to an effect never hides another" (was: Effect, other: Effect) 
     Effect { ..was, intensity: now.intensity },
   ]
 
-  expect in_order(of_effect(was, now, false))
-    == in_order(one_at_a_time.flat_map(it => of_effect(was, it, false)))
+  expect in_order(of_effect(was, now)) == in_order(one_at_a_time.flat_map(it => of_effect(was, it)))
+}
+
+fn of_effect(was: Effect, now: Effect) -> List<Change> {
+  between(show_of([], [was]), show_of([], [now]))
 }
 
 fn in_order(found: [Change]) -> List<(How, Text?, Text?)> {
