@@ -1,9 +1,8 @@
 // The steps that a family goes through in their seat.
 import ../../share/plan { ActPlan }
 
-// `act_at` is an act's place in the guide, and `warning_at` a warning's place in that act, both
-// from
-// 0. An interval has the act that comes after it.
+// `act_at` is an act's index in the guide, and `warning_at` is a warning's index in that act. An
+// interval has the act that comes after it.
 pub type Step = start | interval(act_at: Size) | warning(act_at: Size, warning_at: Size)
 
 spec fn running_order(step: Step) -> (Int, Int) {
