@@ -128,7 +128,6 @@ fn try_calls_by_hand(outsider: TestClient, show_id: Str) {
   _ = outsider.post_call(Server.cues.add_effect(show_id, gong))
   _ = outsider.post_call(Server.cues.change_landmark(show_id, "bow", Edit.of(bow, bow)))
   _ = outsider.post_call(Server.cues.change_effect(show_id, "gong", Edit.of(gong, gong)))
-  _ = outsider.post_call(Server.guides.if_published(show_id, some(:together)))
   _ = outsider.post_call(Server.guides.one(show_id, some(:together)))
   _ = outsider.post_call(Server.readings.open(show_id, Fingerprint { digest: [0; 32] }))
   _ = outsider.post_call(Server.readings.confirm(show_id, Fingerprint { digest: [1; 32] }))
